@@ -1,0 +1,161 @@
+// The shape of a line is what stays the same each time that a program prints that message: the line
+// without its colors and padding, and with a slot in place of each time, reading or identifier.
+
+// Marks a slot in a shape. A shape has no other control character.
+pub const slot: u8 = 1
+
+// What filled a slot, if that was a plain whole number, which might name a step or a unit.
+pub type Number = u32?
+
+const escape: u8 = 0x1b
+const bell: u8 = 7
+const digits = ascii_set("0123456789")
+const hex_digits = ascii_set("0123456789abcdefABCDEF")
+const letters = ascii_set_where(c => c is 'a'..='z' | 'A'..='Z')
+const word_bytes = ascii_set_where(c => c is 'a'..='z' | 'A'..='Z' | '0'..='9')
+const name_bytes = ascii_set_where(c => c is 'a'..='z' | 'A'..='Z' | '0'..='9' | '.' | '_' | '-')
+const escape_parameters = ascii_set_where(c => c is ' '..='?')
+const time_units: List<Text> = ["ns", "us", "ms", "s", "m", "h"]
+const weekdays: List<Text> = ["Mon", "Tue", "Wed", "Thu", "Fri", "Sat", "Sun"]
+
+const months: List<Text> = [
+  "Jan", "Feb", "Mar", "Apr", "May", "Jun", "Jul", "Aug", "Sep", "Oct", "Nov", "Dec",
+]
+
+// Returns what a terminal would leave on show: no escape sequences or control characters, and only
+// the last state of a line that was redrawn.
+pub fn visible(line: [u8]) -> List<u8> {
+  var shown = List<u8>(), at = 0, is_redrawn = false
+  shown.reserve(line.size)
+  while at < line.size {
+    byte = line[at]
+    at += 1
+    if byte == escape {
+      at = escape_end(line, at)
+    } else if byte == '\r' {
+      is_redrawn = true
+    } else if byte >= ' ' or byte == '\t' {
+      if is_redrawn { shown.clear() }
+      is_redrawn = false
+      shown.push(if byte == '\t' { ' ' } else { byte })
+    }
+  }
+
+  shown
+}
+
+// `from` is just after the escape byte.
+fn escape_end(line: [u8], from: Size) -> Int {
+  match line.get(from) {
+    some('[' | '(' | ')') => line.skip(from + 1, escape_parameters) + 1
+    some(']') => from + (line[from..].find_where(b => b == bell or b == escape) else line.size)
+    else => from + 1
+  }
+}
+
+// Returns the line's shape, which is empty for a blank line, and adds a number for each slot.
+pub fn of(raw_line: [u8], edit numbers: List<Number>) -> List<u8> {
+  shown = visible(raw_line)
+  line = shown.trim()
+  var shape = List<u8>(), at = 0
+  shape.reserve(line.size)
+  while at < line.size {
+    if value_end(line, at) is some(end) {
+      shape.push(slot)
+      numbers.push(plain_number(line[at..end]))
+      at = end
+    } else if line[at] == ' ' {
+      if shape.last() is not some(' ' | '[' | '(' | '=') { shape.push(' ') }
+      at += 1
+    } else {
+      end = max(line.skip(at, letters), at + 1)
+      shape.extend(line[at..end])
+      at = end
+    }
+  }
+
+  shape
+}
+
+fn plain_number(value: [u8]) -> Number { u32.of(try value.parse_digits(10)) }
+
+// Returns where the value that starts at `at` ends, or none if no value starts there.
+fn value_end(line: [u8], at: Size) -> Int? {
+  byte = line[at]
+  starts_word = at == 0 or not word_bytes.has(line[at - 1])
+  if byte is '-' | '+' {
+    return if starts_word and is_digit_at(line, at + 1) { number_end(line, at + 1) } else { none }
+  }
+
+  if not word_bytes.has(byte) { return none }
+  if starts_word and variable_word_end(line, at) is some(end) { return end }
+  if byte.is_digit() { number_end(line, at) } else { none }
+}
+
+fn variable_word_end(line: [u8], at: Size) -> Int? {
+  end = line.skip(at, word_bytes)
+  word = line[at..end]
+  if line[..at].ends_with("/tmp/") { return line.skip(at, name_bytes) }
+  if word.size == 8 and starts_with_uuid(line[at..]) { return at + 36 }
+  if is_identifier(word) or is_date_word(line[..at], word, line[end..]) { end } else { none }
+}
+
+fn starts_with_uuid(text: [u8]) -> Bool {
+  if text.size < 36 { return false }
+  for at in 0..36 {
+    fits = if at is 8 | 13 | 18 | 23 { text[at] == '-' } else { hex_digits.has(text[at]) }
+    if not fits { return false }
+  }
+
+  true
+}
+
+// An address, a hash or a random name. A word of digits alone is left for `number_end`.
+fn is_identifier(word: [u8]) -> Bool {
+  if word.starts_with("0x") { return word.skip(2, hex_digits) == word.size }
+  if word.size < 6 or word.skip(0, digits) == word.size { return false }
+  if word.skip(0, hex_digits) == word.size { return word.size >= 7 or word.any(b => b.is_digit()) }
+
+  var digit_runs = 0
+  for at, byte in word {
+    if byte.is_digit() and not is_digit_at(word, at + 1) { digit_runs += 1 }
+  }
+
+  word.size >= 10 and digit_runs >= 3
+}
+
+// The neighbors matter, since "Sun" and "Sat" mean other things to a spacecraft.
+fn is_date_word(before: [u8], word: [u8], after: [u8]) -> Bool {
+  if word == "AM" or word == "PM" { return is_digit_at(before, before.size - 2) }
+  if word.size != 3 or word[0] is not 'A'..='Z' { return false }
+  if is_one_of(word, months) { return after.first_items(3).any(b => b.is_digit()) }
+  is_one_of(word, weekdays) and months.any(month => after.first_items(8).contains(month))
+}
+
+// Takes in the whole of 1,024.5e-3, 2027-01-07T20:32:11+01:00 or 1m30s.
+fn number_end(line: [u8], from: Size) -> Int {
+  var end = line.skip(from, digits)
+  loop {
+    letters_end = line.skip(end, letters)
+    suffix = line[end..letters_end]
+    if is_one_of(suffix, time_units) or (suffix == "T" and is_digit_at(line, letters_end)) {
+      end = line.skip(letters_end, digits)
+    } else if suffix.size <= 1
+        and (suffix.is_empty() or suffix[0] is 'e' | 'E')
+        and line.get(letters_end) is some('.' | ',' | ':' | '-' | '+')
+        and is_digit_at(line, letters_end + 1) {
+      end = line.skip(letters_end + 1, digits)
+    } else {
+      return end
+    }
+  }
+}
+
+fn is_one_of(word: [u8], choices: [Text]) -> Bool { choices.any(choice => choice.bytes == word) }
+
+fn is_digit_at(line: [u8], at: Int) -> Bool { line.get(at) is some('0'..='9') }
+
+// Writes a shape for people to read, with # for each slot.
+pub fn text(shape: [u8]) -> Text {
+  shape.map(b => if b == slot { '#' } else { b }).utf8_lossy()
+}
