@@ -1,0 +1,122 @@
+// Compares one stream of a run with the same stream of the references. Nothing here sees two
+// streams at once, so no order can be inferred between them.
+import ./references { Milestone, Milestones, References }
+import ./trace { Event, Pattern, Sighting, Trace }
+import ./witnesses { Witnesses }
+
+// `event` came before `by` in every reference, but the run printed `by` without it.
+pub data Overtaking { event: Event, by: Sighting }
+
+// `count` occurrences of a pattern, from `first` on, that every reference has and the run doesn't.
+pub data Shortfall { first: Event, count: Size }
+
+// `noticed` is where the pattern fell behind for good, and `passed_by` always came after all of the
+// missing events.
+pub data Skip { missing: Shortfall, noticed: Overtaking, passed_by: Sighting }
+
+// The sighting of `too_many` is the first occurrence that no reference got to.
+pub type Departure = skipped(Skip) | unexpected(Sighting) | too_many(Sighting)
+
+// Returns the line at which the run can first be seen to depart.
+pub fn Departure.line(self) -> Size {
+  match self {
+    :skipped(skip) => skip.noticed.by.line
+    :unexpected(sighting) | :too_many(sighting) => sighting.line
+  }
+}
+
+// A finding is weak if the references vary in that respect themselves, so it may well be chance.
+pub data Finding { departure: Departure, is_weak: Bool }
+
+// The findings are in the run's order. `unreached` has the missing events that nothing overtook.
+pub data Comparison { findings: List<Finding>, unreached: List<Shortfall> }
+
+pub fn compare(references: References, run: Trace) -> Comparison {
+  evidence = Evidence.gather(references, run)
+  var findings = List<Finding>(), unreached = List<Shortfall>()
+  for pattern in references.expected() {
+    skip = evidence.skip(pattern)
+    if skip is some(found) { findings.push(evidence.weigh_skip(found)) }
+
+    reached = run.count(pattern) + (skip?.missing.count else 0)
+    fewest = references.counts(pattern).fewest
+    if reached < fewest {
+      unreached.push(Shortfall {
+        first: Event { pattern, index: reached },
+        count: fewest - reached,
+      })
+    }
+  }
+
+  for pattern in run.patterns() {
+    if surplus(references, run, pattern) is some(finding) { findings.push(finding) }
+  }
+
+  findings.sort_by(finding => finding.departure.line())
+  Comparison { findings, unreached }
+}
+
+fn surplus(references: References, run: Trace, pattern: Pattern) -> Finding? {
+  counts = references.counts(pattern)
+  event = Event { pattern, index: counts.most }
+  sighting = Sighting { event, line: try run.line_of(event) }
+  Finding {
+    departure: if counts.most == 0 { :unexpected(sighting) } else { :too_many(sighting) },
+    is_weak: run.count(pattern) - counts.most <= counts.spread(),
+  }
+}
+
+// The run's milestones, as witnesses. `progress` leaves out the repeats of a pattern that the run
+// printed more often than any reference, as a heartbeat is while a test hangs.
+type Evidence {
+  references: read References,
+  run: read Trace,
+  milestones: Milestones,
+  progress: Witnesses,
+  drifting: Witnesses,
+}
+
+fn Evidence.gather(references: References, run: Trace) -> Evidence {
+  milestones = Milestones.of(references)
+  sightings = run.sightings()
+  fixed = sightings.filter(sighting => milestones.kind(sighting.event) is some(:fixed))
+  drifting = sightings.filter(sighting => milestones.kind(sighting.event) is some(:drifting))
+  progress = fixed.filter(sighting => not is_overrun(references, run, sighting.event))
+  Evidence {
+    references,
+    run,
+    milestones,
+    progress: Witnesses.new(references, progress),
+    drifting: Witnesses.new(references, drifting),
+  }
+}
+
+fn is_overrun(references: References, run: Trace, event: Event) -> Bool {
+  event.index > 0 and run.count(event.pattern) > references.counts(event.pattern).most
+}
+
+// Returns a line which shows that the run went on past a missing event's place.
+fn Evidence.passed(self, event: Event) -> Sighting? {
+  end = @run.lines.size
+  @progress.first(@references, event, end) else @drifting.first(@references, event, end)
+}
+
+fn Evidence.skip(self, pattern: Pattern) -> Skip? {
+  first = Event { pattern, index: @run.count(pattern) }
+  noticed = Overtaking { event: first, by: try @passed(first) }
+  var count = 1, passed_by = noticed.by
+  while @passed(Event { pattern, index: first.index + count }) is some(witness) {
+    count += 1
+    passed_by = witness
+  }
+
+  Skip { missing: Shortfall { first, count }, noticed, passed_by }
+}
+
+fn Evidence.weigh_skip(self, skip: Skip) -> Finding {
+  first = skip.missing.first
+  is_slight = first.index > 0 and skip.missing.count <= @references.counts(first.pattern).spread()
+  Finding { departure: :skipped(skip), is_weak: is_slight or @is_drifting(skip.noticed.by.event) }
+}
+
+fn Evidence.is_drifting(self, event: Event) -> Bool { @milestones.kind(event) is some(:drifting) }
