@@ -15,12 +15,17 @@ pub data Shortfall { first: Event, count: Size }
 pub data Skip { missing: Shortfall, noticed: Overtaking, passed_by: Sighting }
 
 // The sighting of `too_many` is the first occurrence that no reference got to.
-pub type Departure = skipped(Skip) | unexpected(Sighting) | too_many(Sighting)
+pub type Departure =
+  | skipped(Skip)
+  | reordered(Overtaking)
+  | unexpected(Sighting)
+  | too_many(Sighting)
 
 // Returns the line at which the run can first be seen to depart.
 pub fn Departure.line(self) -> Size {
   match self {
     :skipped(skip) => skip.noticed.by.line
+    :reordered(overtaking) => overtaking.by.line
     :unexpected(sighting) | :too_many(sighting) => sighting.line
   }
 }
@@ -28,7 +33,8 @@ pub fn Departure.line(self) -> Size {
 // A finding is weak if the references vary in that respect themselves, so it may well be chance.
 pub data Finding { departure: Departure, is_weak: Bool }
 
-// The findings are in the run's order. `unreached` has the missing events that nothing overtook.
+// `unreached` has the missing events that nothing overtook. The findings are in the run's order,
+// and otherwise both lists are in the order that their events were due.
 pub data Comparison { findings: List<Finding>, unreached: List<Shortfall> }
 
 pub fn compare(references: References, run: Trace) -> Comparison {
@@ -37,6 +43,10 @@ pub fn compare(references: References, run: Trace) -> Comparison {
   for pattern in references.expected() {
     skip = evidence.skip(pattern)
     if skip is some(found) { findings.push(evidence.weigh_skip(found)) }
+
+    // The occurrences that a skip made late are part of that finding.
+    unexplained = skip?.noticed.event.index else run.count(pattern)
+    if evidence.reordering(pattern, unexplained) is some(finding) { findings.push(finding) }
 
     reached = run.count(pattern) + (skip?.missing.count else 0)
     fewest = references.counts(pattern).fewest
@@ -52,7 +62,13 @@ pub fn compare(references: References, run: Trace) -> Comparison {
     if surplus(references, run, pattern) is some(finding) { findings.push(finding) }
   }
 
-  findings.sort_by(finding => finding.departure.line())
+  findings.sort_by(finding => match finding.departure {
+    :skipped(Skip { noticed: late, .. }) | :reordered(late) =>
+      (late.by.line, references.due(late.event))
+    :unexpected(sighting) | :too_many(sighting) => (sighting.line, 0)
+  })
+
+  unreached.sort_by(shortfall => references.due(shortfall.first))
   Comparison { findings, unreached }
 }
 
@@ -66,12 +82,13 @@ fn surplus(references: References, run: Trace, pattern: Pattern) -> Finding? {
   }
 }
 
-// The run's milestones, as witnesses. `progress` leaves out the repeats of a pattern that the run
-// printed more often than any reference, as a heartbeat is while a test hangs.
+// The run's milestones, as witnesses. `progress` is `fixed` without the repeats of a pattern that
+// the run printed more often than any reference, as it does a heartbeat while it hangs.
 type Evidence {
   references: read References,
   run: read Trace,
   milestones: Milestones,
+  fixed: Witnesses,
   progress: Witnesses,
   drifting: Witnesses,
 }
@@ -86,6 +103,7 @@ fn Evidence.gather(references: References, run: Trace) -> Evidence {
     references,
     run,
     milestones,
+    fixed: Witnesses.new(references, fixed),
     progress: Witnesses.new(references, progress),
     drifting: Witnesses.new(references, drifting),
   }
@@ -103,14 +121,54 @@ fn Evidence.passed(self, event: Event) -> Sighting? {
 
 fn Evidence.skip(self, pattern: Pattern) -> Skip? {
   first = Event { pattern, index: @run.count(pattern) }
-  noticed = Overtaking { event: first, by: try @passed(first) }
-  var count = 1, passed_by = noticed.by
+  overtaking = Overtaking { event: first, by: try @passed(first) }
+  var count = 1, passed_by = overtaking.by
   while @passed(Event { pattern, index: first.index + count }) is some(witness) {
     count += 1
     passed_by = witness
   }
 
-  Skip { missing: Shortfall { first, count }, noticed, passed_by }
+  Skip { missing: Shortfall { first, count }, noticed: @trace_back(overtaking), passed_by }
+}
+
+// If a loop drops a message once, the missing event is the last of its pattern, and each one since
+// the drop is late. So this goes back to the start of that unbroken series.
+fn Evidence.trace_back(self, last: Overtaking) -> Overtaking {
+  pattern = last.event.pattern
+  if not @references.counts(pattern).is_steady() { return last }
+
+  var earliest = last
+  for index in reverse 0..last.event.index {
+    earliest = @overtaking(@fixed, Event { pattern, index }) else break
+  }
+
+  earliest
+}
+
+// Returns none unless the run printed the event, and one of these witnesses before it.
+fn Evidence.overtaking(self, witnesses: Witnesses, event: Event) -> Overtaking? {
+  line = try @run.line_of(event)
+  Overtaking { event, by: try witnesses.first(@references, event, line) }
+}
+
+// Returns the first late milestone among a pattern's first `count` occurrences. A fixed witness
+// comes first, so that a weak finding can't hide a strong one.
+fn Evidence.reordering(self, pattern: Pattern, count: Size) -> Finding? {
+  late = try (@first_late(@fixed, pattern, count) else @first_late(@drifting, pattern, count))
+  Finding {
+    departure: :reordered(late),
+    is_weak: @is_drifting(late.event) or @is_drifting(late.by.event),
+  }
+}
+
+fn Evidence.first_late(self, witnesses: Witnesses, pattern: Pattern, count: Size) -> Overtaking? {
+  for index in 0..count {
+    event = Event { pattern, index }
+    if @milestones.kind(event) is none { break }
+    if @overtaking(witnesses, event) is some(late) { return late }
+  }
+
+  none
 }
 
 fn Evidence.weigh_skip(self, skip: Skip) -> Finding {

@@ -34,6 +34,11 @@ pub fn References.lines_of(self, event: Event) -> List<Size>? {
   lines
 }
 
+// Returns the line of an event that always appears, in the first reference.
+pub fn References.due(self, event: Event) -> Size {
+  @traces[0].line_of(event) else panic("every reference has this event")
+}
+
 // The patterns that always appear, in the first reference's order.
 pub fn References.expected(self) -> List<Pattern> {
   @traces[0].patterns().filter(pattern => @counts(pattern).fewest > 0)
