@@ -1,0 +1,62 @@
+// Decides which of a message's numbers are labels. "step 3" and "step 4" are different events, but
+// "took 3 ms" and "took 4 ms" aren't, and only the runs can tell which kind a number is.
+import ./shape { Number }
+
+// One run's numbers on its lines of one shape. Each line has a row of `width`, end to end.
+pub data Rows { numbers: [Number], width: Size } where width > 0
+
+// How many lines have each combination of labels.
+type Tally = Map<List<u32>, Int>
+
+// Returns the slots that hold labels. Such a slot tells some lines apart, and has the same values
+// in every reference. The run may lack some of those, but a new value shows that it's a reading.
+pub fn slots(references: [Rows], run: Rows) -> List<Size> {
+  [first, ..] = references else return []
+  var chosen = List<Size>(), distinct = 1
+  if references.any(rows => rows.numbers.size != first.numbers.size) { return chosen }
+
+  for slot in 0..first.width {
+    if distinct == first.numbers.size / first.width { break }
+
+    // One reference agrees with itself about every reading, so it has to count upward as well.
+    if references.size == 1 and not first.is_rising(slot) { continue }
+
+    trial = chosen + [slot]
+    tally = first.tally(trial) else continue
+    if tally.size > distinct and is_shared(tally, trial, references[1..], run) {
+      chosen = trial
+      distinct = tally.size
+    }
+  }
+
+  chosen
+}
+
+fn is_shared(tally: Tally, slots: [Size], others: [Rows], run: Rows) -> Bool {
+  others.all(rows => rows.tally(slots) is some(other) and other == tally)
+    and run.tally(slots) is some(in_run)
+    and in_run.all((labels, _) => tally.has(labels))
+}
+
+// Returns none if one of the slots ever holds something other than a whole number.
+fn Rows.tally(self, slots: [Size]) -> Tally? {
+  var tally = Map<List<u32>, Int>(), labels = List<u32>()
+  for row in @numbers.chunks(@width) {
+    labels.clear()
+    for slot in slots { labels.push(try row[slot]) }
+    tally.increment(labels)
+  }
+
+  tally
+}
+
+fn Rows.is_rising(self, slot: Size) -> Bool {
+  var last = -1
+  for row in @numbers.chunks(@width) {
+    number = row[slot] else return false
+    if number <= last { return false }
+    last = number
+  }
+
+  true
+}

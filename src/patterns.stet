@@ -1,0 +1,116 @@
+// Turns the text of one stream, from several runs, into traces. A line's pattern is its shape, with
+// the numbers that are labels put back.
+import ./labels
+import ./references { References }
+import ./shape { Number }
+import ./trace { Pattern, Trace }
+
+// Numbers each distinct shape or pattern, by its position in `widths`, which counts its slots.
+pub type Catalog { widths: Map<List<u8>, Size> = Map() }
+
+fn Catalog.intern(edit self, bytes: [u8], width: Size) -> Pattern {
+  @widths.position_or_insert(bytes, width)
+}
+
+pub fn Catalog.text(self, pattern: Pattern) -> Text { shape.text(@widths.key_at(pattern)) }
+
+// The shape of each line of one run, and the numbers that filled each shape's slots.
+type Shaped { lines: List<Pattern?> = [], numbers: Map<Pattern, List<Number>> = Map() }
+
+fn Shaped.rows(self, id: Pattern, width: Size) -> labels.Rows {
+  labels.Rows { numbers: if @numbers.get(id) is some(numbers) { numbers } else { [] }, width }
+}
+
+// Takes the references one at a time, so that only one's text has to be in memory.
+pub type Learner { catalog: Catalog, references: List<Shaped> }
+
+pub data Traces { catalog: Catalog, references: References, run: Trace }
+
+// The lines of an output, without their line feeds. The last may have been unfinished.
+pub fn lines(output: [u8]) -> List<[u8]> {
+  if output.is_empty() { [] } else { (output.strip_suffix("\n") else output).split('\n').list() }
+}
+
+pub fn Learner.new() -> Learner { Learner { catalog: Catalog {}, references: [] } }
+
+pub fn Learner.add_reference(edit self, output: [[u8]]) { @references.push(@catalog.read(output)) }
+
+// Whether a line that has no line feed may be just the start of a reference's message.
+pub fn Learner.may_be_cut_off(self, line: [u8]) -> Bool {
+  var numbers = List<Number>()
+  start = shape.of(line, edit numbers)
+  if @catalog.widths.has(start) { return start.last() == some(shape.slot) }
+
+  // Half a word or half a timestamp may not have the shape of the whole.
+  whole_words = start[..(start.find_last(' ') else 0)]
+  @catalog.widths.any((known, _) => known.starts_with(whole_words))
+}
+
+// Adds the run that's to be compared. Returns none if there are no references.
+pub fn Learner.finish(take self, output: [[u8]]) -> Traces? {
+  var catalog = take @catalog
+  references = take @references
+  run = catalog.read(output)
+
+  var label_slots = Map<Pattern, List<Size>>()
+  for id, _ in (try references.first()).numbers {
+    width = catalog.widths.value_at(id)
+    slots = labels.slots(references.map(shaped => shaped.rows(id, width)), run.rows(id, width))
+    if not slots.is_empty() { label_slots[id] = slots }
+  }
+
+  var traces = List<Trace>()
+  for shaped in take references { traces.push(catalog.trace(shaped, label_slots)) }
+  run_trace = catalog.trace(run, label_slots)
+  Traces { catalog, references: try References.of(traces), run: run_trace }
+}
+
+fn Catalog.read(edit self, output: [[u8]]) -> Shaped {
+  var shaped = Shaped {}, numbers = List<Number>()
+  for line in output {
+    numbers.clear()
+    bytes = shape.of(line, edit numbers)
+    if bytes.is_empty() {
+      shaped.lines.push(none)
+      continue
+    }
+
+    id = @intern(bytes, numbers.size)
+    shaped.lines.push(id)
+    if not numbers.is_empty() { shaped.numbers.get_or_insert(id, []).extend(numbers) }
+  }
+
+  shaped
+}
+
+fn Catalog.trace(edit self, shaped: Shaped, label_slots: Map<Pattern, List<Size>>) -> Trace {
+  var built = Trace.new(), used = Map<Pattern, Size>()
+  for line in shaped.lines {
+    if line is some(id) and label_slots.get(id) is some(slots) {
+      width = @widths.value_at(id)
+      edit from = used.get_or_insert(id, 0)
+      bytes = with_labels(@widths.key_at(id), shaped.numbers[id][from..from + width], slots)
+      from += width
+      built.push(@intern(bytes, width - slots.size))
+    } else {
+      built.push(line)
+    }
+  }
+
+  built
+}
+
+fn with_labels(bytes: [u8], row: [Number], slots: [Size]) -> List<u8> {
+  var filled = List<u8>(), slot = 0
+  for byte in bytes {
+    if byte == shape.slot and slots.has(slot) {
+      filled.extend("{row[slot] else panic("a label is a whole number")}")
+    } else {
+      filled.push(byte)
+    }
+
+    if byte == shape.slot { slot += 1 }
+  }
+
+  filled
+}

@@ -1,0 +1,52 @@
+// Outputs are written here with | between their lines.
+fn learner_of(outputs: [Str]) -> Learner {
+  var learner = Learner.new()
+  for output in outputs { learner.add_reference(lines(output.replace("|", "\n"))) }
+  learner
+}
+
+fn patterns_of(outputs: [Str], run: Str) -> Text {
+  traces = learner_of(outputs).finish(lines(run.replace("|", "\n"))) else return "no references"
+  traces.run.lines.map(line => line.map(id => traces.catalog.text(id)) else "").join("|")
+}
+
+test "an output's lines" {
+  expect lines("").is_empty()
+  expect lines("\n").size == 1
+  expect lines("a\n\nb\n") == lines("a\n\nb")
+  expect patterns_of(["a"], "a||b|") == "a||b"
+  expect patterns_of([], "a") == "no references"
+}
+
+test "a number that's the same in every reference is a label, and a reading isn't" {
+  references = ["step 1 took 5|step 2 took 7", "step 1 took 6|step 2 took 7"]
+  expect patterns_of(references, "step 2 took 7") == "step 2 took #"
+  expect patterns_of(["job 1|job 2", "job 2|job 1"], "job 2") == "job 2"
+  expect patterns_of(["job 1|job 2", "job 1|job 2|job 3"], "job 2") == "job #"
+}
+
+test "labels are combined only until they tell the lines apart" {
+  output = "lap 1 leg 1 at 4|lap 1 leg 2 at 5|lap 2 leg 1 at 6"
+  expect patterns_of([output, output], "lap 1 leg 2 at 5") == "lap 1 leg 2 at #"
+}
+
+test "a number that never changes within a run isn't a label, since it may be the date" {
+  output = "day 7 a|day 7 a"
+  expect patterns_of([output, output], "day 7 a") == "day # a"
+}
+
+test "a value that no reference has shows that the number is a reading" {
+  output = "took 100|took 200"
+  expect patterns_of([output, output], "took 100|took 201") == "took #|took #"
+}
+
+test "with one reference, only a rising number is a label" {
+  expect patterns_of(["step 1|step 2|step 5"], "step 2") == "step 2"
+  expect patterns_of(["load 3|load 1|load 2"], "load 2") == "load #"
+}
+
+test "an unfinished line may be the start of a known message" {
+  learner = learner_of(["12:00:01 valve opened|step 12|done"])
+  expect learner.may_be_cut_off(each("12:00:", "12:00:07 valve op", "step 1"))
+  expect not learner.may_be_cut_off(each("done", "12:00:07 fatal error"))
+}
