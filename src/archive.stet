@@ -1,0 +1,114 @@
+// The folder of recorded runs. Each run has a folder of its own, named by its number, which holds
+// run.json and a file for each stream.
+import error
+import io
+import json
+import ./record { Outcome, Record, Stream }
+
+pub type RunNumber = Int where it >= 1
+
+pub data Run { number: RunNumber, record: Record }
+
+// A run that was recorded to its end, and succeeded.
+pub type Reference {
+  pub readonly number: RunNumber,
+  pub readonly command: List<Text>,
+  pub readonly outcome: Outcome,
+}
+
+pub fn Run.as_reference(self) -> Reference? {
+  outcome = try @record.outcome
+  if outcome.is_success() {
+    Reference { number: @number, command: @record.command, outcome }
+  } else {
+    none
+  }
+}
+
+fn run_folder(folder: Path, number: RunNumber) -> Path { "{folder}/{number}" }
+
+pub fn output_path(folder: Path, number: RunNumber, stream: Stream) -> Path {
+  "{run_folder(folder, number)}/{stream.name}"
+}
+
+fn record_path(folder: Path, number: RunNumber) -> Path { "{run_folder(folder, number)}/run.json" }
+
+// In rising order. Other names in the folder are left alone.
+fn numbers(folder: Path) -> List<RunNumber> {
+  io.list_names(folder)
+    .filter_map(name => {
+      number = try RunNumber.of(try name.to_int())
+      if "{number}" == name { number } else { none }
+    })
+    .sorted()
+}
+
+// Fails if any record is damaged. Going on without a reference would let the sheet cite a
+// regularity that it broke.
+pub fn runs(folder: Path) -> List<Run> {
+  var found = List<Run>()
+  for number in numbers(folder) {
+    // A run that's being set up has no record yet.
+    saved = io.read(record_path(folder, number)) catch io.Error { reason: :missing, .. } {
+      continue
+    }
+
+    decoded = json.decode_saved<Record>(saved) catch e {
+      fail error.other("run {number} has a damaged run.json: {e}")
+    }
+
+    found.push(Run { number, record: decoded })
+  }
+
+  found
+}
+
+// Fails if the file isn't the size that was recorded.
+pub fn read_output(folder: Path, number: RunNumber, outcome: Outcome?, stream: Stream) -> List<u8> {
+  output = io.read(output_path(folder, number, stream))
+  if outcome is some(known) and known.capture(stream).bytes != output.size {
+    fail error.other("run {number}'s {stream.name} has changed since it was recorded")
+  }
+
+  output
+}
+
+// A run that's being recorded.
+pub type Recording { pub readonly run: Run, stdout: io.File, stderr: io.File }
+
+// Gives the run the next number, even if others are starting at the same time.
+pub fn begin(folder: Path, take command: List<Text>, started: Moment) -> Recording {
+  io.make_folders(folder)
+  _lock = io.lock("{folder}/")
+  last = numbers(folder).last() else 0
+  number = RunNumber.of(last.checked_add(1) else 0) else fail error.other("no run number is left")
+  io.make_folders(run_folder(folder, number))
+  stdout = io.open_to_write(output_path(folder, number, :stdout))
+  stderr = io.open_to_write(output_path(folder, number, :stderr))
+  run = Run { number, record: Record { command, started } }
+  save_record(folder, run)
+  Recording { run, stdout, stderr }
+}
+
+pub fn Recording.file(self, stream: Stream) -> read io.File {
+  match stream {
+    :stdout => @stdout
+    :stderr => @stderr
+  }
+}
+
+// The output is synced first, so that a power cut can't leave a reference with part of it.
+pub fn Recording.finish(self, folder: Path, outcome: Outcome) -> Run {
+  @stdout.sync()
+  @stderr.sync()
+  run = Run { ..@run, record: Record { ..@run.record, outcome } }
+  save_record(folder, run)
+  run
+}
+
+// For a command that never started.
+pub fn Recording.discard(self, folder: Path) { io.remove_tree(run_folder(folder, @run.number)) }
+
+fn save_record(folder: Path, run: Run) {
+  io.save(record_path(folder, run.number), "{json.pretty(json.encode(run.record))}\n")
+}
