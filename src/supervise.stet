@@ -1,0 +1,165 @@
+// Runs the command, records what it prints, and finds out how it ended.
+import error
+import exec
+import io
+import net
+import system
+import tasks
+import unix
+import ./archive { Recording }
+import ./echo { Progress }
+import ./record { Capture, Outcome, SignalNumber, Status, Stream, Usage }
+
+// How long the processes that a command leaves behind get to finish, as a `tee` needs to.
+pub const linger = 1s
+
+const chunk_bytes = 64 << 10
+
+// Far more than a pipe or a terminal holds. It only matters if something is still writing.
+const max_drained_bytes = 16 << 20
+
+pub data Plan { program: Text, arguments: List<Text>, has_terminal: Bool }
+
+// The codes are those of a shell.
+pub type NotStarted = not_found | not_runnable(system.FsError?)
+
+// A command that has been started. `write_error` is set once some output couldn't be recorded.
+pub type Supervisor {
+  child: exec.Child,
+  started: MonotonicTime,
+  taps: List<Tap>,
+  pub readonly write_error: io.Error? = none,
+}
+
+// The reading end of one of the command's streams.
+type Tap { stream: Stream, conn: net.ConnId, is_open: Bool = true, capture: Capture = Capture {} }
+
+pub fn start(plan: Plan) -> Supervisor {
+  var options = exec.Start {
+    // The command is a background job, so reading the user's terminal would suspend it.
+    input: if Terminal.is_terminal(:input) { :discard } else { :inherit },
+    output: :pipe,
+    error: :pipe,
+    passes_inherited_fds: true,
+    group: :tree(linger),
+  }
+
+  // Most programs hold back their output unless it goes to a terminal, and lose it if they crash.
+  // This isn't a controlling terminal, whose hangup would kill a `tee` with the last lines unsent.
+  terminal = if plan.has_terminal { open_terminal() } else { none }
+  if terminal is some((_, far_end)) { options.output = :conn(far_end) }
+
+  started = Clock.monotonic()
+  child = match exec.start(exec.any_program(plan.program, plan.arguments), options) {
+    :started(child) => child
+    :failed(:missing) => fail NotStarted.not_found
+    :failed(reason) => fail NotStarted.not_runnable(reason)
+    :not_runnable => fail NotStarted.not_runnable(none)
+  }
+
+  if terminal is some((_, far_end)) { Net.close(far_end) }
+  output = terminal?.0 else Exec.stream(child, :output) else panic("the output is a pipe")
+  errors = Exec.stream(child, :error) else panic("the error stream is a pipe")
+  taps = [Tap { stream: :stdout, conn: output }, Tap { stream: :stderr, conn: errors }]
+  Supervisor { child, started, taps }
+}
+
+// Returns our end and the command's end of a new terminal that passes bytes on unchanged.
+fn open_terminal() -> (net.ConnId, net.ConnId) {
+  (rows, columns) = if Terminal.size(:output) is :ok(columns, rows) {
+    (rows, columns)
+  } else {
+    (24, 80)
+  }
+
+  :ok(ours, theirs) = Exec.open_terminal(rows, columns) else fail no_terminal()
+  :ok(usual) = Exec.modes(theirs) else fail no_terminal()
+  var modes = copy usual
+  modes.set([:opost], false)
+  if Exec.set_modes(theirs, modes) is not :done { fail no_terminal() }
+  (ours.into_id(), theirs.into_id())
+}
+
+fn no_terminal() -> error.Error { error.other("can't open a terminal, so try --no-terminal") }
+
+// Returns when the command and everything that it started have ended.
+pub fn Supervisor.watch(edit self, recording: Recording) -> Outcome {
+  while not Exec.has_ended(@child) {
+    _ = tasks.race(() => wait_for_output(@taps), () => Exec.wait_without_reaping(@child))
+    @record(recording, chunk_bytes)
+  }
+
+  took = @elapsed()
+  @record(recording, max_drained_bytes)
+
+  // These can only be read before the last wait.
+  usage = @usage()
+  left_processes = Exec.killed_leftovers(@child)
+  Outcome {
+    status: status_of(exec.wait_for_end(@child)),
+    took,
+    stdout: @taps[0].capture,
+    stderr: @taps[1].capture,
+    usage,
+    left_processes,
+  }
+}
+
+fn wait_for_output(taps: [Tap]) {
+  targets = taps.filter(tap => tap.is_open).map(tap => exec.Awaited.readable(tap.conn))
+  if targets.is_empty() {
+    _ = tasks.sleep(forever)
+  } else if Exec.wait_for_any(targets) is :unknown {
+    _ = tasks.sleep(10ms)
+  }
+}
+
+// Records what has arrived on each stream, up to about `max_bytes`. After a failure to write, it
+// still reads, since a full disk is no reason to block a test halfway through.
+fn Supervisor.record(edit self, recording: Recording, max_bytes: Size) {
+  now = @elapsed()
+  for edit tap in @taps {
+    chunk = tap.read(max_bytes)
+    if chunk.is_empty() or @write_error is not none { continue }
+    recording.file(tap.stream).add(chunk) catch e {
+      @write_error = e
+      continue
+    }
+
+    tap.capture.bytes += chunk.size
+    tap.capture.last_write = now
+    Progress.add(tap.stream, chunk.size)
+  }
+}
+
+fn Tap.read(edit self, max_bytes: Size) -> List<u8> {
+  var chunk = List<u8>()
+  while @is_open and chunk.size < max_bytes {
+    match Net.read_some(@conn, edit chunk, chunk_bytes) {
+      :ok(0) => break
+      :ok(_) => {}
+      :closed | :broken => @is_open = false
+    }
+  }
+
+  chunk
+}
+
+fn Supervisor.elapsed(self) -> Duration { Duration.from_ms((Clock.monotonic() - @started).ms()) }
+
+fn Supervisor.usage(self) -> Usage? {
+  :ok(user, system_time, peak_memory) = Exec.resource_usage(@child) else return none
+  Usage {
+    user: Duration.from_ms(user / 1000),
+    system: Duration.from_ms(system_time / 1000),
+    peak_memory,
+  }
+}
+
+fn status_of(ended: exec.StopResult) -> Status {
+  match ended {
+    :exited(code) => :exited(u8(code))
+    :killed(signal) => :killed(SignalNumber(signal))
+    :gone | :timed_out => fail error.other("the command's exit status was lost")
+  }
+}
