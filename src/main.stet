@@ -1,8 +1,10 @@
 import cli
 import error
 import io
+import sockets
 import system
 import tasks
+import unix
 import ./archive { Run }
 import ./echo { Progress }
 import ./record { Outcome }
@@ -17,14 +19,20 @@ data Options {
 type Command =
   | run(program: cli.Setting, arguments: cli.Rest, RunOptions)  // run a command, and record it
 
+type Timeout = Duration where it > 0s, "has to be above 0s"
+type Grace = Duration where it >= 0s, "can't be negative"
+
 data RunOptions {
-  no_terminal: Bool,  // give the command a pipe for its output, and not a terminal
+  timeout: Timeout?,   // send SIGTERM after this long, such as 90s or 2h
+  grace: Grace = 10s,  // then wait this long before SIGKILL
+  no_terminal: Bool,   // give the command a pipe for its output, and not a terminal
 }
 
 Options is cli.Cli { runs as "-r --runs FOLDER", command as "COMMAND" }
 RunOptions is cli.Cli
 
 // These are the codes that timeout(1) and env(1) use.
+const stopped_code: u8 = 124
 const own_failure_code: u8 = 125
 const not_runnable_code: u8 = 126
 const not_found_code: u8 = 127
@@ -55,6 +63,8 @@ fn perform(folder: Path, command: Command) -> u8 {
         program: program.text(),
         arguments: arguments.texts(),
         has_terminal: not options.no_terminal,
+        timeout: options.timeout else forever,
+        grace: options.grace,
       }
 
       run(folder, plan)
@@ -77,25 +87,40 @@ fn run(folder: Path, plan: Plan) -> u8 {
     }
 
     if (stdout_error else stderr_error) is some(failure) { fail failure }
+    repeat_signal(outcome)
     exit_code(outcome)
   }
 }
 
 // A failure to save is returned, since failing would cut short the output that's being passed on.
 fn record(folder: Path, plan: Plan, recording: archive.Recording) -> (Outcome, io.Error?) {
-  var supervisor = supervise.start(plan) catch e {
-    recording.discard(folder)
-    fail e
-  }
+  sockets.receive_signals([:int, :term, :hup, :quit], signals => {
+    var supervisor = supervise.start(plan) catch e {
+      recording.discard(folder)
+      fail e
+    }
 
-  outcome = supervisor.watch(recording)
-  Progress.finish()
-  if supervisor.write_error is some(failure) { return (outcome, failure) }
-  _ = recording.finish(folder, outcome) catch e { return (outcome, e) }
-  (outcome, none)
+    outcome = supervisor.watch(recording, signals)
+    Progress.finish()
+    if supervisor.write_error is some(failure) { return (outcome, some(failure)) }
+    _ = recording.finish(folder, outcome) catch e { return (outcome, some(e)) }
+    (outcome, none)
+  })
+}
+
+// Shells expect a program that's interrupted to end by the same signal.
+fn repeat_signal(outcome: Outcome) {
+  if outcome.stop?.cause is some(:signal(number))
+      and unix.SignalKind.of_number(number) is some(signal) {
+    Signals.exit_with_signal(signal)
+  }
 }
 
 fn exit_code(outcome: Outcome) -> u8 {
+  if outcome.stop is some(stop) {
+    return if stop.cause is :signal(number) { u8(128 + number) } else { stopped_code }
+  }
+
   match outcome.status {
     :exited(code) => code
     :killed(signal) => u8(128 + signal)

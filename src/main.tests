@@ -1,8 +1,11 @@
 // These tests run the real main on a simulated machine.
 import exec { Script, ScriptStep }
+import json
+import sim
 import server/scenarios {
   CommandResult, read_file, run_command, set_disk_fault, start_command, wait,
 }
+import ./record { Record, Stop }
 
 with scenarios
 
@@ -45,5 +48,50 @@ test "a command that doesn't start leaves no run" {
     expect run_command("run -r runs --no-terminal absent")
       == CommandResult { exit_code: 127, stderr: "differently: the command wasn't found\n" }
     expect read_file("runs/1/run.json") is none
+  })
+}
+
+fn saved_outcome() -> Outcome {
+  saved = read_file("runs/1/run.json") else panic("the run has a record")
+  json.decode<Record>(saved).outcome else panic("the run has ended")
+}
+
+test "a command that outlasts its timeout is told to stop" {
+  sim.set_max_delay(0ms)
+  with_tool(() => {
+    expect run_rig([:stdout("a\n"), :sleep(1h)], options: "--timeout 5m").exit_code == 124
+    outcome = saved_outcome()
+    expect outcome.status == :killed(15)
+    expect outcome.stop == some(Stop { cause: :timeout(5m), at: 5m })
+  })
+}
+
+test "a command that ignores that is killed after the grace period" {
+  sim.set_max_delay(0ms)
+  with_tool(() => {
+    steps: List<ScriptStep> = [:stdout("a\n"), :sleep(61s), :stdout("b\n"), :sleep(1h)]
+    Exec.register("rig", Script { steps, ignores_signals: true })
+    expect run_command("run -r runs --no-terminal --timeout 1m --grace 3s rig").exit_code == 124
+    outcome = saved_outcome()
+    expect (outcome.status, outcome.took, outcome.stop?.was_forced) == (:killed(9), 63s, some(true))
+    expect (outcome.stdout.bytes, outcome.stdout.bytes_before_stop) == (4, some(2))
+  })
+}
+
+test "an interrupt is passed on, and the run is still recorded" {
+  with_tool(() => {
+    Exec.register("rig", Script { steps: [:sleep(1h)] })
+    wrapper = start_command("run -r runs --no-terminal rig")
+    wait(1m)
+    wrapper.signal(:int)
+    expect wrapper.wait_for_exit(1s) == 130
+    expect Exec.signals.first() == some(:int)
+    expect saved_outcome().stop?.cause == some(:signal(2))
+  })
+}
+
+test "a timeout has to be a length of time" {
+  with_tool(() => {
+    expect run_command("run -r runs --timeout={each("0s", "-1s", "soon")} rig").exit_code == 2
   })
 }

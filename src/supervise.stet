@@ -3,12 +3,13 @@ import error
 import exec
 import io
 import net
+import sockets
 import system
 import tasks
 import unix
 import ./archive { Recording }
 import ./echo { Progress }
-import ./record { Capture, Outcome, SignalNumber, Status, Stream, Usage }
+import ./record { Capture, Cause, Outcome, SignalNumber, Status, Stop, Stream, Usage }
 
 // How long the processes that a command leaves behind get to finish, as a `tee` needs to.
 pub const linger = 1s
@@ -18,16 +19,23 @@ const chunk_bytes = 64 << 10
 // Far more than a pipe or a terminal holds. It only matters if something is still writing.
 const max_drained_bytes = 16 << 20
 
-pub data Plan { program: Text, arguments: List<Text>, has_terminal: Bool }
+pub data Plan {
+  program: Text,
+  arguments: List<Text>,
+  has_terminal: Bool,
+  timeout: Duration,
+  grace: Duration,
+}
 
-// The codes are those of a shell.
 pub type NotStarted = not_found | not_runnable(system.FsError?)
 
 // A command that has been started. `write_error` is set once some output couldn't be recorded.
 pub type Supervisor {
+  plan: Plan,
   child: exec.Child,
   started: MonotonicTime,
   taps: List<Tap>,
+  stop: Stop? = none,
   pub readonly write_error: io.Error? = none,
 }
 
@@ -61,7 +69,7 @@ pub fn start(plan: Plan) -> Supervisor {
   output = terminal?.0 else Exec.stream(child, :output) else panic("the output is a pipe")
   errors = Exec.stream(child, :error) else panic("the error stream is a pipe")
   taps = [Tap { stream: :stdout, conn: output }, Tap { stream: :stderr, conn: errors }]
-  Supervisor { child, started, taps }
+  Supervisor { plan, child, started, taps }
 }
 
 // Returns our end and the command's end of a new terminal that passes bytes on unchanged.
@@ -82,11 +90,27 @@ fn open_terminal() -> (net.ConnId, net.ConnId) {
 
 fn no_terminal() -> error.Error { error.other("can't open a terminal, so try --no-terminal") }
 
-// Returns when the command and everything that it started have ended.
-pub fn Supervisor.watch(edit self, recording: Recording) -> Outcome {
+// Returns when the command and everything that it started have ended. Any signal from the queue is
+// passed on to the command.
+pub fn Supervisor.watch(edit self, recording: Recording, signals: sockets.SignalQueue) -> Outcome {
+  // With this on, a wait only reports the kind of pause that comes from using the terminal.
+  Exec.defer_reaping(@child, true)
   while not Exec.has_ended(@child) {
-    _ = tasks.race(() => wait_for_output(@taps), () => Exec.wait_without_reaping(@child))
+    time_left = @time_left()
+    (_, waited, received) = tasks.race(
+      () => wait_for_output(@taps),
+      () => Exec.wait(@child),
+      () => signals.next(time_left),
+    )
+
     @record(recording, chunk_bytes)
+    if received is some(signal) {
+      @escalate(recording, :signal(signal.number), signal)
+    } else if waited is :stopped(_) {
+      @escalate(recording, :wanted_terminal, :term)
+    } else if @time_left() <= 0s {
+      @escalate(recording, :timeout(@plan.timeout), :term)
+    }
   }
 
   took = @elapsed()
@@ -95,15 +119,45 @@ pub fn Supervisor.watch(edit self, recording: Recording) -> Outcome {
   // These can only be read before the last wait.
   usage = @usage()
   left_processes = Exec.killed_leftovers(@child)
+  Exec.defer_reaping(@child, false)
   Outcome {
     status: status_of(exec.wait_for_end(@child)),
     took,
     stdout: @taps[0].capture,
     stderr: @taps[1].capture,
+    stop: @stop,
     usage,
     left_processes,
   }
 }
+
+// Until the timeout, or else until the end of the grace period.
+fn Supervisor.time_left(self) -> Duration {
+  stop = @stop else return @plan.timeout - @elapsed()
+  if stop.was_forced { forever } else { @plan.grace - (@elapsed() - stop.at) }
+}
+
+// Tells the command to stop, or kills it if it has been told already.
+fn Supervisor.escalate(edit self, recording: Recording, cause: Cause, signal: unix.SignalKind) {
+  if Exec.has_ended(@child) { return }
+  if edit @stop is some(stop) {
+    // A closing terminal sends its hangup more than once.
+    if signal is :hup { return }
+    stop.was_forced = true
+    @send(:kill)
+    return
+  }
+
+  // What it prints from here on is its reaction to being stopped, and no evidence of why it hung.
+  @record(recording, max_drained_bytes)
+  for edit tap in @taps { tap.capture.bytes_before_stop = tap.capture.bytes }
+  @stop = Stop { cause, at: @elapsed() }
+  @send(signal)
+  @send(:cont)  // A paused process can't act on a signal.
+}
+
+// This only fails if the command has just ended, or has become another user, whom no retry reaches.
+fn Supervisor.send(self, signal: unix.SignalKind) { _ = Exec.signal(@child, signal, true) }
 
 fn wait_for_output(taps: [Tap]) {
   targets = taps.filter(tap => tap.is_open).map(tap => exec.Awaited.readable(tap.conn))
