@@ -45,7 +45,7 @@ pub data Stop {
 pub type Cause = timeout(Milliseconds) | signal(SignalNumber) | wanted_terminal
 
 // What one process was doing. `state` is its letter in /proc, and `waits_in` is a kernel function.
-pub data Activity { pid: Int, command: Text, state: Text, waits_in: Text? = none }
+pub data Activity { pid: Int, name: Text, state: Text, waits_in: Text? = none }
 
 pub data Usage { user: Milliseconds, system: Milliseconds, peak_memory: Int? }
 

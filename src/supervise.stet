@@ -9,6 +9,7 @@ import tasks
 import unix
 import ./archive { Recording }
 import ./echo { Progress }
+import ./kernel
 import ./record { Capture, Cause, Outcome, SignalNumber, Status, Stop, Stream, Usage }
 
 // How long the processes that a command leaves behind get to finish, as a `tee` needs to.
@@ -35,7 +36,9 @@ pub type Supervisor {
   child: exec.Child,
   started: MonotonicTime,
   taps: List<Tap>,
+  earlier_memory_kills: Int?,
   stop: Stop? = none,
+  is_lingering: Bool = false,  // The command has exited, and only its leftovers are running.
   pub readonly write_error: io.Error? = none,
 }
 
@@ -57,6 +60,7 @@ pub fn start(plan: Plan) -> Supervisor {
   terminal = if plan.has_terminal { open_terminal() } else { none }
   if terminal is some((_, far_end)) { options.output = :conn(far_end) }
 
+  earlier_memory_kills = kernel.out_of_memory_kills()
   started = Clock.monotonic()
   child = match exec.start(exec.any_program(plan.program, plan.arguments), options) {
     :started(child) => child
@@ -69,7 +73,7 @@ pub fn start(plan: Plan) -> Supervisor {
   output = terminal?.0 else Exec.stream(child, :output) else panic("the output is a pipe")
   errors = Exec.stream(child, :error) else panic("the error stream is a pipe")
   taps = [Tap { stream: :stdout, conn: output }, Tap { stream: :stderr, conn: errors }]
-  Supervisor { plan, child, started, taps }
+  Supervisor { plan, child, started, taps, earlier_memory_kills }
 }
 
 // Returns our end and the command's end of a new terminal that passes bytes on unchanged.
@@ -109,7 +113,8 @@ pub fn Supervisor.watch(edit self, recording: Recording, signals: sockets.Signal
     } else if waited is :stopped(_) {
       @escalate(recording, :wanted_terminal, :term)
     } else if @time_left() <= 0s {
-      @escalate(recording, :timeout(@plan.timeout), :term)
+      @is_lingering = @stop is none and kernel.has_exited(Exec.pid(@child))
+      if not @is_lingering { @escalate(recording, :timeout(@plan.timeout), :term) }
     }
   }
 
@@ -128,12 +133,15 @@ pub fn Supervisor.watch(edit self, recording: Recording, signals: sockets.Signal
     stop: @stop,
     usage,
     left_processes,
+    machine_ran_out_of_memory: @earlier_memory_kills is some(before)
+      and kernel.out_of_memory_kills() is some(after)
+      and after > before,
   }
 }
 
 // Until the timeout, or else until the end of the grace period.
 fn Supervisor.time_left(self) -> Duration {
-  stop = @stop else return @plan.timeout - @elapsed()
+  stop = @stop else return if @is_lingering { forever } else { @plan.timeout - @elapsed() }
   if stop.was_forced { forever } else { @plan.grace - (@elapsed() - stop.at) }
 }
 
@@ -148,10 +156,11 @@ fn Supervisor.escalate(edit self, recording: Recording, cause: Cause, signal: un
     return
   }
 
+  @stop = Stop { cause, at: @elapsed(), processes: kernel.activities(Exec.pid(@child)) }
+
   // What it prints from here on is its reaction to being stopped, and no evidence of why it hung.
   @record(recording, max_drained_bytes)
   for edit tap in @taps { tap.capture.bytes_before_stop = tap.capture.bytes }
-  @stop = Stop { cause, at: @elapsed() }
   @send(signal)
   @send(:cont)  // A paused process can't act on a signal.
 }

@@ -11,11 +11,16 @@ expect_text polite/1/run.json '"exited": 0'
 expect_exit 124 timeout 20 "$PROGRAM" run -r deaf --timeout 1s --grace 200ms sh -c \
   'trap "" TERM; setsid sleep 300 & echo $! > daemon.pid; sleep 300'
 expect_text deaf/1/run.json '"killed": 9'
+expect_text deaf/1/run.json "\"pid\": $(cat daemon.pid),"
 expect_gone daemon.pid
 
 # A paused command is woken to take its signal.
 expect_exit 124 "$PROGRAM" run -r paused --timeout 1s sh -c 'kill -STOP $$'
 expect_text paused/1/run.json '"killed": 15'
+expect_text paused/1/run.json '"state": "T"'
+
+# A command that ends in time hasn't timed out, though what it left behind is still running.
+expect_exit 3 "$PROGRAM" run -r early --timeout 900ms sh -c 'sleep 300 & exit 3'
 
 # Neither a flood of output nor a reader that's stuck delays the timeout.
 flood='while :; do echo out; echo err >&2; done'
