@@ -4,10 +4,12 @@ import io
 import sockets
 import system
 import tasks
+import unicode
 import unix
 import ./archive { Run }
 import ./echo { Progress }
-import ./record { Outcome }
+import ./ending
+import ./record { Outcome, command_text }
 import ./supervise { NotStarted, Plan }
 
 // Shows what a failed run did differently from the successful runs before it.
@@ -18,6 +20,7 @@ data Options {
 
 type Command =
   | run(program: cli.Setting, arguments: cli.Rest, RunOptions)  // run a command, and record it
+  | list                                                        // list the recorded runs
 
 type Timeout = Duration where it > 0s, "has to be above 0s"
 type Grace = Duration where it >= 0s, "can't be negative"
@@ -69,7 +72,28 @@ fn perform(folder: Path, command: Command) -> u8 {
 
       run(folder, plan)
     }
+    :list => print(list(folder))
   }
+}
+
+fn print(text: Str) -> u8 {
+  io.with_stdout(add => add(text))
+  0
+}
+
+fn list(folder: Path) -> Text {
+  unicode.format_table(archive.runs(folder).map(list_row), [:right, :left, :right])
+}
+
+fn list_row(run: Run) -> List<Text> {
+  outcome = run.record.outcome
+  [
+    "{run.number}",
+    run.record.started_text(),
+    outcome.map(known => ending.duration(known.took)) else "-",
+    ending.summary(outcome),
+    command_text(run.record.command),
+  ]
 }
 
 fn run(folder: Path, plan: Plan) -> u8 {

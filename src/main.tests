@@ -95,3 +95,17 @@ test "a timeout has to be a length of time" {
     expect run_command("run -r runs --timeout={each("0s", "-1s", "soon")} rig").exit_code == 2
   })
 }
+
+test "the list says how each run ended" {
+  sim.set_max_delay(0ms)
+  with_tool(() => {
+    _ = run_rig([:sleep(2s)])
+    _ = run_rig([:sleep(1h)], options: "--timeout 1m")
+    expect run_command("list -r runs").stdout.lines() == [
+      "1  2027-03-01T09:00:00Z    2s  succeeded  rig --fast",
+      "2  2027-03-01T09:00:02Z  1m0s  timed out  rig --fast",
+    ]
+    expect run_command("list -r typo")
+      == CommandResult { exit_code: 125, stderr: "differently: typo: no such file or folder\n" }
+  })
+}

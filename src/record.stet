@@ -1,5 +1,7 @@
 // What's known about a run apart from its output. It's saved as the run's run.json.
 import json { Json }
+import printf
+import shlex
 import time { Milliseconds }
 
 pub table Stream | title: Str {
@@ -11,6 +13,14 @@ pub table Stream | title: Str {
 pub data Record { command: List<Text>, started: Moment, outcome: Outcome? = none }
 
 pub Record is Json { is_saved = true }
+
+// To the second, in UTC.
+pub fn Record.started_text(self) -> Text { "{time.format(@started).cut('.').0}Z" }
+
+// As it would be typed in a shell, and safe to show.
+pub fn command_text(command: [Text]) -> Text {
+  printf.replace_control_chars(shlex.join(command.map(word => word[..])))
+}
 
 // Every time is measured from the start of the run.
 pub data Outcome {

@@ -1,0 +1,42 @@
+import ./record { Usage }
+
+test "a crash names its signal" {
+  usage = Usage { user: 1.5s, system: 20ms, peak_memory: 3 << 20 }
+  outcome = Outcome { status: :killed(11), took: 90s, usage }
+  expect summary(outcome) == "killed by SIGSEGV"
+  expect describe(outcome) == [
+    "It was killed by SIGSEGV (signal 11, invalid memory access) after 1m30s.",
+    "The wrapper sent it no signal.",
+    "CPU time 1.5s user and 20ms system, peak memory 3.0 MiB.",
+  ]
+  expect summary(Outcome { status: :killed(33), took: 1s }) == "killed by signal 33"
+}
+
+test "an exit code that looks like a signal is still an exit code" {
+  outcome = Outcome { status: :exited(137), took: 2s, machine_ran_out_of_memory: true }
+  expect summary(outcome) == "exited with code 137"
+  expect describe(outcome) == [
+    "It exited with code 137 after 2s.",
+    "A shell uses that code for a command killed by SIGKILL (signal 9).",
+    "During the run, the kernel killed a process on this machine for lack of memory.",
+  ]
+}
+
+test "a timeout is neither a crash nor a success, however the command takes it" {
+  stop = Stop { cause: :timeout(1m), at: 1m }
+  status = each(Status.exited(0), Status.killed(15), Status.killed(11))
+  expect summary(Outcome { status, took: 61s, stop }) == "timed out"
+  expect describe(Outcome {
+    status: :killed(9),
+    took: 70s,
+    stop: Stop { ..stop, was_forced: true },
+  })
+    == [
+      "It timed out: it was still running at the limit of 1m0s, and was sent SIGTERM.",
+      "That didn't end all of its processes, so the wrapper sent SIGKILL.",
+      "It was killed by SIGKILL (signal 9), and all was over 10s after the first signal.",
+    ]
+}
+
+expect describe_process(Activity { pid: 7, name: "rig", state: "S", waits_in: "pipe_read" })
+  == "7 rig: sleeping (pipe_read)"
