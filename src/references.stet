@@ -9,6 +9,14 @@ pub fn Counts.is_steady(self) -> Bool { @fewest == @most }
 // How far the references disagree.
 pub fn Counts.spread(self) -> Int { @most - @fewest }
 
+pub fn Counts.text(self) -> Text {
+  if @is_steady() {
+    @most.with_commas()
+  } else {
+    "{@fewest.with_commas()} to {@most.with_commas()}"
+  }
+}
+
 pub type References { pub readonly traces: List<Trace> } where traces.size > 0
 
 // Returns none if there are no traces, since nothing can be learned from those.

@@ -1,0 +1,199 @@
+// Writes one stream's comparison for the evidence sheet.
+import ./compare { Comparison, Departure, Finding, Overtaking, Shortfall, Skip }
+import ./page { Page }
+import ./patterns { Traces }
+import ./references { Counts }
+import ./trace { Event, Pattern, Sighting }
+
+// How much a short sheet shows.
+const max_entries = 3
+const max_events = 4
+const max_unexpected_lines = 6
+const lines_before = 2
+const lines_after = 1
+
+// `lines` are the run's own.
+type Writer { traces: read Traces, lines: [[u8]], is_full: Bool }
+
+pub fn write(edit page: Page, traces: Traces, lines: [[u8]]) {
+  writer = Writer { traces, lines, is_full: page.is_full }
+  Comparison { findings, unreached } = compare.compare(traces.references, traces.run)
+  strong = entries(findings.filter(finding => not finding.is_weak))
+  weak = entries(findings.filter(finding => finding.is_weak))
+
+  page.heading(
+    2,
+    if findings.is_empty() {
+      "No departures from the references"
+    } else if strong.is_empty() {
+      "No strong departures"
+    } else {
+      "Earliest departures"
+    },
+  )
+  writer.entries(edit page, strong, has_context: true)
+  if not weak.is_empty() {
+    page.heading(2, "Weaker signs (the references vary here too, so these may be chance)")
+    writer.entries(edit page, weak, has_context: strong.is_empty())
+  }
+
+  if not unreached.is_empty() {
+    page.heading(2, "Not reached (nothing on this stream shows that the run went past these)")
+    page.list(5, unreached, max_events, shortfall => writer.unreached(shortfall))
+  }
+}
+
+// Findings that a reader would call one departure, such as a block that was skipped, or a
+// traceback.
+type Entry =
+  | skipped(by: Sighting, List<Skip>)
+  | reordered(by: Sighting, List<Event>)
+  | unexpected(first: Sighting, last_line: Size)
+  | too_many(Sighting)
+
+fn entries(findings: [Finding]) -> List<Entry> {
+  var all = List<Entry>()
+  for finding in findings {
+    if edit all.last() is some(entry) and entry.absorb(finding.departure) { continue }
+    all.push(match finding.departure {
+      :skipped(skip) => :skipped(skip.noticed.by, [skip])
+      :reordered(late) => :reordered(late.by, [late.event])
+      :unexpected(sighting) => :unexpected(sighting, sighting.line)
+      :too_many(sighting) => :too_many(sighting)
+    })
+  }
+
+  all
+}
+
+// Returns false if the departure needs an entry of its own.
+fn Entry.absorb(edit self, departure: Departure) -> Bool {
+  match edit self {
+    :skipped(by, skips) => if departure is :skipped(skip) and skip.noticed.by == by {
+      skips.push(skip)
+      return true
+    }
+    :reordered(by, events) => if departure is :reordered(late) and late.by == by {
+      events.push(late.event)
+      return true
+    }
+    :unexpected(_, last_line) => if departure is :unexpected(next)
+        and next.line <= last_line + lines_before {
+      last_line = next.line
+      return true
+    }
+    :too_many(_) => {}
+  }
+
+  false
+}
+
+fn Writer.entries(self, edit page: Page, all: [Entry], has_context: Bool) {
+  for at, entry in all[..page.shown(all.size, max_entries)] {
+    (first, last) = @entry(edit page, at + 1, entry)
+    @excerpt(edit page, first, last, has_context)
+  }
+
+  page.rest(2, all.size, max_entries)
+}
+
+// Returns the first and last of the lines that the entry is about.
+fn Writer.entry(self, edit page: Page, number: Size, entry: Entry) -> (Size, Size) {
+  match entry {
+    :skipped(by, skips) => {
+      page.line(
+        2,
+        "{number}. SKIPPED before line {by.line + 1}. Ahead of {@event(by.event)}, every reference has:",
+      )
+      page.list(7, skips, max_events, skip => @skipped(skip))
+      (by.line, by.line)
+    }
+    :reordered(by, events) => {
+      page.line(
+        2,
+        "{number}. OUT OF ORDER at line {by.line + 1}. Ahead of {@event(by.event)}, every reference has:",
+      )
+      page.list(7, events, max_events, event => @late(event))
+      (by.line, by.line)
+    }
+    :unexpected(first, last) => {
+      page.line(2, "{number}. UNEXPECTED at line {first.line + 1}. {@unexpected(first, last)}")
+      (first.line, last)
+    }
+    :too_many(extra) => {
+      pattern = extra.event.pattern
+      page.line(
+        2,
+        "{number}. TOO MANY from line {extra.line + 1}. {@pattern(pattern)} {@tally(pattern)}.",
+      )
+      (extra.line, extra.line)
+    }
+  }
+}
+
+fn Writer.skipped(self, skip: Skip) -> Text {
+  pattern = skip.missing.first.pattern
+  if @counts(pattern).most == 1 { return @pattern(pattern) }
+  "{@event(skip.noticed.event)}, which {@tally(pattern)} ({skip.missing.count.with_commas()} skipped)"
+}
+
+fn Writer.late(self, event: Event) -> Text {
+  line = @traces.run.line_of(event) else panic("a late event was printed")
+  "{@event(event)}, which only came at line {line + 1}"
+}
+
+fn Writer.unexpected(self, first: Sighting, last_line: Size) -> Text {
+  if last_line > first.line { return "No reference has the marked messages." }
+  count = @traces.run.count(first.event.pattern)
+  "No reference has this message{if count > 1 { ", which appears {times(count)}" } else { "" }}."
+}
+
+fn Writer.unreached(self, shortfall: Shortfall) -> Text {
+  more = if shortfall.count > 1 {
+    " and {(shortfall.count - 1).with_commas()} more of it"
+  } else {
+    ""
+  }
+
+  "{@event(shortfall.first)}{more}"
+}
+
+// Quotes the lines from `first` to `last`. Of several, only the unexpected ones are marked.
+fn Writer.excerpt(self, edit page: Page, first: Size, last: Size, has_context: Bool) {
+  count = last + 1 - first
+  end = first + page.shown(count, max_unexpected_lines)
+  (before, after) = if has_context { (lines_before, lines_after) } else { (0, 0) }
+  for line in max(first - before, 0)..min(if end > last { end + after } else { end }, @lines.size) {
+    is_marked = line == first or (first < line <= last and @is_unexpected(line))
+    page.output_line(line, @lines[line], is_marked)
+  }
+
+  page.rest(15, count, max_unexpected_lines)
+}
+
+fn Writer.is_unexpected(self, line: Size) -> Bool {
+  @traces.run.lines[line] is some(pattern) and @counts(pattern).most == 0
+}
+
+fn Writer.counts(self, pattern: Pattern) -> Counts { @traces.references.counts(pattern) }
+
+fn Writer.pattern(self, pattern: Pattern) -> Text {
+  "\"{page.quoted(@traces.catalog.text(pattern), @is_full)}\""
+}
+
+fn Writer.event(self, event: Event) -> Text {
+  name = @pattern(event.pattern)
+  if @counts(event.pattern).most > 1 {
+    "{name} (occurrence {(event.index + 1).with_commas()})"
+  } else {
+    name
+  }
+}
+
+fn Writer.tally(self, pattern: Pattern) -> Text {
+  "appears {times(@traces.run.count(pattern))}, against {@counts(pattern).text()} in every reference"
+}
+
+fn times(count: Size) -> Text {
+  "{count.with_commas()} {if count == 1 { "time" } else { "times" }}"
+}

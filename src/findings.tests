@@ -1,0 +1,65 @@
+// Outputs are written here with | between their lines.
+fn written(references: [Str], run: Str, is_full: Bool = false) -> Text {
+  var learner = patterns.Learner.new(), sheet = Page.new(is_full)
+  for output in references { learner.add_reference(output.bytes.split('|').list()) }
+  lines = run.bytes.split('|').list()
+  write(edit sheet, learner.finish(lines) else panic("there's a reference"), lines)
+  sheet.text.trim()
+}
+
+test "a block that was skipped is one entry, apart from what wasn't reached" {
+  expect written(["on|purge|step 1|step 2|step 3|poll|poll|off"], "on|step 3") == """
+    Earliest departures
+      1. SKIPPED before line 2. Ahead of "step 3", every reference has:
+           "purge"
+           "step 1"
+           "step 2"
+               1 | on
+             > 2 | step 3
+
+      Not reached (nothing on this stream shows that the run went past these)
+         "poll" (occurrence 1) and 1 more of it
+         "off"
+    """
+}
+
+test "a slip in a loop is named by its occurrence" {
+  expect written(["open|shut|open|shut|open|shut|end"], "open|shut|open|open|shut|end") == """
+    Earliest departures
+      1. SKIPPED before line 4. Ahead of "open" (occurrence 3), every reference has:
+           "shut" (occurrence 2), which appears 2 times, against 3 in every reference (1 skipped)
+               2 | shut
+               3 | open
+             > 4 | open
+               5 | shut
+    """
+}
+
+test "weak signs come after the strong departures, without context" {
+  expect written(["a|b|w", "a|b|w|w"], "w|w|w|b|a|oh||no").lines() == [
+    "Earliest departures",
+    "  1. OUT OF ORDER at line 1. Ahead of \"w\" (occurrence 1), every reference has:",
+    "       \"a\", which only came at line 5",
+    "       \"b\", which only came at line 4",
+    "         > 1 | w",
+    "           2 | w",
+    "  2. UNEXPECTED at line 6. No reference has the marked messages.",
+    "           4 | b",
+    "           5 | a",
+    "         > 6 | oh",
+    "           7 |",
+    "         > 8 | no",
+    "",
+    "  Weaker signs (the references vary here too, so these may be chance)",
+    "  1. TOO MANY from line 3. \"w\" appears 3 times, against 1 to 2 in every reference.",
+    "         > 3 | w",
+  ]
+}
+
+test "a short sheet has only the earliest departures" {
+  run = "p|||q|||r|||s|||t"
+  expect written([""], run).count("UNEXPECTED") == 3
+  expect written([""], run).ends_with("  ... and 2 more")
+  expect written([""], run, is_full: true).count("UNEXPECTED") == 5
+  expect written(["a"], "a") == "No departures from the references"
+}
