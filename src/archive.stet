@@ -106,6 +106,10 @@ pub fn Recording.finish(self, folder: Path, outcome: Outcome) -> Run {
   run
 }
 
+pub fn save_sheet(folder: Path, number: RunNumber, sheet: Str) {
+  io.save("{run_folder(folder, number)}/sheet.txt", sheet)
+}
+
 // For a command that never started.
 pub fn Recording.discard(self, folder: Path) { io.remove_tree(run_folder(folder, @run.number)) }
 

@@ -6,10 +6,11 @@ import system
 import tasks
 import unicode
 import unix
-import ./archive { Run }
+import ./archive { Run, RunNumber }
 import ./echo { Progress }
 import ./ending
 import ./record { Outcome, command_text }
+import ./report
 import ./supervise { NotStarted, Plan }
 
 // Shows what a failed run did differently from the successful runs before it.
@@ -20,7 +21,8 @@ data Options {
 
 type Command =
   | run(program: cli.Setting, arguments: cli.Rest, RunOptions)  // run a command, and record it
-  | list                                                        // list the recorded runs
+  | report(number: RunNumber?, Detail)  // print a run's sheet, or the latest failure's
+  | list  // list the recorded runs
 
 type Timeout = Duration where it > 0s, "has to be above 0s"
 type Grace = Duration where it >= 0s, "can't be negative"
@@ -31,8 +33,13 @@ data RunOptions {
   no_terminal: Bool,   // give the command a pipe for its output, and not a terminal
 }
 
+data Detail {
+  all: Bool,  // leave nothing out
+}
+
 Options is cli.Cli { runs as "-r --runs FOLDER", command as "COMMAND" }
 RunOptions is cli.Cli
+Detail is cli.Cli
 
 // These are the codes that timeout(1) and env(1) use.
 const stopped_code: u8 = 124
@@ -72,6 +79,7 @@ fn perform(folder: Path, command: Command) -> u8 {
 
       run(folder, plan)
     }
+    :report(number, detail) => print(report.evidence(folder, number, detail.all))
     :list => print(list(folder))
   }
 }
@@ -106,8 +114,13 @@ fn run(folder: Path, plan: Plan) -> u8 {
       () => echo.follow(archive.output_path(folder, number, :stderr), :stderr),
     )
 
+    title = "run {number} ({ending.summary(outcome)})"
     if save_error is some(failure) {
-      fail error.other("run {number} wasn't recorded to its end: {failure}")
+      return complain(own_failure_code, "{title} wasn't recorded to its end: {failure.unquoted()}")
+    }
+
+    conclude(folder, number, outcome) catch e {
+      return complain(own_failure_code, "{title} has no sheet: {e}")
     }
 
     if (stdout_error else stderr_error) is some(failure) { fail failure }
@@ -130,6 +143,18 @@ fn record(folder: Path, plan: Plan, recording: archive.Recording) -> (Outcome, i
     _ = recording.finish(folder, outcome) catch e { return (outcome, some(e)) }
     (outcome, none)
   })
+}
+
+fn conclude(folder: Path, number: RunNumber, outcome: Outcome) {
+  if not outcome.is_success() {
+    sheet = report.evidence(folder, number, is_full: false)
+    io.print_error("\n{sheet.trim_end()}")
+    archive.save_sheet(folder, number, sheet)
+  } else if outcome.left_processes {
+    io.print_error(
+      "differently: run {number} succeeded, and the processes that it left were killed"
+    )
+  }
 }
 
 // Shells expect a program that's interrupted to end by the same signal.

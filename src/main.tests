@@ -3,7 +3,7 @@ import exec { Script, ScriptStep }
 import json
 import sim
 import server/scenarios {
-  CommandResult, read_file, run_command, set_disk_fault, start_command, wait,
+  CommandResult, read_file, run_command, set_disk_fault, start_command, wait, write_file,
 }
 import ./record { Record, Stop }
 
@@ -36,7 +36,7 @@ test "a run that can't be recorded goes on to its end, and is left without an en
     set_disk_fault(:full)
     expect wrapper.wait_for_exit(2m) == 125
     expect wrapper.stdout() == "a\n"
-    expect wrapper.stderr().contains("run 1 wasn't recorded to its end")
+    expect wrapper.stderr().contains("run 1 (succeeded) wasn't recorded to its end")
     expect Exec.signals.is_empty()
     expect read_file("runs/1/run.json") is some(saved) and not saved.contains("outcome")
   })
@@ -107,5 +107,143 @@ test "the list says how each run ended" {
     ]
     expect run_command("list -r typo")
       == CommandResult { exit_code: 125, stderr: "differently: typo: no such file or folder\n" }
+  })
+}
+
+// Two successful runs, in which the streams happen to take turns in the same way.
+fn record_references() {
+  for millivolts in [28010, 27995] {
+    result = run_rig([
+      :stdout("power on at {millivolts} mV\n"),
+      :stderr("ERROR: harmless\n"),
+      :sleep(1s),
+      :stdout("purge\nignite\nburn\npower off\n"),
+    ])
+    expect (result.exit_code, result.stderr) == (0, "ERROR: harmless\n")
+  }
+}
+
+test "a failure gets a sheet, which is saved and can be made again" {
+  sim.set_max_delay(0ms)
+  with_tool(() => {
+    record_references()
+    steps: List<ScriptStep> = [
+      :stdout("power on at 28100 mV\nignite\nbu"),
+      :stderr("ERROR: harmless\nno flame\n"),
+    ]
+    result = run_rig(steps, code: 1)
+    sheet = run_command("report -r runs").stdout
+    expect result.stderr == "ERROR: harmless\nno flame\n\n{sheet}"
+    expect read_file("runs/3/sheet.txt") == some(sheet)
+    expect sheet.trim_end() == """
+      EVIDENCE SHEET FOR RUN 3: exited with code 1
+        Command     rig --fast
+        Started     2027-03-01T09:00:02Z
+        References  runs 1-2, which succeeded in 1s
+                    That's so few that some of their regularities may be chance.
+
+      HOW IT ENDED
+        It exited with code 1 after 0s.
+        CPU time 0s user and 0s system.
+
+      STANDARD OUTPUT (3 lines, last written after 0s)
+
+        Earliest departures
+        1. SKIPPED before line 2. Ahead of "ignite", every reference has:
+             "purge"
+                 1 | power on at 28100 mV
+               > 2 | ignite
+                 3 | bu
+
+        Not reached (nothing on this stream shows that the run went past these)
+           "burn"
+           "power off"
+
+        Last lines (the very last may be cut off, so it wasn't compared)
+                 1 | power on at 28100 mV
+                 2 | ignite
+                 3 | bu
+
+      STANDARD ERROR (2 lines, last written after 0s)
+
+        Earliest departures
+        1. UNEXPECTED at line 2. No reference has this message.
+                 1 | ERROR: harmless
+               > 2 | no flame
+
+        Last lines
+                 1 | ERROR: harmless
+                 2 | no flame
+      """
+  })
+}
+
+test "how the streams took turns makes no difference" (first: Bool, split: Bool) {
+  with_tool(() => {
+    record_references()
+    var steps: List<ScriptStep> = [
+      :stdout("power on at 1 mV\npur"),
+      :sleep(1s),
+      :stdout("ge\nignite\nburn\npower off\n"),
+      :sleep(1s),
+    ]
+    steps.insert(if first { 0 } else if split { 2 } else { 4 }, :stderr("ERROR: harmless\n"))
+    expect run_rig(steps, code: 1).stderr.count("No departures") == 2
+  })
+}
+
+test "progress on one stream doesn't show that the other skipped anything" {
+  with_tool(() => {
+    record_references()
+    sheet = run_rig([:stdout("power on at 1 mV\npurge\nignite\nburn\npower off\n")], code: 1).stderr
+    expect not sheet.contains("SKIPPED")
+    expect sheet.ends_with("went past these)\n     \"ERROR: harmless\"\n")
+  })
+}
+
+test "what a command prints once it's told to stop isn't compared" {
+  with_tool(() => {
+    record_references()
+    steps: List<ScriptStep> = [:stdout("power on at 1 mV\n"), :sleep(61s), :stdout("power off\n")]
+    Exec.register_once("rig", Script { steps, ignores_signals: true })
+    sheet = run_command("run -r runs --no-terminal --timeout 1m rig").stderr
+    expect sheet.starts_with("\nEVIDENCE SHEET FOR RUN 3: timed out\n")
+    expect sheet.contains("The command line was different in runs 1-2.")
+    expect sheet.contains("told to stop (not compared)\n           2 | power off\n")
+    expect not sheet.contains("SKIPPED")
+  })
+}
+
+test "a failure teaches nothing, and a later success does" {
+  with_tool(() => {
+    odd: List<ScriptStep> = [:stdout("odd\n")]
+    expect run_rig(odd, code: 1).stderr.contains("References  none")
+    record_references()
+    expect run_rig(odd, code: 1).stderr.contains("UNEXPECTED")
+    _ = run_rig(odd)
+    sheet = run_command("report -r runs 1").stdout
+    expect sheet.contains("References  runs 2-3, 5,") and not sheet.contains("UNEXPECTED")
+    expect run_command("report -r runs 5").stdout.contains("UNEXPECTED")
+  })
+}
+
+test "a report needs a run" {
+  with_tool(() => {
+    record_references()
+    expect run_command("report -r runs")
+      == CommandResult { exit_code: 125, stderr: "differently: no run has failed\n" }
+    expect run_command("report -r runs 9")
+      == CommandResult { exit_code: 125, stderr: "differently: there's no run 9\n" }
+  })
+}
+
+test "there's no sheet if a reference has been altered" {
+  with_tool(() => {
+    record_references()
+    write_file("runs/1/stdout", "purge\n")
+    expect run_rig([], code: 1) == CommandResult {
+      exit_code: 125,
+      stderr: "differently: run 3 (exited with code 1) has no sheet: run 1's stdout has changed since it was recorded\n",
+    }
   })
 }

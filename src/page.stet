@@ -41,13 +41,12 @@ pub fn quoted(text: Str, is_full: Bool) -> Text {
   )
 }
 
+pub fn Page.quote(self, text: Str) -> Text { quoted(text, @is_full) }
+
 // `line` counts from 0, and is shown counting from 1.
 pub fn Page.output_line(edit self, line: Size, bytes: [u8], is_marked: Bool = false) {
   number = "{if is_marked { "> " } else { "" }}{line + 1}"
-  @line(
-    0,
-    "{number.pad_start(12)} | {quoted(shape.visible(bytes).utf8_lossy(), @is_full)}".trim_end(),
-  )
+  @line(0, "{number.pad_start(12)} | {@quote(shape.visible(bytes).utf8_lossy())}".trim_end())
 }
 
 test "a short page says what it leaves out" {

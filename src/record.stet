@@ -42,7 +42,7 @@ pub data Capture {
   bytes: Size = 0,
   bytes_before_stop: Size? = none,
   last_write: Milliseconds? = none,
-}
+} where (bytes_before_stop else 0) <= bytes
 
 // The wrapper told the command to stop. `was_forced` means that it went on to kill it.
 pub data Stop {

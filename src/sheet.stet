@@ -1,0 +1,96 @@
+// The evidence sheet for one run: how it ended, and then each stream by itself.
+import ./archive { Reference, Run }
+import ./ending
+import ./findings
+import ./page { Page }
+import ./patterns { Learner }
+import ./record { Capture, Stream, command_text }
+
+const max_processes = 8
+const max_last_lines = 3
+
+// With fewer than this, much of what always held did so by chance.
+const few_references = 3
+
+pub fn write_top(edit page: Page, run: Run, references: [Reference]) {
+  outcome = run.record.outcome
+  page.line(0, "EVIDENCE SHEET FOR RUN {run.number}: {ending.summary(outcome)}")
+  page.line(2, "Command     {page.quote(command_text(run.record.command))}")
+  page.line(2, "Started     {run.record.started_text()}")
+  page.line(2, "References  {describe_references(references)}")
+  if 0 < references.size < few_references {
+    page.line(14, "That's so few that some of their regularities may be chance.")
+  }
+
+  others = references.filter(reference => reference.command != run.record.command)
+  if not others.is_empty() {
+    page.line(14, "The command line was different in {numbered(others)}.")
+  }
+
+  page.heading(0, "HOW IT ENDED")
+  for line in ending.describe(outcome) { page.line(2, line) }
+  if outcome?.stop is some(stop) and not stop.processes.is_empty() {
+    page.line(2, "Its processes, just before the first signal:")
+    page.list(5, stop.processes, max_processes, ending.describe_process)
+  }
+}
+
+pub fn describe_references(references: [Reference]) -> Text {
+  times = references.map(reference => reference.outcome.took)
+  (some(quickest), some(slowest)) = (times.min(), times.max())
+    else return "none, since no other run has succeeded. So nothing can be compared."
+
+  from = if quickest < slowest { "{ending.duration(quickest)} to " } else { "" }
+  "{numbered(references)}, which succeeded in {from}{ending.duration(slowest)}"
+}
+
+// Such as "runs 1-3, 7".
+fn numbered(references: [Reference]) -> Text {
+  var text = if references.size == 1 { "run " } else { "runs " }
+  for at, reference in references {
+    number = reference.number
+    if references.get(at - 1)?.number != some(number - 1) {
+      text.add("{if at > 0 { ", " } else { "" }}{number}")
+    } else if references.get(at + 1) is not some(next) or next.number - 1 != number {
+      text.add("-{number}")
+    }
+  }
+
+  text
+}
+
+// `learner` has read the same stream of each reference. `capture` is none if the run has no ending.
+pub fn write_stream(
+  edit page: Page,
+  stream: Stream,
+  take learner: Learner,
+  output: [u8],
+  capture: Capture?,
+) {
+  before_stop = output[..(capture?.bytes_before_stop else output.size)]
+  lines = patterns.lines(before_stop)
+  is_unfinished = not before_stop.is_empty() and not before_stop.ends_with("\n")
+  finished = lines.size - Int(is_unfinished)
+  is_cut_off = is_unfinished and learner.may_be_cut_off(lines[finished])
+
+  last_write = capture?.last_write.map(at => ", last written after {ending.duration(at)}") else ""
+  size = if lines.is_empty() { "empty" } else { lines.size.with_noun("line", "lines") }
+  page.heading(0, "{stream.title.upper_ascii()} ({size}{last_write})")
+  if learner.finish(if is_cut_off { lines[..finished] } else { lines }) is some(traces) {
+    findings.write(edit page, traces, lines)
+  }
+
+  note = if is_cut_off { " (the very last may be cut off, so it wasn't compared)" } else { "" }
+  write_last(edit page, "Last lines{note}", lines, 0)
+  after_stop = patterns.lines(output[before_stop.size..])
+  write_last(edit page, "Last lines after it was told to stop (not compared)", after_stop, finished)
+}
+
+// `offset` is the number of the first of these lines.
+fn write_last(edit page: Page, title: Str, lines: [[u8]], offset: Size) {
+  if lines.is_empty() { return }
+  page.heading(2, title)
+  for at in max(lines.size - max_last_lines, 0)..lines.size {
+    page.output_line(offset + at, lines[at])
+  }
+}
