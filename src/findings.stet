@@ -177,9 +177,7 @@ fn Writer.is_unexpected(self, line: Size) -> Bool {
 
 fn Writer.counts(self, pattern: Pattern) -> Counts { @traces.references.counts(pattern) }
 
-fn Writer.pattern(self, pattern: Pattern) -> Text {
-  "\"{page.quoted(@traces.catalog.text(pattern), @is_full)}\""
-}
+fn Writer.pattern(self, pattern: Pattern) -> Text { @traces.name(pattern, @is_full) }
 
 fn Writer.event(self, event: Event) -> Text {
   name = @pattern(event.pattern)

@@ -22,6 +22,7 @@ data Options {
 type Command =
   | run(program: cli.Setting, arguments: cli.Rest, RunOptions)  // run a command, and record it
   | report(number: RunNumber?, Detail)  // print a run's sheet, or the latest failure's
+  | learned(Detail)  // print what the successful runs have in common
   | list  // list the recorded runs
 
 type Timeout = Duration where it > 0s, "has to be above 0s"
@@ -80,6 +81,7 @@ fn perform(folder: Path, command: Command) -> u8 {
       run(folder, plan)
     }
     :report(number, detail) => print(report.evidence(folder, number, detail.all))
+    :learned(detail) => print(report.regularities(folder, detail.all))
     :list => print(list(folder))
   }
 }

@@ -247,3 +247,31 @@ test "there's no sheet if a reference has been altered" {
     }
   })
 }
+
+test "what's been learned can be listed" {
+  sim.set_max_delay(0ms)
+  with_tool(() => {
+    _ = run_rig([:stdout("odd\n")], code: 1)
+    expect run_command("learned -r runs").stderr == "differently: no run has succeeded\n"
+    _ = run_rig([:stdout("on\nleft\nright\npoll\noff\n"), :sleep(1s)])
+    _ = run_rig([:stdout("on\nright\nleft\npoll\nretry\npoll\noff\n"), :sleep(2s)])
+    expect run_command("learned -r runs").stdout.trim_end() == """
+      LEARNED FROM runs 2-3, which succeeded in 1s to 2s
+
+      STANDARD OUTPUT
+
+        In every reference: how often, and the next message that always starts later
+                 1  "on"  before "left"
+                 1  "left"  before "poll"
+                 1  "right"  before "poll"
+            1 to 2  "poll"  before "off"
+                 1  "off"
+
+        Only in some references
+            0 to 1  "retry"
+
+      STANDARD ERROR
+        No reference has any messages.
+      """
+  })
+}

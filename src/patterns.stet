@@ -1,6 +1,7 @@
 // Turns the text of one stream, from several runs, into traces. A line's pattern is its shape, with
 // the numbers that are labels put back.
 import ./labels
+import ./page
 import ./references { References }
 import ./shape { Number }
 import ./trace { Pattern, Trace }
@@ -25,6 +26,11 @@ fn Shaped.rows(self, id: Pattern, width: Size) -> labels.Rows {
 pub type Learner { catalog: Catalog, references: List<Shaped> }
 
 pub data Traces { catalog: Catalog, references: References, run: Trace }
+
+// A pattern in quotes, and safe to show.
+pub fn Traces.name(self, pattern: Pattern, is_full: Bool) -> Text {
+  "\"{page.quoted(@catalog.text(pattern), is_full)}\""
+}
 
 // The lines of an output, without their line feeds. The last may have been unfinished.
 pub fn lines(output: [u8]) -> List<[u8]> {

@@ -1,6 +1,7 @@
 // Reads recorded runs, and makes a page from them.
 import error
 import ./archive { Reference, Run, RunNumber }
+import ./learned
 import ./page { Page }
 import ./patterns { Learner }
 import ./record { Stream }
@@ -20,6 +21,20 @@ pub fn evidence(folder: Path, number: RunNumber?, is_full: Bool) -> Text {
     learner = learn(folder, references, stream)
     output = archive.read_output(folder, run.number, outcome, stream)
     sheet.write_stream(edit page, stream, learner, output, outcome?.capture(stream))
+  }
+
+  page.text
+}
+
+pub fn regularities(folder: Path, is_full: Bool) -> Text {
+  references = archive.runs(folder).filter_map(run => run.as_reference())
+  var page = Page.new(is_full)
+  page.line(0, "LEARNED FROM {sheet.describe_references(references)}")
+  for stream in Stream.all {
+    traces =
+      learn(folder, references, stream).finish([]) else fail error.other("no run has succeeded")
+    page.heading(0, stream.title.upper_ascii())
+    learned.write(edit page, traces)
   }
 
   page.text
