@@ -1,6 +1,7 @@
 // Compares one stream of a run with the same stream of the references. Nothing here sees two
 // streams at once, so no order can be inferred between them.
-import ./references { Milestone, Milestones, References }
+import ./milestones { Milestones }
+import ./references { References }
 import ./trace { Event, Pattern, Sighting, Trace }
 import ./witnesses { Witnesses }
 
@@ -116,7 +117,7 @@ fn is_overrun(references: References, run: Trace, event: Event) -> Bool {
 // Returns a line which shows that the run went on past a missing event's place.
 fn Evidence.passed(self, event: Event) -> Sighting? {
   end = @run.lines.size
-  @progress.first(@references, event, end) else @drifting.first(@references, event, end)
+  @progress.first(@references, event, 0, end) else @drifting.first(@references, event, 0, end)
 }
 
 fn Evidence.skip(self, pattern: Pattern) -> Skip? {
@@ -148,33 +149,47 @@ fn Evidence.trace_back(self, last: Overtaking) -> Overtaking {
 // Returns none unless the run printed the event, and one of these witnesses before it.
 fn Evidence.overtaking(self, witnesses: Witnesses, event: Event) -> Overtaking? {
   line = try @run.line_of(event)
-  Overtaking { event, by: try witnesses.first(@references, event, line) }
+  Overtaking { event, by: try witnesses.first(@references, event, 0, line) }
 }
 
-// Returns the first late milestone among a pattern's first `count` occurrences. A fixed witness
-// comes first, so that a weak finding can't hide a strong one.
+// Returns a late milestone among a pattern's first `count` occurrences. It looks for a strong
+// finding first, so that a weak one doesn't hide it.
 fn Evidence.reordering(self, pattern: Pattern, count: Size) -> Finding? {
-  late = try (@first_late(@fixed, pattern, count) else @first_late(@drifting, pattern, count))
-  Finding {
-    departure: :reordered(late),
-    is_weak: @is_drifting(late.event) or @is_drifting(late.by.event),
-  }
-}
-
-fn Evidence.first_late(self, witnesses: Witnesses, pattern: Pattern, count: Size) -> Overtaking? {
+  var weak: Overtaking? = none
   for index in 0..count {
     event = Event { pattern, index }
-    if @milestones.kind(event) is none { break }
-    if @overtaking(witnesses, event) is some(late) { return late }
+    kind = @milestones.kind(event) else break
+    late = @overtaking(@fixed, event)
+    if kind is :fixed and late is some(found) and @clear_overtaking(found) is some(clear) {
+      return Finding { departure: :reordered(clear), is_weak: false }
+    }
+
+    if weak is none { weak = late else @overtaking(@drifting, event) }
   }
 
-  none
+  Finding { departure: :reordered(try weak), is_weak: true }
+}
+
+fn Evidence.clear_overtaking(self, late: Overtaking) -> Overtaking? {
+  event = late.event
+  by = try @fixed.sample(@references, event, late.by.line, try @run.line_of(event), witness => {
+    @milestones.is_clear_order(@references, event, witness)
+  })
+
+  Overtaking { event, by }
 }
 
 fn Evidence.weigh_skip(self, skip: Skip) -> Finding {
   first = skip.missing.first
   is_slight = first.index > 0 and skip.missing.count <= @references.counts(first.pattern).spread()
-  Finding { departure: :skipped(skip), is_weak: is_slight or @is_drifting(skip.noticed.by.event) }
+  Finding { departure: :skipped(skip), is_weak: is_slight or not @is_clearly_passed(first) }
 }
 
-fn Evidence.is_drifting(self, event: Event) -> Bool { @milestones.kind(event) is some(:drifting) }
+fn Evidence.is_clearly_passed(self, event: Event) -> Bool {
+  clear = @progress.sample(@references, event, 0, @run.lines.size, witness => {
+    @milestones.is_anchored(@references, witness)
+      or @milestones.is_clear_order(@references, event, witness)
+  })
+
+  clear is not none
+}

@@ -1,9 +1,6 @@
-import ./letters { trace_of }
+import ./letters { learn, trace_of }
 
-fn compare_words(words: [Str], run: Str) -> Comparison {
-  references = References.of(words.map(word => trace_of(word))) else panic("there's a reference")
-  compare(references, trace_of(run))
-}
+fn compare_words(words: [Str], run: Str) -> Comparison { compare(learn(words), trace_of(run)) }
 
 fn name(event: Event) -> Text { "{Char(u8(event.pattern))}{event.index + 1}" }
 
@@ -78,6 +75,14 @@ test "an order is weak if one of its events drifts among the references" {
   expect summary(["awbcw", "abwcww"], "wabcw") == "a1 after w1 at 0?"
   expect summary(["awbcw", "abwcww"], "abcww") == "w1 after c1 at 2?"
   expect summary(["awbcw", "abwcww"], "wbacw") == "a1 after b1 at 1"
+}
+
+test "a message that comes once, at any time, is weak evidence of order" {
+  words = ["abcxdefgh", "abcdefxgh", "abcdefgxh"]
+  expect summary(words, "abxcdefgh") == "c1 after x1 at 2?"
+  expect summary(words, "abx").starts_with("skipped c1 x1 at 2?, unreached d1")
+  expect summary(words, "abcdefgh") == "skipped x1 x1 at 7"
+  expect summary(words, "abxdcefgh") == "c1 after d1 at 3"
 }
 
 // The rest is a model, which works on the words alone. Each reference is the same few letters with

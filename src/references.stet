@@ -51,57 +51,3 @@ pub fn References.due(self, event: Event) -> Size {
 pub fn References.expected(self) -> List<Pattern> {
   @traces[0].patterns().filter(pattern => @counts(pattern).fewest > 0)
 }
-
-// A milestone is an event whose order is compared. It's the first occurrence of a pattern that
-// always appears, or any occurrence of one that always appears equally often. The fortieth of some
-// fifty heartbeats isn't one, since it only shows that time has passed.
-//
-// A `fixed` milestone has a steady count, or else follows the same number of steady lines in every
-// reference. A `drifting` one doesn't, as with a harmless warning that may come at any time.
-pub type Milestone = fixed | drifting
-
-// Says which events are milestones.
-pub type Milestones { steady: Map<Pattern, Size>, firsts: Map<Pattern, Milestone> }
-
-pub fn Milestones.of(references: References) -> Milestones {
-  var steady = Map<Pattern, Size>(), varying = List<Pattern>()
-  for pattern in references.expected() {
-    counts = references.counts(pattern)
-    if counts.is_steady() { steady[pattern] = counts.most } else { varying.push(pattern) }
-  }
-
-  var firsts = Map.of(varying, pattern => (pattern, Milestone.fixed))
-  first_places = places_among_steady(references.traces[0], steady)
-  for reference in references.traces[1..] {
-    places = places_among_steady(reference, steady)
-    for pattern in varying {
-      if places.get(pattern) != first_places.get(pattern) { firsts[pattern] = :drifting }
-    }
-  }
-
-  Milestones { steady, firsts }
-}
-
-// Returns how many steady lines come before the first line of each other pattern.
-fn places_among_steady(reference: Trace, steady: Map<Pattern, Size>) -> Map<Pattern, Int> {
-  var places = Map<Pattern, Int>(), passed = 0
-  for line in reference.lines {
-    pattern = line else continue
-    if steady.has(pattern) {
-      passed += 1
-    } else if not places.has(pattern) {
-      places[pattern] = passed
-    }
-  }
-
-  places
-}
-
-// Returns none if the event isn't a milestone.
-pub fn Milestones.kind(self, event: Event) -> Milestone? {
-  if @steady.get(event.pattern) is some(count) {
-    return if event.index < count { :fixed } else { none }
-  }
-
-  if event.index == 0 { @firsts.get(event.pattern) } else { none }
-}

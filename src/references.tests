@@ -1,8 +1,4 @@
-import ./letters { event, trace_of }
-
-fn learn(words: [Str]) -> References {
-  References.of(words.map(word => trace_of(word))) else panic("there's a reference")
-}
+import ./letters { event, learn }
 
 test "nothing is learned from no runs" { expect References.of([]) is none }
 
@@ -18,14 +14,4 @@ test "an event has lines only if every reference printed it" {
   references = learn(["abb", "bab b"])
   expect references.lines_of(event("b2")) == some([2, 2])
   expect references.lines_of(event("b3")) is none
-}
-
-test "a pattern whose count varies is a milestone only the first time" {
-  milestones = Milestones.of(learn(["wappbbx", "apwwppbb"]))
-  expect milestones.kind(event("b2")) == some(:fixed)
-  expect milestones.kind(event("b3")) is none
-  expect milestones.kind(event("p1")) == some(:fixed)
-  expect milestones.kind(event("p2")) is none
-  expect milestones.kind(event("w1")) == some(:drifting)
-  expect milestones.kind(event("x1")) is none
 }

@@ -18,15 +18,41 @@ pub fn Witnesses.new(references: References, take candidates: List<Sighting>) ->
   Witnesses { candidates, columns }
 }
 
-// Returns the run's first witness against the event, of those before line `end`.
-pub fn Witnesses.first(self, references: References, event: Event, end: Size) -> Sighting? {
+// Returns the run's first witness against the event, of those from line `from` up to line `end`.
+pub fn Witnesses.first(
+  self,
+  references: References,
+  event: Event,
+  from: Size,
+  end: Size,
+) -> Sighting? {
   bounds = try references.lines_of(event)
-  var at = 0
+  var at = @candidates.partition_point(candidate => candidate.line < from)
   while at < @candidates.size and @candidates[at].line < end {
     // Each reference in turn passes over the candidates that it rules out.
     start = at
     for number, column in @columns { at = column.first_above(at, bounds[number]) }
     if at == start { return @candidates[at] }
+  }
+
+  none
+}
+
+// Like `first`, for a witness that's convincing. It samples them at ever longer intervals, since
+// there may be very many, and a later one is more likely to convince. So it may miss one.
+pub fn Witnesses.sample(
+  self,
+  references: References,
+  event: Event,
+  from: Size,
+  end: Size,
+  is_convincing: fn(Event) -> Bool,
+) -> Sighting? {
+  var next = from, stride = 1
+  while @first(references, event, next, end) is some(witness) {
+    if is_convincing(witness.event) { return witness }
+    next = max(min(witness.line + stride, end - 1), witness.line + 1)
+    stride *= 2
   }
 
   none

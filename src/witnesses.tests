@@ -5,7 +5,7 @@ import ./trace { Trace }
 fn witness_line(words: [Str], run: Str, name: Str) -> Size? {
   references = try References.of(words.map(word => trace_of(word)))
   witnesses = Witnesses.new(references, trace_of(run).sightings())
-  witnesses.first(references, event(name), run.size)?.line
+  witnesses.first(references, event(name), 0, run.size)?.line
 }
 
 test "a witness came later in every reference, and not just in most" {
@@ -35,11 +35,12 @@ test "the search agrees with trying every candidate" (seed: u16) {
   for _ in 0..5 {
     wanted = Event { pattern: rng.below(300), index: 0 }
     end = rng.below(301)
-    plain = candidates[..end].first_where(candidate => traces.all(reference => {
+    from = rng.below(end + 1)
+    plain = candidates[from..end].first_where(candidate => traces.all(reference => {
       reference.lines.find(wanted.pattern) is some(earlier)
         and reference.lines[earlier + 1..].has(candidate.event.pattern)
     }))
 
-    expect witnesses.first(references, wanted, end) == plain
+    expect witnesses.first(references, wanted, from, end) == plain
   }
 }

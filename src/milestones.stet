@@ -1,0 +1,87 @@
+// Which events can show how far a run has got, and how much their order means. A *steady* pattern
+// is one that every reference printed equally often.
+import ./references { References }
+import ./trace { Event, Pattern, Trace }
+
+// A milestone is an event whose order is compared. It's the first occurrence of a pattern that
+// always appears, or any occurrence of a steady one. The fortieth of some fifty heartbeats isn't
+// one, since it only shows that time has passed.
+//
+// A `fixed` milestone is steady, or else follows the same number of steady lines in every
+// reference. A `drifting` one doesn't, as with a harmless warning that may come at any time.
+pub type Milestone = fixed | drifting
+
+// `steady_lines` has a rising list for each reference.
+pub type Milestones {
+  steady: Map<Pattern, Size>,
+  steady_lines: List<List<Size>>,
+  firsts: Map<Pattern, Milestone> = Map(),
+}
+
+pub fn Milestones.of(references: References) -> Milestones {
+  var steady = Map<Pattern, Size>(), varying = List<Pattern>()
+  for pattern in references.expected() {
+    counts = references.counts(pattern)
+    if counts.is_steady() { steady[pattern] = counts.most } else { varying.push(pattern) }
+  }
+
+  steady_lines = references.traces.map(reference => lines_among(reference, steady))
+  var milestones = Milestones { steady, steady_lines }
+  for pattern in varying {
+    is_anchored = milestones.is_anchored(references, Event { pattern, index: 0 })
+    milestones.firsts[pattern] = if is_anchored { :fixed } else { :drifting }
+  }
+
+  milestones
+}
+
+fn lines_among(reference: Trace, patterns: Map<Pattern, Size>) -> List<Size> {
+  var lines = List<Size>()
+  for line, entry in reference.lines {
+    if entry is some(pattern) and patterns.has(pattern) { lines.push(line) }
+  }
+
+  lines
+}
+
+// Returns none if the event isn't a milestone.
+pub fn Milestones.kind(self, event: Event) -> Milestone? {
+  if @steady.get(event.pattern) is some(count) {
+    return if event.index < count { :fixed } else { none }
+  }
+
+  if event.index == 0 { @firsts.get(event.pattern) } else { none }
+}
+
+// Whether an event that always appears always follows the same number of steady lines.
+pub fn Milestones.is_anchored(self, references: References, event: Event) -> Bool {
+  ranks = @ranks(references, event)
+  ranks.min() == ranks.max()
+}
+
+// Whether one event always led another by a margin that the references' own variation doesn't use
+// up. If it didn't, as with two threads, they may only have kept their order by chance.
+pub fn Milestones.is_clear_order(
+  self,
+  references: References,
+  earlier: Event,
+  later: Event,
+) -> Bool {
+  starts = @ranks(references, earlier)
+  var narrowest = Int.max_value(), widest = 0
+  for number, end in @ranks(references, later) {
+    narrowest = min(narrowest, end - starts[number])
+    widest = max(widest, end - starts[number])
+  }
+
+  widest - narrowest <= narrowest
+}
+
+// Returns how many steady lines come before the event in each reference.
+fn Milestones.ranks(self, references: References, event: Event) -> List<Size> {
+  lines = references.lines_of(event) else panic("every reference has this event")
+  List.filled_by(
+    lines.size,
+    number => @steady_lines[number].partition_point(line => line < lines[number]),
+  )
+}
