@@ -1,6 +1,7 @@
 // Turns the text of one stream, from several runs, into traces. A line's pattern is its shape, with
-// the numbers that are labels put back.
+// the numbers that are labels put back, and any word that's a name taken out.
 import ./labels
+import ./names
 import ./page
 import ./references { References }
 import ./shape { Number }
@@ -65,9 +66,10 @@ pub fn Learner.finish(take self, output: [[u8]]) -> Traces? {
     if not slots.is_empty() { label_slots[id] = slots }
   }
 
+  lessons = Lessons { label_slots, generalized: catalog.generalize(references) }
   var traces = List<Trace>()
-  for shaped in take references { traces.push(catalog.trace(shaped, label_slots)) }
-  run_trace = catalog.trace(run, label_slots)
+  for shaped in take references { traces.push(catalog.trace(shaped, lessons)) }
+  run_trace = catalog.trace(run, lessons)
   Traces { catalog, references: try References.of(traces), run: run_trace }
 }
 
@@ -89,17 +91,31 @@ fn Catalog.read(edit self, output: [[u8]]) -> Shaped {
   shaped
 }
 
-fn Catalog.trace(edit self, shaped: Shaped, label_slots: Map<Pattern, List<Size>>) -> Trace {
+// How shapes become patterns. A shape that's in neither map is a pattern as it is.
+data Lessons { label_slots: Map<Pattern, List<Size>>, generalized: Map<Pattern, Pattern> }
+
+fn Catalog.generalize(edit self, references: [Shaped]) -> Map<Pattern, Pattern> {
+  printed = references.map(shaped => Set.of(shaped.lines.filter_map(line => line)))
+  forms = names.generalize(List.filled_by(@widths.size, id => @widths.key_at(id)[..]), printed)
+  var generalized = Map<Pattern, Pattern>()
+  for id, form in forms {
+    generalized[id] = @intern(form, form.count(byte => byte == shape.slot))
+  }
+
+  generalized
+}
+
+fn Catalog.trace(edit self, shaped: Shaped, lessons: Lessons) -> Trace {
   var built = Trace.new(), used = Map<Pattern, Size>()
   for line in shaped.lines {
-    if line is some(id) and label_slots.get(id) is some(slots) {
+    if line is some(id) and lessons.label_slots.get(id) is some(slots) {
       width = @widths.value_at(id)
       edit from = used.get_or_insert(id, 0)
       bytes = with_labels(@widths.key_at(id), shaped.numbers[id][from..from + width], slots)
       from += width
       built.push(@intern(bytes, width - slots.size))
     } else {
-      built.push(line)
+      built.push(line.map(id => lessons.generalized.get(id) else id))
     }
   }
 

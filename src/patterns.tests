@@ -50,3 +50,17 @@ test "an unfinished line may be the start of a known message" {
   expect learner.may_be_cut_off(each("12:00:", "12:00:07 valve op", "step 1"))
   expect not learner.may_be_cut_off(each("done", "12:00:07 fatal error"))
 }
+
+test "a word that's new in every reference is a name" {
+  references = ["session otter opened", "session lynx opened", "session x9y opened"]
+  expect patterns_of(references, "session heron opened|session heron lost")
+    == "session # opened|session heron lost"
+  expect patterns_of(references[..2], "session heron opened") == "session heron opened"
+}
+
+test "a word that references share isn't a name" {
+  references = ["link is up", "link is up", "link is slow"]
+  expect patterns_of(references, "link is dead") == "link is dead"
+  named = ["to a ok|to hub ok", "to b ok|to hub ok", "to c ok|to hub ok"]
+  expect patterns_of(named, "to d ok|to hub ok") == "to # ok|to hub ok"
+}

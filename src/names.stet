@@ -1,0 +1,59 @@
+// Learns which messages have a word that's new in each run, such as a session's name. Without this,
+// each would be unexpected every time.
+import ./shape
+import ./trace { Pattern }
+
+// With fewer references or words, a change of wording could pass for a name.
+const min_references = 3
+const min_words = 3
+
+// The work grows with the square of a line's words, and a longer one is data and not a message.
+const max_words = 64
+
+// Returns the shape that's to stand for each one that has such a word. A word is a name if every
+// reference has a version of the message that no other reference has.
+//
+// `shapes` has the text of each pattern, and `references` the patterns that each one printed.
+pub fn generalize(shapes: [[u8]], references: [Set<Pattern>]) -> Map<Pattern, List<u8>> {
+  var general = Map<Pattern, List<u8>>()
+  if references.size < min_references { return general }
+
+  var printed_by = List.filled(shapes.size, 0)
+  for patterns in references {
+    for pattern in patterns { printed_by[pattern] += 1 }
+  }
+
+  var common = Set<List<u8>>()
+  for number, patterns in references {
+    var found = Set<List<u8>>()
+    for pattern in patterns {
+      if printed_by[pattern] > 1 { continue }
+      found.extend(blanked(shapes[pattern]).filter(form => number == 0 or common.has(form)))
+    }
+
+    common = found
+    if common.is_empty() { return general }
+  }
+
+  // A version that several references share is a message in its own right.
+  for pattern, bytes in shapes {
+    if printed_by[pattern] > 1 { continue }
+    if blanked(bytes).first_where(form => common.has(form)) is some(form) {
+      general[pattern] = form
+    }
+  }
+
+  general
+}
+
+// Returns the shape with a slot in place of each word in turn.
+fn blanked(bytes: [u8]) -> List<List<u8>> {
+  var forms = List<List<u8>>(), at = 0
+  if not min_words <= bytes.count(byte => byte == ' ') + 1 <= max_words { return forms }
+  for word in bytes.split(' ') {
+    forms.push(concat([bytes[..at], [shape.slot], bytes[at + word.size..]]))
+    at += word.size + 1
+  }
+
+  forms
+}
