@@ -117,7 +117,7 @@ fn is_overrun(references: References, run: Trace, event: Event) -> Bool {
 // Returns a line which shows that the run went on past a missing event's place.
 fn Evidence.passed(self, event: Event) -> Sighting? {
   end = @run.lines.size
-  @progress.first(@references, event, 0, end) else @drifting.first(@references, event, 0, end)
+  @progress.first(event, 0, end) else @drifting.first(event, 0, end)
 }
 
 fn Evidence.skip(self, pattern: Pattern) -> Skip? {
@@ -149,7 +149,7 @@ fn Evidence.trace_back(self, last: Overtaking) -> Overtaking {
 // Returns none unless the run printed the event, and one of these witnesses before it.
 fn Evidence.overtaking(self, witnesses: Witnesses, event: Event) -> Overtaking? {
   line = try @run.line_of(event)
-  Overtaking { event, by: try witnesses.first(@references, event, 0, line) }
+  Overtaking { event, by: try witnesses.first(event, 0, line) }
 }
 
 // Returns a late milestone among a pattern's first `count` occurrences. It looks for a strong
@@ -172,7 +172,7 @@ fn Evidence.reordering(self, pattern: Pattern, count: Size) -> Finding? {
 
 fn Evidence.clear_overtaking(self, late: Overtaking) -> Overtaking? {
   event = late.event
-  by = try @fixed.sample(@references, event, late.by.line, try @run.line_of(event), witness => {
+  by = try @fixed.sample(event, late.by.line, try @run.line_of(event), witness => {
     @milestones.is_clear_order(@references, event, witness)
   })
 
@@ -186,7 +186,7 @@ fn Evidence.weigh_skip(self, skip: Skip) -> Finding {
 }
 
 fn Evidence.is_clearly_passed(self, event: Event) -> Bool {
-  clear = @progress.sample(@references, event, 0, @run.lines.size, witness => {
+  clear = @progress.sample(event, 0, @run.lines.size, witness => {
     @milestones.is_anchored(@references, witness)
       or @milestones.is_clear_order(@references, event, witness)
   })

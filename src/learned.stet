@@ -19,7 +19,7 @@ pub fn write(edit page: Page, traces: Traces) {
     end = references.traces[0].lines.size
     page.heading(2, "In every reference: how often, and the next message that always starts later")
     page.list(2, expected, max_patterns, pattern => {
-      follower = followers.first(references, Event { pattern, index: 0 }, 0, end)
+      follower = followers.first(Event { pattern, index: 0 }, 0, end)
       order = follower.map(next => "  before {traces.name(next.event.pattern, is_full)}") else ""
       "{row(traces, pattern, is_full)}{order}"
     })

@@ -25,6 +25,10 @@ pub fn References.of(take traces: List<Trace>) -> References? {
 }
 
 pub fn References.counts(self, pattern: Pattern) -> Counts {
+  claim every reference in @traces { result.fewest <= reference.count(pattern) <= result.most }
+  claim any reference in @traces { reference.count(pattern) == result.fewest }
+  claim any reference in @traces { reference.count(pattern) == result.most }
+
   var fewest = @traces[0].count(pattern), most = fewest
   for reference in @traces[1..] {
     count = reference.count(pattern)
@@ -37,6 +41,13 @@ pub fn References.counts(self, pattern: Pattern) -> Counts {
 
 // Returns the event's line in each reference, or none unless they all have it.
 pub fn References.lines_of(self, event: Event) -> List<Size>? {
+  claim if result is some(lines) {
+    lines.size == @traces.size
+      and every at, reference in @traces { reference.line_of(event) == some(lines[at]) }
+  } else {
+    any reference in @traces { reference.line_of(event) is none }
+  }
+
   var lines = List<Size>()
   for reference in @traces { lines.push(try reference.line_of(event)) }
   lines
@@ -49,5 +60,17 @@ pub fn References.due(self, event: Event) -> Size {
 
 // The patterns that always appear, in the first reference's order.
 pub fn References.expected(self) -> List<Pattern> {
+  claim every pattern: Pattern {
+    if @counts(pattern).fewest > 0 { result.has(pattern) }
+  }
+
   @traces[0].patterns().filter(pattern => @counts(pattern).fewest > 0)
+}
+
+pub spec fn References.always_precedes(self, earlier: Event, later: Event) -> Bool {
+  every reference in @traces {
+    reference.line_of(earlier) is some(first)
+      and reference.line_of(later) is some(second)
+      and first < second
+  }
 }

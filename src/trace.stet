@@ -11,36 +11,98 @@ pub data Sighting { event: Event, line: Size }
 
 // `lines` has none for a line that isn't an event, such as a blank one.
 pub type Trace { pub readonly lines: List<Pattern?>, places: Map<Pattern, List<Size>> }
+  claim every pattern: Pattern {
+    if @places.get(pattern) is some(places) {
+      places.size == times(@lines, pattern)
+        and every index, line in places { is_occurrence(@lines, line, pattern, index) }
+    } else {
+      times(@lines, pattern) == 0
+    }
+  }
+
+spec fn times(lines: [Pattern?], pattern: Pattern) -> Int {
+  lines.count(line => line == some(pattern))
+}
+
+spec fn is_occurrence(lines: [Pattern?], line: Int, pattern: Pattern, index: Int) -> Bool {
+  0 <= line < lines.size and lines[line] == some(pattern) and times(lines[..line], pattern) == index
+}
 
 pub fn Trace.new() -> Trace { Trace { lines: [], places: Map() } }
 
 pub fn Trace.push(edit self, line: Pattern?) {
+  claim @lines == old @lines + [line]
+
   if line is some(pattern) { @places.get_or_insert(pattern, []).push(@lines.size) }
   @lines.push(line)
 }
 
 pub fn Trace.count(self, pattern: Pattern) -> Size {
+  claim result == times(@lines, pattern)
+
   places = @places.get(pattern) else return 0
   places.size
 }
 
 pub fn Trace.line_of(self, event: Event) -> Size? {
+  claim (result is not none) == (event.index < @count(event.pattern))
+  claim if result is some(line) { is_occurrence(@lines, line, event.pattern, event.index) }
+
   places = try @places.get(event.pattern)
   places.get(event.index)
 }
 
 // In the order of their first lines.
-pub fn Trace.patterns(self) -> List<Pattern> { @places.keys() }
+pub fn Trace.patterns(self) -> List<Pattern> {
+  claim every pattern: Pattern {
+    if @count(pattern) > 0 { result.has(pattern) }
+  }
+
+  @places.keys()
+}
 
 // In the order that they were printed.
 pub fn Trace.sightings(self) -> List<Sighting> {
-  var sightings = List<Sighting>()
+  claim every sighting in result { @has(sighting) }
+  claim every sighting: Sighting {
+    if @has(sighting) { result.has(sighting) }
+  }
+
+  claim is_in_order(result)
+
+  var sightings = List<Sighting>(), seen = Map<Pattern, Int>()
   for line, entry in @lines {
+    invariant every pattern: Pattern {
+      (seen.get(pattern) else 0) == times(@lines[..line], pattern)
+    }
+
+    invariant every sighting in sightings { @has(sighting) and sighting.line < line }
+    invariant every sighting: Sighting {
+      if @has(sighting) and sighting.line < line { sightings.has(sighting) }
+    }
+
+    invariant is_in_order(sightings)
+
     pattern = entry else continue
-    places = @places.get(pattern) else panic("every line has a place")
-    index = places.partition_point(place => place < line)
+    index = seen.get(pattern) else 0
+    seen[pattern] = index + 1
     sightings.push(Sighting { event: Event { pattern, index }, line })
   }
 
   sightings
+}
+
+pub spec fn Trace.has(self, sighting: Sighting) -> Bool {
+  is_occurrence(@lines, sighting.line, sighting.event.pattern, sighting.event.index)
+}
+
+pub spec fn is_in_order(sightings: [Sighting]) -> Bool {
+  every later in 0..sightings.size {
+    every earlier in 0..later { sightings[earlier].line < sightings[later].line }
+  }
+}
+
+// An event has only one line.
+pub proof fn Trace.is_found(self, sighting: Sighting) {
+  claim @has(sighting) == (@line_of(sighting.event) == some(sighting.line))
 }

@@ -5,7 +5,7 @@ import ./trace { Trace }
 fn witness_line(words: [Str], run: Str, name: Str) -> Size? {
   references = try References.of(words.map(word => trace_of(word)))
   witnesses = Witnesses.new(references, trace_of(run).sightings())
-  witnesses.first(references, event(name), 0, run.size)?.line
+  witnesses.first(event(name), 0, run.size)?.line
 }
 
 test "a witness came later in every reference, and not just in most" {
@@ -41,6 +41,6 @@ test "the search agrees with trying every candidate" (seed: u16) {
         and reference.lines[earlier + 1..].has(candidate.event.pattern)
     }))
 
-    expect witnesses.first(references, wanted, from, end) == plain
+    expect witnesses.first(wanted, from, end) == plain
   }
 }
