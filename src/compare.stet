@@ -1,5 +1,7 @@
 // Compares one stream of a run with the same stream of the references. Nothing here sees two
 // streams at once, so no order can be inferred between them.
+part compare_rules
+
 import ./milestones { Milestones }
 import ./references { References }
 import ./trace { Event, Pattern, Sighting, Trace }
@@ -39,30 +41,28 @@ pub data Finding { departure: Departure, is_weak: Bool }
 pub data Comparison { findings: List<Finding>, unreached: List<Shortfall> }
 
 pub fn compare(references: References, run: Trace) -> Comparison {
-  evidence = Evidence.gather(references, run)
-  var findings = List<Finding>(), unreached = List<Shortfall>()
-  for pattern in references.expected() {
-    skip = evidence.skip(pattern)
-    if skip is some(found) { findings.push(evidence.weigh_skip(found)) }
+  // Whatever is cited held in every reference, and the run broke it.
+  claim every finding in result.findings { is_borne_out(references, run, finding.departure) }
 
-    // The occurrences that a skip made late are part of that finding.
-    unexplained = skip?.noticed.event.index else run.count(pattern)
-    if evidence.reordering(pattern, unexplained) is some(finding) { findings.push(finding) }
+  // A run that merely ended early is accused of nothing.
+  claim if only_ended_early(references, run) { result.findings.is_empty() }
 
-    reached = run.count(pattern) + (skip?.missing.count else 0)
-    fewest = references.counts(pattern).fewest
-    if reached < fewest {
-      unreached.push(Shortfall {
-        first: Event { pattern, index: reached },
-        count: fewest - reached,
-      })
+  // What's listed apart is missing, and the run shows no progress past it.
+  claim every shortfall in result.unreached { is_unreached(references, run, shortfall) }
+
+  // No missing event and no surplus goes unreported.
+  claim every event: Event {
+    if is_missing(references, run, event) { lists(result.findings, result.unreached, event) }
+  }
+
+  claim every pattern: Pattern {
+    if run.count(pattern) > references.counts(pattern).most {
+      has_surplus(result.findings, pattern)
     }
   }
 
-  for pattern in run.patterns() {
-    if surplus(references, run, pattern) is some(finding) { findings.push(finding) }
-  }
-
+  found = Evidence.gather(references, run).shortcomings()
+  var findings = found.findings + surpluses(references, run), unreached = found.unreached
   findings.sort_by(finding => match finding.departure {
     :skipped(Skip { noticed: late, .. }) | :reordered(late) =>
       (late.by.line, references.due(late.event))
@@ -70,10 +70,39 @@ pub fn compare(references: References, run: Trace) -> Comparison {
   })
 
   unreached.sort_by(shortfall => references.due(shortfall.first))
+  prove if only_ended_early(references, run) and findings.size > 0 { false } by {
+    nothing_is_borne_out(references, run, findings[0].departure)
+  }
+
   Comparison { findings, unreached }
 }
 
+fn surpluses(references: References, run: Trace) -> List<Finding> {
+  claim every finding in result { is_borne_out(references, run, finding.departure) }
+  claim every pattern: Pattern {
+    if run.count(pattern) > references.counts(pattern).most { has_surplus(result, pattern) }
+  }
+
+  var findings = List<Finding>()
+  printed = run.patterns()
+  for at, pattern in printed {
+    invariant every done in printed[..at] {
+      if run.count(done) > references.counts(done).most { has_surplus(findings, done) }
+    }
+
+    if surplus(references, run, pattern) is some(finding) { findings.push(finding) }
+  }
+
+  findings
+}
+
 fn surplus(references: References, run: Trace, pattern: Pattern) -> Finding? {
+  claim if result is some(finding) {
+    is_borne_out(references, run, finding.departure) and is_surplus_of(finding, pattern)
+  } else {
+    run.count(pattern) <= references.counts(pattern).most
+  }
+
   counts = references.counts(pattern)
   event = Event { pattern, index: counts.most }
   sighting = Sighting { event, line: try run.line_of(event) }
@@ -93,8 +122,23 @@ type Evidence {
   progress: Witnesses,
   drifting: Witnesses,
 }
+  claim are_from(@references, @run, @fixed)
+  claim are_from(@references, @run, @progress)
+  claim are_from(@references, @run, @drifting)
+  claim every sighting: Sighting {
+    if @run.has(sighting) and shows_progress(@references, @run, sighting.event) {
+      @progress.candidates.has(sighting) or @drifting.candidates.has(sighting)
+    }
+  }
+
+spec fn are_from(references: References, run: Trace, witnesses: Witnesses) -> Bool {
+  identical(witnesses.references, references)
+    and every candidate in witnesses.candidates { run.has(candidate) }
+}
 
 fn Evidence.gather(references: References, run: Trace) -> Evidence {
+  claim identical(result.references, references) and identical(result.run, run)
+
   milestones = Milestones.of(references)
   sightings = run.sightings()
   fixed = sightings.filter(sighting => milestones.kind(sighting.event) is some(:fixed))
@@ -114,17 +158,72 @@ fn is_overrun(references: References, run: Trace, event: Event) -> Bool {
   event.index > 0 and run.count(event.pattern) > references.counts(event.pattern).most
 }
 
+// Returns the expected events that are missing or late, in no particular order.
+fn Evidence.shortcomings(self) -> Comparison {
+  claim every finding in result.findings { is_borne_out(@references, @run, finding.departure) }
+  claim every shortfall in result.unreached { is_unreached(@references, @run, shortfall) }
+  claim every event: Event {
+    if is_missing(@references, @run, event) { lists(result.findings, result.unreached, event) }
+  }
+
+  var findings = List<Finding>(), unreached = List<Shortfall>()
+  expected = @references.expected()
+  for at, pattern in expected {
+    invariant every event: Event {
+      if expected[..at].has(event.pattern) and is_missing(@references, @run, event) {
+        lists(findings, unreached, event)
+      }
+    }
+
+    skip = @skip(pattern)
+    if skip is some(found) {
+      findings.push(Finding { departure: :skipped(found), is_weak: @is_weak_skip(found) })
+    }
+
+    if @unreached(pattern, skip?.missing.count else 0) is some(shortfall) {
+      unreached.push(shortfall)
+    }
+
+    // The occurrences that a skip made late are part of that finding.
+    unexplained = skip?.noticed.event.index else @run.count(pattern)
+    if @reordering(pattern, unexplained) is some(finding) { findings.push(finding) }
+  }
+
+  Comparison { findings, unreached }
+}
+
 // Returns a line which shows that the run went on past a missing event's place.
 fn Evidence.passed(self, event: Event) -> Sighting? {
+  claim if result is some(witness) {
+    @run.has(witness) and @references.always_precedes(event, witness.event)
+  } else {
+    not is_passed(@references, @run, event)
+  }
+
   end = @run.lines.size
   @progress.first(event, 0, end) else @drifting.first(event, 0, end)
 }
 
 fn Evidence.skip(self, pattern: Pattern) -> Skip? {
+  claim if result is some(skip) {
+    skip.missing.first.pattern == pattern and is_skipped(@references, @run, skip)
+  }
+
+  claim not is_passed(@references, @run, Event {
+    pattern,
+    index: @run.count(pattern) + (result?.missing.count else 0),
+  })
+
   first = Event { pattern, index: @run.count(pattern) }
   overtaking = Overtaking { event: first, by: try @passed(first) }
   var count = 1, passed_by = overtaking.by
   while @passed(Event { pattern, index: first.index + count }) is some(witness) {
+    invariant count >= 1 and @run.has(passed_by)
+    invariant @references.always_precedes(
+      Event { pattern, index: first.index + count - 1 },
+      passed_by.event,
+    )
+
     count += 1
     passed_by = witness
   }
@@ -132,9 +231,20 @@ fn Evidence.skip(self, pattern: Pattern) -> Skip? {
   Skip { missing: Shortfall { first, count }, noticed: @trace_back(overtaking), passed_by }
 }
 
+// Returns the pattern's missing events that come after the skipped ones.
+fn Evidence.unreached(self, pattern: Pattern, skipped: Size) -> Shortfall? {
+  reached = @run.count(pattern) + skipped
+  fewest = @references.counts(pattern).fewest
+  if reached >= fewest { return none }
+  Shortfall { first: Event { pattern, index: reached }, count: fewest - reached }
+}
+
 // If a loop drops a message once, the missing event is the last of its pattern, and each one since
 // the drop is late. So this goes back to the start of that unbroken series.
 fn Evidence.trace_back(self, last: Overtaking) -> Overtaking {
+  proved require is_overtaken(@references, @run, last)
+  claim is_overtaken(@references, @run, result) and result.event.pattern == last.event.pattern
+
   pattern = last.event.pattern
   if not @references.counts(pattern).is_steady() { return last }
 
@@ -148,6 +258,9 @@ fn Evidence.trace_back(self, last: Overtaking) -> Overtaking {
 
 // Returns none unless the run printed the event, and one of these witnesses before it.
 fn Evidence.overtaking(self, witnesses: Witnesses, event: Event) -> Overtaking? {
+  proved require are_from(@references, @run, witnesses)
+  claim if result is some(late) { late.event == event and is_late(@references, @run, late) }
+
   line = try @run.line_of(event)
   Overtaking { event, by: try witnesses.first(event, 0, line) }
 }
@@ -155,6 +268,8 @@ fn Evidence.overtaking(self, witnesses: Witnesses, event: Event) -> Overtaking? 
 // Returns a late milestone among a pattern's first `count` occurrences. It looks for a strong
 // finding first, so that a weak one doesn't hide it.
 fn Evidence.reordering(self, pattern: Pattern, count: Size) -> Finding? {
+  claim if result is some(finding) { is_borne_out(@references, @run, finding.departure) }
+
   var weak: Overtaking? = none
   for index in 0..count {
     event = Event { pattern, index }
@@ -171,6 +286,8 @@ fn Evidence.reordering(self, pattern: Pattern, count: Size) -> Finding? {
 }
 
 fn Evidence.clear_overtaking(self, late: Overtaking) -> Overtaking? {
+  claim if result is some(clear) { is_late(@references, @run, clear) }
+
   event = late.event
   by = try @fixed.sample(event, late.by.line, try @run.line_of(event), witness => {
     @milestones.is_clear_order(@references, event, witness)
@@ -179,10 +296,10 @@ fn Evidence.clear_overtaking(self, late: Overtaking) -> Overtaking? {
   Overtaking { event, by }
 }
 
-fn Evidence.weigh_skip(self, skip: Skip) -> Finding {
+fn Evidence.is_weak_skip(self, skip: Skip) -> Bool {
   first = skip.missing.first
   is_slight = first.index > 0 and skip.missing.count <= @references.counts(first.pattern).spread()
-  Finding { departure: :skipped(skip), is_weak: is_slight or not @is_clearly_passed(first) }
+  is_slight or not @is_clearly_passed(first)
 }
 
 fn Evidence.is_clearly_passed(self, event: Event) -> Bool {

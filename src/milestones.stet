@@ -19,20 +19,42 @@ pub type Milestones {
 }
 
 pub fn Milestones.of(references: References) -> Milestones {
-  var steady = Map<Pattern, Size>(), varying = List<Pattern>()
-  for pattern in references.expected() {
-    counts = references.counts(pattern)
-    if counts.is_steady() { steady[pattern] = counts.most } else { varying.push(pattern) }
+  claim every event: Event {
+    counts = references.counts(event.pattern)
+    if event.index < counts.fewest and (event.index == 0 or counts.is_steady()) {
+      result.kind(event) is not none
+    }
   }
 
+  expected = references.expected()
+  steady = steady_counts(references, expected)
   steady_lines = references.traces.map(reference => lines_among(reference, steady))
   var milestones = Milestones { steady, steady_lines }
-  for pattern in varying {
+  for at, pattern in expected {
+    invariant identical(milestones.steady, steady)
+    invariant every done in expected[..at] { steady.has(done) or milestones.firsts.has(done) }
+
+    if steady.has(pattern) { continue }
     is_anchored = milestones.is_anchored(references, Event { pattern, index: 0 })
     milestones.firsts[pattern] = if is_anchored { :fixed } else { :drifting }
   }
 
   milestones
+}
+
+fn steady_counts(references: References, patterns: [Pattern]) -> Map<Pattern, Size> {
+  claim every pattern, count in result { count == references.counts(pattern).most }
+  claim every pattern in patterns {
+    if references.counts(pattern).is_steady() { result.has(pattern) }
+  }
+
+  var steady = Map<Pattern, Size>()
+  for pattern in patterns {
+    counts = references.counts(pattern)
+    if counts.is_steady() { steady[pattern] = counts.most }
+  }
+
+  steady
 }
 
 fn lines_among(reference: Trace, patterns: Map<Pattern, Size>) -> List<Size> {

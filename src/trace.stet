@@ -106,3 +106,22 @@ pub spec fn is_in_order(sightings: [Sighting]) -> Bool {
 pub proof fn Trace.is_found(self, sighting: Sighting) {
   claim @has(sighting) == (@line_of(sighting.event) == some(sighting.line))
 }
+
+// A trace that stops early agrees with the whole one as far as it goes.
+pub proof fn Trace.agrees_with_start(self, start: Trace, event: Event) {
+  require @lines.starts_with(start.lines)
+  claim start.count(event.pattern) <= @count(event.pattern)
+  claim if start.line_of(event) is some(line) {
+    @line_of(event) == some(line)
+  } else {
+    if @line_of(event) is some(line) { line >= start.lines.size }
+  }
+
+  if start.line_of(event) is some(line) {
+    prove @lines[..line] == start.lines[..line]
+    @is_found(Sighting { event, line })
+  } else if @line_of(event) is some(line) and line < start.lines.size {
+    prove @lines[..line] == start.lines[..line]
+    start.is_found(Sighting { event, line })
+  }
+}

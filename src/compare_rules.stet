@@ -1,0 +1,122 @@
+// What a comparison's claims mean, in terms of the traces alone.
+part of compare
+
+spec fn is_borne_out(references: References, run: Trace, departure: Departure) -> Bool {
+  match departure {
+    :skipped(skip) => is_skipped(references, run, skip)
+    :reordered(late) => is_late(references, run, late)
+    :unexpected(sighting) => sighting.event.index == 0 and is_unheard_of(references, run, sighting)
+    :too_many(sighting) => is_unheard_of(references, run, sighting)
+  }
+}
+
+spec fn is_unheard_of(references: References, run: Trace, sighting: Sighting) -> Bool {
+  run.has(sighting) and every reference in references.traces {
+    reference.count(sighting.event.pattern) <= sighting.event.index
+  }
+}
+
+spec fn is_overtaken(references: References, run: Trace, overtaking: Overtaking) -> Bool {
+  references.always_precedes(overtaking.event, overtaking.by.event)
+    and run.has(overtaking.by)
+    and if run.line_of(overtaking.event) is some(line) { line > overtaking.by.line }
+}
+
+spec fn is_late(references: References, run: Trace, late: Overtaking) -> Bool {
+  is_overtaken(references, run, late) and run.line_of(late.event) is not none
+}
+
+// The run printed something that always came after the last of the missing events.
+spec fn is_skipped(references: References, run: Trace, skip: Skip) -> Bool {
+  first = skip.missing.first
+  first.index == run.count(first.pattern)
+    and 1 <= skip.missing.count <= references.counts(first.pattern).fewest - first.index
+    and is_overtaken(references, run, Overtaking {
+      event: Event { ..first, index: first.index + skip.missing.count - 1 },
+      by: skip.passed_by,
+    })
+    and skip.noticed.event.pattern == first.pattern
+    and is_overtaken(references, run, skip.noticed)
+}
+
+spec fn is_missing(references: References, run: Trace, event: Event) -> Bool {
+  run.count(event.pattern) <= event.index
+    and every reference in references.traces { event.index < reference.count(event.pattern) }
+}
+
+// A message's first line shows progress. So do its repeats, unless they may be a heartbeat's.
+spec fn shows_progress(references: References, run: Trace, event: Event) -> Bool {
+  counts = references.counts(event.pattern)
+  event.index < counts.fewest
+    and (event.index == 0
+      or (counts.fewest == counts.most and run.count(event.pattern) <= counts.most))
+}
+
+spec fn is_passed(references: References, run: Trace, event: Event) -> Bool {
+  any later: Sighting {
+    run.has(later)
+      and shows_progress(references, run, later.event)
+      and references.always_precedes(event, later.event)
+  }
+}
+
+spec fn is_unreached(references: References, run: Trace, shortfall: Shortfall) -> Bool {
+  is_missing(references, run, shortfall.first)
+    and shortfall.first.index + shortfall.count == references.counts(shortfall.first.pattern).fewest
+    and not is_passed(references, run, shortfall.first)
+}
+
+spec fn covers(shortfall: Shortfall, event: Event) -> Bool {
+  event.pattern == shortfall.first.pattern
+    and shortfall.first.index <= event.index < shortfall.first.index + shortfall.count
+}
+
+spec fn lists(findings: [Finding], unreached: [Shortfall], event: Event) -> Bool {
+  (any finding in findings {
+    finding.departure is :skipped(skip) and covers(skip.missing, event)
+  }) or any shortfall in unreached { covers(shortfall, event) }
+}
+
+spec fn is_surplus_of(finding: Finding, pattern: Pattern) -> Bool {
+  finding.departure is :unexpected(sighting) | :too_many(sighting)
+    and sighting.event.pattern == pattern
+}
+
+spec fn has_surplus(findings: [Finding], pattern: Pattern) -> Bool {
+  any finding in findings { is_surplus_of(finding, pattern) }
+}
+
+// Whether the run did just what a successful one did, until it stopped.
+spec fn only_ended_early(references: References, run: Trace) -> Bool {
+  any reference in references.traces { reference.lines.starts_with(run.lines) }
+}
+
+proof fn nothing_is_borne_out(references: References, run: Trace, departure: Departure) {
+  require only_ended_early(references, run)
+  claim not is_borne_out(references, run, departure)
+
+  prove every whole in references.traces {
+    if whole.lines.starts_with(run.lines) { not is_borne_out(references, run, departure) }
+  } by {
+    contradicts(references, whole, run, departure)
+  }
+}
+
+proof fn contradicts(references: References, whole: Trace, run: Trace, departure: Departure) {
+  require (any reference in references.traces { identical(reference, whole) }),
+    whole.lines.starts_with(run.lines)
+  claim not is_borne_out(references, run, departure)
+
+  match departure {
+    :skipped(Skip { noticed: late, .. }) | :reordered(late) => {
+      run.is_found(late.by)
+      whole.agrees_with_start(run, late.by.event)
+      whole.agrees_with_start(run, late.event)
+      prove not is_overtaken(references, run, late)
+    }
+    :unexpected(sighting) | :too_many(sighting) => {
+      run.is_found(sighting)
+      whole.agrees_with_start(run, sighting.event)
+    }
+  }
+}
