@@ -15,8 +15,15 @@ pub type Reference {
   pub readonly command: List<Text>,
   pub readonly outcome: Outcome,
 }
+  claim @outcome.status is :exited(0) and @outcome.stop is none
 
 pub fn Run.as_reference(self) -> Reference? {
+  claim (result is not none)
+    == (@record.outcome is some(outcome) and outcome.status is :exited(0) and outcome.stop is none)
+  claim if result is some(reference) {
+    reference.number == @number and @record.outcome == some(reference.outcome)
+  }
+
   outcome = try @record.outcome
   if outcome.is_success() {
     Reference { number: @number, command: @record.command, outcome }

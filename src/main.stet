@@ -168,6 +168,9 @@ fn repeat_signal(outcome: Outcome) {
 }
 
 fn exit_code(outcome: Outcome) -> u8 {
+  // A script that calls the wrapper never takes a crash or a timeout for a success.
+  claim (result == 0) == (outcome.status is :exited(0) and outcome.stop is none)
+
   if outcome.stop is some(stop) {
     return if stop.cause is :signal(number) { u8(128 + number) } else { stopped_code }
   }
