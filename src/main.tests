@@ -90,6 +90,23 @@ test "an interrupt is passed on, and the run is still recorded" {
   })
 }
 
+test "only a second Ctrl-C cuts the grace period short" {
+  with_tool(() => {
+    Exec.register("rig", Script { steps: [:sleep(1h)], ignores_signals: true })
+    wrapper = start_command("run -r runs --no-terminal --grace 1m rig")
+    wait(1s)
+    for signal in [unix.SignalKind.int, :int, :term, :hup, :term] {
+      wrapper.signal(signal)
+      wait(if signal is :int { 50ms } else { 1s })
+    }
+
+    expect not Exec.signals.has(:kill)
+    wrapper.signal(:int)
+    expect wrapper.wait_for_exit(1s) == 130
+    expect saved_outcome().status == :killed(9)
+  })
+}
+
 test "a timeout has to be a length of time" {
   with_tool(() => {
     expect run_command("run -r runs --timeout={each("0s", "-1s", "soon")} rig").exit_code == 2

@@ -15,6 +15,9 @@ import ./record { Capture, Cause, Outcome, SignalNumber, Status, Stop, Stream, U
 // How long the processes that a command leaves behind get to finish, as a `tee` needs to.
 pub const linger = 1s
 
+// A signal that's repeated within this time is taken for the same request.
+const repeat_window = 200ms
+
 const chunk_bytes = 64 << 10
 
 // Far more than a pipe or a terminal holds. It only matters if something is still writing.
@@ -148,15 +151,18 @@ fn Supervisor.time_left(self) -> Duration {
 // Tells the command to stop, or kills it if it has been told already.
 fn Supervisor.escalate(edit self, recording: Recording, cause: Cause, signal: unix.SignalKind) {
   if Exec.has_ended(@child) { return }
+  now = @elapsed()
   if edit @stop is some(stop) {
-    // A closing terminal sends its hangup more than once.
-    if signal is :hup { return }
+    // Only a second Ctrl-C cuts the grace period short. Terminals, timeout(1) and sudo may all
+    // deliver one request twice.
+    is_insistent = signal is :int and now - stop.at >= repeat_window
+    if cause is :signal(_) and not is_insistent { return }
     stop.was_forced = true
     @send(:kill)
     return
   }
 
-  @stop = Stop { cause, at: @elapsed(), processes: kernel.activities(Exec.pid(@child)) }
+  @stop = Stop { cause, at: now, processes: kernel.activities(Exec.pid(@child)) }
 
   // What it prints from here on is its reaction to being stopped, and no evidence of why it hung.
   @record(recording, max_drained_bytes)
