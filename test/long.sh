@@ -1,0 +1,28 @@
+#!/bin/sh
+# One dropped line is found in a log of a million, among five references with random noise.
+set -eu
+. "$(dirname "$0")/helpers.sh"
+
+cat > rig.awk <<'END'
+BEGIN {
+  srand(seed)
+  for (cycle = 1; cycle <= 250000; cycle++) {
+    printf "[%.3f] cycle %d begins\n", cycle + rand(), cycle
+    if (cycle != dropped) printf "[%.3f] heater draws %d mA\n", cycle + rand(), rand() * 900
+    printf "[%.3f] valve opened\n", cycle + rand()
+    if (rand() < 0.99) printf "[%.3f] ERROR frame %d resent\n", cycle + rand(), rand() * 1e6
+    if (dropped && cycle == 249000) exit 1
+  }
+}
+END
+
+for seed in 1 2 3 4 5; do
+  expect_exit 0 "$PROGRAM" run -r runs --no-terminal awk -v seed=$seed -f rig.awk
+done
+
+expect_exit 1 "$PROGRAM" run -r runs --no-terminal awk -v seed=6 -v dropped=123456 -f rig.awk
+expect_text err '1. SKIPPED before line'
+expect_text err '"[#] heater draws # mA" (occurrence 123,456), which appears 248,999 times'
+expect_text err '(1 skipped)'
+expect_text err 'cycle 123456 begins'
+[ "$(wc -l < err)" -lt 60 ]
