@@ -1,6 +1,8 @@
 #!/bin/bash
 # A pretend thermal-vacuum test, whose log is full of alarming but harmless messages.
-# FAULT=skip, swap or hang makes it go wrong.
+# FAULT=skip, swap or hang makes it go wrong, and SEED=N makes its noise repeatable.
+RANDOM=${SEED:-$RANDOM}
+
 say() { printf '%(%H:%M:%S)T %s\n' -1 "$*"; }
 
 noise() {

@@ -4,7 +4,8 @@ set -eu
 . "$(dirname "$0")/helpers.sh"
 demo=$(dirname "$0")/../demo/ground-test.sh
 
-for _ in 1 2 3 4 5; do expect_exit 0 "$PROGRAM" run -r vacuum "$demo"; done
+for seed in 1 2 3 4 5; do expect_exit 0 env SEED=$seed "$PROGRAM" run -r vacuum "$demo"; done
+export SEED=6
 
 expect_exit 134 env FAULT=skip "$PROGRAM" run -r vacuum "$demo"
 expect_text err 'It was killed by SIGABRT'
