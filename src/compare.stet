@@ -84,12 +84,7 @@ fn surpluses(references: References, run: Trace) -> List<Finding> {
   }
 
   var findings = List<Finding>()
-  printed = run.patterns()
-  for at, pattern in printed {
-    invariant every done in printed[..at] {
-      if run.count(done) > references.counts(done).most { has_surplus(findings, done) }
-    }
-
+  for pattern in run.patterns() {
     if surplus(references, run, pattern) is some(finding) { findings.push(finding) }
   }
 
@@ -219,10 +214,6 @@ fn Evidence.skip(self, pattern: Pattern) -> Skip? {
   var count = 1, passed_by = overtaking.by
   while @passed(Event { pattern, index: first.index + count }) is some(witness) {
     invariant count >= 1 and @run.has(passed_by)
-    invariant @references.always_precedes(
-      Event { pattern, index: first.index + count - 1 },
-      passed_by.event,
-    )
 
     count += 1
     passed_by = witness

@@ -112,7 +112,6 @@ proof fn contradicts(references: References, whole: Trace, run: Trace, departure
       run.is_found(late.by)
       whole.agrees_with_start(run, late.by.event)
       whole.agrees_with_start(run, late.event)
-      prove not is_overtaken(references, run, late)
     }
     :unexpected(sighting) | :too_many(sighting) => {
       run.is_found(sighting)

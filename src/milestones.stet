@@ -31,7 +31,6 @@ pub fn Milestones.of(references: References) -> Milestones {
   steady_lines = references.traces.map(reference => lines_among(reference, steady))
   var milestones = Milestones { steady, steady_lines }
   for at, pattern in expected {
-    invariant identical(milestones.steady, steady)
     invariant every done in expected[..at] { steady.has(done) or milestones.firsts.has(done) }
 
     if steady.has(pattern) { continue }

@@ -77,11 +77,6 @@ pub fn Trace.sightings(self) -> List<Sighting> {
     }
 
     invariant every sighting in sightings { @has(sighting) and sighting.line < line }
-    invariant every sighting: Sighting {
-      if @has(sighting) and sighting.line < line { sightings.has(sighting) }
-    }
-
-    invariant is_in_order(sightings)
 
     pattern = entry else continue
     index = seen.get(pattern) else 0
@@ -117,11 +112,5 @@ pub proof fn Trace.agrees_with_start(self, start: Trace, event: Event) {
     if @line_of(event) is some(line) { line >= start.lines.size }
   }
 
-  if start.line_of(event) is some(line) {
-    prove @lines[..line] == start.lines[..line]
-    @is_found(Sighting { event, line })
-  } else if @line_of(event) is some(line) and line < start.lines.size {
-    prove @lines[..line] == start.lines[..line]
-    start.is_found(Sighting { event, line })
-  }
+  if start.line_of(event) is some(line) { @is_found(Sighting { event, line }) }
 }

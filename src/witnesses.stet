@@ -65,9 +65,6 @@ pub fn Witnesses.first(self, event: Event, from: Size, end: Size) -> Sighting? {
     start = at
     for number, column in @columns {
       invariant start <= at <= @candidates.size
-      invariant every passed in start..at {
-        not @references.always_precedes(event, @candidates[passed].event)
-      }
 
       invariant if at == start {
         every done in 0..number { @columns[done].values[at] > bounds[done] }
