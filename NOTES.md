@@ -15,3 +15,37 @@
 4. A run that crashed, timed out, was interrupted or was only partly recorded is never a reference.
 5. The ending on the sheet is the one that happened, and a timeout is never taken for a crash.
 6. The wrapper passes the command's output on unchanged, and leaves none of its processes running.
+
+## Other rules
+Patterns
+- Colors, padding and blank lines are ignored. A line that's redrawn counts in its last state.
+- Numbers, dates, addresses, hashes, UUIDs and names in /tmp/ become `#`. So a changed value, as in
+  "status 0" and "status 5", isn't a departure.
+- A whole number stays in the pattern, as in "step 3", if it takes several values, they're the same
+  in every reference, and the run has no other. With one reference, it has to rise too.
+- A word becomes `#` if each of three or more references has its own version of that word, in a
+  message of 3 to 64 words.
+- A last line with no line feed isn't compared if it may be the start of a known message. Nor is
+  anything that the command printed after it was told to stop. The sheet quotes both.
+
+Departures
+- Order is compared between the first lines of messages that always appear, and between any lines
+  of messages that always appear equally often. Those lines are also the signs of progress, apart
+  from the repeats of a message that the run printed too often, which may be a heartbeat.
+- A finding is a weaker sign, and is listed after the others, if the references themselves vary by
+  as much: a count that's outside their range by no more than its width, or an order that they kept
+  by less than the gap varied. So in a log that threads share, most reorderings are weak.
+- A message has at most one reordering on the sheet.
+- A short sheet has the three earliest departures and weaker signs of each stream, and cuts lines at
+  160 bytes. `--all` lifts those limits.
+- If any run.json is damaged, or a reference's output has changed size, there's an error and no sheet.
+
+Running
+- The command is unattended. If the wrapper's input is a terminal, the command gets /dev/null, and
+  if it's suspended for using the user's terminal, it's stopped as at a timeout. Ctrl-Z suspends
+  only the wrapper.
+- SIGINT, SIGTERM, SIGHUP and SIGQUIT are passed on, and the wrapper ends by the same signal after
+  printing the sheet. A second Ctrl-C kills the command at once.
+- Processes that outlive the command get one second, and are then killed. That isn't a failure.
+- If the output can't be recorded, the command still runs to its end, but the rest of its output is
+  lost, and the wrapper exits with 125.
