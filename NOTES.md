@@ -1,11 +1,7 @@
 # Notes
 
 ## Open questions
-- **A run that gives up and then prints its usual closing message.** If a failing test still prints
-  "powering down", as every reference did last, the steps that it jumped over are listed as skipped,
-  in one entry that quotes that message. Nothing in the output tells this from a real skip.
-- **Which runs are references?** Every run in the folder that exited with 0 by itself, whatever its
-  command line was. The sheet says when the command lines differ.
+None.
 
 ## Rules that always hold
 1. The sheet cites a regularity only if it held in every successful run, and this run broke it.
@@ -29,6 +25,10 @@ Patterns
   anything that the command printed after it was told to stop. The sheet quotes both.
 
 Departures
+- Every successful run in the folder is a reference, whatever its command line. The sheet says when
+  the command lines differ.
+- Steps that a run jumps over on its way to its usual closing message are skipped. They're in one
+  entry, which quotes that message.
 - Order is compared between the first lines of messages that always appear, and between any lines
   of messages that always appear equally often. Those lines are also the signs of progress, apart
   from the repeats of a message that the run printed too often, which may be a heartbeat.

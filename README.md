@@ -32,9 +32,16 @@ The first failure's sheet passes over the log's usual ERRORs, and has this in it
 
 A `#` stands for a time, a reading or an identifier, whose value isn't compared.
 
+## Skipped, or not reached
+
+An event is *skipped* if the run printed something that always came after it, and otherwise it's
+*not reached*. So if a test gives up and still prints its usual closing message, such as "powering
+down", the steps that it jumped over on the way are skipped.
+
 ## Commands
 
-Give each test a folder of its own, with `-r FOLDER`.
+Give each test a folder of its own, with `-r FOLDER`. Every successful run in it is a reference,
+whatever its command line.
 
 | Command | What it does |
 |-|-|

@@ -63,3 +63,14 @@ test "a short sheet has only the earliest departures" {
   expect written([""], run, is_full: true).count("UNEXPECTED") == 5
   expect written(["a"], "a") == "No departures from the references"
 }
+
+test "steps that a run jumps over on its way to its usual closing message are skipped" {
+  expect written(["on|purge|burn|powering down"], "on|powering down") == """
+    Earliest departures
+      1. SKIPPED before line 2. Ahead of "powering down", every reference has:
+           "purge"
+           "burn"
+               1 | on
+             > 2 | powering down
+    """
+}
