@@ -74,3 +74,86 @@ test "steps that a run jumps over on its way to its usual closing message are sk
              > 2 | powering down
     """
 }
+
+// The first lines of a loop that has six cycles.
+fn cycles(lines: Size = 24) -> List<Text> {
+  cycle: List<Text> = ["heater on", "valve opened", "flow steady", "valve closed"]
+  List.filled_by(lines, at => cycle[at % 4])
+}
+
+fn written_for_loop(run: [Text]) -> Text {
+  whole = cycles().join("|")
+  written([whole, whole, whole], run.join("|"))
+}
+
+test "a line that's repeated in a loop is extra, and the others aren't skipped" {
+  var run = cycles(17)
+  run.insert(4, "heater on")
+  expect written_for_loop(run) == """
+    Earliest departures
+      1. EXTRA at line 6. Ahead of "valve opened" (occurrence 2), every reference has "heater on" 2 times, and this run has it 3 times.
+               4 | valve closed
+               5 | heater on
+             > 6 | heater on
+               7 | valve opened
+
+      Not reached (nothing on this stream shows that the run went past these)
+         "valve opened" (occurrence 5) and 1 more of it
+         "flow steady" (occurrence 5) and 1 more of it
+         "valve closed" (occurrence 5) and 1 more of it
+         "heater on" (occurrence 6)
+    """
+}
+
+test "an extra line has only one entry, though it makes its message too frequent" {
+  var run = cycles()
+  run.insert(4, "heater on")
+  expect written_for_loop(run) == """
+    Earliest departures
+      1. EXTRA at line 6. Ahead of "valve opened" (occurrence 2), every reference has "heater on" 2 times, and this run has it 3 times.
+               4 | valve closed
+               5 | heater on
+             > 6 | heater on
+               7 | valve opened
+    """
+}
+
+test "a line that's dropped from a loop is skipped, though the run ends on that message" {
+  var run = cycles(17)
+  _ = run.remove(4)
+  expect written_for_loop(run) == """
+    Earliest departures
+      1. SKIPPED before line 5. Ahead of "valve opened" (occurrence 2), every reference has:
+           "heater on" (occurrence 2), which appears 4 times, against 6 in every reference (1 skipped)
+               3 | flow steady
+               4 | valve closed
+             > 5 | valve opened
+               6 | flow steady
+
+      Not reached (nothing on this stream shows that the run went past these)
+         "valve opened" (occurrence 5) and 1 more of it
+         "flow steady" (occurrence 5) and 1 more of it
+         "valve closed" (occurrence 5) and 1 more of it
+         "heater on" (occurrence 6)
+    """
+}
+
+test "lines that change places in a loop are out of order" {
+  var run = cycles(14)
+  for at in [4, 8, 12] { run.swap(at, at + 1) }
+  expect written_for_loop(run) == """
+    Earliest departures
+      1. OUT OF ORDER at line 5. Ahead of "valve opened" (occurrence 2), every reference has:
+           "heater on" (occurrence 2), which only came at line 6
+               3 | flow steady
+               4 | valve closed
+             > 5 | valve opened
+               6 | heater on
+
+      Not reached (nothing on this stream shows that the run went past these)
+         "flow steady" (occurrence 4) and 2 more of it
+         "valve closed" (occurrence 4) and 2 more of it
+         "heater on" (occurrence 5) and 1 more of it
+         "valve opened" (occurrence 5) and 1 more of it
+    """
+}
