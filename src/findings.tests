@@ -157,3 +157,36 @@ test "lines that change places in a loop are out of order" {
          "valve opened" (occurrence 5) and 1 more of it
     """
 }
+
+fn not_reached(sheet: Str) -> Str { sheet.cut_text("Not reached").1 else "" }
+
+test "any one slip in a loop is the only departure, wherever the run ends after the next cycle" {
+  // Each letter is a line, and w is a warning that only one reference has.
+  cycle = each("abc", "abcd", "wabcwd", "abac")
+  whole = cycle.repeat(5).chars.map(letter => "{letter}")
+  references = [whole.join("|"), whole.filter(line => line != "w").join("|")]
+  outputs = references.map(output => output[..])
+  for at in 0..4 * cycle.size {
+    if whole[at] == "w" { continue }
+    occurrence = whole[..=at].count(line => line == whole[at])
+    for end in (at / cycle.size + 2) * cycle.size..=whole.size {
+      repeated = written(outputs, (whole[..=at] + whole[at..end]).join("|"), is_full: true)
+      expect repeated.starts_with("Earliest departures\n  1. EXTRA at line {at + 2}. ")
+      expect repeated.contains("every reference has \"{whole[at]}\" {occurrence} time")
+      expect repeated.contains("this run has it {occurrence + 1} times.")
+
+      dropped = written(outputs, (whole[..at] + whole[at + 1..end]).join("|"), is_full: true)
+      next = if whole[at + 1] == "w" { at + 1 } else { at }
+      expect dropped.starts_with("Earliest departures\n  1. SKIPPED before line {next + 1}. ")
+      expect dropped.contains("\"{whole[at]}\" (occurrence {occurrence}), which appears")
+      expect dropped.count("which") == 1
+
+      clean = written(outputs, whole[..end].join("|"), is_full: true)
+      for sheet in [repeated, dropped] {
+        expect not sheet.contains("\n  2. ")
+        expect not sheet.contains("Weaker")
+        expect not_reached(sheet) == not_reached(clean)
+      }
+    }
+  }
+}
