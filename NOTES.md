@@ -5,12 +5,16 @@ None.
 
 ## Rules that always hold
 1. The sheet cites a regularity only if it held in every successful run, and this run broke it.
+   Whatever it says of every reference is true of every reference.
 2. Order is never inferred between standard output and standard error.
 3. An event is called skipped only if the run printed something that always came after it. Events
    that are missing because the run ended early are listed apart, and no missing event is dropped.
 4. A run that crashed, timed out, was interrupted or was only partly recorded is never a reference.
 5. The ending on the sheet is the one that happened, and a timeout is never taken for a crash.
-6. The wrapper passes the command's output on unchanged, and leaves none of its processes running.
+6. A run that only ended early has no departures.
+7. One line that's repeated or dropped in a loop is named as that, wherever the run ends after the
+   next cycle, and nothing else is accused. README.md says which loops that covers.
+8. The wrapper passes the command's output on unchanged, and leaves none of its processes running.
 
 ## Other rules
 Patterns
@@ -32,6 +36,13 @@ Departures
 - Order is compared between the first lines of messages that always appear, and between any lines
   of messages that always appear equally often. Those lines are also the signs of progress, apart
   from the repeats of a message that the run printed too often, which may be a heartbeat.
+- A slip is at the run's first steady line that differs from the references' order. It's a skip if
+  putting the expected line back makes the run's steady lines a start of that order, and the run
+  prints that message later. Otherwise it's extra, if taking the differing line out does so, and the
+  run prints its message again later. A message that no reference has isn't steady.
+- A slip is a strong departure with one entry. All else is judged as if it hadn't happened, and
+  occurrences are numbered that way. Line numbers, and how often a message appears, are the run's
+  own, so a line that was dropped is never quoted as late, or as a sign of progress.
 - A finding is a weaker sign, and is listed after the others, if the references themselves vary by
   as much: a count that's outside their range by no more than its width, or an order that they kept
   by less than the gap varied. So in a log that threads share, most reorderings are weak.

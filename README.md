@@ -3,7 +3,8 @@
 Shows what a failed run did differently. It wraps a command on Linux, and learns from the successful
 runs (the *references*) which messages always appear, how often, and which always come before
 others. When a run crashes or times out, it prints a short evidence sheet: how the run ended, and on
-each output stream the earliest skipped, unexpected or reordered events, with their context.
+each output stream the earliest skipped, extra, unexpected or reordered events, with their
+context.
 
 ## Try it
 
@@ -38,6 +39,18 @@ An event is *skipped* if the run printed something that always came after it, an
 *not reached*. So if a test gives up and still prints its usual closing message, such as "powering
 down", the steps that it jumped over on the way are skipped.
 
+One line that's dropped from a loop is SKIPPED, and one that's repeated is EXTRA. The rest of the
+run is judged as if that *slip* hadn't happened. This has a limit. Call a message *steady* if every
+reference prints it equally often. A slip is only recognized if:
+- the stream's steady lines come in the same order in every reference,
+- it's the only way in which the run's steady lines differ from a start of that order, and
+- the run prints the slip's message again later.
+
+Otherwise a message's nth line is compared with its nth in the references. So after two slips, or
+one in a log that threads share, the sheet may call lines skipped or out of order that were only
+out of step. Where either a dropped or a repeated line would explain the run, as in a loop of two
+messages, it's called skipped.
+
 ## Commands
 
 Give each test a folder of its own, with `-r FOLDER`. Every successful run in it is a reference,
@@ -64,6 +77,9 @@ long if threads share the log. The comparison is done in memory, at 60 bytes a l
 ## What's proved, and what's tested
 
 Once a stream's lines have been turned into message patterns, it's proved that:
+- A slip is only named if it broke an order that held in every reference, and undoing it leaves no
+  steady line out of order. The counts in an EXTRA entry are true of the run and of every reference.
+  The next three points are about the run with its slip, if it has one, undone.
 - Each departure that the comparison finds breaks a count or an order that held in every reference.
 - An event is called skipped only if the run printed something that always came after it. It's
   listed as not reached only if no sign of progress (see NOTES.md) always came after it.
@@ -74,7 +90,7 @@ Once a stream's lines have been turned into message patterns, it's proved that:
 It's also proved that a recorded run counts as a reference, and is given the exit code 0, exactly
 when it exited with 0 without being told to stop.
 
-The rest is only tested: turning lines into patterns; that reorderings are found, and the earliest
-comes first; which findings are weak; that the two streams are kept apart; the sheet's wording;
-saving runs through crashes and power cuts; and the handling of real processes, terminals and
-signals. The note about the kernel's out-of-memory killer hasn't been tried on a real kill.
+The rest is only tested: turning lines into patterns; that slips and reorderings are found, and the
+earliest comes first; which findings are weak; that the two streams are kept apart; the sheet's
+wording; saving runs through crashes and power cuts; and the handling of real processes, terminals
+and signals. The note about the kernel's out-of-memory killer hasn't been tried on a real kill.

@@ -4,6 +4,7 @@ part compare_rules
 
 import ./milestones { Milestones }
 import ./references { References }
+import ./slips { Mended, Slip }
 import ./trace { Event, Pattern, Sighting, Trace }
 import ./witnesses { Witnesses }
 
@@ -17,19 +18,21 @@ pub data Shortfall { first: Event, count: Size }
 // missing events.
 pub data Skip { missing: Shortfall, noticed: Overtaking, passed_by: Sighting }
 
-// The sighting of `too_many` is the first occurrence that no reference got to.
+// The sighting of `too_many` is the first occurrence that no reference got to. That of `extra`
+// is a slip, which came where every reference has `expected`.
 pub type Departure =
   | skipped(Skip)
   | reordered(Overtaking)
   | unexpected(Sighting)
   | too_many(Sighting)
+  | extra(Sighting, expected: Event)
 
 // Returns the line at which the run can first be seen to depart.
 pub fn Departure.line(self) -> Size {
   match self {
     :skipped(skip) => skip.noticed.by.line
     :reordered(overtaking) => overtaking.by.line
-    :unexpected(sighting) | :too_many(sighting) => sighting.line
+    :unexpected(sighting) | :too_many(sighting) | :extra(sighting, _) => sighting.line
   }
 }
 
@@ -37,61 +40,77 @@ pub fn Departure.line(self) -> Size {
 pub data Finding { departure: Departure, is_weak: Bool }
 
 // `unreached` has the missing events that nothing overtook. The findings are in the run's order,
-// and otherwise both lists are in the order that their events were due.
-pub data Comparison { findings: List<Finding>, unreached: List<Shortfall> }
+// and otherwise both lists are in the order that their events were due. Events are numbered as if
+// `slip` hadn't happened.
+pub data Comparison { slip: Slip?, findings: List<Finding>, unreached: List<Shortfall> }
 
-pub fn compare(references: References, run: Trace) -> Comparison {
+pub fn compare(references: References, printed: Trace) -> Comparison {
+  spec judged = Mended { printed, slip: result.slip }
+
+  // A slip broke an order that held in every reference, and it alone put the steady lines out of
+  // step.
+  claim is_rightly_mended(references, judged)
+
   // Whatever is cited held in every reference, and the run broke it.
-  claim every finding in result.findings { is_borne_out(references, run, finding.departure) }
+  claim every finding in result.findings { is_borne_out(references, judged, finding.departure) }
 
   // A run that merely ended early is accused of nothing.
-  claim if only_ended_early(references, run) { result.findings.is_empty() }
+  claim if only_ended_early(references, printed) { result.findings.is_empty() }
 
   // What's listed apart is missing, and the run shows no progress past it.
-  claim every shortfall in result.unreached { is_unreached(references, run, shortfall) }
+  claim every shortfall in result.unreached { is_unreached(references, judged, shortfall) }
 
   // No missing event and no surplus goes unreported.
   claim every event: Event {
-    if is_missing(references, run, event) { lists(result.findings, result.unreached, event) }
+    if is_missing(references, judged, event) { lists(result.findings, result.unreached, event) }
   }
 
   claim every pattern: Pattern {
-    if run.count(pattern) > references.counts(pattern).most {
+    if printed.count(pattern) > references.counts(pattern).most {
       has_surplus(result.findings, pattern)
     }
   }
 
-  found = Evidence.gather(references, run).shortcomings()
+  evidence = Evidence.gather(references, printed)
+  run = evidence.run
+  found = evidence.shortcomings()
   var findings = found.findings + surpluses(references, run), unreached = found.unreached
+  if run.slip is some(slip) {
+    findings.push(Finding { departure: evidence.slipped(slip), is_weak: false })
+  }
+
   findings.sort_by(finding => match finding.departure {
     :skipped(Skip { noticed: late, .. }) | :reordered(late) =>
       (late.by.line, references.due(late.event))
-    :unexpected(sighting) | :too_many(sighting) => (sighting.line, 0)
+    :unexpected(sighting) | :too_many(sighting) | :extra(sighting, _) => (sighting.line, 0)
   })
 
   unreached.sort_by(shortfall => references.due(shortfall.first))
-  prove if only_ended_early(references, run) and findings.size > 0 { false } by {
-    nothing_is_borne_out(references, run, findings[0].departure)
+  prove if only_ended_early(references, printed) and findings.size > 0 { false } by {
+    nothing_slipped(references, run)
+    nothing_is_borne_out(references, printed, findings[0].departure)
   }
 
-  Comparison { findings, unreached }
+  Comparison { slip: run.slip, findings, unreached }
 }
 
-fn surpluses(references: References, run: Trace) -> List<Finding> {
+fn surpluses(references: References, run: Mended) -> List<Finding> {
+  proved require is_rightly_mended(references, run)
   claim every finding in result { is_borne_out(references, run, finding.departure) }
   claim every pattern: Pattern {
     if run.count(pattern) > references.counts(pattern).most { has_surplus(result, pattern) }
   }
 
   var findings = List<Finding>()
-  for pattern in run.patterns() {
+  for pattern in run.printed.patterns() {
     if surplus(references, run, pattern) is some(finding) { findings.push(finding) }
   }
 
   findings
 }
 
-fn surplus(references: References, run: Trace, pattern: Pattern) -> Finding? {
+fn surplus(references: References, run: Mended, pattern: Pattern) -> Finding? {
+  proved require is_rightly_mended(references, run)
   claim if result is some(finding) {
     is_borne_out(references, run, finding.departure) and is_surplus_of(finding, pattern)
   } else {
@@ -111,12 +130,13 @@ fn surplus(references: References, run: Trace, pattern: Pattern) -> Finding? {
 // the run printed more often than any reference, as it does a heartbeat while it hangs.
 type Evidence {
   references: read References,
-  run: read Trace,
+  run: Mended,
   milestones: Milestones,
   fixed: Witnesses,
   progress: Witnesses,
   drifting: Witnesses,
 }
+  claim is_rightly_mended(@references, @run)
   claim are_from(@references, @run, @fixed)
   claim are_from(@references, @run, @progress)
   claim are_from(@references, @run, @drifting)
@@ -126,15 +146,16 @@ type Evidence {
     }
   }
 
-spec fn are_from(references: References, run: Trace, witnesses: Witnesses) -> Bool {
+spec fn are_from(references: References, run: Mended, witnesses: Witnesses) -> Bool {
   identical(witnesses.references, references)
     and every candidate in witnesses.candidates { run.has(candidate) }
 }
 
-fn Evidence.gather(references: References, run: Trace) -> Evidence {
-  claim identical(result.references, references) and identical(result.run, run)
+fn Evidence.gather(references: References, printed: Trace) -> Evidence {
+  claim identical(result.references, references) and identical(result.run.printed, printed)
 
   milestones = Milestones.of(references)
+  run = Mended { printed, slip: slips.find(references, milestones, printed) }
   sightings = run.sightings()
   fixed = sightings.filter(sighting => milestones.kind(sighting.event) is some(:fixed))
   drifting = sightings.filter(sighting => milestones.kind(sighting.event) is some(:drifting))
@@ -149,7 +170,7 @@ fn Evidence.gather(references: References, run: Trace) -> Evidence {
   }
 }
 
-fn is_overrun(references: References, run: Trace, event: Event) -> Bool {
+fn is_overrun(references: References, run: Mended, event: Event) -> Bool {
   event.index > 0 and run.count(event.pattern) > references.counts(event.pattern).most
 }
 
@@ -158,14 +179,18 @@ fn Evidence.shortcomings(self) -> Comparison {
   claim every finding in result.findings { is_borne_out(@references, @run, finding.departure) }
   claim every shortfall in result.unreached { is_unreached(@references, @run, shortfall) }
   claim every event: Event {
-    if is_missing(@references, @run, event) { lists(result.findings, result.unreached, event) }
+    if is_missing(@references, @run, event) and not @run.is_dropped(event) {
+      lists(result.findings, result.unreached, event)
+    }
   }
 
   var findings = List<Finding>(), unreached = List<Shortfall>()
   expected = @references.expected()
   for at, pattern in expected {
     invariant every event: Event {
-      if expected[..at].has(event.pattern) and is_missing(@references, @run, event) {
+      if expected[..at].has(event.pattern)
+          and is_missing(@references, @run, event)
+          and not @run.is_dropped(event) {
         lists(findings, unreached, event)
       }
     }
@@ -184,7 +209,24 @@ fn Evidence.shortcomings(self) -> Comparison {
     if @reordering(pattern, unexplained) is some(finding) { findings.push(finding) }
   }
 
-  Comparison { findings, unreached }
+  Comparison { slip: @run.slip, findings, unreached }
+}
+
+// A dropped line is noticed at the first fixed milestone that overtook it, as any skip is.
+fn Evidence.slipped(self, slip: Slip) -> Departure {
+  proved require @run.slip == some(slip)
+  claim is_borne_out(@references, @run, result)
+  claim match slip.kind {
+    :dropped => result is :skipped(skip) and covers(skip.missing, slip.expected)
+    :extra => result == :extra(slip.found, slip.expected)
+  }
+
+  Slip { kind, expected, found, from } = slip
+  if kind is :extra { return :extra(found, expected) }
+
+  by = @fixed.first(expected, from, found.line) else found
+  missing = Shortfall { first: expected, count: 1 }
+  :skipped(Skip { missing, noticed: Overtaking { event: expected, by }, passed_by: by })
 }
 
 // Returns a line which shows that the run went on past a missing event's place.
@@ -195,13 +237,14 @@ fn Evidence.passed(self, event: Event) -> Sighting? {
     not is_passed(@references, @run, event)
   }
 
-  end = @run.lines.size
+  end = @run.printed.lines.size
   @progress.first(event, 0, end) else @drifting.first(event, 0, end)
 }
 
 fn Evidence.skip(self, pattern: Pattern) -> Skip? {
   claim if result is some(skip) {
-    skip.missing.first.pattern == pattern and is_skipped(@references, @run, skip)
+    skip.missing.first == Event { pattern, index: @run.count(pattern) }
+      and is_skipped(@references, @run, skip)
   }
 
   claim not is_passed(@references, @run, Event {
@@ -241,7 +284,9 @@ fn Evidence.trace_back(self, last: Overtaking) -> Overtaking {
 
   var earliest = last
   for index in reverse 0..last.event.index {
-    earliest = @overtaking(@fixed, Event { pattern, index }) else break
+    event = Event { pattern, index }
+    if @run.is_dropped(event) { continue }
+    earliest = @overtaking(@fixed, event) else break
   }
 
   earliest
@@ -294,7 +339,7 @@ fn Evidence.is_weak_skip(self, skip: Skip) -> Bool {
 }
 
 fn Evidence.is_clearly_passed(self, event: Event) -> Bool {
-  clear = @progress.sample(event, 0, @run.lines.size, witness => {
+  clear = @progress.sample(event, 0, @run.printed.lines.size, witness => {
     @milestones.is_anchored(@references, witness)
       or @milestones.is_clear_order(@references, event, witness)
   })

@@ -12,7 +12,8 @@ fn summary(words: [Str], run: Str) -> Text {
       :skipped(skip) => "skipped {name(skip.noticed.event)} x{skip.missing.count}"
       :reordered(late) => "{name(late.event)} after {name(late.by.event)}"
       :unexpected(sighting) => "unexpected {name(sighting.event)}"
-      :too_many(sighting) => "extra {name(sighting.event)}"
+      :too_many(sighting) => "too many {name(sighting.event)}"
+      :extra(sighting, expected) => "extra {name(sighting.event)} before {name(expected)}"
     }
 
     "{what} at {finding.departure.line()}{if finding.is_weak { "?" } else { "" }}"
@@ -39,8 +40,8 @@ test "an event isn't skipped if even one reference printed it later" {
 }
 
 test "a count just outside a wide range is weak" {
-  expect summary(["awwwb", "awwwwb"], "awwwwwb") == "extra w5 at 5?"
-  expect summary(["awwwb", "awwwwb"], "awwwwwwb") == "extra w5 at 5"
+  expect summary(["awwwb", "awwwwb"], "awwwwwb") == "too many w5 at 5?"
+  expect summary(["awwwb", "awwwwb"], "awwwwwwb") == "too many w5 at 5"
   expect summary(["awwwb", "awwwwb"], "awwb") == "skipped w3 x1 at 3?"
   expect summary(["awwwb", "awwwwb"], "awb") == "skipped w2 x2 at 2"
   expect summary(["awb", "awwwwb"], "ab") == "skipped w1 x1 at 1"
@@ -48,7 +49,7 @@ test "a count just outside a wide range is weak" {
 
 test "a heartbeat that goes on during a hang doesn't make the later steps skipped" {
   expect summary(["ahbhch", "ahbhchh"], "ahhhh") == "unreached b1 x1, unreached c1 x1"
-  expect summary(["ahbhch"], "ahhhh") == "extra h4 at 4, unreached b1 x1, unreached c1 x1"
+  expect summary(["ahbhch"], "ahhhh") == "too many h4 at 4, unreached b1 x1, unreached c1 x1"
 }
 
 test "a warning that may come at any time is a weak witness" {
@@ -67,7 +68,34 @@ test "a slip inside a loop is found in its own cycle" {
   expect summary(cycles, "abcacbabcabcz") == "b2 after c2 at 4"
   expect summary(cycles, "abcacabcabcz") == "skipped b2 x1 at 4"
   expect summary(cycles, "acbabcacabcz") == "b1 after c1 at 1, skipped b3 x1 at 7"
-  expect summary(cycles, "abcabbcabcabcz") == "c2 after b3 at 5, a3 after b3 at 5, extra b5 at 11"
+  expect summary(cycles, "abcabbcabcabcz") == "extra b3 before c2 at 5"
+}
+
+test "a slip is undone only if that explains every steady line, and its message comes again" {
+  cycles = ["abcabcabcz"]
+  expect summary(cycles, "cabcabcabcz") == "extra c1 before a1 at 0"
+  expect summary(cycles, "abcabcabbcz") == "too many b4 at 8"
+  expect summary(cycles, "abcabcacz") == "skipped b3 x1 at 7"
+  expect summary(cycles, "aabcabcaabcz").ends_with("too many a4 at 7")
+  expect summary(["abcabcabcyz", "abcabcabczy"], "aabcabcabcyz").ends_with("too many a4 at 7")
+}
+
+test "a slip that could be either is a skip" {
+  expect summary(["abababab"], "abaabab") == "skipped b2 x1 at 3"
+}
+
+test "the other departures are judged as if the slip hadn't happened" {
+  words = ["abcabcawbcz", "abcabcawwbcz"]
+  expect summary(words, "aabcxabcawbcz") == "extra a2 before b1 at 1, unexpected x1 at 4"
+  expect summary(words, "aabcabcabcz") == "extra a2 before b1 at 1, skipped w1 x1 at 8"
+  expect summary(words, "bcabcwabcz") == "skipped a1 x1 at 0, a3 after w1 at 5"
+}
+
+test "a dropped line is neither late nor a witness, since it wasn't printed" {
+  expect summary(["awbcabcabc", "awwbcabcabc"], "wbcabcabc") == "skipped a1 x1 at 0"
+  expect summary(["wabcabcabc", "wwabcabcabc"], "wbcabcabc") == "skipped a1 x1 at 1"
+  expect summary(["wabcabcabc", "wwabcabcabc"], "bcabcabc")
+    == "skipped w1 x1 at 0, skipped a1 x1 at 0"
 }
 
 test "an order is weak if one of its events drifts among the references" {
@@ -143,12 +171,15 @@ fn check_finding(words: [Str], run: Str, departure: Departure) {
       expect words.all(word => times(word, seen.event.pattern) <= seen.event.index)
       expect (departure is :unexpected(_)) == (seen.event.index == 0)
     }
+    :extra(_, _) => panic("only a slip is extra")
   }
 }
 
 // Every broken count is reported once, and every broken order between first occurrences.
 fn check_letter(words: [Str], run: Str, comparison: Comparison, pattern: Pattern) {
-  var missing = 0, surpluses = 0, is_behind = false
+  var missing = 0, surpluses = 0
+  var is_behind = comparison.slip is some(Slip { kind: :dropped, expected, .. })
+    and expected == Event { pattern, index: 0 }
   for finding in comparison.findings {
     match finding.departure {
       :skipped(skip) => if skip.missing.first.pattern == pattern {
@@ -157,6 +188,7 @@ fn check_letter(words: [Str], run: Str, comparison: Comparison, pattern: Pattern
       }
       :reordered(late) => if late.event.pattern == pattern { is_behind = true }
       :unexpected(seen) | :too_many(seen) => if seen.event.pattern == pattern { surpluses += 1 }
+      :extra(_, _) => {}
     }
   }
 
@@ -175,14 +207,79 @@ fn check_letter(words: [Str], run: Str, comparison: Comparison, pattern: Pattern
   }
 }
 
+fn is_steady(words: [Str], letter: u8) -> Bool {
+  words.all(word => word.has(letter) and times(word, letter) == times(words[0], letter))
+}
+
+fn steady(words: [Str], word: Str) -> List<u8> {
+  word.bytes.filter(letter => is_steady(words, letter))
+}
+
+// `run` has the slip at `line`, and `mended` doesn't. A blank stands for the dropped letter in the
+// one, or the extra letter in the other, so that their lines agree.
+data ModelSlip { line: Size, run: Text, mended: Text }
+
+fn slip_in(words: [Str], run: Str) -> ModelSlip? {
+  order = steady(words, words[0])
+  if words.any(word => steady(words, word) != order) { return none }
+
+  line = try List
+    .filled_by(run.size, at => at)
+    .find_where(at => not order.starts_with(steady(words, run[..=at])))
+  (before, rest) = (run[..line], run[line..])
+  expected = try order.get(steady(words, before).size)
+  put_back = "{before}{Char(expected)}{rest}"
+  taken_out = "{before} {rest[1..]}"
+  if order.starts_with(steady(words, put_back)) and rest.has(expected) {
+    ModelSlip { line, run: "{before} {rest}", mended: put_back }
+  } else if order.starts_with(steady(words, taken_out)) and rest[1..].has(rest[0]) {
+    ModelSlip { line, run, mended: taken_out }
+  } else {
+    none
+  }
+}
+
+fn is_entry_for(words: [Str], slip: ModelSlip, departure: Departure) -> Bool {
+  ModelSlip { line, run, mended } = slip
+  match departure {
+    :skipped(Skip { missing, noticed, .. }) => run[line] == ' '
+      and missing == Shortfall { first: event_at(mended, line), count: 1 }
+      and noticed.event == missing.first
+      and is_overtaken(words, run, noticed.event, noticed.by)
+      and steady(words, run[..noticed.by.line]) == steady(words, run[..line])
+    :extra(seen, next) => mended[line] == ' '
+      and seen == Sighting { event: event_at(run, line), line }
+      and mended[line..].bytes.find_where(letter => is_steady(words, letter)) is some(gap)
+      and next == event_at(mended, line + gap)
+    else => false
+  }
+}
+
+fn check_against_model(words: [Str], run: Str) {
+  slip = slip_in(words, run)
+  var comparison = compare_words(words, slip?.run else run)
+  expect comparison.findings.map(finding => finding.departure.line()).is_sorted()
+  expect (comparison.slip is none) == (slip is none)
+  if slip is some(known) {
+    at = comparison.findings.find_where(finding => is_entry_for(words, known, finding.departure))
+    expect not comparison.findings.remove(at else panic("the slip has an entry")).is_weak
+  }
+
+  mended = slip?.mended else run
+  for finding in comparison.findings { check_finding(words, mended, finding.departure) }
+  for letter in "abcde".bytes { check_letter(words, mended, comparison, letter) }
+}
+
 test "the findings agree with a model" (word: Word, one: Changes, two: Changes, fault: Changes) {
   texts = [changed(word, []), changed(word, one), changed(word, two)]
-  words = texts.map(text => text[..])
-  run = changed(word, fault)
-  comparison = compare_words(words, run)
-  for finding in comparison.findings { check_finding(words, run, finding.departure) }
-  for letter in "abcde".bytes { check_letter(words, run, comparison, letter) }
-  expect comparison.findings.map(finding => finding.departure.line()).is_sorted()
+  check_against_model(texts.map(text => text[..]), changed(word, fault))
+}
+
+test "the findings in a loop agree with the model" (other: Changes, fault: Changes) {
+  // The second reference has another e, so that one letter usually isn't steady.
+  word: Word = ['a', 'b', 'c', 'a', 'e', 'b', 'c', 'a', 'b', 'c', 'a', 'b']
+  texts = [changed(word, []), changed(word, other) + "e"]
+  check_against_model(texts.map(text => text[..]), changed(word, fault))
 }
 
 test "a reference that's only cut short has no findings" (word: Word, other: Changes, end: Place) {

@@ -1,35 +1,43 @@
-// What a comparison's claims mean, in terms of the traces alone.
+// What a comparison's claims mean, in terms of the traces and the run's slip alone.
 part of compare
 
-spec fn is_borne_out(references: References, run: Trace, departure: Departure) -> Bool {
+spec fn is_rightly_mended(references: References, run: Mended) -> Bool {
+  if run.slip is some(slip) { slips.is_slip(references, run.printed, slip) }
+}
+
+spec fn is_borne_out(references: References, run: Mended, departure: Departure) -> Bool {
   match departure {
     :skipped(skip) => is_skipped(references, run, skip)
     :reordered(late) => is_late(references, run, late)
     :unexpected(sighting) => sighting.event.index == 0 and is_unheard_of(references, run, sighting)
     :too_many(sighting) => is_unheard_of(references, run, sighting)
+    :extra(sighting, expected) => run.printed.has(sighting)
+      and references.always_precedes(expected, sighting.event)
+      and run.printed.precedes(sighting.event, expected)
+      and slips.is_extra(references, run.printed, sighting.event, expected)
   }
 }
 
-spec fn is_unheard_of(references: References, run: Trace, sighting: Sighting) -> Bool {
+spec fn is_unheard_of(references: References, run: Mended, sighting: Sighting) -> Bool {
   run.has(sighting) and every reference in references.traces {
     reference.count(sighting.event.pattern) <= sighting.event.index
   }
 }
 
-spec fn is_overtaken(references: References, run: Trace, overtaking: Overtaking) -> Bool {
+spec fn is_overtaken(references: References, run: Mended, overtaking: Overtaking) -> Bool {
   references.always_precedes(overtaking.event, overtaking.by.event)
     and run.has(overtaking.by)
     and if run.line_of(overtaking.event) is some(line) { line > overtaking.by.line }
 }
 
-spec fn is_late(references: References, run: Trace, late: Overtaking) -> Bool {
+spec fn is_late(references: References, run: Mended, late: Overtaking) -> Bool {
   is_overtaken(references, run, late) and run.line_of(late.event) is not none
 }
 
 // The run printed something that always came after the last of the missing events.
-spec fn is_skipped(references: References, run: Trace, skip: Skip) -> Bool {
+spec fn is_skipped(references: References, run: Mended, skip: Skip) -> Bool {
   first = skip.missing.first
-  first.index == run.count(first.pattern)
+  (first.index == run.count(first.pattern) or (run.is_dropped(first) and skip.missing.count == 1))
     and 1 <= skip.missing.count <= references.counts(first.pattern).fewest - first.index
     and is_overtaken(references, run, Overtaking {
       event: Event { ..first, index: first.index + skip.missing.count - 1 },
@@ -39,20 +47,20 @@ spec fn is_skipped(references: References, run: Trace, skip: Skip) -> Bool {
     and is_overtaken(references, run, skip.noticed)
 }
 
-spec fn is_missing(references: References, run: Trace, event: Event) -> Bool {
-  run.count(event.pattern) <= event.index
+spec fn is_missing(references: References, run: Mended, event: Event) -> Bool {
+  (run.count(event.pattern) <= event.index or run.is_dropped(event))
     and every reference in references.traces { event.index < reference.count(event.pattern) }
 }
 
 // A message's first line shows progress. So do its repeats, unless they may be a heartbeat's.
-spec fn shows_progress(references: References, run: Trace, event: Event) -> Bool {
+spec fn shows_progress(references: References, run: Mended, event: Event) -> Bool {
   counts = references.counts(event.pattern)
   event.index < counts.fewest
     and (event.index == 0
       or (counts.fewest == counts.most and run.count(event.pattern) <= counts.most))
 }
 
-spec fn is_passed(references: References, run: Trace, event: Event) -> Bool {
+spec fn is_passed(references: References, run: Mended, event: Event) -> Bool {
   any later: Sighting {
     run.has(later)
       and shows_progress(references, run, later.event)
@@ -60,7 +68,7 @@ spec fn is_passed(references: References, run: Trace, event: Event) -> Bool {
   }
 }
 
-spec fn is_unreached(references: References, run: Trace, shortfall: Shortfall) -> Bool {
+spec fn is_unreached(references: References, run: Mended, shortfall: Shortfall) -> Bool {
   is_missing(references, run, shortfall.first)
     and shortfall.first.index + shortfall.count == references.counts(shortfall.first.pattern).fewest
     and not is_passed(references, run, shortfall.first)
@@ -78,7 +86,7 @@ spec fn lists(findings: [Finding], unreached: [Shortfall], event: Event) -> Bool
 }
 
 spec fn is_surplus_of(finding: Finding, pattern: Pattern) -> Bool {
-  finding.departure is :unexpected(sighting) | :too_many(sighting)
+  finding.departure is :unexpected(sighting) | :too_many(sighting) | :extra(sighting, _)
     and sighting.event.pattern == pattern
 }
 
@@ -93,10 +101,12 @@ spec fn only_ended_early(references: References, run: Trace) -> Bool {
 
 proof fn nothing_is_borne_out(references: References, run: Trace, departure: Departure) {
   require only_ended_early(references, run)
-  claim not is_borne_out(references, run, departure)
+  claim not is_borne_out(references, Mended { printed: run, slip: none }, departure)
 
   prove every whole in references.traces {
-    if whole.lines.starts_with(run.lines) { not is_borne_out(references, run, departure) }
+    if whole.lines.starts_with(run.lines) {
+      not is_borne_out(references, Mended { printed: run, slip: none }, departure)
+    }
   } by {
     contradicts(references, whole, run, departure)
   }
@@ -105,7 +115,7 @@ proof fn nothing_is_borne_out(references: References, run: Trace, departure: Dep
 proof fn contradicts(references: References, whole: Trace, run: Trace, departure: Departure) {
   require (any reference in references.traces { identical(reference, whole) }),
     whole.lines.starts_with(run.lines)
-  claim not is_borne_out(references, run, departure)
+  claim not is_borne_out(references, Mended { printed: run, slip: none }, departure)
 
   match departure {
     :skipped(Skip { noticed: late, .. }) | :reordered(late) => {
@@ -117,5 +127,19 @@ proof fn contradicts(references: References, whole: Trace, run: Trace, departure
       run.is_found(sighting)
       whole.agrees_with_start(run, sighting.event)
     }
+    :extra(sighting, expected) => {
+      whole.agrees_with_start(run, sighting.event)
+      whole.agrees_with_start(run, expected)
+    }
+  }
+}
+
+proof fn nothing_slipped(references: References, run: Mended) {
+  require only_ended_early(references, run.printed), is_rightly_mended(references, run)
+  claim run.slip is none
+
+  if run.slip is some(slip) {
+    late = Overtaking { event: slip.expected, by: slip.found }
+    nothing_is_borne_out(references, run.printed, :reordered(late))
   }
 }

@@ -3,6 +3,7 @@ import ./compare { Comparison, Departure, Finding, Overtaking, Shortfall, Skip }
 import ./page { Page }
 import ./patterns { Traces }
 import ./references { Counts }
+import ./slips { Mended }
 import ./trace { Event, Pattern, Sighting }
 
 // How much a short sheet shows.
@@ -12,12 +13,13 @@ const max_unexpected_lines = 6
 const lines_before = 2
 const lines_after = 1
 
-// `lines` are the run's own.
-type Writer { traces: read Traces, lines: [[u8]], is_full: Bool }
+// `lines` are the run's own, and `mended` numbers its events as the findings do.
+type Writer { traces: read Traces, mended: Mended, lines: [[u8]], is_full: Bool }
 
 pub fn write(edit page: Page, traces: Traces, lines: [[u8]]) {
-  writer = Writer { traces, lines, is_full: page.is_full }
-  Comparison { findings, unreached } = compare.compare(traces.references, traces.run)
+  Comparison { slip, findings, unreached } = compare.compare(traces.references, traces.run)
+  mended = Mended { printed: traces.run, slip }
+  writer = Writer { traces, mended, lines, is_full: page.is_full }
   strong = entries(findings.filter(finding => not finding.is_weak))
   weak = entries(findings.filter(finding => finding.is_weak))
 
@@ -50,6 +52,7 @@ type Entry =
   | reordered(by: Sighting, List<Event>)
   | unexpected(first: Sighting, last_line: Size)
   | too_many(Sighting)
+  | extra(Sighting, expected: Event)
 
 fn entries(findings: [Finding]) -> List<Entry> {
   var all = List<Entry>()
@@ -60,6 +63,7 @@ fn entries(findings: [Finding]) -> List<Entry> {
       :reordered(late) => :reordered(late.by, [late.event])
       :unexpected(sighting) => :unexpected(sighting, sighting.line)
       :too_many(sighting) => :too_many(sighting)
+      :extra(sighting, expected) => :extra(sighting, expected)
     })
   }
 
@@ -82,7 +86,7 @@ fn Entry.absorb(edit self, departure: Departure) -> Bool {
       last_line = next.line
       return true
     }
-    :too_many(_) => {}
+    :too_many(_) | :extra(_, _) => {}
   }
 
   false
@@ -128,6 +132,10 @@ fn Writer.entry(self, edit page: Page, number: Size, entry: Entry) -> (Size, Siz
       )
       (extra.line, extra.line)
     }
+    :extra(extra, expected) => {
+      page.line(2, "{number}. EXTRA at line {extra.line + 1}. {@extra(extra.event, expected)}")
+      (extra.line, extra.line)
+    }
   }
 }
 
@@ -138,8 +146,13 @@ fn Writer.skipped(self, skip: Skip) -> Text {
 }
 
 fn Writer.late(self, event: Event) -> Text {
-  line = @traces.run.line_of(event) else panic("a late event was printed")
+  line = @mended.line_of(event) else panic("a late event was printed")
   "{@event(event)}, which only came at line {line + 1}"
+}
+
+fn Writer.extra(self, extra: Event, expected: Event) -> Text {
+  usual = "every reference has {@pattern(extra.pattern)} {times(extra.index)}"
+  "Ahead of {@event(expected)}, {usual}, and this run has it {times(extra.index + 1)}."
 }
 
 fn Writer.unexpected(self, first: Sighting, last_line: Size) -> Text {

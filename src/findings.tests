@@ -158,6 +158,18 @@ test "lines that change places in a loop are out of order" {
     """
 }
 
+test "after a slip, lines and totals are the run's own, and occurrences are the references'" {
+  references = ["a|b|c|a|b|c|a|w|b|c|end", "a|b|c|a|b|c|a|w|w|b|c|end|end"]
+  sheet = written(references, "b|c|a|b|c|w|a|b|c|end")
+  expect sheet.contains("\"a\" (occurrence 1), which appears 2 times, against 3 in every reference")
+  expect sheet.contains("\"a\" (occurrence 3), which only came at line 7")
+
+  repeated = written(references, "a|a|b|c|a|b|c|w|a|b|c|end")
+  expect repeated.contains("\"a\" (occurrence 3), which only came at line 9")
+  expect written(references, "a|a|b|c|a|b|c|end")
+    .contains("\"a\" (occurrence 3), which appears 3 times, against 3 in every reference")
+}
+
 fn not_reached(sheet: Str) -> Str { sheet.cut_text("Not reached").1 else "" }
 
 test "any one slip in a loop is the only departure, wherever the run ends after the next cycle" {

@@ -1,7 +1,7 @@
 // Which events can show how far a run has got, and how much their order means. A *steady* pattern
 // is one that every reference printed equally often.
 import ./references { References }
-import ./trace { Event, Pattern, Trace }
+import ./trace { Event, Pattern, Sighting, Trace }
 
 // A milestone is an event whose order is compared. It's the first occurrence of a pattern that
 // always appears, or any occurrence of a steady one. The fortieth of some fifty heartbeats isn't
@@ -26,6 +26,8 @@ pub fn Milestones.of(references: References) -> Milestones {
     }
   }
 
+  claim result.knows_steady(references)
+
   expected = references.expected()
   steady = steady_counts(references, expected)
   steady_lines = references.traces.map(reference => lines_among(reference, steady))
@@ -43,8 +45,8 @@ pub fn Milestones.of(references: References) -> Milestones {
 
 fn steady_counts(references: References, patterns: [Pattern]) -> Map<Pattern, Size> {
   claim every pattern, count in result { count == references.counts(pattern).most }
-  claim every pattern in patterns {
-    if references.counts(pattern).is_steady() { result.has(pattern) }
+  claim every pattern: Pattern {
+    result.has(pattern) == (patterns.has(pattern) and references.counts(pattern).is_steady())
   }
 
   var steady = Map<Pattern, Size>()
@@ -63,6 +65,15 @@ fn lines_among(reference: Trace, patterns: Map<Pattern, Size>) -> List<Size> {
   }
 
   lines
+}
+
+// A message that no reference has isn't steady.
+pub fn Milestones.steady_among(self, sightings: [Sighting]) -> List<Sighting> {
+  sightings.filter(sighting => @steady.has(sighting.event.pattern))
+}
+
+pub spec fn Milestones.knows_steady(self, references: References) -> Bool {
+  every pattern: Pattern { @steady.has(pattern) == references.is_steady(pattern) }
 }
 
 // Returns none if the event isn't a milestone.

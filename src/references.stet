@@ -60,17 +60,16 @@ pub fn References.due(self, event: Event) -> Size {
 
 // The patterns that always appear, in the first reference's order.
 pub fn References.expected(self) -> List<Pattern> {
-  claim every pattern: Pattern {
-    if @counts(pattern).fewest > 0 { result.has(pattern) }
-  }
+  claim every pattern: Pattern { result.has(pattern) == (@counts(pattern).fewest > 0) }
 
   @traces[0].patterns().filter(pattern => @counts(pattern).fewest > 0)
 }
 
 pub spec fn References.always_precedes(self, earlier: Event, later: Event) -> Bool {
-  every reference in @traces {
-    reference.line_of(earlier) is some(first)
-      and reference.line_of(later) is some(second)
-      and first < second
-  }
+  every reference in @traces { reference.precedes(earlier, later) }
+}
+
+pub spec fn References.is_steady(self, pattern: Pattern) -> Bool {
+  counts = @counts(pattern)
+  0 < counts.fewest and counts.fewest == counts.most
 }

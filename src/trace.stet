@@ -24,7 +24,7 @@ spec fn times(lines: [Pattern?], pattern: Pattern) -> Int {
   lines.count(line => line == some(pattern))
 }
 
-spec fn is_occurrence(lines: [Pattern?], line: Int, pattern: Pattern, index: Int) -> Bool {
+pub spec fn is_occurrence(lines: [Pattern?], line: Int, pattern: Pattern, index: Int) -> Bool {
   0 <= line < lines.size and lines[line] == some(pattern) and times(lines[..line], pattern) == index
 }
 
@@ -91,6 +91,10 @@ pub spec fn Trace.has(self, sighting: Sighting) -> Bool {
   is_occurrence(@lines, sighting.line, sighting.event.pattern, sighting.event.index)
 }
 
+pub spec fn Trace.precedes(self, earlier: Event, later: Event) -> Bool {
+  @line_of(earlier) is some(first) and @line_of(later) is some(second) and first < second
+}
+
 pub spec fn is_in_order(sightings: [Sighting]) -> Bool {
   every later in 0..sightings.size {
     every earlier in 0..later { sightings[earlier].line < sightings[later].line }
@@ -100,6 +104,15 @@ pub spec fn is_in_order(sightings: [Sighting]) -> Bool {
 // An event has only one line.
 pub proof fn Trace.is_found(self, sighting: Sighting) {
   claim @has(sighting) == (@line_of(sighting.event) == some(sighting.line))
+}
+
+// A pattern's occurrences come in the order of their indexes.
+pub proof fn Trace.counts_upward(self, earlier: Event, later: Event) {
+  claim if earlier.pattern == later.pattern
+      and earlier.index < later.index
+      and @line_of(later) is not none {
+    @precedes(earlier, later)
+  }
 }
 
 // A trace that stops early agrees with the whole one as far as it goes.

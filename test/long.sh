@@ -1,5 +1,5 @@
 #!/bin/sh
-# One dropped line is found in a log of a million, among five references with random noise.
+# One dropped or repeated line is found in a log of a million, among five references with random noise.
 set -eu
 . "$(dirname "$0")/helpers.sh"
 
@@ -10,8 +10,9 @@ BEGIN {
     printf "[%.3f] cycle %d begins\n", cycle + rand(), cycle
     if (cycle != dropped) printf "[%.3f] heater draws %d mA\n", cycle + rand(), rand() * 900
     printf "[%.3f] valve opened\n", cycle + rand()
+    if (cycle == repeated) printf "[%.3f] valve opened\n", cycle + rand()
     if (rand() < 0.99) printf "[%.3f] ERROR frame %d resent\n", cycle + rand(), rand() * 1e6
-    if (dropped && cycle == 249000) exit 1
+    if ((dropped || repeated) && cycle == 249000) exit 1
   }
 }
 END
@@ -26,3 +27,10 @@ expect_text err '"[#] heater draws # mA" (occurrence 123,456), which appears 248
 expect_text err '(1 skipped)'
 expect_text err 'cycle 123456 begins'
 [ "$(wc -l < err)" -lt 60 ]
+
+expect_exit 1 "$PROGRAM" run -r runs --no-terminal awk -v seed=7 -v repeated=123456 -f rig.awk
+expect_text err '1. EXTRA at line'
+expect_text err 'every reference has "[#] valve opened" 123,456 times, and this run has it 123,457'
+# The random errors may be a weaker sign, as they would be without the repeat.
+sed '/Weaker signs/,$d' err > strong
+expect_no_text strong '  2. '
