@@ -202,3 +202,37 @@ test "any one slip in a loop is the only departure, wherever the run ends after 
     }
   }
 }
+
+fn steps(numbers: Str) -> Text {
+  numbers.words().map(number => "step {number} done").join("|")
+}
+
+test "a skipped step is named, though a reference repeated another" {
+  whole = steps("1 2 3 4 5 6")
+  expect written([whole, whole, steps("1 2 2 3 4 5 6")], steps("1 2 4 5")) == """
+    Earliest departures
+      1. SKIPPED before line 3. Ahead of "step 4 done", every reference has:
+           "step 3 done"
+               1 | step 1 done
+               2 | step 2 done
+             > 3 | step 4 done
+               4 | step 5 done
+
+      Not reached (nothing on this stream shows that the run went past these)
+         "step 6 done"
+    """
+}
+
+test "a reading whose few values come in different orders isn't a step" {
+  polls = ["3 4 5 3", "4 3 5 5", "3 5 4 4", "5 5 3"].map(
+    times => times.words().map(time => "poll took {time} ms").join("|")
+  )
+  references = polls[..3].map(output => "{output}|power off")
+  expect written(references.map(output => output[..]), polls[3]) == """
+    No departures from the references
+
+      Not reached (nothing on this stream shows that the run went past these)
+         "poll took # ms" (occurrence 4)
+         "power off"
+    """
+}
