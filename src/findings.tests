@@ -236,3 +236,33 @@ test "a reading whose few values come in different orders isn't a step" {
          "power off"
     """
 }
+
+type Step = u8 where it < 5
+type Retries = List<Step> where it.size <= 4
+
+// Returns a step's lines, which have a reading. It has another each time that it was retried.
+fn step_lines(numbers: [Str], at: Size, retries: Retries, reading: Int) -> List<Text> {
+  List.filled(retries.count(step => step == at) + 1, "step {numbers[at]} took {reading + at} ms")
+}
+
+test "any skipped step is named, whichever steps were retried" (one: Retries, two: Retries) {
+  for numbering in ["1 2 3 4 5", "30 10 20 9 0"] {
+    numbers = numbering.words().list()
+    first = List.filled_by(5, at => step_lines(numbers, at, one, 100).join("|")).join("|")
+    second = List.filled_by(5, at => step_lines(numbers, at, two, 200).join("|")).join("|")
+    run = List.filled_by(5, at => step_lines(numbers, at, one, 300))
+    for skipped in 0..4 {
+      for end in skipped + 2..=5 {
+        lines = (run[..skipped] + run[skipped + 1..end]).flat_map(step => step)
+        sheet = written([first, second], lines.join("|"))
+        line = run[..skipped].sum(step => step.size) + 1
+        expect sheet.starts_with("Earliest departures\n  1. SKIPPED before line {line}. ")
+        expect sheet.contains("has:\n       \"step {numbers[skipped]} took # ms\"")
+        expect not sheet.contains("\n  2. ") and not sheet.contains("Weaker")
+        for at, number in numbers {
+          expect not_reached(sheet).contains("\"step {number} took") == (at >= end)
+        }
+      }
+    }
+  }
+}
