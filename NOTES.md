@@ -1,7 +1,10 @@
 # Notes
 
 ## Open questions
-None.
+- **Should a reading stay beside a step's number?** If "step 2 took 7" has the same three or more
+  readings in every reference, and the run has no other, the reading stays in the pattern, as any
+  such number does. So a run with one of those readings at another step has an unexpected line and
+  a skipped one. The alternative is to keep a number only if it tells more lines apart.
 
 ## Rules that always hold
 1. The sheet cites a regularity only if it held in every successful run, and this run broke it.
@@ -22,7 +25,11 @@ Patterns
 - Numbers, dates, addresses, hashes, UUIDs and names in /tmp/ become `#`. So a changed value, as in
   "status 0" and "status 5", isn't a departure.
 - A whole number stays in the pattern, as in "step 3", if it takes several values, they're the same
-  in every reference, and the run has no other. With one reference, it has to rise too.
+  in every reference, and the run has no other. With one reference, it has to rise too. Such numbers
+  are taken from the left, and only if they tell more of the message's lines apart.
+- With two or more references, a number also stays if it takes three or more values, the run has no
+  other, and every reference has the same sequence of them. In that sequence, a value that repeats
+  on the message's next line counts once.
 - A word becomes `#` if each of three or more references has its own version of that word, in a
   message of 3 to 64 words.
 - A last line with no line feed isn't compared if it may be the start of a known message. Nor is

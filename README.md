@@ -51,6 +51,17 @@ one in a log that threads share, the sheet may call lines skipped or out of orde
 out of step. Where either a dropped or a repeated line would explain the run, as in a loop of two
 messages, it's called skipped.
 
+A step's number, as in "step 3 done", is kept if the references agree on it (NOTES.md has the
+rules), and `learned` shows whether they do. Otherwise it becomes `#`, and a skipped step can go
+unnamed: the sheet only counts the steps, and may list the missing one as not reached. That happens
+if:
+- the references have different steps, or they differ in their repeats and also in their order, as
+  when one goes back to an earlier step,
+- there are only two steps, and the references differ in how often they repeat them,
+- the run prints a step number that no reference has,
+- there's only one reference, and its numbers don't rise on every line, or
+- the number isn't a plain whole one, as with 4-2 or 4:2.
+
 ## Commands
 
 Give each test a folder of its own, with `-r FOLDER`. Every successful run in it is a reference,

@@ -5,12 +5,46 @@ import ./shape { Number }
 // One run's numbers on its lines of one shape. Each line has a row of `width`, end to end.
 pub data Rows { numbers: [Number], width: Size } where width > 0
 
+// With fewer values than this, a reading could have the same sequence in every reference by chance.
+const min_sequence_values = 3
+
 // How many lines have each combination of labels.
 type Tally = Map<List<u32>, Int>
 
-// Returns the slots that hold labels. Such a slot tells some lines apart, and has the same values
-// in every reference. The run may lack some of those, but a new value shows that it's a reading.
-pub fn slots(references: [Rows], run: Rows) -> List<Size> {
+// Returns the slots that hold labels. The run may lack some of a label's values, but a new value
+// shows that it's a reading.
+pub fn slots(references: [Rows], run: Rows) -> Set<Size> {
+  var chosen = Set.of(tallied_slots(references, run))
+  for slot in 0..run.width {
+    if not chosen.has(slot) and has_one_sequence(references, run, slot) { chosen.add(slot) }
+  }
+
+  chosen
+}
+
+// Whether the slot goes through the same values in every reference, however often each is retried.
+fn has_one_sequence(references: [Rows], run: Rows, slot: Size) -> Bool {
+  [first, _, ..] = references else return false
+  sequence = first.sequence(slot) else return false
+  if references[1..].any(rows => rows.sequence(slot) != some(sequence)) { return false }
+
+  values = Set.of(sequence)
+  values.size >= min_sequence_values
+    and run.sequence(slot) is some(in_run)
+    and in_run.all(value => values.has(value))
+}
+
+// Returns the slot's values in order, and a value that repeats on the next line only once. Returns
+// none if the slot ever holds something other than a whole number.
+fn Rows.sequence(self, slot: Size) -> List<u32>? {
+  var values = List<u32>()
+  for row in @numbers.chunks(@width) { values.push(try row[slot]) }
+  values.dedup()
+  values
+}
+
+// Returns slots that tell some lines apart, and have each value equally often in every reference.
+fn tallied_slots(references: [Rows], run: Rows) -> List<Size> {
   [first, ..] = references else return []
   var chosen = List<Size>(), distinct = 1
   if references.any(rows => rows.numbers.size != first.numbers.size) { return chosen }

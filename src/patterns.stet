@@ -59,7 +59,7 @@ pub fn Learner.finish(take self, output: [[u8]]) -> Traces? {
   references = take @references
   run = catalog.read(output)
 
-  var label_slots = Map<Pattern, List<Size>>()
+  var label_slots = Map<Pattern, Set<Size>>()
   for id, _ in (try references.first()).numbers {
     width = catalog.widths.value_at(id)
     slots = labels.slots(references.map(shaped => shaped.rows(id, width)), run.rows(id, width))
@@ -92,7 +92,7 @@ fn Catalog.read(edit self, output: [[u8]]) -> Shaped {
 }
 
 // How shapes become patterns. A shape that's in neither map is a pattern as it is.
-data Lessons { label_slots: Map<Pattern, List<Size>>, generalized: Map<Pattern, Pattern> }
+data Lessons { label_slots: Map<Pattern, Set<Size>>, generalized: Map<Pattern, Pattern> }
 
 fn Catalog.generalize(edit self, references: [Shaped]) -> Map<Pattern, Pattern> {
   printed = references.map(shaped => Set.of(shaped.lines.filter_map(line => line)))
@@ -122,7 +122,7 @@ fn Catalog.trace(edit self, shaped: Shaped, lessons: Lessons) -> Trace {
   built
 }
 
-fn with_labels(bytes: [u8], row: [Number], slots: [Size]) -> List<u8> {
+fn with_labels(bytes: [u8], row: [Number], slots: Set<Size>) -> List<u8> {
   var filled = List<u8>(), slot = 0
   for byte in bytes {
     if byte == shape.slot and slots.has(slot) {

@@ -26,8 +26,22 @@ test "a number that's the same in every reference is a label, and a reading isn'
 }
 
 test "labels are combined only until they tell the lines apart" {
-  output = "lap 1 leg 1 at 4|lap 1 leg 2 at 5|lap 2 leg 1 at 6"
+  output = "lap 1 leg 1 at 4|lap 1 leg 2 at 5|lap 2 leg 1 at 5"
   expect patterns_of([output, output], "lap 1 leg 2 at 5") == "lap 1 leg 2 at #"
+}
+
+test "a number stays if it has the same sequence of three or more values in every reference" {
+  references = ["n 1|n 2|n 1|n 3", "n 1|n 2|retry|n 2|n 1|n 3|n 3"]
+  expect patterns_of(references, "n 3|n 1") == "n 3|n 1"
+  expect patterns_of(references, each("n 3|n 4", "n 3|n -1")) == "n #|n #"
+  expect patterns_of(["n 1|n 2|n 1", "n 1|n 2|n 2|n 1"], "n 2") == "n #"
+  expect patterns_of(["n 1|n 2|n 3", "n 1|n 2|n 1|n 3"], "n 2") == "n #"
+  expect patterns_of(["n 1|n 2|n 3", "n 1|n 2|n 2|n 3", "n 1|n 3"], "n 2") == "n #"
+
+  // It stays even if the other labels already tell the lines apart.
+  output = "lap 1 leg 1 at 4|lap 1 leg 2 at 5|lap 2 leg 1 at 6"
+  expect patterns_of([output, output], "lap 1 leg 2 at 5") == "lap 1 leg 2 at 5"
+  expect patterns_of([output], "lap 1 leg 2 at 5") == "lap # leg # at 5"
 }
 
 test "a number that never changes within a run isn't a label, since it may be the date" {
