@@ -266,3 +266,34 @@ test "any skipped step is named, whichever steps were retried" (one: Retries, tw
     }
   }
 }
+
+test "a skipped step is named if its number has dots" {
+  whole = steps("4.1 4.2 4.9 4.10 5.1")
+  expect written([whole, whole, whole], steps("4.1 4.2 4.10")) == """
+    Earliest departures
+      1. SKIPPED before line 3. Ahead of "step 4.10 done", every reference has:
+           "step 4.9 done"
+               1 | step 4.1 done
+               2 | step 4.2 done
+             > 3 | step 4.10 done
+
+      Not reached (nothing on this stream shows that the run went past these)
+         "step 5.1 done"
+    """
+}
+
+test "steps at several levels are told from the readings beside them" {
+  outputs = [
+    "2.1.1=28.17 2.1.2=28.10 2.2=28.13 3=28.16",
+    "2.1.1=28.24 2.1.2=28.27 2.2=28.20 2.2=28.23 3=28.26",
+    "2.1.1=28.31 3=28.34",
+  ].map(text => text.words().map(pair => "step {pair.replace("=", " done, bus at ")} V").join("|"))
+  expect written([outputs[0], outputs[1]], outputs[2]) == """
+    Earliest departures
+      1. SKIPPED before line 2. Ahead of "step 3 done, bus at # V", every reference has:
+           "step 2.1.2 done, bus at # V"
+           "step 2.2 done, bus at # V" (occurrence 1), which appears 0 times, against 1 to 2 in every reference (1 skipped)
+               1 | step 2.1.1 done, bus at 28.31 V
+             > 2 | step 3 done, bus at 28.34 V
+    """
+}
