@@ -237,6 +237,13 @@ test "a reading whose few values come in different orders isn't a step" {
     """
 }
 
+const numberings: List<Text> = [
+  "1 2 3 4 5",
+  "30 10 20 9 0",
+  "4.1 4.10 4.01 4.1.0 41",
+  "1 1.0 2.1.3 10.0.0.1 20270107.123456789012345678901",
+]
+
 type Step = u8 where it < 5
 type Retries = List<Step> where it.size <= 4
 
@@ -246,7 +253,7 @@ fn step_lines(numbers: [Str], at: Size, retries: Retries, reading: Int) -> List<
 }
 
 test "any skipped step is named, whichever steps were retried" (one: Retries, two: Retries) {
-  for numbering in ["1 2 3 4 5", "30 10 20 9 0"] {
+  for numbering in numberings {
     numbers = numbering.words().list()
     first = List.filled_by(5, at => step_lines(numbers, at, one, 100).join("|")).join("|")
     second = List.filled_by(5, at => step_lines(numbers, at, two, 200).join("|")).join("|")
