@@ -27,6 +27,8 @@ Patterns
 - A whole number stays in the pattern, as in "step 3", if it takes several values, they're the same
   in every reference, and the run has no other. With one reference, it has to rise too. Such numbers
   are taken from the left, and only if they tell more of the message's lines apart.
+- With two or more references, whole numbers joined by dots, as in "step 2.1.3", can stay wherever a
+  whole number can. They're compared and shown as printed, so 4.1 isn't 4.10, though 07 is 7.
 - With two or more references, a number also stays if it takes three or more values, the run has no
   other, and every reference has the same sequence of them. In that sequence, a value that repeats
   on the message's next line counts once.

@@ -51,16 +51,16 @@ one in a log that threads share, the sheet may call lines skipped or out of orde
 out of step. Where either a dropped or a repeated line would explain the run, as in a loop of two
 messages, it's called skipped.
 
-A step's number, as in "step 3 done", is kept if the references agree on it (NOTES.md has the
-rules), and `learned` shows whether they do. Otherwise it becomes `#`, and a skipped step can go
-unnamed: the sheet only counts the steps, and may list the missing one as not reached. That happens
-if:
+A step's number, as in "step 3 done" or "step 4.10 done", is kept if the references agree on it
+(NOTES.md has the rules), and `learned` shows whether they do. Otherwise it becomes `#`, and a
+skipped step can go unnamed: the sheet only counts the steps, and may list the missing one as not
+reached. That happens if:
 - the references have different steps, or they differ in their repeats and also in their order, as
   when one goes back to an earlier step,
 - there are only two steps, and the references differ in how often they repeat them,
 - the run prints a step number that no reference has,
-- there's only one reference, and its numbers don't rise on every line, or
-- the number isn't a plain whole one, as with 4-2 or 4:2.
+- there's only one reference, and its numbers have dots or don't rise on every line, or
+- the number is written another way, such as 4-2 or 4:2.
 
 ## Commands
 
@@ -83,7 +83,9 @@ whatever its command line.
   reference, as after the test has changed, delete that folder.
 
 A sheet for a million lines against ten references takes about 5 s and 700 MB, or several times as
-long if threads share the log. The comparison is done in memory, at 60 bytes a line or more.
+long if threads share the log. If every line keeps a number of its own, as with a simulated clock
+that's the same in each run, it takes about 12 s and 1.5 GB. The comparison is done in memory, at 60
+bytes a line or more.
 
 ## What's proved, and what's tested
 

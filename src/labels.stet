@@ -1,15 +1,19 @@
 // Decides which of a message's numbers are labels. "step 3" and "step 4" are different events, but
 // "took 3 ms" and "took 4 ms" aren't, and only the runs can tell which kind a number is.
-import ./shape { Number }
+import ./numbers { Numbers }
 
 // One run's numbers on its lines of one shape. Each line has a row of `width`, end to end.
-pub data Rows { numbers: [Number], width: Size } where width > 0
+pub data Rows { numbers: read Numbers, width: Size } where width > 0
+
+fn Rows.count(self) -> Size { @numbers.size() / @width }
+
+fn Rows.get(self, row: Size, slot: Size) -> [u8]? { @numbers.get(row * @width + slot) }
 
 // With fewer values than this, a reading could have the same sequence in every reference by chance.
 const min_sequence_values = 3
 
-// How many lines have each combination of labels.
-type Tally = Map<List<u32>, Int>
+// How many lines have each combination of labels, which are written with a space after each.
+type Tally = Map<List<u8>, Int>
 
 // Returns the slots that hold labels. The run may lack some of a label's values, but a new value
 // shows that it's a reading.
@@ -35,10 +39,10 @@ fn has_one_sequence(references: [Rows], run: Rows, slot: Size) -> Bool {
 }
 
 // Returns the slot's values in order, and a value that repeats on the next line only once. Returns
-// none if the slot ever holds something other than a whole number.
-fn Rows.sequence(self, slot: Size) -> List<u32>? {
-  var values = List<u32>()
-  for row in @numbers.chunks(@width) { values.push(try row[slot]) }
+// none if the slot ever holds something other than a number.
+fn Rows.sequence(self, slot: Size) -> List<[u8]>? {
+  var values = List<[u8]>()
+  for row in 0..@count() { values.push(try @get(row, slot)) }
   values.dedup()
   values
 }
@@ -47,13 +51,17 @@ fn Rows.sequence(self, slot: Size) -> List<u32>? {
 fn tallied_slots(references: [Rows], run: Rows) -> List<Size> {
   [first, ..] = references else return []
   var chosen = List<Size>(), distinct = 1
-  if references.any(rows => rows.numbers.size != first.numbers.size) { return chosen }
+  if references.any(rows => rows.count() != first.count()) { return chosen }
 
   for slot in 0..first.width {
-    if distinct == first.numbers.size / first.width { break }
+    if distinct == first.count() { break }
 
     // One reference agrees with itself about every reading, so it has to count upward as well.
     if references.size == 1 and not first.is_rising(slot) { continue }
+
+    // This passes over most readings, such as timestamps, without the cost of a tally.
+    value = first.get(0, slot) else continue
+    if not references.all(rows => rows.has(slot, value)) { continue }
 
     trial = chosen + [slot]
     tally = first.tally(trial) else continue
@@ -72,22 +80,35 @@ fn is_shared(tally: Tally, slots: [Size], others: [Rows], run: Rows) -> Bool {
     and in_run.all((labels, _) => tally.has(labels))
 }
 
-// Returns none if one of the slots ever holds something other than a whole number.
+// Returns none if one of the slots ever holds something other than a number.
 fn Rows.tally(self, slots: [Size]) -> Tally? {
-  var tally = Map<List<u32>, Int>(), labels = List<u32>()
-  for row in @numbers.chunks(@width) {
+  var tally = Tally(), labels = List<u8>()
+  for row in 0..@count() {
     labels.clear()
-    for slot in slots { labels.push(try row[slot]) }
+    for slot in slots {
+      labels.extend(try @get(row, slot))
+      labels.push(' ')
+    }
+
     tally.increment(labels)
   }
 
   tally
 }
 
+fn Rows.has(self, slot: Size, value: [u8]) -> Bool {
+  for row in 0..@count() {
+    if @get(row, slot) == some(value) { return true }
+  }
+
+  false
+}
+
+// Only a whole number can rise, and not one with dots.
 fn Rows.is_rising(self, slot: Size) -> Bool {
   var last = -1
-  for row in @numbers.chunks(@width) {
-    number = row[slot] else return false
+  for row in 0..@count() {
+    number = @get(row, slot)?.to_int() else return false
     if number <= last { return false }
     last = number
   }

@@ -292,3 +292,15 @@ test "what's been learned can be listed" {
       """
   })
 }
+
+test "what's been learned has the steps' numbers, as a sheet does" {
+  with_tool(() => {
+    _ = run_rig([:stdout("step 4.1\nstep 4.10\nstep 5\n")])
+    _ = run_rig([:stdout("step 4.1\nstep 4.10\nstep 4.10\nstep 5\n")])
+    expect run_command("learned -r runs").stdout.lines()[5..8] == [
+      "           1  \"step 4.1\"  before \"step 4.10\"",
+      "      1 to 2  \"step 4.10\"  before \"step 5\"",
+      "           1  \"step 5\"",
+    ]
+  })
+}

@@ -2,9 +2,10 @@
 // the numbers that are labels put back, and any word that's a name taken out.
 import ./labels
 import ./names
+import ./numbers { Numbers }
 import ./page
 import ./references { References }
-import ./shape { Number }
+import ./shape
 import ./trace { Pattern, Trace }
 
 // Numbers each distinct shape or pattern, by its position in `widths`, which counts its slots.
@@ -17,10 +18,12 @@ fn Catalog.intern(edit self, bytes: [u8], width: Size) -> Pattern {
 pub fn Catalog.text(self, pattern: Pattern) -> Text { shape.text(@widths.key_at(pattern)) }
 
 // The shape of each line of one run, and the numbers that filled each shape's slots.
-type Shaped { lines: List<Pattern?> = [], numbers: Map<Pattern, List<Number>> = Map() }
+type Shaped { lines: List<Pattern?> = [], numbers: Map<Pattern, Numbers> = Map() }
+
+const no_numbers = Numbers.new()
 
 fn Shaped.rows(self, id: Pattern, width: Size) -> labels.Rows {
-  labels.Rows { numbers: if @numbers.get(id) is some(numbers) { numbers } else { [] }, width }
+  labels.Rows { numbers: @numbers.get(id) else no_numbers, width }
 }
 
 // Takes the references one at a time, so that only one's text has to be in memory.
@@ -44,7 +47,7 @@ pub fn Learner.add_reference(edit self, output: [[u8]]) { @references.push(@cata
 
 // Whether a line that has no line feed may be just the start of a reference's message.
 pub fn Learner.may_be_cut_off(self, line: [u8]) -> Bool {
-  var numbers = List<Number>()
+  var numbers = Numbers.new()
   start = shape.of(line, edit numbers)
   if @catalog.widths.has(start) { return start.last() == some(shape.slot) }
 
@@ -74,7 +77,7 @@ pub fn Learner.finish(take self, output: [[u8]]) -> Traces? {
 }
 
 fn Catalog.read(edit self, output: [[u8]]) -> Shaped {
-  var shaped = Shaped {}, numbers = List<Number>()
+  var shaped = Shaped {}, numbers = Numbers.new()
   for line in output {
     numbers.clear()
     bytes = shape.of(line, edit numbers)
@@ -83,9 +86,11 @@ fn Catalog.read(edit self, output: [[u8]]) -> Shaped {
       continue
     }
 
-    id = @intern(bytes, numbers.size)
+    id = @intern(bytes, numbers.size())
     shaped.lines.push(id)
-    if not numbers.is_empty() { shaped.numbers.get_or_insert(id, []).extend(numbers) }
+    if numbers.size() > 0 {
+      shaped.numbers.get_or_insert(id, Numbers.new()).extend(numbers)
+    }
   }
 
   shaped
@@ -111,7 +116,7 @@ fn Catalog.trace(edit self, shaped: Shaped, lessons: Lessons) -> Trace {
     if line is some(id) and lessons.label_slots.get(id) is some(slots) {
       width = @widths.value_at(id)
       edit from = used.get_or_insert(id, 0)
-      bytes = with_labels(@widths.key_at(id), shaped.numbers[id][from..from + width], slots)
+      bytes = with_labels(@widths.key_at(id), shaped.numbers[id], from, slots)
       from += width
       built.push(@intern(bytes, width - slots.size))
     } else {
@@ -122,11 +127,12 @@ fn Catalog.trace(edit self, shaped: Shaped, lessons: Lessons) -> Trace {
   built
 }
 
-fn with_labels(bytes: [u8], row: [Number], slots: Set<Size>) -> List<u8> {
+// The line's numbers start at `from`.
+fn with_labels(bytes: [u8], numbers: Numbers, from: Size, slots: Set<Size>) -> List<u8> {
   var filled = List<u8>(), slot = 0
   for byte in bytes {
     if byte == shape.slot and slots.has(slot) {
-      filled.extend("{row[slot] else panic("a label is a whole number")}")
+      filled.extend(numbers.get(from + slot) else panic("a label is a number"))
     } else {
       filled.push(byte)
     }

@@ -59,6 +59,25 @@ test "with one reference, only a rising number is a label" {
   expect patterns_of(["load 3|load 1|load 2"], "load 2") == "load #"
 }
 
+test "numbers with dots stay wherever whole ones do, but not with one reference" {
+  expect patterns_of(["job 1.1|job 1.10", "job 1.10|job 1.1"], "job 1.10") == "job 1.10"
+  expect patterns_of(["job 1.1|job 1.10", "job 1.1|job 1.10"], "job 1.100") == "job #"
+  expect patterns_of(["job 1.1|job 1.10", "job 1.10|job 1.10"], "job 1.10") == "job #"
+  expect patterns_of(["version 1.2|version 1.2", "version 1.2|version 1.2"], "version 1.2")
+    == "version #"
+  expect patterns_of(["step 1.1|step 1.2|step 1.3"], "step 1.2") == "step #"
+  expect patterns_of(["step 1|step 2|step 3"], "step 2|step 2.1") == "step #|step #"
+}
+
+test "the labels of one line don't run together" {
+  output = "lap 1 leg 11|lap 11 leg 1|lap 1 leg 1"
+  expect patterns_of([output, output], "lap 11 leg 1") == "lap 11 leg 1"
+  expect patterns_of(
+    ["lap 1 leg 1|lap 1 leg 12|lap 11 leg 2", "lap 1 leg 1|lap 1 leg 2|lap 11 leg 12"],
+    "lap 1 leg 1",
+  ) == "lap 1 leg #"
+}
+
 test "an unfinished line may be the start of a known message" {
   learner = learner_of(["12:00:01 valve opened|step 12|done"])
   expect learner.may_be_cut_off(each("12:00:", "12:00:07 valve op", "step 1"))

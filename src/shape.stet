@@ -1,11 +1,9 @@
 // The shape of a line is what stays the same each time that a program prints that message: the line
 // without its colors and padding, and with a slot in place of each time, reading or identifier.
+import ./numbers { Numbers }
 
 // Marks a slot in a shape. A shape has no other control character.
 pub const slot: u8 = 1
-
-// What filled a slot, if that was a plain whole number, which might name a step or a unit.
-pub type Number = u32?
 
 const escape: u8 = 0x1b
 const bell: u8 = 7
@@ -54,7 +52,7 @@ fn escape_end(line: [u8], from: Size) -> Int {
 }
 
 // Returns the line's shape, which is empty for a blank line, and adds a number for each slot.
-pub fn of(raw_line: [u8], edit numbers: List<Number>) -> List<u8> {
+pub fn of(raw_line: [u8], edit numbers: Numbers) -> List<u8> {
   shown = visible(raw_line)
   line = shown.trim()
   var shape = List<u8>(), at = 0
@@ -62,7 +60,7 @@ pub fn of(raw_line: [u8], edit numbers: List<Number>) -> List<u8> {
   while at < line.size {
     if value_end(line, at) is some(end) {
       shape.push(slot)
-      numbers.push(plain_number(line[at..end]))
+      numbers.push(line[at..end])
       at = end
     } else if line[at] == ' ' {
       if shape.last() is not some(' ' | '[' | '(' | '=') { shape.push(' ') }
@@ -76,8 +74,6 @@ pub fn of(raw_line: [u8], edit numbers: List<Number>) -> List<u8> {
 
   shape
 }
-
-fn plain_number(value: [u8]) -> Number { u32.of(try value.parse_digits(10)) }
 
 // Returns where the value that starts at `at` ends, or none if no value starts there.
 fn value_end(line: [u8], at: Size) -> Int? {

@@ -1,5 +1,5 @@
 fn shape_text(line: Str) -> Text {
-  var numbers = List<Number>()
+  var numbers = Numbers.new()
   text(of(line, edit numbers))
 }
 
@@ -30,10 +30,12 @@ test "colors, padding and redrawing make no difference" {
   expect shape_text(" \t\r") == ""
 }
 
-test "only a plain whole number is kept" {
-  var numbers = List<Number>()
+test "only whole numbers are kept, alone or joined by dots" {
+  var numbers = Numbers.new()
   _ = of("12:30 step 4/10 took 5ms at -2, 99999999999", edit numbers)
-  expect numbers == [none, some(4), some(10), none, none, none]
+  _ = of("007 00 04.10 v2.1.3. -4.2 4.2s 1,024.5 1.5e-3 1.2-3 /tmp/1..2", edit numbers)
+  expect List.filled_by(numbers.size(), at => (numbers.get(at) else "#").utf8_lossy()).join(" ")
+    == "# 4 10 # # # 7 0 04.10 2.1.3 # # # # # #"
 }
 
 table Piece | text: Str {
@@ -52,8 +54,8 @@ table Piece | text: Str {
 }
 
 test "each slot has one number, whatever the line" (pieces: List<Piece>, bytes: List<u8>) {
-  var numbers = List<Number>()
+  var numbers = Numbers.new()
   shape = of(concat([pieces.map(piece => piece.text).join(""), bytes]), edit numbers)
-  expect shape.count(b => b == slot) == numbers.size
+  expect shape.count(b => b == slot) == numbers.size()
   expect not shape.any(b => b.is_digit())
 }
