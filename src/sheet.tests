@@ -10,3 +10,21 @@ test "half a message isn't taken for a shorter one" {
     .contains("No departures")
   expect stream_sheet("step 4.\nstep 4.1.\n", "step 4.\nstep 4.").contains("No departures")
 }
+
+table Message | text: Str {
+  short       | "power on"
+  long        | "power on confirmed"
+  longer_word | "power online"
+  step        | "step 4"
+  sentence    | "step 4."
+  substep     | "step 4.1."
+  tenth       | "step 4.10 done"
+  timed       | "12:00:01 valve opened"
+}
+
+test "a reference that's cut at any byte has no departures" (messages: List<Message>) {
+  whole = messages.first_items(8).map(message => "{message.text}\n").join("")
+  for end in 0..=whole.size {
+    expect stream_sheet(whole, whole[..end]).contains("No departures")
+  }
+}
