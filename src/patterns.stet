@@ -49,7 +49,12 @@ pub fn Learner.add_reference(edit self, output: [[u8]]) { @references.push(@cata
 pub fn Learner.may_be_cut_off(self, line: [u8]) -> Bool {
   var numbers = Numbers.new()
   start = shape.of(line, edit numbers)
-  if @catalog.widths.has(start) { return start.last() == some(shape.slot) }
+  if @catalog.widths.has(start) {
+    // Even a known message may stop in the middle of a number, or of a longer message.
+    return start.ends_with([shape.slot])
+      or start.ends_with([shape.slot, '.'])
+      or @catalog.widths.any((known, _) => known.size > start.size and known.starts_with(start))
+  }
 
   // Half a word or half a timestamp may not have the shape of the whole.
   whole_words = start[..(start.find_last(' ') else 0)]
