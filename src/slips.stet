@@ -97,11 +97,7 @@ fn keeps_order(reference: Trace, order: [Sighting]) -> Bool {
   claim if result { is_kept_by(reference, order) }
 
   var last = -1
-  for at, due in order {
-    invariant every done in 0..at {
-      reference.line_of(order[done].event) is some(line) and line <= last
-    }
-
+  for due in order {
     line = reference.line_of(due.event) else panic("every reference has each steady event")
     if line <= last { return false }
     last = line

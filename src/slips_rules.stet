@@ -161,11 +161,8 @@ proof fn is_ahead_of(
   claim run.precedes(event, sightings[at].event)
     == any before in 0..at { sightings[before].event == event }
 
-  run.is_found(sightings[at])
   if run.line_of(event) is some(line) { prove sightings.has(Sighting { event, line }) }
-  prove every sighting in sightings { run.line_of(sighting.event) == some(sighting.line) } by {
-    run.is_found(sighting)
-  }
+  prove every sighting in sightings { run.line_of(sighting.event) == some(sighting.line) }
 }
 
 proof fn parts_at(
@@ -181,13 +178,13 @@ proof fn parts_at(
   require every before in 0..at { order[before].event == printed[before].event }
   claim first_differs(references, run, order[at].event, printed[at])
 
-  references.traces[0].is_found(order[at])
   prove every event: Event {
     if references.is_steady(event.pattern) {
       run.precedes(event, printed[at].event)
         == references.traces[0].precedes(event, order[at].event)
     }
   } by {
+    // In both, those are the first `at` steady lines.
     is_ahead_of(references, run, printed, at, event)
     is_ahead_of(references, references.traces[0], order, at, event)
   }
@@ -214,13 +211,9 @@ proof fn starts_order(references: References, run: Mended, due: [Sighting], seen
 
   claim follows_first(references, run)
 
-  prove every sighting in due { first.line_of(sighting.event) == some(sighting.line) } by {
-    first.is_found(sighting)
-  }
+  prove every sighting in due { first.line_of(sighting.event) == some(sighting.line) }
 
-  prove every sighting in seen { run.line_of(sighting.event) == some(sighting.line) } by {
-    run.is_found(sighting)
-  }
+  prove every sighting in seen { run.line_of(sighting.event) == some(sighting.line) }
 
   prove every at in 0..seen.size {
     every earlier: Event {
@@ -239,6 +232,8 @@ pub proof fn Mended.is_found(self, sighting: Sighting) {
   claim @has(sighting) == (@line_of(sighting.event) == some(sighting.line))
 }
 
+// Undoing the first difference leaves the run in step with the first reference, and so with them
+// all.
 proof fn is_established(references: References, run: Trace, slip: Slip) {
   spec mended = Mended { printed: run, slip }
 
@@ -251,20 +246,16 @@ proof fn is_established(references: References, run: Trace, slip: Slip) {
   first = references.traces[0]
   run.is_found(found)
   run.counts_upward(expected, found.event)
-  first.counts_upward(found.event, expected)
   prove not run.precedes(expected, found.event) and not first.precedes(found.event, expected)
   prove found.event.pattern != expected.pattern
-  if kind is :dropped {
-    prove mended.has(found)
-    prove first.precedes(expected, found.event)
-  } else if mended.line_of(found.event) is some(line) {
+
+  // The extra line's message comes again, and that line takes its number.
+  if kind is :extra and mended.line_of(found.event) is some(line) {
     prove mended.has(Sighting { event: found.event, line })
     prove first.precedes(expected, found.event)
     prove run.precedes(expected, Event { ..found.event, index: found.event.index + 1 })
   }
 
-  prove references.always_precedes(expected, found.event)
-  prove run.precedes(found.event, expected)
   prove is_in_step(references, mended)
   if kind is :extra {
     pattern = found.event.pattern
@@ -272,9 +263,9 @@ proof fn is_established(references: References, run: Trace, slip: Slip) {
     is_between(run, expected, pattern, index + 1)
     if index > 0 {
       run.counts_upward(Event { pattern, index: index - 1 }, found.event)
-      prove references.always_precedes(Event { pattern, index: index - 1 }, expected)
     }
 
+    // Each reference has `expected` between the same two occurrences.
     prove every reference in references.traces {
       has_ahead(reference, expected, pattern, index)
     } by {
@@ -287,13 +278,4 @@ proof fn is_between(run: Trace, event: Event, pattern: Pattern, count: Size) {
   require count == 0 or run.precedes(Event { pattern, index: count - 1 }, event)
   require run.precedes(event, Event { pattern, index: count })
   claim has_ahead(run, event, pattern, count)
-
-  prove every index: Size {
-    run.precedes(Event { pattern, index }, event) == (index < count)
-  } by {
-    run.counts_upward(Event { pattern, index: count }, Event { pattern, index })
-    if count > 0 {
-      run.counts_upward(Event { pattern, index }, Event { pattern, index: count - 1 })
-    }
-  }
 }
