@@ -11,6 +11,12 @@ test "half a message isn't taken for a shorter one" {
   expect stream_sheet("step 4.\nstep 4.1.\n", "step 4.\nstep 4.").contains("No departures")
 }
 
+test "a line that was still being redrawn isn't unexpected" {
+  expect stream_sheet("40% loading\rloaded\n", "40% loading").contains("No departures")
+  expect stream_sheet("40% loading\rloaded\n", "40% loading\n").contains("UNEXPECTED")
+  expect stream_sheet("40% loading\rloaded\n", "40% loading\rfatal error").contains("UNEXPECTED")
+}
+
 table Message | text: Str {
   short       | "power on"
   long        | "power on confirmed"
