@@ -26,6 +26,7 @@ table Message | text: Str {
   substep     | "step 4.1."
   tenth       | "step 4.10 done"
   timed       | "12:00:01 valve opened"
+  redrawn     | "4% is loading\r90% is loading\rpower on\rloaded"
 }
 
 test "a reference that's cut at any byte has no departures" (messages: List<Message>) {
