@@ -5,9 +5,6 @@
   readings in every reference, and the run has no other, the reading stays in the pattern, as any
   such number does. So a run with one of those readings at another step has an unexpected line and
   a skipped one. The alternative is to keep a number only if it tells more lines apart.
-- **A run that dies in the middle of a line that's redrawn.** Only the last state of a reference's
-  line is learned. So if "40% loading" always became "loaded", a run that stops at the first has an
-  unexpected line, though it only ended early. Should the earlier states be learned too?
 
 ## Rules that always hold
 1. The sheet cites a regularity only if it held in every successful run, and this run broke it.
@@ -17,7 +14,7 @@
    that are missing because the run ended early are listed apart, and no missing event is dropped.
 4. A run that crashed, timed out, was interrupted or was only partly recorded is never a reference.
 5. The ending on the sheet is the one that happened, and a timeout is never taken for a crash.
-6. A run that only ended early has no departures, apart from the open question on redrawn lines.
+6. A run that only ended early has no departures.
 7. One line that's repeated or dropped in a loop is named as that, wherever the run ends after the
    next cycle, and nothing else is accused. README.md says which loops that covers.
 8. The wrapper passes the command's output on unchanged, and leaves none of its processes running.
@@ -37,9 +34,9 @@ Patterns
   on the message's next line counts once.
 - A word becomes `#` if each of three or more references has its own version of that word, in a
   message of 3 to 64 words.
-- A last line with no line feed isn't compared if it may be the start of a known message, even if
-  it's also the whole of another. Nor is anything that the command printed after it was told to
-  stop. The sheet quotes both.
+- A last line with no line feed isn't compared if it may be the start of a known message, or of a
+  state that a reference redrew, even if it's also the whole of another. Nor is anything that the
+  command printed after it was told to stop. The sheet quotes both.
 
 Departures
 - Every successful run in the folder is a reference, whatever its command line. The sheet says when

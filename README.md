@@ -3,8 +3,7 @@
 Shows what a failed run did differently. It wraps a command on Linux, and learns from the successful
 runs (the *references*) which messages always appear, how often, and which always come before
 others. When a run crashes or times out, it prints a short evidence sheet: how the run ended, and on
-each output stream the earliest skipped, extra, unexpected or reordered events, with their
-context.
+each output stream the earliest skipped, extra, unexpected or reordered events, with their context.
 
 ## Try it
 

@@ -26,8 +26,9 @@ fn Shaped.rows(self, id: Pattern, width: Size) -> labels.Rows {
   labels.Rows { numbers: @numbers.get(id) else no_numbers, width }
 }
 
-// Takes the references one at a time, so that only one's text has to be in memory.
-pub type Learner { catalog: Catalog, references: List<Shaped> }
+// Takes the references one at a time, so that only one's text has to be in memory. `overdrawn`
+// has the shapes that their lines had before being redrawn.
+pub type Learner { catalog: Catalog, references: List<Shaped>, overdrawn: Set<List<u8>> = Set() }
 
 pub data Traces { catalog: Catalog, references: References, run: Trace }
 
@@ -43,22 +44,29 @@ pub fn lines(output: [u8]) -> List<[u8]> {
 
 pub fn Learner.new() -> Learner { Learner { catalog: Catalog {}, references: [] } }
 
-pub fn Learner.add_reference(edit self, output: [[u8]]) { @references.push(@catalog.read(output)) }
+pub fn Learner.add_reference(edit self, output: [[u8]]) {
+  @references.push(@catalog.read(output))
+  for line in output {
+    (states, some(_)) = line.trim_end().cut_last('\r') else continue
+    var numbers = Numbers.new()
+    for state in states.split('\r') { @overdrawn.add(shape.of(state, edit numbers)) }
+  }
+}
 
-// Whether a line that has no line feed may be just the start of a reference's message.
+// Whether a line that has no line feed may be just the start of a reference's message, or of a line
+// that it went on to redraw.
 pub fn Learner.may_be_cut_off(self, line: [u8]) -> Bool {
   var numbers = Numbers.new()
   start = shape.of(line, edit numbers)
-  if @catalog.widths.has(start) {
-    // Even a known message may stop in the middle of a number, or of a longer message.
-    return start.ends_with([shape.slot])
-      or start.ends_with([shape.slot, '.'])
-      or @catalog.widths.any((known, _) => known.size > start.size and known.starts_with(start))
+  is_known = @catalog.widths.has(start)
+  if is_known and (start.ends_with([shape.slot]) or start.ends_with([shape.slot, '.'])) {
+    return true
   }
 
   // Half a word or half a timestamp may not have the shape of the whole.
-  whole_words = start[..(start.find_last(' ') else 0)]
-  @catalog.widths.any((known, _) => known.starts_with(whole_words))
+  stem = if is_known { start[..] } else { start[..(start.find_last(' ') else 0)] }
+  @catalog.widths.any((known, _) => known != start and known.starts_with(stem))
+    or @overdrawn.any(state => state.starts_with(stem))
 }
 
 // Adds the run that's to be compared. Returns none if there are no references.
