@@ -304,3 +304,134 @@ test "steps at several levels are told from the readings beside them" {
              > 2 | step 3 done, bus at 28.34 V
     """
 }
+
+// Each word is a line, and has the numbers that fill the form's two #s, as in "0,1".
+fn filled(form: Str, pairs: Str) -> Text {
+  parts = form.split('#').list()
+  pairs.words().map(pair => "{parts[0]}{pair.replace(",", parts[1])}{parts[2]}").join("|")
+}
+
+fn timed_steps(pairs: Str) -> Text { filled("T+# min: step # done", pairs) }
+
+fn written_for_timed_steps(run: Str, has_retry: Bool) -> Text {
+  first = timed_steps("0,1 0,2 1,3 1,4 2,5 2,6")
+  second = timed_steps("0,1 0,2 {if has_retry { "1,2" } else { "" }} 1,3 2,4 2,5 2,6")
+  third = timed_steps("0,1 0,2 1,3 1,4 1,5 2,6")
+  written([first, second, third], timed_steps(run))
+}
+
+test "a step that ran in another minute isn't accused" {
+  expect written_for_timed_steps("0,1 1,2 1,3 1,4", has_retry: each(false, true)) == """
+    No departures from the references
+
+      Not reached (nothing on this stream shows that the run went past these)
+         "T+# min: step 5 done"
+         "T+# min: step 6 done"
+    """
+}
+
+test "a skipped step is named beside an elapsed clock" {
+  expect written_for_timed_steps("0,1 0,2 1,3 2,5", has_retry: false) == """
+    Earliest departures
+      1. SKIPPED before line 4. Ahead of "T+# min: step 5 done", every reference has:
+           "T+# min: step 4 done"
+               2 | T+0 min: step 2 done
+               3 | T+1 min: step 3 done
+             > 4 | T+2 min: step 5 done
+
+      Not reached (nothing on this stream shows that the run went past these)
+         "T+# min: step 6 done"
+    """
+}
+
+test "a skipped step is named beside an elapsed clock, though a reference retried another" {
+  expect written_for_timed_steps("0,1 1,2 1,3 2,5", has_retry: true) == """
+    Earliest departures
+      1. SKIPPED before line 4. Ahead of "T+# min: step 5 done", every reference has:
+           "T+# min: step 4 done"
+               2 | T+1 min: step 2 done
+               3 | T+1 min: step 3 done
+             > 4 | T+2 min: step 5 done
+
+      Not reached (nothing on this stream shows that the run went past these)
+         "T+# min: step 6 done"
+    """
+}
+
+const timed_cycle: List<Text> = ["heater on", "valve opened", "valve closed"]
+
+// Each word is the hour of one cycle.
+fn timed_cycles(hours: Str) -> List<Text> {
+  hours.words().list().flat_map(hour => timed_cycle.map(message => "[{hour} h] {message}"))
+}
+
+fn written_for_timed_loop(run: [Text]) -> Text {
+  references =
+    ["0 0 1 1 2 2", "0 1 1 1 2 2", "0 0 0 1 1 2"].map(hours => timed_cycles(hours).join("|"))
+  written(references.map(output => output[..]), run.join("|"))
+}
+
+test "a line that's dropped from a loop is skipped, though the hours turn in different cycles" {
+  var run = timed_cycles("0 0 1 1 2")
+  _ = run.remove(3)
+  expect written_for_timed_loop(run[..13]) == """
+    Earliest departures
+      1. SKIPPED before line 4. Ahead of "[# h] valve opened" (occurrence 2), every reference has:
+           "[# h] heater on" (occurrence 2), which appears 4 times, against 6 in every reference (1 skipped)
+               2 | [0 h] valve opened
+               3 | [0 h] valve closed
+             > 4 | [0 h] valve opened
+               5 | [0 h] valve closed
+
+      Not reached (nothing on this stream shows that the run went past these)
+         "[# h] valve closed" (occurrence 5) and 1 more of it
+         "[# h] heater on" (occurrence 6)
+         "[# h] valve opened" (occurrence 6)
+    """
+}
+
+test "a line that's repeated in a loop is extra, though the hours turn in different cycles" {
+  var run = timed_cycles("0 0 1 1 2")
+  run.insert(3, "[0 h] heater on")
+  expect written_for_timed_loop(run[..15]) == """
+    Earliest departures
+      1. EXTRA at line 5. Ahead of "[# h] valve opened" (occurrence 2), every reference has "[# h] heater on" 2 times, and this run has it 3 times.
+               3 | [0 h] valve closed
+               4 | [0 h] heater on
+             > 5 | [0 h] heater on
+               6 | [0 h] valve opened
+
+      Not reached (nothing on this stream shows that the run went past these)
+         "[# h] valve closed" (occurrence 5) and 1 more of it
+         "[# h] heater on" (occurrence 6)
+         "[# h] valve opened" (occurrence 6)
+    """
+}
+
+test "a step isn't accused for having another step's usual reading" {
+  form = "step # done, bus at # V"
+  whole = filled(form, "1,28 2,27 3,26 4,28 5,27")
+  expect written([whole, whole, whole], filled(form, "1,28 2,28 3,26 4,28")) == """
+    No departures from the references
+
+      Not reached (nothing on this stream shows that the run went past these)
+         "step 5 done, bus at # V"
+    """
+}
+
+test "a skipped step is named with its phase, though a reference retried another" {
+  form = "phase # step # done"
+  whole = filled(form, "1,1 1,2 2,1 2,2 2,3 3,1")
+  retried = filled(form, "1,1 1,2 1,2 2,1 2,2 2,3 3,1")
+  expect written([whole, retried, whole], filled(form, "1,1 1,2 2,1 2,3")) == """
+    Earliest departures
+      1. SKIPPED before line 4. Ahead of "phase 2 step 3 done", every reference has:
+           "phase 2 step 2 done"
+               2 | phase 1 step 2 done
+               3 | phase 2 step 1 done
+             > 4 | phase 2 step 3 done
+
+      Not reached (nothing on this stream shows that the run went past these)
+         "phase 3 step 1 done"
+    """
+}
