@@ -1,3 +1,5 @@
+import random
+
 // Outputs are written here with | between their lines.
 fn written(references: [Str], run: Str, is_full: Bool = false) -> Text {
   var learner = patterns.Learner.new(), sheet = Page.new(is_full)
@@ -434,4 +436,79 @@ test "a skipped step is named with its phase, though a reference retried another
       Not reached (nothing on this stream shows that the run went past these)
          "phase 3 step 1 done"
     """
+}
+
+// Returns the time at each of `size` moments, on a clock that shows each value up to `last`.
+fn draw_clock(edit rng: random.Rng, size: Size, last: Size) -> List<Int> {
+  List.filled_by(size, at => if at <= last { at } else { rng.below(last + 1) }).sorted()
+}
+
+// The clock's moments are spread evenly over the lines.
+fn stamped(form: Str, lines: [Text], clock: [Int]) -> Text {
+  List
+    .filled_by(lines.size, at => {
+      form.replace("TIME", "{clock[at * clock.size / lines.size]}").replace("LINE", lines[at])
+    })
+    .join("|")
+}
+
+// A full sheet, without the lines that it quotes.
+fn verdict(references: [Text], run: Str) -> Text {
+  sheet = written(references.map(output => output[..]), run, is_full: true)
+  sheet.lines().filter(line => not line.contains(" | ")).join("\n")
+}
+
+// `whole` has six steps or cycles. Two references print it, and their clocks don't turn at just the
+// same ones. The runs end at each line, and have a drawn line dropped, kept or repeated.
+fn expect_clock_changes_nothing(seed: u32, whole: [Text], third: [Text]) {
+  var rng = random.new(seed)
+  form = ["T+TIME min: LINE", "[0.TIME h] LINE", "LINE after TIME h"][rng.below(3)]
+  last = 2 + rng.below(3)
+  one = draw_clock(edit rng, 6, last)
+  var two = one
+  while two == one { two = draw_clock(edit rng, 6, last) }
+  three = draw_clock(edit rng, third.size, last)
+  timed = [stamped(form, whole, one), stamped(form, whole, two), stamped(form, third, three)]
+  stopped = [whole, whole, third].map(lines => stamped(form, lines, [0]))
+  first = rng.below(3)
+
+  for end in 1..=whole.size {
+    at = rng.below(end)
+    for copies in 0..=2 {
+      run = whole[..at] + List.filled(copies, whole[at]) + whole[at + 1..end]
+      clock = draw_clock(edit rng, run.size, rng.below(last + 2))
+      expect verdict(timed[first..] + timed[..first], stamped(form, run, clock))
+        == verdict(stopped[first..] + stopped[..first], stamped(form, run, [0]))
+    }
+  }
+}
+
+test "steps get the same verdict with any clock as with a stopped one" (
+  seed: u32,
+  retries: Retries,
+) {
+  whole = List.filled_by(6, at => "step {at} done")
+  retried = (whole + retries.map(step => whole[step])).sorted()
+  expect_clock_changes_nothing(seed, whole, retried)
+}
+
+test "a loop gets the same verdict with any clock as with a stopped one" (seed: u32) {
+  expect_clock_changes_nothing(seed, cycles(), cycles())
+}
+
+type Digit = u8 where it < 3
+type Pairs = List<(Digit, Digit)> where it.size <= 8
+
+fn pair_lines(pairs: [(Digit, Digit)]) -> Text {
+  pairs.map(((a, b)) => "unit {a} at {b}").join("|")
+}
+
+test "a message that every reference has is never unexpected, whatever its numbers" (
+  usual: Pairs,
+  run: Pairs,
+) {
+  whole = pair_lines(usual + [(0, 0), (1, 1), (2, 2)])
+  for other in [whole, "{whole}|unit 2 at 2"] {
+    expect not written([whole, other], pair_lines(run), is_full: true).contains("UNEXPECTED")
+  }
 }
