@@ -1,10 +1,14 @@
 # Notes
 
 ## Open questions
-- **Should a reading stay beside a step's number?** If "step 2 took 7" has the same three or more
-  readings in every reference, and the run has no other, the reading stays in the pattern, as any
-  such number does. So a run with one of those readings at another step has an unexpected line and
-  a skipped one. The alternative is to keep a number only if it tells more lines apart.
+- **Should the clocks that still stay become `#` too?** README.md lists them, and they can change the
+  verdict, even of a run that only ended early. Two are close to the logs of rule 9:
+  - Every reference prints steps 1 to 6 at minutes 0 0 1 1 2 2, and the run prints four at 0 1 1 1.
+    The clock stays and the step's number doesn't, so the sheet has a SKIPPED and a TOO MANY. Taking
+    the longest sequence first here too, and not the leftmost number, would mend that.
+  - One reference repeats "[1 h] heater on". The hour is that message's only number, so it stays by
+    its sequence, and a dropped "heater on" can give "No departures". The numbers alone can't tell
+    this from a step that was retried.
 
 ## Rules that always hold
 1. The sheet cites a regularity only if it held in every successful run, and this run broke it.
@@ -18,20 +22,24 @@
 7. One line that's repeated or dropped in a loop is named as that, wherever the run ends after the
    next cycle, and nothing else is accused. README.md says which loops that covers.
 8. The wrapper passes the command's output on unchanged, and leaves none of its processes running.
+9. An elapsed clock beside numbered steps, or in a loop, doesn't change the verdict: a step that ran
+   isn't accused, and a skipped or repeated line is named. README.md says which clocks that leaves out.
 
 ## Other rules
 Patterns
 - Colors, padding and blank lines are ignored. A line that's redrawn counts in its last state.
 - Numbers, dates, addresses, hashes, UUIDs and names in /tmp/ become `#`. So a changed value, as in
   "status 0" and "status 5", isn't a departure.
-- A whole number stays in the pattern, as in "step 3", if it takes several values, they're the same
-  in every reference, and the run has no other. With one reference, it has to rise too. Such numbers
-  are taken from the left, and only if they tell more of the message's lines apart.
+- If every reference prints a message equally often, ignoring its numbers, a whole number stays in
+  the pattern, as in "step 3", if it takes several values, each equally often in every reference, and
+  the run has no other. With one reference, it has to rise too. Such numbers are taken from the left,
+  in combination with those already kept, and only if they tell more of the message's lines apart.
+- Otherwise the message's numbers are taken one by one: longest sequence in the first reference
+  first, and leftmost at a tie. A number stays if it takes three or more values and, combined with
+  those already kept, gives the same sequence in every reference and no other combination in the run.
+  In a sequence, a value or a combination that's repeated on the message's next line counts once.
 - With two or more references, whole numbers joined by dots, as in "step 2.1.3", can stay wherever a
   whole number can. They're compared and shown as printed, so 4.1 isn't 4.10, though 07 is 7.
-- With two or more references, a number also stays if it takes three or more values, the run has no
-  other, and every reference has the same sequence of them. In that sequence, a value that repeats
-  on the message's next line counts once.
 - A word becomes `#` if each of three or more references has its own version of that word, in a
   message of 3 to 64 words.
 - A last line with no line feed isn't compared if it may be the start of a known message, or of a

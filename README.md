@@ -56,10 +56,25 @@ skipped step can go unnamed: the sheet only counts the steps, and may list the m
 reached. That happens if:
 - the references have different steps, or they differ in their repeats and also in their order, as
   when one goes back to an earlier step,
+- every reference retries equally often, but at different steps,
 - there are only two steps, and the references differ in how often they repeat them,
 - the run prints a step number that no reference has,
 - there's only one reference, and its numbers have dots or don't rise on every line, or
 - the number is written another way, such as 4-2 or 4:2.
+
+An elapsed clock, as in "T+1 min: step 3 done" or "[1 h] heater on", usually becomes `#`, while
+"phase 2 step 3" can keep both numbers. A clock can still stay in a message's pattern, if the run
+shows no time that the references lack, and:
+- every reference prints the message equally often at each time, as when the clock always turns at
+  the same line. With only one reference, it has to be a whole number that rises on every line.
+- or the references differ in how often they print the message, and the clock goes through the same
+  three or more values in each. It then stays if no number was kept before it: there's no step
+  number that stays, or the clock changes more often than that does, or as often and is to its left.
+  After a step's number, it only stays if each step has the same times in every reference, and no
+  other in the run.
+
+The sheet then shows the time in the pattern, and treats each time as a message of its own. So a line
+that only came at another time may be accused, and a skipped or repeated one may go unnamed.
 
 ## Commands
 
@@ -102,7 +117,8 @@ Once a stream's lines have been turned into message patterns, it's proved that:
 It's also proved that a recorded run counts as a reference, and is given the exit code 0, exactly
 when it exited with 0 without being told to stop.
 
-The rest is only tested: turning lines into patterns; that slips and reorderings are found, and the
-earliest comes first; which findings are weak; that the two streams are kept apart; the sheet's
-wording; saving runs through crashes and power cuts; and the handling of real processes, terminals
-and signals. The note about the kernel's out-of-memory killer hasn't been tried on a real kill.
+The rest is only tested: turning lines into patterns, which includes telling a clock from a step's
+number; that slips and reorderings are found, and the earliest comes first; which findings are weak;
+that the two streams are kept apart; the sheet's wording; saving runs through crashes and power cuts;
+and the handling of real processes, terminals and signals. The note about the kernel's out-of-memory
+killer hasn't been tried on a real kill.

@@ -260,10 +260,17 @@ test "any skipped step is named, whichever steps were retried" (one: Retries, tw
     first = List.filled_by(5, at => step_lines(numbers, at, one, 100).join("|")).join("|")
     second = List.filled_by(5, at => step_lines(numbers, at, two, 200).join("|")).join("|")
     run = List.filled_by(5, at => step_lines(numbers, at, one, 300))
+    var references: List<Text> = [first, second]
+    if one.size == two.size and one.sorted() != two.sorted() {
+      // With as many retries at different steps, it takes a third reference to keep the numbers.
+      expect not_reached(written([first, second], "")).contains("\"step # took # ms\"")
+      references.push(List.filled_by(5, at => step_lines(numbers, at, [], 400)[0]).join("|"))
+    }
+
     for skipped in 0..4 {
       for end in skipped + 2..=5 {
         lines = (run[..skipped] + run[skipped + 1..end]).flat_map(step => step)
-        sheet = written([first, second], lines.join("|"))
+        sheet = written(references.map(output => output[..]), lines.join("|"))
         line = run[..skipped].sum(step => step.size) + 1
         expect sheet.starts_with("Earliest departures\n  1. SKIPPED before line {line}. ")
         expect sheet.contains("has:\n       \"step {numbers[skipped]} took # ms\"")

@@ -18,24 +18,82 @@ type Tally = Map<List<u8>, Int>
 // Returns the slots that hold labels. The run may lack some of a label's values, but a new value
 // shows that it's a reading.
 pub fn slots(references: [Rows], run: Rows) -> Set<Size> {
-  var chosen = Set.of(tallied_slots(references, run))
+  is_steady = references.all(rows => rows.count() == references[0].count())
+  Set.of(if is_steady { tallied_slots(references, run) } else { sequenced_slots(references, run) })
+}
+
+// Returns slots that together go through the same combinations in every reference, however often
+// each is retried. The longest sequence is tried first, so that a step comes before a slower clock.
+fn sequenced_slots(references: [Rows], run: Rows) -> List<Size> {
+  var candidates = List<(Size, Size)>()
   for slot in 0..run.width {
-    if not chosen.has(slot) and has_one_sequence(references, run, slot) { chosen.add(slot) }
+    if shared_sequence(references, slot) is some(sequence) {
+      candidates.push((slot, sequence.size))
+    }
+  }
+
+  var chosen = List<Size>()
+  var kept = Combinations {
+    references: references.map(rows => List.filled(rows.count(), 0)),
+    run: List.filled(run.count(), 0),
+  }
+
+  for (slot, _) in candidates.sorted_by(((slot, length)) => (-length, slot)) {
+    kept = kept.with_slot(references, run, slot) else continue
+    chosen.push(slot)
   }
 
   chosen
 }
 
-// Whether the slot goes through the same values in every reference, however often each is retried.
-fn has_one_sequence(references: [Rows], run: Rows, slot: Size) -> Bool {
-  [first, _, ..] = references else return false
-  sequence = first.sequence(slot) else return false
-  if references[1..].any(rows => rows.sequence(slot) != some(sequence)) { return false }
+// Returns none unless the slot has enough values, and the same sequence in every reference. Without
+// that, it couldn't have one in any combination.
+fn shared_sequence(references: [Rows], slot: Size) -> List<[u8]>? {
+  sequence = try references[0].sequence(slot)
+  is_same = references[1..].all(rows => rows.sequence(slot) == some(sequence))
+  if is_same and Set.of(sequence).size >= min_sequence_values { sequence } else { none }
+}
 
-  values = Set.of(sequence)
-  values.size >= min_sequence_values
-    and run.sequence(slot) is some(in_run)
-    and in_run.all(value => values.has(value))
+// An id for each line, which is the same wherever the slots that have been kept hold the same
+// values.
+type Combinations { references: List<List<Size>>, run: List<Size> }
+
+// Each combination is an earlier one's id and one more value, and has an id of its own.
+type Known = Map<(Size, [u8]), Size>
+
+// Returns none if the references would then differ in their sequences, or the run would have a
+// combination that they don't.
+fn Combinations.with_slot(self, references: [Rows], run: Rows, slot: Size) -> Combinations? {
+  var known = Known(), in_references = List<List<Size>>()
+  for at, rows in references {
+    in_references.push(try rows.combine(@references[at], slot, edit known))
+  }
+
+  sequence = without_repeats(in_references[0])
+  if in_references[1..].any(ids => without_repeats(ids) != sequence) { return none }
+
+  usual = known.size
+  in_run = try run.combine(@run, slot, edit known)
+  if known.size > usual { none } else { Combinations { references: in_references, run: in_run } }
+}
+
+// Returns each line's id once the slot is added, or none if it ever holds something other than a
+// number.
+fn Rows.combine(self, ids: [Size], slot: Size, edit known: Known) -> List<Size>? {
+  from self
+
+  var combined = List<Size>()
+  for row, id in ids {
+    value = try @get(row, slot)
+    combined.push(known.get_or_insert((id, value), known.size))
+  }
+
+  combined
+}
+
+fn without_repeats(take ids: List<Size>) -> List<Size> {
+  ids.dedup()
+  ids
 }
 
 // Returns the slot's values in order, and a value that repeats on the next line only once. Returns
@@ -51,8 +109,6 @@ fn Rows.sequence(self, slot: Size) -> List<[u8]>? {
 fn tallied_slots(references: [Rows], run: Rows) -> List<Size> {
   [first, ..] = references else return []
   var chosen = List<Size>(), distinct = 1
-  if references.any(rows => rows.count() != first.count()) { return chosen }
-
   for slot in 0..first.width {
     if distinct == first.count() { break }
 

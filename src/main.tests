@@ -304,3 +304,16 @@ test "what's been learned has the steps' numbers, as a sheet does" {
     ]
   })
 }
+
+test "what's been learned has no elapsed clock, whether or not a step was retried" {
+  retry = each("", "T+2 step 4\n")
+  with_tool(() => {
+    _ = run_rig([:stdout("T+0 step 1\nT+0 step 2\nT+1 step 3\nT+2 step 4\n")])
+    _ = run_rig([:stdout("T+0 step 1\nT+1 step 2\nT+1 step 3\nT+2 step 4\n{retry}")])
+    expect run_command("learned -r runs").stdout.lines()[5..8] == [
+      "           1  \"T+# step 1\"  before \"T+# step 2\"",
+      "           1  \"T+# step 2\"  before \"T+# step 3\"",
+      "           1  \"T+# step 3\"  before \"T+# step 4\"",
+    ]
+  })
+}

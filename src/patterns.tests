@@ -37,11 +37,21 @@ test "a number stays if it has the same sequence of three or more values in ever
   expect patterns_of(["n 1|n 2|n 1", "n 1|n 2|n 2|n 1"], "n 2") == "n #"
   expect patterns_of(["n 1|n 2|n 3", "n 1|n 2|n 1|n 3"], "n 2") == "n #"
   expect patterns_of(["n 1|n 2|n 3", "n 1|n 2|n 2|n 3", "n 1|n 3"], "n 2") == "n #"
+}
 
-  // It stays even if the other labels already tell the lines apart.
+test "no number stays by its sequence if every reference has the message equally often" {
   output = "lap 1 leg 1 at 4|lap 1 leg 2 at 5|lap 2 leg 1 at 6"
-  expect patterns_of([output, output], "lap 1 leg 2 at 5") == "lap 1 leg 2 at 5"
+  expect patterns_of([output, output], "lap 1 leg 2 at 5") == "lap 1 leg 2 at #"
   expect patterns_of([output], "lap 1 leg 2 at 5") == "lap # leg # at 5"
+  expect patterns_of(["n 1|n 1|n 2|n 3", "n 1|n 2|n 2|n 3"], "n 2") == "n #"
+}
+
+test "the longest sequence is taken first, and the leftmost at a tie" {
+  longer = "a 0 b 1|a 0 b 2|a 1 b 3|a 2 b 4"
+  expect patterns_of([longer, "{longer}|a 2 b 4"], "a 1 b 2") == "a # b 2"
+  expect patterns_of([longer, "{longer}|a 2 b 4"], "a 0 b 2") == "a 0 b 2"
+  tied = "a 0 b 1|a 1 b 2|a 2 b 3"
+  expect patterns_of([tied, "{tied}|a 2 b 3"], "a 0 b 2") == "a 0 b #"
 }
 
 test "a number that never changes within a run isn't a label, since it may be the date" {
