@@ -1,3 +1,5 @@
+import random
+
 // Outputs are written here with | between their lines.
 fn learner_of(outputs: [Str]) -> Learner {
   var learner = Learner.new()
@@ -106,4 +108,64 @@ test "a word that references share isn't a name" {
   expect patterns_of(references, "link is dead") == "link is dead"
   named = ["to a ok|to hub ok", "to b ok|to hub ok", "to c ok|to hub ok"]
   expect patterns_of(named, "to d ok|to hub ok") == "to # ok|to hub ok"
+}
+
+// A slow model of NOTES.md's rule for sequences. A log has three numbers for each line.
+type Triples = List<[Int; 3]>
+
+fn sequence_of(log: Triples, slots: [Size]) -> List<List<Int>> {
+  var sequence = log.map(line => slots.map(slot => line[slot]))
+  sequence.dedup()
+  sequence
+}
+
+fn model_slots(logs: [Triples], run: Triples) -> List<Size> {
+  var kept = List<Size>()
+  for slot in [0, 1, 2].sorted_by(slot => -sequence_of(logs[0], [slot]).size) {
+    trial = kept + [slot]
+    usual = sequence_of(logs[0], trial)
+    if Set.of(logs[0].map(line => line[slot])).size >= 3
+        and logs.all(log => sequence_of(log, trial) == usual)
+        and sequence_of(run, trial).all(combination => usual.has(combination)) {
+      kept = trial
+    }
+  }
+
+  kept
+}
+
+// Repeats some lines, and may give one line a number from the line before it.
+fn varied(edit rng: random.Rng, take log: Triples, retries: Size) -> Triples {
+  for _ in 0..retries {
+    at = rng.below(log.size)
+    log.insert(at, log[at])
+  }
+
+  if rng.below(2) == 0 {
+    (at, slot) = (rng.below(log.size - 1), rng.below(3))
+    log[at + 1][slot] = log[at][slot]
+  }
+
+  log
+}
+
+fn text_of(log: Triples, shown: [Size]) -> Text {
+  log
+    .map(line => {
+      List.filled_by(3, slot => if shown.has(slot) { "{line[slot]}" } else { "#" }).join(" ")
+    })
+    .join("|")
+}
+
+test "the numbers that stay by their sequence are the model's" (seed: u32) {
+  var rng = random.new(seed)
+  for _ in 0..20 {
+    usual = List.filled_by(3 + rng.below(4), _ => [rng.below(4), rng.below(4), rng.below(4)])
+    var logs = [0, 1, rng.below(3)].map(retries => varied(edit rng, usual, retries))
+    rng.shuffle(edit logs)
+    run = varied(edit rng, usual[..2 + rng.below(usual.size - 1)], 1)
+    outputs = logs.map(log => text_of(log, [0, 1, 2]))
+    expect patterns_of(outputs.map(output => output[..]), text_of(run, [0, 1, 2]))
+      == text_of(run, model_slots(logs, run))
+  }
 }
