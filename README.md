@@ -59,6 +59,7 @@ reached. That happens if:
 - every reference retries equally often, but at different steps,
 - there are only two steps, and the references differ in how often they repeat them,
 - the run prints a step number that no reference has,
+- a clock stays in its place (see below),
 - there's only one reference, and its numbers have dots or don't rise on every line, or
 - the number is written another way, such as 4-2 or 4:2.
 
