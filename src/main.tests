@@ -5,7 +5,7 @@ import sim
 import server/scenarios {
   CommandResult, read_file, run_command, set_disk_fault, start_command, wait, write_file,
 }
-import ./record { Record, Stop }
+import ./record { Record, Stop, Stream }
 
 with scenarios
 
@@ -241,6 +241,39 @@ test "a failure teaches nothing, and a later success does" {
     sheet = run_command("report -r runs 1").stdout
     expect sheet.contains("References  runs 2-3, 5,") and not sheet.contains("UNEXPECTED")
     expect run_command("report -r runs 5").stdout.contains("UNEXPECTED")
+  })
+}
+
+// Both streams have the same messages, but the odd one has a warning in place of the purge.
+fn burn(odd: Stream?) -> List<ScriptStep> {
+  texts = Stream.all.map(stream => "on\n{if odd == stream { "warning" } else { "purge" }}\noff\n")
+  [:stdout(texts[0]), :stderr(texts[1])]
+}
+
+// Returns what a page says of one stream.
+fn part_for(page: Str, stream: Stream) -> Str {
+  (first, second) = page.cut_text("STANDARD ERROR")
+  if stream is :stdout { first } else { second else "" }
+}
+
+test "one odd success among many excuses a failure, on its own stream alone" {
+  (odd_run, odd_stream) = (each(2..=12), each(Stream.all))
+  with_tool(() => {
+    _ = run_rig([:stdout("on\nwarning\noff\n"), :stderr("on\nwarning\noff\n")], code: 1)
+    for number in 2..=12 {
+      _ = run_rig(burn(if number == odd_run { odd_stream } else { none }))
+    }
+
+    sheet = run_command("report -r runs").stdout
+    learned = run_command("learned -r runs").stdout
+    expect sheet.contains("References  runs 2-12,")
+    for stream in Stream.all {
+      is_excused = stream == odd_stream
+      expect part_for(sheet, stream).contains("No departures") == is_excused
+      expect part_for(sheet, stream).contains("SKIPPED") == not is_excused
+      expect part_for(sheet, stream).contains("UNEXPECTED") == not is_excused
+      expect part_for(learned, stream).contains("0 to 1  \"purge\"") == is_excused
+    }
   })
 }
 
