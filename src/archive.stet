@@ -17,9 +17,12 @@ pub type Reference {
 }
   claim @outcome.status is :exited(0) and @outcome.stop is none
 
+pub spec fn Run.has_succeeded(self) -> Bool {
+  @record.outcome is some(outcome) and outcome.status is :exited(0) and outcome.stop is none
+}
+
 pub fn Run.as_reference(self) -> Reference? {
-  claim (result is not none)
-    == (@record.outcome is some(outcome) and outcome.status is :exited(0) and outcome.stop is none)
+  claim (result is not none) == @has_succeeded()
   claim if result is some(reference) {
     reference.number == @number and @record.outcome == some(reference.outcome)
   }
@@ -42,6 +45,16 @@ fn record_path(folder: Path, number: RunNumber) -> Path { "{run_folder(folder, n
 
 // In rising order. Other names in the folder are left alone.
 fn numbers(folder: Path) -> List<RunNumber> {
+  claim if succeeds {
+    any io.list_names(listed) returned names {
+      listed == folder and every name in names {
+        if name.to_int() is some(number) and number >= 1 and "{number}" == name {
+          result.has(number)
+        }
+      }
+    }
+  }
+
   io.list_names(folder)
     .filter_map(name => {
       number = try RunNumber.of(try name.to_int())
@@ -53,25 +66,60 @@ fn numbers(folder: Path) -> List<RunNumber> {
 // Fails if any record is damaged. Going on without a reference would let the sheet cite a
 // regularity that it broke.
 pub fn runs(folder: Path) -> List<Run> {
+  // No run that has a record is left out.
+  claim if succeeds {
+    any numbers(listed) returned all {
+      listed == folder and every number in all { is_accounted_for(result, number) }
+    }
+  }
+
+  claim if succeeds {
+    every run in result { is_recorded(run) }
+  }
+
   var found = List<Run>()
-  for number in numbers(folder) {
-    // A run that's being set up has no record yet.
-    saved = io.read(record_path(folder, number)) catch io.Error { reason: :missing, .. } {
-      continue
-    }
+  all = numbers(folder)
+  for at, number in all {
+    invariant every done in all[..at] { is_accounted_for(found, done) }
+    invariant every run in found { is_recorded(run) }
 
-    decoded = json.decode_saved<Record>(saved) catch e {
-      fail error.other("run {number} has a damaged run.json: {e}")
-    }
-
-    found.push(Run { number, record: decoded })
+    if read_record(folder, number) is some(saved) { found.push(Run { number, record: saved }) }
   }
 
   found
 }
 
+spec fn is_accounted_for(found: [Run], number: RunNumber) -> Bool {
+  any read_record(_, asked) returned saved {
+    asked == number and if saved is some(known) { found.has(Run { number, record: known }) }
+  }
+}
+
+spec fn is_recorded(run: Run) -> Bool {
+  any read_record(_, asked) returned saved { asked == run.number and saved == some(run.record) }
+}
+
+// Returns none for a run that's being set up, which has no record yet.
+fn read_record(folder: Path, number: RunNumber) -> Record? {
+  claim if succeeds and result is none { io.read failed io.Error { reason: :missing, .. } }
+
+  saved = io.read(record_path(folder, number)) catch io.Error { reason: :missing, .. } {
+    return none
+  }
+
+  json.decode_saved<Record>(saved) catch e {
+    fail error.other("run {number} has a damaged run.json: {e}")
+  }
+}
+
 // Fails if the file isn't the size that was recorded.
 pub fn read_output(folder: Path, number: RunNumber, outcome: Outcome?, stream: Stream) -> List<u8> {
+  claim if succeeds {
+    any io.read(path, _) returned contents {
+      path == output_path(folder, number, stream) and result == contents
+    }
+  }
+
   output = io.read(output_path(folder, number, stream))
   if outcome is some(known) and known.capture(stream).bytes != output.size {
     fail error.other("run {number}'s {stream.name} has changed since it was recorded")

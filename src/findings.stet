@@ -17,6 +17,10 @@ const lines_after = 1
 type Writer { traces: read Traces, mended: Mended, lines: [[u8]], is_full: Bool }
 
 pub fn write(edit page: Page, traces: Traces, lines: [[u8]]) {
+  claim before compare.compare(references, printed) {
+    identical(references, traces.references) and identical(printed, traces.run)
+  }
+
   Comparison { slip, findings, unreached } = compare.compare(traces.references, traces.run)
   mended = Mended { printed: traces.run, slip }
   writer = Writer { traces, mended, lines, is_full: page.is_full }

@@ -27,10 +27,24 @@ fn Shaped.rows(self, id: Pattern, width: Size) -> labels.Rows {
 }
 
 // Takes the references one at a time, so that only one's text has to be in memory. `overdrawn`
-// has the shapes that their lines had before being redrawn.
-pub type Learner { catalog: Catalog, references: List<Shaped>, overdrawn: Set<List<u8>> = Set() }
+// has the shapes that their lines had before being redrawn. `outputs` has the lines that it was
+// given, for claims alone.
+pub type Learner {
+  catalog: Catalog,
+  references: List<Shaped>,
+  overdrawn: Set<List<u8>> = Set(),
+  pub readonly outputs: ProofOnly<List<List<List<u8>>>> = proof_only([]),
+}
+  claim @references.size == @outputs.size
+  claim every at, shaped in @references { shaped.lines.size == @outputs[at].size }
 
 pub data Traces { catalog: Catalog, references: References, run: Trace }
+
+// There's a reference for each of these outputs, with an entry for each of its lines.
+pub spec fn Traces.are_of(self, outputs: [List<List<u8>>]) -> Bool {
+  @references.traces.size == outputs.size
+    and every at, reference in @references.traces { reference.lines.size == outputs[at].size }
+}
 
 // A pattern in quotes, and safe to show.
 pub fn Traces.name(self, pattern: Pattern, is_full: Bool) -> Text {
@@ -39,13 +53,24 @@ pub fn Traces.name(self, pattern: Pattern, is_full: Bool) -> Text {
 
 // The lines of an output, without their line feeds. The last may have been unfinished.
 pub fn lines(output: [u8]) -> List<[u8]> {
+  claim result.is_empty() == output.is_empty()
+  claim result.join("\n") == (output.strip_suffix("\n") else output)
+  claim every line in result { not line.has('\n') }
+
   if output.is_empty() { [] } else { (output.strip_suffix("\n") else output).split('\n').list() }
 }
 
-pub fn Learner.new() -> Learner { Learner { catalog: Catalog {}, references: [] } }
+pub fn Learner.new() -> Learner {
+  claim result.outputs.is_empty()
+
+  Learner { catalog: Catalog {}, references: [] }
+}
 
 pub fn Learner.add_reference(edit self, output: [[u8]]) {
+  claim @outputs == old @outputs + [output]
+
   @references.push(@catalog.read(output))
+  @outputs = proof_only(@outputs + [output])
   for line in output {
     (states, some(_)) = line.trim_end().cut_last('\r') else continue
     var numbers = Numbers.new()
@@ -71,6 +96,12 @@ pub fn Learner.may_be_cut_off(self, line: [u8]) -> Bool {
 
 // Adds the run that's to be compared. Returns none if there are no references.
 pub fn Learner.finish(take self, output: [[u8]]) -> Traces? {
+  claim if result is some(traces) {
+    traces.are_of((old self).outputs) and traces.run.lines.size == output.size
+  } else {
+    (old self).outputs.is_empty()
+  }
+
   var catalog = take @catalog
   references = take @references
   run = catalog.read(output)
@@ -90,6 +121,8 @@ pub fn Learner.finish(take self, output: [[u8]]) -> Traces? {
 }
 
 fn Catalog.read(edit self, output: [[u8]]) -> Shaped {
+  claim result.lines.size == output.size
+
   var shaped = Shaped {}, numbers = Numbers.new()
   for line in output {
     numbers.clear()
@@ -124,6 +157,8 @@ fn Catalog.generalize(edit self, references: [Shaped]) -> Map<Pattern, Pattern> 
 }
 
 fn Catalog.trace(edit self, shaped: Shaped, lessons: Lessons) -> Trace {
+  claim result.lines.size == shaped.lines.size
+
   var built = Trace.new(), used = Map<Pattern, Size>()
   for line in shaped.lines {
     if line is some(id) and lessons.label_slots.get(id) is some(slots) {

@@ -21,6 +21,12 @@ pub type References { pub readonly traces: List<Trace> } where traces.size > 0
 
 // Returns none if there are no traces, since nothing can be learned from those.
 pub fn References.of(take traces: List<Trace>) -> References? {
+  claim if result is some(references) {
+    identical(references.traces, old traces)
+  } else {
+    (old traces).is_empty()
+  }
+
   if traces.is_empty() { none } else { References { traces } }
 }
 

@@ -9,6 +9,28 @@ import ./sheet
 
 // With no number, this is for the latest run that ended without succeeding.
 pub fn evidence(folder: Path, number: RunNumber?, is_full: Bool) -> Text {
+  // The references on the sheet are all of the other runs that succeeded, and no more.
+  claim before sheet.write_top(_, run, references) {
+    any archive.runs(listed) returned runs {
+      listed == folder and runs.has(run) and are_successes(references, runs, run.number)
+    }
+  }
+
+  // A stream of the run is compared with that stream of each of them, and with nothing else.
+  claim before sheet.write_stream(_, stream, learner, output, capture) {
+    last sheet.write_top(_, run, references) returned _
+      and has_learned(learner, references, stream)
+      and capture == run.record.outcome?.capture(stream)
+      and any archive.read_output(_, asked, _, from) returned contents {
+        asked == run.number and from == stream and contents == output
+      }
+  }
+
+  claim if succeeds {
+    sheet.write_stream(stream: Stream.stdout) called
+      and sheet.write_stream(stream: Stream.stderr) called
+  }
+
   runs = archive.runs(folder)
   run = choose(runs, number)
   references =
@@ -27,6 +49,16 @@ pub fn evidence(folder: Path, number: RunNumber?, is_full: Bool) -> Text {
 }
 
 pub fn regularities(folder: Path, is_full: Bool) -> Text {
+  claim before learn(_, references, _) {
+    any archive.runs(listed) returned runs {
+      listed == folder and are_successes(references, runs, none)
+    }
+  }
+
+  claim before learned.write(_, traces) {
+    last learn returned learner and traces.are_of(learner.outputs)
+  }
+
   references = archive.runs(folder).filter_map(run => run.as_reference())
   var page = Page.new(is_full)
   page.line(0, "LEARNED FROM {sheet.describe_references(references)}")
@@ -51,11 +83,39 @@ fn choose(runs: [Run], number: RunNumber?) -> read Run {
 }
 
 fn learn(folder: Path, references: [Reference], stream: Stream) -> Learner {
+  claim if succeeds { has_learned(result, references, stream) }
+
   var learner = Learner.new()
-  for reference in references {
+  for at, reference in references {
+    invariant has_learned(learner, references[..at], stream)
+
     output = archive.read_output(folder, reference.number, reference.outcome, stream)
     learner.add_reference(patterns.lines(output))
   }
 
   learner
+}
+
+// Whether these are just the runs that succeeded, apart from the one that's being judged.
+spec fn are_successes(references: [Reference], runs: [Run], judged: RunNumber?) -> Bool {
+  (every run in runs {
+    if run.has_succeeded() and some(run.number) != judged {
+      any reference in references { reference.number == run.number }
+    }
+  })
+    and every reference in references {
+      some(reference.number) != judged
+        and any run in runs { run.number == reference.number and run.has_succeeded() }
+    }
+}
+
+// Whether the learner was given the whole of this stream from each reference, and nothing else.
+spec fn has_learned(learner: Learner, references: [Reference], stream: Stream) -> Bool {
+  learner.outputs.size == references.size and every at, reference in references {
+    any archive.read_output(_, asked, _, from) returned contents {
+      asked == reference.number
+        and from == stream
+        and learner.outputs[at] == patterns.lines(contents)
+    }
+  }
 }

@@ -67,6 +67,17 @@ pub fn write_stream(
   output: [u8],
   capture: Capture?,
 ) {
+  // The comparison gets every reference, and what the run printed until it was told to stop. Only
+  // a line that was unfinished then may be left out.
+  claim before findings.write(_, traces, lines) {
+    spec compared = output[..(capture?.bytes_before_stop else output.size)]
+    traces.are_of((old learner).outputs)
+      and lines == patterns.lines(compared)
+      and lines.size - Int(not compared.ends_with("\n")) <= traces.run.lines.size <= lines.size
+  }
+
+  claim (old learner).outputs.is_empty() or findings.write called
+
   before_stop = output[..(capture?.bytes_before_stop else output.size)]
   lines = patterns.lines(before_stop)
   is_unfinished = not before_stop.is_empty() and not before_stop.ends_with("\n")
