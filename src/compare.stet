@@ -51,6 +51,15 @@ pub fn compare(references: References, printed: Trace) -> Comparison {
   // step.
   claim is_rightly_mended(references, judged)
 
+  // A lone slip is always found. It's a strong departure, and no other is among steady messages.
+  claim slips.is_rightly_named(references, printed, result.slip)
+  claim if result.slip is some(slip) {
+    (any finding in result.findings { names_slip(slip, finding.departure) and not finding.is_weak })
+      and every finding in result.findings {
+        names_slip(slip, finding.departure) or not is_among_steady(references, finding.departure)
+      }
+  }
+
   // Whatever is cited held in every reference, and the run broke it.
   claim every finding in result.findings { is_borne_out(references, judged, finding.departure) }
 
@@ -76,6 +85,10 @@ pub fn compare(references: References, printed: Trace) -> Comparison {
   found = evidence.shortcomings()
   var findings = found.findings + surpluses(references, run), unreached = found.unreached
   if run.slip is some(slip) {
+    prove every finding in findings { not is_among_steady(references, finding.departure) } by {
+      slip_explains(references, run, slip, finding.departure)
+    }
+
     findings.push(Finding { departure: evidence.slipped(slip), is_weak: false })
   }
 
@@ -97,6 +110,7 @@ pub fn compare(references: References, printed: Trace) -> Comparison {
 fn surpluses(references: References, run: Mended) -> List<Finding> {
   proved require is_rightly_mended(references, run)
   claim every finding in result { is_borne_out(references, run, finding.departure) }
+  claim every finding in result { is_apart_from_slip(run, finding.departure) }
   claim every pattern: Pattern {
     if run.count(pattern) > references.counts(pattern).most { has_surplus(result, pattern) }
   }
@@ -112,7 +126,9 @@ fn surpluses(references: References, run: Mended) -> List<Finding> {
 fn surplus(references: References, run: Mended, pattern: Pattern) -> Finding? {
   proved require is_rightly_mended(references, run)
   claim if result is some(finding) {
-    is_borne_out(references, run, finding.departure) and is_surplus_of(finding, pattern)
+    is_borne_out(references, run, finding.departure)
+      and is_surplus_of(finding, pattern)
+      and is_apart_from_slip(run, finding.departure)
   } else {
     run.count(pattern) <= references.counts(pattern).most
   }
@@ -153,6 +169,7 @@ spec fn are_from(references: References, run: Mended, witnesses: Witnesses) -> B
 
 fn Evidence.gather(references: References, printed: Trace) -> Evidence {
   claim identical(result.references, references) and identical(result.run.printed, printed)
+  claim slips.is_rightly_named(references, printed, result.run.slip)
 
   milestones = Milestones.of(references)
   run = Mended { printed, slip: slips.find(references, milestones, printed) }
@@ -177,6 +194,7 @@ fn is_overrun(references: References, run: Mended, event: Event) -> Bool {
 // Returns the expected events that are missing or late, in no particular order.
 fn Evidence.shortcomings(self) -> Comparison {
   claim every finding in result.findings { is_borne_out(@references, @run, finding.departure) }
+  claim every finding in result.findings { is_apart_from_slip(@run, finding.departure) }
   claim every shortfall in result.unreached { is_unreached(@references, @run, shortfall) }
   claim every event: Event {
     if is_missing(@references, @run, event) and not @run.is_dropped(event) {
@@ -216,10 +234,7 @@ fn Evidence.shortcomings(self) -> Comparison {
 fn Evidence.slipped(self, slip: Slip) -> Departure {
   proved require @run.slip == some(slip)
   claim is_borne_out(@references, @run, result)
-  claim match slip.kind {
-    :dropped => result is :skipped(skip) and covers(skip.missing, slip.expected)
-    :extra => result == :extra(slip.found, slip.expected)
-  }
+  claim names_slip(slip, result)
 
   Slip { kind, expected, found, from } = slip
   if kind is :extra { return :extra(found, expected) }
@@ -245,6 +260,7 @@ fn Evidence.skip(self, pattern: Pattern) -> Skip? {
   claim if result is some(skip) {
     skip.missing.first == Event { pattern, index: @run.count(pattern) }
       and is_skipped(@references, @run, skip)
+      and not @run.is_dropped(skip.noticed.event)
   }
 
   claim not is_passed(@references, @run, Event {
@@ -278,6 +294,7 @@ fn Evidence.unreached(self, pattern: Pattern, skipped: Size) -> Shortfall? {
 fn Evidence.trace_back(self, last: Overtaking) -> Overtaking {
   proved require is_overtaken(@references, @run, last)
   claim is_overtaken(@references, @run, result) and result.event.pattern == last.event.pattern
+  claim @run.is_dropped(last.event) or not @run.is_dropped(result.event)
 
   pattern = last.event.pattern
   if not @references.counts(pattern).is_steady() { return last }
@@ -304,7 +321,9 @@ fn Evidence.overtaking(self, witnesses: Witnesses, event: Event) -> Overtaking? 
 // Returns a late milestone among a pattern's first `count` occurrences. It looks for a strong
 // finding first, so that a weak one doesn't hide it.
 fn Evidence.reordering(self, pattern: Pattern, count: Size) -> Finding? {
-  claim if result is some(finding) { is_borne_out(@references, @run, finding.departure) }
+  claim if result is some(finding) {
+    finding.departure is :reordered(late) and is_late(@references, @run, late)
+  }
 
   var weak: Overtaking? = none
   for index in 0..count {

@@ -94,6 +94,35 @@ spec fn has_surplus(findings: [Finding], pattern: Pattern) -> Bool {
   any finding in findings { is_surplus_of(finding, pattern) }
 }
 
+// A dropped line is noticed at the first steady line that differs, if not before.
+spec fn names_slip(slip: Slip, departure: Departure) -> Bool {
+  match slip.kind {
+    :dropped => departure is :skipped(Skip { missing, noticed, .. })
+      and missing == Shortfall { first: slip.expected, count: 1 }
+      and noticed.event == slip.expected
+      and noticed.by.line <= slip.found.line
+    :extra => departure == :extra(slip.found, slip.expected)
+  }
+}
+
+spec fn is_apart_from_slip(run: Mended, departure: Departure) -> Bool {
+  match departure {
+    :skipped(skip) => not run.is_dropped(skip.noticed.event)
+    :reordered(_) | :unexpected(_) | :too_many(_) => true
+    :extra(_, _) => false
+  }
+}
+
+// Whether every message that the departure cites is steady.
+spec fn is_among_steady(references: References, departure: Departure) -> Bool {
+  match departure {
+    :skipped(Skip { noticed: late, .. }) | :reordered(late) =>
+      references.is_steady(late.event.pattern) and references.is_steady(late.by.event.pattern)
+    :unexpected(sighting) | :too_many(sighting) | :extra(sighting, _) =>
+      references.is_steady(sighting.event.pattern)
+  }
+}
+
 // Whether the run did just what a successful one did, until it stopped.
 spec fn only_ended_early(references: References, run: Trace) -> Bool {
   any reference in references.traces { reference.lines.starts_with(run.lines) }
@@ -142,4 +171,11 @@ proof fn nothing_slipped(references: References, run: Mended) {
     late = Overtaking { event: slip.expected, by: slip.found }
     nothing_is_borne_out(references, run.printed, :reordered(late))
   }
+}
+
+proof fn slip_explains(references: References, run: Mended, slip: Slip, departure: Departure) {
+  require run.slip == some(slip), is_rightly_mended(references, run)
+  require slips.is_lone_slip(references, run.printed, slip)
+  require is_borne_out(references, run, departure), is_apart_from_slip(run, departure)
+  claim not is_among_steady(references, departure)
 }

@@ -1,7 +1,7 @@
 // A message's nth line is compared with its nth in the references, so one line that's dropped from
 // a loop or added to it would put all the later ones out of step. This finds such a slip, and
 // numbers the run's events as if it hadn't happened.
-part slips_rules
+part slips_rules, slips_found
 
 import ./milestones { Milestones }
 import ./references { References }
@@ -19,6 +19,7 @@ pub type Kind = dropped | extra
 pub fn find(references: References, milestones: Milestones, run: Trace) -> Slip? {
   proved require milestones.knows_steady(references)
   claim if result is some(slip) { is_slip(references, run, slip) }
+  claim is_rightly_named(references, run, result)
 
   order = Order {
     references,
@@ -28,12 +29,31 @@ pub fn find(references: References, milestones: Milestones, run: Trace) -> Slip?
 
   printed = milestones.steady_among(run.sightings())
   at = agreement(order.lines, printed)
+  prove every slip: Slip {
+    if is_lone_slip(references, run, slip) {
+      at < order.lines.size
+        and at < printed.size
+        and slip.expected == order.lines[at].event
+        and slip.found == printed[at]
+    }
+  } by {
+    parts_only_at(references, run, order.lines, printed, at, slip)
+  }
+
   if at == order.lines.size or at == printed.size { return none }
 
   proof parts_at(references, run, order.lines, printed, at)
   from = if at == 0 { 0 } else { printed[at - 1].line + 1 }
   dropped = Slip { kind: :dropped, expected: order.lines[at].event, found: printed[at], from }
   extra = Slip { ..dropped, kind: :extra }
+  prove every lone: Slip {
+    if is_lone_slip(references, run, lone) {
+      is_lone_slip(references, run, if lone.kind is :dropped { dropped } else { extra })
+    }
+  } by {
+    ignores_from(references, run, lone, from)
+  }
+
   slip = if order.admits(run, dropped) {
     dropped
   } else if order.admits(run, extra) {
@@ -55,15 +75,17 @@ type Order { references: read References, milestones: read Milestones, lines: Li
 // Whether the slip's message comes again, and undoing the slip makes the run's steady lines a start
 // of this order.
 fn Order.admits(self, run: Trace, slip: Slip) -> Bool {
-  claim if result {
-    comes_again(run, slip) and follows_first(@references, Mended { printed: run, slip })
-  }
+  claim result
+    == (prints_again(run, slip) and follows_first(@references, Mended { printed: run, slip }))
 
   if not comes_again(run, slip) { return false }
   mended = Mended { printed: run, slip }
   due = @lines.filter(sighting => not mended.is_dropped(sighting.event))
   seen = @milestones.steady_among(mended.sightings())
-  if agreement(due, seen) < seen.size { return false }
+  if agreement(due, seen) < seen.size {
+    proof leaves_order(@references, mended, due, seen, agreement(due, seen))
+    return false
+  }
 
   proof starts_order(@references, mended, due, seen)
   true
@@ -89,12 +111,13 @@ fn agreement(due: [Sighting], seen: [Sighting]) -> Size {
 
 fn Order.is_always_kept(self) -> Bool {
   claim if result { has_one_order(@references) } by { all_keep(@references, @lines) }
+  claim if has_one_order(@references) { result } by { one_order_is_kept(@references, @lines) }
 
   @references.traces.all(reference => keeps_order(reference, @lines))
 }
 
 fn keeps_order(reference: Trace, order: [Sighting]) -> Bool {
-  claim if result { is_kept_by(reference, order) }
+  claim result == is_kept_by(reference, order)
 
   var last = -1
   for due in order {

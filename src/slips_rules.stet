@@ -45,22 +45,46 @@ spec fn has_ahead(run: Trace, event: Event, pattern: Pattern, count: Int) -> Boo
   }
 }
 
-// The rest are steps toward `is_slip`.
-spec fn are_steady_lines(references: References, run: Trace, sightings: [Sighting]) -> Bool {
-  trace.is_in_order(sightings)
-    and (every sighting in sightings {
-      run.has(sighting) and references.is_steady(sighting.event.pattern)
-    })
-    and every sighting: Sighting {
-      if run.has(sighting) and references.is_steady(sighting.event.pattern) {
-        sightings.has(sighting)
-      }
-    }
+// The slips that README.md promises to name. `from` plays no part.
+pub spec fn is_lone_slip(references: References, run: Trace, slip: Slip) -> Bool {
+  has_one_order(references)
+    and first_differs(references, run, slip.expected, slip.found)
+    and agrees_until(references, run, slip.found)
+    and follows_first(references, Mended { printed: run, slip })
+    and prints_again(run, slip)
 }
 
-spec fn is_kept_by(reference: Trace, order: [Sighting]) -> Bool {
-  every later in 0..order.size {
-    every earlier in 0..later { reference.precedes(order[earlier].event, order[later].event) }
+// A slip is named just when there's a lone one, and it's a skip if it could be either.
+pub spec fn is_rightly_named(references: References, run: Trace, named: Slip?) -> Bool {
+  (if named is some(slip) { is_lone_slip(references, run, slip) }) and every slip: Slip {
+    if is_lone_slip(references, run, slip) {
+      named is some(Slip { kind, expected, found, .. })
+        and expected == slip.expected
+        and found == slip.found
+        and (kind is :dropped or slip.kind is :extra)
+    }
+  }
+}
+
+spec fn prints_again(run: Trace, slip: Slip) -> Bool {
+  Slip { kind, expected, found, .. } = slip
+  match kind {
+    :dropped => run.line_of(expected) is not none
+    :extra => run.count(found.event.pattern) >= found.event.index + 2
+  }
+}
+
+// The run's steady lines before `end` are in the first reference's order.
+spec fn agrees_until(references: References, run: Trace, end: Sighting) -> Bool {
+  every earlier: Event {
+    every later: Event {
+      if references.is_steady(earlier.pattern)
+          and references.is_steady(later.pattern)
+          and run.precedes(later, end.event)
+          and references.traces[0].precedes(earlier, later) {
+        run.precedes(earlier, later)
+      }
+    }
   }
 }
 
@@ -106,6 +130,25 @@ spec fn follows_first(references: References, run: Mended) -> Bool {
         }
       }
     }
+  }
+}
+
+// The rest are steps toward `is_slip`.
+spec fn are_steady_lines(references: References, run: Trace, sightings: [Sighting]) -> Bool {
+  trace.is_in_order(sightings)
+    and (every sighting in sightings {
+      run.has(sighting) and references.is_steady(sighting.event.pattern)
+    })
+    and every sighting: Sighting {
+      if run.has(sighting) and references.is_steady(sighting.event.pattern) {
+        sightings.has(sighting)
+      }
+    }
+}
+
+spec fn is_kept_by(reference: Trace, order: [Sighting]) -> Bool {
+  every later in 0..order.size {
+    every earlier in 0..later { reference.precedes(order[earlier].event, order[later].event) }
   }
 }
 
@@ -177,6 +220,24 @@ proof fn parts_at(
   require at < order.size, at < printed.size, order[at].event != printed[at].event
   require every before in 0..at { order[before].event == printed[before].event }
   claim first_differs(references, run, order[at].event, printed[at])
+  claim agrees_until(references, run, printed[at])
+
+  prove every earlier: Event {
+    every later: Event {
+      if references.is_steady(earlier.pattern)
+          and references.is_steady(later.pattern)
+          and run.precedes(later, printed[at].event)
+          and references.traces[0].precedes(earlier, later) {
+        run.precedes(earlier, later)
+      }
+    }
+  } by {
+    is_ahead_of(references, run, printed, at, later)
+    if printed[..at].find_where(sighting => sighting.event == later) is some(place) {
+      is_ahead_of(references, references.traces[0], order, place, earlier)
+      is_ahead_of(references, run, printed, place, earlier)
+    }
+  }
 
   prove every event: Event {
     if references.is_steady(event.pattern) {
@@ -237,7 +298,7 @@ pub proof fn Mended.is_found(self, sighting: Sighting) {
 proof fn is_established(references: References, run: Trace, slip: Slip) {
   spec mended = Mended { printed: run, slip }
 
-  require first_differs(references, run, slip.expected, slip.found), comes_again(run, slip)
+  require first_differs(references, run, slip.expected, slip.found), prints_again(run, slip)
   require follows_first(references, mended), has_one_order(references)
 
   claim is_slip(references, run, slip)
