@@ -80,6 +80,16 @@ pub fn compare(references: References, printed: Trace) -> Comparison {
     }
   }
 
+  // Nor does any broken order between milestones.
+  claim every broken: Overtaking {
+    if is_reordering(references, judged, broken) {
+      any finding in result.findings { is_behind(finding, broken.event.pattern) }
+    }
+  }
+
+  // The earliest comes first.
+  claim are_in_order(result.findings)
+
   evidence = Evidence.gather(references, printed)
   run = evidence.run
   found = evidence.shortcomings()
@@ -161,6 +171,12 @@ type Evidence {
       @progress.candidates.has(sighting) or @drifting.candidates.has(sighting)
     }
   }
+  claim @milestones.knows_all(@references)
+  claim every sighting: Sighting {
+    if @run.has(sighting) and @references.is_milestone(sighting.event) {
+      @fixed.candidates.has(sighting) or @drifting.candidates.has(sighting)
+    }
+  }
 
 spec fn are_from(references: References, run: Mended, witnesses: Witnesses) -> Bool {
   identical(witnesses.references, references)
@@ -195,6 +211,12 @@ fn is_overrun(references: References, run: Mended, event: Event) -> Bool {
 fn Evidence.shortcomings(self) -> Comparison {
   claim every finding in result.findings { is_borne_out(@references, @run, finding.departure) }
   claim every finding in result.findings { is_apart_from_slip(@run, finding.departure) }
+  claim every broken: Overtaking {
+    if is_reordering(@references, @run, broken) {
+      any finding in result.findings { is_behind(finding, broken.event.pattern) }
+    }
+  }
+
   claim every shortfall in result.unreached { is_unreached(@references, @run, shortfall) }
   claim every event: Event {
     if is_missing(@references, @run, event) and not @run.is_dropped(event) {
@@ -210,6 +232,12 @@ fn Evidence.shortcomings(self) -> Comparison {
           and is_missing(@references, @run, event)
           and not @run.is_dropped(event) {
         lists(findings, unreached, event)
+      }
+    }
+
+    invariant every broken: Overtaking {
+      if expected[..at].has(broken.event.pattern) and is_reordering(@references, @run, broken) {
+        any finding in findings { is_behind(finding, broken.event.pattern) }
       }
     }
 
@@ -313,6 +341,11 @@ fn Evidence.trace_back(self, last: Overtaking) -> Overtaking {
 fn Evidence.overtaking(self, witnesses: Witnesses, event: Event) -> Overtaking? {
   proved require are_from(@references, @run, witnesses)
   claim if result is some(late) { late.event == event and is_late(@references, @run, late) }
+  claim every by in witnesses.candidates {
+    if is_late(@references, @run, Overtaking { event, by }) {
+      result is some(late) and late.by.line <= by.line
+    }
+  }
 
   line = try @run.line_of(event)
   Overtaking { event, by: try witnesses.first(event, 0, line) }
@@ -322,11 +355,29 @@ fn Evidence.overtaking(self, witnesses: Witnesses, event: Event) -> Overtaking? 
 // finding first, so that a weak one doesn't hide it.
 fn Evidence.reordering(self, pattern: Pattern, count: Size) -> Finding? {
   claim if result is some(finding) {
-    finding.departure is :reordered(late) and is_late(@references, @run, late)
+    finding.departure is :reordered(late)
+      and late.event.pattern == pattern
+      and is_late(@references, @run, late)
+  }
+
+  claim every broken: Overtaking {
+    if broken.event.pattern == pattern
+        and broken.event.index < count
+        and is_reordering(@references, @run, broken) {
+      result is not none
+    }
   }
 
   var weak: Overtaking? = none
   for index in 0..count {
+    invariant every broken: Overtaking {
+      if broken.event.pattern == pattern
+          and broken.event.index < index
+          and is_reordering(@references, @run, broken) {
+        weak is not none
+      }
+    }
+
     event = Event { pattern, index }
     kind = @milestones.kind(event) else break
     late = @overtaking(@fixed, event)
@@ -341,7 +392,9 @@ fn Evidence.reordering(self, pattern: Pattern, count: Size) -> Finding? {
 }
 
 fn Evidence.clear_overtaking(self, late: Overtaking) -> Overtaking? {
-  claim if result is some(clear) { is_late(@references, @run, clear) }
+  claim if result is some(clear) {
+    clear.event == late.event and is_late(@references, @run, clear)
+  }
 
   event = late.event
   by = try @fixed.sample(event, late.by.line, try @run.line_of(event), witness => {

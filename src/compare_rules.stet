@@ -123,6 +123,27 @@ spec fn is_among_steady(references: References, departure: Departure) -> Bool {
   }
 }
 
+// The orders that NOTES.md says are compared.
+spec fn is_reordering(references: References, run: Mended, broken: Overtaking) -> Bool {
+  is_late(references, run, broken)
+    and references.is_milestone(broken.event)
+    and references.is_milestone(broken.by.event)
+}
+
+// The lines that a skip made late are part of that finding.
+spec fn is_behind(finding: Finding, pattern: Pattern) -> Bool {
+  finding.departure is :skipped(Skip { noticed: late, .. }) | :reordered(late)
+    and late.event.pattern == pattern
+}
+
+pub spec fn are_in_order(findings: [Finding]) -> Bool {
+  every later in 0..findings.size {
+    every earlier in 0..later {
+      findings[earlier].departure.line() <= findings[later].departure.line()
+    }
+  }
+}
+
 // Whether the run did just what a successful one did, until it stopped.
 spec fn only_ended_early(references: References, run: Trace) -> Bool {
   any reference in references.traces { reference.lines.starts_with(run.lines) }

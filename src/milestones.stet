@@ -19,13 +19,7 @@ pub type Milestones {
 }
 
 pub fn Milestones.of(references: References) -> Milestones {
-  claim every event: Event {
-    counts = references.counts(event.pattern)
-    if event.index < counts.fewest and (event.index == 0 or counts.is_steady()) {
-      result.kind(event) is not none
-    }
-  }
-
+  claim result.knows_all(references)
   claim result.knows_steady(references)
 
   expected = references.expected()
@@ -74,6 +68,12 @@ pub fn Milestones.steady_among(self, sightings: [Sighting]) -> List<Sighting> {
 
 pub spec fn Milestones.knows_steady(self, references: References) -> Bool {
   every pattern: Pattern { @steady.has(pattern) == references.is_steady(pattern) }
+}
+
+pub spec fn Milestones.knows_all(self, references: References) -> Bool {
+  every event: Event {
+    if references.is_milestone(event) { @kind(event) is not none }
+  }
 }
 
 // Returns none if the event isn't a milestone.

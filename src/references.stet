@@ -75,6 +75,11 @@ pub spec fn References.always_precedes(self, earlier: Event, later: Event) -> Bo
   every reference in @traces { reference.precedes(earlier, later) }
 }
 
+// The first line of a message that always appears, or any usual line of a steady one.
+pub spec fn References.is_milestone(self, event: Event) -> Bool {
+  event.index < @counts(event.pattern).fewest and (event.index == 0 or @is_steady(event.pattern))
+}
+
 pub spec fn References.is_steady(self, pattern: Pattern) -> Bool {
   counts = @counts(pattern)
   0 < counts.fewest and counts.fewest == counts.most
