@@ -21,13 +21,15 @@ pub type Milestones {
 pub fn Milestones.of(references: References) -> Milestones {
   claim result.knows_all(references)
   claim result.knows_steady(references)
+  claim result.knows_places(references)
 
   expected = references.expected()
   steady = steady_counts(references, expected)
-  steady_lines = references.traces.map(reference => lines_among(reference, steady))
+  steady_lines = references.traces.map(reference => lines_among(references, reference, steady))
   var milestones = Milestones { steady, steady_lines }
   for at, pattern in expected {
     invariant every done in expected[..at] { steady.has(done) or milestones.firsts.has(done) }
+    invariant milestones.knows_places(references)
 
     if steady.has(pattern) { continue }
     is_anchored = milestones.is_anchored(references, Event { pattern, index: 0 })
@@ -52,13 +54,31 @@ fn steady_counts(references: References, patterns: [Pattern]) -> Map<Pattern, Si
   steady
 }
 
-fn lines_among(reference: Trace, patterns: Map<Pattern, Size>) -> List<Size> {
+fn lines_among(
+  references: References,
+  reference: Trace,
+  patterns: Map<Pattern, Size>,
+) -> List<Size> {
+  proved require every pattern: Pattern { patterns.has(pattern) == references.is_steady(pattern) }
+  claim are_steady_lines(references, reference.lines, result)
+
   var lines = List<Size>()
   for line, entry in reference.lines {
+    invariant are_steady_lines(references, reference.lines[..line], lines)
+
     if entry is some(pattern) and patterns.has(pattern) { lines.push(line) }
   }
 
   lines
+}
+
+spec fn are_steady_lines(references: References, entries: [Pattern?], lines: [Size]) -> Bool {
+  lines.is_sorted() and lines.size == references.steady_count(entries) and every at, line in lines {
+    line < entries.size
+      and entries[line] is some(pattern)
+      and references.is_steady(pattern)
+      and references.steady_count(entries[..line]) == at
+  }
 }
 
 // A message that no reference has isn't steady.
@@ -76,6 +96,16 @@ pub spec fn Milestones.knows_all(self, references: References) -> Bool {
   }
 }
 
+pub spec fn Milestones.knows_places(self, references: References) -> Bool {
+  @steady_lines.size == references.traces.size
+    and (every number, lines in @steady_lines {
+      are_steady_lines(references, references.traces[number].lines, lines)
+    })
+    and every pattern, kind in @firsts {
+      if kind is :fixed { references.keeps_place(Event { pattern, index: 0 }) }
+    }
+}
+
 // Returns none if the event isn't a milestone.
 pub fn Milestones.kind(self, event: Event) -> Milestone? {
   if @steady.get(event.pattern) is some(count) {
@@ -87,6 +117,8 @@ pub fn Milestones.kind(self, event: Event) -> Milestone? {
 
 // Whether an event that always appears always follows the same number of steady lines.
 pub fn Milestones.is_anchored(self, references: References, event: Event) -> Bool {
+  claim if @knows_places(references) { result == references.keeps_place(event) }
+
   ranks = @ranks(references, event)
   ranks.min() == ranks.max()
 }
@@ -99,9 +131,28 @@ pub fn Milestones.is_clear_order(
   earlier: Event,
   later: Event,
 ) -> Bool {
+  claim if @knows_places(references)
+      and references.keeps_place(earlier)
+      and references.keeps_place(later)
+      and references.always_precedes(earlier, later) {
+    result
+  }
+
   starts = @ranks(references, earlier)
   var narrowest = Int.max_value(), widest = 0
+  spec first = references.traces[0]
+  spec gap = references.place(first, later) - references.place(first, earlier)
+  spec is_constant = @knows_places(references)
+    and references.keeps_place(earlier)
+    and references.keeps_place(later)
+    and references.always_precedes(earlier, later)
+  prove if is_constant { gap >= 0 } by {
+    references.count_rises(first.lines, first.line_of(earlier) else 0, first.line_of(later) else 0)
+  }
+
   for number, end in @ranks(references, later) {
+    invariant if is_constant { widest <= gap <= narrowest }
+
     narrowest = min(narrowest, end - starts[number])
     widest = max(widest, end - starts[number])
   }
@@ -111,9 +162,34 @@ pub fn Milestones.is_clear_order(
 
 // Returns how many steady lines come before the event in each reference.
 fn Milestones.ranks(self, references: References, event: Event) -> List<Size> {
+  claim result.size == references.traces.size
+  claim if @knows_places(references) {
+    every number, reference in references.traces {
+      result[number] == references.place(reference, event)
+    }
+  }
+
   lines = references.lines_of(event) else panic("every reference has this event")
-  List.filled_by(
+  ranks: List<Size> = List.filled_by(
     lines.size,
     number => @steady_lines[number].partition_point(line => line < lines[number]),
   )
+
+  prove every number, reference in references.traces {
+    if @knows_places(references) { ranks[number] == references.place(reference, event) }
+  } by {
+    is_rank(references, reference.lines, @steady_lines[number], lines[number], ranks[number])
+  }
+
+  ranks
+}
+
+proof fn is_rank(references: References, entries: [Pattern?], lines: [Size], end: Size, at: Size) {
+  require are_steady_lines(references, entries, lines), end <= entries.size, at <= lines.size
+  require at == 0 or lines[at - 1] < end
+  require at == lines.size or lines[at] >= end
+  claim references.steady_count(entries[..end]) == at
+
+  if at > 0 { references.count_rises(entries, lines[at - 1], end) }
+  references.count_rises(entries, end, lines.get(at) else entries.size)
 }

@@ -1,5 +1,7 @@
 // What held on one stream in every successful run.
-import ./trace { Event, Pattern, Trace }
+part places
+
+import ./trace { Event, Pattern, Sighting, Trace }
 
 // The fewest and the most times that a reference printed a pattern.
 pub data Counts { fewest: Size, most: Size }
@@ -83,4 +85,17 @@ pub spec fn References.is_milestone(self, event: Event) -> Bool {
 pub spec fn References.is_steady(self, pattern: Pattern) -> Bool {
   counts = @counts(pattern)
   0 < counts.fewest and counts.fewest == counts.most
+}
+
+// Every reference has its steady lines in the same order.
+pub spec fn References.has_one_order(self) -> Bool {
+  every earlier: Event {
+    every later: Event {
+      if @is_steady(earlier.pattern)
+          and @is_steady(later.pattern)
+          and @traces[0].precedes(earlier, later) {
+        @always_precedes(earlier, later)
+      }
+    }
+  }
 }

@@ -110,8 +110,8 @@ fn agreement(due: [Sighting], seen: [Sighting]) -> Size {
 }
 
 fn Order.is_always_kept(self) -> Bool {
-  claim if result { has_one_order(@references) } by { all_keep(@references, @lines) }
-  claim if has_one_order(@references) { result } by { one_order_is_kept(@references, @lines) }
+  claim if result { @references.has_one_order() } by { all_keep(@references, @lines) }
+  claim if @references.has_one_order() { result } by { one_order_is_kept(@references, @lines) }
 
   @references.traces.all(reference => keeps_order(reference, @lines))
 }

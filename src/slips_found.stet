@@ -96,7 +96,7 @@ proof fn leaves_order(
 }
 
 proof fn one_order_is_kept(references: References, order: [Sighting]) {
-  require are_steady_lines(references, references.traces[0], order), has_one_order(references)
+  require are_steady_lines(references, references.traces[0], order), references.has_one_order()
   claim every reference in references.traces { is_kept_by(reference, order) }
 
   prove every sighting in order {

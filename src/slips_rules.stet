@@ -47,7 +47,7 @@ spec fn has_ahead(run: Trace, event: Event, pattern: Pattern, count: Int) -> Boo
 
 // The slips that README.md promises to name. `from` plays no part.
 pub spec fn is_lone_slip(references: References, run: Trace, slip: Slip) -> Bool {
-  has_one_order(references)
+  references.has_one_order()
     and first_differs(references, run, slip.expected, slip.found)
     and agrees_until(references, run, slip.found)
     and follows_first(references, Mended { printed: run, slip })
@@ -83,18 +83,6 @@ spec fn agrees_until(references: References, run: Trace, end: Sighting) -> Bool 
           and run.precedes(later, end.event)
           and references.traces[0].precedes(earlier, later) {
         run.precedes(earlier, later)
-      }
-    }
-  }
-}
-
-spec fn has_one_order(references: References) -> Bool {
-  every earlier: Event {
-    every later: Event {
-      if references.is_steady(earlier.pattern)
-          and references.is_steady(later.pattern)
-          and references.traces[0].precedes(earlier, later) {
-        references.always_precedes(earlier, later)
       }
     }
   }
@@ -176,7 +164,7 @@ proof fn are_in_order(
 proof fn all_keep(references: References, order: [Sighting]) {
   require are_steady_lines(references, references.traces[0], order)
   require every reference in references.traces { is_kept_by(reference, order) }
-  claim has_one_order(references)
+  claim references.has_one_order()
 
   prove every earlier: Event {
     every later: Event {
@@ -299,7 +287,7 @@ proof fn is_established(references: References, run: Trace, slip: Slip) {
   spec mended = Mended { printed: run, slip }
 
   require first_differs(references, run, slip.expected, slip.found), prints_again(run, slip)
-  require follows_first(references, mended), has_one_order(references)
+  require follows_first(references, mended), references.has_one_order()
 
   claim is_slip(references, run, slip)
 

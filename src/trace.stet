@@ -91,6 +91,10 @@ pub spec fn Trace.has(self, sighting: Sighting) -> Bool {
   is_occurrence(@lines, sighting.line, sighting.event.pattern, sighting.event.index)
 }
 
+pub spec fn Trace.event_at(self, line: Size, pattern: Pattern) -> Event {
+  Event { pattern, index: times(@lines.first_items(line), pattern) }
+}
+
 pub spec fn Trace.precedes(self, earlier: Event, later: Event) -> Bool {
   @line_of(earlier) is some(first) and @line_of(later) is some(second) and first < second
 }
