@@ -64,7 +64,8 @@ Departures
 - A finding is a weaker sign, and is listed after the others, if the references themselves vary by
   as much: a count that's outside their range by no more than its width, or an order that they kept
   by less than the gap varied. So in a log that threads share, most reorderings are weak.
-- A message has at most one reordering on the sheet.
+- A message has at most one reordering on the sheet. The lines that a skip made late are part of the
+  skip's entry, but if the skip is weak, a strong reordering among them has an entry too.
 - A short sheet has the three earliest departures and weaker signs of each stream, and cuts lines at
   160 bytes. `--all` lifts those limits.
 - If any run.json is damaged, or a reference's output has changed size, there's an error and no sheet.

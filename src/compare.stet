@@ -242,17 +242,20 @@ fn Evidence.shortcomings(self) -> Comparison {
     }
 
     skip = @skip(pattern)
+    is_weak = skip is some(found) and @is_weak_skip(found)
     if skip is some(found) {
-      findings.push(Finding { departure: :skipped(found), is_weak: @is_weak_skip(found) })
+      findings.push(Finding { departure: :skipped(found), is_weak })
     }
 
     if @unreached(pattern, skip?.missing.count else 0) is some(shortfall) {
       unreached.push(shortfall)
     }
 
-    // The occurrences that a skip made late are part of that finding.
+    // The occurrences that a skip made late are part of that finding, but a weak skip mustn't hide
+    // a strong reordering.
     unexplained = skip?.noticed.event.index else @run.count(pattern)
-    if @reordering(pattern, unexplained) is some(finding) { findings.push(finding) }
+    searched = if is_weak { @run.count(pattern) } else { unexplained }
+    if @reordering(pattern, searched, unexplained) is some(finding) { findings.push(finding) }
   }
 
   Comparison { slip: @run.slip, findings, unreached }
@@ -352,8 +355,9 @@ fn Evidence.overtaking(self, witnesses: Witnesses, event: Event) -> Overtaking? 
 }
 
 // Returns a late milestone among a pattern's first `count` occurrences. It looks for a strong
-// finding first, so that a weak one doesn't hide it.
-fn Evidence.reordering(self, pattern: Pattern, count: Size) -> Finding? {
+// finding first, so that a weak one doesn't hide it. Only the first `unexplained` can give a weak
+// one.
+fn Evidence.reordering(self, pattern: Pattern, count: Size, unexplained: Size) -> Finding? {
   claim if result is some(finding) {
     finding.departure is :reordered(late)
       and late.event.pattern == pattern
@@ -362,7 +366,7 @@ fn Evidence.reordering(self, pattern: Pattern, count: Size) -> Finding? {
 
   claim every broken: Overtaking {
     if broken.event.pattern == pattern
-        and broken.event.index < count
+        and broken.event.index < min(count, unexplained)
         and is_reordering(@references, @run, broken) {
       result is not none
     }
@@ -372,7 +376,7 @@ fn Evidence.reordering(self, pattern: Pattern, count: Size) -> Finding? {
   for index in 0..count {
     invariant every broken: Overtaking {
       if broken.event.pattern == pattern
-          and broken.event.index < index
+          and broken.event.index < min(index, unexplained)
           and is_reordering(@references, @run, broken) {
         weak is not none
       }
@@ -385,7 +389,7 @@ fn Evidence.reordering(self, pattern: Pattern, count: Size) -> Finding? {
       return Finding { departure: :reordered(clear), is_weak: false }
     }
 
-    if weak is none { weak = late else @overtaking(@drifting, event) }
+    if weak is none and index < unexplained { weak = late else @overtaking(@drifting, event) }
   }
 
   Finding { departure: :reordered(try weak), is_weak: true }

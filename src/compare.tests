@@ -105,6 +105,12 @@ test "an order is weak if one of its events drifts among the references" {
   expect summary(["awbcw", "abwcww"], "wbacw") == "a1 after b1 at 1"
 }
 
+test "a weak skip doesn't hide a strong reordering of the same message" {
+  words = ["abcabcabwcz", "abcabcabczww"]
+  expect summary(words, "acbacba").starts_with("b1 after c1 at 1, unreached")
+  expect summary(words, "acbacbaw").starts_with("skipped b1 x1 at 1?, b1 after c1 at 1, unreached")
+}
+
 test "a message that comes once, at any time, is weak evidence of order" {
   words = ["abcxdefgh", "abcdefxgh", "abcdefgxh"]
   expect summary(words, "abxcdefgh") == "c1 after x1 at 2?"
