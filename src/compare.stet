@@ -1,6 +1,6 @@
 // Compares one stream of a run with the same stream of the references. Nothing here sees two
 // streams at once, so no order can be inferred between them.
-part compare_rules
+part compare_rules, compare_earliest
 
 import ./milestones { Milestones }
 import ./references { References }
@@ -87,8 +87,13 @@ pub fn compare(references: References, printed: Trace) -> Comparison {
     }
   }
 
-  // The earliest comes first.
+  // The earliest comes first, and no departure is noticed later than a steady line shows it.
   claim are_in_order(result.findings)
+  claim every broken: Overtaking {
+    if is_shown_by_steady(references, judged, broken) {
+      any finding in result.findings { is_in_time(references, finding, broken) }
+    }
+  }
 
   evidence = Evidence.gather(references, printed)
   run = evidence.run
@@ -173,6 +178,20 @@ type Evidence {
   }
   claim @milestones.knows_all(@references)
   claim every sighting: Sighting {
+    if @run.has(sighting)
+        and @references.is_steady(sighting.event.pattern)
+        and @references.is_milestone(sighting.event) {
+      @fixed.candidates.has(sighting)
+        and if shows_progress(@references, @run, sighting.event) {
+          @progress.candidates.has(sighting)
+        }
+    }
+  }
+
+  claim @milestones.knows_steady(@references) and @milestones.knows_places(@references)
+  claim every sighting in @fixed.candidates { @milestones.kind(sighting.event) is some(:fixed) }
+  claim every sighting in @progress.candidates { @milestones.kind(sighting.event) is some(:fixed) }
+  claim every sighting: Sighting {
     if @run.has(sighting) and @references.is_milestone(sighting.event) {
       @fixed.candidates.has(sighting) or @drifting.candidates.has(sighting)
     }
@@ -217,6 +236,12 @@ fn Evidence.shortcomings(self) -> Comparison {
     }
   }
 
+  claim every broken: Overtaking {
+    if is_shown_by_steady(@references, @run, broken) {
+      any finding in result.findings { is_in_time(@references, finding, broken) }
+    }
+  }
+
   claim every shortfall in result.unreached { is_unreached(@references, @run, shortfall) }
   claim every event: Event {
     if is_missing(@references, @run, event) and not @run.is_dropped(event) {
@@ -238,6 +263,13 @@ fn Evidence.shortcomings(self) -> Comparison {
     invariant every broken: Overtaking {
       if expected[..at].has(broken.event.pattern) and is_reordering(@references, @run, broken) {
         any finding in findings { is_behind(finding, broken.event.pattern) }
+      }
+    }
+
+    invariant every broken: Overtaking {
+      if expected[..at].has(broken.event.pattern)
+          and is_shown_by_steady(@references, @run, broken) {
+        any finding in findings { is_in_time(@references, finding, broken) }
       }
     }
 
@@ -283,6 +315,12 @@ fn Evidence.passed(self, event: Event) -> Sighting? {
     not is_passed(@references, @run, event)
   }
 
+  claim every by in @progress.candidates {
+    if @references.always_precedes(event, by.event) {
+      result is some(witness) and witness.line <= by.line
+    }
+  }
+
   end = @run.printed.lines.size
   @progress.first(event, 0, end) else @drifting.first(event, 0, end)
 }
@@ -292,6 +330,14 @@ fn Evidence.skip(self, pattern: Pattern) -> Skip? {
     skip.missing.first == Event { pattern, index: @run.count(pattern) }
       and is_skipped(@references, @run, skip)
       and not @run.is_dropped(skip.noticed.event)
+      and skip.noticed.event.index <= @run.count(pattern)
+      and is_earliest(@references, @run, skip.noticed)
+  }
+
+  claim every broken: Overtaking {
+    if is_outrun(@references, @run, broken) and broken.event.pattern == pattern {
+      result is not none
+    }
   }
 
   claim not is_passed(@references, @run, Event {
@@ -300,7 +346,16 @@ fn Evidence.skip(self, pattern: Pattern) -> Skip? {
   })
 
   first = Event { pattern, index: @run.count(pattern) }
+  prove every broken: Overtaking {
+    if is_outrun(@references, @run, broken) and broken.event.pattern == pattern {
+      is_passed(@references, @run, first)
+    }
+  } by {
+    precedes_too(@references, first, broken)
+  }
+
   overtaking = Overtaking { event: first, by: try @passed(first) }
+  proof first_missing_is_earliest(self, overtaking)
   var count = 1, passed_by = overtaking.by
   while @passed(Event { pattern, index: first.index + count }) is some(witness) {
     invariant count >= 1 and @run.has(passed_by)
@@ -326,6 +381,8 @@ fn Evidence.trace_back(self, last: Overtaking) -> Overtaking {
   proved require is_overtaken(@references, @run, last)
   claim is_overtaken(@references, @run, result) and result.event.pattern == last.event.pattern
   claim @run.is_dropped(last.event) or not @run.is_dropped(result.event)
+  claim result.event.index <= last.event.index
+  claim if is_earliest(@references, @run, last) { is_earliest(@references, @run, result) }
 
   pattern = last.event.pattern
   if not @references.counts(pattern).is_steady() { return last }
@@ -335,6 +392,7 @@ fn Evidence.trace_back(self, last: Overtaking) -> Overtaking {
     event = Event { pattern, index }
     if @run.is_dropped(event) { continue }
     earliest = @overtaking(@fixed, event) else break
+    proof first_late_is_earliest(self, earliest)
   }
 
   earliest
@@ -343,7 +401,10 @@ fn Evidence.trace_back(self, last: Overtaking) -> Overtaking {
 // Returns none unless the run printed the event, and one of these witnesses before it.
 fn Evidence.overtaking(self, witnesses: Witnesses, event: Event) -> Overtaking? {
   proved require are_from(@references, @run, witnesses)
-  claim if result is some(late) { late.event == event and is_late(@references, @run, late) }
+  claim if result is some(late) {
+    late.event == event and is_late(@references, @run, late) and witnesses.candidates.has(late.by)
+  }
+
   claim every by in witnesses.candidates {
     if is_late(@references, @run, Overtaking { event, by }) {
       result is some(late) and late.by.line <= by.line
@@ -372,6 +433,16 @@ fn Evidence.reordering(self, pattern: Pattern, count: Size, unexplained: Size) -
     }
   }
 
+  claim every broken: Overtaking {
+    if broken.event.pattern == pattern
+        and broken.event.index < count
+        and is_late(@references, @run, broken)
+        and is_shown_by_steady(@references, @run, broken)
+        and (broken.event.index < unexplained or is_strict(@references, pattern)) {
+      result is some(finding) and is_in_time(@references, finding, broken)
+    }
+  }
+
   var weak: Overtaking? = none
   for index in 0..count {
     invariant every broken: Overtaking {
@@ -382,39 +453,104 @@ fn Evidence.reordering(self, pattern: Pattern, count: Size, unexplained: Size) -
       }
     }
 
+    invariant if weak is some(found) {
+      every broken: Overtaking {
+        if broken.event.pattern == pattern and is_shown_by_steady(@references, @run, broken) {
+          found.by.line <= broken.by.line
+        }
+      }
+    }
+
+    invariant every broken: Overtaking {
+      if broken.event.pattern == pattern
+          and is_strict(@references, pattern)
+          and is_late(@references, @run, broken)
+          and is_shown_by_steady(@references, @run, broken) {
+        broken.event.index >= index
+      }
+    }
+
     event = Event { pattern, index }
     kind = @milestones.kind(event) else break
     late = @overtaking(@fixed, event)
+    proof if late is some(found) { first_late_is_earliest(self, found) }
     if kind is :fixed and late is some(found) and @clear_overtaking(found) is some(clear) {
       return Finding { departure: :reordered(clear), is_weak: false }
     }
 
-    if weak is none and index < unexplained { weak = late else @overtaking(@drifting, event) }
+    if weak is none and index < unexplained {
+      weak = late else @overtaking(@drifting, event)
+      proof if weak is some(found) { first_late_is_earliest(self, found) }
+    }
   }
 
   Finding { departure: :reordered(try weak), is_weak: true }
 }
 
 fn Evidence.clear_overtaking(self, late: Overtaking) -> Overtaking? {
+  proved require is_late(@references, @run, late)
   claim if result is some(clear) {
     clear.event == late.event and is_late(@references, @run, clear)
   }
 
+  claim if is_strict(@references, late.event.pattern) and @fixed.candidates.has(late.by) {
+    result == some(late)
+  }
+
   event = late.event
+  proof if is_strict(@references, event.pattern) and @fixed.candidates.has(late.by) {
+    @references.is_in_place(event)
+    @milestones.is_in_place(@references, late.by.event)
+    @references.constant_gap_is_clear(event, late.by.event)
+  }
+
+  // The first witness is tried here, so that the proof needn't reason about the closure.
+  if @milestones.is_clear_order(@references, event, late.by.event) { return late }
   by = try @fixed.sample(event, late.by.line, try @run.line_of(event), witness => {
-    @milestones.is_clear_order(@references, event, witness)
+    witness != late.by.event and @milestones.is_clear_order(@references, event, witness)
   })
 
   Overtaking { event, by }
 }
 
 fn Evidence.is_weak_skip(self, skip: Skip) -> Bool {
+  claim every broken: Overtaking {
+    if is_strict(@references, broken.event.pattern)
+        and is_outrun(@references, @run, broken)
+        and skip.missing.first == Event { ..broken.event, index: @run.count(broken.event.pattern) }
+        and skip.missing.count > 0 {
+      not result
+    }
+  }
+
   first = skip.missing.first
+  prove every broken: Overtaking {
+    if is_outrun(@references, @run, broken)
+        and first == Event { ..broken.event, index: @run.count(broken.event.pattern) } {
+      @progress.candidates.has(broken.by) and @references.always_precedes(first, broken.by.event)
+    }
+  } by {
+    precedes_too(@references, first, broken)
+  }
+
   is_slight = first.index > 0 and skip.missing.count <= @references.counts(first.pattern).spread()
   is_slight or not @is_clearly_passed(first)
 }
 
 fn Evidence.is_clearly_passed(self, event: Event) -> Bool {
+  claim if @references.has_one_order()
+      and any by in @progress.candidates { @references.always_precedes(event, by.event) } {
+    result
+  }
+
+  prove every by in @progress.candidates {
+    if @references.has_one_order() and @references.always_precedes(event, by.event) {
+      @references.keeps_place(by.event)
+    }
+  } by {
+    @milestones.is_in_place(@references, by.event)
+  }
+
   clear = @progress.sample(event, 0, @run.printed.lines.size, witness => {
     @milestones.is_anchored(@references, witness)
       or @milestones.is_clear_order(@references, event, witness)

@@ -136,6 +136,35 @@ spec fn is_behind(finding: Finding, pattern: Pattern) -> Bool {
     and late.event.pattern == pattern
 }
 
+// A steady line showed progress past an event that never came.
+spec fn is_outrun(references: References, run: Mended, broken: Overtaking) -> Bool {
+  references.is_steady(broken.by.event.pattern)
+    and is_overtaken(references, run, broken)
+    and broken.event.index >= run.count(broken.event.pattern)
+    and shows_progress(references, run, broken.by.event)
+}
+
+spec fn is_shown_by_steady(references: References, run: Mended, broken: Overtaking) -> Bool {
+  is_outrun(references, run, broken)
+    or (references.is_steady(broken.by.event.pattern) and is_reordering(references, run, broken))
+}
+
+// Whether the message is steady, in a stream whose steady lines have one order.
+spec fn is_strict(references: References, pattern: Pattern) -> Bool {
+  references.has_one_order() and references.is_steady(pattern)
+}
+
+// Where the references' order varies, a reordering may be put at a later line that makes it strong.
+spec fn is_in_time(references: References, finding: Finding, broken: Overtaking) -> Bool {
+  is_early = finding.departure.line() <= broken.by.line
+  is_behind(finding, broken.event.pattern)
+    and if is_strict(references, broken.event.pattern) {
+      is_early and not finding.is_weak
+    } else {
+      is_early or (finding.departure is :reordered(_) and not finding.is_weak)
+    }
+}
+
 pub spec fn are_in_order(findings: [Finding]) -> Bool {
   every later in 0..findings.size {
     every earlier in 0..later {

@@ -115,6 +115,14 @@ pub fn Milestones.kind(self, event: Event) -> Milestone? {
   if event.index == 0 { @firsts.get(event.pattern) } else { none }
 }
 
+pub proof fn Milestones.is_in_place(self, references: References, event: Event) {
+  require @knows_steady(references), @knows_places(references), references.has_one_order()
+  require @kind(event) is some(:fixed), event.index < references.counts(event.pattern).fewest
+  claim references.keeps_place(event)
+
+  if references.is_steady(event.pattern) { references.is_in_place(event) }
+}
+
 // Whether an event that always appears always follows the same number of steady lines.
 pub fn Milestones.is_anchored(self, references: References, event: Event) -> Bool {
   claim if @knows_places(references) { result == references.keeps_place(event) }
@@ -131,27 +139,17 @@ pub fn Milestones.is_clear_order(
   earlier: Event,
   later: Event,
 ) -> Bool {
-  claim if @knows_places(references)
-      and references.keeps_place(earlier)
-      and references.keeps_place(later)
-      and references.always_precedes(earlier, later) {
-    result
-  }
+  claim if @knows_places(references) { result == references.leads_clearly(earlier, later) }
 
   starts = @ranks(references, earlier)
   var narrowest = Int.max_value(), widest = 0
-  spec first = references.traces[0]
-  spec gap = references.place(first, later) - references.place(first, earlier)
-  spec is_constant = @knows_places(references)
-    and references.keeps_place(earlier)
-    and references.keeps_place(later)
-    and references.always_precedes(earlier, later)
-  prove if is_constant { gap >= 0 } by {
-    references.count_rises(first.lines, first.line_of(earlier) else 0, first.line_of(later) else 0)
-  }
-
-  for number, end in @ranks(references, later) {
-    invariant if is_constant { widest <= gap <= narrowest }
+  ends = @ranks(references, later)
+  for number, end in ends {
+    invariant every done in 0..number { narrowest <= ends[done] - starts[done] <= widest }
+    invariant (number == 0 and narrowest == Int.max_value())
+      or any done in 0..number { narrowest == ends[done] - starts[done] }
+    invariant widest == 0 or any done in 0..number { widest == ends[done] - starts[done] }
+    invariant widest >= 0
 
     narrowest = min(narrowest, end - starts[number])
     widest = max(widest, end - starts[number])

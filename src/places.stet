@@ -13,6 +13,27 @@ pub spec fn References.keeps_place(self, event: Event) -> Bool {
   every reference in @traces { @place(reference, event) == @place(@traces[0], event) }
 }
 
+spec fn References.gap(self, reference: Trace, earlier: Event, later: Event) -> Int {
+  @place(reference, later) - @place(reference, earlier)
+}
+
+// No reference's gap between the two events is less than the gaps differ.
+pub spec fn References.leads_clearly(self, earlier: Event, later: Event) -> Bool {
+  every one in @traces {
+    every other in @traces {
+      @gap(other, earlier, later) - @gap(one, earlier, later) <= @gap(one, earlier, later)
+    }
+  }
+}
+
+pub proof fn References.constant_gap_is_clear(self, earlier: Event, later: Event) {
+  require @keeps_place(earlier), @keeps_place(later), @always_precedes(earlier, later)
+  claim @leads_clearly(earlier, later)
+
+  first = @traces[0]
+  @count_rises(first.lines, first.line_of(earlier) else 0, first.line_of(later) else 0)
+}
+
 pub proof fn References.count_rises(self, lines: [Pattern?], from: Size, to: Size) {
   require from <= to <= lines.size
   claim @steady_count(lines[..from]) <= @steady_count(lines[..to])

@@ -89,9 +89,16 @@ pub fn Witnesses.sample(
   is_convincing: fn(Event) -> Bool,
 ) -> Sighting? {
   claim if result is some(witness) { @has_witness(event, witness) and witness.line < end }
+  claim if @first(event, from, end) is some(witness) {
+    result == some(witness) or not is_convincing(witness.event)
+  }
 
   var next = from, stride = 1
   while @first(event, next, end) is some(witness) {
+    invariant if @first(event, from, end) is some(earliest) {
+      next == from or not is_convincing(earliest.event)
+    }
+
     if is_convincing(witness.event) { return witness }
     next = max(min(witness.line + stride, end - 1), witness.line + 1)
     stride *= 2
