@@ -95,6 +95,12 @@ pub fn compare(references: References, printed: Trace) -> Comparison {
     }
   }
 
+  claim every sighting: Sighting {
+    if is_unheard_of(references, judged, sighting) {
+      any finding in result.findings { is_surplus_by(references, finding, sighting) }
+    }
+  }
+
   evidence = Evidence.gather(references, printed)
   run = evidence.run
   found = evidence.shortcomings()
@@ -130,8 +136,21 @@ fn surpluses(references: References, run: Mended) -> List<Finding> {
     if run.count(pattern) > references.counts(pattern).most { has_surplus(result, pattern) }
   }
 
+  claim every sighting: Sighting {
+    if is_unheard_of(references, run, sighting) {
+      any finding in result { is_surplus_by(references, finding, sighting) }
+    }
+  }
+
   var findings = List<Finding>()
-  for pattern in run.printed.patterns() {
+  patterns = run.printed.patterns()
+  for at, pattern in patterns {
+    invariant every sighting: Sighting {
+      if patterns[..at].has(sighting.event.pattern) and is_unheard_of(references, run, sighting) {
+        any finding in findings { is_surplus_by(references, finding, sighting) }
+      }
+    }
+
     if surplus(references, run, pattern) is some(finding) { findings.push(finding) }
   }
 
@@ -148,9 +167,23 @@ fn surplus(references: References, run: Mended, pattern: Pattern) -> Finding? {
     run.count(pattern) <= references.counts(pattern).most
   }
 
+  claim every sighting: Sighting {
+    if sighting.event.pattern == pattern and is_unheard_of(references, run, sighting) {
+      result is some(finding) and is_surplus_by(references, finding, sighting)
+    }
+  }
+
   counts = references.counts(pattern)
   event = Event { pattern, index: counts.most }
   sighting = Sighting { event, line: try run.line_of(event) }
+  prove every later: Sighting {
+    if later.event.pattern == pattern and is_unheard_of(references, run, later) {
+      sighting.line <= later.line
+    }
+  } by {
+    run.counts_upward(sighting, later)
+  }
+
   Finding {
     departure: if counts.most == 0 { :unexpected(sighting) } else { :too_many(sighting) },
     is_weak: run.count(pattern) - counts.most <= counts.spread(),

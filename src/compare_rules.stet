@@ -90,6 +90,14 @@ spec fn is_surplus_of(finding: Finding, pattern: Pattern) -> Bool {
     and sighting.event.pattern == pattern
 }
 
+// A surplus is noticed by the time of this line, and is strong unless the references' counts vary.
+spec fn is_surplus_by(references: References, finding: Finding, sighting: Sighting) -> Bool {
+  counts = references.counts(sighting.event.pattern)
+  is_surplus_of(finding, sighting.event.pattern)
+    and finding.departure.line() <= sighting.line
+    and (counts.fewest < counts.most or not finding.is_weak)
+}
+
 spec fn has_surplus(findings: [Finding], pattern: Pattern) -> Bool {
   any finding in findings { is_surplus_of(finding, pattern) }
 }

@@ -1,4 +1,6 @@
 // Writes one stream's comparison for the evidence sheet.
+part findings_rules
+
 import ./compare { Comparison, Departure, Finding, Overtaking, Shortfall, Skip }
 import ./page { Page }
 import ./patterns { Traces }
@@ -21,11 +23,20 @@ pub fn write(edit page: Page, traces: Traces, lines: [[u8]]) {
     identical(references, traces.references) and identical(printed, traces.run)
   }
 
+  // Every finding is in an entry. The strong ones come before the weak, and the earliest first.
+  claim before Writer.entries(_, _, all, _) {
+    last compare.compare returned comparison
+      and are_entries_for(all, comparison.findings, is_weak: Writer.entries called)
+  }
+
+  claim last compare.compare returned comparison
+    and Writer.entries.calls.size == 1 + Int(any finding in comparison.findings { finding.is_weak })
+
   Comparison { slip, findings, unreached } = compare.compare(traces.references, traces.run)
   mended = Mended { printed: traces.run, slip }
   writer = Writer { traces, mended, lines, is_full: page.is_full }
-  strong = entries(findings.filter(finding => not finding.is_weak))
-  weak = entries(findings.filter(finding => finding.is_weak))
+  strong = entries(findings, is_weak: false)
+  weak = entries(findings, is_weak: true)
 
   page.heading(
     2,
@@ -58,9 +69,19 @@ type Entry =
   | too_many(Sighting)
   | extra(Sighting, expected: Event)
 
-fn entries(findings: [Finding]) -> List<Entry> {
+// Returns the entries for the weak findings, or for the strong ones.
+fn entries(findings: [Finding], is_weak: Bool) -> List<Entry> {
+  proved require compare.are_in_order(findings)
+  claim are_entries_for(result, findings, is_weak)
+
   var all = List<Entry>()
-  for finding in findings {
+  for at, finding in findings {
+    invariant are_entries_for(all, findings[..at], is_weak)
+    invariant if all.last() is some(entry) {
+      at > 0 and entry.line() <= entry.last_line() <= findings[at - 1].departure.line()
+    }
+
+    if finding.is_weak != is_weak { continue }
     if edit all.last() is some(entry) and entry.absorb(finding.departure) { continue }
     all.push(match finding.departure {
       :skipped(skip) => :skipped(skip.noticed.by, [skip])
@@ -76,6 +97,16 @@ fn entries(findings: [Finding]) -> List<Entry> {
 
 // Returns false if the departure needs an entry of its own.
 fn Entry.absorb(edit self, departure: Departure) -> Bool {
+  proved require @line() <= @last_line() <= departure.line()
+  claim @line() == (old self).line()
+  claim if result {
+    @has(departure) and @last_line() == departure.line() and every other: Departure {
+      if (old self).has(other) { @has(other) }
+    }
+  } else {
+    self == old self
+  }
+
   match edit self {
     :skipped(by, skips) => if departure is :skipped(skip) and skip.noticed.by == by {
       skips.push(skip)

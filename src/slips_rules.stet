@@ -277,6 +277,18 @@ proof fn starts_order(references: References, run: Mended, due: [Sighting], seen
   }
 }
 
+pub proof fn Mended.counts_upward(self, earlier: Sighting, later: Sighting) {
+  require @has(earlier), @has(later)
+  require earlier.event.pattern == later.event.pattern, earlier.event.index <= later.event.index
+  claim earlier.line <= later.line
+
+  one = Sighting { ..earlier, event: Event { ..earlier.event, index: @own_index(earlier.event) } }
+  other = Sighting { ..later, event: Event { ..later.event, index: @own_index(later.event) } }
+  @printed.is_found(one)
+  @printed.is_found(other)
+  @printed.counts_upward(one.event, other.event)
+}
+
 pub proof fn Mended.is_found(self, sighting: Sighting) {
   claim @has(sighting) == (@line_of(sighting.event) == some(sighting.line))
 }
