@@ -40,6 +40,7 @@ Patterns
   In a sequence, a value or a combination that's repeated on the message's next line counts once.
 - With two or more references, whole numbers joined by dots, as in "step 2.1.3", can stay wherever a
   whole number can. They're compared and shown as printed, so 4.1 isn't 4.10, though 07 is 7.
+- A number with a sign, or a whole number above 4,294,967,295, never stays.
 - A word becomes `#` if each of three or more references has its own version of that word, in a
   message of 3 to 64 words.
 - A last line with no line feed isn't compared if it may be the start of a known message, or of a

@@ -169,3 +169,100 @@ test "the numbers that stay by their sequence are the model's" (seed: u32) {
       == text_of(run, model_slots(logs, run))
   }
 }
+
+// Returns the patterns of each reference, and then those of the run.
+fn all_patterns(outputs: [Text], run: Str) -> List<Text> {
+  traces = learner_of(outputs.map(output => output[..])).finish(lines(run.replace("|", "\n")))
+    else panic("there's a reference")
+  (traces.references.traces + [traces.run]).map(one => {
+    one.lines.map(line => line.map(id => traces.catalog.text(id)) else "").join("|")
+  })
+}
+
+// A slow model of NOTES.md's rule for a message that every reference prints equally often. A log
+// has three values for each line, as they were printed.
+type Values = List<List<Text>>
+
+fn combinations(log: Values, slots: [Size]) -> List<List<Text>> {
+  log.map(line => slots.map(slot => copy line[slot])).sorted()
+}
+
+fn rises(log: Values, slot: Size) -> Bool {
+  wholes = log.filter_map(line => line[slot].to_int())
+  wholes.size == log.size and wholes.is_sorted() and Set.of(wholes).size == log.size
+}
+
+fn model_tallied_slots(logs: [Values], run: Values) -> List<Size> {
+  var kept = List<Size>()
+  for slot in 0..3 {
+    trial = kept + [slot]
+    usual = combinations(logs[0], trial)
+    if (logs + [run]).all(log => log.all(line => not line[slot].starts_with("-")))
+        and logs.all(log => combinations(log, trial) == usual)
+        and combinations(run, trial).all(combination => usual.has(combination))
+        and Set.of(usual).size > Set.of(combinations(logs[0], kept)).size
+        and (logs.size > 1 or rises(logs[0], slot)) {
+      kept = trial
+    }
+  }
+
+  kept
+}
+
+// "1" and "11" would run together as "11" and "1" do, and 1.1 is 1.10 as a decimal.
+const values: List<Text> = ["0", "1", "11", "1.1", "1.10", "-1"]
+
+// Each slot counts the lines, or else draws from a few of the values.
+fn draw_log(edit rng: random.Rng) -> Values {
+  kinds = List.filled_by(3, _ => rng.below(values.size + 1))
+  List.filled_by(1 + rng.below(6), line => {
+    kinds.map(kind => if kind == 0 { "{line * 4}" } else { values[rng.below(kind)] })
+  })
+}
+
+// Shuffles the lines. Now and then, it changes a value, or has two lines trade one.
+fn redrawn(edit rng: random.Rng, take log: Values, odds: Size) -> Values {
+  rng.shuffle(edit log)
+  (one, other, slot) = (rng.below(log.size), rng.below(log.size), rng.below(3))
+  had = copy log[one][slot]
+  match rng.below(odds) {
+    0 => log[one][slot] = values[rng.below(values.size)]
+    1 => {
+      log[one][slot] = copy log[other][slot]
+      log[other][slot] = had
+    }
+    else => {}
+  }
+
+  log
+}
+
+fn with_values(log: Values, shown: [Size]) -> Text {
+  log
+    .map(line => {
+      List.filled_by(3, slot => if shown.has(slot) { line[slot][..] } else { "#" }).join(" ")
+    })
+    .join("|")
+}
+
+test "the numbers that stay in a message that's always as frequent are the model's" (seed: u32) {
+  var rng = random.new(seed)
+  for _ in 0..20 {
+    usual = draw_log(edit rng)
+    others = rng.below(5)
+    var logs = [usual] + List.filled_by(others, _ => redrawn(edit rng, usual, 4 * others))
+    rng.shuffle(edit logs)
+    run = redrawn(edit rng, (usual + usual)[..1 + rng.below(usual.size + 1)], 6)
+    kept = model_tallied_slots(logs, run)
+    expect all_patterns(logs.map(log => with_values(log, [0, 1, 2])), with_values(run, [0, 1, 2]))
+      == (logs + [run]).map(log => with_values(log, kept))
+  }
+}
+
+test "a whole number is compared without its leading zeros, up to 2^32 - 1" {
+  expect patterns_of(["job 07|job 0", "job 00|job 7"], "job 007") == "job 7"
+  largest = "job 1|job 4294967295"
+  expect patterns_of([largest, largest], largest) == largest
+  beyond = "job 1|job 4294967296"
+  expect patterns_of([beyond, beyond], beyond) == "job #|job #"
+}
