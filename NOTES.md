@@ -42,7 +42,8 @@ Patterns
   whole number can. They're compared and shown as printed, so 4.1 isn't 4.10, though 07 is 7.
 - A number with a sign, or a whole number above 4,294,967,295, never stays.
 - A word becomes `#` if each of three or more references has its own version of that word, in a
-  message of 3 to 64 words.
+  message of 3 to 64 words. A version that two references share stays as it is, and only a message's
+  first such word becomes `#`.
 - A last line with no line feed isn't compared if it may be the start of a known message, or of a
   state that a reference redrew, even if it's also the whole of another. Nor is anything that the
   command printed after it was told to stop. The sheet quotes both.

@@ -48,6 +48,8 @@ pub fn generalize(shapes: [[u8]], references: [Set<Pattern>]) -> Map<Pattern, Li
 
 // Returns the shape with a slot in place of each word in turn.
 fn blanked(bytes: [u8]) -> List<List<u8>> {
+  claim result.is_empty() != (3 <= bytes.count_of(' ') + 1 <= 64)
+
   var forms = List<List<u8>>(), at = 0
   if not min_words <= bytes.count(byte => byte == ' ') + 1 <= max_words { return forms }
   for word in bytes.split(' ') {

@@ -266,3 +266,60 @@ test "a whole number is compared without its leading zeros, up to 2^32 - 1" {
   beyond = "job 1|job 4294967296"
   expect patterns_of([beyond, beyond], beyond) == "job #|job #"
 }
+
+// A slow model of NOTES.md's rule for names. A log has the words of each line.
+type Messages = List<List<Text>>
+
+fn with_word(message: [Text], at: Size, word: Str) -> List<Text> {
+  List.filled_by(message.size, place => if place == at { copy word } else { message[place] })
+}
+
+fn is_shared(logs: [Messages], message: [Text]) -> Bool { logs.count(log => log.has(message)) > 1 }
+
+fn model_message(logs: [Messages], message: [Text]) -> List<Text> {
+  if logs.size >= 3 and 3 <= message.size <= 64 and not is_shared(logs, message) {
+    for at in 0..message.size {
+      form = with_word(message, at, "#")
+      if logs.all(
+        log => log.any(own => with_word(own, at, "#") == form and not is_shared(logs, own))
+      ) {
+        return form
+      }
+    }
+  }
+
+  copy message
+}
+
+fn joined(log: Messages) -> Text { log.map(message => message.join(" ")).join("|") }
+
+// Most lines have the log's own name, at one or two places that the logs agree on.
+fn draw_messages(edit rng: random.Rng, size: Size, places: [Size], own: Str) -> Messages {
+  List.filled_by(1 + rng.below(4), _ => {
+    var message: List<Text> = List.filled(size, "on")
+    message[places[rng.below(places.size)]] = if rng.below(4) == 0 { "hub" } else { own }
+    if rng.below(6) == 0 { message[rng.below(size)] = "off" }
+    message
+  })
+}
+
+const animals: List<Text> = ["otter", "lynx", "vole", "newt", "wren", "heron"]
+
+test "the words that are names are the model's" (seed: u32) {
+  var rng = random.new(seed)
+  for size in [2, 3, 4, 5 + rng.below(59), 64, 65] {
+    places = List.filled_by(1 + rng.below(2), _ => Size(rng.below(size)))
+    logs = animals[..2 + rng.below(4)].map(own => draw_messages(edit rng, size, places, own))
+    run = draw_messages(edit rng, size, places, animals[rng.below(animals.size)])
+    expect all_patterns(logs.map(joined), joined(run))
+      == (logs + [run]).map(log => joined(log.map(message => model_message(logs, message))))
+  }
+}
+
+test "a name can be any word of a message of 3 to 64 words" {
+  for size in 1..=66 {
+    at = [0, size / 2, size - 1][size % 3]
+    outputs = animals.map(own => with_word(List.filled(size, "on"), at, own).join(" "))
+    expect all_patterns(outputs[..3], outputs[3]).all(text => text.has('#') == (3 <= size <= 64))
+  }
+}
