@@ -45,8 +45,9 @@ Patterns
   message of 3 to 64 words. A version that two references share stays as it is, and only a message's
   first such word becomes `#`.
 - A last line with no line feed isn't compared if it may be the start of a known message, or of a
-  state that a reference redrew, even if it's also the whole of another. Nor is anything that the
-  command printed after it was told to stop. The sheet quotes both.
+  state that a reference redrew, even if it's also the whole of another. A message with a name is known
+  with any name. Nor is anything compared that the command printed after it was told to stop. The
+  sheet quotes both.
 
 Departures
 - Every successful run in the folder is a reference, whatever its command line. The sheet says when

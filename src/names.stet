@@ -46,6 +46,17 @@ pub fn generalize(shapes: [[u8]], references: [Set<Pattern>]) -> Map<Pattern, Li
   general
 }
 
+// Returns a version of a message, with the word that `line` has in the place of its name. `form` is
+// the shape that stands for that version.
+pub fn with_name_from(line: [u8], version: [u8], form: [u8]) -> List<u8> {
+  var words = version.split(' ').list()
+  for at, general in form.split(' ').list() {
+    if general != words[at] and line.split(' ').get(at) is some(name) { words[at] = name }
+  }
+
+  words.join(" ")
+}
+
 // Returns the shape with a slot in place of each word in turn.
 fn blanked(bytes: [u8]) -> List<List<u8>> {
   claim result.is_empty() != (3 <= bytes.count_of(' ') + 1 <= 64)

@@ -89,7 +89,23 @@ pub fn Learner.may_be_cut_off(self, line: [u8]) -> Bool {
   }
 
   // Half a word or half a timestamp may not have the shape of the whole.
-  stem = if is_known { start[..] } else { start[..(start.find_last(' ') else 0)] }
+  stem = if is_known { start[..] } else { shape.settled(start) }
+  if @starts_another(start, stem) { return true }
+
+  // A whole message may also end in half a value, as "lap 4:" does in "lap 4:30".
+  if is_known and @starts_another(start, shape.with_more_digits(line)) { return true }
+
+  // A message that has a name is known with any name.
+  var renamed = Set<List<u8>>()
+  for id, form in @catalog.name_forms(@references) {
+    renamed.add(names.with_name_from(start, @catalog.widths.key_at(id), form))
+  }
+
+  named_stem = if renamed.has(start) { start[..] } else { stem }
+  renamed.any(known => known != start and known.starts_with(named_stem))
+}
+
+fn Learner.starts_another(self, start: [u8], stem: [u8]) -> Bool {
   @catalog.widths.any((known, _) => known != start and known.starts_with(stem))
     or @overdrawn.any(state => state.starts_with(stem))
 }
@@ -145,9 +161,13 @@ fn Catalog.read(edit self, output: [[u8]]) -> Shaped {
 // How shapes become patterns. A shape that's in neither map is a pattern as it is.
 data Lessons { label_slots: Map<Pattern, Set<Size>>, generalized: Map<Pattern, Pattern> }
 
-fn Catalog.generalize(edit self, references: [Shaped]) -> Map<Pattern, Pattern> {
+fn Catalog.name_forms(self, references: [Shaped]) -> Map<Pattern, List<u8>> {
   printed = references.map(shaped => Set.of(shaped.lines.filter_map(line => line)))
-  forms = names.generalize(List.filled_by(@widths.size, id => @widths.key_at(id)[..]), printed)
+  names.generalize(List.filled_by(@widths.size, id => @widths.key_at(id)[..]), printed)
+}
+
+fn Catalog.generalize(edit self, references: [Shaped]) -> Map<Pattern, Pattern> {
+  forms = @name_forms(references)
   var generalized = Map<Pattern, Pattern>()
   for id, form in forms {
     generalized[id] = @intern(form, form.count(byte => byte == shape.slot))

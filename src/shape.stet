@@ -16,6 +16,9 @@ const escape_parameters = ascii_set_where(c => c is ' '..='?')
 const time_units: List<Text> = ["ns", "us", "ms", "s", "m", "h"]
 const weekdays: List<Text> = ["Mon", "Tue", "Wed", "Thu", "Fri", "Sat", "Sun"]
 
+// How far past a weekday its month may end.
+const date_reach = 8
+
 const months: List<Text> = [
   "Jan", "Feb", "Mar", "Apr", "May", "Jun", "Jul", "Aug", "Sep", "Oct", "Nov", "Dec",
 ]
@@ -75,6 +78,24 @@ pub fn of(raw_line: [u8], edit numbers: Numbers) -> List<u8> {
   shape
 }
 
+// Returns the part of an unfinished line's shape that the rest of the line can't change. That
+// leaves out its last word, and a weekday or a month whose date may be yet to come.
+pub fn settled(shape: [u8]) -> [u8] {
+  end = shape.find_last(' ') else 0
+  for at in max(shape.size - date_reach - 2, 0)..end {
+    word = shape[at..shape.skip(at, letters)]
+    if is_one_of(word, weekdays) or is_one_of(word, months) { return shape[..at] }
+  }
+
+  shape[..end]
+}
+
+// Returns the shape that a line would have if it went on with enough digits to finish any value.
+pub fn with_more_digits(line: [u8]) -> List<u8> {
+  var numbers = Numbers.new()
+  of(concat([line, "0000000"]), edit numbers)
+}
+
 // Returns where the value that starts at `at` ends, or none if no value starts there.
 fn value_end(line: [u8], at: Size) -> Int? {
   byte = line[at]
@@ -125,7 +146,7 @@ fn is_date_word(before: [u8], word: [u8], after: [u8]) -> Bool {
   if word == "AM" or word == "PM" { return is_digit_at(before, before.size - 2) }
   if word.size != 3 or word[0] is not 'A'..='Z' { return false }
   if is_one_of(word, months) { return after.first_items(3).any(b => b.is_digit()) }
-  is_one_of(word, weekdays) and months.any(month => after.first_items(8).contains(month))
+  is_one_of(word, weekdays) and months.any(month => after.first_items(date_reach).contains(month))
 }
 
 // Takes in the whole of 1,024.5e-3, 2027-01-07T20:32:11+01:00 or 1m30s.

@@ -35,3 +35,44 @@ test "a reference that's cut at any byte has no departures" (messages: List<Mess
     expect stream_sheet(whole, whole[..end]).contains("No departures")
   }
 }
+
+// NAME is a word that's new in each run.
+table Varied  | text: Str {
+  name_first  | "NAME has joined"
+  name_inside | "12:00:01 session NAME opened"
+  name_longer | "12:00:01 session NAME opened again"
+  name_last   | "log kept as NAME"
+  ctime       | "Thu Jan  7 08:32:11 PM UTC 2027 go"
+  mail_date   | "[Thu, 07 Jan 2027] go"
+  word        | "job dead"
+  hash        | "job deadbeef"
+  uuid        | "job 123e4567-abcd-12d3-face-426614174000 done"
+  heading     | "lap 4:"
+  time        | "lap 4:30"
+  colored     | "\u{1b}[1;31mERROR\u{1b}[0m \t link  down\r"
+  padded      | "[    5.1] wrote /tmp/tmp.XqRzK/out.bin in 1m30.5s"
+}
+
+fn named_sheet(form: Str, output: Str) -> Text {
+  var learner = Learner.new(), page = Page.new(false)
+  for name in ["otter", "lynx", "vole"] {
+    learner.add_reference(patterns.lines(form.replace("NAME", name)))
+  }
+
+  write_stream(edit page, :stdout, learner, output, none)
+  page.text
+}
+
+test "a run that's cut in a date, a hash or a message with its own name has no departures" {
+  form = "{each(Varied.all).text}\npurge\n{each(Varied.all).text}\n"
+  whole = form.replace("NAME", "heron")
+  for end in 0..=whole.size {
+    expect named_sheet(form, whole[..end]).contains("No departures")
+  }
+}
+
+test "an unfinished line is still compared if it's a whole message, or can't start one" {
+  form = "session NAME opened\nsession NAME closed\nThu Jan 7 go\n"
+  expect not named_sheet(form, each("session heron opened", "link heron op", "Thu is a holiday"))
+    .contains("cut off")
+}
