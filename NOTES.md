@@ -9,6 +9,12 @@
   - One reference repeats "[1 h] heater on". The hour is that message's only number, so it stays by
     its sequence, and a dropped "heater on" can give "No departures". The numbers alone can't tell
     this from a step that was retried.
+- **Should every last line without a line feed go uncompared?** That would close two rare exceptions
+  to rule 6, but a hang at a prompt would then list the prompt as not reached, and a last "fatal
+  error" wouldn't be UNEXPECTED. Today a run can be accused if it's cut:
+  - in a random token, just where its first letters make a whole known message, as "id go" does in
+    "id go7x2k9q1z", or
+  - in a state that's later redrawn, and that has the run's own name in it.
 
 ## Rules that always hold
 1. The sheet cites a regularity only if it held in every successful run, and this run broke it.
@@ -18,7 +24,7 @@
    that are missing because the run ended early are listed apart, and no missing event is dropped.
 4. A run that crashed, timed out, was interrupted or was only partly recorded is never a reference.
 5. The ending on the sheet is the one that happened, and a timeout is never taken for a crash.
-6. A run that only ended early has no departures.
+6. A run that only ended early has no departures. The open questions have the known exceptions.
 7. One line that's repeated or dropped in a loop is named as that, wherever the run ends after the
    next cycle, and nothing else is accused. README.md says which loops that covers.
 8. The wrapper passes the command's output on unchanged, and leaves none of its processes running.

@@ -72,9 +72,9 @@ pub fn Learner.add_reference(edit self, output: [[u8]]) {
   @references.push(@catalog.read(output))
   @outputs = proof_only(@outputs + [output])
   for line in output {
-    (states, some(_)) = line.trim_end().cut_last('\r') else continue
+    if not line.trim_chars("\r").has('\r') { continue }
     var numbers = Numbers.new()
-    for state in states.split('\r') { @overdrawn.add(shape.of(state, edit numbers)) }
+    _ = shape.draw(line, state => { @overdrawn.add(shape.of(state, edit numbers)) })
   }
 }
 
@@ -88,12 +88,12 @@ pub fn Learner.may_be_cut_off(self, line: [u8]) -> Bool {
     return true
   }
 
-  // Half a word or half a timestamp may not have the shape of the whole.
-  stem = if is_known { start[..] } else { shape.settled(start) }
-  if @starts_another(start, stem) { return true }
-
-  // A whole message may also end in half a value, as "lap 4:" does in "lap 4:30".
-  if is_known and @starts_another(start, shape.with_more_digits(line)) { return true }
+  others = shape.other_starts(start)
+  stems = [stem(start, is_known)] + others
+  if @catalog.widths.any((known, _) => known != start and has_stem(known, stems))
+      or @overdrawn.any(state => has_stem(state, stems)) {
+    return true
+  }
 
   // A message that has a name is known with any name.
   var renamed = Set<List<u8>>()
@@ -101,14 +101,16 @@ pub fn Learner.may_be_cut_off(self, line: [u8]) -> Bool {
     renamed.add(names.with_name_from(start, @catalog.widths.key_at(id), form))
   }
 
-  named_stem = if renamed.has(start) { start[..] } else { stem }
-  renamed.any(known => known != start and known.starts_with(named_stem))
+  named_stems = [stem(start, is_known or renamed.has(start))] + others
+  renamed.any(known => known != start and has_stem(known, named_stems))
 }
 
-fn Learner.starts_another(self, start: [u8], stem: [u8]) -> Bool {
-  @catalog.widths.any((known, _) => known != start and known.starts_with(stem))
-    or @overdrawn.any(state => state.starts_with(stem))
+// Half a word or half a timestamp may not have the shape of the whole.
+fn stem(start: [u8], is_known: Bool) -> List<u8> {
+  if is_known { start } else { start[..(start.find_last(' ') else 0)] }
 }
+
+fn has_stem(bytes: [u8], stems: [List<u8>]) -> Bool { stems.any(one => bytes.starts_with(one)) }
 
 // Adds the run that's to be compared. Returns none if there are no references.
 pub fn Learner.finish(take self, output: [[u8]]) -> Traces? {

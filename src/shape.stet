@@ -16,16 +16,21 @@ const escape_parameters = ascii_set_where(c => c is ' '..='?')
 const time_units: List<Text> = ["ns", "us", "ms", "s", "m", "h"]
 const weekdays: List<Text> = ["Mon", "Tue", "Wed", "Thu", "Fri", "Sat", "Sun"]
 
-// How far past a weekday its month may end.
-const date_reach = 8
-
 const months: List<Text> = [
   "Jan", "Feb", "Mar", "Apr", "May", "Jun", "Jul", "Aug", "Sep", "Oct", "Nov", "Dec",
 ]
 
+const uuid_size = 36
+const date_reach = 8  // How far past a weekday its month may end.
+
 // Returns what a terminal would leave on show: no escape sequences or control characters, and only
 // the last state of a line that was redrawn.
 pub fn visible(line: [u8]) -> List<u8> {
+  draw(line, _ => {})
+}
+
+// Like `visible`, and also passes on each state that's drawn over.
+pub fn draw(line: [u8], overdrawn: fn([u8])) -> List<u8> {
   var shown = List<u8>(), at = 0, is_redrawn = false
   shown.reserve(line.size)
   while at < line.size {
@@ -36,7 +41,11 @@ pub fn visible(line: [u8]) -> List<u8> {
     } else if byte == '\r' {
       is_redrawn = true
     } else if byte >= ' ' or byte == '\t' {
-      if is_redrawn { shown.clear() }
+      if is_redrawn {
+        overdrawn(shown)
+        shown.clear()
+      }
+
       is_redrawn = false
       shown.push(if byte == '\t' { ' ' } else { byte })
     }
@@ -78,22 +87,26 @@ pub fn of(raw_line: [u8], edit numbers: Numbers) -> List<u8> {
   shape
 }
 
-// Returns the part of an unfinished line's shape that the rest of the line can't change. That
-// leaves out its last word, and a weekday or a month whose date may be yet to come.
-pub fn settled(shape: [u8]) -> [u8] {
-  end = shape.find_last(' ') else 0
-  for at in max(shape.size - date_reach - 2, 0)..end {
-    word = shape[at..shape.skip(at, letters)]
-    if is_one_of(word, weekdays) or is_one_of(word, months) { return shape[..at] }
+// Returns other ways that an unfinished line's shape could start once the line is whole, since it
+// may end in half a value, as "lap 4:" does in "lap 4:30".
+pub fn other_starts(shape: [u8]) -> List<List<u8>> {
+  var starts = List<List<u8>>()
+  for at in max(shape.size - uuid_size, 0)..shape.size {
+    if may_become_value(shape[at..]) { starts.push(concat([shape[..at], [slot]])) }
   }
 
-  shape[..end]
+  starts
 }
 
-// Returns the shape that a line would have if it went on with enough digits to finish any value.
-pub fn with_more_digits(line: [u8]) -> List<u8> {
-  var numbers = Numbers.new()
-  of(concat([line, "0000000"]), edit numbers)
+// A plain word could start a random token too, but then no line would ever be known to be whole.
+fn may_become_value(tail: [u8]) -> Bool {
+  date_words = weekdays + months + ["AM", "PM"]
+  awaits_date = tail.size < 3 + date_reach and date_words.any(word => tail.starts_with(word))
+  awaits_date
+    or (not tail.has(' ')
+      and (tail.has(slot)
+        or tail.all(byte => hex_digits.has(byte) or not letters.has(byte))
+        or date_words.any(word => word.bytes.starts_with(tail))))
 }
 
 // Returns where the value that starts at `at` ends, or none if no value starts there.
@@ -113,13 +126,13 @@ fn variable_word_end(line: [u8], at: Size) -> Int? {
   end = line.skip(at, word_bytes)
   word = line[at..end]
   if line[..at].ends_with("/tmp/") { return line.skip(at, name_bytes) }
-  if word.size == 8 and starts_with_uuid(line[at..]) { return at + 36 }
+  if word.size == 8 and starts_with_uuid(line[at..]) { return at + uuid_size }
   if is_identifier(word) or is_date_word(line[..at], word, line[end..]) { end } else { none }
 }
 
 fn starts_with_uuid(text: [u8]) -> Bool {
-  if text.size < 36 { return false }
-  for at in 0..36 {
+  if text.size < uuid_size { return false }
+  for at in 0..uuid_size {
     fits = if at is 8 | 13 | 18 | 23 { text[at] == '-' } else { hex_digits.has(text[at]) }
     if not fits { return false }
   }

@@ -1,3 +1,5 @@
+import random
+
 fn stream_sheet(reference: Str, output: Str) -> Text {
   var learner = Learner.new(), page = Page.new(false)
   for _ in 0..2 { learner.add_reference(patterns.lines(reference)) }
@@ -11,7 +13,16 @@ test "half a message isn't taken for a shorter one" {
   expect stream_sheet("step 4.\nstep 4.1.\n", "step 4.\nstep 4.").contains("No departures")
 }
 
+test "a date's first word isn't taken for a message" {
+  expect stream_sheet("Thu, 07 Jan\npurge\nThu\n", "Thu").contains("No departures")
+  expect stream_sheet("Thu Jan 7\npurge\nT\n", "T").contains("No departures")
+  expect stream_sheet("Jan=7\npurge\nJan\n", "Jan").contains("No departures")
+}
+
 test "a line that was still being redrawn isn't unexpected" {
+  expect stream_sheet("\u{1b}]0;a\rb\u{7}loading\rdone\n", "\u{1b}]0;a\rb\u{7}loading")
+    .contains("No departures")
+  expect stream_sheet("40% loading\r           \r\n", "40% loading").contains("No departures")
   expect stream_sheet("40% loading\rloaded\n", "40% loading").contains("No departures")
   expect stream_sheet("40% loading\rloaded\n", "40% loading\n").contains("UNEXPECTED")
   expect stream_sheet("40% loading\rloaded\n", "40% loading\rfatal error").contains("UNEXPECTED")
@@ -42,6 +53,7 @@ table Varied  | text: Str {
   name_inside | "12:00:01 session NAME opened"
   name_longer | "12:00:01 session NAME opened again"
   name_last   | "log kept as NAME"
+  name_dated  | "session NAME opened Thu Jan 7"
   ctime       | "Thu Jan  7 08:32:11 PM UTC 2027 go"
   mail_date   | "[Thu, 07 Jan 2027] go"
   word        | "job dead"
@@ -75,4 +87,20 @@ test "an unfinished line is still compared if it's a whole message, or can't sta
   form = "session NAME opened\nsession NAME closed\nThu Jan 7 go\n"
   expect not named_sheet(form, each("session heron opened", "link heron op", "Thu is a holiday"))
     .contains("cut off")
+}
+
+// Bits of the things that a shape treats specially.
+const pieces =
+  " | | |\n|\n|\r|7|12|.|,|:|-|[|=|e|m|s|T|go|dead|0x|Thu|Jan|PM|/tmp/|\u{1b}[0m|\u{1b}]0;|\u{7}"
+
+// The seed is fixed, since about one log in 300,000 meets NOTES.md's open question about tokens.
+test "a reference of odd pieces that's cut at any byte has no departures" {
+  var rng = random.new(1)
+  choices = pieces.split('|').list()
+  for _ in 0..1000 {
+    whole = List.filled_by(rng.below(30), _ => choices[rng.below(choices.size)]).join("")
+    for end in 0..=whole.size {
+      expect stream_sheet(whole, whole[..end]).contains("No departures")
+    }
+  }
 }
