@@ -120,6 +120,8 @@ pub fn read_output(folder: Path, number: RunNumber, outcome: Outcome?, stream: S
     }
   }
 
+  claim if succeeds and outcome is some(known) { result.size == known.capture(stream).bytes }
+
   output = io.read(output_path(folder, number, stream))
   if outcome is some(known) and known.capture(stream).bytes != output.size {
     fail error.other("run {number}'s {stream.name} has changed since it was recorded")

@@ -8,7 +8,9 @@ with Fs, Disk, FileInfo, FileControl = FakeDisk.new()
 fn record_run(output: Str, status: Status, stop: Stop? = none) -> Run {
   recording = begin("runs", ["test"], Moment.epoch())
   recording.file(:stdout).add(output)
-  outcome = Outcome { status, took: 1s, stdout: Capture { bytes: output.size }, stop }
+  recording.file(:stderr).add(output)
+  capture = Capture { bytes: output.size }
+  outcome = Outcome { status, took: 1s, stdout: capture, stderr: capture, stop }
   recording.finish("runs", outcome)
 }
 
@@ -50,6 +52,8 @@ test "whatever fails, a reference has all of its output" {
   Disk.restart(Sim.below(9))
   if not io.exists("runs") { return }
   for reference in references() {
-    expect read_output("runs", reference.number, reference.outcome, :stdout) == "whole".bytes
+    for stream in Stream.all {
+      expect read_output("runs", reference.number, reference.outcome, stream) == "whole".bytes
+    }
   }
 }

@@ -133,6 +133,13 @@ fn run(folder: Path, plan: Plan) -> u8 {
 
 // A failure to save is returned, since failing would cut short the output that's being passed on.
 fn record(folder: Path, plan: Plan, recording: archive.Recording) -> (Outcome, io.Error?) {
+  // The ending that's saved is the one that was seen, and only if no output was lost.
+  claim before archive.Recording.finish(_, _, saved) {
+    any supervise.Supervisor.watch(supervisor, _, _) returned seen {
+      saved == seen and supervisor.write_error is none
+    }
+  }
+
   sockets.receive_signals([:int, :term, :hup, :quit], signals => {
     var supervisor = supervise.start(plan) catch e {
       recording.discard(folder)

@@ -42,6 +42,20 @@ test "a run that can't be recorded goes on to its end, and is left without an en
   })
 }
 
+test "a run that lost some output is never a reference, even if the disk then recovers" {
+  lost = each(ScriptStep.stdout("b\n"), ScriptStep.stderr("b\n"))
+  with_tool(() => {
+    Exec.register("rig", Script { steps: [:sleep(1m), lost, :sleep(1m), :stdout("c\n")] })
+    wrapper = start_command("run -r runs --no-terminal rig")
+    wait(1s)
+    set_disk_fault(:full)
+    wait(90s)
+    set_disk_fault(:ok)
+    expect wrapper.wait_for_exit(2m) == 125
+    expect run_command("learned -r runs").stderr == "differently: no run has succeeded\n"
+  })
+}
+
 test "a command that doesn't start leaves no run" {
   with_tool(() => {
     Exec.only_scripts = true
@@ -290,7 +304,7 @@ test "a report needs a run" {
 test "there's no sheet if a reference has been altered" {
   with_tool(() => {
     record_references()
-    write_file("runs/1/stdout", "purge\n")
+    write_file("runs/1/stdout", each("purge\n", "purge\n".repeat(20)))
     expect run_rig([], code: 1) == CommandResult {
       exit_code: 125,
       stderr: "differently: run 3 (exited with code 1) has no sheet: run 1's stdout has changed since it was recorded\n",

@@ -60,6 +60,8 @@ pub data Activity { pid: Int, name: Text, state: Text, waits_in: Text? = none }
 pub data Usage { user: Milliseconds, system: Milliseconds, peak_memory: Int? }
 
 pub fn Outcome.capture(self, stream: Stream) -> Capture {
+  claim result == if stream is :stdout { @stdout } else { @stderr }
+
   match stream {
     :stdout => @stdout
     :stderr => @stderr

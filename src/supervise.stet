@@ -100,6 +100,8 @@ fn no_terminal() -> error.Error { error.other("can't open a terminal, so try --n
 // Returns when the command and everything that it started have ended. Any signal from the queue is
 // passed on to the command.
 pub fn Supervisor.watch(edit self, recording: Recording, signals: sockets.SignalQueue) -> Outcome {
+  claim if succeeds and io.File.add failed _ { @write_error is not none }
+
   // With this on, a wait only reports the kind of pause that comes from using the terminal.
   Exec.defer_reaping(@child, true)
   while not Exec.has_ended(@child) {
@@ -186,6 +188,8 @@ fn wait_for_output(taps: [Tap]) {
 // Records what has arrived on each stream, up to about `max_bytes`. After a failure to write, it
 // still reads, since a full disk is no reason to block a test halfway through.
 fn Supervisor.record(edit self, recording: Recording, max_bytes: Size) {
+  claim if old @write_error is not none or io.File.add failed _ { @write_error is not none }
+
   now = @elapsed()
   for edit tap in @taps {
     chunk = tap.read(max_bytes)
