@@ -44,6 +44,15 @@ pub fn duration(length: Duration) -> Text { time.format_duration(length) }
 
 // A few words, for a list of runs.
 pub fn summary(outcome: Outcome?) -> Text {
+  // A timeout is never taken for a crash, nor any other ending for a timeout or a success.
+  claim (result == "timed out") == (outcome?.stop?.cause is some(:timeout(_)))
+  claim (result == "succeeded") == (outcome is some(Outcome { status: :exited(0), stop: none, .. }))
+  claim result.starts_with("killed")
+    == (outcome is some(Outcome { status: :killed(_), stop: none, .. }))
+  claim if outcome is some(Outcome { status: :exited(code), stop: none, .. }) and code != 0 {
+    result == "exited with code {code}"
+  }
+
   known = outcome else return "no ending recorded"
   if known.is_success() { return "succeeded" }
   if known.stop is some(stop) {

@@ -38,5 +38,35 @@ test "a timeout is neither a crash nor a success, however the command takes it" 
     ]
 }
 
+test "an interruption names the wrapper's signal apart from the one that ended the command" {
+  outcome = Outcome { status: :killed(6), took: 5s, stop: Stop { cause: :signal(1), at: 3s } }
+  expect summary(outcome) == "interrupted by SIGHUP"
+  expect describe(outcome) == [
+    "It was interrupted: the wrapper got SIGHUP after 3s, and passed it on.",
+    "It was killed by SIGABRT (signal 6, abort, as after a failed assertion), and all was over 2s after the first signal.",
+  ]
+}
+
+test "a command that wanted the terminal didn't time out" {
+  outcome = Outcome { status: :exited(0), took: 5s, stop: Stop { cause: :wanted_terminal, at: 4s } }
+  expect summary(outcome) == "wanted the terminal"
+  expect describe(outcome) == [
+    "It was suspended for using the user's terminal after 4s, and was sent SIGTERM.",
+    "It exited with code 0, and all was over 1s after the first signal.",
+  ]
+}
+
+test "the wait for leftover processes is explained" {
+  expect describe(Outcome { status: :exited(1), took: 3s, left_processes: true }) == [
+    "It exited with code 1 after 3s.",
+    "That includes 1s of waiting for processes that it left behind, which were then killed.",
+  ]
+}
+
+test "a run with no ending isn't given one" {
+  expect summary(none) == "no ending recorded"
+  expect describe(none)[0].starts_with("No ending was recorded.")
+}
+
 expect describe_process(Activity { pid: 7, name: "rig", state: "S", waits_in: "pipe_read" })
   == "7 rig: sleeping (pipe_read)"

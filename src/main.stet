@@ -178,6 +178,13 @@ fn exit_code(outcome: Outcome) -> u8 {
   // A script that calls the wrapper never takes a crash or a timeout for a success.
   claim (result == 0) == (outcome.status is :exited(0) and outcome.stop is none)
 
+  // These are README.md's codes.
+  claim match (outcome.stop?.cause, outcome.status) {
+    (some(:timeout(_) | :wanted_terminal), _) => result == 124
+    (some(:signal(number)), _) | (none, :killed(number)) => result == 128 + number
+    (none, :exited(code)) => result == code
+  }
+
   if outcome.stop is some(stop) {
     return if stop.cause is :signal(number) { u8(128 + number) } else { stopped_code }
   }

@@ -93,14 +93,15 @@ test "a command that ignores that is killed after the grace period" {
 }
 
 test "an interrupt is passed on, and the run is still recorded" {
+  (signal, number) = each((unix.SignalKind.hup, 1), (:int, 2), (:quit, 3), (:term, 15))
   with_tool(() => {
     Exec.register("rig", Script { steps: [:sleep(1h)] })
     wrapper = start_command("run -r runs --no-terminal rig")
     wait(1m)
-    wrapper.signal(:int)
-    expect wrapper.wait_for_exit(1s) == 130
-    expect Exec.signals.first() == some(:int)
-    expect saved_outcome().stop?.cause == some(:signal(2))
+    wrapper.signal(signal)
+    expect wrapper.wait_for_exit(1s) == 128 + number
+    expect Exec.signals.first() == some(signal)
+    expect saved_outcome().stop?.cause == some(:signal(number))
   })
 }
 
@@ -235,13 +236,19 @@ test "progress on one stream doesn't show that the other skipped anything" {
 test "what a command prints once it's told to stop isn't compared" {
   with_tool(() => {
     record_references()
-    steps: List<ScriptStep> = [:stdout("power on at 1 mV\n"), :sleep(61s), :stdout("power off\n")]
+    steps: List<ScriptStep> = [
+      :stdout("power on at 1 mV\n"),
+      :sleep(61s),
+      :stdout("power off\n"),
+      :stderr("terminated\n"),
+    ]
     Exec.register_once("rig", Script { steps, ignores_signals: true })
     sheet = run_command("run -r runs --no-terminal --timeout 1m rig").stderr
-    expect sheet.starts_with("\nEVIDENCE SHEET FOR RUN 3: timed out\n")
+    expect sheet.starts_with("terminated\n\nEVIDENCE SHEET FOR RUN 3: timed out\n")
     expect sheet.contains("The command line was different in runs 1-2.")
     expect sheet.contains("told to stop (not compared)\n           2 | power off\n")
-    expect not sheet.contains("SKIPPED")
+    expect sheet.contains("told to stop (not compared)\n           1 | terminated\n")
+    expect not sheet.contains("SKIPPED") and not sheet.contains("UNEXPECTED")
   })
 }
 

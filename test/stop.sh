@@ -49,4 +49,7 @@ expect_no_text killed/1/run.json outcome
 if command -v script > /dev/null; then
   expect_exit 124 timeout 20 script -qec "'$PROGRAM' run -r asks sh -c 'read answer < /dev/tty'" /dev/null
   expect_text asks/1/run.json wanted_terminal
+
+  # One that only reads its input finds that empty, and goes on.
+  expect_exit 0 timeout 20 script -qec "'$PROGRAM' run -r reads sh -c 'read answer || true'" /dev/null
 fi

@@ -34,6 +34,7 @@ expect_exit 0 "$PROGRAM" run -r runs sh -c \
   '(sleep 0.1; echo late) & setsid sleep 300 & echo $! > daemon.pid'
 expect_text out late
 expect_gone daemon.pid
+expect_text err 'the processes that it left were killed'
 
 # A reader that goes away doesn't stop the run or its recording.
 "$PROGRAM" run -r closed seq 200000 | head -1 > out
