@@ -519,3 +519,84 @@ test "a message that every reference has is never unexpected, whatever its numbe
     expect not written([whole, other], pair_lines(run), is_full: true).contains("UNEXPECTED")
   }
 }
+
+test "a sheet with only weaker signs doesn't say that there are no departures" {
+  expect written(["a|w", "a|w|w"], "a|w|w|w").starts_with("No strong departures\n\n  Weaker signs")
+}
+
+test "a short sheet quotes the start of a long block of unexpected lines" {
+  sheet = written(["a"], "a|p|q|r|s|t|u|v|w")
+  expect sheet.ends_with("> 7 | u\n               ... and 2 more")
+}
+
+// Each of these lines comes once at most, so a sheet can be checked by their places alone.
+fn drawn_lines(edit rng: random.Rng) -> List<Text> {
+  var lines = "ghijklmnopqrstuvwxyz".chars.map(letter => "{letter}")
+  for _ in 0..rng.below(3) {
+    from = rng.below(lines.size + 1)
+    block = lines.split_off(from)
+    size = rng.below(min(block.size, 9) + 1)
+    at = rng.below(lines.size + 1)
+    moved = if rng.below(2) == 0 { block[..size] } else { [] }
+    lines = lines[..at] + moved + lines[at..] + block[size..]
+  }
+
+  lines
+}
+
+fn is_before(lines: [Text], earlier: Str, later: Str) -> Bool {
+  lines.find(earlier) is some(at) and lines[at + 1..].has(later)
+}
+
+// Returns the messages that a full sheet lists under headings with these words.
+fn listed_under(sheet: Str, words: Str) -> List<(Text, Text)> {
+  var listed = List<(Text, Text)>(), heading = ""
+  for line in sheet.lines() {
+    if not line.trim().starts_with("\"") {
+      heading = line
+    } else if heading.contains(words) {
+      listed.push((quoted_in(line), quoted_in(heading)))
+    }
+  }
+
+  listed
+}
+
+fn quoted_in(line: Str) -> Text { line.split('"').get(1) else "" }
+
+test "what a full sheet says is true of the logs, and it leaves nothing out" (seed: u32) {
+  var rng = random.new(seed)
+  logs = List.filled_by(1 + rng.below(4), _ => drawn_lines(edit rng))
+  var run = drawn_lines(edit rng)
+  run.truncate(1 + rng.below(30))
+  for novel in ["A", "B", "C"][..rng.below(4)] { run.insert(rng.below(run.size + 1), novel) }
+  outputs = logs.map(log => log.join("|"))
+  sheet = written(outputs.map(output => output[..]), run.join("|"), is_full: true)
+
+  // Each listed message comes with the one that its heading says it's ahead of.
+  (skipped, late) = (listed_under(sheet, "SKIPPED"), listed_under(sheet, "OUT OF ORDER"))
+  for (message, by) in skipped + late {
+    expect logs.all(log => is_before(log, message, by))
+    expect run.has(by) and not is_before(run, message, by)
+  }
+
+  for message in logs[0] {
+    is_usual = logs.all(log => log.has(message))
+    ahead = run[..(run.find(message) else run.size)]
+    is_overtaken = ahead.any(by => logs.all(log => is_before(log, message, by)))
+    expect skipped.count(item => item.0 == message) == Int(is_overtaken and not run.has(message))
+    expect late.count(item => item.0 == message) == Int(is_overtaken and run.has(message))
+    expect not_reached(sheet).count("\"{message}\"")
+      == Int(is_usual and not is_overtaken and not run.has(message))
+  }
+
+  var marked = List<Text>(), is_unexpected = false
+  for line in sheet.lines() {
+    (number, text) = line.cut_text(" | ")
+    if text is none and not line.ends_with(" |") { is_unexpected = line.contains("UNEXPECTED") }
+    if is_unexpected and number.contains(">") and text is some(message) { marked.push(message) }
+  }
+
+  expect marked == run.filter(message => not logs.any(log => log.has(message)))
+  expect sheet.contains("No departures") == (marked.size + skipped.size + late.size == 0)
+}

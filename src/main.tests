@@ -298,6 +298,18 @@ test "one odd success among many excuses a failure, on its own stream alone" {
   })
 }
 
+test "a report is for the latest failure, and warns of fewer than three references" {
+  with_tool(() => {
+    _ = run_rig([], code: 1)
+    record_references()
+    expect run_rig([], code: 2).stderr.contains("That's so few")
+    _ = run_rig([])
+    sheet = run_command("report -r runs").stdout
+    expect sheet.starts_with("EVIDENCE SHEET FOR RUN 4: exited with code 2\n")
+    expect not sheet.contains("That's so few")
+  })
+}
+
 test "a report needs a run" {
   with_tool(() => {
     record_references()
