@@ -159,9 +159,10 @@ fn text_of(log: Triples, shown: [Size]) -> Text {
 
 test "the numbers that stay by their sequence are the model's" (seed: u32) {
   var rng = random.new(seed)
-  for _ in 0..20 {
+  for _ in 0..60 {
     usual = List.filled_by(3 + rng.below(4), _ => [rng.below(4), rng.below(4), rng.below(4)])
-    var logs = [0, 1, rng.below(3)].map(retries => varied(edit rng, usual, retries))
+    counts = [0, 1] + List.filled_by(1 + rng.below(3), _ => rng.below(3))
+    var logs = counts.map(retries => varied(edit rng, usual, retries))
     rng.shuffle(edit logs)
     run = varied(edit rng, usual[..2 + rng.below(usual.size - 1)], 1)
     outputs = logs.map(log => text_of(log, [0, 1, 2]))
@@ -314,6 +315,11 @@ test "the words that are names are the model's" (seed: u32) {
     expect all_patterns(logs.map(joined), joined(run))
       == (logs + [run]).map(log => joined(log.map(message => model_message(logs, message))))
   }
+}
+
+test "of two words that could each be the name, the first is" {
+  outputs = animals[..3].map(own => "from {own} to hub|from hub to {own}")
+  expect all_patterns(outputs, "from hub to hub").last() == some("from # to hub")
 }
 
 test "a name can be any word of a message of 3 to 64 words" {
