@@ -81,7 +81,6 @@ pub fn runs(folder: Path) -> List<Run> {
   all = numbers(folder)
   for at, number in all {
     invariant every done in all[..at] { is_accounted_for(found, done) }
-    invariant every run in found { is_recorded(run) }
 
     if read_record(folder, number) is some(saved) { found.push(Run { number, record: saved }) }
   }

@@ -42,7 +42,6 @@ proof fn first_late_is_earliest(evidence: Evidence, late: Overtaking) {
     }
   } by {
     precedes_too(references, late.event, broken)
-    prove evidence.fixed.candidates.has(broken.by)
   }
 }
 
@@ -65,6 +64,5 @@ proof fn first_missing_is_earliest(evidence: Evidence, first: Overtaking) {
     }
   } by {
     precedes_too(references, first.event, broken)
-    prove evidence.progress.candidates.has(broken.by)
   }
 }

@@ -76,7 +76,6 @@ fn entries(findings: [Finding], is_weak: Bool) -> List<Entry> {
 
   var all = List<Entry>()
   for at, finding in findings {
-    invariant are_entries_for(all, findings[..at], is_weak)
     invariant if all.last() is some(entry) {
       at > 0 and entry.line() <= entry.last_line() <= findings[at - 1].departure.line()
     }

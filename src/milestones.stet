@@ -64,8 +64,6 @@ fn lines_among(
 
   var lines = List<Size>()
   for line, entry in reference.lines {
-    invariant are_steady_lines(references, reference.lines[..line], lines)
-
     if entry is some(pattern) and patterns.has(pattern) { lines.push(line) }
   }
 
@@ -149,7 +147,6 @@ pub fn Milestones.is_clear_order(
     invariant (number == 0 and narrowest == Int.max_value())
       or any done in 0..number { narrowest == ends[done] - starts[done] }
     invariant widest == 0 or any done in 0..number { widest == ends[done] - starts[done] }
-    invariant widest >= 0
 
     narrowest = min(narrowest, end - starts[number])
     widest = max(widest, end - starts[number])
@@ -187,7 +184,4 @@ proof fn is_rank(references: References, entries: [Pattern?], lines: [Size], end
   require at == 0 or lines[at - 1] < end
   require at == lines.size or lines[at] >= end
   claim references.steady_count(entries[..end]) == at
-
-  if at > 0 { references.count_rises(entries, lines[at - 1], end) }
-  references.count_rises(entries, end, lines.get(at) else entries.size)
 }

@@ -29,9 +29,6 @@ pub spec fn References.leads_clearly(self, earlier: Event, later: Event) -> Bool
 pub proof fn References.constant_gap_is_clear(self, earlier: Event, later: Event) {
   require @keeps_place(earlier), @keeps_place(later), @always_precedes(earlier, later)
   claim @leads_clearly(earlier, later)
-
-  first = @traces[0]
-  @count_rises(first.lines, first.line_of(earlier) else 0, first.line_of(later) else 0)
 }
 
 pub proof fn References.count_rises(self, lines: [Pattern?], from: Size, to: Size) {
@@ -52,6 +49,8 @@ pub proof fn References.is_in_place(self, event: Event) {
 
   prove every reference in @traces { @place(reference, event) == @place(first, event) } by {
     @is_mutual(reference)
+
+    // Neither has fewer steady lines before the event than the other does.
     @is_no_sooner(first, reference, event, first.line_of(event) else 0)
     @is_no_sooner(reference, first, event, reference.line_of(event) else 0)
   }
@@ -85,6 +84,8 @@ proof fn References.is_no_sooner(self, model: Trace, other: Trace, event: Event,
     if model.lines[end - 1] is some(pattern) and @is_steady(pattern) {
       before = model.event_at(end - 1, pattern)
       model.is_found(Sighting { event: before, line: end - 1 })
+
+      // That line is ahead of the event in the other trace too, and adds one to its place there.
       prove other.precedes(before, event)
       @is_no_sooner(model, other, before, end - 1)
       @count_rises(other.lines, other.line_of(before) else 0, other.line_of(event) else 0)

@@ -31,16 +31,11 @@ proof fn parts_only_at(
     prove order.has(Sighting { event: expected, line })
     if order.find(Sighting { event: expected, line }) is some(due)
         and printed.find(found) is some(seen) {
-      prove not run.precedes(expected, found.event) and not first.precedes(found.event, expected)
       prove due >= at and seen >= at
       is_ahead_of(references, run, printed, at, order[at].event)
       is_ahead_of(references, first, order, at, printed[at].event)
       prove not run.precedes(order[at].event, printed[at].event)
-      prove not first.precedes(printed[at].event, order[at].event)
       prove not run.precedes(printed[at].event, found.event)
-      prove seen == at
-      prove not first.precedes(order[at].event, expected)
-      prove due == at
     }
   }
 }
@@ -87,10 +82,8 @@ proof fn leaves_order(
   event = seen[at].event
   if first.line_of(event) is some(line) {
     prove due.has(Sighting { event, line })
-    prove at < due.size and first.precedes(due[at].event, event)
     if run.line_of(due[at].event) is some(other) {
       prove seen.has(Sighting { event: due[at].event, line: other })
-      prove other > seen[at].line
     }
   }
 }
@@ -111,7 +104,4 @@ proof fn ignores_from(references: References, run: Trace, slip: Slip, from: Size
   require follows_first(references, one)
 
   claim follows_first(references, other)
-
-  prove every sighting: Sighting { one.has(sighting) == other.has(sighting) }
-  prove every event: Event { one.line_of(event) == other.line_of(event) }
 }

@@ -220,7 +220,6 @@ proof fn parts_at(
       }
     }
   } by {
-    is_ahead_of(references, run, printed, at, later)
     if printed[..at].find_where(sighting => sighting.event == later) is some(place) {
       is_ahead_of(references, references.traces[0], order, place, earlier)
       is_ahead_of(references, run, printed, place, earlier)

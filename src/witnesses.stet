@@ -95,10 +95,6 @@ pub fn Witnesses.sample(
 
   var next = from, stride = 1
   while @first(event, next, end) is some(witness) {
-    invariant if @first(event, from, end) is some(earliest) {
-      next == from or not is_convincing(earliest.event)
-    }
-
     if is_convincing(witness.event) { return witness }
     next = max(min(witness.line + stride, end - 1), witness.line + 1)
     stride *= 2
