@@ -9,8 +9,8 @@
   - One reference repeats "[1 h] heater on". The hour is that message's only number, so it stays by
     its sequence, and a dropped "heater on" can give "No departures". The numbers alone can't tell
     this from a step that was retried.
-- **Should every last line without a line feed go uncompared?** That would close two rare exceptions
-  to rule 6, but a hang at a prompt would then list the prompt as not reached, and a last "fatal
+- **Should every last line without a line feed go uncompared?** That would mend two rare breaches
+  of rule 6, but a hang at a prompt would then list the prompt as not reached, and a last "fatal
   error" wouldn't be UNEXPECTED. Today a run can be accused if it's cut:
   - in a random token, just where its first letters make a whole known message, as "id go" does in
     "id go7x2k9q1z", or
@@ -24,7 +24,7 @@
    that are missing because the run ended early are listed apart, and no missing event is dropped.
 4. A run that crashed, timed out, was interrupted or was only partly recorded is never a reference.
 5. The ending on the sheet is the one that happened, and a timeout is never taken for a crash.
-6. A run that only ended early has no departures. The open questions have the known exceptions.
+6. A run that only ended early has no departures.
 7. One line that's repeated or dropped in a loop is named as that, wherever the run ends after the
    next cycle, and nothing else is accused. README.md says which loops that covers.
 8. The wrapper passes the command's output on unchanged, and leaves none of its processes running.
@@ -56,8 +56,8 @@ Patterns
   sheet quotes both.
 
 Departures
-- Every successful run in the folder is a reference, whatever its command line. The sheet says when
-  the command lines differ.
+- Every successful run in the folder is a reference, whatever its command line, though never for its
+  own sheet. The sheet says when the command lines differ.
 - Steps that a run jumps over on its way to its usual closing message are skipped. They're in one
   entry, which quotes that message.
 - Order is compared between the first lines of messages that always appear, and between any lines

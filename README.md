@@ -104,22 +104,46 @@ bytes a line or more.
 
 ## What's proved, and what's tested
 
+Of the runs, it's proved that:
+- A recorded run counts as a reference exactly when it exited with 0 without being told to stop. If
+  any of its output couldn't be written, it gets no ending, and so doesn't count.
+- A sheet's references are all of the other runs in the folder that count, and `learned` has them all.
+- Each stream of the run is compared with that stream of every reference, and with nothing else. The
+  comparison gets an entry for each of their lines. It leaves out what the run printed once told to
+  stop, and at most an unfinished line before that. Which pattern an entry gets is only tested.
+- A recorded ending is summed up as "succeeded", "timed out", "killed" or "exited" just when that's
+  what it was, and is given the exit code above. Finding out how a real process ended is only tested,
+  as is the longer account under HOW IT ENDED.
+
 Once a stream's lines have been turned into message patterns, it's proved that:
-- A slip is only named if it broke an order that held in every reference, and undoing it leaves no
-  steady line out of order. The counts in an EXTRA entry are true of the run and of every reference.
-  The next three points are about the run with its slip, if it has one, undone.
+- A slip is named exactly when the three conditions above hold, and is skipped if it could be either.
+  It's a strong departure, and each other one cites a message that isn't steady. The counts in an
+  EXTRA entry are true of the run and of every reference. The next five points are about the run with
+  its slip, if it has one, undone.
 - Each departure that the comparison finds breaks a count or an order that held in every reference.
 - An event is called skipped only if the run printed something that always came after it. It's
   listed as not reached only if no sign of progress (see NOTES.md) always came after it.
-- Each event that every reference has and the run lacks is on one of those two lists, and each
-  message that's more frequent than in any reference is reported.
+- Each event that every reference has and the run lacks is on one of those two lists. Each message
+  that's more frequent than in any reference is reported, by its first line too many.
+- If the run breaks an order that's compared (see NOTES.md), the late message is reported as out of
+  order or skipped.
+- If a steady line overtakes a late event, or shows progress past a missing one, that message is
+  reported by that line. The finding is strong if the message is steady and the references' steady
+  lines have one order. Otherwise a strong reordering may be put at a later line.
 - A run that did what a reference did, and only ended early, has no departures.
+- Each finding is in one of the sheet's entries. Strong ones come before weak ones, and each kind
+  has the earliest first.
 
-It's also proved that a recorded run counts as a reference, and is given the exit code 0, exactly
-when it exited with 0 without being told to stop.
+The rest is only tested:
+- Turning lines into patterns. The two rules for numbers and the rule for names are each compared
+  with a slow model, and telling a clock from a step's number is tried on drawn clocks.
+- Whether a last line was cut off. Logs are cut at every byte, and NOTES.md has two rare cases in
+  which a run that only ended early can still be accused.
+- Which other findings are weak, and how early one is noticed if only unsteady lines show it.
+- The text of a sheet and of `learned`, and what a short sheet leaves out. Full sheets for drawn logs
+  are checked against those logs.
+- Decoding run.json, saving runs through crashes and power cuts, and the handling of real processes,
+  terminals and signals.
 
-The rest is only tested: turning lines into patterns, which includes telling a clock from a step's
-number; that slips and reorderings are found, and the earliest comes first; which findings are weak;
-that the two streams are kept apart; the sheet's wording; saving runs through crashes and power cuts;
-and the handling of real processes, terminals and signals. The note about the kernel's out-of-memory
-killer hasn't been tried on a real kill.
+That an output still has its recorded size is checked on every read. The note about the kernel's
+out-of-memory killer hasn't been tried on a real kill.

@@ -49,6 +49,8 @@ pub fn summary(outcome: Outcome?) -> Text {
   claim (result == "succeeded") == (outcome is some(Outcome { status: :exited(0), stop: none, .. }))
   claim result.starts_with("killed")
     == (outcome is some(Outcome { status: :killed(_), stop: none, .. }))
+  claim result.starts_with("exited")
+    == (outcome is some(Outcome { status: :exited(1..=255), stop: none, .. }))
   claim if outcome is some(Outcome { status: :exited(code), stop: none, .. }) and code != 0 {
     result == "exited with code {code}"
   }
