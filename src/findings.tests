@@ -225,6 +225,23 @@ test "a skipped step is named, though a reference repeated another" {
     """
 }
 
+test "a skipped step is named, though its message has the run's own name" {
+  references =
+    ["otter", "lynx", "vole"].map(name => steps("1 2 3 4 5").replace("done", "on {name}"))
+  run = steps("1 2 4").replace("done", "on heron")
+  expect written(references.map(output => output[..]), run) == """
+    Earliest departures
+      1. SKIPPED before line 3. Ahead of "step 4 on #", every reference has:
+           "step 3 on #"
+               1 | step 1 on heron
+               2 | step 2 on heron
+             > 3 | step 4 on heron
+
+      Not reached (nothing on this stream shows that the run went past these)
+         "step 5 on #"
+    """
+}
+
 test "a reading whose few values come in different orders isn't a step" {
   polls = ["3 4 5 3", "4 3 5 5", "3 5 4 4", "5 5 3"].map(
     times => times.words().map(time => "poll took {time} ms").join("|")
