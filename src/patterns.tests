@@ -329,3 +329,35 @@ test "a name can be any word of a message of 3 to 64 words" {
     expect all_patterns(outputs[..3], outputs[3]).all(text => text.has('#') == (3 <= size <= 64))
   }
 }
+
+// Returns the patterns of these logs, of which the last is the run's, once each has its own name
+// as a word of every line.
+fn named_patterns(logs: [Text], own: [Text], at: Size) -> List<Text> {
+  outputs = List.filled_by(logs.size, number => {
+    joined(logs[number].split('|').map(line => {
+      words = line.split(' ').map(word => copy word)
+      words[..at] + [own[number]] + words[at..]
+    }))
+  })
+
+  all_patterns(outputs[..logs.size - 1], outputs[logs.size - 1])
+}
+
+test "a name makes no difference to which numbers stay" (seed: u32) {
+  var rng = random.new(seed)
+  usual = draw_log(edit rng)
+  triples = List.filled_by(6, _ => [rng.below(4), rng.below(4), rng.below(4)])
+  count = 4 + rng.below(3)
+  steady = List.filled_by(count, _ => with_values(redrawn(edit rng, usual, 20), [0, 1, 2]))
+  retried =
+    List.filled_by(count, number => text_of(varied(edit rng, triples, number % 2), [0, 1, 2]))
+
+  // A name may have numbers of its own.
+  own = animals.map(animal => "{["", "7-"][rng.below(2)]}{animal}{["", "-3"][rng.below(2)]}")
+  for logs in [steady, retried] {
+    for at in 0..=3 {
+      expect named_patterns(logs, own, at)
+        == named_patterns(logs, List.filled(count, "rig"), at).map(log => log.replace("rig", "#"))
+    }
+  }
+}
