@@ -49,7 +49,7 @@ Patterns
 - A number with a sign, or a whole number above 4,294,967,295, never stays.
 - A word becomes `#` if each of three or more references has its own version of that word, in a
   message of 3 to 64 words. A version that two references share stays as it is, and only a message's
-  first such word becomes `#`.
+  first such word becomes `#`. Its versions are then one message, for the rules on numbers too.
 - A last line with no line feed isn't compared if it may be the start of a known message, or of a
   state that a reference redrew, even if it's also the whole of another. A message with a name is known
   with any name. Nor is anything compared that the command printed after it was told to stop. The

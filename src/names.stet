@@ -1,6 +1,5 @@
 // Learns which messages have a word that's new in each run, such as a session's name. Without this,
 // each would be unexpected every time.
-import ./shape
 import ./trace { Pattern }
 
 // With fewer references or words, a change of wording could pass for a name.
@@ -10,8 +9,11 @@ const min_words = 3
 // The work grows with the square of a line's words, and a longer one is data and not a message.
 const max_words = 64
 
-// Returns the shape that's to stand for each one that has such a word. A word is a name if every
-// reference has a version of the message that no other reference has.
+// Stands for the name in a *form*, which is the shape that a message's versions have in common.
+pub const mark: u8 = 2
+
+// Returns the form of each shape that has such a word. A word is a name if every reference has a
+// version of the message that no other reference has.
 //
 // `shapes` has the text of each pattern, and `references` the patterns that each one printed.
 pub fn generalize(shapes: [[u8]], references: [Set<Pattern>]) -> Map<Pattern, List<u8>> {
@@ -46,8 +48,7 @@ pub fn generalize(shapes: [[u8]], references: [Set<Pattern>]) -> Map<Pattern, Li
   general
 }
 
-// Returns a version of a message, with the word that `line` has in the place of its name. `form` is
-// the shape that stands for that version.
+// Returns a version of a message, with the word that `line` has in the place of its name.
 pub fn with_name_from(line: [u8], version: [u8], form: [u8]) -> List<u8> {
   var words = version.split(' ').list()
   for at, general in form.split(' ').list() {
@@ -57,14 +58,14 @@ pub fn with_name_from(line: [u8], version: [u8], form: [u8]) -> List<u8> {
   words.join(" ")
 }
 
-// Returns the shape with a slot in place of each word in turn.
+// Returns the shape with a mark in place of each word in turn.
 fn blanked(bytes: [u8]) -> List<List<u8>> {
   claim result.is_empty() != (3 <= bytes.count_of(' ') + 1 <= 64)
 
   var forms = List<List<u8>>(), at = 0
   if not min_words <= bytes.count(byte => byte == ' ') + 1 <= max_words { return forms }
   for word in bytes.split(' ') {
-    forms.push(concat([bytes[..at], [shape.slot], bytes[at + word.size..]]))
+    forms.push(concat([bytes[..at], [mark], bytes[at + word.size..]]))
     at += word.size + 1
   }
 

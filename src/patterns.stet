@@ -121,20 +121,26 @@ pub fn Learner.finish(take self, output: [[u8]]) -> Traces? {
   }
 
   var catalog = take @catalog
-  references = take @references
-  run = catalog.read(output)
+  var references = take @references
+  var run = catalog.read(output)
 
+  // Names go first, since numbers can only be compared among the lines of one shape.
+  versions = catalog.versions(references)
+  for edit shaped in references { shaped.generalize(versions) }
+  run.generalize(versions)
+
+  // A shape that has no entry here is a pattern as it is.
   var label_slots = Map<Pattern, Set<Size>>()
+  for _, version in versions { label_slots[version.form] = Set() }
   for id, _ in (try references.first()).numbers {
     width = catalog.widths.value_at(id)
     slots = labels.slots(references.map(shaped => shaped.rows(id, width)), run.rows(id, width))
     if not slots.is_empty() { label_slots[id] = slots }
   }
 
-  lessons = Lessons { label_slots, generalized: catalog.generalize(references) }
   var traces = List<Trace>()
-  for shaped in take references { traces.push(catalog.trace(shaped, lessons)) }
-  run_trace = catalog.trace(run, lessons)
+  for shaped in take references { traces.push(catalog.trace(shaped, label_slots)) }
+  run_trace = catalog.trace(run, label_slots)
   Traces { catalog, references: try References.of(traces), run: run_trace }
 }
 
@@ -160,51 +166,74 @@ fn Catalog.read(edit self, output: [[u8]]) -> Shaped {
   shaped
 }
 
-// How shapes become patterns. A shape that's in neither map is a pattern as it is.
-data Lessons { label_slots: Map<Pattern, Set<Size>>, generalized: Map<Pattern, Pattern> }
-
 fn Catalog.name_forms(self, references: [Shaped]) -> Map<Pattern, List<u8>> {
   printed = references.map(shaped => Set.of(shaped.lines.filter_map(line => line)))
   names.generalize(List.filled_by(@widths.size, id => @widths.key_at(id)[..]), printed)
 }
 
-fn Catalog.generalize(edit self, references: [Shaped]) -> Map<Pattern, Pattern> {
+// A shape that has a name. `kept` lists those of its `width` slots that are outside the name.
+data Version { form: Pattern, width: Size, kept: List<Size> }
+
+fn Catalog.versions(edit self, references: [Shaped]) -> Map<Pattern, Version> {
   forms = @name_forms(references)
-  var generalized = Map<Pattern, Pattern>()
+  var versions = Map<Pattern, Version>()
   for id, form in forms {
-    generalized[id] = @intern(form, form.count(byte => byte == shape.slot))
+    width = @widths.value_at(id)
+    ahead = form.cut(names.mark).0.count(byte => byte == shape.slot)
+    outside = form.count(byte => byte == shape.slot)
+    kept = List.filled_by(outside, at => Size(if at < ahead { at } else { at + width - outside }))
+    versions[id] = Version { form: @intern(form, outside), width, kept }
   }
 
-  generalized
+  versions
 }
 
-fn Catalog.trace(edit self, shaped: Shaped, lessons: Lessons) -> Trace {
+// Gives each line that has a name its message's form.
+fn Shaped.generalize(edit self, versions: Map<Pattern, Version>) {
+  claim @lines.size == old @lines.size
+
+  var used = Map<Pattern, Size>()
+  for edit line in @lines {
+    id = line else continue
+    version = versions.get(id) else continue
+    line = version.form
+    edit from = used.get_or_insert(id, 0)
+    for slot in version.kept {
+      value = copy (@numbers[id].get(from + slot) else [])
+      @numbers.get_or_insert(version.form, Numbers.new()).push(value)
+    }
+
+    from += version.width
+  }
+}
+
+fn Catalog.trace(edit self, shaped: Shaped, label_slots: Map<Pattern, Set<Size>>) -> Trace {
   claim result.lines.size == shaped.lines.size
 
   var built = Trace.new(), used = Map<Pattern, Size>()
   for line in shaped.lines {
-    if line is some(id) and lessons.label_slots.get(id) is some(slots) {
+    if line is some(id) and label_slots.get(id) is some(slots) {
       width = @widths.value_at(id)
       edit from = used.get_or_insert(id, 0)
-      bytes = with_labels(@widths.key_at(id), shaped.numbers[id], from, slots)
+      bytes = with_labels(@widths.key_at(id), shaped.numbers.get(id) else no_numbers, from, slots)
       from += width
-      built.push(@intern(bytes, width - slots.size))
+      built.push(@intern(bytes, bytes.count(byte => byte == shape.slot)))
     } else {
-      built.push(line.map(id => lessons.generalized.get(id) else id))
+      built.push(line)
     }
   }
 
   built
 }
 
-// The line's numbers start at `from`.
+// The line's numbers start at `from`. A name becomes a slot like any other.
 fn with_labels(bytes: [u8], numbers: Numbers, from: Size, slots: Set<Size>) -> List<u8> {
   var filled = List<u8>(), slot = 0
   for byte in bytes {
     if byte == shape.slot and slots.has(slot) {
       filled.extend(numbers.get(from + slot) else panic("a label is a number"))
     } else {
-      filled.push(byte)
+      filled.push(if byte == names.mark { shape.slot } else { byte })
     }
 
     if byte == shape.slot { slot += 1 }
