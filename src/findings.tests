@@ -242,6 +242,17 @@ test "a skipped step is named, though its message has the run's own name" {
     """
 }
 
+test "a reading that fills its column is the same message" {
+  references = ["on|temp: 98.2 C|go|off", "on|temp: 99.1 C|go|off"]
+  expect written(references, "on|temp:100.4 C|go") == """
+    No departures from the references
+
+      Not reached (nothing on this stream shows that the run went past these)
+         "off"
+    """
+  expect written(references, "on").contains("\"temp: # C\"")
+}
+
 test "a reading whose few values come in different orders isn't a step" {
   polls = ["3 4 5 3", "4 3 5 5", "3 5 4 4", "5 5 3"].map(
     times => times.words().map(time => "poll took {time} ms").join("|")
