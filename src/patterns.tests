@@ -361,3 +361,23 @@ test "a name makes no difference to which numbers stay" (seed: u32) {
     }
   }
 }
+
+// Returns a line with a reading in a column of four, as printf would write it.
+fn in_column(form: Str, reading: Int, is_left: Bool) -> Text {
+  form.replace("VALUE", if is_left { "{reading}".pad_end(4) } else { "{reading}".pad_start(4) })
+}
+
+test "a line's pattern doesn't depend on how much of its column a reading fills" (seed: u32) {
+  var rng = random.new(seed)
+  for ahead in ["", "temp:", "T+", "[", "RW", "bus/", "at ", "7 mV;"] {
+    for behind in ["", "]", "V", "%", " C", "/9"] {
+      form = "{ahead}VALUE{behind} {["is fine", "on rig NAME"][rng.below(2)]}"
+      is_left = rng.below(2) == 0
+      logs = animals.map(own => {
+        in_column(form, Int(10).pow(rng.below(4)), is_left).replace("NAME", own)
+      })
+
+      expect Set.of(all_patterns(logs[1..], logs[0])).size == 1
+    }
+  }
+}

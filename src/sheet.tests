@@ -104,3 +104,12 @@ test "a reference of odd pieces that's cut at any byte has no departures" {
     }
   }
 }
+
+test "a run that's cut in a line with other padding has no departures" {
+  form = each("temp:VALUE C is fine\n", "t:VALUE session NAME opened\n", "VALUE% loading\rloaded\n")
+  (usual, own) = each((" 5", "55"), ("55", " 5"), ("5 ", "55"), ("55", "5 "))
+  whole = form.replace("NAME", "heron").replace("VALUE", own)
+  for end in 0..=whole.size {
+    expect named_sheet(form.replace("VALUE", usual), whole[..end]).contains("No departures")
+  }
+}
