@@ -33,7 +33,9 @@
 
 ## Other rules
 Patterns
-- Colors, padding and blank lines are ignored. A line that's redrawn counts in its last state.
+- Colors, padding and blank lines are ignored. That includes any space beside a `#`, and a pattern is
+  shown with the spaces that it first had.
+- A line that's redrawn counts in its last state.
 - Numbers, dates, addresses, hashes, UUIDs and names in /tmp/ become `#`. So a changed value, as in
   "status 0" and "status 5", isn't a departure.
 - If every reference prints a message equally often, ignoring its numbers, a whole number stays in

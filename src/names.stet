@@ -1,5 +1,6 @@
 // Learns which messages have a word that's new in each run, such as a session's name. Without this,
 // each would be unexpected every time.
+import ./shape
 import ./trace { Pattern }
 
 // With fewer references or words, a change of wording could pass for a name.
@@ -30,7 +31,8 @@ pub fn generalize(shapes: [[u8]], references: [Set<Pattern>]) -> Map<Pattern, Li
     var found = Set<List<u8>>()
     for pattern in patterns {
       if printed_by[pattern] > 1 { continue }
-      found.extend(blanked(shapes[pattern]).filter(form => number == 0 or common.has(form)))
+      forms = blanked(shapes[pattern]).map(form => shape.unpadded(form))
+      found.extend(forms.filter(form => number == 0 or common.has(form)))
     }
 
     common = found
@@ -40,7 +42,7 @@ pub fn generalize(shapes: [[u8]], references: [Set<Pattern>]) -> Map<Pattern, Li
   // A version that several references share is a message in its own right.
   for pattern, bytes in shapes {
     if printed_by[pattern] > 1 { continue }
-    if blanked(bytes).first_where(form => common.has(form)) is some(form) {
+    if blanked(bytes).first_where(form => common.has(shape.unpadded(form))) is some(form) {
       general[pattern] = form
     }
   }
@@ -48,14 +50,18 @@ pub fn generalize(shapes: [[u8]], references: [Set<Pattern>]) -> Map<Pattern, Li
   general
 }
 
-// Returns a version of a message, with the word that `line` has in the place of its name.
-pub fn with_name_from(line: [u8], version: [u8], form: [u8]) -> List<u8> {
-  var words = version.split(' ').list()
-  for at, general in form.split(' ').list() {
-    if general != words[at] and line.split(' ').get(at) is some(name) { words[at] = name }
+// Returns the form, with the word that `line` has in the place of its name. Returns none if the
+// line starts differently, or ends before that.
+pub fn with_name_from(line: [u8], form: [u8]) -> List<u8>? {
+  (ahead, some(behind)) = form.cut(mark) else panic("a form has a mark")
+  start = shape.unpadded(ahead)
+  var at = 0
+  for word in line.split(' ').list().first_items(max_words) {
+    if shape.unpadded(line[..at]) == start { return concat([ahead, word, behind]) }
+    at += word.size + 1
   }
 
-  words.join(" ")
+  none
 }
 
 // Returns the shape with a mark in place of each word in turn.

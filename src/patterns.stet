@@ -9,10 +9,21 @@ import ./shape
 import ./trace { Pattern, Trace }
 
 // Numbers each distinct shape or pattern, by its position in `widths`, which counts its slots.
-pub type Catalog { widths: Map<List<u8>, Size> = Map() }
+// `shapes` finds a shape by its unpadded bytes.
+pub type Catalog { widths: Map<List<u8>, Size> = Map(), shapes: Map<List<u8>, Pattern> = Map() }
 
 fn Catalog.intern(edit self, bytes: [u8], width: Size) -> Pattern {
   @widths.position_or_insert(bytes, width)
+}
+
+// A shape keeps the padding that it was first seen with.
+fn Catalog.intern_shape(edit self, bytes: [u8], width: Size) -> Pattern {
+  if @widths.position(bytes) is some(id) { return id }
+  unpadded = shape.unpadded(bytes)
+  if @shapes.get(unpadded) is some(id) { return id }
+  id = @intern(bytes, width)
+  @shapes[unpadded] = id
+  id
 }
 
 pub fn Catalog.text(self, pattern: Pattern) -> Text { shape.text(@widths.key_at(pattern)) }
@@ -27,8 +38,8 @@ fn Shaped.rows(self, id: Pattern, width: Size) -> labels.Rows {
 }
 
 // Takes the references one at a time, so that only one's text has to be in memory. `overdrawn`
-// has the shapes that their lines had before being redrawn. `outputs` has the lines that it was
-// given, for claims alone.
+// has the unpadded shapes that their lines had before being redrawn. `outputs` has the lines that
+// it was given, for claims alone.
 pub type Learner {
   catalog: Catalog,
   references: List<Shaped>,
@@ -74,7 +85,9 @@ pub fn Learner.add_reference(edit self, output: [[u8]]) {
   for line in output {
     if not line.trim_chars("\r").has('\r') { continue }
     var numbers = Numbers.new()
-    _ = shape.draw(line, state => { @overdrawn.add(shape.of(state, edit numbers)) })
+    _ = shape.draw(line, state => {
+      @overdrawn.add(shape.unpadded(shape.of(state, edit numbers)))
+    })
   }
 }
 
@@ -83,34 +96,33 @@ pub fn Learner.add_reference(edit self, output: [[u8]]) {
 pub fn Learner.may_be_cut_off(self, line: [u8]) -> Bool {
   var numbers = Numbers.new()
   start = shape.of(line, edit numbers)
-  is_known = @catalog.widths.has(start)
+  whole = shape.unpadded(start)
+  is_known = @catalog.shapes.has(whole)
   if is_known and (start.ends_with([shape.slot]) or start.ends_with([shape.slot, '.'])) {
     return true
   }
 
-  others = shape.other_starts(start)
-  stems = [stem(start, is_known)] + others
-  if @catalog.widths.any((known, _) => known != start and has_stem(known, stems))
-      or @overdrawn.any(state => has_stem(state, stems)) {
+  usual_stems = stems(start, is_known)
+  if @catalog.shapes.any((known, _) => known != whole and has_stem(known, usual_stems))
+      or @overdrawn.any(state => has_stem(state, usual_stems)) {
     return true
   }
 
   // A message that has a name is known with any name.
-  var renamed = Set<List<u8>>()
-  for id, form in @catalog.name_forms(@references) {
-    renamed.add(names.with_name_from(start, @catalog.widths.key_at(id), form))
-  }
-
-  named_stems = [stem(start, is_known or renamed.has(start))] + others
-  renamed.any(known => known != start and has_stem(known, named_stems))
+  renamed = Set.of(@catalog.name_forms(@references).values())
+    .filter_map(form => shape.unpadded(try names.with_name_from(start, form)))
+  named_stems = stems(start, is_known or renamed.has(whole))
+  renamed.any(known => known != whole and has_stem(known, named_stems))
 }
 
-// Half a word or half a timestamp may not have the shape of the whole.
-fn stem(start: [u8], is_known: Bool) -> List<u8> {
-  if is_known { start } else { start[..(start.find_last(' ') else 0)] }
+// Returns how an unfinished line's unpadded shape could start once it's whole. Half a word or half
+// a timestamp may not have the shape of the whole.
+fn stems(start: [u8], is_known: Bool) -> List<List<u8>> {
+  sure = if is_known { start } else { start[..(start.find_last(' ') else 0)] }
+  [shape.unpadded(sure)] + shape.other_starts(start).map(other => shape.unpadded(other))
 }
 
-fn has_stem(bytes: [u8], stems: [List<u8>]) -> Bool { stems.any(one => bytes.starts_with(one)) }
+fn has_stem(bytes: [u8], all: [List<u8>]) -> Bool { all.any(one => bytes.starts_with(one)) }
 
 // Adds the run that's to be compared. Returns none if there are no references.
 pub fn Learner.finish(take self, output: [[u8]]) -> Traces? {
@@ -156,7 +168,7 @@ fn Catalog.read(edit self, output: [[u8]]) -> Shaped {
       continue
     }
 
-    id = @intern(bytes, numbers.size())
+    id = @intern_shape(bytes, numbers.size())
     shaped.lines.push(id)
     if numbers.size() > 0 {
       shaped.numbers.get_or_insert(id, Numbers.new()).extend(numbers)
@@ -182,7 +194,7 @@ fn Catalog.versions(edit self, references: [Shaped]) -> Map<Pattern, Version> {
     ahead = form.cut(names.mark).0.count(byte => byte == shape.slot)
     outside = form.count(byte => byte == shape.slot)
     kept = List.filled_by(outside, at => Size(if at < ahead { at } else { at + width - outside }))
-    versions[id] = Version { form: @intern(form, outside), width, kept }
+    versions[id] = Version { form: @intern_shape(form, outside), width, kept }
   }
 
   versions

@@ -87,6 +87,19 @@ pub fn of(raw_line: [u8], edit numbers: Numbers) -> List<u8> {
   shape
 }
 
+// Returns a shape without the spaces beside its slots, which a wider value may take up. Shapes are
+// the same message if they're equal in this way.
+pub fn unpadded(shape: [u8]) -> List<u8> {
+  var tight = List<u8>()
+  for at, byte in shape {
+    is_padding =
+      byte == ' ' and (shape.get(at - 1) == some(slot) or shape.get(at + 1) == some(slot))
+    if not is_padding { tight.push(byte) }
+  }
+
+  tight
+}
+
 // Returns other ways that an unfinished line's shape could start once the line is whole, since it
 // may end in half a value, as "lap 4:" does in "lap 4:30".
 pub fn other_starts(shape: [u8]) -> List<List<u8>> {
