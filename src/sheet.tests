@@ -113,3 +113,13 @@ test "a run that's cut in a line with other padding has no departures" {
     expect named_sheet(form.replace("VALUE", usual), whole[..end]).contains("No departures")
   }
 }
+
+test "a spinner that turns for longer than usual isn't a departure" {
+  turn = each("|\u{8}/\u{8}", "wait\u{1b}[4D", "\u{1b}7wait\u{1b}8", "wait\u{1b}[2K\u{1b}[1Gpump ")
+  expect stream_sheet("pump {turn.repeat(2)}done\ngo\n", "pump {turn.repeat(5)}done\ngo\n")
+    .contains("No departures")
+}
+
+test "a line that was erased isn't expected" {
+  expect stream_sheet("waiting\r\u{1b}[K\ngo\n", "\ngo\n").contains("No departures")
+}
