@@ -38,6 +38,7 @@ table Message | text: Str {
   tenth       | "step 4.10 done"
   timed       | "12:00:01 valve opened"
   redrawn     | "4% is loading\r90% is loading\rpower on\rloaded"
+  spinner     | "pump is |\u{8}still busy\u{1b}[10Dback up\u{1b}[2K\u{1b}[Gpump is on"
 }
 
 test "a reference that's cut at any byte has no departures" (messages: List<Message>) {
@@ -122,4 +123,11 @@ test "a spinner that turns for longer than usual isn't a departure" {
 
 test "a line that was erased isn't expected" {
   expect stream_sheet("waiting\r\u{1b}[K\ngo\n", "\ngo\n").contains("No departures")
+}
+
+test "a run that's cut in a long line with a spinner at its end has no departures" {
+  whole = "{"ok still busy\u{1b}[10D".repeat(120)}done\n"
+  for end in 0..=whole.size by 7 {
+    expect stream_sheet(whole, whole[..end]).contains("No departures")
+  }
 }
