@@ -35,7 +35,8 @@
 Patterns
 - Colors, padding and blank lines are ignored. That includes any space beside a `#`, and a pattern is
   shown with the spaces that it first had.
-- A line that's redrawn counts in its last state.
+- A line that's redrawn counts in its last state, whether that's done by carriage returns, backspaces
+  or escape sequences. A display that moves up to earlier lines counts each time that it's printed.
 - Numbers, dates, addresses, hashes, UUIDs and names in /tmp/ become `#`. So a changed value, as in
   "status 0" and "status 5", isn't a departure.
 - If every reference prints a message equally often, ignoring its numbers, a whole number stays in
@@ -54,7 +55,8 @@ Patterns
   first such word becomes `#`. Its versions are then one message, for the rules on numbers too.
 - A last line with no line feed isn't compared if it may be the start of a known message, or of a
   state that a reference redrew, even if it's also the whole of another. A message with a name is known
-  with any name. Nor is anything compared that the command printed after it was told to stop. The
+  with any name. If a reference redrew more than 256 bytes into a line, any longer line may be such a
+  state. Nor is anything compared that the command printed after it was told to stop. The
   sheet quotes both.
 
 Departures

@@ -1,7 +1,7 @@
 // Plain text for a person to read. Unless it's asked for in full, long lists and lines are cut
 // short, and say so.
 import printf
-import ./shape
+import ./screen
 
 const max_quoted_bytes = 160
 
@@ -46,7 +46,7 @@ pub fn Page.quote(self, text: Str) -> Text { quoted(text, @is_full) }
 // `line` counts from 0, and is shown counting from 1.
 pub fn Page.output_line(edit self, line: Size, bytes: [u8], is_marked: Bool = false) {
   number = "{if is_marked { "> " } else { "" }}{line + 1}"
-  @line(0, "{number.pad_start(12)} | {@quote(shape.visible(bytes).utf8_lossy())}".trim_end())
+  @line(0, "{number.pad_start(12)} | {@quote(screen.visible(bytes).utf8_lossy())}".trim_end())
 }
 
 test "a short page says what it leaves out" {

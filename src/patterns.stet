@@ -5,6 +5,7 @@ import ./names
 import ./numbers { Numbers }
 import ./page
 import ./references { References }
+import ./screen
 import ./shape
 import ./trace { Pattern, Trace }
 
@@ -37,13 +38,17 @@ fn Shaped.rows(self, id: Pattern, width: Size) -> labels.Rows {
   labels.Rows { numbers: @numbers.get(id) else no_numbers, width }
 }
 
+// A spinner at the end of a growing line has many long states, so those past this aren't kept.
+const max_kept_bytes = 256
+
 // Takes the references one at a time, so that only one's text has to be in memory. `overdrawn`
-// has the unpadded shapes that their lines had before being redrawn. `outputs` has the lines that
-// it was given, for claims alone.
+// has the unpadded shapes that their lines had before being redrawn, and `redraws_far` means that
+// some were left out. `outputs` has the lines that it was given, for claims alone.
 pub type Learner {
   catalog: Catalog,
   references: List<Shaped>,
   overdrawn: Set<List<u8>> = Set(),
+  redraws_far: Bool = false,
   pub readonly outputs: ProofOnly<List<List<List<u8>>>> = proof_only([]),
 }
   claim @references.size == @outputs.size
@@ -83,10 +88,14 @@ pub fn Learner.add_reference(edit self, output: [[u8]]) {
   @references.push(@catalog.read(output))
   @outputs = proof_only(@outputs + [output])
   for line in output {
-    if not line.trim_chars("\r").has('\r') { continue }
-    var numbers = Numbers.new()
-    _ = shape.draw(line, state => {
-      @overdrawn.add(shape.unpadded(shape.of(state, edit numbers)))
+    if line.all(byte => byte >= ' ') { continue }
+    _ = screen.draw(line, (state, kept) => {
+      if kept > max_kept_bytes {
+        @redraws_far = true
+      } else {
+        var numbers = Numbers.new()
+        @overdrawn.add(shape.unpadded(shape.of(state, edit numbers)))
+      }
     })
   }
 }
@@ -94,6 +103,8 @@ pub fn Learner.add_reference(edit self, output: [[u8]]) {
 // Whether a line that has no line feed may be just the start of a reference's message, or of a line
 // that it went on to redraw.
 pub fn Learner.may_be_cut_off(self, line: [u8]) -> Bool {
+  if @redraws_far and screen.visible(line).size > max_kept_bytes { return true }
+
   var numbers = Numbers.new()
   start = shape.of(line, edit numbers)
   whole = shape.unpadded(start)

@@ -1,18 +1,16 @@
 // The shape of a line is what stays the same each time that a program prints that message: the line
 // without its colors and padding, and with a slot in place of each time, reading or identifier.
 import ./numbers { Numbers }
+import ./screen
 
 // Marks a slot in a shape. A shape has no other control character.
 pub const slot: u8 = 1
 
-const escape: u8 = 0x1b
-const bell: u8 = 7
 const digits = ascii_set("0123456789")
 const hex_digits = ascii_set("0123456789abcdefABCDEF")
 const letters = ascii_set_where(c => c is 'a'..='z' | 'A'..='Z')
 const word_bytes = ascii_set_where(c => c is 'a'..='z' | 'A'..='Z' | '0'..='9')
 const name_bytes = ascii_set_where(c => c is 'a'..='z' | 'A'..='Z' | '0'..='9' | '.' | '_' | '-')
-const escape_parameters = ascii_set_where(c => c is ' '..='?')
 const time_units: List<Text> = ["ns", "us", "ms", "s", "m", "h"]
 const weekdays: List<Text> = ["Mon", "Tue", "Wed", "Thu", "Fri", "Sat", "Sun"]
 
@@ -23,49 +21,9 @@ const months: List<Text> = [
 const uuid_size = 36
 const date_reach = 8  // How far past a weekday its month may end.
 
-// Returns what a terminal would leave on show: no escape sequences or control characters, and only
-// the last state of a line that was redrawn.
-pub fn visible(line: [u8]) -> List<u8> {
-  draw(line, _ => {})
-}
-
-// Like `visible`, and also passes on each state that's drawn over.
-pub fn draw(line: [u8], overdrawn: fn([u8])) -> List<u8> {
-  var shown = List<u8>(), at = 0, is_redrawn = false
-  shown.reserve(line.size)
-  while at < line.size {
-    byte = line[at]
-    at += 1
-    if byte == escape {
-      at = escape_end(line, at)
-    } else if byte == '\r' {
-      is_redrawn = true
-    } else if byte >= ' ' or byte == '\t' {
-      if is_redrawn {
-        overdrawn(shown)
-        shown.clear()
-      }
-
-      is_redrawn = false
-      shown.push(if byte == '\t' { ' ' } else { byte })
-    }
-  }
-
-  shown
-}
-
-// `from` is just after the escape byte.
-fn escape_end(line: [u8], from: Size) -> Int {
-  match line.get(from) {
-    some('[' | '(' | ')') => line.skip(from + 1, escape_parameters) + 1
-    some(']') => from + (line[from..].find_where(b => b == bell or b == escape) else line.size)
-    else => from + 1
-  }
-}
-
 // Returns the line's shape, which is empty for a blank line, and adds a number for each slot.
 pub fn of(raw_line: [u8], edit numbers: Numbers) -> List<u8> {
-  shown = visible(raw_line)
+  shown = screen.visible(raw_line)
   line = shown.trim()
   var shape = List<u8>(), at = 0
   shape.reserve(line.size)
