@@ -253,6 +253,18 @@ test "a reading that fills its column is the same message" {
   expect written(references, "on").contains("\"temp: # C\"")
 }
 
+test "a run isn't accused for its date, or for how a reading is written" {
+  (usual, own) = each(
+    ("Thu 2027-01-07 20:32:11 UTC", "Fri 2027-01-08 08:00:00 UTC"),
+    ("Sunday, January 31, 2027", "Monday, February 1, 2027"),
+    ("8:00AM", "8:00PM"),
+    ("rates (0.5,0.3)", "rates (0.5,-0.3)"),
+    ("took 1.2ms", "took 998µs"),
+  )
+
+  expect written(["{usual} on|{usual} off"], "{own} on").starts_with("No departures")
+}
+
 test "a reading whose few values come in different orders isn't a step" {
   polls = ["3 4 5 3", "4 3 5 5", "3 5 4 4", "5 5 3"].map(
     times => times.words().map(time => "poll took {time} ms").join("|")
