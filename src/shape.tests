@@ -1,3 +1,5 @@
+import random
+
 fn shape_text(line: Str) -> Text {
   var numbers = Numbers.new()
   text(of(line, edit numbers))
@@ -16,9 +18,72 @@ test "times, readings and identifiers become slots" {
   expect shape_text("id 12345678") == shape_text("id 1234abcd")
 }
 
+// As strftime writes them.
+const date_formats: List<Text> = [
+  "%a %b %e %H:%M:%S %Y",
+  "%a, %d %b %Y %H:%M",
+  "%a %Y-%m-%d %H:%M:%S UTC",
+  "%a %m/%d/%Y %H:%M%p",
+  "%a, %d.%m.%Y",
+  "%A, %B %e, %Y at %H:%M %p",
+  "%A %d %B %Y, %H:%M %P",
+  "%a %B %d %H:%M%P",
+  "%d-%b-%Y",
+  "%d-%^b-%Y",
+  "[%d/%b/%Y:%H:%M:%S]",
+]
+
+fn draw_date(edit rng: random.Rng, format: Str) -> Text {
+  (day, month, half) = (1 + rng.below(28), rng.below(12), ["AM", "PM"][rng.below(2)])
+  day_name = "Monday Tuesday Wednesday Thursday Friday Saturday Sunday".words().list()[rng.below(7)]
+  month_name = (
+    "January February March April May June July August September October November " + "December"
+  ).words().map(name => copy name)[month]
+  format
+    .replace("%a", day_name[..3])
+    .replace("%A", day_name)
+    .replace("%b", month_name[..3])
+    .replace("%^b", month_name[..3].upper_ascii())
+    .replace("%B", month_name)
+    .replace("%d", day.zero_pad(2))
+    .replace("%e", "{day}".pad_start(2))
+    .replace("%m", (month + 1).zero_pad(2))
+    .replace("%Y", "{2000 + rng.below(99)}")
+    .replace("%H", rng.below(24).zero_pad(2))
+    .replace("%M", rng.below(60).zero_pad(2))
+    .replace("%S", rng.below(60).zero_pad(2))
+    .replace("%p", half)
+    .replace("%P", half.lower_ascii())
+}
+
+test "any two dates in one format have the same shape" (seed: u32) {
+  var rng = random.new(seed)
+  for format in date_formats {
+    (one, other) = (draw_date(edit rng, format), draw_date(edit rng, format))
+    expect shape_text("{one} go") == shape_text("{other} go")
+  }
+}
+
+const readings = "0 17 -3 +4 1,024 0.5 -0.25 .5 -.5 1e5 1.5e3 -2.5e-07 3E+8 998µs 4μs -1.5ms 1m30s"
+
+test "any two readings in one place have the same shape" {
+  for form in ["at A V", "x=A;", "(A,B)", "A, B", "ch1:A", "[A B]", "A/B"] {
+    for one in readings.words() {
+      for other in readings.words() {
+        expect shape_text(form.replace("A", one).replace("B", other))
+          == shape_text(form.replace("A", "1").replace("B", "1"))
+      }
+    }
+  }
+
+  expect shape_text("at 0X7FAB") == shape_text("at 0XC0")
+}
+
 test "the words of a message are kept" {
   expect shape_text("Sun sensor faded, Sat 2 lost") == "Sun sensor faded, Sat # lost"
   expect shape_text("May I add valve-3 to RW2?") == "May I add valve-# to RW#?"
+  expect shape_text("Sun 45.2 deg, Sat 2/4 up, DEC -5") == "Sun # deg, Sat #/# up, DEC #"
+  expect shape_text("I am waiting...5 left, see a.5") == "I am waiting...# left, see a.#"
   expect shape_text("température élevée") == "température élevée"
 }
 

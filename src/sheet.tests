@@ -57,6 +57,10 @@ table Varied  | text: Str {
   name_dated  | "session NAME opened Thu Jan 7"
   ctime       | "Thu Jan  7 08:32:11 PM UTC 2027 go"
   mail_date   | "[Thu, 07 Jan 2027] go"
+  unit_date   | "Thu 2027-01-07 20:32:11 go"
+  long_date   | "Wednesday, September 15, 2027 at 8:00pm go"
+  upper_date  | "07-JAN-2027 8:00 am go"
+  readings    | "lap 4:-.5,1e5,998µs"
   word        | "job dead"
   hash        | "job deadbeef"
   uuid        | "job 123e4567-abcd-12d3-face-426614174000 done"
@@ -66,7 +70,7 @@ table Varied  | text: Str {
   padded      | "[    5.1] wrote /tmp/tmp.XqRzK/out.bin in 1m30.5s"
 }
 
-fn named_sheet(form: Str, output: Str) -> Text {
+fn named_sheet(form: Str, output: [u8]) -> Text {
   var learner = Learner.new(), page = Page.new(false)
   for name in ["otter", "lynx", "vole"] {
     learner.add_reference(patterns.lines(form.replace("NAME", name)))
@@ -80,7 +84,7 @@ test "a run that's cut in a date, a hash or a message with its own name has no d
   form = "{each(Varied.all).text}\npurge\n{each(Varied.all).text}\n"
   whole = form.replace("NAME", "heron")
   for end in 0..=whole.size {
-    expect named_sheet(form, whole[..end]).contains("No departures")
+    expect named_sheet(form, whole.bytes[..end]).contains("No departures")
   }
 }
 
