@@ -38,7 +38,8 @@ Patterns
 - A line that's redrawn counts in its last state, whether that's done by carriage returns, backspaces
   or escape sequences. A display that moves up to earlier lines counts each time that it's printed.
 - Numbers, dates, addresses, hashes, UUIDs and names in /tmp/ become `#`. So a changed value, as in
-  "status 0" and "status 5", isn't a departure.
+  "status 0" and "status 5", isn't a departure. Numbers with just a comma or a colon between them
+  are one value, with or without signs. A weekday or a month is English, and has a date after it.
 - If every reference prints a message equally often, ignoring its numbers, a whole number stays in
   the pattern, as in "step 3", if it takes several values, each equally often in every reference, and
   the run has no other. With one reference, it has to rise too. Such numbers are taken from the left,

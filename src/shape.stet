@@ -11,12 +11,25 @@ const hex_digits = ascii_set("0123456789abcdefABCDEF")
 const letters = ascii_set_where(c => c is 'a'..='z' | 'A'..='Z')
 const word_bytes = ascii_set_where(c => c is 'a'..='z' | 'A'..='Z' | '0'..='9')
 const name_bytes = ascii_set_where(c => c is 'a'..='z' | 'A'..='Z' | '0'..='9' | '.' | '_' | '-')
-const time_units: List<Text> = ["ns", "us", "ms", "s", "m", "h"]
-const weekdays: List<Text> = ["Mon", "Tue", "Wed", "Thu", "Fri", "Sat", "Sun"]
+const date_bytes = ascii_set("0123456789-/.")
+const fraction_openers = ascii_set(" =:;,/|([")
+const half_days: List<Text> = ["AM", "PM", "am", "pm"]
 
-const months: List<Text> = [
-  "Jan", "Feb", "Mar", "Apr", "May", "Jun", "Jul", "Aug", "Sep", "Oct", "Nov", "Dec",
-]
+// The first µ is the micro sign, and the second is the Greek letter.
+const time_units: List<Text> = ["ns", "us", "\u{b5}s", "\u{3bc}s", "ms", "s", "m", "h"]
+
+const weekdays = with_abbreviations("Monday Tuesday Wednesday Thursday Friday Saturday Sunday")
+
+const months = with_abbreviations(
+  "January February March April May June July August September October November December"
+)
+
+const capital_months = months.map(month => month.upper_ascii())
+const date_words = weekdays + months + capital_months
+
+fn with_abbreviations(names: Str) -> List<Text> {
+  names.words().list().flat_map(name => [copy name, copy name[..3]])
+}
 
 const uuid_size = 36
 const date_reach = 8  // How far past a weekday its month may end.
@@ -71,21 +84,22 @@ pub fn other_starts(shape: [u8]) -> List<List<u8>> {
 
 // A plain word could start a random token too, but then no line would ever be known to be whole.
 fn may_become_value(tail: [u8]) -> Bool {
-  date_words = weekdays + months + ["AM", "PM"]
-  awaits_date = tail.size < 3 + date_reach and date_words.any(word => tail.starts_with(word))
+  awaits_date =
+    date_words.any(word => tail.starts_with(word) and tail.size < word.size + date_reach)
   awaits_date
     or (not tail.has(' ')
       and (tail.has(slot)
         or tail.all(byte => hex_digits.has(byte) or not letters.has(byte))
-        or date_words.any(word => word.bytes.starts_with(tail))))
+        or (date_words + half_days).any(word => word.bytes.starts_with(tail))))
 }
 
 // Returns where the value that starts at `at` ends, or none if no value starts there.
 fn value_end(line: [u8], at: Size) -> Int? {
   byte = line[at]
   starts_word = at == 0 or not word_bytes.has(line[at - 1])
-  if byte is '-' | '+' {
-    return if starts_word and is_digit_at(line, at + 1) { number_end(line, at + 1) } else { none }
+  if (byte is '-' | '+' and starts_word)
+      or (byte == '.' and (at == 0 or fraction_openers.has(line[at - 1]))) {
+    return number_end(line, try first_digit(line, at))
   }
 
   if not word_bytes.has(byte) { return none }
@@ -113,7 +127,10 @@ fn starts_with_uuid(text: [u8]) -> Bool {
 
 // An address, a hash or a random name. A word of digits alone is left for `number_end`.
 fn is_identifier(word: [u8]) -> Bool {
-  if word.starts_with("0x") { return word.skip(2, hex_digits) == word.size }
+  if word.starts_with("0x") or word.starts_with("0X") {
+    return word.skip(2, hex_digits) == word.size
+  }
+
   if word.size < 6 or word.skip(0, digits) == word.size { return false }
   if word.skip(0, hex_digits) == word.size { return word.size >= 7 or word.any(b => b.is_digit()) }
 
@@ -125,30 +142,64 @@ fn is_identifier(word: [u8]) -> Bool {
   word.size >= 10 and digit_runs >= 3
 }
 
-// The neighbors matter, since "Sun" and "Sat" mean other things to a spacecraft.
+// The neighbors matter, since "Sun", "Sat" and "DEC" mean other things to a spacecraft.
 fn is_date_word(before: [u8], word: [u8], after: [u8]) -> Bool {
-  if word == "AM" or word == "PM" { return is_digit_at(before, before.size - 2) }
-  if word.size != 3 or word[0] is not 'A'..='Z' { return false }
-  if is_one_of(word, months) { return after.first_items(3).any(b => b.is_digit()) }
-  is_one_of(word, weekdays) and months.any(month => after.first_items(date_reach).contains(month))
+  if word.size == 2 {
+    return is_digit_at(before, before.size - 2) and is_one_of(word, half_days)
+  }
+
+  if word[0] is not 'A'..='Z' { return false }
+  if after.first_items(3).any(b => b.is_digit()) and is_one_of(word, months) { return true }
+  if before.ends_with("-") and after.starts_with("-") and is_digit_at(after, 1) {
+    return is_one_of(word, capital_months)
+  }
+
+  is_one_of(word, weekdays)
+    and (months.any(month => after.first_items(date_reach).contains(month))
+      or starts_with_numeric_date((after.strip_prefix(",") else after).trim_start()))
 }
 
-// Takes in the whole of 1,024.5e-3, 2027-01-07T20:32:11+01:00 or 1m30s.
+// As in 2027-01-07, 1/7/27 or 07.01.2027.
+fn starts_with_numeric_date(text: [u8]) -> Bool {
+  date = text[..text.skip(0, date_bytes)]
+  "-/.".bytes.any(separator => date.split(separator).list() is [[_, ..], [_, ..], [_, ..], ..])
+}
+
+// Returns where the digits begin, if a number starts at `at`. It may have a sign, and may start
+// with its decimal point.
+fn first_digit(line: [u8], at: Size) -> Size? {
+  var digit = at
+  if line.get(digit) is some('-' | '+') { digit += 1 }
+  if line.get(digit) is some('.') { digit += 1 }
+  if is_digit_at(line, digit) { digit } else { none }
+}
+
+// Takes in the whole of 1,024.5e-3, 0.5,-0.3, 2027-01-07T20:32:11+01:00, 8:00PM or 1m30s.
 fn number_end(line: [u8], from: Size) -> Int {
   var end = line.skip(from, digits)
   loop {
-    letters_end = line.skip(end, letters)
+    is_micro = line[end..].starts_with("\u{b5}") or line[end..].starts_with("\u{3bc}")
+    letters_end = line.skip(if is_micro { end + 2 } else { end }, letters)
     suffix = line[end..letters_end]
-    if is_one_of(suffix, time_units) or (suffix == "T" and is_digit_at(line, letters_end)) {
+    is_exponent = suffix is ['e' | 'E']
+    if is_one_of(suffix, time_units)
+        or is_one_of(suffix, half_days)
+        or ((is_exponent or suffix == "T") and is_digit_at(line, letters_end)) {
       end = line.skip(letters_end, digits)
-    } else if suffix.size <= 1
-        and (suffix.is_empty() or suffix[0] is 'e' | 'E')
-        and line.get(letters_end) is some('.' | ',' | ':' | '-' | '+')
-        and is_digit_at(line, letters_end + 1) {
-      end = line.skip(letters_end + 1, digits)
+    } else if (suffix.is_empty() or is_exponent) and next_part(line, letters_end) is some(digit) {
+      end = line.skip(digit, digits)
     } else {
       return end
     }
+  }
+}
+
+// Returns where a number's digits go on, if there's a separator at `at`.
+fn next_part(line: [u8], at: Size) -> Size? {
+  match line.get(at) {
+    some(',' | ':') => first_digit(line, at + 1)
+    some('.' | '-' | '+') if is_digit_at(line, at + 1) => at + 1
+    else => none
   }
 }
 
