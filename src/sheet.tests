@@ -88,6 +88,12 @@ test "a run that's cut in a date, a hash or a message with its own name has no d
   }
 }
 
+test "a run that dies on a progress line with its own name only ended early" {
+  form = "session NAME loading\rready\n"
+  expect named_sheet(form, "session heron loading").contains("No departures")
+  expect named_sheet(form, "session heron has crashed").contains("UNEXPECTED")
+}
+
 test "an unfinished line is still compared if it's a whole message, or can't start one" {
   form = "session NAME opened\nsession NAME closed\nThu Jan 7 go\n"
   expect not named_sheet(form, each("session heron opened", "link heron op", "Thu is a holiday"))
