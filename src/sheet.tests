@@ -88,6 +88,14 @@ test "a run that's cut in a date, a hash or a message with its own name has no d
   }
 }
 
+test "a run that's cut in any of those messages has no departures if it was to be redrawn" {
+  form = "{each(Varied.all).text}{each("\r", "\u{1b}[2K")}all is well\npurge\n"
+  whole = form.replace("NAME", "heron")
+  for end in 0..=whole.size {
+    expect named_sheet(form, whole.bytes[..end]).contains("No departures")
+  }
+}
+
 test "a run that dies on a progress line with its own name only ended early" {
   form = "session NAME loading\rready\n"
   expect named_sheet(form, "session heron loading").contains("No departures")
