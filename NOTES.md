@@ -9,12 +9,10 @@
   - One reference repeats "[1 h] heater on". The hour is that message's only number, so it stays by
     its sequence, and a dropped "heater on" can give "No departures". The numbers alone can't tell
     this from a step that was retried.
-- **Should every last line without a line feed go uncompared?** That would mend two rare breaches
-  of rule 6, but a hang at a prompt would then list the prompt as not reached, and a last "fatal
-  error" wouldn't be UNEXPECTED. Today a run can be accused if it's cut:
-  - in a random token, just where its first letters make a whole known message, as "id go" does in
-    "id go7x2k9q1z", or
-  - in a state that's later redrawn, and that has the run's own name in it.
+- **Should every last line without a line feed go uncompared?** That would mend a rare breach of
+  rule 6, but a hang at a prompt would then list the prompt as not reached, and a last "fatal error"
+  wouldn't be UNEXPECTED. Today a run can be accused if it's cut in a random token, just where its
+  first letters make a whole known message, as "id go" does in "id go7x2k9q1z".
 
 ## Rules that always hold
 1. The sheet cites a regularity only if it held in every successful run, and this run broke it.
@@ -55,7 +53,7 @@ Patterns
   message of 3 to 64 words. A version that two references share stays as it is, and only a message's
   first such word becomes `#`. Its versions are then one message, for the rules on numbers too.
 - A last line with no line feed isn't compared if it may be the start of a known message, or of a
-  state that a reference redrew, even if it's also the whole of another. A message with a name is known
+  state that a reference redrew, even if it's also the whole of another. One with a name is known
   with any name. If a reference redrew more than 256 bytes into a line, any longer line may be such a
   state. Nor is anything compared that the command printed after it was told to stop. The
   sheet quotes both.

@@ -137,7 +137,7 @@ Once a stream's lines have been turned into message patterns, it's proved that:
 The rest is only tested:
 - Turning lines into patterns. The two rules for numbers and the rule for names are each compared
   with a slow model, and telling a clock from a step's number is tried on drawn clocks.
-- Whether a last line was cut off. Logs are cut at every byte, and NOTES.md has two rare cases in
+- Whether a last line was cut off. Logs are cut at every byte, and NOTES.md has a rare case in
   which a run that only ended early can still be accused.
 - Which other findings are weak, and how early one is noticed if only unsteady lines show it.
 - The text of a sheet and of `learned`, and what a short sheet leaves out. Full sheets for drawn logs

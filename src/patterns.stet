@@ -38,17 +38,44 @@ fn Shaped.rows(self, id: Pattern, width: Size) -> labels.Rows {
   labels.Rows { numbers: @numbers.get(id) else no_numbers, width }
 }
 
+// The patterns that its lines have.
+fn Shaped.printed(self) -> Set<Pattern> { Set.of(@lines.filter_map(line => line)) }
+
+// The shapes that the references' lines had before being redrawn, and which of them each one had.
+// `goes_far` means that some were left out.
+type Overdrawn {
+  catalog: Catalog = Catalog {},
+  states: List<Set<Pattern>> = [],
+  goes_far: Bool = false,
+}
+
 // A spinner at the end of a growing line has many long states, so those past this aren't kept.
 const max_kept_bytes = 256
 
-// Takes the references one at a time, so that only one's text has to be in memory. `overdrawn`
-// has the unpadded shapes that their lines had before being redrawn, and `redraws_far` means that
-// some were left out. `outputs` has the lines that it was given, for claims alone.
+fn Overdrawn.add_reference(edit self, output: [[u8]]) {
+  var states = Set<Pattern>()
+  for line in output {
+    if line.all(byte => byte >= ' ') { continue }
+    _ = screen.draw(line, (state, kept) => {
+      if kept > max_kept_bytes {
+        @goes_far = true
+      } else {
+        var numbers = Numbers.new()
+        bytes = shape.of(state, edit numbers)
+        states.add(@catalog.intern_shape(bytes, numbers.size()))
+      }
+    })
+  }
+
+  @states.push(states)
+}
+
+// Takes the references one at a time, so that only one's text has to be in memory. `outputs` has
+// the lines that it was given, for claims alone.
 pub type Learner {
   catalog: Catalog,
   references: List<Shaped>,
-  overdrawn: Set<List<u8>> = Set(),
-  redraws_far: Bool = false,
+  overdrawn: Overdrawn = Overdrawn {},
   pub readonly outputs: ProofOnly<List<List<List<u8>>>> = proof_only([]),
 }
   claim @references.size == @outputs.size
@@ -86,24 +113,14 @@ pub fn Learner.add_reference(edit self, output: [[u8]]) {
   claim @outputs == old @outputs + [output]
 
   @references.push(@catalog.read(output))
+  @overdrawn.add_reference(output)
   @outputs = proof_only(@outputs + [output])
-  for line in output {
-    if line.all(byte => byte >= ' ') { continue }
-    _ = screen.draw(line, (state, kept) => {
-      if kept > max_kept_bytes {
-        @redraws_far = true
-      } else {
-        var numbers = Numbers.new()
-        @overdrawn.add(shape.unpadded(shape.of(state, edit numbers)))
-      }
-    })
-  }
 }
 
 // Whether a line that has no line feed may be just the start of a reference's message, or of a line
 // that it went on to redraw.
 pub fn Learner.may_be_cut_off(self, line: [u8]) -> Bool {
-  if @redraws_far and screen.visible(line).size > max_kept_bytes { return true }
+  if @overdrawn.goes_far and screen.visible(line).size > max_kept_bytes { return true }
 
   var numbers = Numbers.new()
   start = shape.of(line, edit numbers)
@@ -115,15 +132,22 @@ pub fn Learner.may_be_cut_off(self, line: [u8]) -> Bool {
 
   usual_stems = stems(start, is_known)
   if @catalog.shapes.any((known, _) => known != whole and has_stem(known, usual_stems))
-      or @overdrawn.any(state => has_stem(state, usual_stems)) {
+      or @overdrawn.catalog.shapes.any((state, _) => has_stem(state, usual_stems)) {
     return true
   }
 
-  // A message that has a name is known with any name.
-  renamed = Set.of(@catalog.name_forms(@references).values())
-    .filter_map(form => shape.unpadded(try names.with_name_from(start, form)))
+  // A message or a state that has a name is known with any name.
+  renamed = @catalog.renamed(@references.map(shaped => shaped.printed()), start)
   named_stems = stems(start, is_known or renamed.has(whole))
   renamed.any(known => known != whole and has_stem(known, named_stems))
+    or @overdrawn.catalog.renamed(@overdrawn.states, start)
+      .any(state => has_stem(state, named_stems))
+}
+
+// Returns the unpadded shapes that have a name, with the one that `start` has in its place.
+fn Catalog.renamed(self, printed: [Set<Pattern>], start: [u8]) -> List<List<u8>> {
+  forms = Set.of(@name_forms(printed).values())
+  forms.filter_map(form => shape.unpadded(try names.with_name_from(start, form)))
 }
 
 // Returns how an unfinished line's unpadded shape could start once it's whole. Half a word or half
@@ -189,8 +213,7 @@ fn Catalog.read(edit self, output: [[u8]]) -> Shaped {
   shaped
 }
 
-fn Catalog.name_forms(self, references: [Shaped]) -> Map<Pattern, List<u8>> {
-  printed = references.map(shaped => Set.of(shaped.lines.filter_map(line => line)))
+fn Catalog.name_forms(self, printed: [Set<Pattern>]) -> Map<Pattern, List<u8>> {
   names.generalize(List.filled_by(@widths.size, id => @widths.key_at(id)[..]), printed)
 }
 
@@ -198,7 +221,7 @@ fn Catalog.name_forms(self, references: [Shaped]) -> Map<Pattern, List<u8>> {
 data Version { form: Pattern, width: Size, kept: List<Size> }
 
 fn Catalog.versions(edit self, references: [Shaped]) -> Map<Pattern, Version> {
-  forms = @name_forms(references)
+  forms = @name_forms(references.map(shaped => shaped.printed()))
   var versions = Map<Pattern, Version>()
   for id, form in forms {
     width = @widths.value_at(id)
