@@ -122,6 +122,17 @@ test "only a second Ctrl-C cuts the grace period short" {
   })
 }
 
+test "Ctrl-C ends the wrapper by that signal, though the run has timed out" {
+  with_tool(() => {
+    Exec.register("rig", Script { steps: [:sleep(1h)], ignores_signals: true })
+    wrapper = start_command("run -r runs --no-terminal --timeout 1m rig")
+    wait(65s)
+    wrapper.signal(:int)
+    expect wrapper.wait_for_exit(1s) == 130
+    expect wrapper.stderr().contains("RUN 1: timed out")
+  })
+}
+
 test "a timeout has to be a length of time" {
   with_tool(() => {
     expect run_command("run -r runs --timeout={each("0s", "-1s", "soon")} rig").exit_code == 2

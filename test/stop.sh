@@ -22,6 +22,16 @@ expect_text paused/1/run.json '"state": "T"'
 # A command that ends in time hasn't timed out, though what it left behind is still running.
 expect_exit 3 "$PROGRAM" run -r early --timeout 900ms sh -c 'sleep 300 & exit 3'
 
+# Nor was it interrupted, if it had crashed before the wrapper got a signal. Here its leftover waits
+# for the crash, and sends that.
+cat > crash.sh <<'END'
+(until grep -q ') Z ' /proc/$$/stat; do sleep 0.01; done; kill -TERM "$WRAPPER"; sleep 300) &
+ulimit -c 0
+kill -SEGV $$
+END
+expect_exit 143 sh -c 'WRAPPER=$$ exec "$0" run -r crashed sh crash.sh' "$PROGRAM"
+expect_text crashed/1/sheet.txt 'RUN 1: killed by SIGSEGV'
+
 # Neither a flood of output nor a reader that's stuck delays the timeout.
 flood='while :; do echo out; echo err >&2; done'
 "$PROGRAM" run -r flood --timeout 1s sh -c "$flood" 2>&1 |
