@@ -32,6 +32,22 @@ END
 expect_exit 143 sh -c 'WRAPPER=$$ exec "$0" run -r crashed sh crash.sh' "$PROGRAM"
 expect_text crashed/1/sheet.txt 'RUN 1: killed by SIGSEGV'
 
+# A shutdown signals every process. The command may exit with 0 before the wrapper has had its turn,
+# and that's no success.
+"$PROGRAM" run -r shutdown sh -c \
+  'trap "exit 0" TERM; echo $$ > command.pid; while :; do sleep 0.01; done' > out 2> err &
+wrapper=$!
+wait_until '[ -s command.pid ]'
+kill -STOP $wrapper
+kill -TERM $wrapper "$(cat command.pid)"
+wait_until '! grep -q ") [^Z] " /proc/$(cat command.pid)/stat'
+kill -CONT $wrapper
+code=0
+wait $wrapper || code=$?
+expect_exit 0 "$PROGRAM" list -r shutdown
+expect_text out 'interrupted by SIGTERM'
+[ $code = 143 ]
+
 # Neither a flood of output nor a reader that's stuck delays the timeout.
 flood='while :; do echo out; echo err >&2; done'
 "$PROGRAM" run -r flood --timeout 1s sh -c "$flood" 2>&1 |
