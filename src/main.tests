@@ -133,6 +133,20 @@ test "Ctrl-C ends the wrapper by that signal, though the run has timed out" {
   })
 }
 
+test "any signal ends the wrapper whenever it comes, and the run is put down to what came first" {
+  signal = each(unix.SignalKind.hup, :int, :quit, :term)
+  (moment, ignores_signals) = each((1s, false), (1s, true), (55s, true), (65s, true))
+  with_tool(() => {
+    Exec.register("rig", Script { steps: [:sleep(1h)], ignores_signals })
+    wrapper = start_command("run -r runs --no-terminal --timeout 1m rig")
+    wait(moment)
+    wrapper.signal(signal)
+    expect wrapper.wait_for_exit(1m) == 128 + signal.number
+    expect saved_outcome().stop?.cause
+      == some(if moment < 1m { :signal(signal.number) } else { :timeout(1m) })
+  })
+}
+
 test "a timeout has to be a length of time" {
   with_tool(() => {
     expect run_command("run -r runs --timeout={each("0s", "-1s", "soon")} rig").exit_code == 2

@@ -102,6 +102,17 @@ fn no_terminal() -> error.Error { error.other("can't open a terminal, so try --n
 pub fn Supervisor.watch(edit self, recording: Recording, signals: sockets.SignalQueue) -> Outcome {
   claim if succeeds and io.File.add failed _ { @write_error is not none }
 
+  // A run during which the wrapper was signaled is never a success.
+  claim if succeeds and sockets.SignalQueue.next returned some(_) { not result.is_success() }
+
+  // A failure is only put down to a stop if the command was seen to be running then.
+  claim if succeeds
+      and old @stop is none
+      and result.stop is not none
+      and result.status is not :exited(0) {
+    kernel.has_exited returned false
+  }
+
   // With this on, a wait only reports the kind of pause that comes from using the terminal.
   Exec.defer_reaping(@child, true)
   while not Exec.has_ended(@child) {
