@@ -87,7 +87,10 @@ Running
   if it's suspended for using the user's terminal, it's stopped as at a timeout. Ctrl-Z suspends
   only the wrapper.
 - SIGINT, SIGTERM, SIGHUP and SIGQUIT are passed on, and the wrapper ends by the same signal after
-  printing the sheet. A second Ctrl-C kills the command at once.
+  printing the sheet. Once the command has been told to stop, Ctrl-C kills it at once, and the other
+  signals wait for the grace period.
+- If the command has already failed or timed out when a signal comes, that stays its ending. If it
+  has just exited with 0, it's "interrupted", since a shutdown may have reached it first.
 - Processes that outlive the command get one second, and are then killed. That isn't a failure.
 - If the output can't be recorded, the command still runs to its end, but the rest of its output is
   lost, and the wrapper exits with 125.

@@ -110,7 +110,7 @@ fn run(folder: Path, plan: Plan) -> u8 {
   recording = archive.begin(folder, [plan.program] + plan.arguments, Clock.now())
   number = recording.run.number
   with Progress = echo.Tally.new() {
-    ((outcome, save_error), stdout_error, stderr_error) = tasks.all(
+    (Recorded { outcome, interrupt, save_error }, stdout_error, stderr_error) = tasks.all(
       () => record(folder, plan, recording),
       () => echo.follow(archive.output_path(folder, number, :stdout), :stdout),
       () => echo.follow(archive.output_path(folder, number, :stderr), :stderr),
@@ -126,13 +126,18 @@ fn run(folder: Path, plan: Plan) -> u8 {
     }
 
     if (stdout_error else stderr_error) is some(failure) { fail failure }
-    repeat_signal(outcome)
+
+    // Shells expect a program that's interrupted to end by the same signal.
+    if interrupt is some(signal) { Signals.exit_with_signal(signal) }
     exit_code(outcome)
   }
 }
 
+// `interrupt` is the first signal that the wrapper got, even if that isn't what ended the run.
+data Recorded { outcome: Outcome, interrupt: unix.SignalKind?, save_error: io.Error? }
+
 // A failure to save is returned, since failing would cut short the output that's being passed on.
-fn record(folder: Path, plan: Plan, recording: archive.Recording) -> (Outcome, io.Error?) {
+fn record(folder: Path, plan: Plan, recording: archive.Recording) -> Recorded {
   // The ending that's saved is the one that was seen, and only if no output was lost.
   claim before archive.Recording.finish(_, _, saved) {
     any supervise.Supervisor.watch(supervisor, _, _) returned seen {
@@ -148,9 +153,12 @@ fn record(folder: Path, plan: Plan, recording: archive.Recording) -> (Outcome, i
 
     outcome = supervisor.watch(recording, signals)
     Progress.finish()
-    if supervisor.write_error is some(failure) { return (outcome, some(failure)) }
-    _ = recording.finish(folder, outcome) catch e { return (outcome, some(e)) }
-    (outcome, none)
+    var save_error = supervisor.write_error
+    if save_error is none {
+      _ = recording.finish(folder, outcome) catch e { save_error = e }
+    }
+
+    Recorded { outcome, interrupt: supervisor.interrupt else signals.next(0s), save_error }
   })
 }
 
@@ -163,14 +171,6 @@ fn conclude(folder: Path, number: RunNumber, outcome: Outcome) {
     io.print_error(
       "differently: run {number} succeeded, and the processes that it left were killed"
     )
-  }
-}
-
-// Shells expect a program that's interrupted to end by the same signal.
-fn repeat_signal(outcome: Outcome) {
-  if outcome.stop?.cause is some(:signal(number))
-      and unix.SignalKind.of_number(number) is some(signal) {
-    Signals.exit_with_signal(signal)
   }
 }
 

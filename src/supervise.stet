@@ -41,7 +41,9 @@ pub type Supervisor {
   taps: List<Tap>,
   earlier_memory_kills: Int?,
   stop: Stop? = none,
-  is_lingering: Bool = false,  // The command has exited, and only its leftovers are running.
+  // The command exited before any stop, though its leftovers may not have.
+  is_lingering: Bool = false,
+  pub readonly interrupt: unix.SignalKind? = none,  // The first signal that the wrapper got.
   pub readonly write_error: io.Error? = none,
 }
 
@@ -125,15 +127,15 @@ pub fn Supervisor.watch(edit self, recording: Recording, signals: sockets.Signal
 
     @record(recording, chunk_bytes)
     if received is some(signal) {
-      @escalate(recording, :signal(signal.number), signal)
+      @pass_on(recording, signal)
     } else if waited is :stopped(_) {
       @escalate(recording, :wanted_terminal, :term)
     } else if @time_left() <= 0s {
-      @is_lingering = @stop is none and kernel.has_exited(Exec.pid(@child))
-      if not @is_lingering { @escalate(recording, :timeout(@plan.timeout), :term) }
+      @escalate(recording, :timeout(@plan.timeout), :term)
     }
   }
 
+  if signals.next(0s) is some(signal) { @pass_on(recording, signal) }
   took = @elapsed()
   @record(recording, max_drained_bytes)
 
@@ -141,12 +143,14 @@ pub fn Supervisor.watch(edit self, recording: Recording, signals: sockets.Signal
   usage = @usage()
   left_processes = Exec.killed_leftovers(@child)
   Exec.defer_reaping(@child, false)
+  status = status_of(exec.wait_for_end(@child))
   Outcome {
-    status: status_of(exec.wait_for_end(@child)),
+    status,
     took,
     stdout: @taps[0].capture,
     stderr: @taps[1].capture,
-    stop: @stop,
+    // A shutdown signals every process, so an exit with 0 may be the command's answer to that.
+    stop: if @is_lingering and status is not :exited(0) { none } else { @stop },
     usage,
     left_processes,
     machine_ran_out_of_memory: @earlier_memory_kills is some(before)
@@ -161,11 +165,17 @@ fn Supervisor.time_left(self) -> Duration {
   if stop.was_forced { forever } else { @plan.grace - (@elapsed() - stop.at) }
 }
 
+fn Supervisor.pass_on(edit self, recording: Recording, signal: unix.SignalKind) {
+  @interrupt = @interrupt else signal
+  @escalate(recording, :signal(signal.number), signal)
+}
+
 // Tells the command to stop, or kills it if it has been told already.
 fn Supervisor.escalate(edit self, recording: Recording, cause: Cause, signal: unix.SignalKind) {
-  if Exec.has_ended(@child) { return }
   now = @elapsed()
   if edit @stop is some(stop) {
+    if Exec.has_ended(@child) { return }
+
     // Only a second Ctrl-C cuts the grace period short. Terminals, timeout(1) and sudo may all
     // deliver one request twice.
     is_insistent = signal is :int and now - stop.at >= repeat_window
@@ -175,6 +185,8 @@ fn Supervisor.escalate(edit self, recording: Recording, cause: Cause, signal: un
     return
   }
 
+  @is_lingering = Exec.has_ended(@child) or kernel.has_exited(Exec.pid(@child))
+  if @is_lingering and cause is not :signal(_) { return }
   @stop = Stop { cause, at: now, processes: kernel.activities(Exec.pid(@child)) }
 
   // What it prints from here on is its reaction to being stopped, and no evidence of why it hung.

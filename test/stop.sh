@@ -44,9 +44,9 @@ wait_until '! grep -q ") [^Z] " /proc/$(cat command.pid)/stat'
 kill -CONT $wrapper
 code=0
 wait $wrapper || code=$?
+[ $code = 143 ]
 expect_exit 0 "$PROGRAM" list -r shutdown
 expect_text out 'interrupted by SIGTERM'
-[ $code = 143 ]
 
 # Neither a flood of output nor a reader that's stuck delays the timeout.
 flood='while :; do echo out; echo err >&2; done'
