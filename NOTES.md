@@ -13,6 +13,12 @@
   rule 6, but a hang at a prompt would then list the prompt as not reached, and a last "fatal error"
   wouldn't be UNEXPECTED. Today a run can be accused if it's cut in a random token, just where its
   first letters make a whole known message, as "id go" does in "id go7x2k9q1z".
+- **Should numbers stay if their order is different in every reference?** They do today, so a missing
+  one is named. But 100,000 of them, as from a test that visits blocks at random, take 30 s, and a
+  million would take about an hour. Some also keep an order by chance, and the run is then called OUT
+  OF ORDER. Making them `#` above some count would mend both, and leave a missing one unnamed.
+- **Should Ctrl-Z suspend the command too, or be ignored?** It suspends only the wrapper. The command
+  then stalls as soon as its output backs up, and that time counts, so a sound run can be "timed out".
 
 ## Rules that always hold
 1. The sheet cites a regularity only if it held in every successful run, and this run broke it.
@@ -90,7 +96,12 @@ Running
   printing the sheet. Once the command has been told to stop, Ctrl-C kills it at once, and the other
   signals wait for the grace period.
 - If the command has already failed or timed out when a signal comes, that stays its ending. If it
-  has just exited with 0, it's "interrupted", since a shutdown may have reached it first.
+  has just exited with 0, it's "interrupted", since a shutdown may have reached it first. A command
+  that's signaled by itself, or well before the wrapper, and exits with 0 has succeeded.
+- The command gets the wrapper's variables, apart from those that start with STET_. Under nohup, the
+  wrapper ignores SIGHUP, and the command only gets one that's sent to it directly.
 - Processes that outlive the command get one second, and are then killed. That isn't a failure.
 - If the output can't be recorded, the command still runs to its end, but the rest of its output is
   lost, and the wrapper exits with 125.
+- If the output is recorded but can't be passed on, as to a full disk, the wrapper exits with 125 for
+  standard output, and says nothing for standard error. A reader that goes away is no error.

@@ -30,7 +30,14 @@ The first failure's sheet passes over the log's usual ERRORs, and has this in it
          "# valve closed" (occurrence 31) and 9 more of it
          "# cycle 32: chamber at # C"
 
-A `#` stands for a time, a reading or an identifier, whose value isn't compared.
+A `#` stands for a time, a reading or an identifier, whose value isn't compared. Whatever else
+varies makes a different message, so a harmless line can be called UNEXPECTED, and its usual form
+SKIPPED. That goes for:
+- a unit or a time zone, as in "998 KB" and "1.2 MB", or CET and CEST,
+- a hex dump, a MAC address, or a row of dots that grows,
+- a run's own name, if there are fewer than three references, or its line has two such names or
+  fewer than three words, and
+- a padded number that fills its column just after another's comma or colon, as in "99.0,100.0".
 
 ## Skipped, or not reached
 
@@ -93,14 +100,16 @@ whatever its command line.
 - The command's standard output is a terminal, so that a crash doesn't lose lines that it had
   buffered. `--no-terminal` gives it a pipe.
 - `run` exits with the command's code, or 128 plus its signal. 124 means that the wrapper stopped
-  it, 125 that the wrapper failed, 126 or 127 that it couldn't start, and 2 a wrong option.
+  it, 125 that the wrapper failed, 126 or 127 that it couldn't start, and 2 a wrong option. If the
+  wrapper is interrupted, it ends by that signal.
 - FOLDER/NUMBER holds a run's `stdout`, `stderr`, `run.json` and `sheet.txt`. To stop using a
   reference, as after the test has changed, delete that folder.
 
 A sheet for a million lines against ten references takes about 5 s and 700 MB, or several times as
 long if threads share the log. If every line keeps a number of its own, as with a simulated clock
 that's the same in each run, it takes about 12 s and 1.5 GB. The comparison is done in memory, at 60
-bytes a line or more.
+bytes a line or more. If numbered lines come in a wholly different order in each run, the time grows
+with the square of their count: 2 s for 25,000, and 30 s for 100,000.
 
 ## What's proved, and what's tested
 
@@ -114,6 +123,8 @@ Of the runs, it's proved that:
 - A recorded ending is summed up as "succeeded", "timed out", "killed" or "exited" just when that's
   what it was, and is given the exit code above. Finding out how a real process ended is only tested,
   as is the longer account under HOW IT ENDED.
+- A run isn't a success if the wrapper received a signal while it watched the command. A failure is
+  only put down to a timeout or a signal after a check that the command hadn't already exited.
 
 Once a stream's lines have been turned into message patterns, it's proved that:
 - A slip is named exactly when the three conditions above hold, and is skipped if it could be either.
@@ -136,7 +147,8 @@ Once a stream's lines have been turned into message patterns, it's proved that:
 
 The rest is only tested:
 - Turning lines into patterns. The two rules for numbers and the rule for names are each compared
-  with a slow model, and telling a clock from a step's number is tried on drawn clocks.
+  with a slow model, and telling a clock from a step's number is tried on drawn clocks. Dates,
+  padding, redrawn lines and names beside numbers are drawn too.
 - Whether a last line was cut off. Logs are cut at every byte, and NOTES.md has a rare case in
   which a run that only ended early can still be accused.
 - Which other findings are weak, and how early one is noticed if only unsteady lines show it.
