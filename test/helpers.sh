@@ -25,7 +25,8 @@ expect_gone() {
   if kill -0 "$(cat "$1")" 2> /dev/null; then echo "the process in $1 is still running"; exit 1; fi
 }
 
-# Waits up to 20 seconds for a shell command to succeed.
+# Waits up to 20 seconds for a shell command to succeed. Wait on a file that no earlier case wrote,
+# since a background job may not have emptied it yet.
 wait_until() {
   for _ in $(seq 400); do
     if eval "$1" 2> /dev/null; then return; fi

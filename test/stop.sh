@@ -54,9 +54,9 @@ flood='while :; do echo out; echo err >&2; done'
   { wait_until 'grep -q outcome flood/1/run.json'; cat > /dev/null; } || exit 1
 
 # A signal is passed on, even during a flood, and then ends the wrapper too.
-"$PROGRAM" run -r signaled sh -c "$flood" > out 2> err &
+"$PROGRAM" run -r signaled sh -c "$flood" > signaled.out 2> err &
 wrapper=$!
-wait_until '[ -s out ]'
+wait_until '[ -s signaled.out ]'
 kill -TERM $wrapper
 code=0
 wait $wrapper || code=$?
