@@ -65,8 +65,8 @@ test "a command that doesn't start leaves no run" {
   })
 }
 
-fn saved_outcome() -> Outcome {
-  saved = read_file("runs/1/run.json") else panic("the run has a record")
+fn saved_outcome(number: Int = 1) -> Outcome {
+  saved = read_file("runs/{number}/run.json") else panic("the run has a record")
   json.decode<Record>(saved).outcome else panic("the run has ended")
 }
 
@@ -144,6 +144,27 @@ test "any signal ends the wrapper whenever it comes, and the run is put down to 
     expect wrapper.wait_for_exit(1m) == 128 + signal.number
     expect saved_outcome().stop?.cause
       == some(if moment < 1m { :signal(signal.number) } else { :timeout(1m) })
+  })
+}
+
+test "a timeout and a grace period end when they would have, however often Ctrl-Z comes" {
+  sim.set_max_delay(0ms)
+  (first_signal, code) = each((unix.SignalKind.term, 124), (:int, 130))
+  with_tool(() => {
+    Exec.register("rig", Script { steps: [:sleep(1h)], ignores_signals: true })
+    for is_pressed in [false, true] {
+      wrapper = start_command("run -r runs --no-terminal --timeout 9s --grace 20s rig")
+      for second in 1..25 {
+        wait(1s)
+        if is_pressed { wrapper.signal(:tstp) }
+        if first_signal is :int and second == 5 { wrapper.signal(:int) }
+      }
+
+      expect wrapper.wait_for_exit(1m) == code
+    }
+
+    expect saved_outcome(2) == saved_outcome(1)
+    expect Exec.signals == [first_signal, :cont, :kill, first_signal, :cont, :kill]
   })
 }
 
