@@ -17,8 +17,6 @@
   one is named. But 100,000 of them, as from a test that visits blocks at random, take 30 s, and a
   million would take about an hour. Some also keep an order by chance, and the run is then called OUT
   OF ORDER. Making them `#` above some count would mend both, and leave a missing one unnamed.
-- **Should Ctrl-Z suspend the command too, or be ignored?** It suspends only the wrapper. The command
-  then stalls as soon as its output backs up, and that time counts, so a sound run can be "timed out".
 
 ## Rules that always hold
 1. The sheet cites a regularity only if it held in every successful run, and this run broke it.
@@ -34,6 +32,7 @@
 8. The wrapper passes the command's output on unchanged, and leaves none of its processes running.
 9. An elapsed clock beside numbered steps, or in a loop, doesn't change the verdict: a step that ran
    isn't accused, and a skipped or repeated line is named. README.md says which clocks that leaves out.
+10. Ctrl-Z changes neither a run's output nor its ending.
 
 ## Other rules
 Patterns
@@ -90,8 +89,10 @@ Departures
 
 Running
 - The command is unattended. If the wrapper's input is a terminal, the command gets /dev/null, and
-  if it's suspended for using the user's terminal, it's stopped as at a timeout. Ctrl-Z suspends
-  only the wrapper.
+  if it's suspended for using the user's terminal, it's stopped as at a timeout.
+- SIGTSTP to the wrapper is ignored from the command's start until its ending is saved. Nothing is
+  printed or passed on, and no timeout or grace period moves. The command itself only ignores SIGTSTP
+  if the wrapper was started that way.
 - SIGINT, SIGTERM, SIGHUP and SIGQUIT are passed on, and the wrapper ends by the same signal after
   printing the sheet. Once the command has been told to stop, Ctrl-C kills it at once, and the other
   signals wait for the grace period.

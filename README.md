@@ -102,6 +102,9 @@ whatever its command line.
 - `run` exits with the command's code, or 128 plus its signal. 124 means that the wrapper stopped
   it, 125 that the wrapper failed, 126 or 127 that it couldn't start, and 2 a wrong option. If the
   wrapper is interrupted, it ends by that signal.
+- Ctrl-Z is ignored until the run's ending is saved, so that a test can't freeze with a valve open.
+  SIGSTOP sent to the wrapper can still stall the command. In a pipeline, Ctrl-Z still suspends a
+  reader such as `tee`, while the run goes on. Once it's over, press Ctrl-Z again and type `fg`.
 - FOLDER/NUMBER holds a run's `stdout`, `stderr`, `run.json` and `sheet.txt`. To stop using a
   reference, as after the test has changed, delete that folder.
 

@@ -111,7 +111,7 @@ fn run(folder: Path, plan: Plan) -> u8 {
   number = recording.run.number
   with Progress = echo.Tally.new() {
     (Recorded { outcome, interrupt, save_error }, stdout_error, stderr_error) = tasks.all(
-      () => record(folder, plan, recording),
+      () => ignoring_ctrl_z(() => record(folder, plan, recording)),
       () => echo.follow(archive.output_path(folder, number, :stdout), :stdout),
       () => echo.follow(archive.output_path(folder, number, :stderr), :stderr),
     )
@@ -131,6 +131,12 @@ fn run(folder: Path, plan: Plan) -> u8 {
     if interrupt is some(signal) { Signals.exit_with_signal(signal) }
     exit_code(outcome)
   }
+}
+
+// A suspended wrapper would stall the command as soon as its output backed up. The signal goes to a
+// queue of its own that nothing reads, so it's never taken for an interruption.
+fn ignoring_ctrl_z<E>(work: fn() -> Recorded fails E) -> Recorded {
+  sockets.receive_signals([:tstp], _ => work())
 }
 
 // `interrupt` is the first signal that the wrapper got, even if that isn't what ended the run.

@@ -83,6 +83,21 @@ expect_text interrupted.out safe
 expect_exit 125 "$PROGRAM" learned -r interrupted
 expect_text err 'no run has succeeded'
 
+# Ctrl-Z does suspend a reader, as after `| tee`. That doesn't hold up the run. Once it's saved, the
+# wrapper can be suspended too, so that the shell gets its terminal back, and `fg` loses nothing.
+env --default-signal "$PROGRAM" run -r piped sh -c \
+  'echo 0; until [ -e pressed ]; do sleep 0.01; done; seq 100000' < /dev/null 2>&1 |
+  env --default-signal cat > piped.out &
+job=$(jobs -p %+)
+wait_until '[ -s piped.out ]'
+kill -TSTP -$job
+: > pressed
+# This is in a subshell, since bash leaves any loop when one of its own jobs is suspended.
+(wait_until 'kill -TSTP -$job; grep -q ") T " /proc/$job/stat')
+expect_text piped/1/run.json '"exited": 0'
+kill -CONT -$job
+(wait_until 'seq 0 100000 | cmp -s - piped.out')
+
 # The command ignores SIGTSTP only if it would have without the wrapper, and doesn't block it.
 for setting in --default-signal=TSTP --ignore-signal=TSTP; do
   expect_exit 0 env --default-signal $setting "$PROGRAM" run -r own grep '^Sig[BI]' /proc/self/status
