@@ -377,6 +377,27 @@ test "there's no sheet if a reference has been altered" {
   })
 }
 
+test "a plain file that's named by a number changes no page, and is left alone" {
+  with_tool(() => {
+    record_references()
+    skipping: List<ScriptStep> = [:stdout("power on at 1 mV\nignite\n")]
+    _ = run_rig(skipping, code: 1)
+    commands = ["report -r runs", "list -r runs", "learned -r runs"]
+    pages = commands.map(command => run_command(command))
+
+    stray = each(4, 20270108)
+    write_file("runs/{stray}", "minutes of the board\n")
+    expect commands.map(command => run_command(command)) == pages
+    expect run_command("report -r runs {stray}")
+      == CommandResult { exit_code: 125, stderr: "differently: there's no run {stray}\n" }
+
+    result = run_rig(skipping, code: 1)
+    expect result.exit_code == 1
+    expect result.stderr.contains("FOR RUN {stray + 1}:") and result.stderr.contains("SKIPPED")
+    expect read_file("runs/{stray}") == some("minutes of the board\n")
+  })
+}
+
 test "what's been learned can be listed" {
   sim.set_max_delay(0ms)
   with_tool(() => {
