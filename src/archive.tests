@@ -1,3 +1,4 @@
+import file_details
 import sim
 import system { FakeDisk }
 import tasks
@@ -41,6 +42,74 @@ test "a damaged run is an error, and isn't passed over" {
   expect read_output("runs", 1, run.record.outcome, :stdout) fails error.Error { .. }
   io.save("runs/1/run.json", "\{")
   expect runs("runs") fails error.Error { .. }
+}
+
+// What a number in the folder may name, and how that has to be treated.
+table Entry           | is_reference: Bool | is_error: Bool {
+  success             | true               | false
+  link_to_success     | true               | false
+  plain_file          | false              | false
+  link_to_plain_file  | false              | false
+  empty_folder        | false              | false
+  damaged_record      | false              | true
+  denied_record       | false              | true
+  folder_as_record    | false              | true
+  record_below_a_file | false              | true
+}
+
+// Gives the entry the next number.
+fn add_entry(entry: Entry) {
+  number = record_run("a", :exited(0)).number
+  place = run_folder("runs", number)
+  saved = record_path("runs", number)
+  match entry {
+    :success | :link_to_success => {}
+    :plain_file | :link_to_plain_file => {
+      io.remove_tree(place)
+      io.save(place, "minutes")
+    }
+    :empty_folder => {
+      io.remove_tree(place)
+      io.make_folders(place)
+    }
+    :damaged_record => io.save(saved, "\{")
+    :denied_record => Fs.denied.push("runs/{number}/run.json")
+    :folder_as_record => {
+      io.remove(saved)
+      io.make_folders(saved)
+    }
+    :record_below_a_file => {
+      io.remove(saved)
+      file_details.make_symlink("stdout/run.json", saved)
+    }
+  }
+
+  if entry is :link_to_success | :link_to_plain_file {
+    io.rename(place, "runs/aside-{number}")
+    file_details.make_symlink_below(io.Folder.open_to_edit("runs"), "{number}", "aside-{number}")
+  }
+}
+
+test "whatever is in the folder, every success is a reference, unless a run can't be read" {
+  entries = [each(Entry.all), :success, each(Entry.all)]
+  for entry in entries { add_entry(entry) }
+  files = copy Fs.files
+  if entries.any(entry => entry.is_error) {
+    expect references() fails _
+  } else {
+    expect references().map(reference => Int(reference.number))
+      == [1, 2, 3].filter(number => entries[number - 1].is_reference)
+  }
+
+  expect Fs.files == files
+}
+
+test "whatever fails, no success is left out unannounced" {
+  for entry in [Entry.success, :plain_file, :link_to_success] { add_entry(entry) }
+  simulate(() => {
+    found = references() catch _ { return }
+    expect found.map(reference => reference.number) == [1, 3]
+  })
 }
 
 test "whatever fails, a reference has all of its output" {
