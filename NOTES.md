@@ -33,6 +33,7 @@
 9. An elapsed clock beside numbered steps, or in a loop, doesn't change the verdict: a step that ran
    isn't accused, and a skipped or repeated line is named. README.md says which clocks that leaves out.
 10. Ctrl-Z changes neither a run's output nor its ending.
+11. No successful run in the folder is left out of the references unannounced.
 
 ## Other rules
 Patterns
@@ -85,7 +86,11 @@ Departures
   skip's entry, but if the skip is weak, a strong reordering among them has an entry too.
 - A short sheet has the three earliest departures and weaker signs of each stream, and cuts lines at
   160 bytes. `--all` lifts those limits.
-- If any run.json is damaged, or a reference's output has changed size, there's an error and no sheet.
+- If any run.json is damaged or can't be read, or a reference's output has changed size, there's an
+  error and no sheet.
+- A plain file in the folder isn't a run, and nor is a link to one. If it's named by a number, new
+  runs get higher ones. A link to a run's folder is a run, but one that leads out of the runs folder
+  is an error.
 
 Running
 - The command is unattended. If the wrapper's input is a terminal, the command gets /dev/null, and

@@ -106,7 +106,7 @@ whatever its command line.
   SIGSTOP sent to the wrapper can still stall the command. In a pipeline, Ctrl-Z still suspends a
   reader such as `tee`, while the run goes on. Once it's over, press Ctrl-Z again and type `fg`.
 - FOLDER/NUMBER holds a run's `stdout`, `stderr`, `run.json` and `sheet.txt`. To stop using a
-  reference, as after the test has changed, delete that folder.
+  reference, as after the test has changed, delete that folder. Plain files in FOLDER are passed over.
 
 A sheet for a million lines against ten references takes about 5 s and 700 MB, or several times as
 long if threads share the log. If every line keeps a number of its own, as with a simulated clock

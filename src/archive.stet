@@ -43,7 +43,7 @@ pub fn output_path(folder: Path, number: RunNumber, stream: Stream) -> Path {
 
 fn record_path(folder: Path, number: RunNumber) -> Path { "{run_folder(folder, number)}/run.json" }
 
-// In rising order. Other names in the folder are left alone.
+// The numbers that are taken, by a run or by anything else, in rising order.
 fn numbers(folder: Path) -> List<RunNumber> {
   claim if succeeds {
     any io.list_names(listed) returned names {
@@ -98,12 +98,21 @@ spec fn is_recorded(run: Run) -> Bool {
   any read_record(_, asked) returned saved { asked == run.number and saved == some(run.record) }
 }
 
-// Returns none for a run that's being set up, which has no record yet.
+// Returns none for a run that's being set up, which has no record yet, and for a plain file, which
+// isn't a run.
 fn read_record(folder: Path, number: RunNumber) -> Record? {
-  claim if succeeds and result is none { io.read failed io.Error { reason: :missing, .. } }
+  claim if succeeds and result is none {
+    io.read failed io.Error { reason: :missing, .. } or any io.stat(path) returned some(found) {
+      path == run_folder(folder, number) and found.kind is :file
+    }
+  }
 
-  saved = io.read(record_path(folder, number)) catch io.Error { reason: :missing, .. } {
-    return none
+  saved = io.read(record_path(folder, number)) catch e {
+    match e.reason {
+      :missing => return none
+      :not_folder if io.stat(run_folder(folder, number))?.kind is some(:file) => return none
+      else => fail e
+    }
   }
 
   json.decode_saved<Record>(saved) catch e {
