@@ -450,3 +450,17 @@ test "what's been learned has no elapsed clock, whether or not a step was retrie
     ]
   })
 }
+
+test "references from two zones have their messages in common" {
+  with_tool(() => {
+    for (minute, zone) in [(10, "GMT"), (11, "BST")] {
+      _ = run_rig([1, 2, 3].map(n => :stdout("09:{minute}:0{n}.250 {zone} step {n} done\n")))
+    }
+
+    expect run_command("learned -r runs").stdout.lines()[5..8] == [
+      "           1  \"# # step 1 done\"  before \"# # step 2 done\"",
+      "           1  \"# # step 2 done\"  before \"# # step 3 done\"",
+      "           1  \"# # step 3 done\"",
+    ]
+  })
+}
