@@ -64,6 +64,38 @@ test "any two dates in one format have the same shape" (seed: u32) {
   }
 }
 
+const zone_names = "UTC GMT BST IST CET CEST EET EEST EST EDT CST CDT MST MDT PST PDT "
+  + "AKST AKDT JST ACST ACDT AEST AEDT NZST NZDT"
+
+test "any zone's name after any time of day is a slot of its own" {
+  ahead = each("", "[", "at=", "Fri Mar 26 ", "2027-03-26T", "26/Mar/2027:", "8:00-", "wait...")
+  time = each("9:05", "23:59", "00:00:00", "9:5:3", "23:59:60.250", "10:00:01,5", "10:00.5")
+  half_day = each("", "PM", " AM", " pm")
+  for zone in zone_names.words() {
+    for (gap, behind) in [(" ", ""), ("   ", " 2027 go"), (" ", "]go"), (" ", "│go")] {
+      expect shape_text("{ahead}{time}{half_day}{gap}{zone}{behind}")
+        == shape_text("{ahead}{time}{half_day} 7{behind}")
+    }
+  }
+}
+
+test "a zone's name is kept anywhere else, and so is any other word after a time" {
+  for zone in zone_names.words() {
+    for ahead in [
+      "", "mode ", "10 ", "10.00 ", "5 PM ", ":00 ", "10: ", "3:1 ", "ch1:30 ", "10.0.0.1:22 ",
+      "8080:80 ", "10:00", "10:00, ", "[10:00] ", "10:00 (", "10:00 2027 ", "10:00 go ",
+    ] {
+      expect shape_text("{ahead}{zone}").ends_with(zone)
+    }
+
+    for word in ["{zone}X", "X{zone}", "{zone}_ON", "{zone}Á", zone.lower_ascii(), "WET", "ABORT"] {
+      expect shape_text("10:00:01 {word} go") == "# {word} go"
+    }
+
+    expect shape_text("10:00 {zone}5 10:00 UTC {zone}") == "# {zone}# # # {zone}"
+  }
+}
+
 const readings = "0 17 -3 +4 1,024 0.5 -0.25 .5 -.5 1e5 1.5e3 -2.5e-07 3E+8 998µs 4μs -1.5ms 1m30s"
 
 test "any two readings in one place have the same shape" {

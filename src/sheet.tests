@@ -205,3 +205,35 @@ test "other words after a time still differ, and so do zones' names elsewhere" {
   expect sheet.contains("UNEXPECTED at line 2.") and sheet.contains("> 3 | 14:00:02 filter")
   expect sheet.contains("these)\n     \"# START pump\"\n     \"# filter mode EST\"\n")
 }
+
+const zoned_lines: List<Text> = [
+  "10:00:01 ZONE",
+  "Fri Mar 26 10:00:01 ZONE 2027 go",
+  "[2:10 PM ZONE] session NAME opened",
+  "session NAME opened at 8:00pm ZONE",
+  "session NAME at 10:00 ZONE is loading\rloaded",
+]
+
+// What a sheet concludes, without the lines that it quotes at its end.
+fn verdict(form: Str, output: Str) -> Text { named_sheet(form, output).cut_text("Last lines").0 }
+
+test "a run that's cut in any zone's name gets the verdict of one that's cut just before it" {
+  line = each(zoned_lines)
+  zone = each("UTC", "GMT", "BST", "IST", "CEST", "EST", "MDT", "PST", "AKDT", "JST", "NZST")
+  ahead = line.cut_text("ZONE").0
+  own = "on\n{ahead.replace("NAME", "heron")}"
+  for size in 1..zone.size {
+    // A later message looks just like the unfinished line.
+    form = "on\n{line.replace("ZONE", "CET")}\npurge\n{ahead}{zone[..size]}\n"
+    expect verdict(form, "{own}{zone[..size]}") == verdict(form, own)
+    whole = form.replace("NAME", "heron").replace("CET", zone)
+    for end in 0..=whole.size { expect verdict(form, whole[..end]).contains("No departures") }
+  }
+}
+
+test "a run that's cut where a longer word spells a zone has no departures" {
+  line = each(zoned_lines)
+  form = "{line.replace("ZONE", "ESTABLISHED")}\npurge\n{line.replace("ZONE", "CET")}\n"
+  whole = form.replace("NAME", "heron")
+  for end in 0..=whole.size { expect verdict(form, whole[..end]).contains("No departures") }
+}
