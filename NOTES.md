@@ -34,6 +34,8 @@
    isn't accused, and a skipped or repeated line is named. README.md says which clocks that leaves out.
 10. Ctrl-Z changes neither a run's output nor its ending.
 11. No successful run in the folder is left out of the references unannounced.
+12. A change between the zones that README.md lists doesn't change the verdict, even if the run is cut
+    off inside a zone's name.
 
 ## Other rules
 Patterns
@@ -44,6 +46,10 @@ Patterns
 - Numbers, dates, addresses, hashes, UUIDs and names in /tmp/ become `#`. So a changed value, as in
   "status 0" and "status 5", isn't a departure. Numbers with just a comma or a colon between them
   are one value, with or without signs. A weekday or a month is English, and has a date after it.
+- One of README.md's zones becomes a `#` of its own if only spaces come between it and a time of day.
+  That's H:MM or H:M:S, with or without a fraction after a dot or a comma, and AM, PM, am or pm. Its
+  values aren't checked, but "3:1", "ch1:30" and "10.0.0.1:22" aren't times. The zone has to be a whole
+  word in capitals, so EST5 and EST_ON stay.
 - If every reference prints a message equally often, ignoring its numbers, a whole number stays in
   the pattern, as in "step 3", if it takes several values, each equally often in every reference, and
   the run has no other. With one reference, it has to rise too. Such numbers are taken from the left,

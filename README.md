@@ -33,7 +33,11 @@ The first failure's sheet passes over the log's usual ERRORs, and has this in it
 A `#` stands for a time, a reading or an identifier, whose value isn't compared. Whatever else
 varies makes a different message, so a harmless line can be called UNEXPECTED, and its usual form
 SKIPPED. That goes for:
-- a unit or a time zone, as in "998 KB" and "1.2 MB", or CET and CEST,
+- a unit, as in "998 KB" and "1.2 MB",
+- a time zone, unless it's the next word after a time of day, with only spaces between, and is one of
+  UTC, GMT, BST, IST, CET, CEST, EET, EEST, EST, EDT, CST, CDT, MST, MDT, PST, PDT, AKST, AKDT, JST,
+  ACST, ACDT, AEST, AEDT, NZST and NZDT. So "10:00:01 CET" and "10:00:01 CEST" are the same, but
+  "mode EST" and "mode CST" differ, as do "10:00:01 START" and "10:00:01 ABORT",
 - a hex dump, a MAC address, or a row of dots that grows,
 - a run's own name, if there are fewer than three references, or its line has two such names or
   fewer than three words, and

@@ -130,7 +130,7 @@ pub fn Learner.may_be_cut_off(self, line: [u8]) -> Bool {
     return true
   }
 
-  usual_stems = stems(start, is_known)
+  usual_stems = stems(line, start, is_known)
   if @catalog.shapes.any((known, _) => known != whole and has_stem(known, usual_stems))
       or @overdrawn.catalog.shapes.any((state, _) => has_stem(state, usual_stems)) {
     return true
@@ -138,7 +138,7 @@ pub fn Learner.may_be_cut_off(self, line: [u8]) -> Bool {
 
   // A message or a state that has a name is known with any name.
   renamed = @catalog.renamed(@references.map(shaped => shaped.printed()), start)
-  named_stems = stems(start, is_known or renamed.has(whole))
+  named_stems = stems(line, start, is_known or renamed.has(whole))
   renamed.any(known => known != whole and has_stem(known, named_stems))
     or @overdrawn.catalog.renamed(@overdrawn.states, start)
       .any(state => has_stem(state, named_stems))
@@ -152,9 +152,10 @@ fn Catalog.renamed(self, printed: [Set<Pattern>], start: [u8]) -> List<List<u8>>
 
 // Returns how an unfinished line's unpadded shape could start once it's whole. Half a word or half
 // a timestamp may not have the shape of the whole.
-fn stems(start: [u8], is_known: Bool) -> List<List<u8>> {
+fn stems(line: [u8], start: [u8], is_known: Bool) -> List<List<u8>> {
   sure = if is_known { start } else { start[..(start.find_last(' ') else 0)] }
-  [shape.unpadded(sure)] + shape.other_starts(start).map(other => shape.unpadded(other))
+  others = shape.other_starts(start) + shape.zone_starts(line)
+  [shape.unpadded(sure)] + others.map(other => shape.unpadded(other))
 }
 
 fn has_stem(bytes: [u8], all: [List<u8>]) -> Bool { all.any(one => bytes.starts_with(one)) }

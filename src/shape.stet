@@ -1,5 +1,6 @@
 // The shape of a line is what stays the same each time that a program prints that message: the line
 // without its colors and padding, and with a slot in place of each time, reading or identifier.
+import unicode
 import ./numbers { Numbers }
 import ./screen
 
@@ -12,8 +13,14 @@ const letters = ascii_set_where(c => c is 'a'..='z' | 'A'..='Z')
 const word_bytes = ascii_set_where(c => c is 'a'..='z' | 'A'..='Z' | '0'..='9')
 const name_bytes = ascii_set_where(c => c is 'a'..='z' | 'A'..='Z' | '0'..='9' | '.' | '_' | '-')
 const date_bytes = ascii_set("0123456789-/.")
+const clock_bytes = ascii_set("0123456789:")
 const fraction_openers = ascii_set(" =:;,/|([")
 const half_days: List<Text> = ["AM", "PM", "am", "pm"]
+
+const zones: List<Text> = [
+  "UTC", "GMT", "BST", "IST", "CET", "CEST", "EET", "EEST", "EST", "EDT", "CST", "CDT", "MST",
+  "MDT", "PST", "PDT", "AKST", "AKDT", "JST", "ACST", "ACDT", "AEST", "AEDT", "NZST", "NZDT",
+]
 
 // The first µ is the micro sign, and the second is the Greek letter.
 const time_units: List<Text> = ["ns", "us", "\u{b5}s", "\u{3bc}s", "ms", "s", "m", "h"]
@@ -82,6 +89,20 @@ pub fn other_starts(shape: [u8]) -> List<List<u8>> {
   starts
 }
 
+// Returns how an unfinished line's shape could start once it's whole, if its last word may be a
+// zone's name. "10:00 ES" and "10:00 EST" could each become "10:00 EST" or "10:00 ESTABLISHED".
+pub fn zone_starts(raw_line: [u8]) -> List<List<u8>> {
+  line = screen.visible(raw_line)
+  before = line.trim_end_chars(letters)
+  word = line[before.size..]
+  is_in_zone = not word.is_empty() and zones.any(zone => zone.bytes.starts_with(word))
+  if not (is_in_zone and awaits_zone(before)) { return [] }
+
+  var numbers = Numbers.new()
+  ahead = of(before, edit numbers)
+  [concat([ahead, " ", [slot]]), concat([ahead, " ", word])]
+}
+
 // A plain word could start a random token too, but then no line would ever be known to be whole.
 fn may_become_value(tail: [u8]) -> Bool {
   awaits_date =
@@ -112,6 +133,7 @@ fn variable_word_end(line: [u8], at: Size) -> Int? {
   word = line[at..end]
   if line[..at].ends_with("/tmp/") { return line.skip(at, name_bytes) }
   if word.size == 8 and starts_with_uuid(line[at..]) { return at + uuid_size }
+  if is_zone(line[..at], word, line[end..]) { return end }
   if is_identifier(word) or is_date_word(line[..at], word, line[end..]) { end } else { none }
 }
 
@@ -163,6 +185,36 @@ fn is_date_word(before: [u8], word: [u8], after: [u8]) -> Bool {
 fn starts_with_numeric_date(text: [u8]) -> Bool {
   date = text[..text.skip(0, date_bytes)]
   "-/.".bytes.any(separator => date.split(separator).list() is [[_, ..], [_, ..], [_, ..], ..])
+}
+
+// Only after a time of day, since "mode EST" and "mode CST" are different messages.
+fn is_zone(before: [u8], word: [u8], after: [u8]) -> Bool {
+  word is [.., 'C' | 'T']  // Every zone ends this way, which spares most words the search.
+    and is_one_of(word, zones)
+    and awaits_zone(before)
+    and not (after.decode_char(0) is some((next, _)) and (next == '_' or unicode.is_letter(next)))
+}
+
+// Whether the text ends with a time of day, and then spaces.
+fn awaits_zone(text: [u8]) -> Bool {
+  if not text.ends_with(" ") { return false }
+  var time = text.trim_end()
+  if is_one_of(time.last_items(2), half_days) { time = time[..time.size - 2].trim_end() }
+  point = time.trim_end_chars(digits).size - 1
+  has_fraction = time.get(point) is some('.' | ',') and is_digit_at(time, point + 1)
+  ends_with_clock(if has_fraction { time[..point] } else { time })
+}
+
+// As in 9:05 or 09:05:30. This goes by the form alone, so that a value can't change a line's shape.
+fn ends_with_clock(text: [u8]) -> Bool {
+  ahead = text.trim_end_chars(clock_bytes)
+  match text[ahead.size..].split(':').map(field => field.size) {
+    [.., 1 | 2, 1 | 2, 1 | 2] | [.., _, 1 | 2, 2] => true
+    // This leaves out ch1:30 and 10.0.0.1:22, but not 2027-01-07T20:32.
+    [1 | 2, 2] =>
+      ahead.ends_with("T") or ahead is not [.., 'a'..='z' | 'A'..='Z'] | [.., '0'..='9', '.']
+    else => false
+  }
 }
 
 // Returns where the digits begin, if a number starts at `at`. It may have a sign, and may start

@@ -7,7 +7,7 @@ fn shape_text(line: Str) -> Text {
 
 test "times, readings and identifiers become slots" {
   expect shape_text("2027-01-07T20:32:11.5+01:00 bus at 27.9V") == "# bus at #V"
-  expect shape_text("Thu Jan  7 08:32:11 PM UTC 2027 go") == "# # # # # UTC # go"
+  expect shape_text("Thu Jan  7 08:32:11 PM UTC 2027 go") == "# # # # # # # go"
   expect shape_text("Thu, 07 Jan 2027 go") == "#, # # # go"
   expect shape_text("drift -1.5e-3, then +2") == "drift #, then #"
   expect shape_text("took 998ms") == shape_text("took 1m30.5s")
@@ -68,7 +68,8 @@ const zone_names = "UTC GMT BST IST CET CEST EET EEST EST EDT CST CDT MST MDT PS
   + "AKST AKDT JST ACST ACDT AEST AEDT NZST NZDT"
 
 test "any zone's name after any time of day is a slot of its own" {
-  ahead = each("", "[", "at=", "Fri Mar 26 ", "2027-03-26T", "26/Mar/2027:", "8:00-", "wait...")
+  ahead =
+    each("", "[", "at=", "at:", "Fri Mar 26 ", "2027-03-26T", "26/Mar/2027:", "8:00-", "wait...")
   time = each("9:05", "23:59", "00:00:00", "9:5:3", "23:59:60.250", "10:00:01,5", "10:00.5")
   half_day = each("", "PM", " AM", " pm")
   for zone in zone_names.words() {
