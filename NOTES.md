@@ -1,23 +1,5 @@
 # Notes
 
-## Open questions
-- **Should the clocks that still stay become `#` too?** README.md lists them, and they can change the
-  verdict, even of a run that only ended early. Two are close to the logs of rule 9:
-  - Every reference prints steps 1 to 6 at minutes 0 0 1 1 2 2, and the run prints four at 0 1 1 1.
-    The clock stays and the step's number doesn't, so the sheet has a SKIPPED and a TOO MANY. Taking
-    the longest sequence first here too, and not the leftmost number, would mend that.
-  - One reference repeats "[1 h] heater on". The hour is that message's only number, so it stays by
-    its sequence, and a dropped "heater on" can give "No departures". The numbers alone can't tell
-    this from a step that was retried.
-- **Should every last line without a line feed go uncompared?** That would mend a rare breach of
-  rule 6, but a hang at a prompt would then list the prompt as not reached, and a last "fatal error"
-  wouldn't be UNEXPECTED. Today a run can be accused if it's cut in a random token, just where its
-  first letters make a whole known message, as "id go" does in "id go7x2k9q1z".
-- **Should numbers stay if their order is different in every reference?** They do today, so a missing
-  one is named. But 100,000 of them, as from a test that visits blocks at random, take 30 s, and a
-  million would take about an hour. Some also keep an order by chance, and the run is then called OUT
-  OF ORDER. Making them `#` above some count would mend both, and leave a missing one unnamed.
-
 ## Rules that always hold
 1. The sheet cites a regularity only if it held in every successful run, and this run broke it.
    Whatever it says of every reference is true of every reference.
@@ -26,7 +8,14 @@
    that are missing because the run ended early are listed apart, and no missing event is dropped.
 4. A run that crashed, timed out, was interrupted or was only partly recorded is never a reference.
 5. The ending on the sheet is the one that happened, and a timeout is never taken for a crash.
-6. A run that only ended early has no departures.
+6. A run that only ended early has no departures. This has three limits:
+   - A clock that stays in a pattern (README.md lists those) can get a slower or faster run accused.
+     The log alone can't tell a clock from a step's number.
+   - A run can be accused if it's cut in a random token, just where its first letters make a whole
+     known message, as "id go" does in "id go7x2k9q1z". That's the price of comparing a last "fatal
+     error" that has no line feed.
+   - Numbers stay even if their order differs in every reference, so that a missing one is named. Some
+     then keep an order by chance, and a run that breaks it is called OUT OF ORDER.
 7. One line that's repeated or dropped in a loop is named as that, wherever the run ends after the
    next cycle, and nothing else is accused. README.md says which loops that covers.
 8. The wrapper passes the command's output on unchanged, and leaves none of its processes running.

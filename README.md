@@ -88,6 +88,10 @@ shows no time that the references lack, and:
 The sheet then shows the time in the pattern, and treats each time as a message of its own. So a line
 that only came at another time may be accused, and a skipped or repeated one may go unnamed.
 
+Numbers stay even if their order differs in every reference, as when a test visits blocks at random,
+so that a missing one is named. Beware that such lines give strong findings by chance, which can push
+the real one off a short sheet. `report --all` shows it.
+
 ## Commands
 
 Give each test a folder of its own, with `-r FOLDER`. Every successful run in it is a reference,
@@ -155,14 +159,15 @@ Once a stream's lines have been turned into message patterns, it's proved that:
 The rest is only tested:
 - Turning lines into patterns. The two rules for numbers and the rule for names are each compared
   with a slow model, and telling a clock from a step's number is tried on drawn clocks. Dates,
-  padding, redrawn lines and names beside numbers are drawn too.
+  padding, redrawn lines and names beside numbers are drawn too, and each zone is tried after
+  many forms of time.
 - Whether a last line was cut off. Logs are cut at every byte, and NOTES.md has a rare case in
   which a run that only ended early can still be accused.
 - Which other findings are weak, and how early one is noticed if only unsteady lines show it.
 - The text of a sheet and of `learned`, and what a short sheet leaves out. Full sheets for drawn logs
   are checked against those logs.
-- Decoding run.json, saving runs through crashes and power cuts, and the handling of real processes,
-  terminals and signals.
+- Decoding run.json, that a stray file causes no error, saving runs through crashes and power cuts,
+  and the handling of real processes, terminals and signals, including Ctrl-Z.
 
 That an output still has its recorded size is checked on every read. The note about the kernel's
 out-of-memory killer hasn't been tried on a real kill.

@@ -112,7 +112,7 @@ test "an unfinished line is still compared if it's a whole message, or can't sta
 const pieces =
   " | | |\n|\n|\r|7|12|.|,|:|-|[|=|e|m|s|T|go|dead|0x|Thu|Jan|PM|/tmp/|\u{1b}[0m|\u{1b}]0;|\u{7}"
 
-// The seed is fixed, since about one log in 300,000 meets NOTES.md's open question about tokens.
+// The seed is fixed, since about one log in 300,000 meets the limit on tokens in NOTES.md's rule 6.
 test "a reference of odd pieces that's cut at any byte has no departures" {
   var rng = random.new(1)
   choices = pieces.split('|').list()
