@@ -39,11 +39,12 @@ press_often() {
   for ((press = 0; press < 500; press++)); do kill -TSTP -$job 2> /dev/null || break; done
 }
 
-# A wrapper that's suspended too early never saves the ending. It may be suspended after that.
+# A wrapper that's suspended too early never saves the ending. It may be suspended after that, and
+# its runtime may act on the last press so late that one SIGCONT isn't enough.
 press_until_saved() {
   wait_until "[ -s $folder.out ]"
   wait_until "press_often; grep -q outcome $folder/1/run.json"
-  kill -CONT -$job 2> /dev/null || true
+  wait_until "kill -CONT -$job; [ -s $folder.code ]"
 }
 
 # The same goes for any number of presses, while the command prints and while its leftovers linger.
@@ -95,8 +96,7 @@ kill -TSTP -$job
 # This is in a subshell, since bash leaves any loop when one of its own jobs is suspended.
 (wait_until 'kill -TSTP -$job; grep -q ") T " /proc/$job/stat')
 expect_text piped/1/run.json '"exited": 0'
-kill -CONT -$job
-(wait_until 'seq 0 100000 | cmp -s - piped.out')
+(wait_until 'kill -CONT -$job; seq 0 100000 | cmp -s - piped.out')
 
 # The command ignores SIGTSTP only if it would have without the wrapper, and doesn't block it.
 for setting in --default-signal=TSTP --ignore-signal=TSTP; do
