@@ -1,5 +1,13 @@
 # Notes
 
+## Open questions
+- Should a zone's name after a masked part stay? Rule 12 needs it to become `#` if the part was a
+  time, and rule 14 forbids looking. So it always does, and after `mask "mode " " "`, "mode 3 EST" and
+  "mode 3 CST" are the same.
+- Should any `ignore` stop a last line with no line feed from being compared? Any such line might have
+  gone on to have the text, but a last "fatal error" would then never be UNEXPECTED. So it's only
+  excused if it may be the start of a line that was ignored in a reference. That's rule 14's exception.
+
 ## Rules that always hold
 1. The sheet cites a regularity only if it held in every successful run, and this run broke it.
    Whatever it says of every reference is true of every reference.
@@ -8,7 +16,7 @@
    that are missing because the run ended early are listed apart, and no missing event is dropped.
 4. A run that crashed, timed out, was interrupted or was only partly recorded is never a reference.
 5. The ending on the sheet is the one that happened, and a timeout is never taken for a crash.
-6. A run that only ended early has no departures. This has three limits:
+6. A run that only ended early has no departures, whatever rules.txt says. This has three limits:
    - A clock that stays in a pattern (README.md lists those) can get a slower or faster run accused.
      The log alone can't tell a clock from a step's number.
    - A run can be accused if it's cut in a random token, just where its first letters make a whole
@@ -25,6 +33,12 @@
 11. No successful run in the folder is left out of the references unannounced.
 12. A change between the zones that README.md lists doesn't change the verdict, even if the run is cut
     off inside a zone's name.
+13. A reading is OUT OF RANGE only if no reference goes that far on that stream, and a strong one always
+    gets its watch a strong entry.
+14. Ignored lines never change the departures, nor does masked text that no other rule uses, and a watch
+    never removes one. Rule 6 comes first in deciding whether a last line was cut off.
+15. Every rule in rules.txt is listed on the sheet and by `learned`. None changes what's recorded or
+    passed on, or which runs are references.
 
 ## Other rules
 Patterns
@@ -33,8 +47,9 @@ Patterns
 - A line that's redrawn counts in its last state, whether that's done by carriage returns, backspaces
   or escape sequences. A display that moves up to earlier lines counts each time that it's printed.
 - Numbers, dates, addresses, hashes, UUIDs and names in /tmp/ become `#`. So a changed value, as in
-  "status 0" and "status 5", isn't a departure. Numbers with just a comma or a colon between them
-  are one value, with or without signs. A weekday or a month is English, and has a date after it.
+  "status 0" and "status 5", isn't a departure unless it's watched. Numbers with just a comma or a
+  colon between them are one value, with or without signs. A weekday or a month is English, and has a
+  date after it.
 - One of README.md's zones becomes a `#` of its own if only spaces come between it and a time of day.
   That's H:MM or H:M:S, with or without a fraction after a dot or a comma, and AM, PM, am or pm. Its
   values aren't checked, but "3:1", "ch1:30" and "10.0.0.1:22" aren't times. The zone has to be a whole
@@ -54,10 +69,26 @@ Patterns
   message of 3 to 64 words. A version that two references share stays as it is, and only a message's
   first such word becomes `#`. Its versions are then one message, for the rules on numbers too.
 - A last line with no line feed isn't compared if it may be the start of a known message, or of a
-  state that a reference redrew, even if it's also the whole of another. One with a name is known
-  with any name. If a reference redrew more than 256 bytes into a line, any longer line may be such a
-  state. Nor is anything compared that the command printed after it was told to stop. The
-  sheet quotes both.
+  reference's ignored line or a state that it redrew, even if it's also the whole of another. One with
+  a name is known with any name. If a reference redrew more than 256 bytes into a line, masked or not,
+  any longer line may be such a state. Nor is anything compared that the command printed after it was
+  told to stop. The sheet quotes both.
+
+rules.txt
+- Spaces or tabs separate a rule's parts, and may surround a line. CR LF and a byte-order mark are
+  allowed. A comment after a rule is an error. So is a rules.txt that's a dangling link, or that leads
+  out of the runs folder.
+- A tab in a log counts as one space, as it's quoted. So a text with a control character never matches.
+- A line is counted for every rule that applies to it, even if another does the same. A last line that
+  has an ignore's text is ignored and counted, with or without its line feed. A run with no references
+  has its lines counted too. A short sheet never cuts the list of rules, or a rule in it.
+- Like blank lines, two or more ignored lines between unexpected ones put those in separate entries.
+- To the text beside it, a masked part is neither a word nor a number, whatever it held. But AM, PM and
+  a zone's name become `#` after it, as after a time.
+- A reading may have any number of digits, and a sign even if it's hexadecimal. It ends where it can't
+  go on, so "5." and "5e" are 5 and "1.2.3" is 1.2, but "1.e-6" is one number. If no reading follows one
+  match of the text, the next match is tried.
+- Like any weaker sign, a weak OUT OF RANGE has no context if its stream has a strong departure.
 
 Departures
 - Every successful run in the folder is a reference, whatever its command line, though never for its
