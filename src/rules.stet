@@ -1,0 +1,73 @@
+// The board's rules, which say what matters in a log.
+import json
+
+// `until` is a mask's second text.
+pub type Action = ignore | mask(until: Text?) | watch
+
+// `written` is its line in rules.txt.
+pub data Rule { action: Action, text: Text, written: Text }
+
+// `number` counts from 1.
+pub data WrongLine { number: Int, mistake: Mistake }
+
+pub table Mistake | message: Str {
+  not_utf8        | "it isn't UTF-8"
+  unknown_action  | "expected ignore, mask, watch or a // comment"
+  not_a_string    | "expected a space, and then a JSON string in double quotes"
+  empty_text      | "a text can't be empty"
+  wrong_count     | "ignore and watch take one text, and mask takes one or two"
+}
+
+const gaps = ascii_set(" \t")
+
+pub fn parse(file: [u8]) -> List<Rule> {
+  var rules = List<Rule>()
+  for at, padded in (file.strip_prefix("\u{feff}") else file).split('\n').list() {
+    line = padded.trim()
+    if line.is_empty() or line.starts_with("//") { continue }
+    rules.push(parse_rule(line) catch mistake { fail WrongLine { number: at + 1, mistake } })
+  }
+
+  rules
+}
+
+fn parse_rule(line: [u8]) -> Rule {
+  written = line.utf8() else fail Mistake.not_utf8
+  word = written[..(written.find_in(gaps) else written.size)]
+  if word is not "ignore" | "mask" | "watch" { fail Mistake.unknown_action }
+  texts = parse_texts(line[word.size..])
+  action: Action = match (word, texts.size) {
+    ("ignore", 1) => :ignore
+    ("mask", 1 | 2) => :mask(texts.get(1))
+    ("watch", 1) => :watch
+    else => fail Mistake.wrong_count
+  }
+
+  Rule { action, text: texts[0], written }
+}
+
+// Each text has a gap before it.
+fn parse_texts(line: [u8]) -> List<Text> {
+  var texts = List<Text>(), at = 0
+  while at < line.size {
+    start = line.skip(at, gaps)
+    if start == at { fail Mistake.not_a_string }
+    at = string_end(line, start) else fail Mistake.not_a_string
+    text = json.decode<Text>(line[start..at]) catch _ { fail Mistake.not_a_string }
+    if text.is_empty() { fail Mistake.empty_text }
+    texts.push(text)
+  }
+
+  texts
+}
+
+// Returns the position after the quote that closes a string.
+fn string_end(line: [u8], start: Size) -> Size? {
+  var at = start + 1
+  while at < line.size {
+    if line[at] == '"' { return at + 1 }
+    at += if line[at] == '\\' { 2 } else { 1 }
+  }
+
+  none
+}
