@@ -1,9 +1,10 @@
 // The folder of recorded runs. Each run has a folder of its own, named by its number, which holds
-// run.json and a file for each stream.
+// run.json and a file for each stream. The board's rules.txt is beside them.
 import error
 import io
 import json
 import ./record { Outcome, Record, Stream }
+import ./rules { Rules }
 
 pub type RunNumber = Int where it >= 1
 
@@ -136,6 +137,15 @@ pub fn read_output(folder: Path, number: RunNumber, outcome: Outcome?, stream: S
   }
 
   output
+}
+
+// There are no rules if there's no file, but a dangling link is an error.
+pub fn read_rules(folder: Path) -> Rules {
+  path: Path = "{folder}/rules.txt"
+  if io.stat_no_follow(path) is none { return Rules {} }
+  rules.parse(io.read(path)) catch rules.WrongLine(wrong) {
+    fail error.other("rules.txt, line {wrong.number}: {wrong.mistake.message}")
+  }
 }
 
 // A run that's being recorded.

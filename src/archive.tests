@@ -126,3 +126,27 @@ test "whatever fails, a reference has all of its output" {
     }
   }
 }
+
+test "rules that can't be read aren't taken for no rules" {
+  expect read_rules("runs").all.is_empty()
+  io.make_folders("runs")
+  match each(0..3) {
+    0 => io.make_folders("runs/rules.txt")
+    1 => file_details.make_symlink("absent", "runs/rules.txt")
+    else => {
+      io.save("runs/rules.txt", "")
+      Fs.denied.push("runs/rules.txt")
+    }
+  }
+
+  expect read_rules("runs") fails io.Error { path: "runs/rules.txt", .. }
+}
+
+test "whatever fails, no rule is dropped unannounced" {
+  io.make_folders("runs")
+  io.save("runs/rules.txt", `watch "flow"`)
+  simulate(() => {
+    found = read_rules("runs") catch _ { return }
+    expect found.all.size == 1
+  })
+}

@@ -11,6 +11,7 @@ import ./echo { Progress }
 import ./ending
 import ./record { Outcome, command_text }
 import ./report
+import ./rules { Rules }
 import ./supervise { NotStarted, Plan }
 
 // Shows what a failed run did differently from the successful runs before it.
@@ -68,6 +69,11 @@ fn complain(code: u8, message: Str) -> u8 {
 }
 
 fn perform(folder: Path, command: Command) -> u8 {
+  // The rules are read once, and nothing is recorded or started unless they're right.
+  claim archive.read_rules.calls.size == Int(command is not :list)
+  claim before archive.begin { archive.read_rules returned _ }
+  claim before supervise.start { archive.read_rules returned _ }
+
   match command {
     :run(program, arguments, options) => {
       plan = Plan {
@@ -78,10 +84,11 @@ fn perform(folder: Path, command: Command) -> u8 {
         grace: options.grace,
       }
 
-      run(folder, plan)
+      run(folder, archive.read_rules(folder), plan)
     }
-    :report(number, detail) => print(report.evidence(folder, number, detail.all))
-    :learned(detail) => print(report.regularities(folder, detail.all))
+    :report(number, detail) =>
+      print(report.evidence(folder, archive.read_rules(folder), number, detail.all))
+    :learned(detail) => print(report.regularities(folder, archive.read_rules(folder), detail.all))
     :list => print(list(folder))
   }
 }
@@ -106,7 +113,7 @@ fn list_row(run: Run) -> List<Text> {
   ]
 }
 
-fn run(folder: Path, plan: Plan) -> u8 {
+fn run(folder: Path, rules: Rules, plan: Plan) -> u8 {
   recording = archive.begin(folder, [plan.program] + plan.arguments, Clock.now())
   number = recording.run.number
   with Progress = echo.Tally.new() {
@@ -121,7 +128,7 @@ fn run(folder: Path, plan: Plan) -> u8 {
       return complain(own_failure_code, "{title} wasn't recorded to its end: {failure.unquoted()}")
     }
 
-    conclude(folder, number, outcome) catch e {
+    conclude(folder, rules, number, outcome) catch e {
       return complain(own_failure_code, "{title} has no sheet: {e}")
     }
 
@@ -168,9 +175,9 @@ fn record(folder: Path, plan: Plan, recording: archive.Recording) -> Recorded {
   })
 }
 
-fn conclude(folder: Path, number: RunNumber, outcome: Outcome) {
+fn conclude(folder: Path, rules: Rules, number: RunNumber, outcome: Outcome) {
   if not outcome.is_success() {
-    sheet = report.evidence(folder, number, is_full: false)
+    sheet = report.evidence(folder, rules, number, is_full: false)
     io.print_error("\n{sheet.trim_end()}")
     archive.save_sheet(folder, number, sheet)
   } else if outcome.left_processes {

@@ -464,3 +464,35 @@ test "references from two zones have their messages in common" {
     ]
   })
 }
+
+test "wrong rules stop every command but the list, before anything is started or recorded" {
+  with_tool(() => {
+    _ = run_rig([])
+    list = run_command("list -r runs")
+    write_file("runs/rules.txt", "// a typo\nwatch \"flow\"\nignore retrying\n")
+    expect run_command("-r runs {each("run rig", "report 1", "learned")}") == CommandResult {
+      exit_code: 125,
+      stderr: "differently: rules.txt, line 3: expected a space, and then a JSON string in double quotes\n",
+    }
+
+    expect Exec.calls.size == 1
+    expect run_command("list -r runs") == list
+  })
+}
+
+test "a run keeps the rules that it started with, and they don't change its output" {
+  with_tool(() => {
+    _ = run_rig([:stdout("on\n"), :stderr("gyro: retrying\n")])
+    write_file("runs/rules.txt", `ignore "retrying"`)
+    steps: List<ScriptStep> = [:stdout("on\nretrying\n"), :stderr("radio: retrying\n"), :sleep(1m)]
+    Exec.register("rig", Script { steps, code: 1 })
+    wrapper = start_command("run -r runs --no-terminal rig")
+    wait(1s)
+    write_file("runs/rules.txt", "wrong")
+    expect wrapper.wait_for_exit(2m) == 1
+    expect wrapper.stdout() == "on\nretrying\n"
+    expect read_file("runs/2/stdout") == some("on\nretrying\n")
+    expect wrapper.stderr().count("No departures") == 2
+    expect not wrapper.stderr().contains("gyro")
+  })
+}

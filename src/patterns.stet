@@ -5,6 +5,7 @@ import ./names
 import ./numbers { Numbers }
 import ./page
 import ./references { References }
+import ./rules { Rules }
 import ./screen
 import ./shape
 import ./trace { Pattern, Trace }
@@ -41,9 +42,9 @@ fn Shaped.rows(self, id: Pattern, width: Size) -> labels.Rows {
 // The patterns that its lines have.
 fn Shaped.printed(self) -> Set<Pattern> { Set.of(@lines.filter_map(line => line)) }
 
-// The shapes that the references' lines had before being redrawn, and which of them each one had.
-// `goes_far` means that some were left out.
-type Overdrawn {
+// The shapes that the references showed but that aren't messages, since they were redrawn or
+// ignored, and which of them each one had. `goes_far` means that some were left out.
+type Hidden {
   catalog: Catalog = Catalog {},
   states: List<Set<Pattern>> = [],
   goes_far: Bool = false,
@@ -52,30 +53,33 @@ type Overdrawn {
 // A spinner at the end of a growing line has many long states, so those past this aren't kept.
 const max_kept_bytes = 256
 
-fn Overdrawn.add_reference(edit self, output: [[u8]]) {
+fn Hidden.add_reference(edit self, rules: Rules, output: [[u8]]) {
   var states = Set<Pattern>()
   for line in output {
-    if line.all(byte => byte >= ' ') { continue }
-    _ = screen.draw(line, (state, kept) => {
-      if kept > max_kept_bytes {
-        @goes_far = true
-      } else {
-        var numbers = Numbers.new()
-        bytes = shape.of(state, edit numbers)
-        states.add(@catalog.intern_shape(bytes, numbers.size()))
-      }
+    if line.all(byte => byte >= ' ') and not rules.ignores(line) { continue }
+    shown = screen.draw(line, (state, kept) => {
+      if kept > max_kept_bytes { @goes_far = true } else { states.add(@intern(state)) }
     })
+
+    if rules.ignores(shown) { states.add(@intern(shown)) }
   }
 
   @states.push(states)
 }
 
+fn Hidden.intern(edit self, state: [u8]) -> Pattern {
+  var numbers = Numbers.new()
+  bytes = shape.of(state, edit numbers)
+  @catalog.intern_shape(bytes, numbers.size())
+}
+
 // Takes the references one at a time, so that only one's text has to be in memory. `outputs` has
 // the lines that it was given, for claims alone.
 pub type Learner {
+  rules: Rules,
   catalog: Catalog,
   references: List<Shaped>,
-  overdrawn: Overdrawn = Overdrawn {},
+  hidden: Hidden = Hidden {},
   pub readonly outputs: ProofOnly<List<List<List<u8>>>> = proof_only([]),
 }
   claim @references.size == @outputs.size
@@ -103,45 +107,46 @@ pub fn lines(output: [u8]) -> List<[u8]> {
   if output.is_empty() { [] } else { (output.strip_suffix("\n") else output).split('\n').list() }
 }
 
-pub fn Learner.new() -> Learner {
+pub fn Learner.new(take rules: Rules = Rules {}) -> Learner {
   claim result.outputs.is_empty()
 
-  Learner { catalog: Catalog {}, references: [] }
+  Learner { rules, catalog: Catalog {}, references: [] }
 }
 
 pub fn Learner.add_reference(edit self, output: [[u8]]) {
   claim @outputs == old @outputs + [output]
 
-  @references.push(@catalog.read(output))
-  @overdrawn.add_reference(output)
+  @references.push(@catalog.read(@rules, output))
+  @hidden.add_reference(@rules, output)
   @outputs = proof_only(@outputs + [output])
 }
 
 // Whether a line that has no line feed may be just the start of a reference's message, or of a line
-// that it went on to redraw.
+// that it went on to redraw or that was ignored there.
 pub fn Learner.may_be_cut_off(self, line: [u8]) -> Bool {
-  if @overdrawn.goes_far and screen.visible(line).size > max_kept_bytes { return true }
+  shown = screen.visible(line)
+  if @rules.ignores(shown) { return false }
+  if @hidden.goes_far and shown.size > max_kept_bytes { return true }
 
   var numbers = Numbers.new()
-  start = shape.of(line, edit numbers)
+  start = shape.of(shown, edit numbers)
   whole = shape.unpadded(start)
   is_known = @catalog.shapes.has(whole)
   if is_known and (start.ends_with([shape.slot]) or start.ends_with([shape.slot, '.'])) {
     return true
   }
 
-  usual_stems = stems(line, start, is_known)
+  usual_stems = stems(shown, start, is_known)
   if @catalog.shapes.any((known, _) => known != whole and has_stem(known, usual_stems))
-      or @overdrawn.catalog.shapes.any((state, _) => has_stem(state, usual_stems)) {
+      or @hidden.catalog.shapes.any((state, _) => has_stem(state, usual_stems)) {
     return true
   }
 
   // A message or a state that has a name is known with any name.
   renamed = @catalog.renamed(@references.map(shaped => shaped.printed()), start)
-  named_stems = stems(line, start, is_known or renamed.has(whole))
+  named_stems = stems(shown, start, is_known or renamed.has(whole))
   renamed.any(known => known != whole and has_stem(known, named_stems))
-    or @overdrawn.catalog.renamed(@overdrawn.states, start)
-      .any(state => has_stem(state, named_stems))
+    or @hidden.catalog.renamed(@hidden.states, start).any(state => has_stem(state, named_stems))
 }
 
 // Returns the unpadded shapes that have a name, with the one that `start` has in its place.
@@ -170,7 +175,7 @@ pub fn Learner.finish(take self, output: [[u8]]) -> Traces? {
 
   var catalog = take @catalog
   var references = take @references
-  var run = catalog.read(output)
+  var run = catalog.read(@rules, output)
 
   // Names go first, since numbers can only be compared among the lines of one shape.
   versions = catalog.versions(references)
@@ -192,13 +197,14 @@ pub fn Learner.finish(take self, output: [[u8]]) -> Traces? {
   Traces { catalog, references: try References.of(traces), run: run_trace }
 }
 
-fn Catalog.read(edit self, output: [[u8]]) -> Shaped {
+fn Catalog.read(edit self, rules: Rules, output: [[u8]]) -> Shaped {
   claim result.lines.size == output.size
 
   var shaped = Shaped {}, numbers = Numbers.new()
   for line in output {
     numbers.clear()
-    bytes = shape.of(line, edit numbers)
+    shown = screen.visible(line)
+    bytes = shape.of(if rules.ignores(shown) { [] } else { shown[..] }, edit numbers)
     if bytes.is_empty() {
       shaped.lines.push(none)
       continue

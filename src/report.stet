@@ -5,10 +5,11 @@ import ./learned
 import ./page { Page }
 import ./patterns { Learner }
 import ./record { Stream }
+import ./rules { Rules }
 import ./sheet
 
 // With no number, this is for the latest run that ended without succeeding.
-pub fn evidence(folder: Path, number: RunNumber?, is_full: Bool) -> Text {
+pub fn evidence(folder: Path, rules: Rules, number: RunNumber?, is_full: Bool) -> Text {
   // The references on the sheet are all of the other runs that succeeded, and no more.
   claim before sheet.write_top(_, run, references) {
     any archive.runs(listed) returned runs {
@@ -40,7 +41,7 @@ pub fn evidence(folder: Path, number: RunNumber?, is_full: Bool) -> Text {
   var page = Page.new(is_full)
   sheet.write_top(edit page, run, references)
   for stream in Stream.all {
-    learner = learn(folder, references, stream)
+    learner = learn(folder, rules, references, stream)
     output = archive.read_output(folder, run.number, outcome, stream)
     sheet.write_stream(edit page, stream, learner, output, outcome?.capture(stream))
   }
@@ -48,8 +49,8 @@ pub fn evidence(folder: Path, number: RunNumber?, is_full: Bool) -> Text {
   page.text
 }
 
-pub fn regularities(folder: Path, is_full: Bool) -> Text {
-  claim before learn(_, references, _) {
+pub fn regularities(folder: Path, rules: Rules, is_full: Bool) -> Text {
+  claim before learn(_, _, references, _) {
     any archive.runs(listed) returned runs {
       listed == folder and are_successes(references, runs, none)
     }
@@ -63,8 +64,8 @@ pub fn regularities(folder: Path, is_full: Bool) -> Text {
   var page = Page.new(is_full)
   page.line(0, "LEARNED FROM {sheet.describe_references(references)}")
   for stream in Stream.all {
-    traces =
-      learn(folder, references, stream).finish([]) else fail error.other("no run has succeeded")
+    traces = learn(folder, rules, references, stream).finish([])
+      else fail error.other("no run has succeeded")
     page.heading(0, stream.title.upper_ascii())
     learned.write(edit page, traces)
   }
@@ -82,10 +83,10 @@ fn choose(runs: [Run], number: RunNumber?) -> read Run {
     else fail error.other("no run has failed")
 }
 
-fn learn(folder: Path, references: [Reference], stream: Stream) -> Learner {
+fn learn(folder: Path, rules: Rules, references: [Reference], stream: Stream) -> Learner {
   claim if succeeds { has_learned(result, references, stream) }
 
-  var learner = Learner.new()
+  var learner = Learner.new(rules)
   for at, reference in references {
     invariant has_learned(learner, references[..at], stream)
 

@@ -7,10 +7,12 @@ pub type Action = ignore | mask(until: Text?) | watch
 // `written` is its line in rules.txt.
 pub data Rule { action: Action, text: Text, written: Text }
 
+pub data Rules { all: List<Rule> = [] }
+
 // `number` counts from 1.
 pub data WrongLine { number: Int, mistake: Mistake }
 
-pub table Mistake | message: Str {
+pub table Mistake | message: LogLine {
   not_utf8        | "it isn't UTF-8"
   unknown_action  | "expected ignore, mask, watch or a // comment"
   not_a_string    | "expected a space, and then a JSON string in double quotes"
@@ -20,12 +22,12 @@ pub table Mistake | message: Str {
 
 const gaps = ascii_set(" \t")
 
-pub fn parse(file: [u8]) -> List<Rule> {
-  var rules = List<Rule>()
+pub fn parse(file: [u8]) -> Rules {
+  var rules = Rules {}
   for at, padded in (file.strip_prefix("\u{feff}") else file).split('\n').list() {
     line = padded.trim()
     if line.is_empty() or line.starts_with("//") { continue }
-    rules.push(parse_rule(line) catch mistake { fail WrongLine { number: at + 1, mistake } })
+    rules.all.push(parse_rule(line) catch mistake { fail WrongLine { number: at + 1, mistake } })
   }
 
   rules
@@ -70,4 +72,9 @@ fn string_end(line: [u8], start: Size) -> Size? {
   }
 
   none
+}
+
+// Here and below, `shown` is what a terminal would show of a line.
+pub fn Rules.ignores(self, shown: [u8]) -> Bool {
+  @all.any(rule => rule.action is :ignore and shown.contains(rule.text))
 }

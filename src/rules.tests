@@ -1,13 +1,13 @@
 test "each line is blank, a comment or one rule" {
   file = "\u{feff}// vacuum\r\n\n ignore \"a, b\"\r\n\t// x\nmask \"rx: \"\nmask\t\"T+\"  \" min\" \nwatch \"//\""
-  expect parse(file) == [
+  expect parse(file).all == [
     Rule { action: :ignore, text: "a, b", written: `ignore "a, b"` },
     Rule { action: :mask(none), text: "rx: ", written: `mask "rx: "` },
     Rule { action: :mask(" min"), text: "T+", written: "mask\t\"T+\"  \" min\"" },
     Rule { action: :watch, text: "//", written: `watch "//"` },
   ]
-  expect parse(each("", "\n \n", "// ignore")).is_empty()
-  expect parse(`watch "\"\u00b5\\"`)[0].text == "\"µ\\"
+  expect parse(each("", "\n \n", "// ignore")).all.is_empty()
+  expect parse(`watch "\"\u00b5\\"`).all[0].text == "\"µ\\"
 }
 
 test "any text can be written as a JSON string" (text: Text, until: Text) {
@@ -15,7 +15,7 @@ test "any text can be written as a JSON string" (text: Text, until: Text) {
   if text.is_empty() or until.is_empty() {
     expect parse(written) fails WrongLine { number: 1, mistake: :empty_text }
   } else {
-    expect parse(written) == [Rule { action: :mask(until), text, written }]
+    expect parse(written).all == [Rule { action: :mask(until), text, written }]
   }
 }
 

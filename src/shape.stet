@@ -2,7 +2,6 @@
 // without its colors and padding, and with a slot in place of each time, reading or identifier.
 import unicode
 import ./numbers { Numbers }
-import ./screen
 
 // Marks a slot in a shape. A shape has no other control character.
 pub const slot: u8 = 1
@@ -41,9 +40,9 @@ fn with_abbreviations(names: Str) -> List<Text> {
 const uuid_size = 36
 const date_reach = 8  // How far past a weekday its month may end.
 
-// Returns the line's shape, which is empty for a blank line, and adds a number for each slot.
-pub fn of(raw_line: [u8], edit numbers: Numbers) -> List<u8> {
-  shown = screen.visible(raw_line)
+// Returns the shape of what a line shows, which is empty for a blank line, and adds a number for
+// each slot.
+pub fn of(shown: [u8], edit numbers: Numbers) -> List<u8> {
   line = shown.trim()
   var shape = List<u8>(), at = 0
   shape.reserve(line.size)
@@ -91,8 +90,7 @@ pub fn other_starts(shape: [u8]) -> List<List<u8>> {
 
 // Returns how an unfinished line's shape could start once it's whole, if its last word may be a
 // zone's name. "10:00 ES" and "10:00 EST" could each become "10:00 EST" or "10:00 ESTABLISHED".
-pub fn zone_starts(raw_line: [u8]) -> List<List<u8>> {
-  line = screen.visible(raw_line)
+pub fn zone_starts(line: [u8]) -> List<List<u8>> {
   before = line.trim_end_chars(letters)
   word = line[before.size..]
   is_in_zone = not word.is_empty() and zones.any(zone => zone.bytes.starts_with(word))

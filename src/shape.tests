@@ -1,8 +1,9 @@
 import random
+import ./screen
 
 fn shape_text(line: Str) -> Text {
   var numbers = Numbers.new()
-  text(of(line, edit numbers))
+  text(of(screen.visible(line), edit numbers))
 }
 
 test "times, readings and identifiers become slots" {
@@ -153,7 +154,8 @@ table Piece | text: Str {
 
 test "each slot has one number, whatever the line" (pieces: List<Piece>, bytes: List<u8>) {
   var numbers = Numbers.new()
-  shape = of(concat([pieces.map(piece => piece.text).join(""), bytes]), edit numbers)
+  shape =
+    of(screen.visible(concat([pieces.map(piece => piece.text).join(""), bytes])), edit numbers)
   expect shape.count(b => b == slot) == numbers.size()
   expect not shape.any(b => b.is_digit())
 }

@@ -1,4 +1,5 @@
 import random
+import ./rules
 
 fn stream_sheet(reference: Str, output: Str) -> Text {
   var learner = Learner.new(), page = Page.new(false)
@@ -236,4 +237,34 @@ test "a run that's cut where a longer word spells a zone has no departures" {
   form = "{line.replace("ZONE", "ESTABLISHED")}\npurge\n{line.replace("ZONE", "CET")}\n"
   whole = form.replace("NAME", "heron")
   for end in 0..=whole.size { expect verdict(form, whole[..end]).contains("No departures") }
+}
+
+fn ruled_sheet(file: Str, references: [Text], output: [u8]) -> Text {
+  var learner = Learner.new(rules.parse(file)), page = Page.new(false)
+  for reference in references { learner.add_reference(patterns.lines(reference)) }
+  write_stream(edit page, :stdout, learner, output, none)
+  page.text
+}
+
+test "an ignore goes by a line's last state, exactly and without its colors" {
+  (line, is_ignored) = each(
+    ("radio \u{1b}[31mtimeout\u{1b}[0m, retrying", true),
+    ("waiting\rtimeout, retrying now\r", true),
+    ("timeout, retrying\rgave up", false),
+    ("Timeout, retrying", false),
+    ("timeout,  retrying", false),
+  )
+  sheet = ruled_sheet(`ignore "timeout, retrying"`, ["on\n"], "on\n{line}{each("", "\n")}")
+  expect sheet.contains("No departures") == is_ignored
+  expect sheet.contains("Last lines\n           1 | on\n           2 | ")
+}
+
+test "a run that's cut in a line that would have been ignored has no departures" {
+  form = "on\n{each(Varied.all).text}, retrying\non again, retrying\npurge\non again\n"
+  references = ["otter", "lynx", "vole"].map(name => form.replace("NAME", name))
+  whole = form.replace("NAME", "heron")
+  for end in 0..=whole.size {
+    expect ruled_sheet(`ignore "retrying"`, references, whole.bytes[..end])
+      .contains("No departures")
+  }
 }
