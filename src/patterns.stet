@@ -58,18 +58,18 @@ fn Hidden.add_reference(edit self, rules: Rules, output: [[u8]]) {
   for line in output {
     if line.all(byte => byte >= ' ') and not rules.ignores(line) { continue }
     shown = screen.draw(line, (state, kept) => {
-      if kept > max_kept_bytes { @goes_far = true } else { states.add(@intern(state)) }
+      if kept > max_kept_bytes { @goes_far = true } else { states.add(@intern(rules, state)) }
     })
 
-    if rules.ignores(shown) { states.add(@intern(shown)) }
+    if rules.ignores(shown) { states.add(@intern(rules, shown)) }
   }
 
   @states.push(states)
 }
 
-fn Hidden.intern(edit self, state: [u8]) -> Pattern {
+fn Hidden.intern(edit self, rules: Rules, state: [u8]) -> Pattern {
   var numbers = Numbers.new()
-  bytes = shape.of(state, edit numbers)
+  bytes = shape.of(rules.masked(state), edit numbers)
   @catalog.intern_shape(bytes, numbers.size())
 }
 
@@ -129,14 +129,15 @@ pub fn Learner.may_be_cut_off(self, line: [u8]) -> Bool {
   if @hidden.goes_far and shown.size > max_kept_bytes { return true }
 
   var numbers = Numbers.new()
-  start = shape.of(shown, edit numbers)
+  masked = @rules.masked(shown)
+  start = shape.of(masked, edit numbers)
   whole = shape.unpadded(start)
   is_known = @catalog.shapes.has(whole)
   if is_known and (start.ends_with([shape.slot]) or start.ends_with([shape.slot, '.'])) {
     return true
   }
 
-  usual_stems = stems(shown, start, is_known)
+  usual_stems = stems(masked, start, is_known)
   if @catalog.shapes.any((known, _) => known != whole and has_stem(known, usual_stems))
       or @hidden.catalog.shapes.any((state, _) => has_stem(state, usual_stems)) {
     return true
@@ -144,7 +145,7 @@ pub fn Learner.may_be_cut_off(self, line: [u8]) -> Bool {
 
   // A message or a state that has a name is known with any name.
   renamed = @catalog.renamed(@references.map(shaped => shaped.printed()), start)
-  named_stems = stems(shown, start, is_known or renamed.has(whole))
+  named_stems = stems(masked, start, is_known or renamed.has(whole))
   renamed.any(known => known != whole and has_stem(known, named_stems))
     or @hidden.catalog.renamed(@hidden.states, start).any(state => has_stem(state, named_stems))
 }
@@ -204,7 +205,7 @@ fn Catalog.read(edit self, rules: Rules, output: [[u8]]) -> Shaped {
   for line in output {
     numbers.clear()
     shown = screen.visible(line)
-    bytes = shape.of(if rules.ignores(shown) { [] } else { shown[..] }, edit numbers)
+    bytes = if rules.ignores(shown) { [] } else { shape.of(rules.masked(shown), edit numbers) }
     if bytes.is_empty() {
       shaped.lines.push(none)
       continue

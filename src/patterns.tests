@@ -1,14 +1,15 @@
 import random
 
 // Outputs are written here with | between their lines.
-fn learner_of(outputs: [Str]) -> Learner {
-  var learner = Learner.new()
+fn learner_of(outputs: [Str], rules_file: Str = "") -> Learner {
+  var learner = Learner.new(rules.parse(rules_file))
   for output in outputs { learner.add_reference(lines(output.replace("|", "\n"))) }
   learner
 }
 
-fn patterns_of(outputs: [Str], run: Str) -> Text {
-  traces = learner_of(outputs).finish(lines(run.replace("|", "\n"))) else return "no references"
+fn patterns_of(outputs: [Str], run: Str, rules_file: Str = "") -> Text {
+  traces = learner_of(outputs, rules_file).finish(lines(run.replace("|", "\n")))
+    else return "no references"
   traces.run.lines.map(line => line.map(id => traces.catalog.text(id)) else "").join("|")
 }
 
@@ -380,4 +381,24 @@ test "a line's pattern doesn't depend on how much of its column a reading fills"
       expect Set.of(all_patterns(logs[1..], logs[0])).size == 1
     }
   }
+}
+
+test "a masked part is one slot, and the rest of the line has its usual shape" {
+  masks = "mask \"rx: \"\nmask \"T+\" \" min\"\nignore \"ee\""
+  expect patterns_of([""], "T+3 min rx: 0a ff|rx: |rx:|T+x min at  5 T+y min|T+x|rx: ee", masks)
+    == "T+# min rx: #|rx: #|rx:|T+# min at # T+y min|T+#|"
+}
+
+test "a masked number never stays, but one beside it can" {
+  output = "T+0 min step 1|T+1 min step 2|T+2 min step 3"
+  expect patterns_of([output, output], "T+1 min step 2") == "T+1 min step #"
+  expect patterns_of([output, output], "T+1 min step 2", `mask "T+" " min"`) == "T+# min step 2"
+}
+
+test "what's masked makes no difference to its neighbors, and nor does the zone after it" {
+  part = each("10:00:01", "2", "soon", "")
+  mask = `mask "at " " "`
+  expect patterns_of([""], "at {part} {each("CET", "CEST")} go", mask) == "at # # go"
+  expect patterns_of([""], "at {part} {each("AM PST", "PM PDT")} go", mask) == "at # # # go"
+  expect patterns_of([""], "Jan {part}", `mask " "`) == "Jan #"
 }

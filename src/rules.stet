@@ -1,5 +1,6 @@
 // The board's rules, which say what matters in a log.
 import json
+import ./shape
 
 // `until` is a mask's second text.
 pub type Action = ignore | mask(until: Text?) | watch
@@ -77,4 +78,35 @@ fn string_end(line: [u8], start: Size) -> Size? {
 // Here and below, `shown` is what a terminal would show of a line.
 pub fn Rules.ignores(self, shown: [u8]) -> Bool {
   @all.any(rule => rule.action is :ignore and shown.contains(rule.text))
+}
+
+// Puts a slot in place of each masked part. Parts that overlap or touch get one between them.
+pub fn Rules.masked(self, take shown: List<u8>) -> List<u8> {
+  var parts = @all.filter_map(rule => rule.masked_part(shown))
+  if parts.is_empty() { return shown }
+
+  parts.sort()
+  var line = List<u8>(), done = 0
+  for (start, end) in parts {
+    if start > done {
+      line.extend(shown[done..start])
+      line.push(shape.slot)
+    }
+
+    done = max(done, end)
+  }
+
+  line.extend(shown[done..])
+  line
+}
+
+// Returns where it starts and ends, or none unless this is a mask that matches.
+fn Rule.masked_part(self, shown: [u8]) -> (Int, Int)? {
+  :mask(until) = @action else return none
+  start = (try shown.find_bytes(@text)) + @text.size
+  if until is some(text) and shown[start..].find_bytes(text) is some(size) {
+    (start, start + size)
+  } else {
+    (start, shown.size)
+  }
 }

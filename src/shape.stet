@@ -41,7 +41,7 @@ const uuid_size = 36
 const date_reach = 8  // How far past a weekday its month may end.
 
 // Returns the shape of what a line shows, which is empty for a blank line, and adds a number for
-// each slot.
+// each slot. The line may already have slots, where it was masked.
 pub fn of(shown: [u8], edit numbers: Numbers) -> List<u8> {
   line = shown.trim()
   var shape = List<u8>(), at = 0
@@ -115,6 +115,7 @@ fn may_become_value(tail: [u8]) -> Bool {
 // Returns where the value that starts at `at` ends, or none if no value starts there.
 fn value_end(line: [u8], at: Size) -> Int? {
   byte = line[at]
+  if byte == slot { return at + 1 }
   starts_word = at == 0 or not word_bytes.has(line[at - 1])
   if (byte is '-' | '+' and starts_word)
       or (byte == '.' and (at == 0 or fraction_openers.has(line[at - 1]))) {
@@ -165,7 +166,8 @@ fn is_identifier(word: [u8]) -> Bool {
 // The neighbors matter, since "Sun", "Sat" and "DEC" mean other things to a spacecraft.
 fn is_date_word(before: [u8], word: [u8], after: [u8]) -> Bool {
   if word.size == 2 {
-    return is_digit_at(before, before.size - 2) and is_one_of(word, half_days)
+    may_follow_time = is_digit_at(before, before.size - 2) or before.last_items(2).has(slot)
+    return may_follow_time and is_one_of(word, half_days)
   }
 
   if word[0] is not 'A'..='Z' { return false }
@@ -204,8 +206,10 @@ fn awaits_zone(text: [u8]) -> Bool {
 }
 
 // As in 9:05 or 09:05:30. This goes by the form alone, so that a value can't change a line's shape.
+// For the same reason, any masked part is taken for a clock, or the start of one.
 fn ends_with_clock(text: [u8]) -> Bool {
   ahead = text.trim_end_chars(clock_bytes)
+  if ahead.ends_with([slot]) { return true }
   match text[ahead.size..].split(':').map(field => field.size) {
     [.., 1 | 2, 1 | 2, 1 | 2] | [.., _, 1 | 2, 2] => true
     // This leaves out ch1:30 and 10.0.0.1:22, but not 2027-01-07T20:32.

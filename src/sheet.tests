@@ -1,3 +1,4 @@
+import json
 import random
 import ./rules
 
@@ -267,4 +268,61 @@ test "a run that's cut in a line that would have been ignored has no departures"
     expect ruled_sheet(`ignore "retrying"`, references, whole.bytes[..end])
       .contains("No departures")
   }
+}
+
+// Draws rules whose texts are bits of this output.
+fn draw_rules(edit rng: random.Rng, output: Str) -> Text {
+  var file = ""
+  for _ in 0..1 + rng.below(3) {
+    (action, count) = [("ignore", 1), ("mask", 1), ("mask", 2), ("watch", 1)][rng.below(4)]
+    texts = List.filled_by(count, _ => {
+      json.quote(output[rng.below(output.size)..].first_bytes(1 + rng.below(3)))
+    })
+
+    file.add("{action} {texts.join(" ")}\n")
+  }
+
+  file
+}
+
+// The seed is fixed for the same limit on tokens as above.
+test "a reference that's cut at any byte has no departures, whatever the rules" {
+  var rng = random.new(1)
+  choices = pieces.split('|').list() + ["10:00 ", "CET", "\u{8}"]
+  for _ in 0..1000 {
+    whole = List.filled_by(1 + rng.below(30), _ => choices[rng.below(choices.size)]).join("")
+    file = draw_rules(edit rng, whole)
+    for end in 0..=whole.size {
+      expect ruled_sheet(file, [whole, whole], whole[..end]).contains("No departures")
+    }
+  }
+}
+
+// Each step has a dump and may follow a retry. A quiet log has a blank line for that.
+fn noisy_log(edit noise: random.Rng, steps: [Int], is_quiet: Bool) -> Text {
+  bits = ["0a", "ff", " ", "7", "10:00", "Jan", "dead", "/tmp/", "-", "."]
+  var log = ""
+  for step in steps {
+    dump = List.filled_by(if is_quiet { 0 } else { noise.below(5) }, _ => bits[noise.below(10)])
+    retry = if dump.size > 2 { "{dump.join("")} retrying" } else { "" }
+    log.add("{retry}\nThu a={dump.join("")}; {valve_steps[step]}\n")
+  }
+
+  log
+}
+
+test "ignored lines and masked text change nothing but what's quoted" (seed: u32) {
+  var rng = random.new(seed)
+  usual = List.filled_by(8, _ => rng.below(5))
+  logs = List.filled_by(4, at => usual.map(step => {
+    if rng.below(if at == 3 { 4 } else { 20 }) == 0 { rng.below(5) } else { step }
+  }))
+
+  verdicts = [true, false].map(is_quiet => {
+    outputs = logs.map(steps => noisy_log(edit rng, steps, is_quiet))
+    sheet = ruled_sheet("ignore \"retrying\"\nmask \"a=\" \";\"", outputs[..3], outputs[3])
+    sheet.lines().filter(line => not line.contains(" |")).join("\n")
+  })
+
+  expect verdicts[0] == verdicts[1]
 }
