@@ -1,0 +1,26 @@
+// Exact numbers of any size. With floats, 0.5 would be further above 0.3 than that is above 0.1.
+import big { Integer }
+
+pub data Fraction { top: Integer, bottom: Integer } where bottom.sign() > 0
+
+pub spec fn Fraction.is_below(self, other: Fraction) -> Bool {
+  @top.value() * other.bottom.value() < other.top.value() * @bottom.value()
+}
+
+// Returns digits × 10^exponent.
+pub fn Fraction.of(take digits: Integer, exponent: Int) -> Fraction {
+  scale = Integer.from_int(10).pow(exponent.abs())
+  if exponent <= 0 {
+    Fraction { top: digits, bottom: scale }
+  } else {
+    Fraction { top: digits.mul(scale), bottom: Integer.from_int(1) }
+  }
+}
+
+pub fn Fraction.is_less(self, other: Fraction) -> Bool {
+  claim result == @is_below(other)
+
+  // Most of a log's readings have equally many decimal places.
+  if @bottom.compare(other.bottom) == 0 { return @top.compare(other.top) < 0 }
+  @top.mul(other.bottom).compare(other.top.mul(@bottom)) < 0
+}
