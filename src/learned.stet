@@ -2,6 +2,7 @@
 import ./page { Page }
 import ./patterns { Traces }
 import ./trace { Event, Pattern }
+import ./watches { Watch }
 import ./witnesses { Witnesses }
 
 const max_patterns = 30
@@ -44,4 +45,14 @@ pub fn write(edit page: Page, traces: Traces) {
 
 fn row(traces: Traces, pattern: Pattern, is_full: Bool) -> Text {
   "{traces.references.counts(pattern).text().pad_start(10)}  {traces.name(pattern, is_full)}"
+}
+
+pub fn write_ranges(edit page: Page, watches: [Watch]) {
+  if watches.all(watch => watch.range is none) { return }
+  page.heading(2, "Readings: how many in all, and their range")
+  for watch in watches {
+    range = watch.range else continue
+    count = range.count.with_commas().pad_start(10)
+    page.line(2, "{count}  \"{page.quote(watch.text)}\" is {range.text()}")
+  }
 }

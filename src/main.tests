@@ -496,3 +496,51 @@ test "a run keeps the rules that it started with, and they don't change its outp
     expect not wrapper.stderr().contains("gyro")
   })
 }
+
+test "what's been learned ends each stream with its ranges" {
+  sim.set_max_delay(0ms)
+  with_tool(() => {
+    retry = "ERROR flow 0 timeout, retrying\n"
+    for output in [
+      "T+0 min flow 45.1 g/s\nT+3 min rx: 0a ff\n{retry}T+4 min flow 44.0 g/s\nT+5 min power off\n",
+      "T+0 min flow 46.5 g/s\nT+2 min rx: de ad be\nT+3 min flow 44 g/s\nT+4 min power off\n",
+      "T+0 min flow 45.0 g/s\nT+4 min rx: 7c\n{retry}{retry}T+5 min flow 45.3 g/s\nT+6 min power off",
+    ] {
+      _ = run_rig([:stdout(output), :stderr("\{\"status\": 0}\n")])
+    }
+
+    write_file(
+      "runs/rules.txt",
+      """
+        ignore "timeout, retrying"
+        mask "rx: "
+        mask "T+" " min"
+        watch "flow"
+        watch "T+"
+        watch "\\"status\\":"
+        """,
+    )
+    expect run_command("learned -r runs").stdout.trim_end() == """
+      LEARNED FROM runs 1-3, which succeeded in 0s
+
+      STANDARD OUTPUT
+
+        In every reference: how often, and the next message that always starts later
+                 2  "T+# min flow # g/s"  before "T+# min rx: #"
+                 1  "T+# min rx: #"  before "T+# min power off"
+                 1  "T+# min power off"
+
+        Readings: how many in all, and their range
+                 6  "flow" is 44.0 to 46.5
+                12  "T+" is 0 to 6
+
+      STANDARD ERROR
+
+        In every reference: how often, and the next message that always starts later
+                 1  "\{"status": #}"
+
+        Readings: how many in all, and their range
+                 3  ""status":" is 0
+      """
+  })
+}

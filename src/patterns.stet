@@ -9,6 +9,7 @@ import ./rules { Rules }
 import ./screen
 import ./shape
 import ./trace { Pattern, Trace }
+import ./watches { Watches }
 
 // Numbers each distinct shape or pattern, by its position in `widths`, which counts its slots.
 // `shapes` finds a shape by its unpadded bytes.
@@ -80,6 +81,7 @@ pub type Learner {
   catalog: Catalog,
   references: List<Shaped>,
   hidden: Hidden = Hidden {},
+  pub readonly watches: Watches,
   pub readonly outputs: ProofOnly<List<List<List<u8>>>> = proof_only([]),
 }
   claim @references.size == @outputs.size
@@ -110,7 +112,7 @@ pub fn lines(output: [u8]) -> List<[u8]> {
 pub fn Learner.new(take rules: Rules = Rules {}) -> Learner {
   claim result.outputs.is_empty()
 
-  Learner { rules, catalog: Catalog {}, references: [] }
+  Learner { rules, catalog: Catalog {}, references: [], watches: Watches.new(rules) }
 }
 
 pub fn Learner.add_reference(edit self, output: [[u8]]) {
@@ -118,6 +120,7 @@ pub fn Learner.add_reference(edit self, output: [[u8]]) {
 
   @references.push(@catalog.read(@rules, output))
   @hidden.add_reference(@rules, output)
+  @watches.add_reference(output)
   @outputs = proof_only(@outputs + [output])
 }
 
@@ -204,8 +207,7 @@ fn Catalog.read(edit self, rules: Rules, output: [[u8]]) -> Shaped {
   var shaped = Shaped {}, numbers = Numbers.new()
   for line in output {
     numbers.clear()
-    shown = screen.visible(line)
-    bytes = if rules.ignores(shown) { [] } else { shape.of(rules.masked(shown), edit numbers) }
+    bytes = shape.of(rules.masked(rules.heeded(line)), edit numbers)
     if bytes.is_empty() {
       shaped.lines.push(none)
       continue

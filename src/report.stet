@@ -64,10 +64,12 @@ pub fn regularities(folder: Path, rules: Rules, is_full: Bool) -> Text {
   var page = Page.new(is_full)
   page.line(0, "LEARNED FROM {sheet.describe_references(references)}")
   for stream in Stream.all {
-    traces = learn(folder, rules, references, stream).finish([])
-      else fail error.other("no run has succeeded")
+    learner = learn(folder, rules, references, stream)
+    watches = copy learner.watches.all
+    traces = learner.finish([]) else fail error.other("no run has succeeded")
     page.heading(0, stream.title.upper_ascii())
     learned.write(edit page, traces)
+    learned.write_ranges(edit page, watches)
   }
 
   page.text

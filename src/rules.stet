@@ -1,5 +1,6 @@
 // The board's rules, which say what matters in a log.
 import json
+import ./screen
 import ./shape
 
 // `until` is a mask's second text.
@@ -78,6 +79,12 @@ fn string_end(line: [u8], start: Size) -> Size? {
 // Here and below, `shown` is what a terminal would show of a line.
 pub fn Rules.ignores(self, shown: [u8]) -> Bool {
   @all.any(rule => rule.action is :ignore and shown.contains(rule.text))
+}
+
+// Returns what a terminal would show of a line, or nothing if it's ignored.
+pub fn Rules.heeded(self, line: [u8]) -> List<u8> {
+  shown = screen.visible(line)
+  if @ignores(shown) { [] } else { shown }
 }
 
 // Puts a slot in place of each masked part. Parts that overlap or touch get one between them.
