@@ -7,6 +7,7 @@ import ./patterns { Traces }
 import ./references { Counts }
 import ./slips { Mended }
 import ./trace { Event, Pattern, Sighting }
+import ./watches { Excursion }
 
 // How much a short sheet shows.
 const max_entries = 3
@@ -18,29 +19,30 @@ const lines_after = 1
 // `lines` are the run's own, and `mended` numbers its events as the findings do.
 type Writer { traces: read Traces, mended: Mended, lines: [[u8]], is_full: Bool }
 
-pub fn write(edit page: Page, traces: Traces, lines: [[u8]]) {
+pub fn write(edit page: Page, traces: Traces, lines: [[u8]], excursions: [Excursion]) {
   claim before compare.compare(references, printed) {
     identical(references, traces.references) and identical(printed, traces.run)
   }
 
-  // Every finding is in an entry. The strong ones come before the weak, and the earliest first.
+  // Every finding and excursion is in an entry. The strong ones come before the weak, and the
+  // earliest first.
   claim before Writer.entries(_, _, all, _) {
     last compare.compare returned comparison
-      and are_entries_for(all, comparison.findings, is_weak: Writer.entries called)
+      and are_entries_for(all, comparison.findings, excursions, is_weak: Writer.entries called)
   }
 
   claim last compare.compare returned comparison
-    and Writer.entries.calls.size == 1 + Int(any finding in comparison.findings { finding.is_weak })
+    and Writer.entries.calls.size == 1 + Int(has_weak(comparison.findings, excursions))
 
   Comparison { slip, findings, unreached } = compare.compare(traces.references, traces.run)
   mended = Mended { printed: traces.run, slip }
   writer = Writer { traces, mended, lines, is_full: page.is_full }
-  strong = entries(findings, is_weak: false)
-  weak = entries(findings, is_weak: true)
+  strong = entries(findings, excursions, is_weak: false)
+  weak = entries(findings, excursions, is_weak: true)
 
   page.heading(
     2,
-    if findings.is_empty() {
+    if strong.is_empty() and weak.is_empty() {
       "No departures from the references"
     } else if strong.is_empty() {
       "No strong departures"
@@ -68,11 +70,35 @@ type Entry =
   | unexpected(first: Sighting, last_line: Size)
   | too_many(Sighting)
   | extra(Sighting, expected: Event)
+  | out_of_range(Excursion)
 
-// Returns the entries for the weak findings, or for the strong ones.
-fn entries(findings: [Finding], is_weak: Bool) -> List<Entry> {
+// The first of the lines that it's about.
+fn Entry.first_line(self) -> Size {
+  match self {
+    :skipped(by, _) | :reordered(by, _) | :unexpected(by, _) | :too_many(by) | :extra(by, _) =>
+      by.line
+    :out_of_range(excursion) => excursion.reading.line
+  }
+}
+
+// Returns the weak entries, or the strong ones. The findings are grouped first, so that an
+// excursion can't split a group, and the sort leaves them ahead at a tie.
+fn entries(findings: [Finding], excursions: [Excursion], is_weak: Bool) -> List<Entry> {
   proved require compare.are_in_order(findings)
-  claim are_entries_for(result, findings, is_weak)
+  claim are_entries_for(result, findings, excursions, is_weak)
+
+  var all = grouped(findings, is_weak)
+  for excursion in excursions {
+    if excursion.is_weak == is_weak { all.push(:out_of_range(excursion)) }
+  }
+
+  all.sort_by(entry => entry.first_line())
+  all
+}
+
+fn grouped(findings: [Finding], is_weak: Bool) -> List<Entry> {
+  proved require compare.are_in_order(findings)
+  claim are_entries_for(result, findings, [], is_weak)
 
   var all = List<Entry>()
   for at, finding in findings {
@@ -120,7 +146,7 @@ fn Entry.absorb(edit self, departure: Departure) -> Bool {
       last_line = next.line
       return true
     }
-    :too_many(_) | :extra(_, _) => {}
+    :too_many(_) | :extra(_, _) | :out_of_range(_) => {}
   }
 
   false
@@ -170,7 +196,19 @@ fn Writer.entry(self, edit page: Page, number: Size, entry: Entry) -> (Size, Siz
       page.line(2, "{number}. EXTRA at line {extra.line + 1}. {@extra(extra.event, expected)}")
       (extra.line, extra.line)
     }
+    :out_of_range(excursion) => {
+      line = excursion.reading.line
+      page.line(2, "{number}. OUT OF RANGE at line {line + 1}. {@out_of_range(excursion)}")
+      (line, line)
+    }
   }
+}
+
+fn Writer.out_of_range(self, excursion: Excursion) -> Text {
+  name = "\"{page.quoted(excursion.text, @is_full)}\""
+  usual = "the references only have {excursion.range.text()}"
+  tally = "readings outside: {excursion.outside.with_commas()} of {excursion.count.with_commas()}"
+  "{name} is {excursion.reading.printed}, and {usual} ({tally})."
 }
 
 fn Writer.skipped(self, skip: Skip) -> Text {

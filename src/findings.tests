@@ -5,7 +5,7 @@ fn written(references: [Str], run: Str, is_full: Bool = false) -> Text {
   var learner = patterns.Learner.new(), sheet = Page.new(is_full)
   for output in references { learner.add_reference(output.bytes.split('|').list()) }
   lines = run.bytes.split('|').list()
-  write(edit sheet, learner.finish(lines) else panic("there's a reference"), lines)
+  write(edit sheet, learner.finish(lines) else panic("there's a reference"), lines, [])
   sheet.text.trim()
 }
 

@@ -6,6 +6,7 @@ spec fn Entry.line(self) -> Size {
   match self {
     :skipped(by, _) | :reordered(by, _) | :unexpected(by, _) | :too_many(by) | :extra(by, _) =>
       by.line
+    :out_of_range(excursion) => excursion.reading.line
   }
 }
 
@@ -30,18 +31,34 @@ spec fn are_in_order(all: [Entry]) -> Bool {
   }
 }
 
-spec fn are_entries_for(all: [Entry], findings: [Finding], is_weak: Bool) -> Bool {
+spec fn has_weak(findings: [Finding], excursions: [Excursion]) -> Bool {
+  (any finding in findings { finding.is_weak }) or any excursion in excursions { excursion.is_weak }
+}
+
+spec fn are_entries_for(
+  all: [Entry],
+  findings: [Finding],
+  excursions: [Excursion],
+  is_weak: Bool,
+) -> Bool {
   are_in_order(all)
     and (every finding in findings {
       if finding.is_weak == is_weak {
         any entry in all { entry.has(finding.departure) }
       }
     })
+    and (every excursion in excursions {
+      if excursion.is_weak == is_weak { all.has(:out_of_range(excursion)) }
+    })
     and every entry in all {
-      any finding in findings {
-        finding.is_weak == is_weak
-          and finding.departure.line() == entry.line()
-          and entry.has(finding.departure)
+      if entry is :out_of_range(excursion) {
+        excursion.is_weak == is_weak and excursions.has(excursion)
+      } else {
+        any finding in findings {
+          finding.is_weak == is_weak
+            and finding.departure.line() == entry.line()
+            and entry.has(finding.departure)
+        }
       }
     }
 }

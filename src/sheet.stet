@@ -69,7 +69,7 @@ pub fn write_stream(
 ) {
   // The comparison gets every reference, and what the run printed until it was told to stop. Only
   // a line that was unfinished then may be left out.
-  claim before findings.write(_, traces, lines) {
+  claim before findings.write(_, traces, lines, _) {
     spec compared = output[..(capture?.bytes_before_stop else output.size)]
     traces.are_of((old learner).outputs)
       and lines == patterns.lines(compared)
@@ -83,12 +83,13 @@ pub fn write_stream(
   is_unfinished = not before_stop.is_empty() and not before_stop.ends_with("\n")
   finished = lines.size - Int(is_unfinished)
   is_cut_off = is_unfinished and learner.may_be_cut_off(lines[finished])
+  excursions = learner.watches.excursions(lines[..finished])
 
   last_write = capture?.last_write.map(at => ", last written after {ending.duration(at)}") else ""
   size = if lines.is_empty() { "empty" } else { lines.size.with_noun("line", "lines") }
   page.heading(0, "{stream.title.upper_ascii()} ({size}{last_write})")
   if learner.finish(if is_cut_off { lines[..finished] } else { lines }) is some(traces) {
-    findings.write(edit page, traces, lines)
+    findings.write(edit page, traces, lines, excursions)
   }
 
   note = if is_cut_off { " (the very last may be cut off, so it wasn't compared)" } else { "" }

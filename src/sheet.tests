@@ -326,3 +326,28 @@ test "ignored lines and masked text change nothing but what's quoted" (seed: u32
 
   expect verdicts[0] == verdicts[1]
 }
+
+// Each entry's first words, and the count of those left out.
+fn outline(sheet: Str) -> List<Text> {
+  sheet.lines()
+    .filter(line => line.contains(" at line ") or line.starts_with("  ..."))
+    .map(line => copy line.trim().cut(',').0.cut_text(". No").0)
+}
+
+test "readings take their places by line, after the old kinds, and count towards the limit" {
+  file = "watch \"c\"\nwatch \"b\"\nwatch \"a\""
+  expect outline(ruled_sheet(file, ["a 1 b 1 c 1\n"], "a 2 b 1 c 1\noh b 2 c 2\n")) == [
+    `1. OUT OF RANGE at line 1. "a" is 2`,
+    `2. UNEXPECTED at line 2`,
+    `3. OUT OF RANGE at line 2. "c" is 2`,
+    `... and 1 more`,
+  ]
+  expect outline(ruled_sheet(file, ["a 1\n"], "oh\nno a 2\nstop\n"))
+    == [`1. UNEXPECTED at line 1`, `2. OUT OF RANGE at line 2. "a" is 2`]
+}
+
+test "a last line has no reading without its line feed, even if it's compared" {
+  expect ruled_sheet(`watch "flow"`, ["flow 44 g/s"], "flow 0 g/s\n").contains("OUT OF RANGE")
+  sheet = ruled_sheet(`watch "flow"`, ["flow 44 g/s"], "flow 0 g/s")
+  expect sheet.contains("No departures") and not sheet.contains("cut off")
+}
