@@ -497,7 +497,7 @@ test "a run keeps the rules that it started with, and they don't change its outp
   })
 }
 
-test "what's been learned ends each stream with its ranges" {
+test "what's been learned lists the rules, and ends each stream with its ranges" {
   sim.set_max_delay(0ms)
   with_tool(() => {
     retry = "ERROR flow 0 timeout, retrying\n"
@@ -522,6 +522,12 @@ test "what's been learned ends each stream with its ranges" {
     )
     expect run_command("learned -r runs").stdout.trim_end() == """
       LEARNED FROM runs 1-3, which succeeded in 0s
+        Rules       ignore "timeout, retrying" (3 lines)
+                    mask "rx: " (3 lines)
+                    mask "T+" " min" (12 lines)
+                    watch "flow" (6 lines)
+                    watch "T+" (12 lines)
+                    watch "\\"status\\":" (3 lines)
 
       STANDARD OUTPUT
 
@@ -542,5 +548,46 @@ test "what's been learned ends each stream with its ranges" {
         Readings: how many in all, and their range
                  3  ""status":" is 0
       """
+  })
+}
+
+test "a sheet counts each rule's lines on both streams, except those that weren't compared" {
+  with_tool(() => {
+    _ = run_rig([:stdout("rx: 1\n"), :stderr("rx: 1\n")])
+    long = "x".repeat(200)
+    write_file(
+      "runs/rules.txt",
+      "ignore \"re\"\nignore\t\"try\"\nmask \": \"\nwatch \":\"\nmask \"{long}\"",
+    )
+    steps: List<ScriptStep> = [
+      :stdout("rx: 1\nrx: ff\nrx: 5 retry\nrx: 7"),
+      :stderr("ready\nrx: 1\nfatal error: 8"),
+      :sleep(61s),
+      :stdout("\nrx: 9\nretry\n"),
+    ]
+    Exec.register_once("rig", Script { steps, ignores_signals: true })
+    sheet = run_command("run -r runs --no-terminal --timeout 1m rig").stderr
+    expect not sheet.contains("OUT OF RANGE")
+    expect sheet.contains("""
+      may be chance.
+                    The command line was different in run 1.
+        Rules       ignore "re" (2 lines)
+                    ignore "try" (1 line)
+                    mask ": " (4 lines)
+                    watch ":" (2 lines)
+                    mask "{long}" (0 lines)
+
+      HOW IT ENDED
+      """)
+  })
+}
+
+test "a file with no rules changes no page" {
+  with_tool(() => {
+    record_references()
+    commands = ["report -r runs 1", "list -r runs", "learned -r runs"]
+    pages = commands.map(command => run_command(command))
+    write_file("runs/rules.txt", "// none yet\n\n")
+    expect commands.map(command => run_command(command)) == pages
   })
 }

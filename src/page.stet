@@ -11,6 +11,8 @@ pub fn Page.new(is_full: Bool) -> Page { Page { is_full } }
 
 pub fn Page.line(edit self, indent: Size, text: Str) { @text.add("{" ".repeat(indent)}{text}\n") }
 
+pub fn Page.append(edit self, other: Page) { @text.add(other.text) }
+
 // Leaves a blank line first.
 pub fn Page.heading(edit self, indent: Size, text: Str) {
   @text.add("\n")

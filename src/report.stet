@@ -2,6 +2,7 @@
 import error
 import ./archive { Reference, Run, RunNumber }
 import ./learned
+import ./matches { Matches }
 import ./page { Page }
 import ./patterns { Learner }
 import ./record { Stream }
@@ -18,7 +19,7 @@ pub fn evidence(folder: Path, rules: Rules, number: RunNumber?, is_full: Bool) -
   }
 
   // A stream of the run is compared with that stream of each of them, and with nothing else.
-  claim before sheet.write_stream(_, stream, learner, output, capture) {
+  claim before sheet.write_stream(_, stream, learner, output, capture, _) {
     last sheet.write_top(_, run, references) returned _
       and has_learned(learner, references, stream)
       and capture == run.record.outcome?.capture(stream)
@@ -40,12 +41,25 @@ pub fn evidence(folder: Path, rules: Rules, number: RunNumber?, is_full: Bool) -
 
   var page = Page.new(is_full)
   sheet.write_top(edit page, run, references)
+
+  // The rules are listed ahead of the streams, but can't be counted until those are compared.
+  var streams = Page.new(is_full), matches = Matches.new(rules)
   for stream in Stream.all {
     learner = learn(folder, rules, references, stream)
     output = archive.read_output(folder, run.number, outcome, stream)
-    sheet.write_stream(edit page, stream, learner, output, outcome?.capture(stream))
+    sheet.write_stream(
+      edit streams,
+      stream,
+      learner,
+      output,
+      outcome?.capture(stream),
+      edit matches,
+    )
   }
 
+  matches.write(edit page)
+  sheet.write_ending(edit page, outcome)
+  page.append(streams)
   page.text
 }
 
@@ -63,6 +77,7 @@ pub fn regularities(folder: Path, rules: Rules, is_full: Bool) -> Text {
   references = archive.runs(folder).filter_map(run => run.as_reference())
   var page = Page.new(is_full)
   page.line(0, "LEARNED FROM {sheet.describe_references(references)}")
+  if not rules.all.is_empty() { count_matches(folder, rules, references).write(edit page) }
   for stream in Stream.all {
     learner = learn(folder, rules, references, stream)
     watches = copy learner.watches.all
@@ -73,6 +88,19 @@ pub fn regularities(folder: Path, rules: Rules, is_full: Bool) -> Text {
   }
 
   page.text
+}
+
+fn count_matches(folder: Path, rules: Rules, references: [Reference]) -> Matches {
+  var matches = Matches.new(rules)
+  for stream in Stream.all {
+    for reference in references {
+      output = archive.read_output(folder, reference.number, reference.outcome, stream)
+      lines = patterns.lines(output)
+      matches.add(lines, lines.size)
+    }
+  }
+
+  matches
 }
 
 fn choose(runs: [Run], number: RunNumber?) -> read Run {

@@ -2,9 +2,10 @@
 import ./archive { Reference, Run }
 import ./ending
 import ./findings
+import ./matches { Matches }
 import ./page { Page }
 import ./patterns { Learner }
-import ./record { Capture, Stream, command_text }
+import ./record { Capture, Outcome, Stream, command_text }
 
 const max_processes = 8
 const max_last_lines = 3
@@ -13,8 +14,7 @@ const max_last_lines = 3
 const few_references = 3
 
 pub fn write_top(edit page: Page, run: Run, references: [Reference]) {
-  outcome = run.record.outcome
-  page.line(0, "EVIDENCE SHEET FOR RUN {run.number}: {ending.summary(outcome)}")
+  page.line(0, "EVIDENCE SHEET FOR RUN {run.number}: {ending.summary(run.record.outcome)}")
   page.line(2, "Command     {page.quote(command_text(run.record.command))}")
   page.line(2, "Started     {run.record.started_text()}")
   page.line(2, "References  {describe_references(references)}")
@@ -26,7 +26,9 @@ pub fn write_top(edit page: Page, run: Run, references: [Reference]) {
   if not others.is_empty() {
     page.line(14, "The command line was different in {numbered(others)}.")
   }
+}
 
+pub fn write_ending(edit page: Page, outcome: Outcome?) {
   page.heading(0, "HOW IT ENDED")
   for line in ending.describe(outcome) { page.line(2, line) }
   if outcome?.stop is some(stop) and not stop.processes.is_empty() {
@@ -60,12 +62,14 @@ fn numbered(references: [Reference]) -> Text {
 }
 
 // `learner` has read the same stream of each reference. `capture` is none if the run has no ending.
+// The lines that are compared are added to `matches`.
 pub fn write_stream(
   edit page: Page,
   stream: Stream,
   take learner: Learner,
   output: [u8],
   capture: Capture?,
+  edit matches: Matches,
 ) {
   // The comparison gets every reference, and what the run printed until it was told to stop. Only
   // a line that was unfinished then may be left out.
@@ -83,14 +87,14 @@ pub fn write_stream(
   is_unfinished = not before_stop.is_empty() and not before_stop.ends_with("\n")
   finished = lines.size - Int(is_unfinished)
   is_cut_off = is_unfinished and learner.may_be_cut_off(lines[finished])
+  judged = if is_cut_off { lines[..finished] } else { lines[..] }
+  matches.add(judged, finished)
   excursions = learner.watches.excursions(lines[..finished])
 
   last_write = capture?.last_write.map(at => ", last written after {ending.duration(at)}") else ""
   size = if lines.is_empty() { "empty" } else { lines.size.with_noun("line", "lines") }
   page.heading(0, "{stream.title.upper_ascii()} ({size}{last_write})")
-  if learner.finish(if is_cut_off { lines[..finished] } else { lines }) is some(traces) {
-    findings.write(edit page, traces, lines, excursions)
-  }
+  if learner.finish(judged) is some(traces) { findings.write(edit page, traces, lines, excursions) }
 
   note = if is_cut_off { " (the very last may be cut off, so it wasn't compared)" } else { "" }
   write_last(edit page, "Last lines{note}", lines, 0)

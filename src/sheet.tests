@@ -2,11 +2,16 @@ import json
 import random
 import ./rules
 
-fn stream_sheet(reference: Str, output: Str) -> Text {
-  var learner = Learner.new(), page = Page.new(false)
-  for _ in 0..2 { learner.add_reference(patterns.lines(reference)) }
-  write_stream(edit page, :stdout, learner, output, none)
+fn ruled_sheet(file: Str, references: [Text], output: [u8]) -> Text {
+  all = rules.parse(file)
+  var learner = Learner.new(all), matches = Matches.new(all), page = Page.new(false)
+  for reference in references { learner.add_reference(patterns.lines(reference)) }
+  write_stream(edit page, :stdout, learner, output, none, edit matches)
   page.text
+}
+
+fn stream_sheet(reference: Str, output: Str) -> Text {
+  ruled_sheet("", [reference, reference], output)
 }
 
 test "half a message isn't taken for a shorter one" {
@@ -73,13 +78,7 @@ table Varied  | text: Str {
 }
 
 fn named_sheet(form: Str, output: [u8]) -> Text {
-  var learner = Learner.new(), page = Page.new(false)
-  for name in ["otter", "lynx", "vole"] {
-    learner.add_reference(patterns.lines(form.replace("NAME", name)))
-  }
-
-  write_stream(edit page, :stdout, learner, output, none)
-  page.text
+  ruled_sheet("", ["otter", "lynx", "vole"].map(name => form.replace("NAME", name)), output)
 }
 
 test "a run that's cut in a date, a hash or a message with its own name has no departures" {
@@ -238,13 +237,6 @@ test "a run that's cut where a longer word spells a zone has no departures" {
   form = "{line.replace("ZONE", "ESTABLISHED")}\npurge\n{line.replace("ZONE", "CET")}\n"
   whole = form.replace("NAME", "heron")
   for end in 0..=whole.size { expect verdict(form, whole[..end]).contains("No departures") }
-}
-
-fn ruled_sheet(file: Str, references: [Text], output: [u8]) -> Text {
-  var learner = Learner.new(rules.parse(file)), page = Page.new(false)
-  for reference in references { learner.add_reference(patterns.lines(reference)) }
-  write_stream(edit page, :stdout, learner, output, none)
-  page.text
 }
 
 test "an ignore goes by a line's last state, exactly and without its colors" {
