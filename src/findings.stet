@@ -86,9 +86,14 @@ fn Entry.first_line(self) -> Size {
 fn entries(findings: [Finding], excursions: [Excursion], is_weak: Bool) -> List<Entry> {
   proved require compare.are_in_order(findings)
   claim are_entries_for(result, findings, excursions, is_weak)
+  claim if is_weak { result.is_empty() != has_weak(findings, excursions) }
 
   var all = grouped(findings, is_weak)
-  for excursion in excursions {
+  for at, excursion in excursions {
+    invariant every done in excursions[..at] {
+      if done.is_weak == is_weak { all.has(:out_of_range(done)) }
+    }
+
     if excursion.is_weak == is_weak { all.push(:out_of_range(excursion)) }
   }
 

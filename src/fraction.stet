@@ -34,6 +34,10 @@ pub fn Fraction.is_less(self, other: Fraction) -> Bool {
 }
 
 pub fn Fraction.minus(self, other: Fraction) -> Fraction {
+  claim result.top.value()
+    == @top.value() * other.bottom.value() - other.top.value() * @bottom.value()
+  claim result.bottom.value() == @bottom.value() * other.bottom.value()
+
   Fraction {
     top: @top.mul(other.bottom).sub(other.top.mul(@bottom)),
     bottom: @bottom.mul(other.bottom),

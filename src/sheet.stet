@@ -80,6 +80,13 @@ pub fn write_stream(
       and lines.size - Int(not compared.ends_with("\n")) <= traces.run.lines.size <= lines.size
   }
 
+  // It gets all of the excursions of those lines, apart from one that was unfinished.
+  claim before findings.write(_, _, lines, excursions) {
+    spec compared = output[..(capture?.bytes_before_stop else output.size)]
+    spec whole = lines[..max(lines.size - Int(not compared.ends_with("\n")), 0)]
+    excursions == (old learner).watches.excursions(whole)
+  }
+
   claim (old learner).outputs.is_empty() or findings.write called
 
   before_stop = output[..(capture?.bytes_before_stop else output.size)]

@@ -59,6 +59,16 @@ fn Watch.learn(edit self, reading: Reading) {
   @usual = proof_only(@usual + [reading])
 }
 
+fn Watch.learn_all(edit self, all: [Reading]) {
+  claim @usual == old @usual + all
+
+  for at, reading in all {
+    invariant @usual == old @usual + all[..at]
+
+    @learn(reading)
+  }
+}
+
 // `reading` is outside the references' range, as `outside` of the run's `count` readings are.
 pub data Excursion {
   text: Text,
@@ -112,17 +122,24 @@ pub fn Watches.new(take rules: Rules) -> Watches {
   Watches { rules, all }
 }
 
+fn Watches.heeded(self, output: [[u8]]) -> List<List<u8>> {
+  output.map(line => @rules.heeded(line))
+}
+
 pub fn Watches.add_reference(edit self, output: [[u8]]) {
-  if @all.is_empty() { return }
-  lines = output.map(line => @rules.heeded(line))
-  for edit watch in @all {
-    for reading in readings.of(lines, watch.text) { watch.learn(reading) }
+  // Each watch learns every reading that's found in the output, and nothing else.
+  claim @all.size == (old @all).size and every at, watch in @all {
+    watch.usual == (old @all)[at].usual + readings.of(@heeded(output), watch.text)
   }
+
+  if @all.is_empty() { return }
+  lines = @heeded(output)
+  for edit watch in @all { watch.learn_all(readings.of(lines, watch.text)) }
 }
 
 // Returns at most one for each watch, in the rules' order.
 pub fn Watches.excursions(self, output: [[u8]]) -> List<Excursion> {
   if @all.is_empty() { return [] }
-  lines = output.map(line => @rules.heeded(line))
+  lines = @heeded(output)
   @all.filter_map(watch => watch.judge(readings.of(lines, watch.text)))
 }
