@@ -62,11 +62,7 @@ fn Watch.learn(edit self, reading: Reading) {
 fn Watch.learn_all(edit self, all: [Reading]) {
   claim @usual == old @usual + all
 
-  for at, reading in all {
-    invariant @usual == old @usual + all[..at]
-
-    @learn(reading)
-  }
+  for reading in all { @learn(reading) }
 }
 
 // `reading` is outside the references' range, as `outside` of the run's `count` readings are.
