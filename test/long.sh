@@ -34,3 +34,11 @@ expect_text err 'every reference has "[#] valve opened" 123,456 times, and this 
 # The random errors may be a weaker sign, as they would be without the repeat.
 sed '/Weaker signs/,$d' err > strong
 expect_no_text strong '  2. '
+
+printf 'ignore "resent"\nmask "[" "]"\nwatch "cycle"\n' > runs/rules.txt
+expect_exit 0 "$PROGRAM" report -r runs
+expect_text out 'mask "[" "]" (747,001 lines)'
+expect_text out 'watch "cycle" (249,000 lines)'
+expect_text out '1. EXTRA at line'
+expect_no_text out '  2. '
+expect_no_text out 'Weaker signs'
