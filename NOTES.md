@@ -81,7 +81,7 @@ rules.txt
 - A tab in a log counts as one space, as it's quoted. So a text with a control character never matches.
 - A line is counted for every rule that applies to it, even if another does the same. A last line that
   has an ignore's text is ignored and counted, with or without its line feed. A run with no references
-  has its lines counted too. A short sheet never cuts the list of rules, or a rule in it.
+  has its lines counted too. A short sheet never cuts the list of rules, a rule in it or a reading.
 - Like blank lines, two or more ignored lines between unexpected ones put those in separate entries.
 - To the text beside it, a masked part is neither a word nor a number, whatever it held. But AM, PM and
   a zone's name become `#` after it, as after a time.

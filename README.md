@@ -32,7 +32,7 @@ The first failure's sheet passes over the log's usual ERRORs, and has this in it
 
 A `#` stands for a time, a reading or an identifier, whose value isn't compared. Whatever else
 varies makes a different message, so a harmless line can be called UNEXPECTED, and its usual form
-SKIPPED. That goes for:
+SKIPPED. Unless a rule says otherwise, that goes for:
 - a unit, as in "998 KB" and "1.2 MB",
 - a time zone, unless it's the next word after a time of day, with only spaces between, and is one of
   UTC, GMT, BST, IST, CET, CEST, EET, EEST, EST, EDT, CST, CDT, MST, MDT, PST, PDT, AKST, AKDT, JST,
@@ -42,6 +42,48 @@ SKIPPED. That goes for:
 - a run's own name, if there are fewer than three references, or its line has two such names or
   fewer than three words, and
 - a padded number that fills its column just after another's comma or colon, as in "99.0,100.0".
+
+## Saying what matters
+
+Put rules in FOLDER/rules.txt:
+
+    // thermal vacuum
+    ignore "timeout, retrying"
+    mask "rx: "
+    mask "T+" " min"
+    watch "flow"
+
+Each line is blank, a comment or one rule. A text is a JSON string that isn't empty. It matches
+exactly, anywhere in a line's last state, without colors and with a space for each tab. Each rule
+looks at the whole line, on both streams of every run, old or new.
+
+**ignore** makes a line with the text count as blank, and no mask or watch applies to it. It's still
+numbered and quoted. If a run dies in such a line before the text, what it got out can be UNEXPECTED,
+unless a reference has a line that starts that way.
+
+**mask** turns all that follows the text's first match into one `#`, even if that's nothing. A second
+text ends that part at its next match, if there is one. Parts that overlap or touch are one `#`. So
+"T+3 min rx: 0a ff" has the pattern "T+# min rx: #". A masked number never stays in a pattern.
+
+**watch** compares a number with the references'. A line's *reading* is the first number that follows
+the text with nothing or only spaces between, such as 7, -60.8, .5, 1.2e-6 or 0x1F, even if it's
+masked. A comma ends it, and one whose exponent has over three digits isn't a reading. The judged
+run's last line has none without its line feed.
+
+On each stream, a watch's range is from the lowest reading in any reference to the highest. If they
+have none, nothing is compared. A reading that's outside by more than the range's width is strong,
+and any other that's outside is a weaker sign. The watch gets one entry, at its first strong reading,
+or else its first weak one:
+
+    1. OUT OF RANGE at line 7. "flow" is 0.0, and the references only have 44.0 to 46.5 (readings outside: 2 of 3).
+
+The sheet and `learned` list each rule, with how many lines it ignored, masked or took a reading from,
+so a misspelled text shows as "(0 lines)". The sheet counts the run's lines, except those that weren't
+compared. `learned` counts the references', and lists the ranges.
+
+If the rules can't be read, or a line is wrong, `run`, `report` and `learned` say so and exit with 125.
+`run` reads them once, before it starts or records anything. Rules never change what's recorded or
+passed on, or which runs are references.
 
 ## Skipped, or not reached
 
@@ -120,7 +162,8 @@ A sheet for a million lines against ten references takes about 5 s and 700 MB, o
 long if threads share the log. If every line keeps a number of its own, as with a simulated clock
 that's the same in each run, it takes about 12 s and 1.5 GB. The comparison is done in memory, at 60
 bytes a line or more. If numbered lines come in a wholly different order in each run, the time grows
-with the square of their count: 2 s for 25,000, and 30 s for 100,000.
+with the square of their count: 2 s for 25,000, and 30 s for 100,000. A watched reading on every line
+doubles the 5 s. Ignored lines are still kept by their patterns, so a mask is far cheaper for hex dumps.
 
 ## What's proved, and what's tested
 
@@ -136,6 +179,7 @@ Of the runs, it's proved that:
   as is the longer account under HOW IT ENDED.
 - A run isn't a success if the wrapper received a signal while it watched the command. A failure is
   only put down to a timeout or a signal after a check that the command hadn't already exited.
+- The rules are read once, except by `list`, and no run is begun or started unless that succeeded.
 
 Once a stream's lines have been turned into message patterns, it's proved that:
 - A slip is named exactly when the three conditions above hold, and is skipped if it could be either.
@@ -152,11 +196,22 @@ Once a stream's lines have been turned into message patterns, it's proved that:
 - If a steady line overtakes a late event, or shows progress past a missing one, that message is
   reported by that line. The finding is strong if the message is steady and the references' steady
   lines have one order. Otherwise a strong reordering may be put at a later line.
-- A run that did what a reference did, and only ended early, has no departures.
+- A run that did what a reference did, and only ended early, has no departures among its patterns.
 - Each finding is in one of the sheet's entries. Strong ones come before weak ones, and each kind
   has the earliest first.
 
+Once a watch's readings have been found on a stream, it's proved that:
+- Its range is from the lowest reading that it was given to the highest.
+- It reports a reading only if that's beyond all of those, and it reports one if any is.
+- That reading is strong just when it's outside by more than the width, in exact arithmetic. If any
+  reading is strong, so is the one that's reported.
+- What's reported is among the sheet's strong or weak entries, in order, and every other finding
+  still has its entry. A short sheet may have no room for all of them.
+
 The rest is only tested:
+- Parsing rules.txt, ignoring, masking and counting lines, finding readings and their values, and
+  handing them to their watches. Masks and a watch's whole entry are compared with slow models, and
+  logs are cut at every byte under drawn rules.
 - Turning lines into patterns. The two rules for numbers and the rule for names are each compared
   with a slow model, and telling a clock from a step's number is tried on drawn clocks. Dates,
   padding, redrawn lines and names beside numbers are drawn too, and each zone is tried after
