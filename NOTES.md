@@ -88,6 +88,7 @@ rules.txt
 - A reading may have any number of digits, and a sign even if it's hexadecimal. It ends where it can't
   go on, so "5." and "5e" are 5 and "1.2.3" is 1.2, but "1.e-6" is one number. If no reading follows one
   match of the text, the next match is tried.
+- A clock that's watched can be OUT OF RANGE, like any reading. That accuses no step (rule 9).
 - Like any weaker sign, a weak OUT OF RANGE has no context if its stream has a strong departure.
 
 Departures
