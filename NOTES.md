@@ -1,12 +1,7 @@
 # Notes
 
 ## Open questions
-- Should a zone's name after a masked part stay? Rule 12 needs it to become `#` if the part was a
-  time, and rule 14 forbids looking. So it always does, and after `mask "mode " " "`, "mode 3 EST" and
-  "mode 3 CST" are the same.
-- Should any `ignore` stop a last line with no line feed from being compared? Any such line might have
-  gone on to have the text, but a last "fatal error" would then never be UNEXPECTED. So it's only
-  excused if it may be the start of a line that was ignored in a reference. That's rule 14's exception.
+None.
 
 ## Rules that always hold
 1. The sheet cites a regularity only if it held in every successful run, and this run broke it.
@@ -36,7 +31,8 @@
 13. A reading is OUT OF RANGE only if no reference goes that far on that stream, and a strong one always
     gets its watch a strong entry.
 14. Ignored lines never change the departures, nor does masked text that no other rule uses, and a watch
-    never removes one. Rule 6 comes first in deciding whether a last line was cut off.
+    never removes one. Rule 6 comes first in deciding whether a last line was cut off. An ignore only
+    excuses an unfinished last line that lacks its text if that may start a reference's ignored line.
 15. Every rule in rules.txt is listed on the sheet and by `learned`. None changes what's recorded or
     passed on, or which runs are references.
 
@@ -83,8 +79,7 @@ rules.txt
   has an ignore's text is ignored and counted, with or without its line feed. A run with no references
   has its lines counted too. A short sheet never cuts the list of rules, a rule in it or a reading.
 - Like blank lines, two or more ignored lines between unexpected ones put those in separate entries.
-- To the text beside it, a masked part is neither a word nor a number, whatever it held. But AM, PM and
-  a zone's name become `#` after it, as after a time.
+- To the text beside it, a masked part is neither a word nor a number, whatever it held.
 - A reading may have any number of digits, and a sign even if it's hexadecimal. It ends where it can't
   go on, so "5." and "5e" are 5 and "1.2.3" is 1.2, but "1.e-6" is one number. If no reading follows one
   match of the text, the next match is tried.

@@ -58,12 +58,15 @@ exactly, anywhere in a line's last state, without colors and with a space for ea
 looks at the whole line, on both streams of every run, old or new.
 
 **ignore** makes a line with the text count as blank, and no mask or watch applies to it. It's still
-numbered and quoted. If a run dies in such a line before the text, what it got out can be UNEXPECTED,
-unless a reference has a line that starts that way.
+numbered and quoted. This has a limit if a run dies in such a line before the text: an ignore only
+excuses an unfinished last line that may be the start of a reference's ignored line. Any other can
+still be UNEXPECTED, as a last "fatal error" should be.
 
 **mask** turns all that follows the text's first match into one `#`, even if that's nothing. A second
 text ends that part at its next match, if there is one. Parts that overlap or touch are one `#`. So
 "T+3 min rx: 0a ff" has the pattern "T+# min rx: #". A masked number never stays in a pattern.
+The part may have been a time, so a zone's name after it becomes `#` too, as does AM or PM. That's a
+limit: after `mask "mode " " "`, "mode 3 EST" and "mode 3 CST" are the same message.
 
 **watch** compares a number with the references'. A line's *reading* is the first number that follows
 the text with nothing or only spaces between, such as 7, -60.8, .5, 1.2e-6 or 0x1F, even if it's
