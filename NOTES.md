@@ -1,7 +1,10 @@
 # Notes
 
 ## Open questions
-None.
+- What should `list --first` show for a run with strong entries on both streams? The ticket asks for
+  one departure, the earliest, but choosing would infer an order between the streams, which SPEC.md and
+  rule 2 forbid. So such a run gets two lines, each stream's first, with standard output on top as on
+  the sheet. If one line is wanted, the owner would have to name the stream that's preferred.
 
 ## Rules that always hold
 1. The sheet cites a regularity only if it held in every successful run, and this run broke it.
@@ -35,6 +38,9 @@ None.
     excuses an unfinished last line that lacks its text if that may start a reference's ignored line.
 15. Every rule in rules.txt is listed on the sheet and by `learned`. None changes what's recorded or
     passed on, or which runs are references.
+16. Each departure in `list --first` is a strong entry on that run's sheet, and a run that has one never
+    gets "No strong departures".
+17. `list` writes no files, and without `--first` it reads neither the rules nor any output.
 
 ## Other rules
 Patterns
@@ -113,6 +119,12 @@ Departures
 - A plain file in the folder isn't a run, and nor is a link to one. If it's named by a number, new
   runs get higher ones. A link to a run's folder is a run, but one that leads out of the runs folder
   is an error.
+
+`list --first`
+- Of a stream's strong entries at the same line, it shows the one that the sheet numbers 1.
+- It reads the outputs that `report` would for the runs that didn't succeed. So a failure's changed
+  output is an error even with no references, and a reference's isn't if every run succeeded. Wrong
+  rules always are. Of several errors in outputs, it gives one, and standard output's come first.
 
 Running
 - The command is unattended. If the wrapper's input is a terminal, the command gets /dev/null, and
