@@ -2,6 +2,7 @@
 import ./archive { Reference, Run }
 import ./ending
 import ./findings
+import ./judged { Judged }
 import ./matches { Matches }
 import ./page { Page }
 import ./patterns { Learner }
@@ -89,24 +90,19 @@ pub fn write_stream(
 
   claim (old learner).outputs.is_empty() or findings.write called
 
-  before_stop = output[..(capture?.bytes_before_stop else output.size)]
-  lines = patterns.lines(before_stop)
-  is_unfinished = not before_stop.is_empty() and not before_stop.ends_with("\n")
-  finished = lines.size - Int(is_unfinished)
-  is_cut_off = is_unfinished and learner.may_be_cut_off(lines[finished])
-  judged = if is_cut_off { lines[..finished] } else { lines[..] }
-  matches.add(judged, finished)
-  excursions = learner.watches.excursions(lines[..finished])
+  Judged { lines, finished, is_cut_off, after_stop, excursions, traces } =
+    Judged.of(learner, output, capture)
+  matches.add(lines[..lines.size - Int(is_cut_off)], finished)
 
   last_write = capture?.last_write.map(at => ", last written after {ending.duration(at)}") else ""
   size = if lines.is_empty() { "empty" } else { lines.size.with_noun("line", "lines") }
   page.heading(0, "{stream.title.upper_ascii()} ({size}{last_write})")
-  if learner.finish(judged) is some(traces) { findings.write(edit page, traces, lines, excursions) }
+  if traces is some(known) { findings.write(edit page, known, lines, excursions) }
 
   note = if is_cut_off { " (the very last may be cut off, so it wasn't compared)" } else { "" }
   write_last(edit page, "Last lines{note}", lines, 0)
-  after_stop = patterns.lines(output[before_stop.size..])
-  write_last(edit page, "Last lines after it was told to stop (not compared)", after_stop, finished)
+  later = patterns.lines(after_stop)
+  write_last(edit page, "Last lines after it was told to stop (not compared)", later, finished)
 }
 
 // `offset` is the number of the first of these lines.
