@@ -1,9 +1,10 @@
-// Writes one stream's comparison for the evidence sheet.
+// Writes one stream's comparison for the evidence sheet, or its first departure for the list.
 part findings_rules
 
 import ./compare { Comparison, Departure, Finding, Overtaking, Shortfall, Skip }
 import ./page { Page }
 import ./patterns { Traces }
+import ./record { Stream }
 import ./references { Counts }
 import ./slips { Mended }
 import ./trace { Event, Pattern, Sighting }
@@ -62,6 +63,19 @@ pub fn write(edit page: Page, traces: Traces, lines: [[u8]], excursions: [Excurs
   }
 }
 
+// Sums up the first strong entry that `write` would give, in one line.
+pub fn first_departure(
+  stream: Stream,
+  traces: Traces,
+  lines: [[u8]],
+  excursions: [Excursion],
+) -> Text? {
+  Comparison { slip, findings, .. } = compare.compare(traces.references, traces.run)
+  writer = Writer { traces, mended: Mended { printed: traces.run, slip }, lines, is_full: false }
+  strong = entries(findings, excursions, is_weak: false)
+  writer.summary(stream, try strong.first())
+}
+
 // Findings that a reader would call one departure, such as a block that was skipped, or a
 // traceback.
 type Entry =
@@ -79,6 +93,19 @@ fn Entry.first_line(self) -> Size {
       by.line
     :out_of_range(excursion) => excursion.reading.line
   }
+}
+
+fn Entry.opening(self) -> Text {
+  words = match self {
+    :skipped(_, _) => "SKIPPED before"
+    :reordered(_, _) => "OUT OF ORDER at"
+    :unexpected(_, _) => "UNEXPECTED at"
+    :too_many(_) => "TOO MANY from"
+    :extra(_, _) => "EXTRA at"
+    :out_of_range(_) => "OUT OF RANGE at"
+  }
+
+  "{words} line {@first_line() + 1}"
 }
 
 // Returns the weak entries, or the strong ones. The findings are grouped first, so that an
@@ -168,45 +195,48 @@ fn Writer.entries(self, edit page: Page, all: [Entry], has_context: Bool) {
 
 // Returns the first and last of the lines that the entry is about.
 fn Writer.entry(self, edit page: Page, number: Size, entry: Entry) -> (Size, Size) {
+  opening = "{number}. {entry.opening()}."
   match entry {
     :skipped(by, skips) => {
-      page.line(
-        2,
-        "{number}. SKIPPED before line {by.line + 1}. Ahead of {@event(by.event)}, every reference has:",
-      )
+      page.line(2, "{opening} Ahead of {@event(by.event)}, every reference has:")
       page.list(7, skips, max_events, skip => @skipped(skip))
       (by.line, by.line)
     }
     :reordered(by, events) => {
-      page.line(
-        2,
-        "{number}. OUT OF ORDER at line {by.line + 1}. Ahead of {@event(by.event)}, every reference has:",
-      )
+      page.line(2, "{opening} Ahead of {@event(by.event)}, every reference has:")
       page.list(7, events, max_events, event => @late(event))
       (by.line, by.line)
     }
     :unexpected(first, last) => {
-      page.line(2, "{number}. UNEXPECTED at line {first.line + 1}. {@unexpected(first, last)}")
+      page.line(2, "{opening} {@unexpected(first, last)}")
       (first.line, last)
     }
     :too_many(extra) => {
       pattern = extra.event.pattern
-      page.line(
-        2,
-        "{number}. TOO MANY from line {extra.line + 1}. {@pattern(pattern)} {@tally(pattern)}.",
-      )
+      page.line(2, "{opening} {@pattern(pattern)} {@tally(pattern)}.")
       (extra.line, extra.line)
     }
     :extra(extra, expected) => {
-      page.line(2, "{number}. EXTRA at line {extra.line + 1}. {@extra(extra.event, expected)}")
+      page.line(2, "{opening} {@extra(extra.event, expected)}")
       (extra.line, extra.line)
     }
     :out_of_range(excursion) => {
       line = excursion.reading.line
-      page.line(2, "{number}. OUT OF RANGE at line {line + 1}. {@out_of_range(excursion)}")
+      page.line(2, "{opening} {@out_of_range(excursion)}")
       (line, line)
     }
   }
+}
+
+fn Writer.summary(self, stream: Stream, entry: Entry) -> Text {
+  subject = match entry {
+    :skipped(_, skips) => @event(skips[0].noticed.event)
+    :reordered(_, events) => @event(events[0])
+    :unexpected(_, _) | :too_many(_) | :extra(_, _) | :out_of_range(_) =>
+      page.quoted_line(@lines[entry.first_line()], @is_full)
+  }
+
+  "{entry.opening()} of {stream.title}: {subject}".trim_end()
 }
 
 fn Writer.out_of_range(self, excursion: Excursion) -> Text {

@@ -43,12 +43,17 @@ pub fn quoted(text: Str, is_full: Bool) -> Text {
   )
 }
 
+// A line of output, as a terminal would leave it.
+pub fn quoted_line(bytes: [u8], is_full: Bool) -> Text {
+  quoted(screen.visible(bytes).utf8_lossy(), is_full)
+}
+
 pub fn Page.quote(self, text: Str) -> Text { quoted(text, @is_full) }
 
 // `line` counts from 0, and is shown counting from 1.
 pub fn Page.output_line(edit self, line: Size, bytes: [u8], is_marked: Bool = false) {
   number = "{if is_marked { "> " } else { "" }}{line + 1}"
-  @line(0, "{number.pad_start(12)} | {@quote(screen.visible(bytes).utf8_lossy())}".trim_end())
+  @line(0, "{number.pad_start(12)} | {quoted_line(bytes, @is_full)}".trim_end())
 }
 
 test "a short page says what it leaves out" {

@@ -105,6 +105,17 @@ pub fn write_stream(
   write_last(edit page, "Last lines after it was told to stop (not compared)", later, finished)
 }
 
+// Sums up the first strong entry that `write_stream` would give, in one line.
+pub fn first_departure(
+  stream: Stream,
+  take learner: Learner,
+  output: [u8],
+  capture: Capture?,
+) -> Text? {
+  Judged { lines, excursions, traces, .. } = Judged.of(learner, output, capture)
+  findings.first_departure(stream, try traces, lines, excursions)
+}
+
 // `offset` is the number of the first of these lines.
 fn write_last(edit page: Page, title: Str, lines: [[u8]], offset: Size) {
   if lines.is_empty() { return }

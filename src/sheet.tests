@@ -343,3 +343,26 @@ test "a last line has no reading without its line feed, even if it's compared" {
   sheet = ruled_sheet(`watch "flow"`, ["flow 44 g/s"], "flow 0 g/s")
   expect sheet.contains("No departures") and not sheet.contains("cut off")
 }
+
+fn first_of(reference: Str, output: [u8]) -> Text? {
+  var learner = Learner.new()
+  learner.add_reference(patterns.lines(reference))
+  first_departure(:stderr, learner, output, none)
+}
+
+test "a first departure names the first event that's missing or late" {
+  usual = "on\npump\nheater\nvalve\n"
+  expect first_of(usual, "on\nvalve\n") == some(`SKIPPED before line 2 of standard error: "pump"`)
+  expect first_of(usual, "on\nvalve\npump\nheater\n")
+    == some(`OUT OF ORDER at line 2 of standard error: "pump"`)
+  expect first_of(usual, "on\npump\nhea") is none
+}
+
+test "a first departure is shown and cut as on a short sheet" {
+  long = "x".repeat(159)
+  expect first_of("{long}é\non\n", "on\n")
+    == some("SKIPPED before line 1 of standard error: \"{long}...\"")
+  expect first_of("on\n", "{long}é\n") == some("UNEXPECTED at line 1 of standard error: {long}...")
+  expect first_of("on\n", concat(["\nwait\r  \u{1b}[31mfuse\tblown\u{202e}", [0xff], " \r\n"]))
+    == some("UNEXPECTED at line 2 of standard error:   fuse blown\u{fffd}\u{fffd}")
+}
