@@ -24,7 +24,7 @@ type Command =
   | run(program: cli.Setting, arguments: cli.Rest, RunOptions)  // run a command, and record it
   | report(number: RunNumber?, Detail)  // print a run's sheet, or the latest failure's
   | learned(Detail)  // print what the successful runs have in common
-  | list  // list the recorded runs
+  | list(ListOptions)  // list the recorded runs
 
 type Timeout = Duration where it > 0s, "has to be above 0s"
 type Grace = Duration where it >= 0s, "can't be negative"
@@ -39,9 +39,14 @@ data Detail {
   all: Bool,  // leave nothing out
 }
 
+data ListOptions {
+  first: Bool,  // show the first departure of each run that didn't succeed
+}
+
 Options is cli.Cli { runs as "-r --runs FOLDER", command as "COMMAND" }
 RunOptions is cli.Cli
 Detail is cli.Cli
+ListOptions is cli.Cli
 
 // These are the codes that timeout(1) and env(1) use.
 const stopped_code: u8 = 124
@@ -70,7 +75,7 @@ fn complain(code: u8, message: Str) -> u8 {
 
 fn perform(folder: Path, command: Command) -> u8 {
   // The rules are read once, and nothing is recorded or started unless they're right.
-  claim archive.read_rules.calls.size == Int(command is not :list)
+  claim archive.read_rules.calls.size == Int(command is not :list(ListOptions { first: false }))
   claim before archive.begin { archive.read_rules returned _ }
   claim before supervise.start { archive.read_rules returned _ }
 
@@ -89,7 +94,8 @@ fn perform(folder: Path, command: Command) -> u8 {
     :report(number, detail) =>
       print(report.evidence(folder, archive.read_rules(folder), number, detail.all))
     :learned(detail) => print(report.regularities(folder, archive.read_rules(folder), detail.all))
-    :list => print(list(folder))
+    :list(options) if options.first => print(list_first(folder, archive.read_rules(folder)))
+    :list(_) => print(list(archive.runs(folder)))
   }
 }
 
@@ -98,8 +104,20 @@ fn print(text: Str) -> u8 {
   0
 }
 
-fn list(folder: Path) -> Text {
-  unicode.format_table(archive.runs(folder).map(list_row), [:right, :left, :right])
+fn list(runs: [Run]) -> Text {
+  unicode.format_table(runs.map(list_row), [:right, :left, :right])
+}
+
+fn list_first(folder: Path, rules: Rules) -> Text {
+  runs = archive.runs(folder)
+  remarks = report.first_departures(folder, rules, runs)
+  var text = ""
+  for at, row in list(runs).lines() {
+    text.add("{row}\n")
+    for remark in remarks[at] { text.add("    {remark}\n") }
+  }
+
+  text
 }
 
 fn list_row(run: Run) -> List<Text> {

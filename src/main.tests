@@ -5,7 +5,7 @@ import sim
 import server/scenarios {
   CommandResult, read_file, run_command, set_disk_fault, start_command, wait, write_file,
 }
-import ./record { Record, Stop, Stream }
+import ./record { Capture, Record, Stop, Stream }
 
 with scenarios
 
@@ -589,5 +589,145 @@ test "a file with no rules changes no page" {
     pages = commands.map(command => run_command(command))
     write_file("runs/rules.txt", "// none yet\n\n")
     expect commands.map(command => run_command(command)) == pages
+  })
+}
+
+// Writes a run's files. With no exit code, it has no ending.
+fn write_run(number: Int, code: u8?, stdout: Str, stderr: Str = "") {
+  outcome = code.map(known => Outcome {
+    status: :exited(known),
+    took: 10ms,
+    stdout: Capture { bytes: stdout.size },
+    stderr: Capture { bytes: stderr.size },
+  })
+
+  saved = Record { command: ["t"], started: Moment.epoch(), outcome }
+  write_file("runs/{number}/run.json", json.encode(saved))
+  write_file("runs/{number}/stdout", stdout)
+  write_file("runs/{number}/stderr", stderr)
+}
+
+fn listed_first() -> Text {
+  result = run_command("list --first -r runs")
+  expect (result.exit_code, result.stderr) == (0, "")
+  result.stdout.strip_suffix("\n") else panic("the list ends with a line feed")
+}
+
+const valve_test = "power on\npump started\nheater on\nvalve opened\nvalve closed\npower off\n"
+
+test "the list can show each failure's first departure" {
+  with_tool(() => {
+    warning = "WARN gauge stale\n"
+    for number in 1..=3 { write_run(number, 0, valve_test, warning) }
+    write_run(4, 1, "power on\npump started\nvalve opened\nvalve closed\n", warning)
+    write_run(5, 1, "power on\npump started\nheater on\nvalve opened\n", "{warning}relay chatter\n")
+    write_run(6, 1, "power on\npump started\nheater on\n", warning)
+    write_run(7, 1, "power on\nvalve opened\nfuse blown\n", warning)
+    write_run(8, 1, "power on\nheater on\npump started\nvalve opened\n", warning)
+    expect listed_first() == """
+      1  1970-01-01T00:00:00Z  10ms  succeeded           t
+      2  1970-01-01T00:00:00Z  10ms  succeeded           t
+      3  1970-01-01T00:00:00Z  10ms  succeeded           t
+      4  1970-01-01T00:00:00Z  10ms  exited with code 1  t
+          SKIPPED before line 3 of standard output: "heater on"
+      5  1970-01-01T00:00:00Z  10ms  exited with code 1  t
+          UNEXPECTED at line 2 of standard error: relay chatter
+      6  1970-01-01T00:00:00Z  10ms  exited with code 1  t
+          No strong departures
+      7  1970-01-01T00:00:00Z  10ms  exited with code 1  t
+          SKIPPED before line 2 of standard output: "pump started"
+      8  1970-01-01T00:00:00Z  10ms  exited with code 1  t
+          OUT OF ORDER at line 2 of standard output: "pump started"
+      """
+  })
+}
+
+test "a first departure in a loop has its occurrence, or else its line" {
+  with_tool(() => {
+    cycle = "heater on\nvalve opened\nvalve closed\n"
+    usual = "power on\n{cycle.repeat(4)}power off\n"
+    for number in [1, 2, 4] { write_run(number, 0, usual) }
+    write_run(3, 1, "power on\n{cycle}valve opened\nvalve closed\n{cycle}heater on\n")
+    write_run(5, 1, "power on\n{cycle}heater on\n{cycle}{cycle}heater on\n")
+    write_run(6, 1, "power on\n{cycle}valve opened\nheater on\nvalve closed\n{cycle}")
+    write_run(7, 1, "{usual}power off\n")
+    expect listed_first() == """
+      1  1970-01-01T00:00:00Z  10ms  succeeded           t
+      2  1970-01-01T00:00:00Z  10ms  succeeded           t
+      3  1970-01-01T00:00:00Z  10ms  exited with code 1  t
+          SKIPPED before line 5 of standard output: "heater on" (occurrence 2)
+      4  1970-01-01T00:00:00Z  10ms  succeeded           t
+      5  1970-01-01T00:00:00Z  10ms  exited with code 1  t
+          EXTRA at line 6 of standard output: heater on
+      6  1970-01-01T00:00:00Z  10ms  exited with code 1  t
+          OUT OF ORDER at line 5 of standard output: "heater on" (occurrence 2)
+      7  1970-01-01T00:00:00Z  10ms  exited with code 1  t
+          TOO MANY from line 15 of standard output: power off
+      """
+  })
+}
+
+test "a first departure goes by the rules, and is never a weaker sign" {
+  with_tool(() => {
+    write_file("runs/rules.txt", "ignore \"timeout, retrying\"\nwatch \"flow\"\n")
+    write_run(1, 0, "power on\nflow 44.0 g/s\nflow 45.1 g/s\npower off\n")
+    write_run(2, 0, "power on\nflow 46.5 g/s\nflow 45.2 g/s\npower off\n")
+    write_run(3, 0, "power on\nflow 45.0 g/s\nflow 44.7 g/s\npower off\n")
+    write_run(4, 1, "power on\ngyro timeout, retrying\nflow 47.0 g/s\nflow 0.0 g/s\n")
+    write_run(5, 1, "power on\nflow 47.0 g/s\nflow 45.0 g/s\n")
+    write_run(6, 1, "power on\nwheel timeout, retrying\nflow 45.0 g/s\n")
+    expect listed_first().lines()[3..] == [
+      "4  1970-01-01T00:00:00Z  10ms  exited with code 1  t",
+      "    OUT OF RANGE at line 4 of standard output: flow 0.0 g/s",
+      "5  1970-01-01T00:00:00Z  10ms  exited with code 1  t",
+      "    No strong departures",
+      "6  1970-01-01T00:00:00Z  10ms  exited with code 1  t",
+      "    No strong departures",
+    ]
+  })
+}
+
+test "a long first departure is cut, and a run with no ending is judged too" {
+  with_tool(() => {
+    for number in 1..=3 { write_run(number, 0, valve_test) }
+    fault = "\u{1b}[31mfault:\u{1b}[0m{" relay chatter".repeat(13)} "
+    write_run(4, 1, "power on\npump started\n{fault}\ngiving up\n")
+    write_run(5, none, "power on\npump started\nvalve opened\n")
+    write_run(6, none, "power on\npump sta")
+    expect listed_first().lines()[3..] == [
+      "4  1970-01-01T00:00:00Z  10ms  exited with code 1  t",
+      "    UNEXPECTED at line 3 of standard output: fault:{" relay chatter".repeat(11)}...",
+      "5  1970-01-01T00:00:00Z     -  no ending recorded  t",
+      "    SKIPPED before line 3 of standard output: \"heater on\"",
+      "6  1970-01-01T00:00:00Z     -  no ending recorded  t",
+      "    No strong departures",
+    ]
+  })
+}
+
+test "the list says if there are no references" {
+  with_tool(() => {
+    write_run(1, 1, "power on\npump started\n")
+    write_run(2, 2, "power on\npump started\nheater on\n", "relay chatter\n")
+    expect listed_first() == """
+      1  1970-01-01T00:00:00Z  10ms  exited with code 1  t
+          No references to compare with
+      2  1970-01-01T00:00:00Z  10ms  exited with code 2  t
+          No references to compare with
+      """
+  })
+}
+
+test "neither stream's first departure is put ahead by its line number" {
+  (out, err) = (each(1..=2), each(1..=2))
+  with_tool(() => {
+    write_run(9, 1, "{"\n".repeat(out - 1)}fuse blown\n", "{"\n".repeat(err - 1)}relay chatter\n")
+    write_run(10, 0, "")
+    expect listed_first().lines() == [
+      " 9  1970-01-01T00:00:00Z  10ms  exited with code 1  t",
+      "    UNEXPECTED at line {out} of standard output: fuse blown",
+      "    UNEXPECTED at line {err} of standard error: relay chatter",
+      "10  1970-01-01T00:00:00Z  10ms  succeeded           t",
+    ]
   })
 }

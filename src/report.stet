@@ -63,6 +63,51 @@ pub fn evidence(folder: Path, rules: Rules, number: RunNumber?, is_full: Bool) -
   page.text
 }
 
+// Returns the lines that `list --first` has under each of these runs.
+pub fn first_departures(folder: Path, rules: Rules, runs: [Run]) -> List<List<Text>> {
+  // With no run to judge, no output is read, and so none can be an error.
+  if runs.all(run => run.as_reference() is not none) { return List.filled(runs.size, []) }
+
+  references = runs.filter_map(run => run.as_reference())
+  stdout = first_on_stream(folder, rules, references, runs, :stdout)
+  stderr = first_on_stream(folder, rules, references, runs, :stderr)
+  List.filled_by(runs.size, at => remarks(runs[at], references, stdout[at], stderr[at]))
+}
+
+// The references are learned just once, however many runs have failed.
+fn first_on_stream(
+  folder: Path,
+  rules: Rules,
+  references: [Reference],
+  runs: [Run],
+  stream: Stream,
+) -> List<Text?> {
+  learner = learn(folder, rules, references, stream)
+  var found = List<Text?>()
+  for run in runs {
+    if run.as_reference() is none {
+      outcome = run.record.outcome
+      output = archive.read_output(folder, run.number, outcome, stream)
+      found.push(sheet.first_departure(stream, learner, output, outcome?.capture(stream)))
+    } else {
+      found.push(none)
+    }
+  }
+
+  found
+}
+
+fn remarks(run: Run, references: [Reference], stdout: Text?, stderr: Text?) -> List<Text> {
+  if run.as_reference() is not none { return [] }
+  if references.is_empty() { return ["No references to compare with"] }
+  match (stdout, stderr) {
+    (none, none) => ["No strong departures"]
+    (some(only), none) | (none, some(only)) => [only]
+    // To call either one the earlier would infer an order between the streams.
+    (some(one), some(other)) => [one, other]
+  }
+}
+
 pub fn regularities(folder: Path, rules: Rules, is_full: Bool) -> Text {
   claim before learn(_, _, references, _) {
     any archive.runs(listed) returned runs {
