@@ -1,6 +1,7 @@
 // These tests run the real main on a simulated machine.
 import exec { Script, ScriptStep }
 import json
+import random
 import sim
 import server/scenarios {
   CommandResult, read_file, run_command, set_disk_fault, start_command, wait, write_file,
@@ -465,12 +466,13 @@ test "references from two zones have their messages in common" {
   })
 }
 
-test "wrong rules stop every command but the list, before anything is started or recorded" {
+test "wrong rules stop every command but the plain list, before anything is started or recorded" {
   with_tool(() => {
     _ = run_rig([])
     list = run_command("list -r runs")
     write_file("runs/rules.txt", "// a typo\nwatch \"flow\"\nignore retrying\n")
-    expect run_command("-r runs {each("run rig", "report 1", "learned")}") == CommandResult {
+    command = each("run rig", "report 1", "learned", "list --first")
+    expect run_command("-r runs {command}") == CommandResult {
       exit_code: 125,
       stderr: "differently: rules.txt, line 3: expected a space, and then a JSON string in double quotes\n",
     }
@@ -729,5 +731,112 @@ test "neither stream's first departure is put ahead by its line number" {
       "    UNEXPECTED at line {err} of standard error: relay chatter",
       "10  1970-01-01T00:00:00Z  10ms  succeeded           t",
     ]
+  })
+}
+
+test "a changed output stops the first departures as it does a report, but not the plain list" {
+  (code, changed) = each((u8(0), 1), (0, 3), (1, 3))
+  stream = each(Stream.all)
+  with_tool(() => {
+    write_run(1, code, valve_test)
+    write_run(2, 1, "power on\npump started\nvalve opened\n")
+    write_run(3, 1, "power on\npump started\n")
+    list = run_command("list -r runs")
+    write_file("runs/{changed}/{stream.name}", "power on\npump started\na note\n")
+    for command in ["list --first", "report 3"] {
+      expect run_command("-r runs {command}") == CommandResult {
+        exit_code: 125,
+        stderr: "differently: run {changed}'s {stream.name} has changed since it was recorded\n",
+      }
+    }
+
+    expect run_command("list -r runs") == list
+  })
+}
+
+test "a changed reference is no error if there's no run to judge" {
+  with_tool(() => {
+    write_run(1, 0, valve_test)
+    write_file("runs/1/stdout", "a note\n")
+    expect listed_first() == "1  1970-01-01T00:00:00Z  10ms  succeeded  t"
+  })
+}
+
+test "a folder with no runs has no first departures" {
+  with_tool(() => {
+    write_file("runs/rules.txt", "")
+    expect run_command("list --first -r runs") == CommandResult { exit_code: 0 }
+  })
+}
+
+// A slow model of a stream's first departure, which reads it off a short sheet.
+fn first_on_sheet(sheet: Str, stream: Stream) -> Text? {
+  entry = (try part_for(sheet, stream).cut_text("Earliest departures\n  1. ").1).lines()
+  opening = entry[0].cut('.').0
+  subject = if opening.starts_with("SKIPPED") or opening.starts_with("OUT OF ORDER") {
+    entry[1].trim().cut_text(", which ").0
+  } else {
+    mark = "> {opening.cut_last(' ').1 else ""} | "
+    entry.filter_map(line => line.cut_text(mark).1)[0]
+  }
+
+  "{opening} of {stream.title}: {subject}"
+}
+
+// A loop, in which about one line in `odds` is dropped, repeated, moved or replaced.
+fn drawn_log(edit rng: random.Rng, odds: Int) -> Text {
+  var lines = List<Text>()
+  for step in 0..12 {
+    line = ["heater on", "flow {44 + rng.below(3)}", "step {step} done"][step % 3]
+    match rng.below(5 * odds) {
+      0 => {}
+      1 => lines += [line, line]
+      2 => lines.insert(rng.below(lines.size + 1), line)
+      3 => lines.push("flow {40 + rng.below(11)}")
+      4 => lines.push("relay chatter ".repeat(1 + rng.below(15)))
+      else => lines.push(line)
+    }
+  }
+
+  lines.map(line => "{line}\n").join("")
+}
+
+test "the list has the first strong entries of each failure's sheet, under the same rows" (
+  seed: u32,
+) {
+  var rng = random.new(seed)
+  with_tool(() => {
+    write_file(
+      "runs/rules.txt",
+      ["", `watch "flow"`, `ignore "relay"`, `mask "step"`][rng.below(4)],
+    )
+    for number in [2, 4, 5] {
+      write_run(number, 0, drawn_log(edit rng, 50), drawn_log(edit rng, 50))
+    }
+
+    outputs = List.filled_by(6, _ => copy drawn_log(edit rng, 8).first_bytes(rng.below(200)))
+    write_run(1, 1, outputs[0], outputs[1])
+    write_run(3, none, outputs[2], outputs[3])
+    steps: List<ScriptStep> = [
+      :stdout(outputs[4]),
+      :stderr(outputs[5]),
+      :sleep(61s),
+      :stdout("giving up\n"),
+    ]
+    Exec.register_once("rig", Script { steps, ignores_signals: true })
+    expect run_command("run -r runs --no-terminal --timeout 1m rig").exit_code == 124
+
+    var expected = List<Text>()
+    for at, row in run_command("list -r runs").stdout.lines() {
+      expected.push(row)
+      if row.contains("succeeded") { continue }
+      sheet = run_command("report -r runs {at + 1}").stdout
+      firsts = Stream.all.filter_map(stream => first_on_sheet(sheet, stream))
+      if firsts.is_empty() { expected.push("    No strong departures") }
+      for first in firsts { expected.push("    {first}") }
+    }
+
+    expect listed_first() == expected.join("\n")
+    expect read_file("runs/1/sheet.txt") is none
   })
 }

@@ -42,3 +42,8 @@ expect_text out 'watch "cycle" (249,000 lines)'
 expect_text out '1. EXTRA at line'
 expect_no_text out '  2. '
 expect_no_text out 'Weaker signs'
+
+expect_exit 0 "$PROGRAM" list --first -r runs
+expect_text out 'of standard output: "[#] heater draws # mA" (occurrence 123,456)'
+expect_text out '    EXTRA at line'
+[ "$(wc -l < out)" -eq 9 ]

@@ -12,7 +12,7 @@ expect_text runs/2/sheet.txt '1. OUT OF RANGE at line 2. "status" is 5'
 mv runs/rules.txt outside.txt
 for make in mkdir 'ln -s absent' 'ln -s rules.txt' 'ln -s ../outside.txt'; do
   $make runs/rules.txt
-  for command in 'run touch started' report learned; do
+  for command in 'run touch started' report learned 'list --first'; do
     expect_exit 125 "$PROGRAM" -r runs $command
     expect_text err rules.txt
   done
