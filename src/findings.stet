@@ -70,6 +70,22 @@ pub fn first_departure(
   lines: [[u8]],
   excursions: [Excursion],
 ) -> Text? {
+  claim before compare.compare(references, printed) {
+    identical(references, traces.references) and identical(printed, traces.run)
+  }
+
+  // It's the first of the sheet's strong entries.
+  claim if result is some(text) {
+    last compare.compare returned comparison
+      and last Writer.summary(_, named, entry) returned summary
+      and (text, named) == (summary, stream)
+      and entries(comparison.findings, excursions, is_weak: false).first() == some(entry)
+  }
+
+  // Nothing that's strong goes unmentioned, and weaker signs alone accuse nobody.
+  claim last compare.compare returned comparison
+    and (result is not none) == has_strong(comparison.findings, excursions)
+
   Comparison { slip, findings, .. } = compare.compare(traces.references, traces.run)
   writer = Writer { traces, mended: Mended { printed: traces.run, slip }, lines, is_full: false }
   strong = entries(findings, excursions, is_weak: false)

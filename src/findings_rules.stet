@@ -35,6 +35,11 @@ spec fn has_weak(findings: [Finding], excursions: [Excursion]) -> Bool {
   (any finding in findings { finding.is_weak }) or any excursion in excursions { excursion.is_weak }
 }
 
+spec fn has_strong(findings: [Finding], excursions: [Excursion]) -> Bool {
+  (any finding in findings { not finding.is_weak })
+    or any excursion in excursions { not excursion.is_weak }
+}
+
 spec fn are_entries_for(
   all: [Entry],
   findings: [Finding],

@@ -79,6 +79,9 @@ fn perform(folder: Path, command: Command) -> u8 {
   claim before archive.begin { archive.read_rules returned _ }
   claim before supervise.start { archive.read_rules returned _ }
 
+  // The plain list reads no output.
+  claim if command is :list(ListOptions { first: false }) { archive.read_output never called }
+
   match command {
     :run(program, arguments, options) => {
       plan = Plan {
@@ -109,6 +112,8 @@ fn list(runs: [Run]) -> Text {
 }
 
 fn list_first(folder: Path, rules: Rules) -> Text {
+  claim never uses files except [files.read]
+
   runs = archive.runs(folder)
   remarks = report.first_departures(folder, rules, runs)
   var text = ""

@@ -65,6 +65,27 @@ pub fn evidence(folder: Path, rules: Rules, number: RunNumber?, is_full: Bool) -
 
 // Returns the lines that `list --first` has under each of these runs.
 pub fn first_departures(folder: Path, rules: Rules, runs: [Run]) -> List<List<Text>> {
+  // Every run is judged by all of those that succeeded, and by no others.
+  claim before first_on_stream(_, _, references, judged, _) {
+    judged == runs and are_successes(references, runs, none)
+  }
+
+  // Each run that didn't succeed has something under it, and no other does.
+  claim if succeeds {
+    result.size == runs.size
+      and every at, run in runs { result[at].is_empty() == run.has_succeeded() }
+  }
+
+  // If there are references, that's the run's own first departure on each stream.
+  claim if succeeds and any run in runs { run.has_succeeded() } {
+    every at, run in runs {
+      run.has_succeeded()
+        or (last first_on_stream(stream: Stream.stdout) returned stdout
+          and last first_on_stream(stream: Stream.stderr) returned stderr
+          and shows_all(result[at], [stdout[at], stderr[at]]))
+    }
+  }
+
   // With no run to judge, no output is read, and so none can be an error.
   if runs.all(run => run.as_reference() is not none) { return List.filled(runs.size, []) }
 
@@ -82,9 +103,24 @@ fn first_on_stream(
   runs: [Run],
   stream: Stream,
 ) -> List<Text?> {
+  // A stream of each failure is compared with that stream of each reference, and with nothing else.
+  claim before sheet.first_departure(named, learner, _, _) {
+    named == stream and has_learned(learner, references, stream)
+  }
+
+  claim if succeeds {
+    result.size == runs.size
+      and every at, run in runs { run.has_succeeded() or is_first_of(result[at], run, stream) }
+  }
+
   learner = learn(folder, rules, references, stream)
   var found = List<Text?>()
-  for run in runs {
+  for at, run in runs {
+    invariant found.size == at
+    invariant every done in 0..at {
+      runs[done].has_succeeded() or is_first_of(found[done], runs[done], stream)
+    }
+
     if run.as_reference() is none {
       outcome = run.record.outcome
       output = archive.read_output(folder, run.number, outcome, stream)
@@ -194,4 +230,26 @@ spec fn has_learned(learner: Learner, references: [Reference], stream: Stream) -
         and learner.outputs[at] == patterns.lines(contents)
     }
   }
+}
+
+// Whether this is what was found in the run's own output on this stream.
+spec fn is_first_of(found: Text?, run: Run, stream: Stream) -> Bool {
+  any sheet.first_departure(_, _, output, capture) returned first {
+    first == found
+      and capture == run.record.outcome?.capture(stream)
+      and any archive.read_output(_, asked, _, from) returned contents {
+        asked == run.number and from == stream and contents == output
+      }
+  }
+}
+
+// Whether the lines are just these departures, or else say that there are none.
+spec fn shows_all(lines: [Text], departures: [Text?]) -> Bool {
+  if every departure in departures { departure is none } {
+    return lines == ["No strong departures"]
+  }
+
+  (every departure in departures {
+    if departure is some(text) { lines.has(text) }
+  }) and every line in lines { departures.has(some(line)) }
 }

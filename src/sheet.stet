@@ -5,8 +5,9 @@ import ./findings
 import ./judged { Judged }
 import ./matches { Matches }
 import ./page { Page }
-import ./patterns { Learner }
+import ./patterns { Learner, Traces }
 import ./record { Capture, Outcome, Stream, command_text }
+import ./watches { Excursion }
 
 const max_processes = 8
 const max_last_lines = 3
@@ -72,20 +73,8 @@ pub fn write_stream(
   capture: Capture?,
   edit matches: Matches,
 ) {
-  // The comparison gets every reference, and what the run printed until it was told to stop. Only
-  // a line that was unfinished then may be left out.
-  claim before findings.write(_, traces, lines, _) {
-    spec compared = output[..(capture?.bytes_before_stop else output.size)]
-    traces.are_of((old learner).outputs)
-      and lines == patterns.lines(compared)
-      and lines.size - Int(not compared.ends_with("\n")) <= traces.run.lines.size <= lines.size
-  }
-
-  // It gets all of the excursions of those lines, apart from one that was unfinished.
-  claim before findings.write(_, _, lines, excursions) {
-    spec compared = output[..(capture?.bytes_before_stop else output.size)]
-    spec whole = lines[..max(lines.size - Int(not compared.ends_with("\n")), 0)]
-    excursions == (old learner).watches.excursions(whole)
+  claim before findings.write(_, traces, lines, excursions) {
+    is_whole_evidence(traces, lines, excursions, old learner, output, capture)
   }
 
   claim (old learner).outputs.is_empty() or findings.write called
@@ -112,8 +101,38 @@ pub fn first_departure(
   output: [u8],
   capture: Capture?,
 ) -> Text? {
+  claim before findings.first_departure(_, traces, lines, excursions) {
+    is_whole_evidence(traces, lines, excursions, old learner, output, capture)
+  }
+
+  claim (old learner).outputs.is_empty()
+    or (last findings.first_departure(named, _, _, _) returned found
+      and named == stream
+      and found == result)
+
   Judged { lines, excursions, traces, .. } = Judged.of(learner, output, capture)
   findings.first_departure(stream, try traces, lines, excursions)
+}
+
+// Whether a comparison gets every reference, and what the run printed until it was told to stop.
+// Only a line that was unfinished then may be left out, and all of the other lines' excursions
+// count.
+spec fn is_whole_evidence(
+  traces: Traces,
+  lines: [[u8]],
+  excursions: [Excursion],
+  learner: Learner,
+  output: [u8],
+  capture: Capture?,
+) -> Bool {
+  end = capture?.bytes_before_stop else output.size
+  if end > output.size { return false }
+  compared = output[..end]
+  finished = lines.size - Int(not compared.ends_with("\n"))
+  traces.are_of(learner.outputs)
+    and lines == patterns.lines(compared)
+    and finished <= traces.run.lines.size <= lines.size
+    and excursions == learner.watches.excursions(lines[..max(finished, 0)])
 }
 
 // `offset` is the number of the first of these lines.
