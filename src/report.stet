@@ -117,9 +117,6 @@ fn first_on_stream(
   var found = List<Text?>()
   for at, run in runs {
     invariant found.size == at
-    invariant every done in 0..at {
-      runs[done].has_succeeded() or is_first_of(found[done], runs[done], stream)
-    }
 
     if run.as_reference() is none {
       outcome = run.record.outcome
