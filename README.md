@@ -43,6 +43,26 @@ SKIPPED. Unless a rule says otherwise, that goes for:
   fewer than three words, and
 - a padded number that fills its column just after another's comma or colon, as in "99.0,100.0".
 
+## Did the failures all begin the same way?
+
+`differently list --first -r FOLDER` shows the first departure of each run that didn't succeed, even
+one with no ending recorded:
+
+    3  2027-01-07T00:00:00Z  10ms  succeeded           t
+    4  2027-01-07T00:00:00Z  10ms  exited with code 1  t
+        SKIPPED before line 3 of standard output: "heater on"
+    5  2027-01-07T00:00:00Z  10ms  exited with code 1  t
+        UNEXPECTED at line 2 of standard error: relay chatter
+
+That's the earliest strong entry that `report` would give it today. SKIPPED and OUT OF ORDER name the
+first event that's missing or late, and the other kinds quote the run's line. If both streams have a
+strong entry, the run gets a line for each. Standard output's is on top, which says nothing about
+which happened first.
+
+A run with only weaker signs, or none, gets "No strong departures". If no run has succeeded, each gets
+"No references to compare with". If `report` would fail for one of these runs, `list --first` gives
+that error, lists nothing and exits with 125.
+
 ## Saying what matters
 
 Put rules in FOLDER/rules.txt:
@@ -84,9 +104,9 @@ The sheet and `learned` list each rule, with how many lines it ignored, masked o
 so a misspelled text shows as "(0 lines)". The sheet counts the run's lines, except those that weren't
 compared. `learned` counts the references', and lists the ranges.
 
-If the rules can't be read, or a line is wrong, `run`, `report` and `learned` say so and exit with 125.
-`run` reads them once, before it starts or records anything. Rules never change what's recorded or
-passed on, or which runs are references.
+If the rules can't be read, or a line is wrong, `run`, `report`, `learned` and `list --first` say so
+and exit with 125. `run` reads them once, before it starts or records anything. Rules never change
+what's recorded or passed on, or which runs are references.
 
 ## Skipped, or not reached
 
@@ -147,7 +167,7 @@ whatever its command line.
 | `run [options] PROGRAM [ARGUMENTS]` | Runs and records a command, and passes its output on. If it fails, the sheet goes to standard error |
 | `report [NUMBER] [--all]` | Prints the sheet for a run, or for the latest failure, against today's references |
 | `learned [--all]` | Lists what the references have in common |
-| `list` | Lists the runs, and how each ended |
+| `list [--first]` | Lists the runs, and how each ended. `--first` adds each failure's first departure |
 
 - `--timeout 2h` sends SIGTERM after that long, and SIGKILL after `--grace` more (10s by default).
 - The command's standard output is a terminal, so that a crash doesn't lose lines that it had
@@ -167,6 +187,8 @@ that's the same in each run, it takes about 12 s and 1.5 GB. The comparison is d
 bytes a line or more. If numbered lines come in a wholly different order in each run, the time grows
 with the square of their count: 2 s for 25,000, and 30 s for 100,000. A watched reading on every line
 doubles the 5 s. Ignored lines are still kept by their patterns, so a mask is far cheaper for hex dumps.
+`list --first` reads the references once. Ten failures of a million lines against ten references take
+about 22 s and 1.2 GB.
 
 ## What's proved, and what's tested
 
@@ -182,7 +204,11 @@ Of the runs, it's proved that:
   as is the longer account under HOW IT ENDED.
 - A run isn't a success if the wrapper received a signal while it watched the command. A failure is
   only put down to a timeout or a signal after a check that the command hadn't already exited.
-- The rules are read once, except by `list`, and no run is begun or started unless that succeeded.
+- The rules are read once, except by plain `list`, and no run is begun or started unless that
+  succeeded. Plain `list` reads no output, and `list --first` writes no files.
+- `list --first` judges each run that didn't succeed, a stream at a time as a sheet does. If there are
+  references, the lines that it makes for that run are just what was found on its two streams, or "No
+  strong departures" if that's nothing. Their wording and their places under the rows are only tested.
 
 Once a stream's lines have been turned into message patterns, it's proved that:
 - A slip is named exactly when the three conditions above hold, and is skipped if it could be either.
@@ -202,6 +228,8 @@ Once a stream's lines have been turned into message patterns, it's proved that:
 - A run that did what a reference did, and only ended early, has no departures among its patterns.
 - Each finding is in one of the sheet's entries. Strong ones come before weak ones, and each kind
   has the earliest first.
+- `list --first` finds a departure on a stream exactly when a finding or a reported reading there is
+  strong, and it takes the first of the strong entries.
 
 Once a watch's readings have been found on a stream, it's proved that:
 - Its range is from the lowest reading that it was given to the highest.
@@ -224,6 +252,7 @@ The rest is only tested:
 - Which other findings are weak, and how early one is noticed if only unsteady lines show it.
 - The text of a sheet and of `learned`, and what a short sheet leaves out. Full sheets for drawn logs
   are checked against those logs.
+- That the printed list agrees with each run's printed sheet, on drawn logs, and fails as `report` does.
 - Decoding run.json, that a stray file causes no error, saving runs through crashes and power cuts,
   and the handling of real processes, terminals and signals, including Ctrl-Z.
 
