@@ -196,53 +196,58 @@ Of the runs, it's proved that:
 - A recorded run counts as a reference exactly when it exited with 0 without being told to stop. If
   any of its output couldn't be written, it gets no ending, and so doesn't count.
 - A sheet's references are all of the other runs in the folder that count, and `learned` has them all.
+  A folder with no run.json isn't a run, and is passed over with no warning.
 - Each stream of the run is compared with that stream of every reference, and with nothing else. The
-  comparison gets an entry for each of their lines. It leaves out what the run printed once told to
-  stop, and at most an unfinished line before that. Which pattern an entry gets is only tested.
+  comparison leaves out only what the run printed once told to stop, and at most one unfinished line
+  before that. What each line counts as, and whether it's ignored, is only tested.
 - A recorded ending is summed up as "succeeded", "timed out", "killed" or "exited" just when that's
   what it was, and is given the exit code above. Finding out how a real process ended is only tested,
   as is the longer account under HOW IT ENDED.
-- A run isn't a success if the wrapper received a signal while it watched the command. A failure is
-  only put down to a timeout or a signal after a check that the command hadn't already exited.
+- A run isn't a success if the wrapper noticed SIGINT, SIGTERM, SIGHUP or SIGQUIT while it watched the
+  command. Unless the command exits with 0, its ending is only put down to a timeout or one of those
+  signals after a check that it hadn't already exited.
 - The rules are read once, except by plain `list`, and no run is begun or started unless that
   succeeded. Plain `list` reads no output, and `list --first` writes no files.
-- `list --first` judges each run that didn't succeed, a stream at a time as a sheet does. If there are
-  references, the lines that it makes for that run are just what was found on its two streams, or "No
-  strong departures" if that's nothing. Their wording and their places under the rows are only tested.
+- `list --first` compares each run that didn't succeed with every reference, a stream at a time. If there
+  are references, the run gets just what was found on its two streams, or else "No strong departures".
+  That those lines appear under its row, and match its printed sheet, is only tested.
+
+Order is only compared between *milestones*: the first line of a message that every reference prints,
+and each usual line of a steady message (one that they all print equally often). Only a milestone
+shows that a run went past an event, and a repeat doesn't if the run printed its message too often.
+So if the references differ in a loop's length, or in their retries, a line that's dropped or moved
+in that loop may be called not reached, be noticed late or get no entry.
 
 Once a stream's lines have been turned into message patterns, it's proved that:
-- A slip is named exactly when the three conditions above hold, and is skipped if it could be either.
-  It's a strong departure, and each other one cites a message that isn't steady. The counts in an
-  EXTRA entry are true of the run and of every reference. The next five points are about the run with
-  its slip, if it has one, undone.
+- A slip is named exactly when the three conditions under "Skipped, or not reached" hold. It's a strong
+  departure, and is SKIPPED if it could be either that or EXTRA. Any other departure then involves a
+  message that isn't steady. The counts in an EXTRA entry are true of the run and of every reference.
+  The next five points are about the run with its slip, if it has one, undone.
 - Each departure that the comparison finds breaks a count or an order that held in every reference.
 - An event is called skipped only if the run printed something that always came after it. It's
-  listed as not reached only if no sign of progress (see NOTES.md) always came after it.
+  listed as not reached only if no milestone shows that the run went past it.
 - Each event that every reference has and the run lacks is on one of those two lists. Each message
   that's more frequent than in any reference is reported, by its first line too many.
-- If the run breaks an order that's compared (see NOTES.md), the late message is reported as out of
-  order or skipped.
-- If a steady line overtakes a late event, or shows progress past a missing one, that message is
-  reported by that line. The finding is strong if the message is steady and the references' steady
-  lines have one order. Otherwise a strong reordering may be put at a later line.
+- If the run swaps two milestones that every reference has in one order, the late one's message is
+  reported as out of order or skipped.
+- A late milestone or a missing event has its message reported no later than the first steady milestone
+  that shows it. The finding is strong if that message is steady too, and every reference has its steady
+  lines in the same order. In other logs it may be weak, and a strong OUT OF ORDER may come later.
 - A run that did what a reference did, and only ended early, has no departures among its patterns.
-- Each finding is in one of the sheet's entries. Strong ones come before weak ones, and each kind
-  has the earliest first.
-- `list --first` finds a departure on a stream exactly when a finding or a reported reading there is
-  strong, and it takes the first of the strong entries.
+- Each finding, and each reading that's passed on from a watch, has an entry for the sheet. Strong
+  entries come before weak ones, and each kind has the earliest first. A short sheet may not show all.
+- `list --first` finds a departure on a stream exactly when it has a strong entry, and takes the first.
 
 Once a watch's readings have been found on a stream, it's proved that:
 - Its range is from the lowest reading that it was given to the highest.
 - It reports a reading only if that's beyond all of those, and it reports one if any is.
 - That reading is strong just when it's outside by more than the width, in exact arithmetic. If any
   reading is strong, so is the one that's reported.
-- What's reported is among the sheet's strong or weak entries, in order, and every other finding
-  still has its entry. A short sheet may have no room for all of them.
 
 The rest is only tested:
-- Parsing rules.txt, ignoring, masking and counting lines, finding readings and their values, and
-  handing them to their watches. Masks and a watch's whole entry are compared with slow models, and
-  logs are cut at every byte under drawn rules.
+- Parsing rules.txt, ignoring, masking and counting lines, finding readings and their values, handing
+  them to their watches, and passing what each watch reports on to the sheet or the list. Masks and a
+  watch's whole entry are compared with slow models, and logs are cut at every byte under drawn rules.
 - Turning lines into patterns. The two rules for numbers and the rule for names are each compared
   with a slow model, and telling a clock from a step's number is tried on drawn clocks. Dates,
   padding, redrawn lines and names beside numbers are drawn too, and each zone is tried after
