@@ -38,6 +38,15 @@ test "a timeout is neither a crash nor a success, however the command takes it" 
     ]
 }
 
+test "a stopped run's leftovers were killed, even if its record doesn't call that forced" {
+  stop = Stop { cause: :timeout(1s), at: 1s, was_forced: each(false, true) }
+  expect describe(Outcome { status: :killed(15), took: 62s, stop, left_processes: true }) == [
+    "It timed out: it was still running at the limit of 1s, and was sent SIGTERM.",
+    "That didn't end all of its processes, so the wrapper sent SIGKILL.",
+    "It was killed by SIGTERM (signal 15), and all was over 1m1s after the first signal.",
+  ]
+}
+
 test "an interruption names the wrapper's signal apart from the one that ended the command" {
   outcome = Outcome { status: :killed(6), took: 5s, stop: Stop { cause: :signal(1), at: 3s } }
   expect summary(outcome) == "interrupted by SIGHUP"
