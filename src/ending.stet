@@ -116,11 +116,15 @@ fn describe_own_end(outcome: Outcome) -> List<Text> {
   lines
 }
 
+const kill_sentence = "That didn't end all of its processes, so the wrapper sent SIGKILL."
+
 fn describe_stop(outcome: Outcome, stop: Stop) -> List<Text> {
+  // A kill is mentioned once, however it was recorded, and only if there was one.
+  claim result.count(line => line == kill_sentence)
+    == Int(stop.was_forced or outcome.left_processes)
+
   var lines: List<Text> = [cause_sentence(stop.cause, stop.at)]
-  if stop.was_forced {
-    lines.push("That didn't end all of its processes, so the wrapper sent SIGKILL.")
-  }
+  if stop.was_forced { lines.push(kill_sentence) }
 
   lines.push(
     "It {status_phrase(outcome.status)}, and all was over {duration(outcome.took - stop.at)} after the first signal."

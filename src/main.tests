@@ -93,6 +93,15 @@ test "a command that ignores that is killed after the grace period" {
   })
 }
 
+// A fake command has no leftovers, so slow/cleanup.sh tries this on real ones.
+test "the library is never left to kill leftovers within the grace period" (seconds: u32) {
+  with_tool(() => {
+    _ = run_rig([], options: "--grace {seconds}s")
+    expect Exec.start_settings[0].group is :tree(limit)
+      and limit > supervise.linger + Duration.from_seconds(seconds)
+  })
+}
+
 test "an interrupt is passed on, and the run is still recorded" {
   (signal, number) = each((unix.SignalKind.hup, 1), (:int, 2), (:quit, 3), (:term, 15))
   with_tool(() => {
