@@ -41,6 +41,8 @@
 16. Each departure in `list --first` is a strong entry on that run's sheet, and a run that has one never
     gets "No strong departures".
 17. `list` writes no files, and without `--first` it reads neither the rules nor any output.
+18. A stopped command's processes get the whole grace period, unless Ctrl-C cuts it short, and any kill
+    is on the sheet, once.
 
 ## Other rules
 Patterns
@@ -140,7 +142,8 @@ Running
   that's signaled by itself, or well before the wrapper, and exits with 0 has succeeded.
 - The command gets the wrapper's variables, apart from those that start with STET_. Under nohup, the
   wrapper ignores SIGHUP, and the command only gets one that's sent to it directly.
-- Processes that outlive the command get one second, and are then killed. That isn't a failure.
+- Processes that outlive the command get about a second, and are then killed. That isn't a failure. If a
+  signal is passed on to them in that second, they get the grace period instead.
 - If the output can't be recorded, the command still runs to its end, but the rest of its output is
   lost, and the wrapper exits with 125.
 - If the output is recorded but can't be passed on, as to a full disk, the wrapper exits with 125 for

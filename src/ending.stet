@@ -124,7 +124,7 @@ fn describe_stop(outcome: Outcome, stop: Stop) -> List<Text> {
     == Int(stop.was_forced or outcome.left_processes)
 
   var lines: List<Text> = [cause_sentence(stop.cause, stop.at)]
-  if stop.was_forced { lines.push(kill_sentence) }
+  if stop.was_forced or outcome.left_processes { lines.push(kill_sentence) }
 
   lines.push(
     "It {status_phrase(outcome.status)}, and all was over {duration(outcome.took - stop.at)} after the first signal."

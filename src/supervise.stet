@@ -15,6 +15,9 @@ import ./record { Capture, Cause, Outcome, SignalNumber, Status, Stop, Stream, U
 // How long the processes that a command leaves behind get to finish, as a `tee` needs to.
 pub const linger = 1s
 
+// How often to see if the command has exited. A wait only ends once its leftovers have too.
+const exit_check_interval = 100ms
+
 // A signal that's repeated within this time is taken for the same request.
 const repeat_window = 200ms
 
@@ -43,6 +46,8 @@ pub type Supervisor {
   stop: Stop? = none,
   // The command exited before any stop, though its leftovers may not have.
   is_lingering: Bool = false,
+  last_exit_check: Duration = 0s,
+  has_killed: Bool = false,
   pub readonly interrupt: unix.SignalKind? = none,  // The first signal that the wrapper got.
   pub readonly write_error: io.Error? = none,
 }
@@ -57,7 +62,9 @@ pub fn start(plan: Plan) -> Supervisor {
     output: :pipe,
     error: :pipe,
     passes_inherited_fds: true,
-    group: :tree(linger),
+    // The tree kills leftovers this long after the command's exit, even in a grace period. So it's
+    // only a backstop, which comes after the last moment at which `watch` could kill them.
+    group: :tree(plan.grace + linger * 2),
   }
 
   // Most programs hold back their output unless it goes to a terminal, and lose it if they crash.
@@ -118,7 +125,9 @@ pub fn Supervisor.watch(edit self, recording: Recording, signals: sockets.Signal
   // With this on, a wait only reports the kind of pause that comes from using the terminal.
   Exec.defer_reaping(@child, true)
   while not Exec.has_ended(@child) {
-    time_left = @time_left()
+    invariant if sockets.SignalQueue.next returned some(_) { @stop is not none }
+
+    time_left = min(@time_left(), exit_check_interval)
     (_, waited, received) = tasks.race(
       () => wait_for_output(@taps),
       () => Exec.wait(@child),
@@ -130,7 +139,11 @@ pub fn Supervisor.watch(edit self, recording: Recording, signals: sockets.Signal
       @pass_on(recording, signal)
     } else if waited is :stopped(_) {
       @escalate(recording, :wanted_terminal, :term)
-    } else if @time_left() <= 0s {
+    } else if @time_left() > 0s {
+      if @elapsed() - @last_exit_check >= exit_check_interval { @check_for_exit() }
+    } else if @is_lingering or @stop is not none {
+      @kill()
+    } else {
       @escalate(recording, :timeout(@plan.timeout), :term)
     }
   }
@@ -159,10 +172,17 @@ pub fn Supervisor.watch(edit self, recording: Recording, signals: sockets.Signal
   }
 }
 
-// Until the timeout, or else until the end of the grace period.
+// Until the end of the grace period, of the leftovers' time or of the command's.
 fn Supervisor.time_left(self) -> Duration {
-  stop = @stop else return if @is_lingering { forever } else { @plan.timeout - @elapsed() }
-  if stop.was_forced { forever } else { @plan.grace - (@elapsed() - stop.at) }
+  if @has_killed { return forever }
+  if @stop is some(stop) { return @plan.grace - (@elapsed() - stop.at) }
+  (if @is_lingering { @last_exit_check + linger } else { @plan.timeout }) - @elapsed()
+}
+
+fn Supervisor.check_for_exit(edit self) {
+  if @is_lingering or @stop is not none { return }
+  @last_exit_check = @elapsed()
+  @is_lingering = Exec.has_ended(@child) or kernel.has_exited(Exec.pid(@child))
 }
 
 fn Supervisor.pass_on(edit self, recording: Recording, signal: unix.SignalKind) {
@@ -173,19 +193,15 @@ fn Supervisor.pass_on(edit self, recording: Recording, signal: unix.SignalKind) 
 // Tells the command to stop, or kills it if it has been told already.
 fn Supervisor.escalate(edit self, recording: Recording, cause: Cause, signal: unix.SignalKind) {
   now = @elapsed()
-  if edit @stop is some(stop) {
-    if Exec.has_ended(@child) { return }
-
+  if @stop is some(stop) {
     // Only a second Ctrl-C cuts the grace period short. Terminals, timeout(1) and sudo may all
     // deliver one request twice.
     is_insistent = signal is :int and now - stop.at >= repeat_window
-    if cause is :signal(_) and not is_insistent { return }
-    stop.was_forced = true
-    @send(:kill)
+    if cause is not :signal(_) or is_insistent { @kill() }
     return
   }
 
-  @is_lingering = Exec.has_ended(@child) or kernel.has_exited(Exec.pid(@child))
+  @check_for_exit()
   if @is_lingering and cause is not :signal(_) { return }
   @stop = Stop { cause, at: now, processes: kernel.activities(Exec.pid(@child)) }
 
@@ -194,6 +210,13 @@ fn Supervisor.escalate(edit self, recording: Recording, cause: Cause, signal: un
   for edit tap in @taps { tap.capture.bytes_before_stop = tap.capture.bytes }
   @send(signal)
   @send(:cont)  // A paused process can't act on a signal.
+}
+
+fn Supervisor.kill(edit self) {
+  if Exec.has_ended(@child) { return }
+  if edit @stop is some(stop) { stop.was_forced = true }
+  @has_killed = true
+  @send(:kill)
 }
 
 // This only fails if the command has just ended, or has become another user, whom no retry reaches.
