@@ -109,6 +109,30 @@ test "an unfinished line is still compared if it's a whole message, or can't sta
     .contains("cut off")
 }
 
+test "a last line whose last word fits no known line is unexpected" {
+  usual = "power on\nheater on\nvalve opened\ndone\n"
+  for fatal in ["valve STUCK", "PANIC", "heater OVERTEMP!"] {
+    expect first_of(usual, "power on\nheater on\n{fatal}")
+      == some("UNEXPECTED at line 3 of standard error: {fatal}")
+  }
+
+  expect first_of(usual, "power on\nheater on\n{each("valve op", "val")}") is none
+}
+
+test "a last word has to fit an ignored line too, but anything fits a value" {
+  references = ["a1x2k9q1zz", "7hq3m8w2pd", "zk4r5t6yub"].map(token => {
+    "power on\nbus timeout, retrying\nheater on\ntoken {token} accepted\ndone\n"
+  })
+
+  (last, words) = each(
+    ("bus FAULT", "UNEXPECTED at line 3"),
+    ("bus time", "No departures"),
+    ("token qwx", "No departures"),
+  )
+  expect ruled_sheet(`ignore "timeout, retrying"`, references, "power on\nheater on\n{last}")
+    .contains(words)
+}
+
 // Bits of the things that a shape treats specially.
 const pieces =
   " | | |\n|\n|\r|7|12|.|,|:|-|[|=|e|m|s|T|go|dead|0x|Thu|Jan|PM|/tmp/|\u{1b}[0m|\u{1b}]0;|\u{7}"
