@@ -133,6 +133,31 @@ test "a last word has to fit an ignored line too, but anything fits a value" {
     .contains(words)
 }
 
+// Whatever is between < and > is a value or a name.
+const marked_lines: List<Text> = [
+  "valve opened",
+  "<12:00:01> valve is (nearly) open",
+  "[<5.1>]pump=on,rate=<44>,state=good",
+  "session <NAME> opened again",
+  "job <123e4567-abcd-12d3-face-426614174000>: done",
+  "wrote /tmp/<tmp.XqRzK>/out.bin",
+]
+
+test "a last line that leaves a known line's fixed text at any byte is unexpected" {
+  marked = each(marked_lines)
+  ending = each("", ", retrying", "\rall is well")
+  form = "{marked.replace("<", "").replace(">", "")}{ending}\n"
+  references = ["otter", "lynx", "vole"].map(name => form.replace("NAME", name))
+  for end in 0..=marked.size {
+    (start, rest) = (marked[..end], marked[end..])
+    is_in_value = start.count("<") > start.count(">")
+    if is_in_value or start.ends_with(">") or rest.trim().starts_with("<") { continue }
+
+    own = start.replace("<", "").replace(">", "").replace("NAME", "heron")
+    expect ruled_sheet(`ignore "retrying"`, references, "{own}STUCK").contains("UNEXPECTED")
+  }
+}
+
 // Bits of the things that a shape treats specially.
 const pieces =
   " | | |\n|\n|\r|7|12|.|,|:|-|[|=|e|m|s|T|go|dead|0x|Thu|Jan|PM|/tmp/|\u{1b}[0m|\u{1b}]0;|\u{7}"
