@@ -73,10 +73,11 @@ Patterns
   message of 3 to 64 words. A version that two references share stays as it is, and only a message's
   first such word becomes `#`. Its versions are then one message, for the rules on numbers too.
 - A last line with no line feed isn't compared if it may be the start of a known message, or of a
-  reference's ignored line or a state that it redrew, even if it's also the whole of another. One with
-  a name is known with any name. If a reference redrew more than 256 bytes into a line, masked or not,
-  any longer line may be such a state. Nor is anything compared that the command printed after it was
-  told to stop. The sheet quotes both.
+  reference's ignored line or a state that it redrew, even if it's also the whole of another. Its last
+  word has to fit too, but only as far as a `#` or a name that the rest of the word could be part of. One
+  with a name is known with any name. If a reference redrew more than 256 bytes into a line, masked or
+  not, any longer line may be such a state. Nor is anything compared that the command printed after it
+  was told to stop. The sheet quotes both.
 
 rules.txt
 - Spaces or tabs separate a rule's parts, and may surround a line. CR LF and a byte-order mark are

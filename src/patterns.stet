@@ -8,6 +8,7 @@ import ./references { References }
 import ./rules { Rules }
 import ./screen
 import ./shape
+import ./stems
 import ./trace { Pattern, Trace }
 import ./watches { Watches }
 
@@ -140,17 +141,17 @@ pub fn Learner.may_be_cut_off(self, line: [u8]) -> Bool {
     return true
   }
 
-  usual_stems = stems(masked, start, is_known)
-  if @catalog.shapes.any((known, _) => known != whole and has_stem(known, usual_stems))
-      or @hidden.catalog.shapes.any((state, _) => has_stem(state, usual_stems)) {
+  usual_stems = stems.of(masked, start, is_known)
+  if @catalog.shapes.any((known, _) => known != whole and stems.fit(usual_stems, known))
+      or @hidden.catalog.shapes.any((state, _) => stems.fit(usual_stems, state)) {
     return true
   }
 
   // A message or a state that has a name is known with any name.
   renamed = @catalog.renamed(@references.map(shaped => shaped.printed()), start)
-  named_stems = stems(masked, start, is_known or renamed.has(whole))
-  renamed.any(known => known != whole and has_stem(known, named_stems))
-    or @hidden.catalog.renamed(@hidden.states, start).any(state => has_stem(state, named_stems))
+  named_stems = stems.of(masked, start, is_known or renamed.has(whole))
+  renamed.any(known => known != whole and stems.fit(named_stems, known))
+    or @hidden.catalog.renamed(@hidden.states, start).any(state => stems.fit(named_stems, state))
 }
 
 // Returns the unpadded shapes that have a name, with the one that `start` has in its place.
@@ -158,16 +159,6 @@ fn Catalog.renamed(self, printed: [Set<Pattern>], start: [u8]) -> List<List<u8>>
   forms = Set.of(@name_forms(printed).values())
   forms.filter_map(form => shape.unpadded(try names.with_name_from(start, form)))
 }
-
-// Returns how an unfinished line's unpadded shape could start once it's whole. Half a word or half
-// a timestamp may not have the shape of the whole.
-fn stems(line: [u8], start: [u8], is_known: Bool) -> List<List<u8>> {
-  sure = if is_known { start } else { start[..(start.find_last(' ') else 0)] }
-  others = shape.other_starts(start) + shape.zone_starts(line)
-  [shape.unpadded(sure)] + others.map(other => shape.unpadded(other))
-}
-
-fn has_stem(bytes: [u8], all: [List<u8>]) -> Bool { all.any(one => bytes.starts_with(one)) }
 
 // Adds the run that's to be compared. Returns none if there are no references.
 pub fn Learner.finish(take self, output: [[u8]]) -> Traces? {

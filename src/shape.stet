@@ -107,8 +107,9 @@ fn may_become_value(tail: [u8]) -> Bool {
     date_words.any(word => tail.starts_with(word) and tail.size < word.size + date_reach)
   awaits_date
     or (not tail.has(' ')
-      and (tail.has(slot)
-        or tail.all(byte => hex_digits.has(byte) or not letters.has(byte))
+      and ((tail.has(slot) and tail.all(byte => byte == slot or letters.has(byte)))
+        or tail.all(byte => byte == slot or byte is '-' | '+' or hex_digits.has(byte))
+        or tail.all(byte => byte is 'e' | 'E' or not letters.has(byte))
         or (date_words + half_days).any(word => word.bytes.starts_with(tail))))
 }
 

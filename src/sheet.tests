@@ -158,6 +158,20 @@ test "a last line that leaves a known line's fixed text at any byte is unexpecte
   }
 }
 
+test "a run that's cut where a word looks like a value, or a value like a word, has no departures" {
+  whole = each(
+    "10:00 AMBER alert\n",
+    "10:00 ESTÁ listo\n",
+    "a deadbeetle found\n",
+    "unit abc123x up\n",
+    "id 7{"x".repeat(50)}2y9z ok\n",
+    "id {"x".repeat(50)}7w2y9z ok\n",
+  )
+  for end in 0..=whole.size {
+    expect ruled_sheet("", [whole], whole.bytes[..end]).contains("No departures")
+  }
+}
+
 // Bits of the things that a shape treats specially.
 const pieces =
   " | | |\n|\n|\r|7|12|.|,|:|-|[|=|e|m|s|T|go|dead|0x|Thu|Jan|PM|/tmp/|\u{1b}[0m|\u{1b}]0;|\u{7}"
