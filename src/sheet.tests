@@ -270,6 +270,23 @@ test "other words after a time still differ, and so do zones' names elsewhere" {
   expect sheet.contains("these)\n     \"# START pump\"\n     \"# filter mode EST\"\n")
 }
 
+test "a run in a new month is only accused of what it did" {
+  usual = """
+    31 JAN 2027 10:00:01 power on
+    2027 JAN 31 10:00:01 pump started
+    31Jan2027 10:00:01 heater on
+    Sun 31-JAN-2027 10:00:01 valve opened
+    Sun 2027 Jan 31 10:00:01 valve closed
+    """
+  own = usual.replace("31", "01").replace("JAN", "FEB").replace("Jan", "Feb").replace("Sun", "Mon")
+  reference = "{usual}\nstage 1 SEP 2\ndone\n"
+  for end in 0..=own.size { expect first_of(reference, own[..end]) is none }
+  expect first_of(reference, "{own}\ndone\n")
+    == some(`SKIPPED before line 6 of standard error: "stage # SEP #"`)
+  expect first_of(reference, "{own}\nstage 1 DEC 2\n")
+    == some("UNEXPECTED at line 6 of standard error: stage 1 DEC 2")
+}
+
 const zoned_lines: List<Text> = [
   "10:00:01 ZONE",
   "Fri Mar 26 10:00:01 ZONE 2027 go",
