@@ -65,6 +65,50 @@ test "any two dates in one format have the same shape" (seed: u32) {
   }
 }
 
+// A month between a day and a year, with or without a weekday.
+fn draw_format(edit rng: random.Rng) -> Text {
+  gaps = ["", "", " ", " ", "-", "/", ".", "_", ", ", ". "]
+  var fields = [["%d", "%e"][rng.below(2)], ["%b", "%B"][rng.below(2)], "%Y"]
+  if rng.below(2) == 0 { fields.reverse() }
+  weekday = ["", "", "%a ", "%A, ", "%a"][rng.below(5)]
+  "{weekday}{fields[0]}{gaps[rng.below(10)]}{fields[1]}{gaps[rng.below(10)]}{fields[2]}"
+}
+
+test "nothing is left of a whole date, however it's written" (seed: u32) {
+  var rng = random.new(seed)
+  for form in ["DATE", "DATE 10:00:01", "[DATE:10:00]", "10:00 DATE;", "7/DATE_3"] {
+    format = draw_format(edit rng)
+    (one, other) = (draw_date(edit rng, format), draw_date(edit rng, format))
+    for dates in [[one, other], [one.upper_ascii(), other.lower_ascii()]] {
+      shapes = dates.map(date => shape_text(form.replace("DATE", date)).replace(" ", ""))
+      expect shapes[0] == shapes[1] and shapes[0].find_in(letters) is none
+    }
+  }
+}
+
+test "a month's name in capitals is kept unless it's between a day and a year" {
+  for month in capital_months {
+    for (before, after) in [
+      ("stage 1", "2"),
+      ("1", "202"),
+      ("1", "20270"),
+      ("2027", "2028"),
+      ("2027", "123"),
+      ("45", "2027"),
+      ("0", "2027"),
+      ("", "2027"),
+      ("1", ""),
+      ("10:00:01", "1500"),
+      ("0.1234", "2"),
+      ("1234", "-5"),
+      ("1234", "12.5"),
+    ] {
+      expect shape_text("SUN {before} {month} {after}").words().has(month)
+      expect shape_text("SUN {before} {month} {after}").starts_with("SUN")
+    }
+  }
+}
+
 const zone_names = "UTC GMT BST IST CET CEST EET EEST EST EDT CST CDT MST MDT PST PDT "
   + "AKST AKDT JST ACST ACDT AEST AEDT NZST NZDT"
 

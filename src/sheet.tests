@@ -287,6 +287,23 @@ test "a run in a new month is only accused of what it did" {
     == some("UNEXPECTED at line 6 of standard error: stage 1 DEC 2")
 }
 
+test "a run that's cut in another day's date has no departures" {
+  (usual, own) = each(
+    ("SUNDAY, 31 JANUARY 2027", "WEDNESDAY, 15 SEPTEMBER 2027"),
+    ("Sun 2027-Jan-31", "Mon 2027-Feb-01"),
+    ("sun 31 jan, 2027", "wed 1 sept, 2027"),
+    ("SUN 2027JAN31", "WED 2027DEC01"),
+    ("Sun31Jan2027", "Mon01Feb2027"),
+    ("log31Jan 2027", "log01Feb 2027"),
+    ("stage 1 SEP 12345", "stage 2 SEP 20270"),
+    ("SUN 1234 DEC 12.5", "SUN 2027 DEC 31.5"),
+  )
+  whole = "{own} on\nat {own} off\n"
+  for end in 0..=whole.size {
+    expect first_of("{usual} on\nat {usual} off\n", whole[..end]) is none
+  }
+}
+
 const zoned_lines: List<Text> = [
   "10:00:01 ZONE",
   "Fri Mar 26 10:00:01 ZONE 2027 go",
