@@ -54,6 +54,10 @@ Patterns
   "status 0" and "status 5", isn't a departure unless it's watched. Numbers with just a comma or a
   colon between them are one value, with or without signs. A weekday or a month is English, and has a
   date after it.
+- A month between a day (1 to 31) and a four-digit year, in either order, may be in any case, and so may
+  a weekday before that date. Between the parts there may be one of `-/.,_`, and then spaces. The end of a
+  time or a decimal is neither a day nor a year, and nor is the 12 in "DEC 12.5". A date without
+  spaces or separators is one `#`.
 - One of README.md's zones becomes a `#` of its own if only spaces come between it and a time of day.
   That's H:MM or H:M:S, with or without a fraction after a dot or a comma, and AM, PM, am or pm. Its
   values aren't checked, but "3:1", "ch1:30" and "10.0.0.1:22" aren't times. The zone has to be a whole

@@ -1,6 +1,7 @@
 // The shape of a line is what stays the same each time that a program prints that message: the line
 // without its colors and padding, and with a slot in place of each time, reading or identifier.
 import unicode
+import ./dates { months, weekdays }
 import ./numbers { Numbers }
 
 // Marks a slot in a shape. A shape has no other control character.
@@ -24,18 +25,8 @@ const zones: List<Text> = [
 // The first µ is the micro sign, and the second is the Greek letter.
 const time_units: List<Text> = ["ns", "us", "\u{b5}s", "\u{3bc}s", "ms", "s", "m", "h"]
 
-const weekdays = with_abbreviations("Monday Tuesday Wednesday Thursday Friday Saturday Sunday")
-
-const months = with_abbreviations(
-  "January February March April May June July August September October November December"
-)
-
 const capital_months = months.map(month => month.upper_ascii())
 const date_words = weekdays + months + capital_months
-
-fn with_abbreviations(names: Str) -> List<Text> {
-  names.words().list().flat_map(name => [copy name, copy name[..3]])
-}
 
 const uuid_size = 36
 const date_reach = 8  // How far past a weekday its month may end.
@@ -106,11 +97,12 @@ fn may_become_value(tail: [u8]) -> Bool {
   awaits_date =
     date_words.any(word => tail.starts_with(word) and tail.size < word.size + date_reach)
   awaits_date
+    or dates.may_start_with(tail.strip_prefix([slot]) else tail)
     or (not tail.has(' ')
       and ((tail.has(slot) and tail.all(byte => byte == slot or letters.has(byte)))
         or tail.all(byte => byte == slot or byte is '-' | '+' or hex_digits.has(byte))
         or tail.all(byte => byte is 'e' | 'E' or not letters.has(byte))
-        or (date_words + half_days).any(word => word.bytes.starts_with(tail))))
+        or half_days.any(word => word.bytes.starts_with(tail))))
 }
 
 // Returns where the value that starts at `at` ends, or none if no value starts there.
@@ -134,7 +126,9 @@ fn variable_word_end(line: [u8], at: Size) -> Int? {
   if line[..at].ends_with("/tmp/") { return line.skip(at, name_bytes) }
   if word.size == 8 and starts_with_uuid(line[at..]) { return at + uuid_size }
   if is_zone(line[..at], word, line[end..]) { return end }
-  if is_identifier(word) or is_date_word(line[..at], word, line[end..]) { end } else { none }
+  date_end = dates.month_end(line, line.skip(at, digits)) else dates.weekday_end(line, at)
+  if date_end is some(far) and far > end { return far }
+  if is_identifier(word) or is_date_word(line[..at], word, line[end..]) { end } else { date_end }
 }
 
 fn starts_with_uuid(text: [u8]) -> Bool {
@@ -229,7 +223,8 @@ fn first_digit(line: [u8], at: Size) -> Size? {
   if is_digit_at(line, digit) { digit } else { none }
 }
 
-// Takes in the whole of 1,024.5e-3, 0.5,-0.3, 2027-01-07T20:32:11+01:00, 8:00PM or 1m30s.
+// Takes in the whole of 1,024.5e-3, 0.5,-0.3, 2027-01-07T20:32:11+01:00, 8:00PM, 1m30s or
+// 31Jan2027.
 fn number_end(line: [u8], from: Size) -> Int {
   var end = line.skip(from, digits)
   loop {
@@ -244,7 +239,7 @@ fn number_end(line: [u8], from: Size) -> Int {
     } else if (suffix.is_empty() or is_exponent) and next_part(line, letters_end) is some(digit) {
       end = line.skip(digit, digits)
     } else {
-      return end
+      return dates.month_end(line, end) else end
     }
   }
 }

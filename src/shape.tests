@@ -86,6 +86,11 @@ test "nothing is left of a whole date, however it's written" (seed: u32) {
   }
 }
 
+test "a date without spaces is one value, even if its day is padded or it could be a hash" {
+  expect shape_text(each("2027Jan 5", "2027Feb 5", "2027Feb15", "31JAN2027", "1dec2027")) == "#"
+  expect shape_text("1dec2027ab") == "#"
+}
+
 test "a month's name in capitals is kept unless it's between a day and a year" {
   for month in capital_months {
     for (before, after) in [

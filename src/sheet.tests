@@ -164,6 +164,8 @@ test "a run that's cut where a word looks like a value, or a value like a word, 
     "10:00 ESTÁ listo\n",
     "a deadbeetle found\n",
     "unit abc123x up\n",
+    "unit 1 FEB20270x up\n",
+    "T2027FEB_12 up\n",
     "id 7{"x".repeat(50)}2y9z ok\n",
     "id {"x".repeat(50)}7w2y9z ok\n",
   )

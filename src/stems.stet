@@ -12,7 +12,8 @@ const token_bytes = ascii_set_where(c => c is 'a'..='z' | 'A'..='Z' or c == shap
 pub fn of(line: [u8], start: [u8], is_known: Bool) -> List<Stem> {
   others = (shape.other_starts(start) + shape.zone_starts(line)).map(other => exact(other))
   if is_known { return [exact(start)] + others }
-  [with_open_word(start), with_open_word(as_longer_word(line))] + others
+  longer = ["", "000"].map(digits => with_open_word(continued(line, digits)))
+  [with_open_word(start)] + longer + others
 }
 
 // Whether the line may be the start of this unpadded shape.
@@ -42,10 +43,10 @@ fn with_open_word(start: [u8]) -> Stem {
   }
 }
 
-// Returns the line's shape if its last word goes on. "10:00 AM" ends in a value, unless it's the
-// start of "10:00 AMBER".
-fn as_longer_word(line: [u8]) -> List<u8> {
+// Returns the line's shape if its last word goes on with these digits and then a letter. "10:00 AM"
+// and "1 SEP 2027" have values that "10:00 AMBER" and "1 SEP 20270" don't.
+fn continued(line: [u8], digits: Str) -> List<u8> {
   var numbers = Numbers.new()
-  longer = shape.of(concat([line.trim_partial_char().trim_end(), "z"]), edit numbers)
+  longer = shape.of(concat([line.trim_partial_char().trim_end(), digits, "z"]), edit numbers)
   longer.strip_suffix("z") else longer
 }
