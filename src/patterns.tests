@@ -363,6 +363,48 @@ test "a name makes no difference to which numbers stay" (seed: u32) {
   }
 }
 
+const punctuation_marks = ",;:/_-.=()[]\"@"
+
+// A run's own name, which may have punctuation too.
+fn draw_name(edit rng: random.Rng, animal: Str) -> Text {
+  joint = Char(punctuation_marks[rng.below(punctuation_marks.size)])
+  if rng.below(3) == 0 { "{animal}{joint}{animal}s" } else { animal }
+}
+
+test "all but the name is compared, wherever punctuation sets it off in a word" (seed: u32) {
+  var rng = random.new(seed)
+  size = 2 + rng.below(4)
+  place = rng.below(size)
+  joints = List.filled_by(size, _ => Char(punctuation_marks[rng.below(punctuation_marks.size)]))
+
+  // The last line is the run's alone, and has a field that no reference does.
+  count = 2 + rng.below(5)
+  odd = (place + 1 + rng.below(size - 1)) % size
+  forms = List.filled_by(count, line => {
+    fields = List.filled_by(size, at => {
+      usual = ["PASS", "valve", "pump"][rng.below(3)]
+      field = if at == place {
+        "NAME"
+      } else if (line + 1, at) == (count, odd) {
+        "FAIL"
+      } else {
+        usual
+      }
+
+      if at == 0 { copy field } else { "{joints[at]}{field}" }
+    })
+
+    "saved {fields.join("")} here"
+  })
+
+  (usual, failure) = (forms[..count - 1].join("|"), forms[count - 1].replace("NAME", "heron"))
+  logs = animals.map(animal => usual.replace("NAME", draw_name(edit rng, animal)))
+  references = logs[..3 + rng.below(3)]
+  expected = usual.replace("NAME", "#")
+  expect all_patterns(references, "{logs[5]}|{failure}")
+    == List.filled(references.size, expected) + ["{expected}|{failure}"]
+}
+
 // Returns a line with a reading in a column of four, as printf would write it.
 fn in_column(form: Str, reading: Int, is_left: Bool) -> Text {
   form.replace("VALUE", if is_left { "{reading}".pad_end(4) } else { "{reading}".pad_start(4) })

@@ -62,6 +62,9 @@ table Varied  | text: Str {
   name_longer | "12:00:01 session NAME opened again"
   name_last   | "log kept as NAME"
   name_dated  | "session NAME opened Thu Jan 7"
+  name_field  | "12:00:01 NAME,PASS,valve check"
+  name_folder | "saved to /data/NAME"
+  name_file   | "saved to /data/NAME/valve.csv"
   ctime       | "Thu Jan  7 08:32:11 PM UTC 2027 go"
   mail_date   | "[Thu, 07 Jan 2027] go"
   unit_date   | "Thu 2027-01-07 20:32:11 go"
@@ -94,6 +97,15 @@ test "a run that's cut in any of those messages has no departures if it was to b
   whole = form.replace("NAME", "heron")
   for end in 0..=whole.size {
     expect named_sheet(form, whole.bytes[..end]).contains("No departures")
+  }
+}
+
+test "a run that's cut beside its name has no departures, even if that runs into a number" {
+  line = each("rig NAME step STEP", "saved as NAME-STEP.csv", "at 10:00,NAME;STEP is ok")
+  form = ["1", "2", "12"].map(step => "{line.replace("STEP", step)}\n").join("")
+  whole = form.replace("NAME", each("heron", "honey-badger", "ab7", "7ab"))
+  for end in 0..=whole.size {
+    expect named_sheet(form, whole[..end]).contains("No departures")
   }
 }
 
