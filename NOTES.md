@@ -76,6 +76,10 @@ Patterns
 - A word becomes `#` if each of three or more references has its own version of that word, in a
   message of 3 to 64 words. A version that two references share stays as it is, and only a message's
   first such word becomes `#`. Its versions are then one message, for the rules on numbers too.
+- A start or an end of that word stays if ASCII punctuation sets it off, and every reference has it in some
+  version. Such pieces are taken one at a time, starts first, while some reference has one in at least half
+  of its versions. A version that's left over keeps all but the name that its reference's other versions
+  show. A run's word is given the longest start and end that fit it, and has no name if none do.
 - A last line with no line feed isn't compared if it may be the start of a known message, or of a
   reference's ignored line or a state that it redrew, even if it's also the whole of another. Its last
   word has to fit too, but only as far as a `#` or a name that the rest of the word could be part of. One

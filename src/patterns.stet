@@ -137,9 +137,8 @@ pub fn Learner.may_be_cut_off(self, line: [u8]) -> Bool {
   start = shape.of(masked, edit numbers)
   whole = shape.unpadded(start)
   is_known = @catalog.shapes.has(whole)
-  if is_known and (start.ends_with([shape.slot]) or start.ends_with([shape.slot, '.'])) {
-    return true
-  }
+  may_go_on = start.ends_with([shape.slot]) or start.ends_with([shape.slot, '.'])
+  if is_known and may_go_on { return true }
 
   usual_stems = stems.of(masked, start, is_known)
   if @catalog.shapes.any((known, _) => known != whole and stems.fit(usual_stems, known))
@@ -150,7 +149,7 @@ pub fn Learner.may_be_cut_off(self, line: [u8]) -> Bool {
   // A message or a state that has a name is known with any name.
   renamed = @catalog.renamed(@references.map(shaped => shaped.printed()), start)
   named_stems = stems.of(masked, start, is_known or renamed.has(whole))
-  renamed.any(known => known != whole and stems.fit(named_stems, known))
+  renamed.any(known => (may_go_on or known != whole) and stems.fit(named_stems, known))
     or @hidden.catalog.renamed(@hidden.states, start).any(state => stems.fit(named_stems, state))
 }
 

@@ -353,12 +353,16 @@ test "a name makes no difference to which numbers stay" (seed: u32) {
   retried =
     List.filled_by(count, number => text_of(varied(edit rng, triples, number % 2), [0, 1, 2]))
 
-  // A name may have numbers of its own.
-  own = animals.map(animal => "{["", "7-"][rng.below(2)]}{animal}{["", "-3"][rng.below(2)]}")
+  // A name may have numbers of its own, but one that every reference has is part of the message.
+  parts = List.filled_by(count, _ => (["", "7-"][rng.below(2)], ["", "-3"][rng.below(2)]))
+  start = if parts[..count - 1].all(part => part.0 == "7-") { "7-" } else { "" }
+  end = if parts[..count - 1].all(part => part.1 == "-3") { "-3" } else { "" }
+  own = List.filled_by(count, at => "{max(start, parts[at].0)}{animals[at]}{max(end, parts[at].1)}")
+  plain = List.filled(count, "{start}rig{end}")
   for logs in [steady, retried] {
     for at in 0..=3 {
       expect named_patterns(logs, own, at)
-        == named_patterns(logs, List.filled(count, "rig"), at).map(log => log.replace("rig", "#"))
+        == named_patterns(logs, plain, at).map(log => log.replace("rig", "#"))
     }
   }
 }
@@ -403,6 +407,30 @@ test "all but the name is compared, wherever punctuation sets it off in a word" 
   expected = usual.replace("NAME", "#")
   expect all_patterns(references, "{logs[5]}|{failure}")
     == List.filled(references.size, expected) + ["{expected}|{failure}"]
+}
+
+test "a line that only one reference has still has a name, and hides no other" {
+  outputs = [
+    "at 9 otter,PASS,valve|at 9 otter,RETRY,valve",
+    "at 9 lynx,PASS,valve",
+    "at 9 vole,PASS,valve",
+  ]
+  expect patterns_of(outputs, "at 9 newt,PASS,valve|at 9 newt,RETRY,valve|at 9 newt,FAIL,valve")
+    == "at # #,PASS,valve|at # #,RETRY,valve|at # newt,FAIL,valve"
+}
+
+test "a bare name and one in a path are different messages" {
+  outputs = animals.map(own => "saved to {own}|saved to /data/{own}/a.csv")
+  expect Set.of(all_patterns(outputs[..3], outputs[3])).keys()
+    == ["saved to #|saved to /data/#/a.csv"]
+}
+
+test "a start that only a few of many random names share is part of those names" {
+  outputs = animals.map(
+    own => ["big-{own}", "{own}-{own}", "{own}s-{own}y"].map(name => "job {name} done").join("|")
+  )
+  expect Set.of(all_patterns(outputs[..3], outputs[3])).keys()
+    == ["job # done|job # done|job # done"]
 }
 
 // Returns a line with a reading in a column of four, as printf would write it.
