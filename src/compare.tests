@@ -1,3 +1,4 @@
+import random
 import ./letters { learn, trace_of }
 
 fn compare_words(words: [Str], run: Str) -> Comparison { compare(learn(words), trace_of(run)) }
@@ -291,4 +292,31 @@ test "the findings in a loop agree with the model" (other: Changes, fault: Chang
 test "a reference that's only cut short has no findings" (word: Word, other: Changes, end: Place) {
   (whole, variant) = (changed(word, []), changed(word, other))
   expect compare_words([variant, whole], whole.first_bytes(end)).findings.is_empty()
+}
+
+const loop_bodies: List<Text> = ["ab", "abc", "abcd", "abba", "abcacb"]
+
+test "a loop of any length gets the findings of a steady one, within the shortest" (seed: u32) {
+  var rng = random.new(seed)
+  for cycle in loop_bodies {
+    var lengths = [9, 10 + rng.below(3), 9 + rng.below(9)]
+    rng.shuffle(edit lengths)
+    varying = lengths.map(count => "S{cycle.repeat(count)}Z")
+
+    // Up to three lines are dropped, added or swapped.
+    var run = cycle.repeat(1 + rng.below(5)).into_bytes()
+    for _ in 0..rng.below(4) {
+      at = rng.below(run.size)
+      match rng.below(3) {
+        0 if run.size > 1 => _ = run.remove(at)
+        1 => run.insert(at, cycle[rng.below(cycle.size)])
+        else => run.swap(at, rng.below(run.size))
+      }
+    }
+
+    for end in 0..=run.size {
+      word = "S{run[..end].utf8_lossy()}"
+      expect summary(varying.map(text => text[..]), word) == summary(["S{cycle.repeat(9)}Z"], word)
+    }
+  }
 }

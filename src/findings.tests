@@ -205,6 +205,34 @@ test "any one slip in a loop is the only departure, wherever the run ends after 
   }
 }
 
+test "one slip in a loop whose length varies is the only departure, however long the run's is" {
+  cycle = each("abc", "abcd")
+  logs = [4, 3, 6].map(count => "S{cycle.repeat(count)}Z".chars.map(letter => "{letter}"))
+  references = logs.map(log => log.join("|"))
+  outputs = references.map(output => output[..])
+  whole = each(logs)
+
+  // No line always comes after the shortest reference's last.
+  for at in 1..3 * cycle.size {
+    occurrence = (at - 1) / cycle.size + 1
+    for end in (occurrence + 1) * cycle.size + 1..=whole.size {
+      repeated = written(outputs, (whole[..=at] + whole[at..end]).join("|"), is_full: true)
+      expect repeated.starts_with("Earliest departures\n  1. EXTRA at line {at + 2}. ")
+      expect repeated.contains("every reference has \"{whole[at]}\" {occurrence} time")
+
+      dropped = written(outputs, (whole[..at] + whole[at + 1..end]).join("|"), is_full: true)
+      expect dropped.starts_with("Earliest departures\n  1. SKIPPED before line {at + 1}. ")
+      expect dropped.contains("\"{whole[at]}\" (occurrence {occurrence}), which appears")
+
+      clean = written(outputs, whole[..end].join("|"), is_full: true)
+      for sheet in [repeated, dropped] {
+        expect not sheet.contains("\n  2. ") and not sheet.contains("Weaker")
+        expect not_reached(sheet) == not_reached(clean)
+      }
+    }
+  }
+}
+
 fn steps(numbers: Str) -> Text {
   numbers.words().map(number => "step {number} done").join("|")
 }
