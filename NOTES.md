@@ -115,9 +115,14 @@ Departures
   putting the expected line back makes the run's steady lines a start of that order, and the run
   prints that message later. Otherwise it's extra, if taking the differing line out does so, and the
   run prints its message again later. A message that no reference has isn't steady.
+- In a loop whose length varies (README.md), a slip is found in the same way among the loop's own lines.
+  They have to fit as far as the shortest reference goes, and until the slip's message has come again.
+  A repeat in that reference's last cycle is extra even if its message doesn't come again. Each loop can
+  have a slip, and whatever a loop's lines show of one another is strong, however many the run has.
 - A slip is a strong departure with one entry. All else is judged as if it hadn't happened, and
   occurrences are numbered that way. Line numbers, and how often a message appears, are the run's
-  own, so a line that was dropped is never quoted as late, or as a sign of progress.
+  own, so a line that was dropped is never quoted as late, or as a sign of progress, and never makes
+  its message too frequent.
 - A finding is a weaker sign, and is listed after the others, if the references themselves vary by
   as much: a count that's outside their range by no more than its width, or an order that they kept
   by less than the gap varied. So in a log that threads share, most reorderings are weak.

@@ -2,6 +2,7 @@
 // streams at once, so no order can be inferred between them.
 part compare_rules, compare_earliest
 
+import ./loops { Loops }
 import ./milestones { Milestones }
 import ./references { References }
 import ./slips { Mended, Slip }
@@ -41,11 +42,16 @@ pub data Finding { departure: Departure, is_weak: Bool }
 
 // `unreached` has the missing events that nothing overtook. The findings are in the run's order,
 // and otherwise both lists are in the order that their events were due. Events are numbered as if
-// `slip` hadn't happened.
-pub data Comparison { slip: Slip?, findings: List<Finding>, unreached: List<Shortfall> }
+// the slips hadn't happened.
+pub data Comparison {
+  slip: Slip?,
+  loop_slips: Map<Pattern, Slip>,
+  findings: List<Finding>,
+  unreached: List<Shortfall>,
+}
 
 pub fn compare(references: References, printed: Trace) -> Comparison {
-  spec judged = Mended { printed, slip: result.slip }
+  spec judged = Mended { printed, slip: result.slip, loop_slips: result.loop_slips }
 
   // A slip broke an order that held in every reference, and it alone put the steady lines out of
   // step.
@@ -113,6 +119,10 @@ pub fn compare(references: References, printed: Trace) -> Comparison {
     findings.push(Finding { departure: evidence.slipped(slip), is_weak: false })
   }
 
+  for _, slip in run.loop_slips {
+    findings.push(Finding { departure: evidence.slipped(slip), is_weak: false })
+  }
+
   findings.sort_by(finding => match finding.departure {
     :skipped(Skip { noticed: late, .. }) | :reordered(late) =>
       (late.by.line, references.due(late.event))
@@ -125,7 +135,7 @@ pub fn compare(references: References, printed: Trace) -> Comparison {
     nothing_is_borne_out(references, printed, findings[0].departure)
   }
 
-  Comparison { slip: run.slip, findings, unreached }
+  Comparison { slip: run.slip, loop_slips: run.loop_slips, findings, unreached }
 }
 
 fn surpluses(references: References, run: Mended) -> List<Finding> {
@@ -173,7 +183,10 @@ fn surplus(references: References, run: Mended, pattern: Pattern) -> Finding? {
     }
   }
 
+  // A line that was dropped is counted, but can't be what makes its message too frequent.
   counts = references.counts(pattern)
+  if run.printed.count(pattern) <= counts.most { return none }
+
   event = Event { pattern, index: counts.most }
   sighting = Sighting { event, line: try run.line_of(event) }
   prove every later: Sighting {
@@ -191,7 +204,8 @@ fn surplus(references: References, run: Mended, pattern: Pattern) -> Finding? {
 }
 
 // The run's milestones, as witnesses. `progress` is `fixed` without the repeats of a pattern that
-// the run printed more often than any reference, as it does a heartbeat while it hangs.
+// the run printed more often than any reference, as it does a heartbeat while it hangs. `in_loops`
+// has each loop's lines, which are only witnesses against one another.
 type Evidence {
   references: read References,
   run: Mended,
@@ -199,6 +213,8 @@ type Evidence {
   fixed: Witnesses,
   progress: Witnesses,
   drifting: Witnesses,
+  loops: Loops,
+  in_loops: List<Witnesses>,
 }
   claim is_rightly_mended(@references, @run)
   claim are_from(@references, @run, @fixed)
@@ -240,11 +256,19 @@ fn Evidence.gather(references: References, printed: Trace) -> Evidence {
   claim slips.is_rightly_named(references, printed, result.run.slip)
 
   milestones = Milestones.of(references)
-  run = Mended { printed, slip: slips.find(references, milestones, printed) }
+  loops = Loops.of(references)
+  run = Mended {
+    printed,
+    slip: slips.find(references, milestones, printed),
+    loop_slips: slips.find_in_loops(references, loops, printed),
+  }
+
   sightings = run.sightings()
   fixed = sightings.filter(sighting => milestones.kind(sighting.event) is some(:fixed))
   drifting = sightings.filter(sighting => milestones.kind(sighting.event) is some(:drifting))
   progress = fixed.filter(sighting => not is_overrun(references, run, sighting.event))
+  looped = sightings.filter(sighting => loops.number(sighting.event) is not none)
+  in_loops = loops.split(looped).map(lines => Witnesses.new(references, lines))
   Evidence {
     references,
     run,
@@ -252,6 +276,8 @@ fn Evidence.gather(references: References, printed: Trace) -> Evidence {
     fixed: Witnesses.new(references, fixed),
     progress: Witnesses.new(references, progress),
     drifting: Witnesses.new(references, drifting),
+    loops,
+    in_loops,
   }
 }
 
@@ -323,12 +349,12 @@ fn Evidence.shortcomings(self) -> Comparison {
     if @reordering(pattern, searched, unexplained) is some(finding) { findings.push(finding) }
   }
 
-  Comparison { slip: @run.slip, findings, unreached }
+  Comparison { slip: @run.slip, loop_slips: @run.loop_slips, findings, unreached }
 }
 
 // A dropped line is noticed at the first fixed milestone that overtook it, as any skip is.
 fn Evidence.slipped(self, slip: Slip) -> Departure {
-  proved require @run.slip == some(slip)
+  proved require @run.slip == some(slip) or @run.loop_slips.get(slip.pattern()) == some(slip)
   claim is_borne_out(@references, @run, result)
   claim names_slip(slip, result)
 
@@ -355,7 +381,18 @@ fn Evidence.passed(self, event: Event) -> Sighting? {
   }
 
   end = @run.printed.lines.size
-  @progress.first(event, 0, end) else @drifting.first(event, 0, end)
+  sure = @progress.first(event, 0, end)
+  @loop_witness(event, sure?.line else end) else sure else @drifting.first(event, 0, end)
+}
+
+// Returns the first witness against the event from its own loop, of those before line `end`.
+fn Evidence.loop_witness(self, event: Event, end: Size) -> Sighting? {
+  @in_loops[try @loops.number(event)].first(event, 0, end)
+}
+
+// Returns none unless the run printed the event, and a later line of its own loop before it.
+fn Evidence.late_in_loop(self, event: Event) -> Overtaking? {
+  @overtaking(@in_loops[try @loops.number(event)], event)
 }
 
 fn Evidence.skip(self, pattern: Pattern) -> Skip? {
@@ -418,13 +455,18 @@ fn Evidence.trace_back(self, last: Overtaking) -> Overtaking {
   claim if is_earliest(@references, @run, last) { is_earliest(@references, @run, result) }
 
   pattern = last.event.pattern
-  if not @references.counts(pattern).is_steady() { return last }
-
+  is_steady = @references.counts(pattern).is_steady()
   var earliest = last
   for index in reverse 0..last.event.index {
     event = Event { pattern, index }
     if @run.is_dropped(event) { continue }
-    earliest = @overtaking(@fixed, event) else break
+    if is_steady {
+      earliest = @overtaking(@fixed, event) else break
+    } else {
+      late = @late_in_loop(event) else break
+      earliest = Overtaking { event, by: @fixed.first(event, 0, late.by.line) else late.by }
+    }
+
     proof first_late_is_earliest(self, earliest)
   }
 
@@ -508,12 +550,19 @@ fn Evidence.reordering(self, pattern: Pattern, count: Size, unexplained: Size) -
     late = @overtaking(@fixed, event)
     proof if late is some(found) { first_late_is_earliest(self, found) }
     if kind is :fixed and late is some(found) and @clear_overtaking(found) is some(clear) {
-      return Finding { departure: :reordered(clear), is_weak: false }
+      by = @loop_witness(event, clear.by.line) else clear.by
+      return Finding { departure: :reordered(Overtaking { event, by }), is_weak: false }
     }
 
     if weak is none and index < unexplained {
       weak = late else @overtaking(@drifting, event)
       proof if weak is some(found) { first_late_is_earliest(self, found) }
+    }
+  }
+
+  for index in 0..count {
+    if @late_in_loop(Event { pattern, index }) is some(late) {
+      return Finding { departure: :reordered(late), is_weak: false }
     }
   }
 
@@ -564,6 +613,11 @@ fn Evidence.is_weak_skip(self, skip: Skip) -> Bool {
     }
   } by {
     precedes_too(@references, first, broken)
+  }
+
+  noticed = skip.noticed.event
+  if @loop_witness(noticed, @run.line_of(noticed) else @run.printed.lines.size) is not none {
+    return false
   }
 
   is_slight = first.index > 0 and skip.missing.count <= @references.counts(first.pattern).spread()

@@ -120,6 +120,47 @@ test "a message that comes once, at any time, is weak evidence of order" {
   expect summary(words, "abxdcefgh") == "c1 after d1 at 3"
 }
 
+// References with three, four and five cycles.
+fn in_loop(cycle: Str, run: Str) -> Text {
+  words = [3, 4, 5].map(count => "{cycle.repeat(count)}z")
+  summary(words.map(word => word[..]), run)
+}
+
+test "lines that vanish from a loop are one skip, however the run ends" {
+  expect in_loop("abc", "abcbc").starts_with("skipped a2 x1 at 3, unreached a3 x1")
+  expect in_loop("abc", "abcbcbcbcz") == "skipped a2 x2 at 3"
+  expect in_loop("abc", "abcbcbcbcbcbc").starts_with("skipped a2 x2 at 3, too many b6")
+  expect in_loop("abc", "bcababcz") == "skipped a1 x1 at 0, skipped c2 x1 at 5"
+}
+
+test "a loop is only compared as far as the shortest reference goes" {
+  expect in_loop("abc", "abcabcabc{each("bcabc", "bacabc", "aabc")}z") == ""
+  expect in_loop("abc", "abcabcababcz") == ""
+  expect in_loop("abc", "abcbcabcacabcz") == "skipped a2 x1 at 3"
+  expect in_loop("abc", "abcabcacb{each("", "abc")}z") == "b3 after c3 at 7"
+  expect in_loop("abc", "abcabcaabcz") == "extra a4 before b3 at 7"
+}
+
+test "a dropped line doesn't make its message too frequent" {
+  expect in_loop("ab", "abbababababz") == "skipped a2 x1 at 2, too many b6 at 10?"
+}
+
+test "each loop has a slip of its own, and so have the steady lines" {
+  words = ["xyxyxyabcabcabcpqpqpqpq", "xyxyxyabcabcabcabcpqpqpq"]
+  expect summary(words, "xyyxyabbcabcabcpqqpq")
+    == "skipped x2 x1 at 2, extra b2 before c1 at 7, skipped p2 x1 at 17"
+}
+
+test "messages are only a loop if they always repeat one cycle, and come three times or more" {
+  expect summary(["ababab", "abababab"], "abbaab") == "a2 after b2 at 2"
+  expect summary(["ababab", each("abab", "abababba", "abababa")], "abbaab") == ""
+}
+
+test "a loop's repeats show no progress past another loop's" {
+  expect summary(["abpqabpqabpqpq", "abpqabpqabpqab"], "abpqpqpq")
+    == "unreached a2 x2, unreached b2 x2"
+}
+
 // The rest is a model, which works on the words alone. Each reference is the same few letters with
 // small changes, since unrelated words would have next to nothing in common.
 type Letter = u8 where 'a' <= it <= 'e'
@@ -183,10 +224,13 @@ fn check_finding(words: [Str], run: Str, departure: Departure) {
 }
 
 // Every broken count is reported once, and every broken order between first occurrences.
-fn check_letter(words: [Str], run: Str, comparison: Comparison, pattern: Pattern) {
+fn check_letter(words: [Str], slipped: Slipped, comparison: Comparison, pattern: Pattern) {
+  run = slipped.mended
   var missing = 0, surpluses = 0
-  var is_behind = comparison.slip is some(Slip { kind: :dropped, expected, .. })
-    and expected == Event { pattern, index: 0 }
+  var is_behind = slipped.all.any(slip => {
+    slip.dropped is not none and event_at(run, slip.line) == Event { pattern, index: 0 }
+  })
+
   for finding in comparison.findings {
     match finding.departure {
       :skipped(skip) => if skip.missing.first.pattern == pattern {
@@ -205,8 +249,10 @@ fn check_letter(words: [Str], run: Str, comparison: Comparison, pattern: Pattern
 
   counts = words.map(word => times(word, pattern))
   expect missing == max((counts.min() else 0) - times(run, pattern), 0)
-  expect surpluses == Int(counts.all(count => count < times(run, pattern)))
+  expect surpluses
+    == Int(counts.all(count => count < min(times(run, pattern), times(slipped.run, pattern))))
   for line in 0..run.size {
+    if slipped.run[line] == ' ' { continue }  // A dropped line is no witness.
     by = Sighting { event: event_at(run, line), line }
     if by.event.index == 0 and is_overtaken(words, run, Event { pattern, index: 0 }, by) {
       expect is_behind
@@ -218,63 +264,155 @@ fn is_steady(words: [Str], letter: u8) -> Bool {
   words.all(word => word.has(letter) and times(word, letter) == times(words[0], letter))
 }
 
-fn steady(words: [Str], word: Str) -> List<u8> {
-  word.bytes.filter(letter => is_steady(words, letter))
+fn among(letters: [u8], word: Str) -> List<u8> { word.bytes.filter(letter => letters.has(letter)) }
+
+// A slip among these letters. If none was dropped, the one at `line` is extra.
+data ModelSlip { letters: List<u8>, line: Size, dropped: u8? }
+
+fn first_difference(letters: [u8], order: [u8], run: Str) -> Size? {
+  List
+    .filled_by(run.size, at => at)
+    .find_where(at => not order.starts_with(among(letters, run[..=at])))
 }
 
-// `run` has the slip at `line`, and `mended` doesn't. A blank stands for the dropped letter in the
-// one, or the extra letter in the other, so that their lines agree.
-data ModelSlip { line: Size, run: Text, mended: Text }
+fn steady_slip(words: [Str], run: Str) -> ModelSlip? {
+  letters = "abcde".bytes.filter(letter => is_steady(words, letter))
+  order = among(letters, words[0])
+  if words.any(word => among(letters, word) != order) { return none }
 
-fn slip_in(words: [Str], run: Str) -> ModelSlip? {
-  order = steady(words, words[0])
-  if words.any(word => steady(words, word) != order) { return none }
-
-  line = try List
-    .filled_by(run.size, at => at)
-    .find_where(at => not order.starts_with(steady(words, run[..=at])))
-  (before, rest) = (run[..line], run[line..])
-  expected = try order.get(steady(words, before).size)
-  put_back = "{before}{Char(expected)}{rest}"
-  taken_out = "{before} {rest[1..]}"
-  if order.starts_with(steady(words, put_back)) and rest.has(expected) {
-    ModelSlip { line, run: "{before} {rest}", mended: put_back }
-  } else if order.starts_with(steady(words, taken_out)) and rest[1..].has(rest[0]) {
-    ModelSlip { line, run, mended: taken_out }
+  line = try first_difference(letters, order, run)
+  (before, rest) = (among(letters, run[..line]), among(letters, run[line..]))
+  expected = try order.get(before.size)
+  if order.starts_with(before + [expected] + rest) and rest.has(expected) {
+    ModelSlip { letters, line, dropped: expected }
+  } else if order.starts_with(before + rest[1..]) and rest[1..].has(rest[0]) {
+    ModelSlip { letters, line, dropped: none }
   } else {
     none
   }
 }
 
-fn is_entry_for(words: [Str], slip: ModelSlip, departure: Departure) -> Bool {
-  ModelSlip { line, run, mended } = slip
+// The letters of each loop whose length varies.
+fn loops_in(words: [Str]) -> List<List<u8>> {
+  groups = "abcde".bytes.map(letter => "abcde".bytes.filter(other => {
+    not is_steady(words, other)
+      and words.all(word => 3 <= times(word, other) == times(word, letter))
+  }))
+
+  Set.of(groups).keys().filter(letters => {
+    first = among(letters, words[0])
+    letters.size > 1 and List.filled_by(first.size, at => at + 1).any(size => {
+      words.all(word => among(letters, word).chunks(size).all(chunk => chunk == first[..size]))
+    })
+  })
+}
+
+fn loop_slip(words: [Str], letters: [u8], run: Str) -> ModelSlip? {
+  shortest = words.map(word => among(letters, word).size).min() else panic("there's a reference")
+  order = among(letters, words[0].repeat(run.size + 1))
+  line = try first_difference(letters, order, run)
+  (before, rest) = (among(letters, run[..line]), among(letters, run[line..]))
+  expected = order[before.size]
+
+  put_back = before + [expected] + rest
+  if rest.find(expected) is some(again)
+      and order.starts_with(put_back.first_items(max(shortest, before.size + again + 2))) {
+    return if before.size + 1 < shortest {
+      ModelSlip { letters, line, dropped: expected }
+    } else {
+      none
+    }
+  }
+
+  taken_out = before + rest[1..]
+  is_extra = if rest[1..].find(rest[0]) is some(again) {
+    order.starts_with(taken_out.first_items(max(shortest, before.size + again + 1)))
+  } else {
+    times(run, rest[0]) * letters.size > shortest and rest.size > 1 and order.starts_with(taken_out)
+  }
+
+  if is_extra and before.size < shortest {
+    ModelSlip { letters, line, dropped: none }
+  } else {
+    none
+  }
+}
+
+fn with_letter(word: Str, at: Size, letter: u8) -> Text {
+  "{word[..at]}{Char(letter)}{word[at + 1..]}"
+}
+
+// `run` has the slips, and `mended` doesn't. A blank stands for a dropped letter in the one, or an
+// extra letter in the other, so that their lines agree.
+data Slipped { all: List<ModelSlip> = [], run: Text, mended: Text }
+
+fn Slipped.add(edit self, found: ModelSlip?) {
+  slip = found else return
+  if slip.dropped is not none {
+    @run.insert(slip.line, " ")
+    @mended.insert(slip.line, " ")
+    for edit other in @all { other.line += Int(other.line >= slip.line) }
+  }
+
+  @mended = with_letter(@mended, slip.line, slip.dropped else ' ')
+  @all.push(slip)
+}
+
+fn Slipped.is_entry_for(self, words: [Str], slip: ModelSlip, departure: Departure) -> Bool {
+  ModelSlip { letters, line, dropped } = slip
+  run = with_letter(@mended, line, @run[line])
   match departure {
-    :skipped(Skip { missing, noticed, .. }) => run[line] == ' '
-      and missing == Shortfall { first: event_at(mended, line), count: 1 }
+    :skipped(Skip { missing, noticed, .. }) => dropped is not none
+      and missing == Shortfall { first: event_at(@mended, line), count: 1 }
       and noticed.event == missing.first
       and is_overtaken(words, run, noticed.event, noticed.by)
-      and steady(words, run[..noticed.by.line]) == steady(words, run[..line])
-    :extra(seen, next) => mended[line] == ' '
+      and among(letters, run[..noticed.by.line]) == among(letters, run[..line])
+    :extra(seen, next) => dropped is none
       and seen == Sighting { event: event_at(run, line), line }
-      and mended[line..].bytes.find_where(letter => is_steady(words, letter)) is some(gap)
-      and next == event_at(mended, line + gap)
+      and @mended[line..].bytes.find_where(letter => letters.has(letter)) is some(gap)
+      and next == event_at(@mended, line + gap)
     else => false
   }
 }
 
+// A line of a loop that overtakes another gets that one's message a strong finding.
+fn check_loop(words: [Str], run: Str, findings: [Finding], letters: [u8]) {
+  for line in 0..run.size {
+    if not letters.has(run[line]) { continue }
+    for pattern in letters {
+      next = Event { pattern, index: times(run[..line], pattern) }
+      if is_always_before(words, next, event_at(run, line)) {
+        expect findings.any(finding => {
+          finding.departure is :skipped(Skip { noticed: late, .. }) | :reordered(late)
+            and late.event.pattern == pattern
+            and not finding.is_weak
+        })
+      }
+    }
+  }
+}
+
 fn check_against_model(words: [Str], run: Str) {
-  slip = slip_in(words, run)
-  var comparison = compare_words(words, slip?.run else run)
+  var slipped = Slipped { run, mended: run }
+  slipped.add(steady_slip(words, run))
+  for letters in loops_in(words) { slipped.add(loop_slip(words, letters, slipped.run)) }
+
+  var comparison = compare_words(words, slipped.run)
   expect comparison.findings.map(finding => finding.departure.line()).is_sorted()
-  expect (comparison.slip is none) == (slip is none)
-  if slip is some(known) {
-    at = comparison.findings.find_where(finding => is_entry_for(words, known, finding.departure))
+  expect (comparison.slip is none) == (steady_slip(words, run) is none)
+  expect Int(comparison.slip is not none) + comparison.loop_slips.size == slipped.all.size
+  for slip in slipped.all {
+    at = comparison.findings.find_where(
+      finding => slipped.is_entry_for(words, slip, finding.departure)
+    )
     expect not comparison.findings.remove(at else panic("the slip has an entry")).is_weak
   }
 
-  mended = slip?.mended else run
-  for finding in comparison.findings { check_finding(words, mended, finding.departure) }
-  for letter in "abcde".bytes { check_letter(words, mended, comparison, letter) }
+  for finding in comparison.findings { check_finding(words, slipped.mended, finding.departure) }
+  for letter in "abcde".bytes { check_letter(words, slipped, comparison, letter) }
+  for letters in loops_in(words) {
+    check_loop(words, slipped.mended, comparison.findings, letters)
+  }
 }
 
 test "the findings agree with a model" (word: Word, one: Changes, two: Changes, fault: Changes) {
@@ -287,6 +425,38 @@ test "the findings in a loop agree with the model" (other: Changes, fault: Chang
   word: Word = ['a', 'b', 'c', 'a', 'e', 'b', 'c', 'a', 'b', 'c', 'a', 'b']
   texts = [changed(word, []), changed(word, other) + "e"]
   check_against_model(texts.map(text => text[..]), changed(word, fault))
+}
+
+test "the findings in loops whose length varies agree with the model" (seed: u32) {
+  var rng = random.new(seed)
+  for cycle in ["ab", "abc", "abba"] {
+    // d and e take turns too, anywhere among the others.
+    logs = List.filled_by(4, _ => {
+      var log = cycle.repeat(3 + rng.below(2)), at = 0
+      for letter in "de".repeat(3 + rng.below(2)).chars {
+        at = min(at + 1 + rng.below(4), log.size)
+        log.insert(at, "{letter}")
+      }
+
+      log
+    })
+
+    for _ in 0..5 {
+      var run = copy logs[3].bytes
+      for _ in 0..1 + rng.below(3) {
+        moved = if rng.below(3) == 0 {
+          run[rng.below(run.size)]
+        } else {
+          run.remove(rng.below(run.size))
+        }
+
+        if rng.below(2) == 0 { run.insert(rng.below(run.size + 1), moved) }
+      }
+
+      run.truncate(rng.below(2 * run.size))
+      check_against_model(logs[..3].map(log => log[..]), run.utf8_lossy())
+    }
+  }
 }
 
 test "a reference that's only cut short has no findings" (word: Word, other: Changes, end: Place) {

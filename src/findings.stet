@@ -35,8 +35,9 @@ pub fn write(edit page: Page, traces: Traces, lines: [[u8]], excursions: [Excurs
   claim last compare.compare returned comparison
     and Writer.entries.calls.size == 1 + Int(has_weak(comparison.findings, excursions))
 
-  Comparison { slip, findings, unreached } = compare.compare(traces.references, traces.run)
-  mended = Mended { printed: traces.run, slip }
+  Comparison { slip, loop_slips, findings, unreached } =
+    compare.compare(traces.references, traces.run)
+  mended = Mended { printed: traces.run, slip, loop_slips }
   writer = Writer { traces, mended, lines, is_full: page.is_full }
   strong = entries(findings, excursions, is_weak: false)
   weak = entries(findings, excursions, is_weak: true)
@@ -86,8 +87,9 @@ pub fn first_departure(
   claim last compare.compare returned comparison
     and (result is not none) == has_strong(comparison.findings, excursions)
 
-  Comparison { slip, findings, .. } = compare.compare(traces.references, traces.run)
-  writer = Writer { traces, mended: Mended { printed: traces.run, slip }, lines, is_full: false }
+  Comparison { slip, loop_slips, findings, .. } = compare.compare(traces.references, traces.run)
+  mended = Mended { printed: traces.run, slip, loop_slips }
+  writer = Writer { traces, mended, lines, is_full: false }
   strong = entries(findings, excursions, is_weak: false)
   writer.summary(stream, try strong.first())
 }

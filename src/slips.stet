@@ -1,18 +1,24 @@
 // A message's nth line is compared with its nth in the references, so one line that's dropped from
 // a loop or added to it would put all the later ones out of step. This finds such a slip, and
 // numbers the run's events as if it hadn't happened.
-part slips_rules, slips_found
+part slips_rules, slips_found, slips_in_loops
 
+import ./loops { Loop, Loops }
 import ./milestones { Milestones }
 import ./references { References }
 import ./trace { Event, Pattern, Sighting, Trace }
 
-// The run's steady lines first differ from the references' at `found`, where `expected` was due.
-// `from` is the line after the last one that agreed.
+// The run's steady lines, or those of one loop, first differ from the references' at `found`, where
+// `expected` was due. `from` is the line after the last one that agreed.
 pub data Slip { kind: Kind, expected: Event, found: Sighting, from: Size }
 
 // Either `expected` was dropped, or `found` is extra.
 pub type Kind = dropped | extra
+
+// The message that was dropped or repeated.
+pub fn Slip.pattern(self) -> Pattern {
+  if @kind is :dropped { @expected.pattern } else { @found.event.pattern }
+}
 
 // Returns none unless every reference has its steady lines in the same order, and undoing one slip
 // makes the run's a start of that order.
@@ -129,16 +135,20 @@ fn keeps_order(reference: Trace, order: [Sighting]) -> Bool {
   true
 }
 
-// A run as if its slip, if it has one, hadn't happened. The lines are still the run's own, so an
-// event that was dropped is counted but has no line, and an extra line has no event.
-pub data Mended { printed: read Trace, slip: Slip? }
+// A run as if its slips hadn't happened. `slip` is the one among its steady lines. The lines are
+// still the run's own, so an event that was dropped is counted but has no line, and an extra line
+// has no event.
+pub data Mended { printed: read Trace, slip: Slip?, loop_slips: Map<Pattern, Slip> = Map() }
+
+// Returns the only slip that could be of this message.
+fn Mended.slip_for(self, pattern: Pattern) -> Slip? { @loop_slips.get(pattern) else @slip }
 
 pub fn Mended.count(self, pattern: Pattern) -> Size {
   @renumbered(Event { pattern, index: @printed.count(pattern) }).index
 }
 
 pub fn Mended.is_dropped(self, event: Event) -> Bool {
-  @slip is some(Slip { kind: :dropped, expected, .. }) and event == expected
+  @slip_for(event.pattern) is some(Slip { kind: :dropped, expected, .. }) and event == expected
 }
 
 pub fn Mended.line_of(self, event: Event) -> Size? {
@@ -190,12 +200,12 @@ pub fn Mended.sightings(self) -> List<Sighting> {
 
 // This and `renumbered` take an event as the run itself counts it.
 fn Mended.is_extra(self, own: Event) -> Bool {
-  @slip is some(Slip { kind: :extra, found, .. }) and own == found.event
+  @slip_for(own.pattern) is some(Slip { kind: :extra, found, .. }) and own == found.event
 }
 
 fn Mended.renumbered(self, own: Event) -> Event {
   Event { pattern, index } = own
-  shift = match @slip {
+  shift = match @slip_for(pattern) {
     some(Slip { kind: :dropped, expected, .. })
       if pattern == expected.pattern and index >= expected.index => 1
     some(Slip { kind: :extra, found, .. })
@@ -209,7 +219,7 @@ fn Mended.renumbered(self, own: Event) -> Event {
 // The inverse of `renumbered`.
 fn Mended.own_index(self, event: Event) -> Int {
   Event { pattern, index } = event
-  match @slip {
+  match @slip_for(pattern) {
     some(Slip { kind: :dropped, expected, .. })
       if pattern == expected.pattern and index > expected.index => index - 1
     some(Slip { kind: :extra, found, .. })

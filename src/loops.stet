@@ -1,0 +1,90 @@
+// Finds the loops whose length varies. Such a loop's messages aren't steady, but each reference
+// prints them all equally often, and their lines alone repeat one cycle.
+import ./references { References }
+import ./trace { Event, Pattern, Sighting, Trace }
+
+// With fewer lines than this, messages could well take turns by chance.
+const min_count = 3
+
+// `shortest` is how many lines it has in the reference where it's shortest.
+pub data Loop { cycle: List<Pattern>, shortest: Size } where cycle.size > 0
+
+// Returns the message that's due after this many of the loop's lines.
+pub fn Loop.due(self, place: Size) -> Pattern { @cycle[place % @cycle.size] }
+
+// `number` is the loop's position in `all`, and every reference has the message `fewest` times.
+data Member { number: Size, fewest: Size }
+
+pub type Loops { pub readonly all: List<Loop> = [], members: Map<Pattern, Member> = Map() }
+
+pub fn Loops.of(references: References) -> Loops {
+  var by_counts = Map<List<Size>, List<Pattern>>()
+  for pattern in references.traces[0].patterns() {
+    counts = references.counts(pattern)
+    if counts.is_steady() or counts.fewest < min_count { continue }
+    each_count = references.traces.map(reference => reference.count(pattern))
+    by_counts.get_or_insert(each_count, []).push(pattern)
+  }
+
+  var loops = Loops {}
+  for _, patterns in by_counts {
+    if patterns.size == 1 { continue }
+    found = loop_of(references, patterns) else continue
+    for pattern in patterns {
+      loops.members[pattern] = Member {
+        number: loops.all.size,
+        fewest: references.counts(pattern).fewest,
+      }
+    }
+
+    loops.all.push(found)
+  }
+
+  loops
+}
+
+// Returns none unless these messages' lines are whole repeats of one cycle in every reference.
+fn loop_of(references: References, patterns: [Pattern]) -> Loop? {
+  var size = 0
+  for reference in references.traces {
+    size = size.gcd(reference.count(patterns[0]) * patterns.size)
+  }
+
+  cycle = copy order_in(references.traces[0], patterns)[..size]
+  for reference in references.traces {
+    if order_in(reference, patterns).chunks(size).any(chunk => chunk != cycle) { return none }
+  }
+
+  Loop { cycle, shortest: references.counts(patterns[0]).fewest * patterns.size }
+}
+
+// This only visits these messages' lines, since a long log may have many loops.
+fn order_in(reference: Trace, patterns: [Pattern]) -> List<Pattern> {
+  var lines = List<(Size, Pattern)>()
+  for pattern in patterns {
+    var index = 0
+    while reference.line_of(Event { pattern, index }) is some(line) {
+      lines.push((line, pattern))
+      index += 1
+    }
+  }
+
+  lines.sort_by_int(((line, _)) => line)
+  lines.map(((_, pattern)) => pattern)
+}
+
+// Returns the number of the event's loop, or none if it's past the end of the shortest.
+pub fn Loops.number(self, event: Event) -> Size? {
+  member = try @members.get(event.pattern)
+  if event.index < member.fewest { member.number } else { none }
+}
+
+// Returns each loop's own sightings, in the order that they're given.
+pub fn Loops.split(self, sightings: [Sighting]) -> List<List<Sighting>> {
+  var parts = List.filled(@all.size, List<Sighting>())
+  for sighting in sightings {
+    if @members.get(sighting.event.pattern) is some(member) { parts[member.number].push(sighting) }
+  }
+
+  parts
+}
