@@ -37,14 +37,16 @@ pub fn month_end(line: [u8], at: Size) -> Size? {
   if is_joined { past_gap(line, end) + after.size } else { end }
 }
 
-// Returns where the weekday that starts at `at` ends, or none unless it leads a whole date.
-pub fn weekday_end(line: [u8], at: Size) -> Size? {
+// Like `month_end`, but the name may also be a weekday that leads a whole date.
+pub fn name_end(line: [u8], at: Size) -> Size? {
   end = line.skip(at, letters)
+  if end - at < 3 { return none }
   number = past_gap(line, end)
   number_end = line.skip(number, digits)
-  if end == at or number_end == number { return none }
-  is_date = month_end(line, past_gap(line, number_end)) is not none
-  if is_date and is_spelled(line[at..end], weekdays) { end } else { none }
+  if number_end == number { return none }
+
+  leads_date = month_end(line, past_gap(line, number_end)) is not none
+  if leads_date and is_spelled(line[at..end], weekdays) { end } else { month_end(line, at) }
 }
 
 // Whether the end of an unfinished line may be the start of such a month or weekday, and of the

@@ -126,9 +126,17 @@ fn variable_word_end(line: [u8], at: Size) -> Int? {
   if line[..at].ends_with("/tmp/") { return line.skip(at, name_bytes) }
   if word.size == 8 and starts_with_uuid(line[at..]) { return at + uuid_size }
   if is_zone(line[..at], word, line[end..]) { return end }
-  date_end = dates.month_end(line, line.skip(at, digits)) else dates.weekday_end(line, at)
-  if date_end is some(far) and far > end { return far }
-  if is_identifier(word) or is_date_word(line[..at], word, line[end..]) { end } else { date_end }
+  if is_date_word(line[..at], word, line[end..]) { return end }
+
+  // "2027Feb" could be a hash, but "2027Feb 5" is one value, as "2027Jan 5" is.
+  if is_identifier(word) {
+    return max(end, dates.month_end(line, line.skip(at, digits)) else end)
+  }
+
+  // Most words lead no number, which spares them the search.
+  is_plain =
+    line[end..] is [] | [' ', 'a'..='z' | 'A'..='Z', ..] and not word.any(b => b.is_digit())
+  if is_plain or word[0].is_digit() { none } else { dates.name_end(line, at) }
 }
 
 fn starts_with_uuid(text: [u8]) -> Bool {
@@ -239,7 +247,7 @@ fn number_end(line: [u8], from: Size) -> Int {
     } else if (suffix.is_empty() or is_exponent) and next_part(line, letters_end) is some(digit) {
       end = line.skip(digit, digits)
     } else {
-      return dates.month_end(line, end) else end
+      return if suffix.is_empty() { end } else { dates.month_end(line, end) else end }
     }
   }
 }
