@@ -143,7 +143,9 @@ fn surpluses(references: References, run: Mended) -> List<Finding> {
   claim every finding in result { is_borne_out(references, run, finding.departure) }
   claim every finding in result { is_apart_from_slip(run, finding.departure) }
   claim every pattern: Pattern {
-    if run.count(pattern) > references.counts(pattern).most { has_surplus(result, pattern) }
+    if min(run.count(pattern), run.printed.count(pattern)) > references.counts(pattern).most {
+      has_surplus(result, pattern)
+    }
   }
 
   claim every sighting: Sighting {
@@ -174,7 +176,7 @@ fn surplus(references: References, run: Mended, pattern: Pattern) -> Finding? {
       and is_surplus_of(finding, pattern)
       and is_apart_from_slip(run, finding.departure)
   } else {
-    run.count(pattern) <= references.counts(pattern).most
+    min(run.count(pattern), run.printed.count(pattern)) <= references.counts(pattern).most
   }
 
   claim every sighting: Sighting {
@@ -220,6 +222,7 @@ type Evidence {
   claim are_from(@references, @run, @fixed)
   claim are_from(@references, @run, @progress)
   claim are_from(@references, @run, @drifting)
+  claim every witnesses in @in_loops { are_from(@references, @run, witnesses) }
   claim every sighting: Sighting {
     if @run.has(sighting) and shows_progress(@references, @run, sighting.event) {
       @progress.candidates.has(sighting) or @drifting.candidates.has(sighting)
@@ -267,8 +270,7 @@ fn Evidence.gather(references: References, printed: Trace) -> Evidence {
   fixed = sightings.filter(sighting => milestones.kind(sighting.event) is some(:fixed))
   drifting = sightings.filter(sighting => milestones.kind(sighting.event) is some(:drifting))
   progress = fixed.filter(sighting => not is_overrun(references, run, sighting.event))
-  looped = sightings.filter(sighting => loops.number(sighting.event) is not none)
-  in_loops = loops.split(looped).map(lines => Witnesses.new(references, lines))
+  in_loops = loop_witnesses(references, loops, sightings)
   Evidence {
     references,
     run,
@@ -279,6 +281,26 @@ fn Evidence.gather(references: References, printed: Trace) -> Evidence {
     loops,
     in_loops,
   }
+}
+
+fn loop_witnesses(references: References, loops: Loops, sightings: [Sighting]) -> List<Witnesses> {
+  from references
+  proved require trace.is_in_order(sightings)
+  claim every witnesses in result {
+    identical(witnesses.references, references)
+      and every candidate in witnesses.candidates { sightings.has(candidate) }
+  }
+
+  claim every sighting in sightings {
+    if loops.number(sighting.event) is some(number) {
+      number < result.size and result[number].candidates.has(sighting)
+    }
+  }
+
+  var all = List<Witnesses>()
+  parts = loops.split(sightings.filter(sighting => loops.number(sighting.event) is not none))
+  for lines in parts { all.push(Witnesses.new(references, lines)) }
+  all
 }
 
 fn is_overrun(references: References, run: Mended, event: Event) -> Bool {
@@ -387,6 +409,10 @@ fn Evidence.passed(self, event: Event) -> Sighting? {
 
 // Returns the first witness against the event from its own loop, of those before line `end`.
 fn Evidence.loop_witness(self, event: Event, end: Size) -> Sighting? {
+  claim if result is some(witness) {
+    @run.has(witness) and @references.always_precedes(event, witness.event) and witness.line < end
+  }
+
   @in_loops[try @loops.number(event)].first(event, 0, end)
 }
 

@@ -1,8 +1,13 @@
-// What a comparison's claims mean, in terms of the traces and the run's slip alone.
+// What a comparison's claims mean, in terms of the traces and the run's slips alone.
 part of compare
 
 spec fn is_rightly_mended(references: References, run: Mended) -> Bool {
-  if run.slip is some(slip) { slips.is_slip(references, run.printed, slip) }
+  slips.are_loop_slips(references, run.printed, run.loop_slips)
+    and if run.slip is some(slip) {
+      references.is_steady(slip.expected.pattern)
+        and references.is_steady(slip.found.event.pattern)
+        and slips.is_slip(references, run.printed, slip)
+    }
 }
 
 spec fn is_borne_out(references: References, run: Mended, departure: Departure) -> Bool {
@@ -12,15 +17,20 @@ spec fn is_borne_out(references: References, run: Mended, departure: Departure) 
     :unexpected(sighting) => sighting.event.index == 0 and is_unheard_of(references, run, sighting)
     :too_many(sighting) => is_unheard_of(references, run, sighting)
     :extra(sighting, expected) => run.printed.has(sighting)
-      and references.always_precedes(expected, sighting.event)
+      and (every reference in references.traces {
+        reference.precedes(expected, sighting.event)
+          or not (references.is_steady(sighting.event.pattern)
+            or reference.line_of(sighting.event) is not none)
+      })
       and run.printed.precedes(sighting.event, expected)
       and slips.is_extra(references, run.printed, sighting.event, expected)
   }
 }
 
 spec fn is_unheard_of(references: References, run: Mended, sighting: Sighting) -> Bool {
+  Event { pattern, index } = sighting.event
   run.has(sighting) and every reference in references.traces {
-    reference.count(sighting.event.pattern) <= sighting.event.index
+    reference.count(pattern) <= index and reference.count(pattern) < run.printed.count(pattern)
   }
 }
 
@@ -223,7 +233,17 @@ proof fn contradicts(references: References, whole: Trace, run: Trace, departure
 
 proof fn nothing_slipped(references: References, run: Mended) {
   require only_ended_early(references, run.printed), is_rightly_mended(references, run)
-  claim run.slip is none
+  claim run.slip is none and run.loop_slips.is_empty()
+
+  prove every _, slip in run.loop_slips { false } by {
+    Slip { expected, found, .. } = slip
+    nothing_is_borne_out(references, run.printed, :reordered(Overtaking {
+      event: expected,
+      by: found,
+    }))
+
+    nothing_is_borne_out(references, run.printed, :extra(found, expected))
+  }
 
   if run.slip is some(slip) {
     late = Overtaking { event: slip.expected, by: slip.found }
@@ -236,4 +256,17 @@ proof fn slip_explains(references: References, run: Mended, slip: Slip, departur
   require slips.is_lone_slip(references, run.printed, slip)
   require is_borne_out(references, run, departure), is_apart_from_slip(run, departure)
   claim not is_among_steady(references, departure)
+
+  // The loops' slips make no difference to steady messages.
+  lone = Mended { printed: run.printed, slip }
+  if is_among_steady(references, departure) {
+    match departure {
+      :skipped(Skip { noticed: late, .. }) | :reordered(late) => {
+        prove is_overtaken(references, lone, late) and not lone.is_dropped(late.event)
+      }
+      :unexpected(sighting) | :too_many(sighting) | :extra(sighting, _) => {
+        prove lone.has(sighting)
+      }
+    }
+  }
 }

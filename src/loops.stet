@@ -17,9 +17,21 @@ data Member { number: Size, fewest: Size }
 
 pub type Loops { pub readonly all: List<Loop> = [], members: Map<Pattern, Member> = Map() }
 
+pub spec fn Loops.home(self, pattern: Pattern) -> Size? { @members.get(pattern)?.number }
+
+pub spec fn Loops.are_unsteady(self, references: References) -> Bool {
+  every pattern, _ in @members { not references.is_steady(pattern) }
+}
+
 pub fn Loops.of(references: References) -> Loops {
+  claim result.are_unsteady(references)
+
   var by_counts = Map<List<Size>, List<Pattern>>()
   for pattern in references.traces[0].patterns() {
+    invariant every _, patterns in by_counts {
+      every member in patterns { not references.is_steady(member) }
+    }
+
     counts = references.counts(pattern)
     if counts.is_steady() or counts.fewest < min_count { continue }
     each_count = references.traces.map(reference => reference.count(pattern))
@@ -28,9 +40,13 @@ pub fn Loops.of(references: References) -> Loops {
 
   var loops = Loops {}
   for _, patterns in by_counts {
+    invariant loops.are_unsteady(references)
+
     if patterns.size == 1 { continue }
     found = loop_of(references, patterns) else continue
     for pattern in patterns {
+      invariant loops.are_unsteady(references)
+
       loops.members[pattern] = Member {
         number: loops.all.size,
         fewest: references.counts(pattern).fewest,
@@ -81,8 +97,33 @@ pub fn Loops.number(self, event: Event) -> Size? {
 
 // Returns each loop's own sightings, in the order that they're given.
 pub fn Loops.split(self, sightings: [Sighting]) -> List<List<Sighting>> {
+  proved require trace.is_in_order(sightings)
+  claim result.size == @all.size
+  claim every number, part in result {
+    trace.is_in_order(part) and every own in part {
+      sightings.has(own) and @home(own.event.pattern) == some(number)
+    }
+  }
+
+  claim every sighting in sightings {
+    if @number(sighting.event) is some(number) {
+      number < result.size and result[number].has(sighting)
+    }
+  }
+
   var parts = List.filled(@all.size, List<Sighting>())
-  for sighting in sightings {
+  for at, sighting in sightings {
+    invariant parts.size == @all.size
+    invariant every number, part in parts {
+      trace.is_in_order(part) and every own in part {
+        sightings[..at].has(own) and @home(own.event.pattern) == some(number)
+      }
+    }
+
+    invariant every done in sightings[..at] {
+      if @number(done.event) is some(number) { number < parts.size and parts[number].has(done) }
+    }
+
     if @members.get(sighting.event.pattern) is some(member) { parts[member.number].push(sighting) }
   }
 
