@@ -93,6 +93,13 @@ pub fn compare(references: References, printed: Trace) -> Comparison {
     }
   }
 
+  // Nor does any within a loop whose length varies, and that's a strong departure.
+  claim every broken: Overtaking {
+    if is_broken_in_loop(references, Loops.of(references), judged, broken) {
+      is_strongly_behind(result.findings, broken.event.pattern)
+    }
+  }
+
   // The earliest comes first, and no departure is noticed later than a steady line shows it.
   claim are_in_order(result.findings)
   claim every broken: Overtaking {
@@ -218,14 +225,22 @@ type Evidence {
   loops: Loops,
   in_loops: List<Witnesses>,
 }
-  claim is_rightly_mended(@references, @run)
+  claim is_rightly_mended(@references, @run) and @loops.are_unsteady(@references)
   claim are_from(@references, @run, @fixed)
   claim are_from(@references, @run, @progress)
   claim are_from(@references, @run, @drifting)
-  claim every witnesses in @in_loops { are_from(@references, @run, witnesses) }
+  claim every number, witnesses in @in_loops {
+    are_from(@references, @run, witnesses)
+      and every candidate in witnesses.candidates { @loops.number(candidate.event) == some(number) }
+  }
   claim every sighting: Sighting {
     if @run.has(sighting) and shows_progress(@references, @run, sighting.event) {
       @progress.candidates.has(sighting) or @drifting.candidates.has(sighting)
+    }
+  }
+  claim every sighting: Sighting {
+    if @run.has(sighting) and @loops.number(sighting.event) is some(number) {
+      number < @in_loops.size and @in_loops[number].candidates.has(sighting)
     }
   }
   claim @milestones.knows_all(@references)
@@ -257,6 +272,7 @@ spec fn are_from(references: References, run: Mended, witnesses: Witnesses) -> B
 fn Evidence.gather(references: References, printed: Trace) -> Evidence {
   claim identical(result.references, references) and identical(result.run.printed, printed)
   claim slips.is_rightly_named(references, printed, result.run.slip)
+  claim identical(result.loops, Loops.of(references))
 
   milestones = Milestones.of(references)
   loops = Loops.of(references)
@@ -286,9 +302,10 @@ fn Evidence.gather(references: References, printed: Trace) -> Evidence {
 fn loop_witnesses(references: References, loops: Loops, sightings: [Sighting]) -> List<Witnesses> {
   from references
   proved require trace.is_in_order(sightings)
-  claim every witnesses in result {
-    identical(witnesses.references, references)
-      and every candidate in witnesses.candidates { sightings.has(candidate) }
+  claim every number, witnesses in result {
+    identical(witnesses.references, references) and every candidate in witnesses.candidates {
+      sightings.has(candidate) and loops.number(candidate.event) == some(number)
+    }
   }
 
   claim every sighting in sightings {
@@ -323,6 +340,12 @@ fn Evidence.shortcomings(self) -> Comparison {
     }
   }
 
+  claim every broken: Overtaking {
+    if is_broken_in_loop(@references, @loops, @run, broken) and not @run.is_dropped(broken.event) {
+      is_strongly_behind(result.findings, broken.event.pattern)
+    }
+  }
+
   claim every shortfall in result.unreached { is_unreached(@references, @run, shortfall) }
   claim every event: Event {
     if is_missing(@references, @run, event) and not @run.is_dropped(event) {
@@ -351,6 +374,14 @@ fn Evidence.shortcomings(self) -> Comparison {
       if expected[..at].has(broken.event.pattern)
           and is_shown_by_steady(@references, @run, broken) {
         any finding in findings { is_in_time(@references, finding, broken) }
+      }
+    }
+
+    invariant every broken: Overtaking {
+      if expected[..at].has(broken.event.pattern)
+          and is_broken_in_loop(@references, @loops, @run, broken)
+          and not @run.is_dropped(broken.event) {
+        is_strongly_behind(findings, broken.event.pattern)
       }
     }
 
@@ -402,6 +433,8 @@ fn Evidence.passed(self, event: Event) -> Sighting? {
     }
   }
 
+  claim if @is_passed_in_loop(event) { result is not none }
+
   end = @run.printed.lines.size
   sure = @progress.first(event, 0, end)
   @loop_witness(event, sure?.line else end) else sure else @drifting.first(event, 0, end)
@@ -413,11 +446,35 @@ fn Evidence.loop_witness(self, event: Event, end: Size) -> Sighting? {
     @run.has(witness) and @references.always_precedes(event, witness.event) and witness.line < end
   }
 
+  claim every by: Sighting {
+    if is_broken_in_loop(@references, @loops, @run, Overtaking { event, by }) and by.line < end {
+      result is not none
+    }
+  }
+
   @in_loops[try @loops.number(event)].first(event, 0, end)
+}
+
+spec fn Evidence.is_late_in_loop(self, broken: Overtaking) -> Bool {
+  is_broken_in_loop(@references, @loops, @run, broken) and is_late(@references, @run, broken)
+}
+
+spec fn Evidence.is_passed_in_loop(self, event: Event) -> Bool {
+  any by: Sighting {
+    is_broken_in_loop(@references, @loops, @run, Overtaking { event, by })
+  }
 }
 
 // Returns none unless the run printed the event, and a later line of its own loop before it.
 fn Evidence.late_in_loop(self, event: Event) -> Overtaking? {
+  claim if result is some(late) {
+    late.event == event
+      and is_late(@references, @run, late)
+      and is_broken_in_loop(@references, @loops, @run, late)
+  } else {
+    @run.line_of(event) is none or not @is_passed_in_loop(event)
+  }
+
   @overtaking(@in_loops[try @loops.number(event)], event)
 }
 
@@ -436,6 +493,14 @@ fn Evidence.skip(self, pattern: Pattern) -> Skip? {
     }
   }
 
+  claim every broken: Overtaking {
+    if is_broken_in_loop(@references, @loops, @run, broken)
+        and broken.event.pattern == pattern
+        and broken.event.index >= @run.count(pattern) {
+      result is some(skip) and @is_passed_in_loop(skip.noticed.event)
+    }
+  }
+
   claim not is_passed(@references, @run, Event {
     pattern,
     index: @run.count(pattern) + (result?.missing.count else 0),
@@ -448,6 +513,17 @@ fn Evidence.skip(self, pattern: Pattern) -> Skip? {
     }
   } by {
     precedes_too(@references, first, broken)
+  }
+
+  prove every broken: Overtaking {
+    if is_broken_in_loop(@references, @loops, @run, broken)
+        and broken.event.pattern == pattern
+        and broken.event.index >= first.index {
+      @is_passed_in_loop(first)
+    }
+  } by {
+    precedes_too(@references, first, broken)
+    prove is_broken_in_loop(@references, @loops, @run, Overtaking { ..broken, event: first })
   }
 
   overtaking = Overtaking { event: first, by: try @passed(first) }
@@ -478,6 +554,7 @@ fn Evidence.trace_back(self, last: Overtaking) -> Overtaking {
   claim is_overtaken(@references, @run, result) and result.event.pattern == last.event.pattern
   claim @run.is_dropped(last.event) or not @run.is_dropped(result.event)
   claim result.event.index <= last.event.index
+  claim if @is_passed_in_loop(last.event) { @is_passed_in_loop(result.event) }
   claim if is_earliest(@references, @run, last) { is_earliest(@references, @run, result) }
 
   pattern = last.event.pattern
@@ -544,6 +621,12 @@ fn Evidence.reordering(self, pattern: Pattern, count: Size, unexplained: Size) -
     }
   }
 
+  claim every broken: Overtaking {
+    if broken.event.pattern == pattern and broken.event.index < count and @is_late_in_loop(broken) {
+      result is some(finding) and not finding.is_weak
+    }
+  }
+
   var weak: Overtaking? = none
   for index in 0..count {
     invariant every broken: Overtaking {
@@ -587,6 +670,12 @@ fn Evidence.reordering(self, pattern: Pattern, count: Size, unexplained: Size) -
   }
 
   for index in 0..count {
+    invariant every broken: Overtaking {
+      if broken.event.pattern == pattern and @is_late_in_loop(broken) {
+        broken.event.index >= index
+      }
+    }
+
     if @late_in_loop(Event { pattern, index }) is some(late) {
       return Finding { departure: :reordered(late), is_weak: false }
     }
@@ -630,6 +719,8 @@ fn Evidence.is_weak_skip(self, skip: Skip) -> Bool {
       not result
     }
   }
+
+  claim if @is_passed_in_loop(skip.noticed.event) { not result }
 
   first = skip.missing.first
   prove every broken: Overtaking {

@@ -148,6 +148,22 @@ spec fn is_reordering(references: References, run: Mended, broken: Overtaking) -
     and references.is_milestone(broken.by.event)
 }
 
+// One of a loop's lines came without, or before, another that always precedes it.
+spec fn is_broken_in_loop(
+  references: References,
+  loops: Loops,
+  run: Mended,
+  broken: Overtaking,
+) -> Bool {
+  is_overtaken(references, run, broken)
+    and loops.number(broken.event) is some(number)
+    and loops.number(broken.by.event) == some(number)
+}
+
+spec fn is_strongly_behind(findings: [Finding], pattern: Pattern) -> Bool {
+  any finding in findings { is_behind(finding, pattern) and not finding.is_weak }
+}
+
 // The lines that a skip made late are part of that finding.
 spec fn is_behind(finding: Finding, pattern: Pattern) -> Bool {
   finding.departure is :skipped(Skip { noticed: late, .. }) | :reordered(late)
