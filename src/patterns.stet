@@ -156,7 +156,13 @@ pub fn Learner.may_be_cut_off(self, line: [u8]) -> Bool {
 // Returns the unpadded shapes that have a name, with the one that `start` has in its place.
 fn Catalog.renamed(self, printed: [Set<Pattern>], start: [u8]) -> List<List<u8>> {
   forms = Set.of(@name_forms(printed).values())
-  forms.filter_map(form => shape.unpadded(try names.with_name_from(start, form)))
+
+  // A name's word may end in a weekday whose date is unfinished.
+  last_word = start.find_last(' ') else 0
+  starts = [copy start] + shape.other_starts(start).filter(other => other.size <= last_word)
+  starts.flat_map(
+    line => forms.filter_map(form => shape.unpadded(try names.with_name_from(line, form)))
+  )
 }
 
 // Adds the run that's to be compared. Returns none if there are no references.

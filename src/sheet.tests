@@ -65,6 +65,7 @@ table Varied  | text: Str {
   name_field  | "12:00:01 NAME,PASS,valve check"
   name_folder | "saved to /data/NAME"
   name_file   | "saved to /data/NAME/valve.csv"
+  name_at_day | "NAME,Thu 2027-01-07 go"
   ctime       | "Thu Jan  7 08:32:11 PM UTC 2027 go"
   mail_date   | "[Thu, 07 Jan 2027] go"
   unit_date   | "Thu 2027-01-07 20:32:11 go"
