@@ -314,6 +314,8 @@ fn loop_witnesses(references: References, loops: Loops, sightings: [Sighting]) -
     }
   }
 
+  if loops.all.is_empty() { return [] }
+
   var all = List<Witnesses>()
   parts = loops.split(sightings.filter(sighting => loops.number(sighting.event) is not none))
   for lines in parts { all.push(Witnesses.new(references, lines)) }

@@ -16,6 +16,7 @@ pub fn Loop.due(self, place: Size) -> Pattern { @cycle[place % @cycle.size] }
 data Member { number: Size, fewest: Size }
 
 pub type Loops { pub readonly all: List<Loop> = [], members: Map<Pattern, Member> = Map() }
+  claim every _, member in @members { member.number < @all.size }
 
 pub spec fn Loops.home(self, pattern: Pattern) -> Size? { @members.get(pattern)?.number }
 
@@ -44,16 +45,15 @@ pub fn Loops.of(references: References) -> Loops {
 
     if patterns.size == 1 { continue }
     found = loop_of(references, patterns) else continue
+    loops.all.push(found)
     for pattern in patterns {
       invariant loops.are_unsteady(references)
 
       loops.members[pattern] = Member {
-        number: loops.all.size,
+        number: loops.all.size - 1,
         fewest: references.counts(pattern).fewest,
       }
     }
-
-    loops.all.push(found)
   }
 
   loops

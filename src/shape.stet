@@ -125,6 +125,7 @@ fn variable_word_end(line: [u8], at: Size) -> Int? {
   word = line[at..end]
   if line[..at].ends_with("/tmp/") { return line.skip(at, name_bytes) }
   if word.size == 8 and starts_with_uuid(line[at..]) { return at + uuid_size }
+  if word.all(byte => byte.is_digit()) { return none }
   if is_zone(line[..at], word, line[end..]) { return end }
   if is_date_word(line[..at], word, line[end..]) { return end }
 
@@ -149,13 +150,13 @@ fn starts_with_uuid(text: [u8]) -> Bool {
   true
 }
 
-// An address, a hash or a random name. A word of digits alone is left for `number_end`.
+// An address, a hash or a random name. The word isn't digits alone.
 fn is_identifier(word: [u8]) -> Bool {
   if word.starts_with("0x") or word.starts_with("0X") {
     return word.skip(2, hex_digits) == word.size
   }
 
-  if word.size < 6 or word.skip(0, digits) == word.size { return false }
+  if word.size < 6 { return false }
   if word.skip(0, hex_digits) == word.size { return word.size >= 7 or word.any(b => b.is_digit()) }
 
   var digit_runs = 0
