@@ -1,36 +1,41 @@
 # Notes
 
 ## Open questions
-- What should `list --first` show for a run with strong entries on both streams? The ticket asks for
-  one departure, the earliest, but choosing would infer an order between the streams, which SPEC.md and
-  rule 2 forbid. So such a run gets two lines, each stream's first, with standard output on top as on
-  the sheet. If one line is wanted, the owner would have to name the stream that's preferred.
+None.
 
 ## Rules that always hold
+README.md's "Limits" has the details of each limit that's named here.
+
 1. The sheet cites a regularity only if it held in every successful run, and this run broke it.
    Whatever it says of every reference is true of every reference.
 2. Order is never inferred between standard output and standard error.
 3. An event is called skipped only if the run printed something that always came after it. Events
    that are missing because the run ended early are listed apart, and no missing event is dropped.
 4. A run that crashed, timed out, was interrupted or was only partly recorded is never a reference.
+   That goes by the command's own exit, so one that detaches, or whose slow logger is killed, still is.
 5. The ending on the sheet is the one that happened, and a timeout is never taken for a crash.
-6. A run that only ended early has no departures, whatever rules.txt says. This has three limits:
-   - A clock that stays in a pattern (README.md lists those) can get a slower or faster run accused.
-     The log alone can't tell a clock from a step's number.
+6. A run that only ended early has no departures, whatever rules.txt says, at whatever byte it ends.
+   This has limits:
+   - Text that varies but doesn't become `#`, such as some names, dates and readings, is a new message.
+   - Where threads share a log or a loop's length varies, harmless lines can keep an order by chance.
+   - A clock that stays in a pattern (README.md lists those), or a coarse duration, can get
+     a slower or faster run accused. The log alone can't tell a clock from a step's number.
    - A run can be accused if it's cut in a random token, just where its first letters make a whole
      known message, as "id go" does in "id go7x2k9q1z". That's the price of comparing a last "fatal
      error" that has no line feed.
    - Numbers stay even if their order differs in every reference, so that a missing one is named. Some
      then keep an order by chance, and a run that breaks it is called OUT OF ORDER.
 7. One line that's repeated or dropped in a loop is named as that, wherever the run ends after the
-   next cycle, and nothing else is accused. README.md says which loops that covers.
+   next cycle, and nothing else is accused. That includes a loop whose length varies, as far as its
+   shortest reference goes. README.md says which loops that covers.
 8. The wrapper passes the command's output on unchanged, and leaves none of its processes running.
 9. An elapsed clock beside numbered steps, or in a loop, doesn't change the verdict: a step that ran
    isn't accused, and a skipped or repeated line is named. README.md says which clocks that leaves out.
 10. Ctrl-Z changes neither a run's output nor its ending.
-11. No successful run in the folder is left out of the references unannounced.
+11. No successful run in the folder is left out of the references unannounced, unless its run.json is
+    gone or it's a dangling link.
 12. A change between the zones that README.md lists doesn't change the verdict, even if the run is cut
-    off inside a zone's name.
+    off inside a zone's name. A change from Z to +01:00 isn't one of those.
 13. A reading is OUT OF RANGE only if no reference goes that far on that stream, and a strong one always
     gets its watch a strong entry.
 14. Ignored lines never change the departures, nor does masked text that no other rule uses, and a watch
@@ -46,14 +51,15 @@
 
 ## Other rules
 Patterns
-- Colors, padding and blank lines are ignored. That includes any space beside a `#`, and a pattern is
-  shown with the spaces that it first had.
+- Colors, padding and blank lines are ignored. That includes any space beside a `#` that isn't a name,
+  and a pattern is shown with the spaces that it first had.
 - A line that's redrawn counts in its last state, whether that's done by carriage returns, backspaces
-  or escape sequences. A display that moves up to earlier lines counts each time that it's printed.
-- Numbers, dates, addresses, hashes, UUIDs and names in /tmp/ become `#`. So a changed value, as in
-  "status 0" and "status 5", isn't a departure unless it's watched. Numbers with just a comma or a
-  colon between them are one value, with or without signs. A weekday or a month is English, and has a
-  date after it.
+  or escape sequences. New text erases all that's to its right. A display that moves up to earlier
+  lines counts each time that it's printed.
+- Numbers, dates, addresses, hashes, UUIDs and names in /tmp/ become `#`, within README.md's limits.
+  So a changed value, as in "status 0" and "status 5", isn't a departure unless it's watched. Numbers
+  with just a comma or a colon between them are one value, with or without signs. A weekday or a month
+  is English, and has a date after it.
 - A month between a day (1 to 31) and a four-digit year, in either order, may be in any case, and so may
   a weekday before that date. Between the parts there may be one of `-/.,_`, and then spaces. The end of a
   time or a decimal is neither a day nor a year, and nor is the 12 in "DEC 12.5". A date without
@@ -85,7 +91,7 @@ Patterns
   word has to fit too, but only as far as a `#` or a name that the rest of the word could be part of. One
   with a name is known with any name. If a reference redrew more than 256 bytes into a line, masked or
   not, any longer line may be such a state. Nor is anything compared that the command printed after it
-  was told to stop. The sheet quotes both.
+  was told to stop, once its ending is recorded. The sheet quotes both.
 
 rules.txt
 - Spaces or tabs separate a rule's parts, and may surround a line. CR LF and a byte-order mark are
@@ -110,7 +116,8 @@ Departures
   entry, which quotes that message.
 - Order is compared between the first lines of messages that always appear, and between any lines
   of messages that always appear equally often. Those lines are also the signs of progress, apart
-  from the repeats of a message that the run printed too often, which may be a heartbeat.
+  from the repeats of a message that the run printed too often, which may be a heartbeat. The lines of
+  a loop whose length varies are also compared with one another.
 - A slip is at the run's first steady line that differs from the references' order. It's a skip if
   putting the expected line back makes the run's steady lines a start of that order, and the run
   prints that message later. Otherwise it's extra, if taking the differing line out does so, and the
@@ -125,7 +132,8 @@ Departures
   its message too frequent.
 - A finding is a weaker sign, and is listed after the others, if the references themselves vary by
   as much: a count that's outside their range by no more than its width, or an order that they kept
-  by less than the gap varied. So in a log that threads share, most reorderings are weak.
+  by less than the gap varied. So in a log that threads share, many reorderings are weak, but some are
+  strong by chance.
 - A message has at most one reordering on the sheet. The lines that a skip made late are part of the
   skip's entry, but if the skip is weak, a strong reordering among them has an entry too.
 - A short sheet has the three earliest departures and weaker signs of each stream, and cuts lines at

@@ -32,16 +32,15 @@ The first failure's sheet passes over the log's usual ERRORs, and has this in it
 
 A `#` stands for a time, a reading or an identifier, whose value isn't compared. Whatever else
 varies makes a different message, so a harmless line can be called UNEXPECTED, and its usual form
-SKIPPED. Unless a rule says otherwise, that goes for:
-- a unit, as in "998 KB" and "1.2 MB",
-- a time zone, unless it's the next word after a time of day, with only spaces between, and is one of
-  UTC, GMT, BST, IST, CET, CEST, EET, EEST, EST, EDT, CST, CDT, MST, MDT, PST, PDT, AKST, AKDT, JST,
-  ACST, ACDT, AEST, AEDT, NZST and NZDT. So "10:00:01 CET" and "10:00:01 CEST" are the same, but
-  "mode EST" and "mode CST" differ, as do "10:00:01 START" and "10:00:01 ABORT",
-- a hex dump, a MAC address, or a row of dots that grows,
-- a run's own name, if there are fewer than three references, or its line has two such names or
-  fewer than three words, and
-- a padded number that fills its column just after another's comma or colon, as in "99.0,100.0".
+SKIPPED. "Limits", below, lists such cases.
+
+An English month between a day and a four-digit year is a `#` in any case, as in "31 JAN 2027",
+"2027 JAN 31" or "31Jan2027", and so is a weekday before that date. "stage 1 SEP 2" keeps its SEP.
+A run's own name is a `#` too, but not a start or an end of its word that punctuation sets off and
+the references share. So "/data/otter/valve.csv" becomes "/data/#/valve.csv".
+
+A last line with no line feed isn't compared if it may be the start of a known line. Against "valve
+opened", a last "valve op" is excused, and "valve STUCK" is UNEXPECTED.
 
 ## Did the failures all begin the same way?
 
@@ -116,7 +115,7 @@ down", the steps that it jumped over on the way are skipped.
 
 One line that's dropped from a loop is SKIPPED, and one that's repeated is EXTRA. The rest of the
 run is judged as if that *slip* hadn't happened. This has a limit. Call a message *steady* if every
-reference prints it equally often. A slip is only recognized if:
+reference prints it equally often. A slip among steady messages is only recognized if:
 - the stream's steady lines come in the same order in every reference,
 - it's the only way in which the run's steady lines differ from a start of that order, and
 - the run prints the slip's message again later.
@@ -125,6 +124,12 @@ Otherwise a message's nth line is compared with its nth in the references. So af
 one in a log that threads share, the sheet may call lines skipped or out of order that were only
 out of step. Where either a dropped or a repeated line would explain the run, as in a loop of two
 messages, it's called skipped.
+
+A *loop whose length varies* is all the unsteady messages whose counts equal one another's in each
+reference, and are always three or more, if their lines alone repeat one fixed cycle in every reference.
+They're compared with one another as if steady, slips included, as far as the shortest reference goes.
+They may be a heartbeat, so their repeats show no progress past other messages. A loop that's merely
+shorter or longer than usual is judged by its counts.
 
 A step's number, as in "step 3 done" or "step 4.10 done", is kept if the references agree on it
 (NOTES.md has the rules), and `learned` shows whether they do. Otherwise it becomes `#`, and a
@@ -170,6 +175,8 @@ whatever its command line.
 | `list [--first]` | Lists the runs, and how each ended. `--first` adds each failure's first departure |
 
 - `--timeout 2h` sends SIGTERM after that long, and SIGKILL after `--grace` more (10s by default).
+  Every process of a stopped command gets that whole grace period, unless Ctrl-C cuts it short. The
+  sheet says if any had to be killed.
 - The command's standard output is a terminal, so that a crash doesn't lose lines that it had
   buffered. `--no-terminal` gives it a pipe.
 - `run` exits with the command's code, or 128 plus its signal. 124 means that the wrapper stopped
@@ -190,6 +197,56 @@ doubles the 5 s. Ignored lines are still kept by their patterns, so a mask is fa
 `list --first` reads the references once. Ten failures of a million lines against ten references take
 about 22 s and 1.2 GB.
 
+## Limits
+
+**Harmless text can be accused.** Each of these makes a different message. A `mask` over the part
+that varies, or an `ignore` for its line, avoids that.
+- A unit, as in "998 KB" and "1.2 MB".
+- A time zone, unless it's the next word after a time of day, with only spaces between, and is one of
+  UTC, GMT, BST, IST, CET, CEST, EET, EEST, EST, EDT, CST, CDT, MST, MDT, PST, PDT, AKST, AKDT, JST,
+  ACST, ACDT, AEST, AEDT, NZST and NZDT. So "10:00:01 CET" and "10:00:01 CEST" are the same, but
+  "mode EST" and "mode CST" differ, as do "10:00:01Z" and "10:00:01+01:00".
+- A month in capitals with a short year or none, as in "31 JAN 27", or one that isn't English.
+- A hex dump, a MAC address, a row of dots that grows, or a name in /tmp/ that starts with . or _.
+- A reading that changes its form: 9991B and 10004B, which looks like a hash; X0.02 and X-0.01; 1.5 and
+  "2."; or a padded number that fills its column beside another, as in "99.0,100.0" or "1.234-100.200".
+- A run's own name, if there are fewer than three references, two of them share a name, one lacks the
+  line, or the line has two names or fewer than three words. So is one that fills its padding, as
+  "[badger]" does after "[otter ]", or that lacks a part which the references' names happen to share,
+  as "badger" does after "sea-otter", "sea-lion" and "sea-eagle".
+
+**Harmless lines can keep an order by chance, and be strongly accused,** where threads share a log or a
+loop's length varies. More references make that rarer, and so does ignoring a thread's lines. A coarse
+duration, as in "took 5 s", can pass for a step's number if the references agree on it, so mask it.
+
+**A fault can be missed.**
+- A loop whose length varies isn't compared past its shortest reference, so a drop of that one's very
+  last line isn't named. A message that one reference retries is left out of the loop, and two loops
+  whose counts are always equal aren't found unless they take turns. A line that's dropped there may be
+  called not reached, be a weaker sign or get no entry. It helps to delete the reference with the retry.
+  After two drops, a message that still has a usual count is OUT OF ORDER, and not SKIPPED.
+- A name still hides the rest of its word if no ASCII punctuation sets that off, if the references
+  differ in it, or if the same message also has a name with less around it. Put spaces around the name.
+- A last word with no line feed fits wherever a known line has a `#` or a name. So PANIC is excused if
+  any line starts with a time. It's still quoted under "Last lines".
+- Numbers that look like a date, as in "RA 1234 DEC 12", hide the word between them, and make a different
+  message from "RA 1234 DEC 45" unless one of them is masked.
+- A label that looks hexadecimal, such as ADC003 or 0x03, is all `#`, so a skipped one isn't named.
+- Text that's written over the start of a line, such as "[ OK ]", erases the rest. A log whose lines end
+  in a bare CR is one redrawn line. Pipe either through `tr '\r' '\n'`, under `set -o pipefail`.
+- A watch reads "1,001" as 1, and doesn't read "nan" or a number with a Unicode minus.
+
+**Running has limits too.**
+- Until an ending is recorded, a cleanup's output is compared, and can make steps look SKIPPED. That
+  stays so if the wrapper is killed, so give `timeout -k` or a scheduler longer than `--grace`.
+- The wrapper's terminal can make a program such as git start a pager, and the run is then stopped for
+  wanting the terminal. Use `--no-terminal`.
+- A command that exits with 0 is a reference even if it detached, as under `setsid`, or its slow logger
+  was killed. Have it wait for them, as `setsid -w` does.
+- A success whose run.json is gone, or a dangling link, is left out with no warning.
+- `run` waits while FOLDER is locked, whatever `--timeout` says. So give `flock` another file.
+- A wide table of mostly zeros is slow: over a minute for 2,048 by 2,048. Mask its rows.
+
 ## What's proved, and what's tested
 
 Of the runs, it's proved that:
@@ -202,7 +259,9 @@ Of the runs, it's proved that:
   before that. What each line counts as, and whether it's ignored, is only tested.
 - A recorded ending is summed up as "succeeded", "timed out", "killed" or "exited" just when that's
   what it was, and is given the exit code above. Finding out how a real process ended is only tested,
-  as is the longer account under HOW IT ENDED.
+  as is most of the longer account under HOW IT ENDED.
+- The account of a stopped run says once that the wrapper sent SIGKILL if the record shows any process
+  killed, and otherwise doesn't. That the record shows every kill is only tested.
 - A run isn't a success if the wrapper noticed SIGINT, SIGTERM, SIGHUP or SIGQUIT while it watched the
   command. Unless the command exits with 0, its ending is only put down to a timeout or one of those
   signals after a check that it hadn't already exited.
@@ -212,17 +271,16 @@ Of the runs, it's proved that:
   are references, the run gets just what was found on its two streams, or else "No strong departures".
   That those lines appear under its row, and match its printed sheet, is only tested.
 
-Order is only compared between *milestones*: the first line of a message that every reference prints,
-and each usual line of a steady message (one that they all print equally often). Only a milestone
-shows that a run went past an event, and a repeat doesn't if the run printed its message too often.
-So if the references differ in a loop's length, or in their retries, a line that's dropped or moved
-in that loop may be called not reached, be noticed late or get no entry.
+Outside a loop whose length varies, order is only compared between *milestones*: the first line of a
+message that every reference prints, and each usual line of a steady message (one that they all print
+equally often). Only a milestone shows that a run went past an event, and a repeat doesn't if the run
+printed its message too often.
 
 Once a stream's lines have been turned into message patterns, it's proved that:
-- A slip is named exactly when the three conditions under "Skipped, or not reached" hold. It's a strong
-  departure, and is SKIPPED if it could be either that or EXTRA. Any other departure then involves a
-  message that isn't steady. The counts in an EXTRA entry are true of the run and of every reference.
-  The next five points are about the run with its slip, if it has one, undone.
+- A slip among steady messages is named exactly when the three conditions under "Skipped, or not reached"
+  hold. It's a strong departure, and is SKIPPED if it could be either that or EXTRA. Any other departure
+  then involves a message that isn't steady. The counts in an EXTRA entry are true of the run and of every
+  reference. The next six points are about the run with its slips undone.
 - Each departure that the comparison finds breaks a count or an order that held in every reference.
 - An event is called skipped only if the run printed something that always came after it. It's
   listed as not reached only if no milestone shows that the run went past it.
@@ -230,6 +288,8 @@ Once a stream's lines have been turned into message patterns, it's proved that:
   that's more frequent than in any reference is reported, by its first line too many.
 - If the run swaps two milestones that every reference has in one order, the late one's message is
   reported as out of order or skipped.
+- In a loop whose length varies, if a line comes before or without another that always precedes it, that
+  one's message gets a strong SKIPPED or OUT OF ORDER. Finding those loops is only tested.
 - A late milestone or a missing event has its message reported no later than the first steady milestone
   that shows it. The finding is strong if that message is steady too, and every reference has its steady
   lines in the same order. In other logs it may be weak, and a strong OUT OF ORDER may come later.
@@ -252,14 +312,18 @@ The rest is only tested:
   with a slow model, and telling a clock from a step's number is tried on drawn clocks. Dates,
   padding, redrawn lines and names beside numbers are drawn too, and each zone is tried after
   many forms of time.
-- Whether a last line was cut off. Logs are cut at every byte, and NOTES.md has a rare case in
-  which a run that only ended early can still be accused.
+- Finding a loop whose length varies, and naming its slip. Both are compared with a slow model, and with
+  a steady loop. That such a slip's entry is true of every reference is checked on every call.
+- How much of a word is a name, on drawn words.
+- Whether a last line was cut off. Logs are cut, or given a wrong word, at every byte. NOTES.md has a
+  rare case in which a run that only ended early can still be accused.
 - Which other findings are weak, and how early one is noticed if only unsteady lines show it.
 - The text of a sheet and of `learned`, and what a short sheet leaves out. Full sheets for drawn logs
   are checked against those logs.
 - That the printed list agrees with each run's printed sheet, on drawn logs, and fails as `report` does.
 - Decoding run.json, that a stray file causes no error, saving runs through crashes and power cuts,
-  and the handling of real processes, terminals and signals, including Ctrl-Z.
+  and the handling of real processes, terminals and signals, including Ctrl-Z and the grace period.
+  slow/cleanup.sh tries a cleanup of over a minute, and has to be run by hand.
 
 That an output still has its recorded size is checked on every read. The note about the kernel's
 out-of-memory killer hasn't been tried on a real kill.

@@ -1,5 +1,8 @@
 # Reviews
 
+Fixed since: the first review's bugs 1, 2 and 4 and its first gap, and the second review's bugs 1 and 5.
+The owner has decided that all the rest keeps its behavior, and README.md lists it under "Limits".
+
 ## 2027-01-08, at 79234d1
 
 Tried on the built program: timeouts, signals and slow cleanups; 40 runs at once, and the wrapper
