@@ -288,8 +288,9 @@ Once a stream's lines have been turned into message patterns, it's proved that:
   that's more frequent than in any reference is reported, by its first line too many.
 - If the run swaps two milestones that every reference has in one order, the late one's message is
   reported as out of order or skipped.
-- In a loop whose length varies, if a line comes before or without another that always precedes it, that
-  one's message gets a strong SKIPPED or OUT OF ORDER. Finding those loops is only tested.
+- If a line of a loop whose length varies comes before or without another of that loop's that always
+  precedes it, the late one's message gets a strong SKIPPED or OUT OF ORDER. Finding those loops is only
+  tested.
 - A late milestone or a missing event has its message reported no later than the first steady milestone
   that shows it. The finding is strong if that message is steady too, and every reference has its steady
   lines in the same order. In other logs it may be weak, and a strong OUT OF ORDER may come later.

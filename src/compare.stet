@@ -130,6 +130,11 @@ pub fn compare(references: References, printed: Trace) -> Comparison {
     findings.push(Finding { departure: evidence.slipped(slip), is_weak: false })
   }
 
+  // A dropped line's finding is its slip's.
+  prove every event: Event {
+    if run.is_dropped(event) { is_strongly_behind(findings, event.pattern) }
+  }
+
   findings.sort_by(finding => match finding.departure {
     :skipped(Skip { noticed: late, .. }) | :reordered(late) =>
       (late.by.line, references.due(late.event))

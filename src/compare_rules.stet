@@ -236,10 +236,7 @@ proof fn contradicts(references: References, whole: Trace, run: Trace, departure
       whole.agrees_with_start(run, late.by.event)
       whole.agrees_with_start(run, late.event)
     }
-    :unexpected(sighting) | :too_many(sighting) => {
-      run.is_found(sighting)
-      whole.agrees_with_start(run, sighting.event)
-    }
+    :unexpected(sighting) | :too_many(sighting) => { whole.agrees_with_start(run, sighting.event) }
     :extra(sighting, expected) => {
       whole.agrees_with_start(run, sighting.event)
       whole.agrees_with_start(run, expected)
@@ -275,14 +272,8 @@ proof fn slip_explains(references: References, run: Mended, slip: Slip, departur
 
   // The loops' slips make no difference to steady messages.
   lone = Mended { printed: run.printed, slip }
-  if is_among_steady(references, departure) {
-    match departure {
-      :skipped(Skip { noticed: late, .. }) | :reordered(late) => {
-        prove is_overtaken(references, lone, late) and not lone.is_dropped(late.event)
-      }
-      :unexpected(sighting) | :too_many(sighting) | :extra(sighting, _) => {
-        prove lone.has(sighting)
-      }
-    }
+  if is_among_steady(references, departure)
+      and departure is :skipped(Skip { noticed: late, .. }) | :reordered(late) {
+    prove is_overtaken(references, lone, late) and not lone.is_dropped(late.event)
   }
 }

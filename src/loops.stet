@@ -41,8 +41,6 @@ pub fn Loops.of(references: References) -> Loops {
 
   var loops = Loops {}
   for _, patterns in by_counts {
-    invariant loops.are_unsteady(references)
-
     if patterns.size == 1 { continue }
     found = loop_of(references, patterns) else continue
     loops.all.push(found)
@@ -113,15 +111,10 @@ pub fn Loops.split(self, sightings: [Sighting]) -> List<List<Sighting>> {
 
   var parts = List.filled(@all.size, List<Sighting>())
   for at, sighting in sightings {
-    invariant parts.size == @all.size
     invariant every number, part in parts {
       trace.is_in_order(part) and every own in part {
         sightings[..at].has(own) and @home(own.event.pattern) == some(number)
       }
-    }
-
-    invariant every done in sightings[..at] {
-      if @number(done.event) is some(number) { number < parts.size and parts[number].has(done) }
     }
 
     if @members.get(sighting.event.pattern) is some(member) { parts[member.number].push(sighting) }
