@@ -215,6 +215,10 @@ that varies, or an `ignore` for its line, avoids that.
   "[badger]" does after "[otter ]", or that lacks a part which the references' names happen to share,
   as "badger" does after "sea-otter", "sea-lion" and "sea-eagle".
 
+**A run can be accused if it's cut in a random token,** just where its first letters make a whole known
+message, as "id go" does in "id go7x2k9q1z". That's the price of comparing a last "fatal error" that has
+no line feed.
+
 **Harmless lines can keep an order by chance, and be strongly accused,** where threads share a log or a
 loop's length varies. More references make that rarer, and so does ignoring a thread's lines. A coarse
 duration, as in "took 5 s", can pass for a step's number if the references agree on it, so mask it.
@@ -316,8 +320,7 @@ The rest is only tested:
 - Finding a loop whose length varies, and naming its slip. Both are compared with a slow model, and with
   a steady loop. That such a slip's entry is true of every reference is checked on every call.
 - How much of a word is a name, on drawn words.
-- Whether a last line was cut off. Logs are cut, or given a wrong word, at every byte. NOTES.md has a
-  rare case in which a run that only ended early can still be accused.
+- Whether a last line was cut off. Logs are cut, or given a wrong word, at every byte.
 - Which other findings are weak, and how early one is noticed if only unsteady lines show it.
 - The text of a sheet and of `learned`, and what a short sheet leaves out. Full sheets for drawn logs
   are checked against those logs.

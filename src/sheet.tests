@@ -191,7 +191,7 @@ test "a run that's cut where a word looks like a value, or a value like a word, 
 const pieces =
   " | | |\n|\n|\r|7|12|.|,|:|-|[|=|e|m|s|T|go|dead|0x|Thu|Jan|PM|/tmp/|\u{1b}[0m|\u{1b}]0;|\u{7}"
 
-// The seed is fixed, since about one log in 300,000 meets the limit on tokens in NOTES.md's rule 6.
+// The seed is fixed, since about one log in 300,000 meets README.md's limit on random tokens.
 test "a reference of odd pieces that's cut at any byte has no departures" {
   var rng = random.new(1)
   choices = pieces.split('|').list()
