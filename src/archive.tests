@@ -2,27 +2,22 @@ import file_details
 import sim
 import system { FakeDisk }
 import tasks
-import ./record { Capture, Status, Stop }
+import ./made_up { exited, record_run }
+import ./record { Stop }
 
 with Fs, Disk, FileInfo, FileControl = FakeDisk.new()
-
-fn record_run(output: Str, status: Status, stop: Stop? = none) -> Run {
-  recording = begin("runs", ["test"], Moment.epoch())
-  recording.file(:stdout).add(output)
-  recording.file(:stderr).add(output)
-  capture = Capture { bytes: output.size }
-  outcome = Outcome { status, took: 1s, stdout: capture, stderr: capture, stop }
-  recording.finish("runs", outcome)
-}
 
 fn references() -> List<Reference> { runs("runs").filter_map(run => run.as_reference()) }
 
 test "only a run that exited with 0 by itself is a reference" {
-  _ = record_run("a", :exited(1))
-  good = record_run("b", :exited(0))
-  _ = record_run("c", :killed(11))
-  _ = record_run("d", :exited(0), Stop { cause: :timeout(1s), at: 1s })
-  _ = begin("runs", ["unfinished"], Moment.epoch())
+  _ = record_run(exited(1), "a")
+  good = record_run(exited(0), "b")
+  _ = record_run(Outcome { status: :killed(11), took: 1s }, "c")
+  _ = record_run(
+    Outcome { status: :exited(0), took: 1s, stop: Stop { cause: :timeout(1s), at: 1s } },
+    "d",
+  )
+  _ = record_run(none, "")
   expect runs("runs").map(run => run.number) == [1, 2, 3, 4, 5]
   expect runs("runs")[1] == good
   expect references().map(reference => reference.number) == [2]
@@ -31,13 +26,13 @@ test "only a run that exited with 0 by itself is a reference" {
 test "runs that start together get different numbers" {
   io.make_folders("runs/007")
   io.make_folders("runs/9")
-  taken = tasks.map_index(3, _ => record_run("a", :exited(0)).number)
+  taken = tasks.map_index(3, _ => record_run(exited(0), "a", "a").number)
   expect taken.sorted() == [10, 11, 12]
   expect references().size == 3
 }
 
 test "a damaged run is an error, and isn't passed over" {
-  run = record_run("abc", :exited(0))
+  run = record_run(exited(0), "abc")
   io.save("runs/1/stdout", "ab")
   expect read_output("runs", 1, run.record.outcome, :stdout) fails error.Error { .. }
   io.save("runs/1/run.json", "\{")
@@ -59,7 +54,7 @@ table Entry           | is_reference: Bool | is_error: Bool {
 
 // Gives the entry the next number.
 fn add_entry(entry: Entry) {
-  number = record_run("a", :exited(0)).number
+  number = record_run(exited(0), "a").number
   place = run_folder("runs", number)
   saved = record_path("runs", number)
   match entry {
@@ -115,7 +110,7 @@ test "whatever fails, no success is left out unannounced" {
 test "whatever fails, a reference has all of its output" {
   io.make_folders("runs")
   simulate(() => sim.with_crashes(() => {
-    _ = record_run("whole", :exited(0)) catch _ { return }
+    _ = record_run(exited(0), "whole", "whole") catch _ { return }
   }))
 
   Disk.restart(Sim.below(9))

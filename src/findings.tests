@@ -1,11 +1,11 @@
 import random
+import ./made_up { traces_of }
 
 // Outputs are written here with | between their lines.
 fn written(references: [Str], run: Str, is_full: Bool = false) -> Text {
-  var learner = patterns.Learner.new(), sheet = Page.new(is_full)
-  for output in references { learner.add_reference(output.bytes.split('|').list()) }
-  lines = run.bytes.split('|').list()
-  write(edit sheet, learner.finish(lines) else panic("there's a reference"), lines, [])
+  traces = traces_of(references, run) else panic("there's a reference")
+  var sheet = Page.new(is_full)
+  write(edit sheet, traces, run.bytes.split('|').list(), [])
   sheet.text.trim()
 }
 

@@ -6,7 +6,8 @@ import sim
 import server/scenarios {
   CommandResult, read_file, run_command, set_disk_fault, start_command, wait, write_file,
 }
-import ./record { Capture, Record, Stop, Stream }
+import ./made_up { exited, record_run }
+import ./record { Record, Stop, Stream }
 
 with scenarios
 
@@ -603,21 +604,6 @@ test "a file with no rules changes no page" {
   })
 }
 
-// Writes a run's files. With no exit code, it has no ending.
-fn write_run(number: Int, code: u8?, stdout: Str, stderr: Str = "") {
-  outcome = code.map(known => Outcome {
-    status: :exited(known),
-    took: 10ms,
-    stdout: Capture { bytes: stdout.size },
-    stderr: Capture { bytes: stderr.size },
-  })
-
-  saved = Record { command: ["t"], started: Moment.epoch(), outcome }
-  write_file("runs/{number}/run.json", json.encode(saved))
-  write_file("runs/{number}/stdout", stdout)
-  write_file("runs/{number}/stderr", stderr)
-}
-
 fn listed_first() -> Text {
   result = run_command("list --first -r runs")
   expect (result.exit_code, result.stderr) == (0, "")
@@ -629,12 +615,16 @@ const valve_test = "power on\npump started\nheater on\nvalve opened\nvalve close
 test "the list can show each failure's first departure" {
   with_tool(() => {
     warning = "WARN gauge stale\n"
-    for number in 1..=3 { write_run(number, 0, valve_test, warning) }
-    write_run(4, 1, "power on\npump started\nvalve opened\nvalve closed\n", warning)
-    write_run(5, 1, "power on\npump started\nheater on\nvalve opened\n", "{warning}relay chatter\n")
-    write_run(6, 1, "power on\npump started\nheater on\n", warning)
-    write_run(7, 1, "power on\nvalve opened\nfuse blown\n", warning)
-    write_run(8, 1, "power on\nheater on\npump started\nvalve opened\n", warning)
+    for _ in 1..=3 { _ = record_run(exited(0), valve_test, warning) }
+    _ = record_run(exited(1), "power on\npump started\nvalve opened\nvalve closed\n", warning)
+    _ = record_run(
+      exited(1),
+      "power on\npump started\nheater on\nvalve opened\n",
+      "{warning}relay chatter\n",
+    )
+    _ = record_run(exited(1), "power on\npump started\nheater on\n", warning)
+    _ = record_run(exited(1), "power on\nvalve opened\nfuse blown\n", warning)
+    _ = record_run(exited(1), "power on\nheater on\npump started\nvalve opened\n", warning)
     expect listed_first() == """
       1  1970-01-01T00:00:00Z  10ms  succeeded           t
       2  1970-01-01T00:00:00Z  10ms  succeeded           t
@@ -657,11 +647,12 @@ test "a first departure in a loop has its occurrence, or else its line" {
   with_tool(() => {
     cycle = "heater on\nvalve opened\nvalve closed\n"
     usual = "power on\n{cycle.repeat(4)}power off\n"
-    for number in [1, 2, 4] { write_run(number, 0, usual) }
-    write_run(3, 1, "power on\n{cycle}valve opened\nvalve closed\n{cycle}heater on\n")
-    write_run(5, 1, "power on\n{cycle}heater on\n{cycle}{cycle}heater on\n")
-    write_run(6, 1, "power on\n{cycle}valve opened\nheater on\nvalve closed\n{cycle}")
-    write_run(7, 1, "{usual}power off\n")
+    for _ in 1..=2 { _ = record_run(exited(0), usual) }
+    _ = record_run(exited(1), "power on\n{cycle}valve opened\nvalve closed\n{cycle}heater on\n")
+    _ = record_run(exited(0), usual)
+    _ = record_run(exited(1), "power on\n{cycle}heater on\n{cycle}{cycle}heater on\n")
+    _ = record_run(exited(1), "power on\n{cycle}valve opened\nheater on\nvalve closed\n{cycle}")
+    _ = record_run(exited(1), "{usual}power off\n")
     expect listed_first() == """
       1  1970-01-01T00:00:00Z  10ms  succeeded           t
       2  1970-01-01T00:00:00Z  10ms  succeeded           t
@@ -680,10 +671,8 @@ test "a first departure in a loop has its occurrence, or else its line" {
 
 // Returns what the list has under each of these failures.
 fn firsts(references: [Text], failures: [Text]) -> List<Text> {
-  for at, output in references + failures {
-    write_run(at + 1, if at < references.size { 0 } else { 1 }, output)
-  }
-
+  for output in references { _ = record_run(exited(0), output) }
+  for output in failures { _ = record_run(exited(1), output) }
   listed_first().lines().filter_map(line => copy try line.strip_prefix("    "))
 }
 
@@ -778,12 +767,12 @@ test "such a loop may be a heartbeat, or merely shorter or longer" {
 test "a first departure goes by the rules, and is never a weaker sign" {
   with_tool(() => {
     write_file("runs/rules.txt", "ignore \"timeout, retrying\"\nwatch \"flow\"\n")
-    write_run(1, 0, "power on\nflow 44.0 g/s\nflow 45.1 g/s\npower off\n")
-    write_run(2, 0, "power on\nflow 46.5 g/s\nflow 45.2 g/s\npower off\n")
-    write_run(3, 0, "power on\nflow 45.0 g/s\nflow 44.7 g/s\npower off\n")
-    write_run(4, 1, "power on\ngyro timeout, retrying\nflow 47.0 g/s\nflow 0.0 g/s\n")
-    write_run(5, 1, "power on\nflow 47.0 g/s\nflow 45.0 g/s\n")
-    write_run(6, 1, "power on\nwheel timeout, retrying\nflow 45.0 g/s\n")
+    _ = record_run(exited(0), "power on\nflow 44.0 g/s\nflow 45.1 g/s\npower off\n")
+    _ = record_run(exited(0), "power on\nflow 46.5 g/s\nflow 45.2 g/s\npower off\n")
+    _ = record_run(exited(0), "power on\nflow 45.0 g/s\nflow 44.7 g/s\npower off\n")
+    _ = record_run(exited(1), "power on\ngyro timeout, retrying\nflow 47.0 g/s\nflow 0.0 g/s\n")
+    _ = record_run(exited(1), "power on\nflow 47.0 g/s\nflow 45.0 g/s\n")
+    _ = record_run(exited(1), "power on\nwheel timeout, retrying\nflow 45.0 g/s\n")
     expect listed_first().lines()[3..] == [
       "4  1970-01-01T00:00:00Z  10ms  exited with code 1  t",
       "    OUT OF RANGE at line 4 of standard output: flow 0.0 g/s",
@@ -797,11 +786,11 @@ test "a first departure goes by the rules, and is never a weaker sign" {
 
 test "a long first departure is cut, and a run with no ending is judged too" {
   with_tool(() => {
-    for number in 1..=3 { write_run(number, 0, valve_test) }
+    for _ in 1..=3 { _ = record_run(exited(0), valve_test) }
     fault = "\u{1b}[31mfault:\u{1b}[0m{" relay chatter".repeat(13)} "
-    write_run(4, 1, "power on\npump started\n{fault}\ngiving up\n")
-    write_run(5, none, "power on\npump started\nvalve opened\n")
-    write_run(6, none, "power on\npump sta")
+    _ = record_run(exited(1), "power on\npump started\n{fault}\ngiving up\n")
+    _ = record_run(none, "power on\npump started\nvalve opened\n")
+    _ = record_run(none, "power on\npump sta")
     expect listed_first().lines()[3..] == [
       "4  1970-01-01T00:00:00Z  10ms  exited with code 1  t",
       "    UNEXPECTED at line 3 of standard output: fault:{" relay chatter".repeat(11)}...",
@@ -815,8 +804,8 @@ test "a long first departure is cut, and a run with no ending is judged too" {
 
 test "the list says if there are no references" {
   with_tool(() => {
-    write_run(1, 1, "power on\npump started\n")
-    write_run(2, 2, "power on\npump started\nheater on\n", "relay chatter\n")
+    _ = record_run(exited(1), "power on\npump started\n")
+    _ = record_run(exited(2), "power on\npump started\nheater on\n", "relay chatter\n")
     expect listed_first() == """
       1  1970-01-01T00:00:00Z  10ms  exited with code 1  t
           No references to compare with
@@ -829,8 +818,13 @@ test "the list says if there are no references" {
 test "neither stream's first departure is put ahead by its line number" {
   (out, err) = (each(1..=2), each(1..=2))
   with_tool(() => {
-    write_run(9, 1, "{"\n".repeat(out - 1)}fuse blown\n", "{"\n".repeat(err - 1)}relay chatter\n")
-    write_run(10, 0, "")
+    write_file("runs/8", "This takes a number, so that the next two differ in width.")
+    _ = record_run(
+      exited(1),
+      "{"\n".repeat(out - 1)}fuse blown\n",
+      "{"\n".repeat(err - 1)}relay chatter\n",
+    )
+    _ = record_run(exited(0), "")
     expect listed_first().lines() == [
       " 9  1970-01-01T00:00:00Z  10ms  exited with code 1  t",
       "    UNEXPECTED at line {out} of standard output: fuse blown",
@@ -844,9 +838,9 @@ test "a changed output stops the first departures as it does a report, but not t
   (code, changed) = each((u8(0), 1), (0, 3), (1, 3))
   stream = each(Stream.all)
   with_tool(() => {
-    write_run(1, code, valve_test)
-    write_run(2, 1, "power on\npump started\nvalve opened\n")
-    write_run(3, 1, "power on\npump started\n")
+    _ = record_run(exited(code), valve_test)
+    _ = record_run(exited(1), "power on\npump started\nvalve opened\n")
+    _ = record_run(exited(1), "power on\npump started\n")
     list = run_command("list -r runs")
     write_file("runs/{changed}/{stream.name}", "power on\npump started\na note\n")
     for command in ["list --first", "report 3"] {
@@ -862,7 +856,7 @@ test "a changed output stops the first departures as it does a report, but not t
 
 test "a changed reference is no error if there's no run to judge" {
   with_tool(() => {
-    write_run(1, 0, valve_test)
+    _ = record_run(exited(0), valve_test)
     write_file("runs/1/stdout", "a note\n")
     expect listed_first() == "1  1970-01-01T00:00:00Z  10ms  succeeded  t"
   })
@@ -916,13 +910,13 @@ test "the list has the first strong entries of each failure's sheet, under the s
       "runs/rules.txt",
       ["", `watch "flow"`, `ignore "relay"`, `mask "step"`][rng.below(4)],
     )
-    for number in [2, 4, 5] {
-      write_run(number, 0, drawn_log(edit rng, 50), drawn_log(edit rng, 50))
-    }
-
+    usual = List.filled_by(6, _ => drawn_log(edit rng, 50))
     outputs = List.filled_by(6, _ => copy drawn_log(edit rng, 8).first_bytes(rng.below(200)))
-    write_run(1, 1, outputs[0], outputs[1])
-    write_run(3, none, outputs[2], outputs[3])
+    _ = record_run(exited(1), outputs[0], outputs[1])
+    _ = record_run(exited(0), usual[0], usual[1])
+    _ = record_run(none, outputs[2], outputs[3])
+    _ = record_run(exited(0), usual[2], usual[3])
+    _ = record_run(exited(0), usual[4], usual[5])
     steps: List<ScriptStep> = [
       :stdout(outputs[4]),
       :stderr(outputs[5]),

@@ -1,15 +1,9 @@
 import random
+import ./made_up { learner_of, traces_of }
 
 // Outputs are written here with | between their lines.
-fn learner_of(outputs: [Str], rules_file: Str = "") -> Learner {
-  var learner = Learner.new(rules.parse(rules_file))
-  for output in outputs { learner.add_reference(lines(output.replace("|", "\n"))) }
-  learner
-}
-
 fn patterns_of(outputs: [Str], run: Str, rules_file: Str = "") -> Text {
-  traces = learner_of(outputs, rules_file).finish(lines(run.replace("|", "\n")))
-    else return "no references"
+  traces = traces_of(outputs, run, rules_file) else return "no references"
   traces.run.lines.map(line => line.map(id => traces.catalog.text(id)) else "").join("|")
 }
 
@@ -92,7 +86,7 @@ test "the labels of one line don't run together" {
 }
 
 test "an unfinished line may be the start of a known message" {
-  learner = learner_of(["12:00:01 valve opened|step 12|done"])
+  learner = learner_of(["12:00:01 valve opened\nstep 12\ndone"])
   expect learner.may_be_cut_off(each("12:00:", "12:00:07 valve op", "step 1"))
   expect not learner.may_be_cut_off(each("done", "12:00:07 fatal error"))
 }
@@ -174,8 +168,7 @@ test "the numbers that stay by their sequence are the model's" (seed: u32) {
 
 // Returns the patterns of each reference, and then those of the run.
 fn all_patterns(outputs: [Text], run: Str) -> List<Text> {
-  traces = learner_of(outputs.map(output => output[..])).finish(lines(run.replace("|", "\n")))
-    else panic("there's a reference")
+  traces = traces_of(outputs.map(output => output[..]), run) else panic("there's a reference")
   (traces.references.traces + [traces.run]).map(one => {
     one.lines.map(line => line.map(id => traces.catalog.text(id)) else "").join("|")
   })

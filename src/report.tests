@@ -1,23 +1,18 @@
 // Whole sheets for runs that have rules.
 import io
 import system { FakeDisk }
-import ./record { Capture, Outcome }
+import ./made_up { exited, record_run }
 
 with Fs, Disk, FileInfo, FileControl = FakeDisk.new()
 
 // Records these runs, of which only the last fails, and returns its sheet.
 fn sheet_for(rules_file: Str, stdouts: [Text], stderrs: [Text] = []) -> Text {
   for at, stdout in stdouts {
-    stderr = stderrs.get(at) else ""
-    recording = archive.begin("runs", ["t"], Moment.epoch())
-    recording.file(:stdout).add(stdout)
-    recording.file(:stderr).add(stderr)
-    _ = recording.finish("runs", Outcome {
-      status: :exited(if at == stdouts.size - 1 { 1 } else { 0 }),
-      took: 10ms,
-      stdout: Capture { bytes: stdout.size },
-      stderr: Capture { bytes: stderr.size },
-    })
+    _ = record_run(
+      exited(if at == stdouts.size - 1 { 1 } else { 0 }),
+      stdout,
+      stderrs.get(at) else "",
+    )
   }
 
   io.save("runs/rules.txt", rules_file)

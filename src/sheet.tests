@@ -1,12 +1,11 @@
 import json
 import random
+import ./made_up { learner_of }
 import ./rules
 
 fn ruled_sheet(file: Str, references: [Text], output: [u8]) -> Text {
-  all = rules.parse(file)
-  var learner = Learner.new(all), matches = Matches.new(all), page = Page.new(false)
-  for reference in references { learner.add_reference(patterns.lines(reference)) }
-  write_stream(edit page, :stdout, learner, output, none, edit matches)
+  var matches = Matches.new(rules.parse(file)), page = Page.new(false)
+  write_stream(edit page, :stdout, learner_of(references, file), output, none, edit matches)
   page.text
 }
 
@@ -457,9 +456,7 @@ test "a last line has no reading without its line feed, even if it's compared" {
 }
 
 fn first_of(reference: Str, output: [u8]) -> Text? {
-  var learner = Learner.new()
-  learner.add_reference(patterns.lines(reference))
-  first_departure(:stderr, learner, output, none)
+  first_departure(:stderr, learner_of([reference]), output, none)
 }
 
 test "a first departure names the first event that's missing or late" {
