@@ -394,98 +394,3 @@ test "a run keeps the rules that it started with, and they don't change its outp
     expect not wrapper.stderr().contains("gyro")
   })
 }
-
-test "what's been learned lists the rules, and ends each stream with its ranges" {
-  sim.set_max_delay(0ms)
-  with_tool(() => {
-    retry = "ERROR flow 0 timeout, retrying\n"
-    for output in [
-      "T+0 min flow 45.1 g/s\nT+3 min rx: 0a ff\n{retry}T+4 min flow 44.0 g/s\nT+5 min power off\n",
-      "T+0 min flow 46.5 g/s\nT+2 min rx: de ad be\nT+3 min flow 44 g/s\nT+4 min power off\n",
-      "T+0 min flow 45.0 g/s\nT+4 min rx: 7c\n{retry}{retry}T+5 min flow 45.3 g/s\nT+6 min power off",
-    ] {
-      _ = run_rig([:stdout(output), :stderr("\{\"status\": 0}\n")])
-    }
-
-    write_file(
-      "runs/rules.txt",
-      """
-        ignore "timeout, retrying"
-        mask "rx: "
-        mask "T+" " min"
-        watch "flow"
-        watch "T+"
-        watch "\\"status\\":"
-        """,
-    )
-    expect run_command("learned -r runs").stdout.trim_end() == """
-      LEARNED FROM runs 1-3, which succeeded in 0s
-        Rules       ignore "timeout, retrying" (3 lines)
-                    mask "rx: " (3 lines)
-                    mask "T+" " min" (12 lines)
-                    watch "flow" (6 lines)
-                    watch "T+" (12 lines)
-                    watch "\\"status\\":" (3 lines)
-
-      STANDARD OUTPUT
-
-        In every reference: how often, and the next message that always starts later
-                 2  "T+# min flow # g/s"  before "T+# min rx: #"
-                 1  "T+# min rx: #"  before "T+# min power off"
-                 1  "T+# min power off"
-
-        Readings: how many in all, and their range
-                 6  "flow" is 44.0 to 46.5
-                12  "T+" is 0 to 6
-
-      STANDARD ERROR
-
-        In every reference: how often, and the next message that always starts later
-                 1  "\{"status": #}"
-
-        Readings: how many in all, and their range
-                 3  ""status":" is 0
-      """
-  })
-}
-
-test "a sheet counts each rule's lines on both streams, except those that weren't compared" {
-  with_tool(() => {
-    _ = run_rig([:stdout("rx: 1\n"), :stderr("rx: 1\n")])
-    long = "x".repeat(200)
-    write_file(
-      "runs/rules.txt",
-      "ignore \"re\"\nignore\t\"try\"\nmask \": \"\nwatch \":\"\nmask \"{long}\"",
-    )
-    steps: List<ScriptStep> = [
-      :stdout("rx: 1\nrx: ff\nrx: 5 retry\nrx: 7"),
-      :stderr("ready\nrx: 1\nfatal error: 8"),
-      :sleep(61s),
-      :stdout("\nrx: 9\nretry\n"),
-    ]
-    Exec.register_once("rig", Script { steps, ignores_signals: true })
-    sheet = run_command("run -r runs --no-terminal --timeout 1m rig").stderr
-    expect not sheet.contains("OUT OF RANGE")
-    expect sheet.contains("""
-      may be chance.
-                    The command line was different in run 1.
-        Rules       ignore "re" (2 lines)
-                    ignore "try" (1 line)
-                    mask ": " (4 lines)
-                    watch ":" (2 lines)
-                    mask "{long}" (0 lines)
-
-      HOW IT ENDED
-      """)
-  })
-}
-
-test "a file with no rules changes no page" {
-  with_tool(() => {
-    record_references()
-    commands = ["report -r runs 1", "list -r runs", "learned -r runs"]
-    pages = commands.map(command => run_command(command))
-    write_file("runs/rules.txt", "// none yet\n\n")
-    expect commands.map(command => run_command(command)) == pages
-  })
-}

@@ -3,7 +3,7 @@ import random
 import ./made_up { learner_of }
 import ./rules
 
-fn ruled_sheet(file: Str, references: [Text], output: [u8]) -> Text {
+pub fn ruled_sheet(file: Str, references: [Text], output: [u8]) -> Text {
   var matches = Matches.new(rules.parse(file)), page = Page.new(false)
   write_stream(edit page, :stdout, learner_of(references, file), output, none, edit matches)
   page.text
@@ -228,7 +228,7 @@ test "a run that's cut in a long line with a spinner at its end has no departure
   }
 }
 
-const valve_steps: List<Text> = [
+pub const valve_steps: List<Text> = [
   "power on", "heater on", "valve opened", "valve closed", "power off",
 ]
 
@@ -350,19 +350,6 @@ test "a run that's cut where a longer word spells a zone has no departures" {
   for end in 0..=whole.size { expect verdict(form, whole[..end]).contains("No departures") }
 }
 
-test "an ignore goes by a line's last state, exactly and without its colors" {
-  (line, is_ignored) = each(
-    ("radio \u{1b}[31mtimeout\u{1b}[0m, retrying", true),
-    ("waiting\rtimeout, retrying now\r", true),
-    ("timeout, retrying\rgave up", false),
-    ("Timeout, retrying", false),
-    ("timeout,  retrying", false),
-  )
-  sheet = ruled_sheet(`ignore "timeout, retrying"`, ["on\n"], "on\n{line}{each("", "\n")}")
-  expect sheet.contains("No departures") == is_ignored
-  expect sheet.contains("Last lines\n           1 | on\n           2 | ")
-}
-
 test "a run that's cut in a line that would have been ignored has no departures" {
   form = "on\n{each(Varied.all).text}, retrying\non again, retrying\npurge\non again\n"
   references = ["otter", "lynx", "vole"].map(name => form.replace("NAME", name))
@@ -399,60 +386,6 @@ test "a reference that's cut at any byte has no departures, whatever the rules" 
       expect ruled_sheet(file, [whole, whole], whole[..end]).contains("No departures")
     }
   }
-}
-
-// Each step has a dump and may follow a retry. A quiet log has a blank line for that.
-fn noisy_log(edit noise: random.Rng, steps: [Int], is_quiet: Bool) -> Text {
-  bits = ["0a", "ff", " ", "7", "10:00", "Jan", "dead", "/tmp/", "-", "."]
-  var log = ""
-  for step in steps {
-    dump = List.filled_by(if is_quiet { 0 } else { noise.below(5) }, _ => bits[noise.below(10)])
-    retry = if dump.size > 2 { "{dump.join("")} retrying" } else { "" }
-    log.add("{retry}\nThu a={dump.join("")}; {valve_steps[step]}\n")
-  }
-
-  log
-}
-
-test "ignored lines and masked text change nothing but what's quoted" (seed: u32) {
-  var rng = random.new(seed)
-  usual = List.filled_by(8, _ => rng.below(5))
-  logs = List.filled_by(4, at => usual.map(step => {
-    if rng.below(if at == 3 { 4 } else { 20 }) == 0 { rng.below(5) } else { step }
-  }))
-
-  verdicts = [true, false].map(is_quiet => {
-    outputs = logs.map(steps => noisy_log(edit rng, steps, is_quiet))
-    sheet = ruled_sheet("ignore \"retrying\"\nmask \"a=\" \";\"", outputs[..3], outputs[3])
-    sheet.lines().filter(line => not line.contains(" |")).join("\n")
-  })
-
-  expect verdicts[0] == verdicts[1]
-}
-
-// Each entry's first words, and the count of those left out.
-fn outline(sheet: Str) -> List<Text> {
-  sheet.lines()
-    .filter(line => line.contains(" at line ") or line.starts_with("  ..."))
-    .map(line => copy line.trim().cut(',').0.cut_text(". No").0)
-}
-
-test "readings take their places by line, after the old kinds, and count towards the limit" {
-  file = "watch \"c\"\nwatch \"b\"\nwatch \"a\""
-  expect outline(ruled_sheet(file, ["a 1 b 1 c 1\n"], "a 2 b 1 c 1\noh b 2 c 2\n")) == [
-    `1. OUT OF RANGE at line 1. "a" is 2`,
-    `2. UNEXPECTED at line 2`,
-    `3. OUT OF RANGE at line 2. "c" is 2`,
-    `... and 1 more`,
-  ]
-  expect outline(ruled_sheet(file, ["a 1\n"], "oh\nno a 2\nstop\n"))
-    == [`1. UNEXPECTED at line 1`, `2. OUT OF RANGE at line 2. "a" is 2`]
-}
-
-test "a last line has no reading without its line feed, even if it's compared" {
-  expect ruled_sheet(`watch "flow"`, ["flow 44 g/s"], "flow 0 g/s\n").contains("OUT OF RANGE")
-  sheet = ruled_sheet(`watch "flow"`, ["flow 44 g/s"], "flow 0 g/s")
-  expect sheet.contains("No departures") and not sheet.contains("cut off")
 }
 
 fn first_of(reference: Str, output: [u8]) -> Text? {

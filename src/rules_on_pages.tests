@@ -1,22 +1,28 @@
-// Whole sheets for runs that have rules.
-import io
-import system { FakeDisk }
+// What rules.txt does to a sheet, and to what's been learned.
+import exec { Script, ScriptStep }
+import random
+import sim
+import server/scenarios { run_command, write_file }
 import ./made_up { exited, record_run }
+import ./main { record_references, run_rig, with_tool }
+import ./sheet { ruled_sheet, valve_steps }
 
-with Fs, Disk, FileInfo, FileControl = FakeDisk.new()
+with scenarios
 
 // Records these runs, of which only the last fails, and returns its sheet.
 fn sheet_for(rules_file: Str, stdouts: [Text], stderrs: [Text] = []) -> Text {
-  for at, stdout in stdouts {
-    _ = record_run(
-      exited(if at == stdouts.size - 1 { 1 } else { 0 }),
-      stdout,
-      stderrs.get(at) else "",
-    )
-  }
+  var printed = ""
+  with_tool(() => {
+    for at, stdout in stdouts {
+      outcome = exited(if at == stdouts.size - 1 { 1 } else { 0 })
+      _ = record_run(outcome, stdout, stderrs.get(at) else "")
+    }
 
-  io.save("runs/rules.txt", rules_file)
-  evidence("runs", archive.read_rules("runs"), none, is_full: false).trim_end()
+    write_file("runs/rules.txt", rules_file)
+    printed = run_command("report -r runs").stdout
+  })
+
+  printed.trim_end()
 }
 
 test "a changed status and a stopped flow are out of range, and a misspelled watch has no lines" {
@@ -269,4 +275,166 @@ test "an unexpected line has readings, and an unfinished one has none" {
 
       No departures from the references
     """
+}
+
+test "an ignore goes by a line's last state, exactly and without its colors" {
+  (line, is_ignored) = each(
+    ("radio \u{1b}[31mtimeout\u{1b}[0m, retrying", true),
+    ("waiting\rtimeout, retrying now\r", true),
+    ("timeout, retrying\rgave up", false),
+    ("Timeout, retrying", false),
+    ("timeout,  retrying", false),
+  )
+  sheet = ruled_sheet(`ignore "timeout, retrying"`, ["on\n"], "on\n{line}{each("", "\n")}")
+  expect sheet.contains("No departures") == is_ignored
+  expect sheet.contains("Last lines\n           1 | on\n           2 | ")
+}
+
+// Each step has a dump and may follow a retry. A quiet log has a blank line for that.
+fn noisy_log(edit noise: random.Rng, steps: [Int], is_quiet: Bool) -> Text {
+  bits = ["0a", "ff", " ", "7", "10:00", "Jan", "dead", "/tmp/", "-", "."]
+  var log = ""
+  for step in steps {
+    dump = List.filled_by(if is_quiet { 0 } else { noise.below(5) }, _ => bits[noise.below(10)])
+    retry = if dump.size > 2 { "{dump.join("")} retrying" } else { "" }
+    log.add("{retry}\nThu a={dump.join("")}; {valve_steps[step]}\n")
+  }
+
+  log
+}
+
+test "ignored lines and masked text change nothing but what's quoted" (seed: u32) {
+  var rng = random.new(seed)
+  usual = List.filled_by(8, _ => rng.below(5))
+  logs = List.filled_by(4, at => usual.map(step => {
+    if rng.below(if at == 3 { 4 } else { 20 }) == 0 { rng.below(5) } else { step }
+  }))
+
+  verdicts = [true, false].map(is_quiet => {
+    outputs = logs.map(steps => noisy_log(edit rng, steps, is_quiet))
+    sheet = ruled_sheet("ignore \"retrying\"\nmask \"a=\" \";\"", outputs[..3], outputs[3])
+    sheet.lines().filter(line => not line.contains(" |")).join("\n")
+  })
+
+  expect verdicts[0] == verdicts[1]
+}
+
+// Each entry's first words, and the count of those left out.
+fn outline(sheet: Str) -> List<Text> {
+  sheet.lines()
+    .filter(line => line.contains(" at line ") or line.starts_with("  ..."))
+    .map(line => copy line.trim().cut(',').0.cut_text(". No").0)
+}
+
+test "readings take their places by line, after the old kinds, and count towards the limit" {
+  file = "watch \"c\"\nwatch \"b\"\nwatch \"a\""
+  expect outline(ruled_sheet(file, ["a 1 b 1 c 1\n"], "a 2 b 1 c 1\noh b 2 c 2\n")) == [
+    `1. OUT OF RANGE at line 1. "a" is 2`,
+    `2. UNEXPECTED at line 2`,
+    `3. OUT OF RANGE at line 2. "c" is 2`,
+    `... and 1 more`,
+  ]
+  expect outline(ruled_sheet(file, ["a 1\n"], "oh\nno a 2\nstop\n"))
+    == [`1. UNEXPECTED at line 1`, `2. OUT OF RANGE at line 2. "a" is 2`]
+}
+
+test "a last line has no reading without its line feed, even if it's compared" {
+  expect ruled_sheet(`watch "flow"`, ["flow 44 g/s"], "flow 0 g/s\n").contains("OUT OF RANGE")
+  sheet = ruled_sheet(`watch "flow"`, ["flow 44 g/s"], "flow 0 g/s")
+  expect sheet.contains("No departures") and not sheet.contains("cut off")
+}
+
+test "what's been learned lists the rules, and ends each stream with its ranges" {
+  sim.set_max_delay(0ms)
+  with_tool(() => {
+    retry = "ERROR flow 0 timeout, retrying\n"
+    for output in [
+      "T+0 min flow 45.1 g/s\nT+3 min rx: 0a ff\n{retry}T+4 min flow 44.0 g/s\nT+5 min power off\n",
+      "T+0 min flow 46.5 g/s\nT+2 min rx: de ad be\nT+3 min flow 44 g/s\nT+4 min power off\n",
+      "T+0 min flow 45.0 g/s\nT+4 min rx: 7c\n{retry}{retry}T+5 min flow 45.3 g/s\nT+6 min power off",
+    ] {
+      _ = run_rig([:stdout(output), :stderr("\{\"status\": 0}\n")])
+    }
+
+    write_file(
+      "runs/rules.txt",
+      """
+        ignore "timeout, retrying"
+        mask "rx: "
+        mask "T+" " min"
+        watch "flow"
+        watch "T+"
+        watch "\\"status\\":"
+        """,
+    )
+    expect run_command("learned -r runs").stdout.trim_end() == """
+      LEARNED FROM runs 1-3, which succeeded in 0s
+        Rules       ignore "timeout, retrying" (3 lines)
+                    mask "rx: " (3 lines)
+                    mask "T+" " min" (12 lines)
+                    watch "flow" (6 lines)
+                    watch "T+" (12 lines)
+                    watch "\\"status\\":" (3 lines)
+
+      STANDARD OUTPUT
+
+        In every reference: how often, and the next message that always starts later
+                 2  "T+# min flow # g/s"  before "T+# min rx: #"
+                 1  "T+# min rx: #"  before "T+# min power off"
+                 1  "T+# min power off"
+
+        Readings: how many in all, and their range
+                 6  "flow" is 44.0 to 46.5
+                12  "T+" is 0 to 6
+
+      STANDARD ERROR
+
+        In every reference: how often, and the next message that always starts later
+                 1  "\{"status": #}"
+
+        Readings: how many in all, and their range
+                 3  ""status":" is 0
+      """
+  })
+}
+
+test "a sheet counts each rule's lines on both streams, except those that weren't compared" {
+  with_tool(() => {
+    _ = run_rig([:stdout("rx: 1\n"), :stderr("rx: 1\n")])
+    long = "x".repeat(200)
+    write_file(
+      "runs/rules.txt",
+      "ignore \"re\"\nignore\t\"try\"\nmask \": \"\nwatch \":\"\nmask \"{long}\"",
+    )
+    steps: List<ScriptStep> = [
+      :stdout("rx: 1\nrx: ff\nrx: 5 retry\nrx: 7"),
+      :stderr("ready\nrx: 1\nfatal error: 8"),
+      :sleep(61s),
+      :stdout("\nrx: 9\nretry\n"),
+    ]
+    Exec.register_once("rig", Script { steps, ignores_signals: true })
+    sheet = run_command("run -r runs --no-terminal --timeout 1m rig").stderr
+    expect not sheet.contains("OUT OF RANGE")
+    expect sheet.contains("""
+      may be chance.
+                    The command line was different in run 1.
+        Rules       ignore "re" (2 lines)
+                    ignore "try" (1 line)
+                    mask ": " (4 lines)
+                    watch ":" (2 lines)
+                    mask "{long}" (0 lines)
+
+      HOW IT ENDED
+      """)
+  })
+}
+
+test "a file with no rules changes no page" {
+  with_tool(() => {
+    record_references()
+    commands = ["report -r runs 1", "list -r runs", "learned -r runs"]
+    pages = commands.map(command => run_command(command))
+    write_file("runs/rules.txt", "// none yet\n\n")
+    expect commands.map(command => run_command(command)) == pages
+  })
 }
