@@ -3,8 +3,9 @@ import exec { Script, ScriptStep }
 import random
 import server/scenarios { CommandResult, read_file, run_command, write_file }
 import ./made_up { exited, record_run }
-import ./main { part_for, with_tool }
+import ./main { with_tool }
 import ./record { Stream }
+import ./report { part_for }
 
 with scenarios
 
