@@ -2,18 +2,12 @@
 import exec { Script, ScriptStep }
 import random
 import server/scenarios { CommandResult, read_file, run_command, write_file }
-import ./made_up { exited, record_run }
-import ./main { with_tool }
+import ./made_up { exited, record_run, record_sessions, session_log }
+import ./main { printed_by, with_tool }
 import ./record { Stream }
 import ./report { part_for }
 
 with scenarios
-
-fn listed_first() -> Text {
-  result = run_command("list --first -r runs")
-  expect (result.exit_code, result.stderr) == (0, "")
-  result.stdout.strip_suffix("\n") else panic("the list ends with a line feed")
-}
 
 const valve_test = "power on\npump started\nheater on\nvalve opened\nvalve closed\npower off\n"
 
@@ -30,7 +24,7 @@ test "the list can show each failure's first departure" {
     _ = record_run(exited(1), "power on\npump started\nheater on\n", warning)
     _ = record_run(exited(1), "power on\nvalve opened\nfuse blown\n", warning)
     _ = record_run(exited(1), "power on\nheater on\npump started\nvalve opened\n", warning)
-    expect listed_first() == """
+    expect printed_by("list --first") == """
       1  1970-01-01T00:00:00Z  10ms  succeeded           t
       2  1970-01-01T00:00:00Z  10ms  succeeded           t
       3  1970-01-01T00:00:00Z  10ms  succeeded           t
@@ -58,7 +52,7 @@ test "a first departure in a loop has its occurrence, or else its line" {
     _ = record_run(exited(1), "power on\n{cycle}heater on\n{cycle}{cycle}heater on\n")
     _ = record_run(exited(1), "power on\n{cycle}valve opened\nheater on\nvalve closed\n{cycle}")
     _ = record_run(exited(1), "{usual}power off\n")
-    expect listed_first() == """
+    expect printed_by("list --first") == """
       1  1970-01-01T00:00:00Z  10ms  succeeded           t
       2  1970-01-01T00:00:00Z  10ms  succeeded           t
       3  1970-01-01T00:00:00Z  10ms  exited with code 1  t
@@ -78,7 +72,7 @@ test "a first departure in a loop has its occurrence, or else its line" {
 fn firsts(references: [Text], failures: [Text]) -> List<Text> {
   for output in references { _ = record_run(exited(0), output) }
   for output in failures { _ = record_run(exited(1), output) }
-  listed_first().lines().filter_map(line => copy try line.strip_prefix("    "))
+  printed_by("list --first").lines().filter_map(line => copy try line.strip_prefix("    "))
 }
 
 test "a run's name doesn't hide what it's joined to" {
@@ -178,7 +172,7 @@ test "a first departure goes by the rules, and is never a weaker sign" {
     _ = record_run(exited(1), "power on\ngyro timeout, retrying\nflow 47.0 g/s\nflow 0.0 g/s\n")
     _ = record_run(exited(1), "power on\nflow 47.0 g/s\nflow 45.0 g/s\n")
     _ = record_run(exited(1), "power on\nwheel timeout, retrying\nflow 45.0 g/s\n")
-    expect listed_first().lines()[3..] == [
+    expect printed_by("list --first").lines()[3..] == [
       "4  1970-01-01T00:00:00Z  10ms  exited with code 1  t",
       "    OUT OF RANGE at line 4 of standard output: flow 0.0 g/s",
       "5  1970-01-01T00:00:00Z  10ms  exited with code 1  t",
@@ -196,7 +190,7 @@ test "a long first departure is cut, and a run with no ending is judged too" {
     _ = record_run(exited(1), "power on\npump started\n{fault}\ngiving up\n")
     _ = record_run(none, "power on\npump started\nvalve opened\n")
     _ = record_run(none, "power on\npump sta")
-    expect listed_first().lines()[3..] == [
+    expect printed_by("list --first").lines()[3..] == [
       "4  1970-01-01T00:00:00Z  10ms  exited with code 1  t",
       "    UNEXPECTED at line 3 of standard output: fault:{" relay chatter".repeat(11)}...",
       "5  1970-01-01T00:00:00Z     -  no ending recorded  t",
@@ -207,11 +201,40 @@ test "a long first departure is cut, and a run with no ending is judged too" {
   })
 }
 
+test "a line that may be cut off is no first departure, and each stream has its own" {
+  whole = session_log("Tue 01 JUN", "CEST", "badger")
+  with_tool(() => {
+    record_sessions()
+    for end in ["01 JU", "loading 9", "badger/val"] {
+      _ = record_run(exited(1), whole.cut_text(end).0 + end)
+    }
+
+    _ = record_run(exited(1), whole.cut_text("/data").0 + "/scratch")
+    _ = record_run(exited(1), whole.replace("poll\n", ""), "relay chatter\n")
+    expect printed_by("list --first") == """
+      1  1970-01-01T00:00:00Z  10ms  succeeded           t
+      2  1970-01-01T00:00:00Z  10ms  succeeded           t
+      3  1970-01-01T00:00:00Z  10ms  succeeded           t
+      4  1970-01-01T00:00:00Z  10ms  exited with code 1  t
+          No strong departures
+      5  1970-01-01T00:00:00Z  10ms  exited with code 1  t
+          No strong departures
+      6  1970-01-01T00:00:00Z  10ms  exited with code 1  t
+          No strong departures
+      7  1970-01-01T00:00:00Z  10ms  exited with code 1  t
+          UNEXPECTED at line 4 of standard output: saved to /scratch
+      8  1970-01-01T00:00:00Z  10ms  exited with code 1  t
+          SKIPPED before line 3 of standard output: "poll"
+          UNEXPECTED at line 1 of standard error: relay chatter
+      """
+  })
+}
+
 test "the list says if there are no references" {
   with_tool(() => {
     _ = record_run(exited(1), "power on\npump started\n")
     _ = record_run(exited(2), "power on\npump started\nheater on\n", "relay chatter\n")
-    expect listed_first() == """
+    expect printed_by("list --first") == """
       1  1970-01-01T00:00:00Z  10ms  exited with code 1  t
           No references to compare with
       2  1970-01-01T00:00:00Z  10ms  exited with code 2  t
@@ -230,7 +253,7 @@ test "neither stream's first departure is put ahead by its line number" {
       "{"\n".repeat(err - 1)}relay chatter\n",
     )
     _ = record_run(exited(0), "")
-    expect listed_first().lines() == [
+    expect printed_by("list --first").lines() == [
       " 9  1970-01-01T00:00:00Z  10ms  exited with code 1  t",
       "    UNEXPECTED at line {out} of standard output: fuse blown",
       "    UNEXPECTED at line {err} of standard error: relay chatter",
@@ -263,7 +286,7 @@ test "a changed reference is no error if there's no run to judge" {
   with_tool(() => {
     _ = record_run(exited(0), valve_test)
     write_file("runs/1/stdout", "a note\n")
-    expect listed_first() == "1  1970-01-01T00:00:00Z  10ms  succeeded  t"
+    expect printed_by("list --first") == "1  1970-01-01T00:00:00Z  10ms  succeeded  t"
   })
 }
 
@@ -341,7 +364,7 @@ test "the list has the first strong entries of each failure's sheet, under the s
       for first in firsts { expected.push("    {first}") }
     }
 
-    expect listed_first() == expected.join("\n")
+    expect printed_by("list --first") == expected.join("\n")
     expect read_file("runs/1/sheet.txt") is none
   })
 }

@@ -1,6 +1,7 @@
 import sim
 import server/scenarios { run_command }
-import ./main { run_rig, with_tool }
+import ./made_up { record_sessions }
+import ./main { printed_by, run_rig, with_tool }
 
 with scenarios
 
@@ -68,5 +69,29 @@ test "references from two zones have their messages in common" {
       "           1  \"# # step 2 done\"  before \"# # step 3 done\"",
       "           1  \"# # step 3 done\"",
     ]
+  })
+}
+
+test "what's been learned has neither dates nor the runs' own names" {
+  with_tool(() => {
+    record_sessions("poll\nWARN gauge stale\npoll\n")
+    expect printed_by("learned") == """
+      LEARNED FROM runs 1-3, which succeeded in 10ms
+
+      STANDARD OUTPUT
+
+        In every reference: how often, and the next message that always starts later
+                 1  "# # # # # # power on"  before "loaded"
+                 1  "loaded"  before "poll"
+            1 to 2  "poll"  before "saved to /data/#/valve.csv"
+                 1  "saved to /data/#/valve.csv"  before "session # closed"
+                 1  "session # closed"
+
+        Only in some references
+            0 to 1  "WARN gauge stale"
+
+      STANDARD ERROR
+        No reference has any messages.
+      """
   })
 }

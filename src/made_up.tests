@@ -29,3 +29,20 @@ pub fn record_run(outcome: Outcome?, stdout: Str, stderr: Str = "", command: Str
   ending.stderr.bytes = stderr.size
   recording.finish("runs", ending)
 }
+
+// A log that has colors, a date, a redrawn line and the run's own name.
+pub fn session_log(day: Str, zone: Str, name: Str, polls: Str = "poll\n") -> Text {
+  "\u{1b}[32m{day} 2027 10:00:01 {zone} power on\u{1b}[0m\nloading 10%\rloading 90%\rloaded\n"
+    + "{polls}saved to /data/{name}/valve.csv\nsession {name} closed\n"
+}
+
+// Records three references with such logs. The second has these polls.
+pub fn record_sessions(polls: Str = "poll\n") {
+  for output in [
+    session_log("Sat 30 JAN", "CET", "otter"),
+    session_log("Sun 31 JAN", "CET", "lynx", polls),
+    session_log("Mon 29 MAR", "CEST", "heron"),
+  ] {
+    _ = record_run(exited(0), output)
+  }
+}

@@ -16,6 +16,13 @@ pub fn run_rig(take steps: List<ScriptStep>, code: Int = 0, options: Str = "") -
   run_command("run -r runs --no-terminal {options} rig --fast")
 }
 
+// Returns what a command that succeeds prints, without its last line feed.
+pub fn printed_by(command: Str) -> Text {
+  result = run_command("{command} -r runs")
+  expect (result.exit_code, result.stderr) == (0, "")
+  result.stdout.strip_suffix("\n") else panic("a page ends with a line feed")
+}
+
 test "the output and the exit code are passed on, and recorded" {
   with_tool(() => {
     result = run_rig([:stdout("a\n"), :stderr("b\n"), :sleep(1s), :stdout("c")], code: 3)

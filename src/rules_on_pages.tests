@@ -4,7 +4,7 @@ import random
 import sim
 import server/scenarios { run_command, write_file }
 import ./made_up { exited, record_run }
-import ./main { record_references, run_rig, with_tool }
+import ./main { printed_by, record_references, run_rig, with_tool }
 import ./sheet { ruled_sheet, valve_steps }
 
 with scenarios
@@ -19,10 +19,10 @@ fn sheet_for(rules_file: Str, stdouts: [Text], stderrs: [Text] = []) -> Text {
     }
 
     write_file("runs/rules.txt", rules_file)
-    printed = run_command("report -r runs").stdout
+    printed = printed_by("report")
   })
 
-  printed.trim_end()
+  printed
 }
 
 test "a changed status and a stopped flow are out of range, and a misspelled watch has no lines" {
