@@ -41,25 +41,22 @@ pub fn Departure.line(self) -> Size {
 pub data Finding { departure: Departure, is_weak: Bool }
 
 // `unreached` has the missing events that nothing overtook. The findings are in the run's order,
-// and otherwise both lists are in the order that their events were due. Events are numbered as if
-// the slips hadn't happened.
-pub data Comparison {
-  slip: Slip?,
-  loop_slips: Map<Pattern, Slip>,
-  findings: List<Finding>,
-  unreached: List<Shortfall>,
-}
+// and otherwise both lists are in the order that their events were due. Events are numbered as in
+// `run`, as if its slips hadn't happened.
+pub data Comparison { run: Mended, findings: List<Finding>, unreached: List<Shortfall> }
 
 pub fn compare(references: References, printed: Trace) -> Comparison {
-  spec judged = Mended { printed, slip: result.slip, loop_slips: result.loop_slips }
+  spec judged = result.run
+
+  claim identical(judged.printed, printed)
 
   // A slip broke an order that held in every reference, and it alone put the steady lines out of
   // step.
   claim is_rightly_mended(references, judged)
 
   // A lone slip is always found. It's a strong departure, and no other is among steady messages.
-  claim slips.is_rightly_named(references, printed, result.slip)
-  claim if result.slip is some(slip) {
+  claim slips.is_rightly_named(references, printed, judged.slip)
+  claim if judged.slip is some(slip) {
     (any finding in result.findings { names_slip(slip, finding.departure) and not finding.is_weak })
       and every finding in result.findings {
         names_slip(slip, finding.departure) or not is_among_steady(references, finding.departure)
@@ -147,7 +144,7 @@ pub fn compare(references: References, printed: Trace) -> Comparison {
     nothing_is_borne_out(references, printed, findings[0].departure)
   }
 
-  Comparison { slip: run.slip, loop_slips: run.loop_slips, findings, unreached }
+  Comparison { run, findings, unreached }
 }
 
 fn surpluses(references: References, run: Mended) -> List<Finding> {
@@ -331,8 +328,10 @@ fn is_overrun(references: References, run: Mended, event: Event) -> Bool {
   event.index > 0 and run.count(event.pattern) > references.counts(event.pattern).most
 }
 
-// Returns the expected events that are missing or late, in no particular order.
-fn Evidence.shortcomings(self) -> Comparison {
+// The expected events that are missing or late, in no particular order.
+data Shortcomings { findings: List<Finding>, unreached: List<Shortfall> }
+
+fn Evidence.shortcomings(self) -> Shortcomings {
   claim every finding in result.findings { is_borne_out(@references, @run, finding.departure) }
   claim every finding in result.findings { is_apart_from_slip(@run, finding.departure) }
   claim every broken: Overtaking {
@@ -409,7 +408,7 @@ fn Evidence.shortcomings(self) -> Comparison {
     if @reordering(pattern, searched, unexplained) is some(finding) { findings.push(finding) }
   }
 
-  Comparison { slip: @run.slip, loop_slips: @run.loop_slips, findings, unreached }
+  Shortcomings { findings, unreached }
 }
 
 // A dropped line is noticed at the first fixed milestone that overtook it, as any skip is.

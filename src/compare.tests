@@ -1,13 +1,12 @@
 import random
 import ./letters { learn, trace_of }
 
-fn compare_words(words: [Str], run: Str) -> Comparison { compare(learn(words), trace_of(run)) }
-
 fn name(event: Event) -> Text { "{Char(u8(event.pattern))}{event.index + 1}" }
 
 // Lines count from 0, and a weak finding ends in a question mark.
 fn summary(words: [Str], run: Str) -> Text {
-  comparison = compare_words(words, run)
+  (usual, printed) = (learn(words), trace_of(run))
+  comparison = compare(usual, printed)
   findings = comparison.findings.map(finding => {
     what = match finding.departure {
       :skipped(skip) => "skipped {name(skip.noticed.event)} x{skip.missing.count}"
@@ -397,10 +396,11 @@ fn check_against_model(words: [Str], run: Str) {
   slipped.add(steady_slip(words, run))
   for letters in loops_in(words) { slipped.add(loop_slip(words, letters, slipped.run)) }
 
-  var comparison = compare_words(words, slipped.run)
+  (usual, printed) = (learn(words), trace_of(slipped.run))
+  var comparison = compare(usual, printed)
   expect comparison.findings.map(finding => finding.departure.line()).is_sorted()
-  expect (comparison.slip is none) == (steady_slip(words, run) is none)
-  expect Int(comparison.slip is not none) + comparison.loop_slips.size == slipped.all.size
+  expect (comparison.run.slip is none) == (steady_slip(words, run) is none)
+  expect Int(comparison.run.slip is not none) + comparison.run.loop_slips.size == slipped.all.size
   for slip in slipped.all {
     at = comparison.findings.find_where(
       finding => slipped.is_entry_for(words, slip, finding.departure)
@@ -461,7 +461,7 @@ test "the findings in loops whose length varies agree with the model" (seed: u32
 
 test "a reference that's only cut short has no findings" (word: Word, other: Changes, end: Place) {
   (whole, variant) = (changed(word, []), changed(word, other))
-  expect compare_words([variant, whole], whole.first_bytes(end)).findings.is_empty()
+  expect compare(learn([variant, whole]), trace_of(whole.first_bytes(end))).findings.is_empty()
 }
 
 const loop_bodies: List<Text> = ["ab", "abc", "abcd", "abba", "abcacb"]

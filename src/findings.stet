@@ -35,9 +35,7 @@ pub fn write(edit page: Page, traces: Traces, lines: [[u8]], excursions: [Excurs
   claim last compare.compare returned comparison
     and Writer.entries.calls.size == 1 + Int(has_weak(comparison.findings, excursions))
 
-  Comparison { slip, loop_slips, findings, unreached } =
-    compare.compare(traces.references, traces.run)
-  mended = Mended { printed: traces.run, slip, loop_slips }
+  Comparison { run: mended, findings, unreached } = compare.compare(traces.references, traces.run)
   writer = Writer { traces, mended, lines, is_full: page.is_full }
   strong = entries(findings, excursions, is_weak: false)
   weak = entries(findings, excursions, is_weak: true)
@@ -87,8 +85,7 @@ pub fn first_departure(
   claim last compare.compare returned comparison
     and (result is not none) == has_strong(comparison.findings, excursions)
 
-  Comparison { slip, loop_slips, findings, .. } = compare.compare(traces.references, traces.run)
-  mended = Mended { printed: traces.run, slip, loop_slips }
+  Comparison { run: mended, findings, .. } = compare.compare(traces.references, traces.run)
   writer = Writer { traces, mended, lines, is_full: false }
   strong = entries(findings, excursions, is_weak: false)
   writer.summary(stream, try strong.first())

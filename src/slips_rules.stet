@@ -288,10 +288,6 @@ pub proof fn Mended.counts_upward(self, earlier: Sighting, later: Sighting) {
   @printed.counts_upward(one.event, other.event)
 }
 
-pub proof fn Mended.is_found(self, sighting: Sighting) {
-  claim @has(sighting) == (@line_of(sighting.event) == some(sighting.line))
-}
-
 // Undoing the first difference leaves the run in step with the first reference, and so with them
 // all.
 proof fn is_established(references: References, run: Trace, slip: Slip) {
