@@ -5,7 +5,7 @@ part compare_rules, compare_earliest
 import ./loops { Loops }
 import ./milestones { Milestones }
 import ./references { References }
-import ./slips { Mended, Slip }
+import ./slips { Mended, Slip, is_rightly_mended }
 import ./trace { Event, Pattern, Sighting, Trace }
 import ./witnesses { Witnesses }
 
@@ -55,8 +55,8 @@ pub fn compare(references: References, printed: Trace) -> Comparison {
   claim is_rightly_mended(references, judged)
 
   // A lone slip is always found. It's a strong departure, and no other is among steady messages.
-  claim slips.is_rightly_named(references, printed, judged.slip)
-  claim if judged.slip is some(slip) {
+  claim slips.is_rightly_named(references, printed, judged.steady_slip(references))
+  claim if judged.steady_slip(references) is some(slip) {
     (any finding in result.findings { names_slip(slip, finding.departure) and not finding.is_weak })
       and every finding in result.findings {
         names_slip(slip, finding.departure) or not is_among_steady(references, finding.departure)
@@ -115,15 +115,15 @@ pub fn compare(references: References, printed: Trace) -> Comparison {
   run = evidence.run
   found = evidence.shortcomings()
   var findings = found.findings + surpluses(references, run), unreached = found.unreached
-  if run.slip is some(slip) {
-    prove every finding in findings { not is_among_steady(references, finding.departure) } by {
+  prove every finding in findings {
+    run.steady_slip(references) is none or not is_among_steady(references, finding.departure)
+  } by {
+    if run.steady_slip(references) is some(slip) {
       slip_explains(references, run, slip, finding.departure)
     }
-
-    findings.push(Finding { departure: evidence.slipped(slip), is_weak: false })
   }
 
-  for _, slip in run.loop_slips {
+  for _, slip in run.slips {
     findings.push(Finding { departure: evidence.slipped(slip), is_weak: false })
   }
 
@@ -273,17 +273,12 @@ spec fn are_from(references: References, run: Mended, witnesses: Witnesses) -> B
 
 fn Evidence.gather(references: References, printed: Trace) -> Evidence {
   claim identical(result.references, references) and identical(result.run.printed, printed)
-  claim slips.is_rightly_named(references, printed, result.run.slip)
+  claim slips.is_rightly_named(references, printed, result.run.steady_slip(references))
   claim identical(result.loops, Loops.of(references))
 
   milestones = Milestones.of(references)
   loops = Loops.of(references)
-  run = Mended {
-    printed,
-    slip: slips.find(references, milestones, printed),
-    loop_slips: slips.find_in_loops(references, loops, printed),
-  }
-
+  run = slips.mend(references, milestones, loops, printed)
   sightings = run.sightings()
   fixed = sightings.filter(sighting => milestones.kind(sighting.event) is some(:fixed))
   drifting = sightings.filter(sighting => milestones.kind(sighting.event) is some(:drifting))
@@ -413,7 +408,7 @@ fn Evidence.shortcomings(self) -> Shortcomings {
 
 // A dropped line is noticed at the first fixed milestone that overtook it, as any skip is.
 fn Evidence.slipped(self, slip: Slip) -> Departure {
-  proved require @run.slip == some(slip) or @run.loop_slips.get(slip.pattern()) == some(slip)
+  proved require @run.slips.get(slip.pattern()) == some(slip)
   claim is_borne_out(@references, @run, result)
   claim names_slip(slip, result)
 

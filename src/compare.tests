@@ -399,8 +399,9 @@ fn check_against_model(words: [Str], run: Str) {
   (usual, printed) = (learn(words), trace_of(slipped.run))
   var comparison = compare(usual, printed)
   expect comparison.findings.map(finding => finding.departure.line()).is_sorted()
-  expect (comparison.run.slip is none) == (steady_slip(words, run) is none)
-  expect Int(comparison.run.slip is not none) + comparison.run.loop_slips.size == slipped.all.size
+  expect comparison.run.slips.count((pattern, _) => is_steady(words, u8(pattern)))
+    == Int(steady_slip(words, run) is not none)
+  expect comparison.run.slips.size == slipped.all.size
   for slip in slipped.all {
     at = comparison.findings.find_where(
       finding => slipped.is_entry_for(words, slip, finding.departure)

@@ -1,15 +1,6 @@
 // What a comparison's claims mean, in terms of the traces and the run's slips alone.
 part of compare
 
-spec fn is_rightly_mended(references: References, run: Mended) -> Bool {
-  slips.are_loop_slips(references, run.printed, run.loop_slips)
-    and if run.slip is some(slip) {
-      references.is_steady(slip.expected.pattern)
-        and references.is_steady(slip.found.event.pattern)
-        and slips.is_slip(references, run.printed, slip)
-    }
-}
-
 spec fn is_borne_out(references: References, run: Mended, departure: Departure) -> Bool {
   match departure {
     :skipped(skip) => is_skipped(references, run, skip)
@@ -214,11 +205,11 @@ spec fn only_ended_early(references: References, run: Trace) -> Bool {
 
 proof fn nothing_is_borne_out(references: References, run: Trace, departure: Departure) {
   require only_ended_early(references, run)
-  claim not is_borne_out(references, Mended { printed: run, slip: none }, departure)
+  claim not is_borne_out(references, Mended { printed: run }, departure)
 
   prove every whole in references.traces {
     if whole.lines.starts_with(run.lines) {
-      not is_borne_out(references, Mended { printed: run, slip: none }, departure)
+      not is_borne_out(references, Mended { printed: run }, departure)
     }
   } by {
     contradicts(references, whole, run, departure)
@@ -228,7 +219,7 @@ proof fn nothing_is_borne_out(references: References, run: Trace, departure: Dep
 proof fn contradicts(references: References, whole: Trace, run: Trace, departure: Departure) {
   require (any reference in references.traces { identical(reference, whole) }),
     whole.lines.starts_with(run.lines)
-  claim not is_borne_out(references, Mended { printed: run, slip: none }, departure)
+  claim not is_borne_out(references, Mended { printed: run }, departure)
 
   match departure {
     :skipped(Skip { noticed: late, .. }) | :reordered(late) => {
@@ -246,9 +237,9 @@ proof fn contradicts(references: References, whole: Trace, run: Trace, departure
 
 proof fn nothing_slipped(references: References, run: Mended) {
   require only_ended_early(references, run.printed), is_rightly_mended(references, run)
-  claim run.slip is none and run.loop_slips.is_empty()
+  claim run.slips.is_empty()
 
-  prove every _, slip in run.loop_slips { false } by {
+  prove every _, slip in run.slips { false } by {
     Slip { expected, found, .. } = slip
     nothing_is_borne_out(references, run.printed, :reordered(Overtaking {
       event: expected,
@@ -257,23 +248,19 @@ proof fn nothing_slipped(references: References, run: Mended) {
 
     nothing_is_borne_out(references, run.printed, :extra(found, expected))
   }
-
-  if run.slip is some(slip) {
-    late = Overtaking { event: slip.expected, by: slip.found }
-    nothing_is_borne_out(references, run.printed, :reordered(late))
-  }
 }
 
 proof fn slip_explains(references: References, run: Mended, slip: Slip, departure: Departure) {
-  require run.slip == some(slip), is_rightly_mended(references, run)
+  require run.steady_slip(references) == some(slip), is_rightly_mended(references, run)
   require slips.is_lone_slip(references, run.printed, slip)
   require is_borne_out(references, run, departure), is_apart_from_slip(run, departure)
   claim not is_among_steady(references, departure)
 
   // The loops' slips make no difference to steady messages.
-  lone = Mended { printed: run.printed, slip }
+  lone = slips.Undone { printed: run.printed, slip }
   if is_among_steady(references, departure)
       and departure is :skipped(Skip { noticed: late, .. }) | :reordered(late) {
-    prove is_overtaken(references, lone, late) and not lone.is_dropped(late.event)
+    prove lone.has(late.by) and not lone.is_dropped(late.event)
+    prove lone.line_of(late.event) == run.line_of(late.event)
   }
 }

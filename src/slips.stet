@@ -20,9 +20,21 @@ pub fn Slip.pattern(self) -> Pattern {
   if @kind is :dropped { @expected.pattern } else { @found.event.pattern }
 }
 
+// Undoes at most one slip among the steady lines, and one in each loop whose length varies.
+pub fn mend(references: References, milestones: Milestones, loops: Loops, run: Trace) -> Mended {
+  from run
+  proved require milestones.knows_steady(references), loops.are_unsteady(references)
+  claim identical(result.printed, run) and is_rightly_mended(references, result)
+  claim is_rightly_named(references, run, result.steady_slip(references))
+
+  var all = find_in_loops(references, loops, run)
+  if find(references, milestones, run) is some(slip) { all[slip.pattern()] = slip }
+  Mended { printed: run, slips: all }
+}
+
 // Returns none unless every reference has its steady lines in the same order, and undoing one slip
 // makes the run's a start of that order.
-pub fn find(references: References, milestones: Milestones, run: Trace) -> Slip? {
+fn find(references: References, milestones: Milestones, run: Trace) -> Slip? {
   proved require milestones.knows_steady(references)
   claim if result is some(slip) { is_slip(references, run, slip) }
   claim is_rightly_named(references, run, result)
@@ -81,19 +93,22 @@ type Order { references: read References, milestones: read Milestones, lines: Li
 // Whether the slip's message comes again, and undoing the slip makes the run's steady lines a start
 // of this order.
 fn Order.admits(self, run: Trace, slip: Slip) -> Bool {
-  claim result
-    == (prints_again(run, slip) and follows_first(@references, Mended { printed: run, slip }))
+  spec undone = Undone { printed: run, slip }
+
+  claim result == (prints_again(run, slip) and follows_first(@references, undone))
 
   if not comes_again(run, slip) { return false }
-  mended = Mended { printed: run, slip }
+  mended = Mended { printed: run, slips: Map.of_pairs([(slip.pattern(), slip)]) }
+  prove every event: Event { mended.is_dropped(event) == undone.is_dropped(event) }
+  prove every sighting: Sighting { mended.has(sighting) == undone.has(sighting) }
   due = @lines.filter(sighting => not mended.is_dropped(sighting.event))
   seen = @milestones.steady_among(mended.sightings())
   if agreement(due, seen) < seen.size {
-    proof leaves_order(@references, mended, due, seen, agreement(due, seen))
+    proof leaves_order(@references, undone, due, seen, agreement(due, seen))
     return false
   }
 
-  proof starts_order(@references, mended, due, seen)
+  proof starts_order(@references, undone, due, seen)
   true
 }
 
@@ -135,20 +150,17 @@ fn keeps_order(reference: Trace, order: [Sighting]) -> Bool {
   true
 }
 
-// A run as if its slips hadn't happened. `slip` is the one among its steady lines. The lines are
-// still the run's own, so an event that was dropped is counted but has no line, and an extra line
-// has no event.
-pub data Mended { printed: read Trace, slip: Slip?, loop_slips: Map<Pattern, Slip> = Map() }
-
-// Returns the only slip that could be of this message.
-fn Mended.slip_for(self, pattern: Pattern) -> Slip? { @loop_slips.get(pattern) else @slip }
+// A run as if its slips hadn't happened. Each is kept under the message that was dropped or
+// repeated. The lines are still the run's own, so an event that was dropped is counted but has no
+// line, and an extra line has no event.
+pub data Mended { printed: read Trace, slips: Map<Pattern, Slip> = Map() }
 
 pub fn Mended.count(self, pattern: Pattern) -> Size {
   @renumbered(Event { pattern, index: @printed.count(pattern) }).index
 }
 
 pub fn Mended.is_dropped(self, event: Event) -> Bool {
-  @slip_for(event.pattern) is some(Slip { kind: :dropped, expected, .. }) and event == expected
+  @slips.get(event.pattern) is some(Slip { kind: :dropped, expected, .. }) and event == expected
 }
 
 pub fn Mended.line_of(self, event: Event) -> Size? {
@@ -200,12 +212,12 @@ pub fn Mended.sightings(self) -> List<Sighting> {
 
 // This and `renumbered` take an event as the run itself counts it.
 fn Mended.is_extra(self, own: Event) -> Bool {
-  @slip_for(own.pattern) is some(Slip { kind: :extra, found, .. }) and own == found.event
+  @slips.get(own.pattern) is some(Slip { kind: :extra, found, .. }) and own == found.event
 }
 
 fn Mended.renumbered(self, own: Event) -> Event {
   Event { pattern, index } = own
-  shift = match @slip_for(pattern) {
+  shift = match @slips.get(pattern) {
     some(Slip { kind: :dropped, expected, .. })
       if pattern == expected.pattern and index >= expected.index => 1
     some(Slip { kind: :extra, found, .. })
@@ -219,7 +231,7 @@ fn Mended.renumbered(self, own: Event) -> Event {
 // The inverse of `renumbered`.
 fn Mended.own_index(self, event: Event) -> Int {
   Event { pattern, index } = event
-  match @slip_for(pattern) {
+  match @slips.get(pattern) {
     some(Slip { kind: :dropped, expected, .. })
       if pattern == expected.pattern and index > expected.index => index - 1
     some(Slip { kind: :extra, found, .. })

@@ -43,7 +43,7 @@ proof fn parts_only_at(
 // Where the lists part, the run has a line that the first reference lacks, or has too soon.
 proof fn leaves_order(
   references: References,
-  run: Mended,
+  run: Undone,
   due: [Sighting],
   seen: [Sighting],
   at: Size,
@@ -98,8 +98,8 @@ proof fn one_order_is_kept(references: References, order: [Sighting]) {
 }
 
 proof fn ignores_from(references: References, run: Trace, slip: Slip, from: Size) {
-  spec one = Mended { printed: run, slip }
-  spec other = Mended { printed: run, slip: Slip { ..slip, from } }
+  spec one = Undone { printed: run, slip }
+  spec other = Undone { printed: run, slip: Slip { ..slip, from } }
 
   require follows_first(references, one)
 

@@ -3,7 +3,7 @@ part of slips
 
 // Each broke an order that held in every reference, between two unsteady messages that have no
 // other slip.
-pub spec fn are_loop_slips(references: References, run: Trace, all: Map<Pattern, Slip>) -> Bool {
+spec fn are_loop_slips(references: References, run: Trace, all: Map<Pattern, Slip>) -> Bool {
   every pattern, slip in all {
     found = slip.found.event.pattern
     pattern == slip.pattern()
@@ -26,7 +26,7 @@ spec fn is_citable(references: References, run: Trace, slip: Slip) -> Bool {
 }
 
 // Returns the slips by their messages.
-pub fn find_in_loops(references: References, loops: Loops, run: Trace) -> Map<Pattern, Slip> {
+fn find_in_loops(references: References, loops: Loops, run: Trace) -> Map<Pattern, Slip> {
   proved require loops.are_unsteady(references)
   claim are_loop_slips(references, run, result)
 

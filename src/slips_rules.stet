@@ -7,6 +7,65 @@ pub spec fn Mended.has(self, sighting: Sighting) -> Bool {
     and trace.is_occurrence(@printed.lines, line, event.pattern, @own_index(event))
 }
 
+// A run with just this slip undone, whether or not that's one that was found.
+pub spec data Undone { printed: Trace, slip: Slip }
+
+pub spec fn Undone.is_dropped(self, event: Event) -> Bool {
+  @slip.kind is :dropped and event == @slip.expected
+}
+
+// Which of its message's lines the event is, as the run itself counts them.
+spec fn Undone.own_index(self, event: Event) -> Int {
+  Slip { kind, expected, found, .. } = @slip
+  Event { pattern, index } = event
+  match kind {
+    :dropped => index - Int(pattern == expected.pattern and index > expected.index)
+    :extra => index + Int(pattern == found.event.pattern and index >= found.event.index)
+  }
+}
+
+pub spec fn Undone.has(self, sighting: Sighting) -> Bool {
+  Sighting { event, line } = sighting
+  not @is_dropped(event)
+    and trace.is_occurrence(@printed.lines, line, event.pattern, @own_index(event))
+}
+
+pub spec fn Undone.line_of(self, event: Event) -> Size? {
+  claim if result is some(line) { @has(Sighting { event, line }) }
+
+  index = @own_index(event)
+  if index >= @printed.count(event.pattern) or @is_dropped(event) { return none }
+  @printed.line_of(Event { ..event, index })
+}
+
+pub spec fn Mended.steady_slip(self, references: References) -> Slip? {
+  claim if result is some(slip) {
+    any pattern, own in @slips { references.is_steady(pattern) and own == slip }
+  } else {
+    every pattern, _ in @slips { not references.is_steady(pattern) }
+  }
+
+  @slips.get(try @slips.keys().first_where(pattern => references.is_steady(pattern)))
+}
+
+// Each slip broke an order that held in every reference, between two messages that have no other
+// slip. Either neither is steady, or both are and it's the only such slip.
+pub spec fn is_rightly_mended(references: References, run: Mended) -> Bool {
+  every pattern, slip in run.slips {
+    found = slip.found.event.pattern
+    pattern == slip.pattern()
+      and (found == pattern or not run.slips.has(found))
+      and if references.is_steady(pattern) {
+        run.steady_slip(references) == some(slip)
+          and references.is_steady(slip.expected.pattern)
+          and references.is_steady(found)
+          and is_slip(references, run.printed, slip)
+      } else {
+        not references.is_steady(found) and is_citable(references, run.printed, slip)
+      }
+  }
+}
+
 pub spec fn is_slip(references: References, run: Trace, slip: Slip) -> Bool {
   Slip { kind, expected, found, .. } = slip
   references.always_precedes(expected, found.event)
@@ -14,12 +73,12 @@ pub spec fn is_slip(references: References, run: Trace, slip: Slip) -> Bool {
     and found.event.pattern != expected.pattern
     and run.line_of(expected) is some(line)
     and line > found.line
-    and is_in_step(references, Mended { printed: run, slip })
+    and is_in_step(references, Undone { printed: run, slip })
     and if kind is :extra { is_extra(references, run, found.event, expected) }
 }
 
 // No steady line came without a steady one that always precedes it, unless that one was dropped.
-spec fn is_in_step(references: References, run: Mended) -> Bool {
+spec fn is_in_step(references: References, run: Undone) -> Bool {
   every earlier: Event {
     every later: Sighting {
       if references.is_steady(earlier.pattern)
@@ -50,7 +109,7 @@ pub spec fn is_lone_slip(references: References, run: Trace, slip: Slip) -> Bool
   references.has_one_order()
     and first_differs(references, run, slip.expected, slip.found)
     and agrees_until(references, run, slip.found)
-    and follows_first(references, Mended { printed: run, slip })
+    and follows_first(references, Undone { printed: run, slip })
     and prints_again(run, slip)
 }
 
@@ -108,7 +167,7 @@ spec fn first_differs(
     }
 }
 
-spec fn follows_first(references: References, run: Mended) -> Bool {
+spec fn follows_first(references: References, run: Undone) -> Bool {
   every later: Sighting {
     if run.has(later) and references.is_steady(later.event.pattern) {
       references.traces[0].line_of(later.event) is not none and every earlier: Event {
@@ -238,7 +297,7 @@ proof fn parts_at(
   }
 }
 
-proof fn starts_order(references: References, run: Mended, due: [Sighting], seen: [Sighting]) {
+proof fn starts_order(references: References, run: Undone, due: [Sighting], seen: [Sighting]) {
   spec first = references.traces[0]
 
   require trace.is_in_order(due), trace.is_in_order(seen), seen.size <= due.size
@@ -291,7 +350,7 @@ pub proof fn Mended.counts_upward(self, earlier: Sighting, later: Sighting) {
 // Undoing the first difference leaves the run in step with the first reference, and so with them
 // all.
 proof fn is_established(references: References, run: Trace, slip: Slip) {
-  spec mended = Mended { printed: run, slip }
+  spec mended = Undone { printed: run, slip }
 
   require first_differs(references, run, slip.expected, slip.found), prints_again(run, slip)
   require follows_first(references, mended), references.has_one_order()
