@@ -20,8 +20,9 @@ type Evidence {
   claim are_from(@references, @run, @progress)
   claim are_from(@references, @run, @drifting)
   claim every number, witnesses in @in_loops {
-    are_from(@references, @run, witnesses)
-      and every candidate in witnesses.candidates { @loops.number(candidate.event) == some(number) }
+    are_from(@references, @run, witnesses) and every candidate in witnesses.candidates {
+      @loops.number_comparing(candidate.event) == some(number)
+    }
   }
   claim every sighting: Sighting {
     if @run.has(sighting) and shows_progress(@references, @run, sighting.event) {
@@ -29,7 +30,7 @@ type Evidence {
     }
   }
   claim every sighting: Sighting {
-    if @run.has(sighting) and @loops.number(sighting.event) is some(number) {
+    if @run.has(sighting) and @loops.number_comparing(sighting.event) is some(number) {
       number < @in_loops.size and @in_loops[number].candidates.has(sighting)
     }
   }

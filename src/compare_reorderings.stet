@@ -1,9 +1,8 @@
 // Finds the events that the run printed too late.
 part of compare
 
-// Returns a late milestone among a pattern's first `count` occurrences. It looks for a strong
-// finding first, so that a weak one doesn't hide it. Only the first `unexplained` can give a weak
-// one.
+// Returns a late event among a pattern's first `count` occurrences. It looks for a strong finding
+// first, so that a weak one doesn't hide it. Only the first `unexplained` can give a weak one.
 fn Evidence.reordering(self, pattern: Pattern, count: Size, unexplained: Size) -> Finding? {
   claim if result is some(finding) {
     finding.departure is :reordered(late)
@@ -67,6 +66,7 @@ fn Evidence.reordering(self, pattern: Pattern, count: Size, unexplained: Size) -
     late = @overtaking(@fixed, event)
     proof if late is some(found) { first_late_is_earliest(self, found) }
     if kind is :fixed and late is some(found) and @clear_overtaking(found) is some(clear) {
+      // A line of the event's own loop is as strong a witness, and may have come sooner.
       by = @loop_witness(event, clear.by.line) else clear.by
       return Finding { departure: :reordered(Overtaking { event, by }), is_weak: false }
     }
@@ -77,16 +77,10 @@ fn Evidence.reordering(self, pattern: Pattern, count: Size, unexplained: Size) -
     }
   }
 
-  for index in 0..count {
-    invariant every broken: Overtaking {
-      if broken.event.pattern == pattern and @is_late_in_loop(broken) {
-        broken.event.index >= index
-      }
-    }
-
-    if @late_in_loop(Event { pattern, index }) is some(late) {
-      return Finding { departure: :reordered(late), is_weak: false }
-    }
+  // The milestones gave nothing strong. A loop's later lines aren't milestones, but may be late
+  // too.
+  if @first_late_in_loop(pattern, count) is some(late) {
+    return Finding { departure: :reordered(late), is_weak: false }
   }
 
   Finding { departure: :reordered(try weak), is_weak: true }

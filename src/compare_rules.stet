@@ -147,8 +147,8 @@ spec fn is_broken_in_loop(
   broken: Overtaking,
 ) -> Bool {
   is_overtaken(references, run, broken)
-    and loops.number(broken.event) is some(number)
-    and loops.number(broken.by.event) == some(number)
+    and loops.number_comparing(broken.event) is some(number)
+    and loops.number_comparing(broken.by.event) == some(number)
 }
 
 spec fn is_strongly_behind(findings: [Finding], pattern: Pattern) -> Bool {

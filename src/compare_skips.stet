@@ -86,9 +86,12 @@ fn Evidence.passed(self, event: Event) -> Sighting? {
 
   claim if @is_passed_in_loop(event) { result is not none }
 
+  // A fixed milestone and a line of the event's own loop are both sure signs, so the earlier one is
+  // taken. A drifting milestone is the last resort.
   end = @run.printed.lines.size
-  sure = @progress.first(event, 0, end)
-  @loop_witness(event, sure?.line else end) else sure else @drifting.first(event, 0, end)
+  fixed = @progress.first(event, 0, end)
+  sure = @loop_witness(event, fixed?.line else end) else fixed
+  sure else @drifting.first(event, 0, end)
 }
 
 // If a loop drops a message once, the missing event is the last of its pattern, and each one since
@@ -107,13 +110,10 @@ fn Evidence.trace_back(self, last: Overtaking) -> Overtaking {
   for index in reverse 0..last.event.index {
     event = Event { pattern, index }
     if @run.is_dropped(event) { continue }
-    if is_steady {
-      earliest = @overtaking(@fixed, event) else break
-    } else {
-      late = @late_in_loop(event) else break
-      earliest = Overtaking { event, by: @fixed.first(event, 0, late.by.line) else late.by }
-    }
 
+    // An unsteady message's nth line only has a place to be late for if it's in a loop.
+    late = if is_steady { @overtaking(@fixed, event) } else { @noticed_in_loop(event) }
+    earliest = late else break
     proof first_late_is_earliest(self, earliest)
   }
 

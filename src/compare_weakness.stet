@@ -1,6 +1,8 @@
 // Decides whether a skip or a reordering is strong, or may be chance.
 part of compare
 
+// Returns the same event with a witness that makes it strong, if there's one that it always led by
+// a clear margin.
 fn Evidence.clear_overtaking(self, late: Overtaking) -> Overtaking? {
   proved require is_late(@references, @run, late)
   claim if result is some(clear) {
@@ -27,6 +29,8 @@ fn Evidence.clear_overtaking(self, late: Overtaking) -> Overtaking? {
   Overtaking { event, by }
 }
 
+// A skip is weak if the references' counts differ by as much, or if no sure sign of progress shows
+// it.
 fn Evidence.is_weak_skip(self, skip: Skip) -> Bool {
   claim every broken: Overtaking {
     if is_strict(@references, broken.event.pattern)
@@ -49,10 +53,8 @@ fn Evidence.is_weak_skip(self, skip: Skip) -> Bool {
     precedes_too(@references, first, broken)
   }
 
-  noticed = skip.noticed.event
-  if @loop_witness(noticed, @run.line_of(noticed) else @run.printed.lines.size) is not none {
-    return false
-  }
+  // A loop's counts vary, but never its cycle. So a gap in that isn't chance, however small it is.
+  if @is_overtaken_in_loop(skip.noticed.event) { return false }
 
   is_slight = first.index > 0 and skip.missing.count <= @references.counts(first.pattern).spread()
   is_slight or not @is_clearly_passed(first)

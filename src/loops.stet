@@ -18,8 +18,6 @@ data Member { number: Size, fewest: Size }
 pub type Loops { pub readonly all: List<Loop> = [], members: Map<Pattern, Member> = Map() }
   claim every _, member in @members { member.number < @all.size }
 
-pub spec fn Loops.home(self, pattern: Pattern) -> Size? { @members.get(pattern)?.number }
-
 pub spec fn Loops.are_unsteady(self, references: References) -> Bool {
   every pattern, _ in @members { not references.is_steady(pattern) }
 }
@@ -87,24 +85,30 @@ fn order_in(reference: Trace, patterns: [Pattern]) -> List<Pattern> {
   lines.map(((_, pattern)) => pattern)
 }
 
-// Returns the number of the event's loop, or none if it's past the end of the shortest.
-pub fn Loops.number(self, event: Event) -> Size? {
+// The loop that a message belongs to. All of its lines are that loop's, however many a run has.
+pub spec fn Loops.number_of_message(self, pattern: Pattern) -> Size? {
+  @members.get(pattern)?.number
+}
+
+// The loop in which an event's order is compared. That's its message's loop, but only if every
+// reference has the event. Past the end of the shortest, no order held in them all.
+pub fn Loops.number_comparing(self, event: Event) -> Size? {
   member = try @members.get(event.pattern)
   if event.index < member.fewest { member.number } else { none }
 }
 
-// Returns each loop's own sightings, in the order that they're given.
+// Returns the sightings of each loop's messages, compared or not, in the order that they're given.
 pub fn Loops.split(self, sightings: [Sighting]) -> List<List<Sighting>> {
   proved require trace.is_in_order(sightings)
   claim result.size == @all.size
   claim every number, part in result {
     trace.is_in_order(part) and every own in part {
-      sightings.has(own) and @home(own.event.pattern) == some(number)
+      sightings.has(own) and @number_of_message(own.event.pattern) == some(number)
     }
   }
 
   claim every sighting in sightings {
-    if @number(sighting.event) is some(number) {
+    if @number_comparing(sighting.event) is some(number) {
       number < result.size and result[number].has(sighting)
     }
   }
@@ -113,7 +117,7 @@ pub fn Loops.split(self, sightings: [Sighting]) -> List<List<Sighting>> {
   for at, sighting in sightings {
     invariant every number, part in parts {
       trace.is_in_order(part) and every own in part {
-        sightings[..at].has(own) and @home(own.event.pattern) == some(number)
+        sightings[..at].has(own) and @number_of_message(own.event.pattern) == some(number)
       }
     }
 

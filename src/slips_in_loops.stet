@@ -35,9 +35,9 @@ fn find_in_loops(references: References, loops: Loops, run: Trace) -> Map<Patter
   for number, lines in loops.split(run.sightings()) {
     invariant are_loop_slips(references, run, all)
     invariant every pattern, slip in all {
-      loops.home(pattern) is some(home)
+      loops.number_of_message(pattern) is some(home)
         and home < number
-        and loops.home(slip.found.event.pattern) == some(home)
+        and loops.number_of_message(slip.found.event.pattern) == some(home)
     }
 
     slip = first_in(references, loops.all[number], lines) else continue
