@@ -1,35 +1,22 @@
 // The shape of a line is what stays the same each time that a program prints that message: the line
 // without its colors and padding, and with a slot in place of each time, reading or identifier.
-import unicode
-import ./dates { months, weekdays }
+import ./clocks
+import ./dates
 import ./numbers { Numbers }
+import ./spelling { digits, is_digit_at, is_one_of, letters }
 
 // Marks a slot in a shape. A shape has no other control character.
 pub const slot: u8 = 1
 
-const digits = ascii_set("0123456789")
 const hex_digits = ascii_set("0123456789abcdefABCDEF")
-const letters = ascii_set_where(c => c is 'a'..='z' | 'A'..='Z')
 const word_bytes = ascii_set_where(c => c is 'a'..='z' | 'A'..='Z' | '0'..='9')
 const name_bytes = ascii_set_where(c => c is 'a'..='z' | 'A'..='Z' | '0'..='9' | '.' | '_' | '-')
-const date_bytes = ascii_set("0123456789-/.")
-const clock_bytes = ascii_set("0123456789:")
 const fraction_openers = ascii_set(" =:;,/|([")
-const half_days: List<Text> = ["AM", "PM", "am", "pm"]
-
-const zones: List<Text> = [
-  "UTC", "GMT", "BST", "IST", "CET", "CEST", "EET", "EEST", "EST", "EDT", "CST", "CDT", "MST",
-  "MDT", "PST", "PDT", "AKST", "AKDT", "JST", "ACST", "ACDT", "AEST", "AEDT", "NZST", "NZDT",
-]
 
 // The first µ is the micro sign, and the second is the Greek letter.
 const time_units: List<Text> = ["ns", "us", "\u{b5}s", "\u{3bc}s", "ms", "s", "m", "h"]
 
-const capital_months = months.map(month => month.upper_ascii())
-const date_words = weekdays + months + capital_months
-
 const uuid_size = 36
-const date_reach = 8  // How far past a weekday its month may end.
 
 // Returns the shape of what a line shows, which is empty for a blank line, and adds a number for
 // each slot. The line may already have slots, where it was masked.
@@ -84,8 +71,7 @@ pub fn other_starts(shape: [u8]) -> List<List<u8>> {
 pub fn zone_starts(line: [u8]) -> List<List<u8>> {
   before = line.trim_end_chars(letters)
   word = line[before.size..]
-  is_in_zone = not word.is_empty() and zones.any(zone => zone.bytes.starts_with(word))
-  if not (is_in_zone and awaits_zone(before)) { return [] }
+  if not clocks.may_start_zone(before, word) { return [] }
 
   var numbers = Numbers.new()
   ahead = of(before, edit numbers)
@@ -94,15 +80,12 @@ pub fn zone_starts(line: [u8]) -> List<List<u8>> {
 
 // A plain word could start a random token too, but then no line would ever be known to be whole.
 fn may_become_value(tail: [u8]) -> Bool {
-  awaits_date =
-    date_words.any(word => tail.starts_with(word) and tail.size < word.size + date_reach)
-  awaits_date
-    or dates.may_start_with(tail.strip_prefix([slot]) else tail)
+  dates.may_start_in(tail)
     or (not tail.has(' ')
       and ((tail.has(slot) and tail.all(byte => byte == slot or letters.has(byte)))
         or tail.all(byte => byte == slot or byte is '-' | '+' or hex_digits.has(byte))
         or tail.all(byte => byte is 'e' | 'E' or not letters.has(byte))
-        or half_days.any(word => word.bytes.starts_with(tail))))
+        or clocks.may_start_half_day(tail)))
 }
 
 // Returns where the value that starts at `at` ends, or none if no value starts there.
@@ -126,18 +109,14 @@ fn variable_word_end(line: [u8], at: Size) -> Int? {
   if line[..at].ends_with("/tmp/") { return line.skip(at, name_bytes) }
   if word.size == 8 and starts_with_uuid(line[at..]) { return at + uuid_size }
   if word.all(byte => byte.is_digit()) { return none }
-  if is_zone(line[..at], word, line[end..]) { return end }
-  if is_date_word(line[..at], word, line[end..]) { return end }
+  if clocks.is_time_word(line[..at], word, line[end..]) { return end }
 
   // "2027Feb" could be a hash, but "2027Feb 5" is one value, as "2027Jan 5" is.
   if is_identifier(word) {
-    return max(end, dates.month_end(line, line.skip(at, digits)) else end)
+    return max(end, dates.whole_month_end(line, line.skip(at, digits)) else end)
   }
 
-  // Most words lead no number, which spares them the search.
-  is_plain =
-    line[end..] is [] | [' ', 'a'..='z' | 'A'..='Z', ..] and not word.any(b => b.is_digit())
-  if is_plain or word[0].is_digit() { none } else { dates.name_end(line, at) }
+  dates.name_end(line, at, end)
 }
 
 fn starts_with_uuid(text: [u8]) -> Bool {
@@ -167,62 +146,6 @@ fn is_identifier(word: [u8]) -> Bool {
   word.size >= 10 and digit_runs >= 3
 }
 
-// The neighbors matter, since "Sun", "Sat" and "DEC" mean other things to a spacecraft.
-fn is_date_word(before: [u8], word: [u8], after: [u8]) -> Bool {
-  if word.size == 2 {
-    may_follow_time = is_digit_at(before, before.size - 2) or before.last_items(2).has(slot)
-    return may_follow_time and is_one_of(word, half_days)
-  }
-
-  if word[0] is not 'A'..='Z' { return false }
-  if after.first_items(3).any(b => b.is_digit()) and is_one_of(word, months) { return true }
-  if before.ends_with("-") and after.starts_with("-") and is_digit_at(after, 1) {
-    return is_one_of(word, capital_months)
-  }
-
-  is_one_of(word, weekdays)
-    and (months.any(month => after.first_items(date_reach).contains(month))
-      or starts_with_numeric_date((after.strip_prefix(",") else after).trim_start()))
-}
-
-// As in 2027-01-07, 1/7/27 or 07.01.2027.
-fn starts_with_numeric_date(text: [u8]) -> Bool {
-  date = text[..text.skip(0, date_bytes)]
-  "-/.".bytes.any(separator => date.split(separator).list() is [[_, ..], [_, ..], [_, ..], ..])
-}
-
-// Only after a time of day, since "mode EST" and "mode CST" are different messages.
-fn is_zone(before: [u8], word: [u8], after: [u8]) -> Bool {
-  word is [.., 'C' | 'T']  // Every zone ends this way, which spares most words the search.
-    and is_one_of(word, zones)
-    and awaits_zone(before)
-    and not (after.decode_char(0) is some((next, _)) and (next == '_' or unicode.is_letter(next)))
-}
-
-// Whether the text ends with a time of day, and then spaces.
-fn awaits_zone(text: [u8]) -> Bool {
-  if not text.ends_with(" ") { return false }
-  var time = text.trim_end()
-  if is_one_of(time.last_items(2), half_days) { time = time[..time.size - 2].trim_end() }
-  point = time.trim_end_chars(digits).size - 1
-  has_fraction = time.get(point) is some('.' | ',') and is_digit_at(time, point + 1)
-  ends_with_clock(if has_fraction { time[..point] } else { time })
-}
-
-// As in 9:05 or 09:05:30. This goes by the form alone, so that a value can't change a line's shape.
-// For the same reason, any masked part is taken for a clock, or the start of one.
-fn ends_with_clock(text: [u8]) -> Bool {
-  ahead = text.trim_end_chars(clock_bytes)
-  if ahead.ends_with([slot]) { return true }
-  match text[ahead.size..].split(':').map(field => field.size) {
-    [.., 1 | 2, 1 | 2, 1 | 2] | [.., _, 1 | 2, 2] => true
-    // This leaves out ch1:30 and 10.0.0.1:22, but not 2027-01-07T20:32.
-    [1 | 2, 2] =>
-      ahead.ends_with("T") or ahead is not [.., 'a'..='z' | 'A'..='Z'] | [.., '0'..='9', '.']
-    else => false
-  }
-}
-
 // Returns where the digits begin, if a number starts at `at`. It may have a sign, and may start
 // with its decimal point.
 fn first_digit(line: [u8], at: Size) -> Size? {
@@ -242,13 +165,13 @@ fn number_end(line: [u8], from: Size) -> Int {
     suffix = line[end..letters_end]
     is_exponent = suffix is ['e' | 'E']
     if is_one_of(suffix, time_units)
-        or is_one_of(suffix, half_days)
+        or clocks.is_half_day(suffix)
         or ((is_exponent or suffix == "T") and is_digit_at(line, letters_end)) {
       end = line.skip(letters_end, digits)
     } else if (suffix.is_empty() or is_exponent) and next_part(line, letters_end) is some(digit) {
       end = line.skip(digit, digits)
     } else {
-      return if suffix.is_empty() { end } else { dates.month_end(line, end) else end }
+      return if suffix.is_empty() { end } else { dates.whole_month_end(line, end) else end }
     }
   }
 }
@@ -261,10 +184,6 @@ fn next_part(line: [u8], at: Size) -> Size? {
     else => none
   }
 }
-
-fn is_one_of(word: [u8], choices: [Text]) -> Bool { choices.any(choice => choice.bytes == word) }
-
-fn is_digit_at(line: [u8], at: Int) -> Bool { line.get(at) is some('0'..='9') }
 
 // Writes a shape for people to read, with # for each slot.
 pub fn text(shape: [u8]) -> Text {

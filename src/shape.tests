@@ -34,12 +34,13 @@ const date_formats: List<Text> = [
   "[%d/%b/%Y:%H:%M:%S]",
 ]
 
+const month_names =
+  "January February March April May June July August September October November December"
+
 fn draw_date(edit rng: random.Rng, format: Str) -> Text {
   (day, month, half) = (1 + rng.below(28), rng.below(12), ["AM", "PM"][rng.below(2)])
   day_name = "Monday Tuesday Wednesday Thursday Friday Saturday Sunday".words().list()[rng.below(7)]
-  month_name = (
-    "January February March April May June July August September October November " + "December"
-  ).words().map(name => copy name)[month]
+  month_name = month_names.words().list()[month]
   format
     .replace("%a", day_name[..3])
     .replace("%A", day_name)
@@ -92,7 +93,8 @@ test "a date without spaces is one value, even if its day is padded or it could 
 }
 
 test "a month's name in capitals is kept unless it's between a day and a year" {
-  for month in capital_months {
+  capitals = month_names.upper_ascii()
+  for month in capitals.words().list().flat_map(name => [copy name, copy name[..3]]) {
     for (before, after) in [
       ("stage 1", "2"),
       ("1", "202"),
