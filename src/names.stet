@@ -1,5 +1,6 @@
 // Learns which messages have a word that's new in each run, such as a session's name. Without this,
 // each would be unexpected every time.
+import ./catalog { Catalog }
 import ./frames { Frame, Frames, Version }
 import ./shape
 import ./trace { Pattern }
@@ -14,58 +15,86 @@ const max_words = 64
 // Stands for the name in a *form*, which is the shape that a message's versions have in common.
 pub const mark: u8 = 2
 
-// Returns the form of each shape that has such a word. A word has a name if every reference has a
-// version of the message that no other reference has.
-//
-// `shapes` has the text of each pattern, and `references` the patterns that each one printed.
-pub fn generalize(shapes: [[u8]], references: [Set<Pattern>]) -> Map<Pattern, List<u8>> {
-  var general = Map<Pattern, List<u8>>()
-  if references.size < min_references { return general }
+// A message with a mark in place of one whole word, and no padding.
+type Blank = List<u8>
 
-  var printed_by = List.filled(shapes.size, 0)
-  for patterns in references {
+// Returns the form of each shape that has a name. A word has one if every reference has a version
+// of the message that no other reference has. `printed` has the shapes that each one printed.
+pub fn forms(catalog: Catalog, printed: [Set<Pattern>]) -> Map<Pattern, List<u8>> {
+  if printed.size < min_references { return Map() }
+
+  usage = Usage.of(catalog, printed)
+  blanks = usage.common_blanks()
+  if blanks.is_empty() { Map() } else { usage.forms(usage.frames(blanks)) }
+}
+
+// Which shapes each reference printed, and how many references printed each shape.
+type Usage { catalog: read Catalog, printed: [Set<Pattern>], printed_by: List<Int> }
+
+fn Usage.of(catalog: Catalog, printed: [Set<Pattern>]) -> Usage {
+  var printed_by = List.filled(catalog.size(), 0)
+  for patterns in printed {
     for pattern in patterns { printed_by[pattern] += 1 }
   }
 
-  var common = Set<List<u8>>()
-  for number, patterns in references {
-    var found = Set<List<u8>>()
-    for pattern in patterns {
-      if printed_by[pattern] > 1 { continue }
-      forms = blanked(shapes[pattern]).map(form => shape.unpadded(form))
-      found.extend(forms.filter(form => number == 0 or common.has(form)))
-    }
+  Usage { catalog, printed, printed_by }
+}
+
+// A version that several references share is a message in its own right.
+fn Usage.is_shared(self, pattern: Pattern) -> Bool { @printed_by[pattern] > 1 }
+
+// Visits the shapes that only this reference printed, with each of their words blanked in turn.
+fn Usage.each_own_word(self, reference: Size, visit: fn(Pattern, [u8])) {
+  for pattern in @printed[reference] {
+    if @is_shared(pattern) { continue }
+    for form in blanked(@catalog.bytes(pattern)) { visit(pattern, form) }
+  }
+}
+
+// Returns the blanks that every reference fills with a word of its own. The words aren't kept yet,
+// since a log of hex dumps has millions of them, and no names.
+fn Usage.common_blanks(self) -> Set<Blank> {
+  var common = Set<Blank>()
+  for reference in 0..@printed.size {
+    var found = Set<Blank>()
+    @each_own_word(reference, (_, form) => {
+      blank = shape.unpadded(form)
+      if reference == 0 or common.has(blank) { found.add(blank) }
+    })
 
     common = found
-    if common.is_empty() { return general }
+    if common.is_empty() { break }
   }
 
-  var versions = Map<List<u8>, List<Version>>()
-  for reference, patterns in references {
-    for pattern in patterns {
-      if printed_by[pattern] > 1 { continue }
-      for form in blanked(shapes[pattern]) {
-        message = shape.unpadded(form)
-        if not common.has(message) { continue }
-        word = blanked_word(shapes[pattern], form)
-        versions.get_or_insert(message, []).push(Version { reference, word })
-      }
-    }
+  common
+}
+
+// Learns how much of the word in each of these blanks is the name.
+fn Usage.frames(self, blanks: Set<Blank>) -> Map<Blank, Frames> {
+  var versions = Map.of_pairs(blanks.map(blank => (copy blank, List<Version>())))
+  for reference in 0..@printed.size {
+    @each_own_word(reference, (pattern, form) => {
+      edit all = versions.get(shape.unpadded(form)) else return
+      all.push(Version { reference, word: blanked_word(@catalog.bytes(pattern), form) })
+    })
   }
 
-  known =
-    Map.of_pairs(versions.map((message, all) => (copy message, Frames.of(all, references.size))))
+  Map.of_pairs(versions.map((blank, all) => (copy blank, Frames.of(all, @printed.size))))
+}
 
-  // A version that several references share is a message in its own right.
-  for pattern, bytes in shapes {
-    if printed_by[pattern] <= 1 and framed(bytes, known) is some(form) { general[pattern] = form }
+// Takes the name out of every shape that fits one of the frames, whichever run printed it.
+fn Usage.forms(self, known: Map<Blank, Frames>) -> Map<Pattern, List<u8>> {
+  var all = Map<Pattern, List<u8>>()
+  for pattern in 0..@catalog.size() {
+    if @is_shared(pattern) { continue }
+    if framed(@catalog.bytes(pattern), known) is some(form) { all[pattern] = form }
   }
 
-  general
+  all
 }
 
 // Returns the shape with a mark for the name in its first word that has one.
-fn framed(bytes: [u8], known: Map<List<u8>, Frames>) -> List<u8>? {
+fn framed(bytes: [u8], known: Map<Blank, Frames>) -> List<u8>? {
   for form in blanked(bytes) {
     frames = known.get(shape.unpadded(form)) else continue
     frame = frames.find(blanked_word(bytes, form)) else continue
@@ -106,12 +135,12 @@ fn blanked_word(bytes: [u8], form: [u8]) -> [u8] {
 fn blanked(bytes: [u8]) -> List<List<u8>> {
   claim result.is_empty() != (3 <= bytes.count_of(' ') + 1 <= 64)
 
-  var forms = List<List<u8>>(), at = 0
-  if not min_words <= bytes.count(byte => byte == ' ') + 1 <= max_words { return forms }
+  var all = List<List<u8>>(), at = 0
+  if not min_words <= bytes.count(byte => byte == ' ') + 1 <= max_words { return all }
   for word in bytes.split(' ') {
-    forms.push(concat([bytes[..at], [mark], bytes[at + word.size..]]))
+    all.push(concat([bytes[..at], [mark], bytes[at + word.size..]]))
     at += word.size + 1
   }
 
-  forms
+  all
 }

@@ -1,5 +1,6 @@
 // Turns the text of one stream, from several runs, into traces. A line's pattern is its shape, with
 // the numbers that are labels put back, and any word that's a name taken out.
+import ./catalog { Catalog }
 import ./labels
 import ./names
 import ./numbers { Numbers }
@@ -11,26 +12,6 @@ import ./shape
 import ./stems
 import ./trace { Pattern, Trace }
 import ./watches { Watches }
-
-// Numbers each distinct shape or pattern, by its position in `widths`, which counts its slots.
-// `shapes` finds a shape by its unpadded bytes.
-pub type Catalog { widths: Map<List<u8>, Size> = Map(), shapes: Map<List<u8>, Pattern> = Map() }
-
-fn Catalog.intern(edit self, bytes: [u8], width: Size) -> Pattern {
-  @widths.position_or_insert(bytes, width)
-}
-
-// A shape keeps the padding that it was first seen with.
-fn Catalog.intern_shape(edit self, bytes: [u8], width: Size) -> Pattern {
-  if @widths.position(bytes) is some(id) { return id }
-  unpadded = shape.unpadded(bytes)
-  if @shapes.get(unpadded) is some(id) { return id }
-  id = @intern(bytes, width)
-  @shapes[unpadded] = id
-  id
-}
-
-pub fn Catalog.text(self, pattern: Pattern) -> Text { shape.text(@widths.key_at(pattern)) }
 
 // The shape of each line of one run, and the numbers that filled each shape's slots.
 type Shaped { lines: List<Pattern?> = [], numbers: Map<Pattern, Numbers> = Map() }
@@ -47,7 +28,7 @@ fn Shaped.printed(self) -> Set<Pattern> { Set.of(@lines.filter_map(line => line)
 // The shapes that the references showed but that aren't messages, since they were redrawn or
 // ignored, and which of them each one had. `goes_far` means that some were left out.
 type Hidden {
-  catalog: Catalog = Catalog {},
+  catalog: Catalog = Catalog.new(),
   states: List<Set<Pattern>> = [],
   goes_far: Bool = false,
 }
@@ -113,13 +94,13 @@ pub fn lines(output: [u8]) -> List<[u8]> {
 pub fn Learner.new(take rules: Rules = Rules {}) -> Learner {
   claim result.outputs.is_empty()
 
-  Learner { rules, catalog: Catalog {}, references: [], watches: Watches.new(rules) }
+  Learner { rules, catalog: Catalog.new(), references: [], watches: Watches.new(rules) }
 }
 
 pub fn Learner.add_reference(edit self, output: [[u8]]) {
   claim @outputs == old @outputs + [output]
 
-  @references.push(@catalog.read(@rules, output))
+  @references.push(Shaped.of(edit @catalog, @rules, output))
   @hidden.add_reference(@rules, output)
   @watches.add_reference(output)
   @outputs = proof_only(@outputs + [output])
@@ -147,15 +128,16 @@ pub fn Learner.may_be_cut_off(self, line: [u8]) -> Bool {
   }
 
   // A message or a state that has a name is known with any name.
-  renamed = @catalog.renamed(@references.map(shaped => shaped.printed()), start)
+  renamed = renamed_shapes(@catalog, @references.map(shaped => shaped.printed()), start)
   named_stems = stems.of(masked, start, is_known or renamed.has(whole))
   renamed.any(known => (may_go_on or known != whole) and stems.fit(named_stems, known))
-    or @hidden.catalog.renamed(@hidden.states, start).any(state => stems.fit(named_stems, state))
+    or renamed_shapes(@hidden.catalog, @hidden.states, start)
+      .any(state => stems.fit(named_stems, state))
 }
 
 // Returns the unpadded shapes that have a name, with the one that `start` has in its place.
-fn Catalog.renamed(self, printed: [Set<Pattern>], start: [u8]) -> List<List<u8>> {
-  forms = Set.of(@name_forms(printed).values())
+fn renamed_shapes(known: Catalog, printed: [Set<Pattern>], start: [u8]) -> List<List<u8>> {
+  forms = Set.of(names.forms(known, printed).values())
 
   // A name's word may end in a weekday whose date is unfinished.
   last_word = start.find_last(' ') else 0
@@ -175,29 +157,29 @@ pub fn Learner.finish(take self, output: [[u8]]) -> Traces? {
 
   var catalog = take @catalog
   var references = take @references
-  var run = catalog.read(@rules, output)
+  var run = Shaped.of(edit catalog, @rules, output)
 
   // Names go first, since numbers can only be compared among the lines of one shape.
-  versions = catalog.versions(references)
-  for edit shaped in references { shaped.generalize(versions) }
-  run.generalize(versions)
+  named = named_shapes(edit catalog, references.map(shaped => shaped.printed()))
+  for edit shaped in references { shaped.take_out_names(named) }
+  run.take_out_names(named)
 
   // A shape that has no entry here is a pattern as it is.
   var label_slots = Map<Pattern, Set<Size>>()
-  for _, version in versions { label_slots[version.form] = Set() }
+  for _, NamedShape { form, .. } in named { label_slots[form] = Set() }
   for id, _ in (try references.first()).numbers {
-    width = catalog.widths.value_at(id)
+    width = catalog.width(id)
     slots = labels.slots(references.map(shaped => shaped.rows(id, width)), run.rows(id, width))
     if not slots.is_empty() { label_slots[id] = slots }
   }
 
   var traces = List<Trace>()
-  for shaped in take references { traces.push(catalog.trace(shaped, label_slots)) }
-  run_trace = catalog.trace(run, label_slots)
+  for shaped in take references { traces.push(shaped.trace(edit catalog, label_slots)) }
+  run_trace = run.trace(edit catalog, label_slots)
   Traces { catalog, references: try References.of(traces), run: run_trace }
 }
 
-fn Catalog.read(edit self, rules: Rules, output: [[u8]]) -> Shaped {
+fn Shaped.of(edit catalog: Catalog, rules: Rules, output: [[u8]]) -> Shaped {
   claim result.lines.size == output.size
 
   var shaped = Shaped {}, numbers = Numbers.new()
@@ -209,7 +191,7 @@ fn Catalog.read(edit self, rules: Rules, output: [[u8]]) -> Shaped {
       continue
     }
 
-    id = @intern_shape(bytes, numbers.size())
+    id = catalog.intern_shape(bytes, numbers.size())
     shaped.lines.push(id)
     if numbers.size() > 0 {
       shaped.numbers.get_or_insert(id, Numbers.new()).extend(numbers)
@@ -219,57 +201,53 @@ fn Catalog.read(edit self, rules: Rules, output: [[u8]]) -> Shaped {
   shaped
 }
 
-fn Catalog.name_forms(self, printed: [Set<Pattern>]) -> Map<Pattern, List<u8>> {
-  names.generalize(List.filled_by(@widths.size, id => @widths.key_at(id)[..]), printed)
-}
-
 // A shape that has a name. `kept` lists those of its `width` slots that are outside the name.
-data Version { form: Pattern, width: Size, kept: List<Size> }
+data NamedShape { form: Pattern, width: Size, kept: List<Size> }
 
-fn Catalog.versions(edit self, references: [Shaped]) -> Map<Pattern, Version> {
-  forms = @name_forms(references.map(shaped => shaped.printed()))
-  var versions = Map<Pattern, Version>()
-  for id, form in forms {
-    width = @widths.value_at(id)
+// Finds the shapes that have a name, and adds their forms to the catalog.
+fn named_shapes(edit catalog: Catalog, printed: [Set<Pattern>]) -> Map<Pattern, NamedShape> {
+  var named = Map<Pattern, NamedShape>()
+  for id, form in names.forms(catalog, printed) {
+    width = catalog.width(id)
     ahead = form.cut(names.mark).0.count(byte => byte == shape.slot)
     outside = form.count(byte => byte == shape.slot)
     kept = List.filled_by(outside, at => Size(if at < ahead { at } else { at + width - outside }))
-    versions[id] = Version { form: @intern_shape(form, outside), width, kept }
+    named[id] = NamedShape { form: catalog.intern_shape(form, outside), width, kept }
   }
 
-  versions
+  named
 }
 
 // Gives each line that has a name its message's form.
-fn Shaped.generalize(edit self, versions: Map<Pattern, Version>) {
+fn Shaped.take_out_names(edit self, named: Map<Pattern, NamedShape>) {
   claim @lines.size == old @lines.size
 
   var used = Map<Pattern, Size>()
   for edit line in @lines {
     id = line else continue
-    version = versions.get(id) else continue
-    line = version.form
+    NamedShape { form, width, kept } = named.get(id) else continue
+    line = form
     edit from = used.get_or_insert(id, 0)
-    for slot in version.kept {
+    for slot in kept {
       value = copy (@numbers[id].get(from + slot) else [])
-      @numbers.get_or_insert(version.form, Numbers.new()).push(value)
+      @numbers.get_or_insert(form, Numbers.new()).push(value)
     }
 
-    from += version.width
+    from += width
   }
 }
 
-fn Catalog.trace(edit self, shaped: Shaped, label_slots: Map<Pattern, Set<Size>>) -> Trace {
-  claim result.lines.size == shaped.lines.size
+fn Shaped.trace(self, edit catalog: Catalog, label_slots: Map<Pattern, Set<Size>>) -> Trace {
+  claim result.lines.size == @lines.size
 
   var built = Trace.new(), used = Map<Pattern, Size>()
-  for line in shaped.lines {
+  for line in @lines {
     if line is some(id) and label_slots.get(id) is some(slots) {
-      width = @widths.value_at(id)
+      width = catalog.width(id)
       edit from = used.get_or_insert(id, 0)
-      bytes = with_labels(@widths.key_at(id), shaped.numbers.get(id) else no_numbers, from, slots)
+      bytes = with_labels(catalog.bytes(id), @numbers.get(id) else no_numbers, from, slots)
       from += width
-      built.push(@intern(bytes, bytes.count(byte => byte == shape.slot)))
+      built.push(catalog.intern(bytes, bytes.count(byte => byte == shape.slot)))
     } else {
       built.push(line)
     }
