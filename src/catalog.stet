@@ -35,3 +35,6 @@ pub fn Catalog.bytes(self, pattern: Pattern) -> [u8] { @patterns.key_at(pattern)
 pub fn Catalog.width(self, pattern: Pattern) -> Width { @patterns.value_at(pattern) }
 
 pub fn Catalog.text(self, pattern: Pattern) -> Text { shape.text(@bytes(pattern)) }
+
+// The shapes that the references showed, and which of them each one had.
+pub data Seen { catalog: Catalog = Catalog.new(), by_reference: List<Set<Pattern>> = [] }

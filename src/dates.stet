@@ -44,6 +44,8 @@ pub fn name_end(line: [u8], at: Size, end: Size) -> Size? {
   if word[0] is 'A'..='Z' {
     is_dashed = line[..at].ends_with("-") and after.starts_with("-") and is_digit_at(after, 1)
     if is_loose_month(word, after, is_dashed) { return end }
+
+    // Between dashes, a weekday is left to the rule for whole dates.
     if not is_dashed and is_loose_weekday(word, after) { return end }
   }
 

@@ -10,7 +10,7 @@ const min_references = 3
 const min_words = 3
 
 // The work grows with the square of a line's words, and a longer one is data and not a message.
-const max_words = 64
+pub const max_words = 64
 
 // Stands for the name in a *form*, which is the shape that a message's versions have in common.
 pub const mark: u8 = 2
@@ -99,26 +99,6 @@ fn framed(bytes: [u8], known: Map<Blank, Frames>) -> List<u8>? {
     frames = known.get(shape.unpadded(form)) else continue
     frame = frames.find(blanked_word(bytes, form)) else continue
     return form.replace([mark], concat([frame.start, [mark], frame.end]))
-  }
-
-  none
-}
-
-// Returns the form, with the name that `line` has there. If that word lacks the frame's end, all of
-// the rest of it may be the name. Returns none if the line starts differently, or ends before that.
-pub fn with_name_from(line: [u8], form: [u8]) -> List<u8>? {
-  (before, some(after)) = form.cut(mark) else panic("a form has a mark")
-  ahead = before[..(before.find_last(' ') else -1) + 1]
-  behind = after[after.find_or_end(' ')..]
-  frame = Frame { start: before[ahead.size..], end: after[..after.size - behind.size] }
-  start = shape.unpadded(ahead)
-  var at = 0
-  for word in line.split(' ').list().first_items(max_words) {
-    if shape.unpadded(line[..at]) == start and word.starts_with(frame.required().0) {
-      return concat([ahead, word, if frame.fits(word) { behind } else { after }])
-    }
-
-    at += word.size + 1
   }
 
   none

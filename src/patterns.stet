@@ -1,15 +1,14 @@
 // Turns the text of one stream, from several runs, into traces. A line's pattern is its shape, with
 // the numbers that are labels put back, and any word that's a name taken out.
-import ./catalog { Catalog }
+import ./catalog { Catalog, Seen }
+import ./cut_off { Hidden }
 import ./labels
 import ./names
 import ./numbers { Numbers }
 import ./page
 import ./references { References }
 import ./rules { Rules }
-import ./screen
 import ./shape
-import ./stems
 import ./trace { Pattern, Trace }
 import ./watches { Watches }
 
@@ -25,44 +24,13 @@ fn Shaped.rows(self, id: Pattern, width: Size) -> labels.Rows {
 // The patterns that its lines have.
 fn Shaped.printed(self) -> Set<Pattern> { Set.of(@lines.filter_map(line => line)) }
 
-// The shapes that the references showed but that aren't messages, since they were redrawn or
-// ignored, and which of them each one had. `goes_far` means that some were left out.
-type Hidden {
-  catalog: Catalog = Catalog.new(),
-  states: List<Set<Pattern>> = [],
-  goes_far: Bool = false,
-}
-
-// A spinner at the end of a growing line has many long states, so those past this aren't kept.
-const max_kept_bytes = 256
-
-fn Hidden.add_reference(edit self, rules: Rules, output: [[u8]]) {
-  var states = Set<Pattern>()
-  for line in output {
-    if line.all(byte => byte >= ' ') and not rules.ignores(line) { continue }
-    shown = screen.draw(line, (state, kept) => {
-      if kept > max_kept_bytes { @goes_far = true } else { states.add(@intern(rules, state)) }
-    })
-
-    if rules.ignores(shown) { states.add(@intern(rules, shown)) }
-  }
-
-  @states.push(states)
-}
-
-fn Hidden.intern(edit self, rules: Rules, state: [u8]) -> Pattern {
-  var numbers = Numbers.new()
-  bytes = shape.of(rules.masked(state), edit numbers)
-  @catalog.intern_shape(bytes, numbers.size())
-}
-
 // Takes the references one at a time, so that only one's text has to be in memory. `outputs` has
 // the lines that it was given, for claims alone.
 pub type Learner {
   rules: Rules,
-  catalog: Catalog,
+  messages: Seen = Seen {},
   references: List<Shaped>,
-  hidden: Hidden = Hidden {},
+  hidden: Hidden = Hidden.new(),
   pub readonly watches: Watches,
   pub readonly outputs: ProofOnly<List<List<List<u8>>>> = proof_only([]),
 }
@@ -94,57 +62,22 @@ pub fn lines(output: [u8]) -> List<[u8]> {
 pub fn Learner.new(take rules: Rules = Rules {}) -> Learner {
   claim result.outputs.is_empty()
 
-  Learner { rules, catalog: Catalog.new(), references: [], watches: Watches.new(rules) }
+  Learner { rules, references: [], watches: Watches.new(rules) }
 }
 
 pub fn Learner.add_reference(edit self, output: [[u8]]) {
   claim @outputs == old @outputs + [output]
 
-  @references.push(Shaped.of(edit @catalog, @rules, output))
+  shaped = Shaped.of(edit @messages.catalog, @rules, output)
+  @messages.by_reference.push(shaped.printed())
+  @references.push(shaped)
   @hidden.add_reference(@rules, output)
   @watches.add_reference(output)
   @outputs = proof_only(@outputs + [output])
 }
 
-// Whether a line that has no line feed may be just the start of a reference's message, or of a line
-// that it went on to redraw or that was ignored there.
 pub fn Learner.may_be_cut_off(self, line: [u8]) -> Bool {
-  shown = screen.visible(line)
-  if @rules.ignores(shown) { return false }
-  if @hidden.goes_far and shown.size > max_kept_bytes { return true }
-
-  var numbers = Numbers.new()
-  masked = @rules.masked(shown)
-  start = shape.of(masked, edit numbers)
-  whole = shape.unpadded(start)
-  is_known = @catalog.shapes.has(whole)
-  may_go_on = start.ends_with([shape.slot]) or start.ends_with([shape.slot, '.'])
-  if is_known and may_go_on { return true }
-
-  usual_stems = stems.of(masked, start, is_known)
-  if @catalog.shapes.any((known, _) => known != whole and stems.fit(usual_stems, known))
-      or @hidden.catalog.shapes.any((state, _) => stems.fit(usual_stems, state)) {
-    return true
-  }
-
-  // A message or a state that has a name is known with any name.
-  renamed = renamed_shapes(@catalog, @references.map(shaped => shaped.printed()), start)
-  named_stems = stems.of(masked, start, is_known or renamed.has(whole))
-  renamed.any(known => (may_go_on or known != whole) and stems.fit(named_stems, known))
-    or renamed_shapes(@hidden.catalog, @hidden.states, start)
-      .any(state => stems.fit(named_stems, state))
-}
-
-// Returns the unpadded shapes that have a name, with the one that `start` has in its place.
-fn renamed_shapes(known: Catalog, printed: [Set<Pattern>], start: [u8]) -> List<List<u8>> {
-  forms = Set.of(names.forms(known, printed).values())
-
-  // A name's word may end in a weekday whose date is unfinished.
-  last_word = start.find_last(' ') else 0
-  starts = [copy start] + shape.other_starts(start).filter(other => other.size <= last_word)
-  starts.flat_map(
-    line => forms.filter_map(form => shape.unpadded(try names.with_name_from(line, form)))
-  )
+  cut_off.is_possible(line, @rules, @messages, @hidden)
 }
 
 // Adds the run that's to be compared. Returns none if there are no references.
@@ -155,12 +88,12 @@ pub fn Learner.finish(take self, output: [[u8]]) -> Traces? {
     (old self).outputs.is_empty()
   }
 
-  var catalog = take @catalog
+  var catalog = take @messages.catalog
   var references = take @references
   var run = Shaped.of(edit catalog, @rules, output)
 
   // Names go first, since numbers can only be compared among the lines of one shape.
-  named = named_shapes(edit catalog, references.map(shaped => shaped.printed()))
+  named = named_shapes(edit catalog, take @messages.by_reference)
   for edit shaped in references { shaped.take_out_names(named) }
   run.take_out_names(named)
 

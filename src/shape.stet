@@ -8,7 +8,7 @@ import ./spelling { digits, is_digit_at, is_one_of, letters }
 // Marks a slot in a shape. A shape has no other control character.
 pub const slot: u8 = 1
 
-const hex_digits = ascii_set("0123456789abcdefABCDEF")
+pub const hex_digits = ascii_set("0123456789abcdefABCDEF")
 const word_bytes = ascii_set_where(c => c is 'a'..='z' | 'A'..='Z' | '0'..='9')
 const name_bytes = ascii_set_where(c => c is 'a'..='z' | 'A'..='Z' | '0'..='9' | '.' | '_' | '-')
 const fraction_openers = ascii_set(" =:;,/|([")
@@ -16,7 +16,7 @@ const fraction_openers = ascii_set(" =:;,/|([")
 // The first µ is the micro sign, and the second is the Greek letter.
 const time_units: List<Text> = ["ns", "us", "\u{b5}s", "\u{3bc}s", "ms", "s", "m", "h"]
 
-const uuid_size = 36
+pub const uuid_size = 36
 
 // Returns the shape of what a line shows, which is empty for a blank line, and adds a number for
 // each slot. The line may already have slots, where it was masked.
@@ -53,39 +53,6 @@ pub fn unpadded(shape: [u8]) -> List<u8> {
   }
 
   tight
-}
-
-// Returns other ways that an unfinished line's shape could start once the line is whole, since it
-// may end in half a value, as "lap 4:" does in "lap 4:30".
-pub fn other_starts(shape: [u8]) -> List<List<u8>> {
-  var starts = List<List<u8>>()
-  for at in max(shape.size - uuid_size, 0)..shape.size {
-    if may_become_value(shape[at..]) { starts.push(concat([shape[..at], [slot]])) }
-  }
-
-  starts
-}
-
-// Returns how an unfinished line's shape could start once it's whole, if its last word may be a
-// zone's name. "10:00 ES" and "10:00 EST" could each become "10:00 EST" or "10:00 ESTABLISHED".
-pub fn zone_starts(line: [u8]) -> List<List<u8>> {
-  before = line.trim_end_chars(letters)
-  word = line[before.size..]
-  if not clocks.may_start_zone(before, word) { return [] }
-
-  var numbers = Numbers.new()
-  ahead = of(before, edit numbers)
-  [concat([ahead, " ", [slot]]), concat([ahead, " ", word])]
-}
-
-// A plain word could start a random token too, but then no line would ever be known to be whole.
-fn may_become_value(tail: [u8]) -> Bool {
-  dates.may_start_in(tail)
-    or (not tail.has(' ')
-      and ((tail.has(slot) and tail.all(byte => byte == slot or letters.has(byte)))
-        or tail.all(byte => byte == slot or byte is '-' | '+' or hex_digits.has(byte))
-        or tail.all(byte => byte is 'e' | 'E' or not letters.has(byte))
-        or clocks.may_start_half_day(tail)))
 }
 
 // Returns where the value that starts at `at` ends, or none if no value starts there.
