@@ -46,6 +46,7 @@ pub fn of(shown: [u8], edit numbers: Numbers) -> List<u8> {
 // the same message if they're equal in this way.
 pub fn unpadded(shape: [u8]) -> List<u8> {
   var tight = List<u8>()
+  tight.reserve(shape.size)
   for at, byte in shape {
     is_padding =
       byte == ' ' and (shape.get(at - 1) == some(slot) or shape.get(at + 1) == some(slot))
