@@ -23,6 +23,12 @@ pub fn command_text(command: [Text]) -> Text {
 }
 
 // Every time is measured from the start of the run.
+//
+// `left_processes` says what was killed: some process other than the command itself. A stop's
+// `was_forced` says why: the processes had been told to stop, and some hadn't ended. So a stopped
+// command that's killed alone has just `was_forced`, and one whose children are killed has both. A
+// run with no `stop` can only have `left_processes`. An older record may have that alone despite a
+// stop, so either of them means that there was a kill.
 pub data Outcome {
   status: Status,
   took: Milliseconds,
@@ -44,7 +50,7 @@ pub data Capture {
   last_write: Milliseconds? = none,
 } where (bytes_before_stop else 0) <= bytes
 
-// The wrapper told the command to stop. `was_forced` means that it went on to kill it.
+// The wrapper told the command to stop. `was_forced` means that it went on to send SIGKILL.
 pub data Stop {
   cause: Cause,
   at: Milliseconds,

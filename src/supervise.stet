@@ -43,13 +43,34 @@ pub type Supervisor {
   started: MonotonicTime,
   taps: List<Tap>,
   earlier_memory_kills: Int?,
-  stop: Stop? = none,
-  // The command exited before any stop, though its leftovers may not have.
-  is_lingering: Bool = false,
-  last_exit_check: Duration = 0s,
-  has_killed: Bool = false,
+  stage: Stage = :running(0s),
   pub readonly interrupt: unix.SignalKind? = none,  // The first signal that the wrapper got.
   pub readonly write_error: io.Error? = none,
+}
+
+// A run goes through these in order, and may leave out any but the first.
+type Stage =
+  | running(last_checked: Duration)  // The command hasn't been seen to exit.
+  | lingering(exit_seen: Duration)   // The command has exited, though its leftovers may not have.
+  | stopping(Request)                // The grace period has begun.
+  | killed(Request?)                 // SIGKILL has been sent, so there's no deadline left.
+
+// The processes were told to stop. `had_exited` means that the command itself was already gone.
+data Request { stop: Stop, had_exited: Bool }
+
+fn Stage.request(self) -> Request? {
+  match self {
+    :running(_) | :lingering(_) => none
+    :stopping(request) => request
+    :killed(request) => request
+  }
+}
+
+// Returns the stop that the run's ending is put down to. A command that had already failed keeps
+// that ending. But a shutdown signals every process, so an exit with 0 may be its answer to that.
+fn Stage.stop_behind(self, status: Status) -> Stop? {
+  request = try @request()
+  if request.had_exited and status is not :exited(0) { none } else { request.stop }
 }
 
 // The reading end of one of the command's streams.
@@ -116,7 +137,7 @@ pub fn Supervisor.watch(edit self, recording: Recording, signals: sockets.Signal
 
   // A failure is only put down to a stop if the command was seen to be running then.
   claim if succeeds
-      and old @stop is none
+      and (old @stage).request() is none
       and result.stop is not none
       and result.status is not :exited(0) {
     kernel.has_exited returned false
@@ -125,7 +146,10 @@ pub fn Supervisor.watch(edit self, recording: Recording, signals: sockets.Signal
   // With this on, a wait only reports the kind of pause that comes from using the terminal.
   Exec.defer_reaping(@child, true)
   while not Exec.has_ended(@child) {
-    invariant if sockets.SignalQueue.next returned some(_) { @stop is not none }
+    invariant if sockets.SignalQueue.next returned some(_) { @stage.request() is not none }
+    invariant if (old @stage).request() is none and @stage.request()?.had_exited == some(false) {
+      kernel.has_exited returned false
+    }
 
     time_left = min(@time_left(), exit_check_interval)
     (_, waited, received) = tasks.race(
@@ -140,11 +164,11 @@ pub fn Supervisor.watch(edit self, recording: Recording, signals: sockets.Signal
     } else if waited is :stopped(_) {
       @escalate(recording, :wanted_terminal, :term)
     } else if @time_left() > 0s {
-      if @elapsed() - @last_exit_check >= exit_check_interval { @check_for_exit() }
-    } else if @is_lingering or @stop is not none {
-      @kill()
-    } else {
+      if @is_check_due() { @check_for_exit() }
+    } else if @stage is :running(_) {
       @escalate(recording, :timeout(@plan.timeout), :term)
+    } else {
+      @kill()
     }
   }
 
@@ -162,8 +186,7 @@ pub fn Supervisor.watch(edit self, recording: Recording, signals: sockets.Signal
     took,
     stdout: @taps[0].capture,
     stderr: @taps[1].capture,
-    // A shutdown signals every process, so an exit with 0 may be the command's answer to that.
-    stop: if @is_lingering and status is not :exited(0) { none } else { @stop },
+    stop: @stage.stop_behind(status),
     usage,
     left_processes,
     machine_ran_out_of_memory: @earlier_memory_kills is some(before)
@@ -172,17 +195,25 @@ pub fn Supervisor.watch(edit self, recording: Recording, signals: sockets.Signal
   }
 }
 
-// Until the end of the grace period, of the leftovers' time or of the command's.
+// Until this stage's deadline.
 fn Supervisor.time_left(self) -> Duration {
-  if @has_killed { return forever }
-  if @stop is some(stop) { return @plan.grace - (@elapsed() - stop.at) }
-  (if @is_lingering { @last_exit_check + linger } else { @plan.timeout }) - @elapsed()
+  match @stage {
+    :running(_) => @plan.timeout - @elapsed()
+    :lingering(exit_seen) => linger - (@elapsed() - exit_seen)
+    :stopping(request) => @plan.grace - (@elapsed() - request.stop.at)
+    :killed(_) => forever
+  }
+}
+
+fn Supervisor.is_check_due(self) -> Bool {
+  @stage is :running(last_checked) and @elapsed() - last_checked >= exit_check_interval
 }
 
 fn Supervisor.check_for_exit(edit self) {
-  if @is_lingering or @stop is not none { return }
-  @last_exit_check = @elapsed()
-  @is_lingering = Exec.has_ended(@child) or kernel.has_exited(Exec.pid(@child))
+  if @stage is not :running(_) { return }
+  now = @elapsed()
+  has_exited = Exec.has_ended(@child) or kernel.has_exited(Exec.pid(@child))
+  @stage = if has_exited { :lingering(now) } else { :running(now) }
 }
 
 fn Supervisor.pass_on(edit self, recording: Recording, signal: unix.SignalKind) {
@@ -190,20 +221,25 @@ fn Supervisor.pass_on(edit self, recording: Recording, signal: unix.SignalKind) 
   @escalate(recording, :signal(signal.number), signal)
 }
 
-// Tells the command to stop, or kills it if it has been told already.
+// Tells the command to stop. If it has exited, only a signal that the wrapper got is passed on, to
+// its leftovers. If it has been told already, it's killed for a Ctrl-C or for wanting the terminal,
+// and any other signal changes nothing.
 fn Supervisor.escalate(edit self, recording: Recording, cause: Cause, signal: unix.SignalKind) {
   now = @elapsed()
-  if @stop is some(stop) {
+  if @stage.request() is some(earlier) {
     // Only a second Ctrl-C cuts the grace period short. Terminals, timeout(1) and sudo may all
     // deliver one request twice.
-    is_insistent = signal is :int and now - stop.at >= repeat_window
+    is_insistent = signal is :int and now - earlier.stop.at >= repeat_window
     if cause is not :signal(_) or is_insistent { @kill() }
     return
   }
 
   @check_for_exit()
-  if @is_lingering and cause is not :signal(_) { return }
-  @stop = Stop { cause, at: now, processes: kernel.activities(Exec.pid(@child)) }
+  had_exited = @stage is not :running(_)
+  if had_exited and cause is not :signal(_) { return }
+  stop = Stop { cause, at: now, processes: kernel.activities(Exec.pid(@child)) }
+  request = Request { stop, had_exited }
+  @stage = if @stage is :killed(_) { :killed(request) } else { :stopping(request) }
 
   // What it prints from here on is its reaction to being stopped, and no evidence of why it hung.
   @record(recording, max_drained_bytes)
@@ -214,8 +250,9 @@ fn Supervisor.escalate(edit self, recording: Recording, cause: Cause, signal: un
 
 fn Supervisor.kill(edit self) {
   if Exec.has_ended(@child) { return }
-  if edit @stop is some(stop) { stop.was_forced = true }
-  @has_killed = true
+  var request = @stage.request()
+  if edit request is some(made) { made.stop.was_forced = true }
+  @stage = :killed(request)
   @send(:kill)
 }
 
