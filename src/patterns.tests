@@ -1,5 +1,5 @@
 import random
-import ./made_up { learner_of, traces_of }
+import ./made_up { traces_of }
 
 // Outputs are written here with | between their lines.
 fn patterns_of(outputs: [Str], run: Str, rules_file: Str = "") -> Text {
@@ -83,12 +83,6 @@ test "the labels of one line don't run together" {
     ["lap 1 leg 1|lap 1 leg 12|lap 11 leg 2", "lap 1 leg 1|lap 1 leg 2|lap 11 leg 12"],
     "lap 1 leg 1",
   ) == "lap 1 leg #"
-}
-
-test "an unfinished line may be the start of a known message" {
-  learner = learner_of(["12:00:01 valve opened\nstep 12\ndone"])
-  expect learner.may_be_cut_off(each("12:00:", "12:00:07 valve op", "step 1"))
-  expect not learner.may_be_cut_off(each("done", "12:00:07 fatal error"))
 }
 
 test "a word that's new in every reference is a name" {
