@@ -46,3 +46,7 @@ pub fn record_sessions(polls: Str = "poll\n") {
     _ = record_run(exited(0), output)
   }
 }
+
+pub const valve_steps: List<Text> = [
+  "power on", "heater on", "valve opened", "valve closed", "power off",
+]

@@ -3,9 +3,9 @@ import exec { Script, ScriptStep }
 import random
 import sim
 import server/scenarios { run_command, write_file }
-import ./made_up { exited, record_run }
+import ./made_up { exited, record_run, valve_steps }
 import ./main { printed_by, record_references, run_rig, with_tool }
-import ./sheet { ruled_sheet, valve_steps }
+import ./sheet { ruled_sheet }
 
 with scenarios
 

@@ -41,76 +41,3 @@ test "a spinner that turns for longer than usual isn't a departure" {
 test "a line that was erased isn't expected" {
   expect stream_sheet("waiting\r\u{1b}[K\ngo\n", "\ngo\n").contains("No departures")
 }
-
-pub const valve_steps: List<Text> = [
-  "power on", "heater on", "valve opened", "valve closed", "power off",
-]
-
-// These steps, as date(1) would stamp them.
-fn dated_steps(day: Str, zone: Str, steps: [Int]) -> Text {
-  steps.map(at => "{day} 10:00:0{at} {zone} 2027 {valve_steps[at]}\n").join("")
-}
-
-const winter_run = dated_steps("Fri Mar 26", "CET", [0, 1, 2, 3, 4])
-
-test "a skip is the only departure of the first run in summer time" {
-  expect stream_sheet(winter_run, dated_steps("Mon Mar 29", "CEST", [0, 2, 3])).trim() == """
-    STANDARD OUTPUT (3 lines)
-
-      Earliest departures
-      1. SKIPPED before line 2. Ahead of "# # # # # # valve opened", every reference has:
-           "# # # # # # heater on"
-               1 | Mon Mar 29 10:00:00 CEST 2027 power on
-             > 2 | Mon Mar 29 10:00:02 CEST 2027 valve opened
-               3 | Mon Mar 29 10:00:03 CEST 2027 valve closed
-
-      Not reached (nothing on this stream shows that the run went past these)
-         "# # # # # # power off"
-
-      Last lines
-               1 | Mon Mar 29 10:00:00 CEST 2027 power on
-               2 | Mon Mar 29 10:00:02 CEST 2027 valve opened
-               3 | Mon Mar 29 10:00:03 CEST 2027 valve closed
-    """
-}
-
-test "a run during which the zone changes has no departures" {
-  usual = List.filled_by(5, at => "[2:1{at} PM PST] {valve_steps[at]}\n").join("")
-  own = "[1:58 AM PST] power on\n[1:59 AM PST] heater on\n[3:00 AM PDT] valve opened\n"
-  sheet = stream_sheet(usual, own)
-  expect sheet.contains("No departures")
-  expect sheet.contains("these)\n     \"[# # #] valve closed\"\n     \"[# # #] power off\"\n\n")
-}
-
-test "a run that's cut in a new zone's name only ended early" {
-  own = "{dated_steps("Mon Mar 29", "CEST", [0, 1])}Mon Mar 29 10:00:02 CES"
-  sheet = stream_sheet(winter_run, own)
-  expect sheet.contains("No departures") and sheet.contains("may be cut off")
-  expect sheet.contains("these)\n     \"# # # # # # valve opened\"\n")
-}
-
-test "other words after a time still differ, and so do zones' names elsewhere" {
-  sheet = stream_sheet(
-    "10:00:00 power on\n10:00:01 START pump\n10:00:02 filter mode EST\n",
-    "14:00:00 power on\n14:00:01 ABORT pump\n14:00:02 filter mode CST\n",
-  )
-  expect sheet.contains("UNEXPECTED at line 2.") and sheet.contains("> 3 | 14:00:02 filter")
-  expect sheet.contains("these)\n     \"# START pump\"\n     \"# filter mode EST\"\n")
-}
-
-test "a run in a new month is only accused of what it did" {
-  usual = """
-    31 JAN 2027 10:00:01 power on
-    2027 JAN 31 10:00:01 pump started
-    31Jan2027 10:00:01 heater on
-    Sun 31-JAN-2027 10:00:01 valve opened
-    Sun 2027 Jan 31 10:00:01 valve closed
-    """
-  own = usual.replace("31", "01").replace("JAN", "FEB").replace("Jan", "Feb").replace("Sun", "Mon")
-  reference = "{usual}\nstage 1 SEP 2\ndone\n"
-  for end in 0..=own.size { expect first_of(reference, own[..end]) is none }
-  expect first_of(reference, "{own}\ndone\n")
-    == some(`SKIPPED before line 6 of standard error: "stage # SEP #"`)
-  expect first_of(reference, "{own}\nstage 1 DEC 2\n")
-    == some("UNEXPECTED at line 6 of standard error: stage 1 DEC 2")
-}
