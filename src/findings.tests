@@ -2,12 +2,14 @@ import random
 import ./made_up { traces_of }
 
 // Outputs are written here with | between their lines.
-fn written(references: [Str], run: Str, is_full: Bool = false) -> Text {
+pub fn written(references: [Str], run: Str, is_full: Bool = false) -> Text {
   traces = traces_of(references, run) else panic("there's a reference")
   var sheet = Page.new(is_full)
   write(edit sheet, traces, run.bytes.split('|').list(), [])
   sheet.text.trim()
 }
+
+pub fn not_reached(sheet: Str) -> Str { sheet.cut_text("Not reached").1 else "" }
 
 test "a block that was skipped is one entry, apart from what wasn't reached" {
   expect written(["on|purge|step 1|step 2|step 3|poll|poll|off"], "on|step 3") == """
@@ -171,8 +173,6 @@ test "after a slip, lines and totals are the run's own, and occurrences are the 
   expect written(references, "a|a|b|c|a|b|c|end")
     .contains("\"a\" (occurrence 3), which appears 3 times, against 3 in every reference")
 }
-
-fn not_reached(sheet: Str) -> Str { sheet.cut_text("Not reached").1 else "" }
 
 test "any one slip in a loop is the only departure, wherever the run ends after the next cycle" {
   // Each letter is a line, and w is a warning that only one reference has.

@@ -69,34 +69,10 @@ test "a first departure in a loop has its occurrence, or else its line" {
 }
 
 // Returns what the list has under each of these failures.
-fn firsts(references: [Text], failures: [Text]) -> List<Text> {
+pub fn firsts(references: [Text], failures: [Text]) -> List<Text> {
   for output in references { _ = record_run(exited(0), output) }
   for output in failures { _ = record_run(exited(1), output) }
   printed_by("list --first").lines().filter_map(line => copy try line.strip_prefix("    "))
-}
-
-test "a run's name doesn't hide what it's joined to" {
-  checks = ["power", "heater", "valve", "pump"].map(part => "10:00:01 NAME,PASS,{part} check\n")
-  files = ["heater", "valve", "pump"].map(part => "saved to /data/NAME/{part}.csv\n")
-  references = ["otter", "lynx", "heron"].map(own => (checks + files).join("").replace("NAME", own))
-  (start, early) = (checks[..2].join(""), "{checks.join("")}{files[0]}")
-  failures: List<Text> = [
-    "{start}10:00:01 NAME,FAIL,valve check\n",
-    "{early}{files[2]}",
-    early,
-    early.replace("NAME", "honey-NAME"),
-    "{start}10:00:01 NAME,PA",
-  ]
-
-  with_tool(() => {
-    expect firsts(references, failures.map(output => output.replace("NAME", "badger"))) == [
-      "UNEXPECTED at line 3 of standard output: 10:00:01 badger,FAIL,valve check",
-      `SKIPPED before line 6 of standard output: "saved to /data/#/valve.csv"`,
-      "No strong departures",
-      "No strong departures",
-      "No strong departures",
-    ]
-  })
 }
 
 // Each letter stands for a line.
