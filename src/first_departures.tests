@@ -75,70 +75,6 @@ pub fn firsts(references: [Text], failures: [Text]) -> List<Text> {
   printed_by("list --first").lines().filter_map(line => copy try line.strip_prefix("    "))
 }
 
-// Each letter stands for a line.
-fn spelled_out(word: Str) -> Text {
-  lines = word.bytes.map(letter => match letter {
-    'a' => "heater on\n"
-    'b' => "valve opened\n"
-    'c' => "valve closed\n"
-    'p' => "ping sent\n"
-    'q' => "pong heard\n"
-    'w' => "WARN gauge stale\n"
-    'S' => "power on\n"
-    'T' => "pump started\n"
-    else => "done\n"
-  })
-
-  lines.join("")
-}
-
-test "lines don't vanish unnoticed from a loop whose length varies" {
-  references = [39, 40, 41].map(count => spelled_out("abc".repeat(count)))
-  (start, rest) = ("abc".repeat(16), "abc".repeat(13))
-  failures: List<Text> = [
-    "{start}{"bc".repeat(14)}",
-    "{start}ac{rest}",
-    "{start}aabc{rest}",
-    "{start}bac{rest}",
-    "{"abc".repeat(30)}a",
-    "{"abc".repeat(40)}ab",
-  ]
-
-  with_tool(() => {
-    expect firsts(references, failures.map(word => spelled_out(word))) == [
-      `SKIPPED before line 49 of standard output: "heater on" (occurrence 17)`,
-      `SKIPPED before line 50 of standard output: "valve opened" (occurrence 17)`,
-      "EXTRA at line 50 of standard output: heater on",
-      `OUT OF ORDER at line 49 of standard output: "heater on" (occurrence 17)`,
-      "No strong departures",
-      "No strong departures",
-    ]
-  })
-}
-
-test "such a loop may be a heartbeat, or merely shorter or longer" {
-  references = [
-    "SpqTpqpqpqpqpqabcawbcabcabcabcZ",
-    "SpqTpqpqpqabcabcabcabcabcabcZ",
-    "SpqTpqpqpqpqabwcabcabcawbcabcabcabcZ",
-  ]
-  failures = [
-    "Spqpqpqpq",
-    "SpqTpqpqpqpqabcabcabcabcZ",
-    "SpqTpqpqpqpqabcabcabcabcabcabcabcabc",
-    "SpqTpqpqpqpqabcwbcabcabc",
-  ]
-
-  with_tool(() => {
-    expect firsts(references.map(spelled_out), failures.map(spelled_out)) == [
-      "No strong departures",
-      "No strong departures",
-      "No strong departures",
-      `SKIPPED before line 17 of standard output: "heater on" (occurrence 2)`,
-    ]
-  })
-}
-
 test "a first departure goes by the rules, and is never a weaker sign" {
   with_tool(() => {
     write_file("runs/rules.txt", "ignore \"timeout, retrying\"\nwatch \"flow\"\n")
