@@ -105,14 +105,9 @@ Departures
 - A slip has one entry, and occurrences are numbered as if it hadn't happened. Line numbers, and how
   often a message appears, are the run's own, so a line that was dropped is never quoted as late, or as
   a sign of progress, and never makes its message too frequent.
-- A finding is a weaker sign, and is listed after the others, if the references themselves vary by
-  as much: a count that's outside their range by no more than its width, or an order that they kept
-  by less than the gap varied.
 - A weaker sign of any kind has no context if its stream has a strong departure.
 - A message has at most one reordering on the sheet. The lines that a skip made late are part of the
   skip's entry, but if the skip is weak, a strong reordering among them has an entry too.
-- A short sheet has the three earliest departures and weaker signs of each stream, and cuts lines at
-  160 bytes. `--all` lifts those limits.
 - Of a stream's strong entries at the same line, `list --first` shows the one that the sheet numbers 1.
 
 The runs folder
@@ -128,8 +123,8 @@ The runs folder
 Running
 - The command is unattended. If the wrapper's input is a terminal, the command gets /dev/null, and
   if it's suspended for using the user's terminal, it's stopped as at a timeout.
-- When the wrapper ignores SIGTSTP, nothing is printed or passed on, and no timeout or grace period
-  moves. The command itself only ignores SIGTSTP if the wrapper was started that way.
+- The wrapper ignores SIGTSTP from the command's start. Nothing is printed or passed on, and no timeout
+  or grace period moves. The command itself only ignores SIGTSTP if the wrapper was started that way.
 - SIGINT, SIGTERM, SIGHUP and SIGQUIT are passed on, and the wrapper ends by the same signal after
   printing the sheet. Once the command has been told to stop, Ctrl-C kills it at once, and the other
   signals wait for the grace period.
