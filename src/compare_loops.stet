@@ -73,12 +73,6 @@ fn Evidence.first_late_in_loop(self, pattern: Pattern, count: Size) -> Overtakin
   }
 
   for index in 0..count {
-    invariant every broken: Overtaking {
-      if broken.event.pattern == pattern and @is_late_in_loop(broken) {
-        broken.event.index >= index
-      }
-    }
-
     if @late_in_loop(Event { pattern, index }) is some(late) { return late }
   }
 

@@ -85,9 +85,11 @@ proof fn References.is_no_sooner(self, model: Trace, other: Trace, event: Event,
       before = model.event_at(end - 1, pattern)
       model.is_found(Sighting { event: before, line: end - 1 })
 
-      // That line is ahead of the event in the other trace too, and adds one to its place there.
+      // That line is ahead of the event in the other trace too.
       prove other.precedes(before, event)
       @is_no_sooner(model, other, before, end - 1)
+
+      // So it adds one to the event's place there.
       @count_rises(other.lines, other.line_of(before) else 0, other.line_of(event) else 0)
     } else {
       @is_no_sooner(model, other, event, end - 1)

@@ -28,13 +28,11 @@ proof fn parts_only_at(
   prove every sighting in order { first.line_of(sighting.event) == some(sighting.line) }
   prove every sighting in printed { run.line_of(sighting.event) == some(sighting.line) }
   if first.line_of(expected) is some(line) {
-    prove order.has(Sighting { event: expected, line })
     if order.find(Sighting { event: expected, line }) is some(due)
         and printed.find(found) is some(seen) {
       prove due >= at and seen >= at
       is_ahead_of(references, run, printed, at, order[at].event)
       is_ahead_of(references, first, order, at, printed[at].event)
-      prove not run.precedes(order[at].event, printed[at].event)
       prove not run.precedes(printed[at].event, found.event)
     }
   }

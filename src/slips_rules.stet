@@ -291,8 +291,10 @@ proof fn parts_at(
         == references.traces[0].precedes(event, order[at].event)
     }
   } by {
-    // In both, those are the first `at` steady lines.
+    // In the run, those are the first `at` steady lines.
     is_ahead_of(references, run, printed, at, event)
+
+    // So they are in the reference.
     is_ahead_of(references, references.traces[0], order, at, event)
   }
 }
